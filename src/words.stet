@@ -1,0 +1,73 @@
+// The known words, and the tokens that both tokenizers make of them.
+//
+// A word is a whole run of ASCII letters, in either case. Only known words become tokens.
+import ./channels { UpTo9 }
+
+pub type Kind =
+  | digit(UpTo9)
+  | decimal
+  | group           // Part of a number that isn't said digit by digit.
+  | unit            // The number before it isn't a frequency.
+  | measure         // The number after it isn't a frequency.
+  | handoff         // Announces a frequency, perhaps after a station's name.
+  | station         // A controller's position.
+  | acknowledgment  // Opens a readback.
+  | link            // Stands between a word and its number.
+  | hesitation      // May come anywhere, even inside a number.
+
+// A known word, and its byte offsets in the line.
+pub data Token { kind: Kind, start: Size, end: Size }
+
+pub data Word { spelling: Text, kind: Kind }
+
+pub const vocabulary: List<Word> = spelled(:digit(0), "zero oh")
+  + spelled(:digit(1), "one wun")
+  + spelled(:digit(2), "two")
+  + spelled(:digit(3), "three tree")
+  + spelled(:digit(4), "four fower")
+  + spelled(:digit(5), "five fife")
+  + spelled(:digit(6), "six")
+  + spelled(:digit(7), "seven")
+  + spelled(:digit(8), "eight ait")
+  + spelled(:digit(9), "nine niner")
+  + spelled(:decimal, "decimal point")
+  + spelled(:group, "ten eleven twelve thirteen fourteen fifteen sixteen seventeen eighteen")
+  + spelled(:group, "nineteen twenty thirty forty fifty sixty seventy eighty ninety")
+  + spelled(:group, "hundred double triple")
+  + spelled(:unit, "thousand feet knots degrees mile miles meters metres minutes dme")
+  + spelled(:measure, "heading level altitude climb descend maintain speed mach squawk runway")
+  + spelled(:measure, "holding wind visibility altimeter qnh")
+  + spelled(:handoff, "contact contacting monitor monitoring switch switching frequency")
+  + spelled(:station, "atc controller tower ground approach departure arrival director center")
+  + spelled(:station, "centre control radar radio delivery clearance apron ramp")
+  + spelled(:station, "twr gnd app dep ctr")
+  + spelled(:acknowledgment, "roger wilco copy okay ok over")
+  + spelled(:link, "to on is now")
+  + spelled(:hesitation, "uh um er ah")
+
+fn spelled(kind: Kind, spellings: Str) -> List<Word> {
+  spellings.words().map(spelling => Word { spelling, kind })
+}
+
+// What a tokenizer has to return, worked out in the slow and obvious way.
+pub fn plain_tokens(line: [u8]) -> List<Token> {
+  var tokens = List<Token>(), start = 0
+  for end in 0..=line.size {
+    if end < line.size and line[end].is_letter() { continue }
+    spelling = line[start..end].lower_ascii()
+    if vocabulary.first_where(word => word.spelling.bytes == spelling) is some(word) {
+      tokens.push(Token { kind: word.kind, start, end })
+    }
+
+    start = end + 1
+  }
+
+  tokens
+}
+
+test "each word is in lower-case letters, and is listed once" {
+  for word in vocabulary {
+    expect word.spelling.bytes.all(byte => byte is 'a'..='z')
+    expect vocabulary.count(other => other.spelling == word.spelling) == 1
+  }
+}
