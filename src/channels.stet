@@ -9,6 +9,8 @@ const highest_khz = 136_990
 pub type Channel { pub readonly khz: Int }
   claim is_channel(@khz)
 
+pub Channel is Equal
+
 // The channel plan. Each 25 kHz channel is followed by the names of the three 8.33 kHz channels
 // that it was split into.
 pub spec fn is_channel(khz: Int) -> Bool {
@@ -36,9 +38,9 @@ pub fn Frequency.khz(self) -> Int {
   }
 }
 
-// Whether the six digits of `khz` begin with the digits that were said.
-pub spec fn begins_with(khz: Int, said: Frequency) -> Bool {
-  khz / 1000 == said.mhz and match said.decimals {
+// Whether the digits after the point in `khz` begin with those that were said.
+pub spec fn has_decimals(khz: Int, said: Decimals) -> Bool {
+  match said {
     :tenths(n) => khz % 1000 / 100 == n
     :hundredths(n) => khz % 1000 / 10 == n
     :thousandths(n) => khz % 1000 == n
@@ -49,7 +51,9 @@ pub spec fn begins_with(khz: Int, said: Frequency) -> Bool {
 // 25 kHz channel such as 121.725, so those are put back. Nothing is rounded.
 pub fn snap(said: Frequency) -> Channel? {
   // No digit that was said is changed.
-  claim if result is some(channel) { begins_with(channel.khz, said) }
+  claim if result is some(channel) {
+    channel.khz / 1000 == said.mhz and has_decimals(channel.khz, said.decimals)
+  }
 
   // A channel's own name is always accepted, and so is a 25 kHz channel without its final 5.
   claim if is_channel(said.khz()) {
