@@ -1,0 +1,95 @@
+// One conversation between a controller and a pilot, in which readbacks are checked against
+// instructions.
+must not panic
+
+import ./channels { Channel, Frequency, snap }
+import ./shortened { Shortened, complete, is_made_from }
+
+// A number that was said as a frequency.
+pub type Spoken = full(Frequency) | shortened(Shortened) | garbled
+
+// A readback is unchecked if it's unresolved, or if there's no resolved instruction to check it by.
+pub type Verdict = matched | mismatched | unchecked
+
+// A channel of none means that the number is unresolved.
+pub type Finding = instruction(Channel?) | readback(Channel?, Verdict)
+
+pub type Exchange {
+  // The source of a shortened readback's leading digits. It's forgotten when a later frequency was
+  // said whose leading digits are unknown, since a pilot would be repeating that one.
+  pub readonly latest_full: Frequency? = none,
+  // The controller's latest instruction, unless that was unresolved.
+  pub readonly instructed: Channel? = none,
+  pub readonly awaits_readback: Bool = false,
+}
+
+pub fn Exchange.new() -> Exchange {
+  claim result.latest_full is none and result.instructed is none
+
+  Exchange {}
+}
+
+// A controller's shortened number borrows nothing, because it names a new frequency. "Ground point
+// seven" has nothing to do with the tower's.
+pub fn Exchange.instruct(edit self, spoken: Spoken) -> Finding {
+  claim result == :instruction(@instructed)
+  claim if spoken is :full(said) {
+    @latest_full == said and @instructed == snap(said)
+  } else {
+    @latest_full is none and @instructed is none
+  }
+
+  @latest_full = if spoken is :full(said) { said } else { none }
+  @instructed = if spoken is :full(said) { snap(said) } else { none }
+  @awaits_readback = true
+  :instruction(@instructed)
+}
+
+pub fn Exchange.read_back(edit self, spoken: Spoken) -> Finding {
+  claim result is :readback(channel, _) and channel == (old self).resolve(spoken)
+
+  // A wrong readback never passes, a right one always does, and neither changes the instruction.
+  claim result is :readback(channel, verdict)
+    and (verdict is :matched) == (channel is not none and channel == old @instructed)
+    and (verdict is :unchecked) == (channel is none or old @instructed is none)
+  claim @instructed == old @instructed
+
+  // A full frequency replaces the one before it, and a shortened one never does.
+  claim match spoken {
+    :full(said) => @latest_full == said
+    :shortened(_) => @latest_full == old @latest_full
+    :garbled => @latest_full is none
+  }
+
+  channel = @resolve(spoken)
+  match spoken {
+    :full(said) => @latest_full = said
+    :shortened(_) => {}
+    :garbled => @latest_full = none
+  }
+
+  @awaits_readback = false
+  if channel is none or @instructed is none { return :readback(channel, :unchecked) }
+  :readback(channel, if channel == @instructed { :matched } else { :mismatched })
+}
+
+// Returns the channel that a pilot means by this number.
+pub fn Exchange.resolve(self, spoken: Spoken) -> Channel? {
+  claim if spoken is :full(said) { result == snap(said) }
+  claim if spoken is :garbled { result is none }
+
+  // No digit comes from anywhere but the pilot and the most recent full frequency.
+  claim if spoken is :shortened(short) and result is some(channel) {
+    @latest_full is some(full) and is_made_from(channel.khz, short, full)
+  }
+
+  claim if spoken is :shortened(short) and @latest_full is some(full) {
+    result == complete(short, full)
+  }
+
+  match spoken {
+    :full(said) => snap(said)
+    :shortened(short) => complete(short, try @latest_full)
+    :garbled => none
+  }
+}
