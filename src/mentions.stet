@@ -1,0 +1,74 @@
+// Decides which numbers are said as frequencies, and which are call signs, headings and the like.
+import ./channels { Decimals, Frequency }
+import ./digits { Digits, power_of_ten }
+import ./exchange { Spoken }
+import ./numbers { Number }
+
+// Who is speaking. A pilot who owes a readback is expected to say a frequency.
+pub type Voice = controller | pilot | pilot_reading_back
+
+// Returns none if the number isn't a frequency at all.
+pub fn as_frequency(number: Number, voice: Voice) -> Spoken? {
+  if number.fraction is some(fraction) { return with_point(number, fraction) }
+  without_point(number, voice)
+}
+
+fn with_point(number: Number, fraction: Digits) -> Spoken? {
+  whole = number.whole
+  if whole.count == 0 and fraction.count == 0 { return none }  // "at some point"
+  if whole.count < 3 and (number.lead is :measure or number.has_unit) { return none }
+
+  decimals = decimals_of(fraction) else return :garbled
+  if number.is_garbled or number.has_unit or whole.count > 3 { return :garbled }
+  if whole.count == 3 { return :full(Frequency { mhz: whole.value, decimals }) }
+
+  // An unknown word just before the digits may be a digit that was misheard, and borrowing in its
+  // place could hide a wrong readback.
+  if number.lead is :name | :other { return :garbled }
+  :shortened(:with_point(whole, decimals))
+}
+
+// Bare digits are usually something else, so they need a reason to count as a frequency.
+fn without_point(number: Number, voice: Voice) -> Spoken? {
+  if number.has_unit or number.lead is :measure { return none }
+  digits = number.whole
+  is_announced = number.lead is :handoff | :station
+  is_expected = is_announced or (number.lead is :nothing and voice is not :controller)
+
+  if number.is_garbled {
+    return if is_announced or (is_expected and voice is :pilot_reading_back) {
+      :garbled
+    } else {
+      none
+    }
+  }
+
+  if full_frequency(digits) is some(said) {
+    // No call sign has six digits.
+    is_frequency = is_expected or number.lead is :name or digits.count == 6
+    return if is_frequency { :full(said) } else { none }
+  }
+
+  fewest_digits = if voice is :pilot_reading_back { 2 } else { 3 }
+  if is_expected and digits.count >= fewest_digits { :shortened(:bare(digits)) } else { none }
+}
+
+// Digits with no point are a full frequency if there are six, or if they start with the megahertz
+// of a channel. So "one two seven five" is 127.5, and never the end of 121.275.
+fn full_frequency(digits: Digits) -> Frequency? {
+  if digits.count < 4 { return none }
+  places = digits.count - 3
+  mhz = digits.value / power_of_ten(places)
+  if digits.count < 6 and not (118 <= mhz <= 136) { return none }
+  fraction = Digits { value: digits.value % power_of_ten(places), count: places }
+  Frequency { mhz, decimals: try decimals_of(fraction) }
+}
+
+fn decimals_of(fraction: Digits) -> Decimals? {
+  match fraction.count {
+    1 => :tenths(fraction.value)
+    2 => :hundredths(fraction.value)
+    3 => :thousandths(fraction.value)
+    else => none
+  }
+}
