@@ -29,8 +29,8 @@ pub fn Exchange.new() -> Exchange {
   Exchange {}
 }
 
-// A controller's shortened number borrows nothing, because it names a new frequency. "Ground point
-// seven" has nothing to do with the tower's.
+// A controller's shortened number borrows nothing, because it may name a new frequency. "Ground
+// point seven" has nothing to do with the tower's.
 pub fn Exchange.instruct(edit self, spoken: Spoken) -> Finding {
   claim result == :instruction(@instructed)
   claim if spoken is :full(said) {
@@ -43,6 +43,23 @@ pub fn Exchange.instruct(edit self, spoken: Spoken) -> Finding {
   @instructed = if spoken is :full(said) { snap(said) } else { none }
   @awaits_readback = true
   :instruction(@instructed)
+}
+
+// Gives the latest instruction again if that's what the number names, as in "negative, seven two
+// five". Otherwise returns none.
+pub fn Exchange.repeat_instruction(edit self, short: Shortened) -> Finding? {
+  claim @instructed == old @instructed and @latest_full == old @latest_full
+  claim if result is some(finding) {
+    finding == :instruction(@instructed) and @instructed == @resolve(:shortened(short))
+  }
+
+  if not @fits_instruction(:shortened(short)) { return none }
+  @awaits_readback = true
+  :instruction(@instructed)
+}
+
+pub fn Exchange.fits_instruction(self, spoken: Spoken) -> Bool {
+  @instructed is some(given) and @resolve(spoken) == given
 }
 
 pub fn Exchange.read_back(edit self, spoken: Spoken) -> Finding {

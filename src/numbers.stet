@@ -20,6 +20,9 @@ pub data Number {
   has_unit: Bool = false,
 }
 
+// Whether the number is nothing but the digits in `whole`.
+pub fn Number.is_bare(self) -> Bool { @fraction is none and not @is_garbled }
+
 // What separates two tokens. Spaces and hyphens don't count.
 type Gap = nothing | pause | unknown_word
 

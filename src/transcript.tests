@@ -1,0 +1,77 @@
+import ./channels { Channel }
+import ./scanner
+
+fn khz_of(channel: Channel?) -> Text { channel.map(known => "{known.khz}") else "?" }
+
+// Describes each instruction as "give" and its kilohertz, and each readback by its verdict.
+fn found_in(lines: [Str]) -> Text {
+  var transcript = Transcript.new(), tokens = List<Token>(), findings = List<Finding>()
+  for line in lines {
+    scanner.tokenize(line, edit tokens)
+    transcript.read_line(line, tokens, edit findings)
+  }
+
+  findings
+    .map(finding => match finding {
+      :instruction(channel) => "give {khz_of(channel)}"
+      :readback(channel, verdict) => "{verdict.name} {khz_of(channel)}"
+    })
+    .join(", ")
+}
+
+const handoff = "ATC: Speedbird four one five, contact tower one two one decimal seven two five"
+
+test "the spec's phrases" {
+  expect found_in([handoff, "PILOT: seven two five"]) == "give 121725, matched 121725"
+  expect found_in([handoff, "PILOT: two seven five"]) == "give 121725, mismatched 121275"
+  expect found_in(["ATC: one one niner point tree", "PILOT: one one nine decimal three zero zero"])
+    == "give 119300, matched 119300"
+}
+
+test "a blank line ends the exchange" {
+  expect found_in([handoff, each("", " \t"), "PILOT: seven two five"]) == "give 121725, unchecked ?"
+  expect found_in([handoff, "", "PILOT: one two one decimal seven two five"])
+    == "give 121725, unchecked 121725"
+}
+
+test "a correction is followed" {
+  expect found_in([
+    handoff,
+    "BAW415: one two one decimal two seven five",
+    "ATC: negative, seven two five",
+    "BAW415: seven two five",
+  ]) == "give 121725, mismatched 121275, give 121725, matched 121725"
+}
+
+test "a controller's new frequency borrows no digits" {
+  expect found_in([
+    "ATC: contact tower one one eight point seven",
+    "ATC: contact ground point seven",
+    "PILOT: point seven",
+  ]) == "give 118700, give ?, unchecked ?"
+}
+
+test "a label says who is speaking, and isn't speech" {
+  label = each("TWR:", "London Control :", "12:03:05 EGLL_APP:", "[12:03]: atc:", "Jan 7 9:30 ATC:")
+  expect found_in(["{label} one one eight point five"]) == "give 118500"
+  expect found_in([handoff, "four one two: tower, good day"]) == "give 121725"
+}
+
+test "without labels, a handoff is an instruction unless one awaits its readback" {
+  line = "contact tower one one eight point five"
+  expect found_in([line, line, line, "point five"])
+    == "give 118500, matched 118500, give 118500, matched 118500"
+}
+
+test "a repeated call sign or heading isn't a readback" {
+  expect found_in([handoff, "PILOT: seven two five, four one five"])
+    == "give 121725, matched 121725"
+  expect found_in(["ATC: fly heading two seven five", "PILOT: two seven five"]) == ""
+}
+
+test "digits that fit both a heading and the instruction are unresolved" {
+  expect found_in([
+    "ATC: heading two seven five, contact radar one two one decimal two seven five",
+    "PILOT: two seven five",
+  ]) == "give 121275, unchecked ?"
+}
