@@ -1,0 +1,52 @@
+import ./sample_lines { Piece, line_of }
+
+fn listed(tokenizer: Tokenizer, lines: [List<u8>]) -> Text {
+  var lister = Listing.new(tokenizer), rows = ""
+  for line in lines { lister.add_line(line, edit rows) }
+  rows
+}
+
+// Digits are most of the cases, so that generated lines often hold something like a frequency.
+table Phrase | text: Str {
+  channel    | "one two one decimal seven"
+  megahertz  | "one tree six"
+  one        | "one"
+  two        | "two"
+  five       | "five"
+  seven      | "seven"
+  niner      | "niner"
+  point      | "point"
+  twenty     | "twenty"
+  comma      | ","
+  hesitation | "uh"
+  contact    | "contact"
+  airline    | "Delta"
+  knots      | "knots"
+  controller | "\nATC:"
+  pilot      | "\nPILOT:"
+  unlabeled  | "\n"
+}
+
+fn lines_of(phrases: [Phrase]) -> List<List<u8>> {
+  phrases.map(phrase => phrase.text).join(" ").lines().map(line => copy line.bytes)
+}
+
+fn without_line_numbers(rows: Str) -> List<Text> {
+  rows.lines().map(row => "{row.cut('\t').1 else panic("a row has columns")}")
+}
+
+test "an exchange's rows don't depend on the exchange before it" (
+  earlier: List<Phrase>,
+  later: List<Phrase>,
+) {
+  first = lines_of([Phrase.controller, Phrase.channel] + earlier)
+  second = lines_of([Phrase.pilot] + later)
+  together = listed(:scanner, first + [List<u8>()] + second)
+  expect without_line_numbers(together)
+    == without_line_numbers(listed(:scanner, first) + listed(:scanner, second))
+}
+
+test "any bytes give the same rows with either tokenizer" (lines: List<List<Piece>>) {
+  text = lines.map(pieces => line_of(pieces))
+  expect listed(:scanner, text) == listed(:search, text)
+}

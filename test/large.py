@@ -1,0 +1,76 @@
+#!/usr/bin/env python3
+"""Runs the built program on two million lines, and on one enormous line.
+
+The transcript is spoken from frequencies chosen here, so the right rows are known in advance.
+"""
+import os
+import random
+import subprocess
+
+PROGRAM = os.environ["PROGRAM"]
+HEADER = "line\tkind\tkhz\tspacing\treadback\n"
+DIGITS = [
+    ["zero"], ["one", "wun"], ["two"], ["three", "tree"], ["four", "fower"],
+    ["five", "fife"], ["six"], ["seven"], ["eight"], ["nine", "niner"],
+]
+CHANNELS = [base + step for base in range(118_000, 137_000, 25) for step in (0, 5, 10, 15)]
+rng = random.Random(1)
+
+
+def say(text):
+    return " ".join(rng.choice(["decimal", "point"] if c == "." else DIGITS[int(c)]) for c in text)
+
+
+def name(khz):
+    return f"{khz // 1000}.{khz % 1000:03}"
+
+
+def row(kind, khz, verdict):
+    return f"{kind}\t{khz}\t{'8.33' if khz % 25 else '25'}\t{verdict}"
+
+
+def exchange():
+    """Returns each line of an exchange, with its row or None."""
+    given = rng.choice(CHANNELS)
+    heard = given if rng.random() < 0.7 else given // 1000 * 1000 + rng.choice(CHANNELS) % 1000
+    sign = "Speedbird " + say(str(rng.randrange(1000, 9999)))
+    heading = "heading " + say(f"{rng.randrange(360):03}")
+    instruction = rng.choice([name(given), name(given)[:5] + name(given)[5:].rstrip("0")])
+    forms = [name(heard), name(heard)[1:], name(heard)[3:], str(heard)]
+    if len(instruction) == 7:
+        forms.append(name(heard)[4:])
+    return [
+        (f"PILOT: {say(name(given)[4:])}", "readback\tunresolved\t-\tunchecked"),
+        (f"ATC: {sign}, turn left {heading}, reduce to two two zero knots", None),
+        (f"PILOT: left {heading}, {sign}", None),
+        (f"ATC: {sign}, contact London {say(instruction)}", row("instruction", given, "-")),
+        (
+            f"PILOT: {say(rng.choice(forms))}, {sign}, good day",
+            row("readback", heard, "matched" if heard == given else "mismatched"),
+        ),
+        ("", None),
+    ]
+
+
+def run(*arguments):
+    return subprocess.run([PROGRAM, *arguments], check=True, stdout=subprocess.PIPE).stdout.decode()
+
+
+def check(path, rows):
+    for tokenizer in ("scanner", "search"):
+        assert run("list", path, "--tokenizer", tokenizer) == HEADER + rows, (path, tokenizer)
+
+
+pool = [exchange() for _ in range(20_000)]
+lines = [line for chosen in rng.choices(pool, k=340_000) for line in chosen]
+with open("many.txt", "w") as file:
+    file.writelines(text + "\n" for text, _ in lines)
+check("many.txt", "".join(f"{n}\t{found}\n" for n, (_, found) in enumerate(lines, 1) if found))
+
+report = run("time", "many.txt").splitlines()
+assert report[0].startswith(f"many.txt: {len(lines):,} lines, "), report
+assert [line.split()[0] for line in report[2:]] == ["scanner", "search"], report
+
+with open("long.txt", "w") as file:
+    file.write("ATC: " + "contact one one eight point one, Delta one two, " * 300_000 + "x" * 10**7)
+check("long.txt", "1\tinstruction\t118100\t25\t-\n" * 300_000)
