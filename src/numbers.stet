@@ -16,7 +16,7 @@ pub data Number {
   lead: Lead,
   whole: Digits = Digits {},
   fraction: Digits? = none,  // This is none unless "decimal" or "point" was said.
-  is_garbled: Bool = false,  // It has too many digits or points, or a word such as "twenty".
+  is_garbled: Bool = false,  // It has too many digits or points, "twenty", or a numeral.
   has_unit: Bool = false,
 }
 
@@ -94,6 +94,9 @@ fn read_number(line: [u8], tokens: [Token], edit at: Int, lead: Lead) -> Number 
     at += 1
   }
 
+  // "decimal seven 25" goes on in numerals, so the words alone would be the wrong number.
+  rest = line[tokens[at - 1].end..].trim_start()
+  if rest.first() is some(byte) and byte.is_digit() { number.is_garbled = true }
   number
 }
 

@@ -25,7 +25,7 @@ test "digits and points join across spaces, hyphens and hesitations" {
 test "a pause or an unknown word ends a number" {
   expect numbers_in("Speedbird one two, two seven five") == "other 12, nothing 275"
   expect numbers_in("one two alpha tree") == "nothing 12, other 3"
-  expect numbers_in("one 2 one decimal five") == "nothing 1, other 1.5"
+  expect numbers_in("one 2 one decimal five") == "nothing 1?, other 1.5"
   expect numbers_in("decimal seven, four one") == "nothing .7, nothing 41"
 }
 
@@ -51,6 +51,7 @@ test "units and garbled numbers" {
   expect numbers_in("two five zero knots") == "nothing 250+"
   expect numbers_in("two five zero, knots") == "nothing 250"
   expect numbers_in("one twenty one point seven") == "nothing 11.7?"
+  expect numbers_in("one two one decimal seven 25") == "nothing 121.7?"
   expect numbers_in("one point two point tree") == "nothing 1.23?"
   expect numbers_in("one two tree four five six seven") == "nothing 123456?"
 }
