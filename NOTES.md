@@ -4,6 +4,8 @@
 - **What does a transcript look like?** The spec gives no format. Here each line is one transmission, written `SPEAKER: words`, and a blank line ends an exchange.
 - **How far may a number be snapped?** Only by digits that speech leaves off the end: 121.7 is 121.700, and 121.72 is 121.725. A number is never moved to the nearest channel, so 121.720 is unresolved.
 - **Where does the airband start?** At 118.000 MHz, since the part below that has no voice channels. Its last channel name is 136.990.
+- **Should numerals be read?** The spec speaks only of spoken words, so a frequency written as "118.7" isn't found, and a later readback is checked against the instruction before it.
+- **May a controller shorten a frequency?** Only to repeat the latest instruction, as in "negative, seven two five". "Contact ground point seven" is unresolved.
 
 ## Rules that must always hold
 1. Every reported frequency is in the airband, and is a 25 kHz channel or an 8.33 kHz channel name.
@@ -11,3 +13,18 @@
 3. A shortened readback takes its missing leading digits only from the most recent full frequency in the same exchange.
 4. A readback is reported as matched only if it's the channel that the controller last gave in that exchange.
 5. Both tokenizers produce the same token list for every line.
+
+## Other rules
+- A label ends at the line's first colon that has a letter somewhere before it and no numeral just after it, so a time may come first.
+- A line with no label is a controller's if it has a word such as "contact" and no instruction awaits its readback. Otherwise it's a pilot's.
+- Every frequency that a controller says is an instruction, and every one that a pilot says is a readback. If a line gives several, readbacks are checked against the last.
+- A 25 kHz channel doesn't match the 8.33 kHz name on the same carrier: 121.725 isn't 121.730.
+- Punctuation ends a number, except beside the "decimal" of a full frequency, or beside an "uh" in its decimals.
+- A number with "decimal" or "point" is a frequency, unless it has fewer than three digits before the point and follows a word such as "mach" or has a unit such as "miles".
+- Such a number is unresolved if it has too many digits (as when a call sign runs into it), has a word such as "twenty", runs into numerals or a unit, or is shortened and comes straight after an unknown word.
+- Digits with no point count only after a word such as "contact" or "tower", or when a pilot says them at the start, after punctuation or after "roger". They never count after a word such as "heading", or before a unit. So "London seven two five" is taken for a call sign, and its instruction is listed with no readback.
+- Digits with no point are a full frequency if there are six, or four or five that start with 118 to 136. Those also count after "contact" and a name, and six digits count after any unknown word.
+- A shortened frequency with no point needs three digits, or two if a readback is awaited.
+- Its digits replace the end of the full frequency, either as that was said or as its six-digit name. A reading that repeats the full frequency wins. If the two readings are two other channels, it's unresolved.
+- The most recent full frequency may be a pilot's wrong one, or may not be a channel. After a frequency that couldn't be read, or a controller's unresolved shortened one, there's none to borrow from.
+- A pilot's digits that repeat another number in the controller's latest line, such as the call sign, aren't a readback. If they also fit the instruction, they're unresolved.
