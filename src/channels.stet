@@ -31,10 +31,23 @@ pub type Decimals = tenths(UpTo9) | hundredths(UpTo99) | thousandths(UpTo999)
 pub data Frequency { mhz: UpTo999, decimals: Decimals }
 
 pub fn Frequency.khz(self) -> Int {
+  // It's the digits that were said, followed by zeros.
+  claim result / 1000 == @mhz and has_decimals(result, @decimals)
+  claim result % last_place(self) == 0
+
   1000 * @mhz + match @decimals {
     :tenths(n) => 100 * n
     :hundredths(n) => 10 * n
     :thousandths(n) => n
+  }
+}
+
+// The kilohertz that the last spoken digit of a frequency stands for.
+pub spec fn last_place(said: Frequency) -> Int {
+  match said.decimals {
+    :tenths(_) => 100
+    :hundredths(_) => 10
+    :thousandths(_) => 1
   }
 }
 

@@ -18,6 +18,9 @@ pub table power_of_ten(count: Count) -> Int {
   6 => 1_000_000
 }
 
+claim power_of_ten(0) == 1
+claim every count in 0..6 { power_of_ten(count + 1) == 10 * power_of_ten(count) }
+
 // Returns false if there's no room for the digit.
 pub fn Digits.push(edit self, digit: UpTo9) -> Bool {
   if @count == 6 { return false }

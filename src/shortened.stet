@@ -1,7 +1,7 @@
 // Fills in the leading digits of a shortened readback.
 must not panic
 
-import ./channels { Channel, Decimals, Frequency, snap }
+import ./channels { Channel, Decimals, Frequency, last_place, snap }
 import ./digits { Digits, power_of_ten }
 
 // Digits that leave off the start of the megahertz.
@@ -15,15 +15,6 @@ pub type Shortened =
 spec fn is_spliced(number: Int, source: Int, heard: Digits) -> Bool {
   size = power_of_ten(heard.count)
   number % size == heard.value and number / size == source / size
-}
-
-// The kilohertz that the last spoken digit of a frequency stands for.
-spec fn last_place(said: Frequency) -> Int {
-  match said.decimals {
-    :tenths(_) => 100
-    :hundredths(_) => 10
-    :thousandths(_) => 1
-  }
 }
 
 // Whether `khz` has the digits that were heard, and takes every digit before them from `full`.
