@@ -1,4 +1,6 @@
+import ./plain
 import ./sample_lines { Piece, line_of }
+import ./sample_transcripts { any_transcript }
 
 fn listed(tokenizer: Tokenizer, lines: [List<u8>]) -> Text {
   var lister = Listing.new(tokenizer), rows = ""
@@ -49,4 +51,11 @@ test "an exchange's rows don't depend on the exchange before it" (
 test "any bytes give the same rows with either tokenizer" (lines: List<List<Piece>>) {
   text = lines.map(pieces => line_of(pieces))
   expect listed(:scanner, text) == listed(:search, text)
+}
+
+test "generated transcripts give the plain version's rows" (line_count: u8) {
+  text = any_transcript(line_count % 40)
+  trace(text)
+  lines = text.lines().map(line => copy line.bytes)
+  expect listed(each(Tokenizer.all), lines) == plain.rows_of(text)
 }

@@ -1,0 +1,239 @@
+// The plain version of the list command, which the fast one is compared with. It reads every number
+// of every line, and looks at the bytes between the words. Don't share its code with the program.
+import ./channels { Channel }
+import ./digits { Digits }
+import ./exchange { Exchange, Finding }
+import ./mentions { Voice }
+import ./numbers { Lead, Number }
+import ./words { Kind, vocabulary }
+
+// Returns the rows for a whole transcript, without the header.
+pub fn rows_of(text: [u8]) -> Text {
+  var transcript = Transcript {}, rows = ""
+  for index, line in text.lines() {
+    var findings = List<Finding>()
+    transcript.read_line(line, known_words(line), edit findings)
+    for finding in findings { rows.add(row(index + 1, finding)) }
+  }
+
+  rows
+}
+
+pub fn row(line_number: Int, finding: Finding) -> Text {
+  match finding {
+    :instruction(channel) => "{line_number}\tinstruction\t{columns(channel)}\t-\n"
+    :readback(channel, verdict) => "{line_number}\treadback\t{columns(channel)}\t{verdict.name}\n"
+  }
+}
+
+fn columns(channel: Channel?) -> Text {
+  known = channel else return "unresolved\t-"
+  "{known.khz}\t{if known.khz % 25 == 0 { "25" } else { "8.33" }}"
+}
+
+// A known word, and its byte offsets in the line.
+data Token { kind: Kind, start: Size, end: Size }
+
+fn known_words(line: [u8]) -> List<Token> {
+  var tokens = List<Token>(), start = 0
+  for end in 0..=line.size {
+    if end < line.size and line[end].is_letter() { continue }
+    spelling = line[start..end].lower_ascii()
+    if vocabulary.first_where(word => word.spelling.bytes == spelling) is some(word) {
+      tokens.push(Token { kind: word.kind, start, end })
+    }
+
+    start = end + 1
+  }
+
+  tokens
+}
+
+type Transcript {
+  exchange: Exchange = Exchange.new(),
+  // The call sign, heading and so on in the controller's latest line, which a pilot may repeat with
+  // nothing to say what they are.
+  other_numbers: Set<Digits> = Set(),
+}
+
+// Reads the next line, whose tokens are `tokens`, and adds what it finds to `findings`.
+fn Transcript.read_line(edit self, line: [u8], tokens: [Token], edit findings: List<Finding>) {
+  if line.trim().is_empty() {
+    @exchange = Exchange.new()
+    @other_numbers.clear()
+    return
+  }
+
+  from = label_end(line) else 0
+  first = tokens.find_where(token => token.start >= from) else tokens.size
+  is_controller = if from > 0 {
+    tokens[..first].any(token => token.kind is :station)
+  } else {
+    not @exchange.awaits_readback and tokens.any(token => token.kind is :handoff)
+  }
+
+  if is_controller { @other_numbers.clear() }
+  each_number(line, from, tokens[first..], number => {
+    finding = if is_controller { @hear_controller(number) } else { @hear_pilot(number) }
+    if finding is some(found) { findings.push(found) }
+  })
+}
+
+fn Transcript.hear_controller(edit self, number: Number) -> Finding? {
+  // A correction stands alone, and sounds like the readback that it asks for.
+  if number.lead is :nothing and mentions.as_frequency(number, :pilot) is some(:shortened(short)) {
+    if @exchange.repeat_instruction(short) is some(finding) { return finding }
+  }
+
+  if mentions.as_frequency(number, :controller) is some(spoken) {
+    return @exchange.instruct(spoken)
+  }
+
+  if number.is_bare() { @other_numbers.add(number.whole) }
+  none
+}
+
+fn Transcript.hear_pilot(edit self, number: Number) -> Finding? {
+  voice: Voice = if @exchange.awaits_readback { :pilot_reading_back } else { :pilot }
+  spoken = try mentions.as_frequency(number, voice)
+  if not (number.is_bare() and @other_numbers.has(number.whole)) {
+    return @exchange.read_back(spoken)
+  }
+
+  // The pilot repeated one of the other numbers. If that also fits the instruction, there's no
+  // telling which was meant.
+  if @exchange.fits_instruction(spoken) { @exchange.read_back(:garbled) } else { none }
+}
+
+// Returns the offset just past the colon of the speaker's label. A time may come before the label,
+// so a colon doesn't count before the first letter, or if a numeral follows it.
+fn label_end(line: [u8]) -> Size? {
+  var at = try line.find_where(byte => byte.is_letter())
+  loop {
+    at += (try line[at..].find(':')) + 1
+    if not (line.get(at) is some(next) and next.is_digit()) { return at }
+  }
+}
+
+// What separates two tokens. Spaces and hyphens don't count.
+type Gap = nothing | pause | unknown_word
+
+fn gap_of_byte(byte: u8) -> Gap {
+  match byte {
+    'a'..='z' | 'A'..='Z' | '0'..='9' => :unknown_word
+    ',' | '.' | ';' | ':' | '!' | '?' => :pause
+    else => :nothing
+  }
+}
+
+table after_gap(lead: Lead, gap: Gap) -> Lead {
+  _                             | :nothing      => lead
+  :handoff or :name or :station | :pause        => :station
+  _                             | :pause        => :nothing
+  :handoff or :name             | :unknown_word => :name
+  _                             | :unknown_word => :other
+}
+
+fn after_token(lead: Lead, kind: Kind) -> Lead {
+  match kind {
+    :handoff => :handoff
+    :station => :station
+    :measure => :measure
+    :acknowledgment => :nothing
+    :link | :hesitation => lead
+    :digit(_) | :decimal | :group | :unit => :other
+  }
+}
+
+// Calls `handle` with each number in `line[from..]`, whose tokens are `tokens`.
+fn each_number(line: [u8], from: Size, tokens: [Token], handle: fn(Number)) {
+  var lead = Lead.nothing, end = from, at = 0
+  while at < tokens.size {
+    for byte in line[end..tokens[at].start] { lead = after_gap(lead, gap_of_byte(byte)) }
+    kind = tokens[at].kind
+    if kind is :digit(_) | :decimal | :group {
+      handle(read_number(line, tokens, edit at, lead))
+    } else {
+      at += 1
+    }
+
+    lead = after_token(lead, kind)
+    end = tokens[at - 1].end
+  }
+}
+
+// Reads the number that starts at `tokens[at]`, and moves `at` past it.
+fn read_number(line: [u8], tokens: [Token], edit at: Int, lead: Lead) -> Number {
+  var number = Number { lead }
+  add(edit number, tokens[at].kind)
+  at += 1
+  while at < tokens.size {
+    previous = tokens[at - 1]
+    next = tokens[at]
+    is_joined = match gap_between(line[previous.end..next.start]) {
+      :nothing => true
+      :pause => continues_after_pause(number, previous.kind, next.kind)
+      :unknown_word => false
+    }
+
+    if not is_joined { break }
+    if next.kind is not :digit(_) | :decimal | :group | :hesitation {
+      number.has_unit = next.kind is :unit
+      break
+    }
+
+    add(edit number, next.kind)
+    at += 1
+  }
+
+  // "decimal seven 25" goes on in numerals, so the words alone would be the wrong number.
+  rest = line[tokens[at - 1].end..].trim_start()
+  if rest.first() is some(byte) and byte.is_digit() { number.is_garbled = true }
+  number
+}
+
+fn gap_between(bytes: [u8]) -> Gap {
+  var gap = Gap.nothing
+  for byte in bytes {
+    match gap_of_byte(byte) {
+      :unknown_word => return :unknown_word
+      :pause => gap = :pause
+      :nothing => {}
+    }
+  }
+
+  gap
+}
+
+// A pause usually ends a number. These are the places where that would cut a frequency in two, and
+// leave a piece that looks like another frequency.
+fn continues_after_pause(number: Number, previous: Kind, next: Kind) -> Bool {
+  fraction = number.fraction else {
+    // "one two one, decimal seven", unless those digits belong to a call sign or a heading.
+    return next is :decimal
+      and number.whole.value / 100 == 1
+      and number.lead is not :other | :measure
+  }
+
+  // "one two one decimal, seven"
+  if fraction.count == 0 { return number.whole.count > 0 }
+
+  // "decimal seven, uh, two five"
+  fraction.count < 3 and (previous is :hesitation or next is :hesitation)
+}
+
+fn add(edit number: Number, kind: Kind) {
+  if kind is :digit(digit) {
+    fits = if edit number.fraction is some(fraction) {
+      fraction.push(digit)
+    } else {
+      number.whole.push(digit)
+    }
+
+    if not fits { number.is_garbled = true }
+  } else if kind is :decimal and number.fraction is none {
+    number.fraction = Digits {}
+  } else if kind is not :hesitation {
+    number.is_garbled = true
+  }
+}

@@ -1,0 +1,74 @@
+// Generated transcripts, which favor the oddities that real ones seldom have.
+import sim
+
+const labels: List<Text> = [
+  "ATC: ",
+  "ATC: ",
+  "ATC: ",
+  "PILOT: ",
+  "PILOT: ",
+  "BAW415:",
+  "",
+  "",
+  "12:03: London Control : ",
+  "contact one two: ",
+  "ATC:9 ",
+]
+
+// The same few numbers come up often, so that a pilot repeats what a controller said.
+const numbers: List<Text> = [
+  "seven two five",
+  "seven two five",
+  "two five",
+  "one two one",
+  "one two one seven",
+  "one two one seven two five",
+  "one two one decimal seven two five",
+  "one two one point seven",
+  "two one decimal seven",
+  "point seven three",
+  "one two tree four five six seven eight nine",
+]
+
+const other_words: List<Text> = [
+  "Delta",
+  "Delta",
+  "contact",
+  "contact",
+  "tower",
+  "heading",
+  "roger",
+  "to",
+  "uh",
+  "knots",
+  "twenty",
+  "decimal",
+  "one",
+  "25",
+  "é",
+]
+
+const gaps: List<Text> = [", ", ", ", "-", " uh ", ", uh, ", ": ", " - ", "\t", ":7"]
+const line_ends: List<Text> = ["\n", "\n", "\n", "\n", "\n", "\r\n", "\n\n", "\n \r\n", "\n-\n"]
+
+// The last line may have no ending.
+pub fn any_transcript(line_count: Int) -> Text {
+  var text = ""
+  for _ in 0..line_count { text.add("{any_line()}{sim.one_of(line_ends)}") }
+  text + any_line()
+}
+
+fn any_line() -> Text {
+  var line = sim.one_of(labels)
+  for _ in 0..Sim.below(7) {
+    phrase = if Sim.below(5) < 2 { sim.one_of(numbers) } else { sim.one_of(other_words) }
+    for word in phrase.words() { line.add("{word}{any_gap(one_in: 20)}") }
+    line.add(any_gap(one_in: 4))
+  }
+
+  line
+}
+
+fn any_gap(one_in: Int) -> Text {
+  if Sim.below(one_in) == 0 { sim.one_of(gaps) } else { " " }
+}
