@@ -3,8 +3,8 @@ import ./channels { Channel }
 import ./exchange { Finding }
 import ./scanner
 import ./search { Search }
+import ./tokens { Token }
 import ./transcript { Transcript }
-import ./words { Token }
 
 pub const header = "line\tkind\tkhz\tspacing\treadback\n"
 
@@ -31,8 +31,9 @@ pub fn Listing.add_line(edit self, line: [u8], edit rows: Text) {
     none => scanner.tokenize(line, edit @tokens)
   }
 
+  @tokens.push(tokens.line_end)
   @findings.clear()
-  @transcript.read_line(line, @tokens, edit @findings)
+  @transcript.read_line(@tokens, edit @findings)
   for finding in @findings {
     match finding {
       :instruction(channel) => add_row(edit rows, @line_number, "instruction", channel, "-")

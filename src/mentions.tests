@@ -1,9 +1,9 @@
-import ./words
+import ./tokens
 
 // Describes each frequency in a line: its kilohertz if it's full, and else what kind it is.
 fn heard(voice: Voice, line: Str) -> Text {
   var found = List<Text>()
-  numbers.each_number(line, 0, words.plain_tokens(line), number => {
+  numbers.each_number(tokens.plain_tokens("{line}\n"), 0, number => {
     match as_frequency(number, voice) {
       some(:full(said)) => found.push("{said.khz()}")
       some(:shortened(_)) => found.push("shortened")

@@ -5,7 +5,7 @@ fn spelled(run: Digits) -> Text {
 // Describes each number as its lead, its digits, "?" if it's garbled, and "+" if it has a unit.
 fn numbers_in(line: Str) -> Text {
   var found = List<Text>()
-  each_number(line, 0, words.plain_tokens(line), number => {
+  each_number(tokens.plain_tokens("{line}\n"), 0, number => {
     var text = "{number.lead.name} {spelled(number.whole)}"
     if number.fraction is some(fraction) { text.add(".{spelled(fraction)}") }
     if number.is_garbled { text.add("?") }

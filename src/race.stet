@@ -2,7 +2,7 @@
 import extra/timing
 import ./scanner
 import ./search { Search }
-import ./words { Token }
+import ./tokens { Token, is_known_word }
 
 // A transcript held in memory and already cut into lines, so that only tokenizing is timed.
 pub type Lines { text: List<u8> = [], ends: List<Size> = [] }
@@ -35,7 +35,7 @@ pub fn run(lines: Lines) -> Text {
   report = timing.run((edit bench) => {
     bench.time("scanner", whole, count => checksum(lines, count, scanner.tokenize))
     bench.time("search", whole, count => {
-      checksum(lines, count, (line, edit tokens) => search.tokenize(line, edit tokens))
+      checksum(lines, count, (line, edit found) => search.tokenize(line, edit found))
     })
   })
 
@@ -48,7 +48,7 @@ fn count_agreed_tokens(lines: Lines, search: Search) -> Int {
     scanner.tokenize(lines.line(index), edit scanned)
     search.tokenize(lines.line(index), edit searched)
     if scanned != searched { fail Disagreement { line_number: index + 1 } }
-    count += scanned.size
+    count += scanned.count(is_known_word)
   }
 
   count
@@ -57,12 +57,10 @@ fn count_agreed_tokens(lines: Lines, search: Search) -> Int {
 // Tokenizes the first `count` lines into one reused list, as the list command does. The result
 // depends on the tokens, so that the compiler can't skip making them.
 fn checksum(lines: Lines, count: Int, tokenize: fn([u8], edit List<Token>)) -> Int {
-  var tokens = List<Token>(), sum = 0
+  var found = List<Token>(), sum = 0
   for index in 0..count {
-    tokenize(lines.line(index), edit tokens)
-    for token in tokens {
-      sum +%= token.start ^ token.end ^ Int(token.kind is :decimal)
-    }
+    tokenize(lines.line(index), edit found)
+    for token in found { sum += token }
   }
 
   sum

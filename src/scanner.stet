@@ -1,7 +1,8 @@
 // The hand-written tokenizer. It finds the edges of words 64 bytes at a time, and looks each word
 // up in a perfect hash table.
 import masks
-import ./words { Kind, Token, vocabulary }
+import ./tokens { Token, of_kind, of_nonletter, plain_tokens, unknown_word }
+import ./words { Kind, vocabulary }
 
 const block_size = 64
 const slot_bits = 10
@@ -14,27 +15,26 @@ type Slot { head: u64 = 0, tail: u64 = 0, size: u8 = 0, kind: Kind = :link }
 const multiplier: u64 = find_multiplier()
 const slots: List<Slot> = fill_slots()
 
-// Replaces `tokens` with the known words of the line.
-pub simd fn tokenize(line: [u8], edit tokens: List<Token>) {
-  tested claim tokens == words.plain_tokens(line)
+// Replaces `found` with the tokens of the text.
+pub simd fn tokenize(text: [u8], edit found: List<Token>) {
+  tested claim found == plain_tokens(text)
 
-  tokens.clear()
-  var start: Size = 0, is_in_word = false
+  found.clear()
+  var start: Size = 0
 
-  // The range is inclusive so that a word that ends the line always has a last edge.
-  for block in 0..=line.size by block_size {
-    letters = letters_at(line, block)
-    var edges = letters ^ ((letters <<% 1) | u64(is_in_word))
-    while edges != 0 {
-      at = block + masks.first_set_bit(edges)
-      edges = masks.clear_first_set_bit(edges)
-      if not is_in_word {
-        start = at
-      } else if look_up(line, start, at) is some(kind) {
-        tokens.push(Token { kind, start, end: at })
+  // The range is inclusive so that a word that ends the text has something after it.
+  for block in 0..=text.size by block_size {
+    var others = ~letters_at(text, block)
+    while others != 0 {
+      at = block + masks.first_set_bit(others)
+      others = masks.clear_first_set_bit(others)
+      if start < at {
+        found.push(look_up(text, start, at).map(of_kind) else unknown_word)
       }
 
-      is_in_word = not is_in_word
+      if at == text.size { return }
+      if of_nonletter(text, at) is some(token) { found.push(token) }
+      start = at + 1
     }
   }
 }

@@ -1,27 +1,24 @@
 import ./sample_lines { Piece, line_of }
 
 fn scanned(line: [u8]) -> List<Token> {
-  var tokens = [Token { kind: :link, start: 0, end: 0 }] + List<Token>()  // This has to be dropped.
-  tokenize(line, edit tokens)
-  tokens
+  var found: List<Token> = [tokens.link]  // This has to be dropped.
+  tokenize(line, edit found)
+  found
 }
 
 test "only whole words count, in any case" {
-  expect scanned("NINER-Point someone, ones tree") == [
-    Token { kind: :digit(9), start: 0, end: 5 },
-    Token { kind: :decimal, start: 6, end: 11 },
-    Token { kind: :digit(3), start: 26, end: 30 },
-  ]
+  expect scanned("NINER-Point someone, ones tree")
+    == [9, tokens.mark, tokens.decimal, tokens.unknown_word, tokens.pause, tokens.unknown_word, 3]
 }
 
 test "each known word is found, and isn't with any letter changed" {
   for word in vocabulary {
     size = word.spelling.size
-    expect scanned(word.spelling) == [Token { kind: word.kind, start: 0, end: size }]
+    expect scanned(word.spelling) == [tokens.of_kind(word.kind)]
     for at in 0..size {
       var changed = copy word.spelling.bytes
       changed[at] = 'z' - u8(changed[at] == 'z')
-      expect scanned(changed).is_empty()
+      expect scanned(changed) == [tokens.unknown_word]
     }
   }
 }
@@ -29,11 +26,11 @@ test "each known word is found, and isn't with any letter changed" {
 test "a word may cross a block's edge, or end at it" {
   for start in 0..140 {
     line = " ".repeat(start) + "controller"
-    expect scanned(line) == [Token { kind: :station, start, end: start + 10 }]
+    expect scanned(line) == [tokens.station]
   }
 }
 
 test "it agrees with the plain tokenizer" (pieces: List<Piece>) {
   line = line_of(pieces)
-  expect scanned(line) == words.plain_tokens(line)
+  expect scanned(line) == tokens.plain_tokens(line)
 }

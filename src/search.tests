@@ -6,14 +6,13 @@ fn expect_agreement(search: Search, line: [u8]) {
   search.tokenize(line, edit searched)
   scanner.tokenize(line, edit scanned)
   expect searched == scanned
-  expect searched == words.plain_tokens(line)
+  expect searched == tokens.plain_tokens(line)
 }
 
 test "the longest word wins, and a word inside another doesn't count" {
-  var tokens = List<Token>()
-  Search.new().tokenize("Niner someone sixteens oneone CONTROLLER", edit tokens)
-  expect tokens
-    == [Token { kind: :digit(9), start: 0, end: 5 }, Token { kind: :station, start: 30, end: 40 }]
+  var found = List<Token>()
+  Search.new().tokenize("Niner someone sixteens oneone CONTROLLER", edit found)
+  expect found == [9, unknown_word, unknown_word, unknown_word, tokens.station]
 }
 
 test "both tokenizers agree on each known word, with any byte beside it" {

@@ -3,7 +3,7 @@ import ./digits { Digits }
 import ./exchange { Exchange, Finding }
 import ./mentions { Voice }
 import ./numbers { Number }
-import ./words { Token }
+import ./tokens { Token }
 
 pub type Transcript {
   exchange: Exchange = Exchange.new(),
@@ -14,29 +14,28 @@ pub type Transcript {
 
 pub fn Transcript.new() -> Transcript { Transcript {} }
 
-// Reads the next line, whose tokens are `tokens`, and adds what it finds to `findings`.
-pub fn Transcript.read_line(edit self, line: [u8], tokens: [Token], edit findings: List<Finding>) {
+// Reads the next line's tokens, and adds what it finds to `findings`.
+pub fn Transcript.read_line(edit self, line: [Token], edit findings: List<Finding>) {
   // Nothing is carried from one exchange to the next.
-  claim if line.trim().is_empty() {
+  claim if line[0] == tokens.line_end {
     @exchange.latest_full is none and @exchange.instructed is none
   }
 
-  if line.trim().is_empty() {
+  if line[0] == tokens.line_end {
     @exchange = Exchange.new()
     @other_numbers.clear()
     return
   }
 
   from = label_end(line) else 0
-  first = tokens.find_where(token => token.start >= from) else tokens.size
   is_controller = if from > 0 {
-    tokens[..first].any(token => token.kind is :station)
+    line[..from].has(tokens.station)
   } else {
-    not @exchange.awaits_readback and tokens.any(token => token.kind is :handoff)
+    not @exchange.awaits_readback and line.has(tokens.handoff)
   }
 
   if is_controller { @other_numbers.clear() }
-  numbers.each_number(line, from, tokens[first..], number => {
+  numbers.each_number(line, from, number => {
     finding = if is_controller { @hear_controller(number) } else { @hear_pilot(number) }
     if finding is some(found) { findings.push(found) }
   })
@@ -68,12 +67,9 @@ fn Transcript.hear_pilot(edit self, number: Number) -> Finding? {
   if @exchange.fits_instruction(spoken) { @exchange.read_back(:garbled) } else { none }
 }
 
-// Returns the offset just past the colon of the speaker's label. A time may come before the label,
-// so a colon doesn't count before the first letter, or if a numeral follows it.
-fn label_end(line: [u8]) -> Size? {
-  var at = try line.find_where(byte => byte.is_letter())
-  loop {
-    at += (try line[at..].find(':')) + 1
-    if not (line.get(at) is some(next) and next.is_digit()) { return at }
-  }
+// Returns the position just past the colon of the speaker's label. A time may come before the
+// label, so a colon doesn't count before the first word.
+fn label_end(line: [Token]) -> Size? {
+  first = try line.find_where(token => tokens.is_known_word(token) or token == tokens.unknown_word)
+  first + (try line[first..].find(tokens.colon)) + 1
 }

@@ -5,10 +5,10 @@ fn khz_of(channel: Channel?) -> Text { channel.map(known => "{known.khz}") else 
 
 // Describes each instruction as "give" and its kilohertz, and each readback by its verdict.
 fn found_in(lines: [Str]) -> Text {
-  var transcript = Transcript.new(), tokens = List<Token>(), findings = List<Finding>()
+  var transcript = Transcript.new(), said = List<Token>(), findings = List<Finding>()
   for line in lines {
-    scanner.tokenize(line, edit tokens)
-    transcript.read_line(line, tokens, edit findings)
+    scanner.tokenize("{line}\n", edit said)
+    transcript.read_line(said, edit findings)
   }
 
   findings

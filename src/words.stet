@@ -1,6 +1,6 @@
-// The known words, and the tokens that both tokenizers make of them.
+// The known words.
 //
-// A word is a whole run of ASCII letters, in either case. Only known words become tokens.
+// A word is a whole run of ASCII letters, in either case.
 import ./channels { UpTo9 }
 
 pub type Kind =
@@ -14,9 +14,6 @@ pub type Kind =
   | acknowledgment  // Opens a readback.
   | link            // Stands between a word and its number.
   | hesitation      // May come anywhere, even inside a number.
-
-// A known word, and its byte offsets in the line.
-pub data Token { kind: Kind, start: Size, end: Size }
 
 pub data Word { spelling: Text, kind: Kind }
 
@@ -47,22 +44,6 @@ pub const vocabulary: List<Word> = spelled(:digit(0), "zero oh")
 
 fn spelled(kind: Kind, spellings: Str) -> List<Word> {
   spellings.words().map(spelling => Word { spelling, kind })
-}
-
-// What a tokenizer has to return, worked out in the slow and obvious way.
-pub fn plain_tokens(line: [u8]) -> List<Token> {
-  var tokens = List<Token>(), start = 0
-  for end in 0..=line.size {
-    if end < line.size and line[end].is_letter() { continue }
-    spelling = line[start..end].lower_ascii()
-    if vocabulary.first_where(word => word.spelling.bytes == spelling) is some(word) {
-      tokens.push(Token { kind: word.kind, start, end })
-    }
-
-    start = end + 1
-  }
-
-  tokens
 }
 
 test "each word is in lower-case letters, and is listed once" {
