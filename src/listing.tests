@@ -1,11 +1,21 @@
+import sim
 import ./plain
 import ./sample_lines { Piece, line_of }
 import ./sample_transcripts { any_transcript }
 
-fn listed(tokenizer: Tokenizer, lines: [List<u8>]) -> Text {
-  var lister = Listing.new(tokenizer), rows = ""
-  for line in lines { lister.add_line(line, edit rows) }
+fn listed_in_pieces(tokenizer: Tokenizer, pieces: [List<u8>]) -> Text {
+  search = if tokenizer is :search { Search.new() } else { none }
+  var lister = Listing.new(), rows = ""
+  for piece in pieces {
+    lister.add(Part.of(piece, search))
+    rows.add(lister.rows)
+  }
+
   rows
+}
+
+fn listed(tokenizer: Tokenizer, lines: [List<u8>]) -> Text {
+  listed_in_pieces(tokenizer, [lines.join("\n")])
 }
 
 // Digits are most of the cases, so that generated lines often hold something like a frequency.
@@ -53,9 +63,10 @@ test "any bytes give the same rows with either tokenizer" (lines: List<List<Piec
   expect listed(:scanner, text) == listed(:search, text)
 }
 
-test "generated transcripts give the plain version's rows" (line_count: u8) {
+test "generated transcripts give the plain version's rows, however they're cut" (line_count: u8) {
   text = any_transcript(line_count % 40)
   trace(text)
-  lines = text.lines().map(line => copy line.bytes)
-  expect listed(each(Tokenizer.all), lines) == plain.rows_of(text)
+  lines = text.bytes.split_inclusive('\n')
+  pieces = lines.chunks(1 + Sim.below(40)).map(some_lines => concat(some_lines))
+  expect listed_in_pieces(each(Tokenizer.all), pieces) == plain.rows_of(text)
 }

@@ -2,8 +2,10 @@
 import cli
 import io
 import printf
-import ./listing { Listing, Tokenizer }
+import ./listing { Listing, Part, Tokenizer }
+import ./pieces
 import ./race
+import ./search { Search }
 
 // Finds the frequency changes in transcripts of pilots and controllers.
 type Command =
@@ -20,16 +22,18 @@ Command is cli.Cli
 ListOptions is cli.Cli { tokenizer as "--tokenizer" }
 
 fn list(file: cli.FileOrDash, tokenizer: Tokenizer) {
-  var lister = Listing.new(tokenizer), rows = ""
-  io.with_stdout(print => {
-    input = io.reader_or_stdin(file.path())
-    print(listing.header)
-    input.each_line(line => {
-      rows.clear()
-      lister.add_line(line, edit rows)
-      if not rows.is_empty() { print(rows) }
-    })
-  })
+  input = pieces.open(file.path())
+  search = if tokenizer is :search { Search.new() } else { none }
+  io.write_stdout(listing.header)
+  _ = pieces.fold(
+    input,
+    Listing.new(),
+    lines => Part.of(lines, search),
+    (edit lister, take part) => {
+      lister.add(part)
+      if not lister.rows.is_empty() { io.write_stdout(lister.rows) }
+    },
+  )
 }
 
 fn time(file: cli.FileOrDash) {
@@ -52,6 +56,7 @@ fn main() -> u8 {
     return match e {
       race.Disagreement(at) =>
         io.report(1, "readbacks: the tokenizers differ on line {at.line_number}")
+      io.Error { reason: :closed, .. } => 141  // As a C program's, after `| head`.
       io.Error(reason) => io.report(2, "readbacks: {reason}")
     }
   }

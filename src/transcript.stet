@@ -14,8 +14,22 @@ pub type Transcript {
 
 pub fn Transcript.new() -> Transcript { Transcript {} }
 
-// Reads the next line's tokens, and adds what it finds to `findings`.
-pub fn Transcript.read_line(edit self, line: [Token], edit findings: List<Finding>) {
+// A finding, and the index of its line among those that were read with it.
+pub data Found { line: Size, finding: Finding }
+
+// Reads the tokens of some whole lines, adds what it finds to `found`, and counts the lines.
+pub fn Transcript.read(edit self, said: [Token], edit found: List<Found>) -> Size {
+  var start = 0, line = 0
+  while said[start..].find(tokens.line_end) is some(size) {
+    @read_line(said[start..=start + size], line, edit found)
+    start += size + 1
+    line += 1
+  }
+
+  line
+}
+
+fn Transcript.read_line(edit self, line: [Token], index: Size, edit found: List<Found>) {
   // Nothing is carried from one exchange to the next.
   claim if line[0] == tokens.line_end {
     @exchange.latest_full is none and @exchange.instructed is none
@@ -37,7 +51,7 @@ pub fn Transcript.read_line(edit self, line: [Token], edit findings: List<Findin
   if is_controller { @other_numbers.clear() }
   numbers.each_number(line, from, number => {
     finding = if is_controller { @hear_controller(number) } else { @hear_pilot(number) }
-    if finding is some(found) { findings.push(found) }
+    if finding is some(heard) { found.push(Found { line: index, finding: heard }) }
   })
 }
 

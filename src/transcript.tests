@@ -5,14 +5,14 @@ fn khz_of(channel: Channel?) -> Text { channel.map(known => "{known.khz}") else 
 
 // Describes each instruction as "give" and its kilohertz, and each readback by its verdict.
 fn found_in(lines: [Str]) -> Text {
-  var transcript = Transcript.new(), said = List<Token>(), findings = List<Finding>()
+  var transcript = Transcript.new(), said = List<Token>(), found = List<Found>()
   for line in lines {
     scanner.tokenize("{line}\n", edit said)
-    transcript.read_line(said, edit findings)
+    _ = transcript.read(said, edit found)
   }
 
-  findings
-    .map(finding => match finding {
+  found
+    .map(one => match one.finding {
       :instruction(channel) => "give {khz_of(channel)}"
       :readback(channel, verdict) => "{verdict.name} {khz_of(channel)}"
     })
