@@ -4,7 +4,7 @@ import io
 import printf
 import ./listing { Listing, Part, Tokenizer }
 import ./pieces
-import ./race
+import ./race { Lap, Race }
 import ./search { Search }
 
 // Finds the frequency changes in transcripts of pilots and controllers.
@@ -37,9 +37,10 @@ fn list(file: cli.FileOrDash, tokenizer: Tokenizer) {
 }
 
 fn time(file: cli.FileOrDash) {
-  var lines = race.Lines.new()
-  io.reader_or_stdin(file.path()).each_line(line => lines.add(line))
-  report = race.run(lines)
+  input = pieces.open(file.path())
+  size = input.size()
+  search = Search.new()
+  report = pieces.fold(input, Race.new(), lines => Lap.of(lines, size, search), Race.add).report()
   io.with_stdout(print => print("{printf.replace_control_chars(file.text())}: {report}"))
 }
 

@@ -20,6 +20,14 @@ pub fn open(path: Path?, piece_size: Size = usual_piece_size) -> Input {
   :stream(reader)
 }
 
+// Returns none for a pipe or a terminal.
+pub fn Input.size(self) -> Size? {
+  match self {
+    :large_file(large) => large.size
+    :stream(reader) => reader.size()
+  }
+}
+
 // Calls `work` on each piece, and passes the results to `add` in order. No piece is empty, and only
 // the last may end without a line feed.
 pub inline fn fold<S: Owned, R: Copy + Owned, E: Copy>(

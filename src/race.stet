@@ -1,67 +1,116 @@
 // Times the two tokenizers against each other.
+//
+// Each piece of a transcript is timed by itself, just after it's read, which is also when the list
+// command tokenizes it. The pieces' times are then added up, round by round.
 import extra/timing
 import ./scanner
 import ./search { Search }
-import ./tokens { Token, is_known_word }
+import ./tokens { Token }
 
-// A transcript held in memory and already cut into lines, so that only tokenizing is timed.
-pub type Lines { text: List<u8> = [], ends: List<Size> = [] }
+// This is the fewest rounds in which extra/timing can tell that one case is faster.
+const rounds = 6
 
-pub fn Lines.new() -> Lines { Lines {} }
+// A short file or piece is tokenized repeatedly in each round, to fill this much time in all.
+const least_time_for_file = 100ms
+const least_time_for_piece = 300us
 
-pub fn Lines.add(edit self, line: [u8]) {
-  @text.extend(line)
-  @ends.push(@text.size)
+// What was learned from one piece.
+pub type Lap {
+  line_count: Size,
+  token_count: Size,
+  differing_line: Size?,  // Its index in the piece.
+  is_empty: Bool,         // The piece has only line endings, after any byte-order mark.
+  has_mark: Bool,
+  cases: List<timing.Case>,
 }
 
-fn Lines.line(self, index: Int) -> [u8] {
-  @text[(if index == 0 { 0 } else { @ends[index - 1] })..@ends[index]]
+// Times both tokenizers on some whole lines, from a file whose size may not be known.
+pub fn Lap.of(lines: [u8], file_size: Size?, search: Search) -> Lap {
+  pieces_in_file = file_size.map(size => size / lines.size)
+  share = if pieces_in_file is some(count) and count > 0 { least_time_for_file / count } else { 0s }
+  options = timing.Options { rounds, time_per_case: max(share, least_time_for_piece) }
+
+  // The input is the size of the piece, which saves copying it.
+  whole = timing.inputs_with_size([lines.size], "B", size => size)
+  var scanned = List<Token>(), searched = List<Token>()
+  report = timing.run(options, (edit bench) => {
+    bench.time("scanner", whole, size => scanner.tokenize(lines[..size], edit scanned))
+    bench.time("search", whole, size => search.tokenize(lines[..size], edit searched))
+  })
+
+  Lap {
+    line_count: count_line_ends(scanned) + Int(not lines.ends_with("\n")),
+    token_count: count_known_words(scanned),
+    differing_line: first_differing_line(scanned, searched),
+    is_empty: has_only_line_endings(lines.strip_prefix(byte_order_mark) else lines),
+    has_mark: lines.starts_with(byte_order_mark),
+    cases: report.cases,
+  }
+}
+
+const byte_order_mark: [u8; 3] = [0xef, 0xbb, 0xbf]
+
+fn has_only_line_endings(text: [u8]) -> Bool {
+  for at, byte in text {
+    if not (byte == '\n' or text[at..].starts_with("\r\n")) { return false }
+  }
+
+  true
+}
+
+simd fn count_line_ends(said: [Token]) -> Size { said.count(token => token == tokens.line_end) }
+
+simd fn count_known_words(said: [Token]) -> Size { said.count(tokens.is_known_word) }
+
+fn first_differing_line(first: [Token], second: [Token]) -> Size? {
+  if first == second { none } else { count_line_ends(first.common_prefix(second)) }
 }
 
 // The tokenizers gave different tokens for this line, which is a bug in one of them.
 pub data Disagreement { line_number: Int }
 
-// Checks that the tokenizers agree on each line, and then times them. Returns the report.
-pub fn run(lines: Lines) -> Text {
-  search = Search.new()
-  token_count = count_agreed_tokens(lines, search)
-  summary = "{lines.ends.size.with_noun("line", "lines")}, "
-    + "{token_count.with_noun("token", "tokens")}, the same from both tokenizers\n"
-  if lines.text.is_empty() { return summary + "There's nothing to time.\n" }
-
-  // One call tokenizes the whole transcript. Its input is a count of lines, as the lines themselves
-  // are too large to copy.
-  whole = timing.inputs_with_size([lines.ends.size], "B", _ => lines.text.size)
-  report = timing.run((edit bench) => {
-    bench.time("scanner", whole, count => checksum(lines, count, scanner.tokenize))
-    bench.time("search", whole, count => {
-      checksum(lines, count, (line, edit found) => search.tokenize(line, edit found))
-    })
-  })
-
-  "{summary}{report.comparison_text("search")}\n"
+pub type Race {
+  line_count: Int = 0,
+  token_count: Int = 0,
+  has_text: Bool = false,
+  cases: List<timing.Case> = [],
 }
 
-fn count_agreed_tokens(lines: Lines, search: Search) -> Int {
-  var scanned = List<Token>(), searched = List<Token>(), count = 0
-  for index in 0..lines.ends.size {
-    scanner.tokenize(lines.line(index), edit scanned)
-    search.tokenize(lines.line(index), edit searched)
-    if scanned != searched { fail Disagreement { line_number: index + 1 } }
-    count += scanned.count(is_known_word)
+pub fn Race.new() -> Race { Race {} }
+
+// Adds the next piece's lap.
+pub fn Race.add(edit self, take lap: Lap) {
+  if lap.differing_line is some(index) {
+    fail Disagreement { line_number: @line_count + index + 1 }
   }
 
-  count
+  // A byte-order mark is text, except at the start of the file.
+  if not lap.is_empty or (lap.has_mark and @line_count > 0) { @has_text = true }
+  @line_count += lap.line_count
+  @token_count += lap.token_count
+  @cases = if @cases.is_empty() {
+    lap.cases
+  } else {
+    List.filled_by(@cases.size, index => sum_of(@cases[index], lap.cases[index]))
+  }
 }
 
-// Tokenizes the first `count` lines into one reused list, as the list command does. The result
-// depends on the tokens, so that the compiler can't skip making them.
-fn checksum(lines: Lines, count: Int, tokenize: fn([u8], edit List<Token>)) -> Int {
-  var found = List<Token>(), sum = 0
-  for index in 0..count {
-    tokenize(lines.line(index), edit found)
-    for token in found { sum += token }
+fn sum_of(first: timing.Case, second: timing.Case) -> timing.Case {
+  // If the clock didn't advance, a case has just one round, which took no time.
+  if second.samples_ns.size > first.samples_ns.size { return sum_of(second, first) }
+  var samples_ns = copy first.samples_ns
+  for round, sample in second.samples_ns { samples_ns[round] += sample }
+  timing.Case {
+    ..first,
+    samples_ns,
+    overhead_ns: first.overhead_ns + second.overhead_ns,
+    mean_input_size: first.mean_input_size + second.mean_input_size,
   }
+}
 
-  sum
+pub fn Race.report(self) -> Text {
+  summary = "{@line_count.with_noun("line", "lines")}, "
+    + "{@token_count.with_noun("token", "tokens")}, the same from both tokenizers\n"
+  if not @has_text { return summary + "There's nothing to time.\n" }
+  "{summary}{timing.Report { cases: @cases }.comparison_text("search")}\n"
 }
