@@ -1,104 +1,170 @@
-// The hand-written tokenizer. It finds the edges of words 64 bytes at a time, and looks each word
-// up in a perfect hash table.
-import masks
-import ./tokens { Token, of_kind, of_nonletter, plain_tokens, unknown_word }
-import ./words { Kind, vocabulary }
+// The hand-written tokenizer. It packs each word into a 64-bit key, and looks up sixteen keys at a
+// time in a perfect hash table.
+import cpu/simd
+import cpu/simd512
+import ./strips { Strip, block_size, max_blocks, strip_size }
+import ./tokens { Token }
+import ./words { vocabulary }
 
-const block_size = 64
+// A key has the token's first eight codes, a byte for each, and this flag on its last code.
+const last_flag: u8 = 0x80
+const last_flags: u64 = 0x8080_8080_8080_8080
+
+// That leaves two bits of each byte, which are just enough for two more codes.
+const longest_word = 10
+const in_spare_bits: [u32; 256] = fill_spare_bits()
+
+const lanes = 16
 const slot_bits = 10
-const lower_case_bits: u64 = 0x2020_2020_2020_2020
-
-// A known word. `head` and `tail` are its first and last eight letters, which is all of a word of
-// up to sixteen. An empty slot has a size of 0.
-type Slot { head: u64 = 0, tail: u64 = 0, size: u8 = 0, kind: Kind = :link }
-
 const multiplier: u64 = find_multiplier()
-const slots: List<Slot> = fill_slots()
+
+// A hash's top bits choose a slot. The slot has the other bits of its own hash, and then its token.
+// No two keys have the same hash, as the multiplier is odd, so that's as good as comparing keys.
+const slots: [u64; 1 << slot_bits] = fill_slots()
 
 // Replaces `found` with the tokens of the text.
 pub simd fn tokenize(text: [u8], edit found: List<Token>) {
-  tested claim found == plain_tokens(text)
+  tested claim found == tokens.plain_tokens(text)
 
+  simd512.enable()
+  simd.enable_gathers()
   found.clear()
-  var start: Size = 0
 
-  // The range is inclusive so that a word that ends the text has something after it.
-  for block in 0..=text.size by block_size {
-    var others = ~letters_at(text, block)
-    while others != 0 {
-      at = block + masks.first_set_bit(others)
-      others = masks.clear_first_set_bit(others)
-      if start < at {
-        found.push(look_up(text, start, at).map(of_kind) else unknown_word)
-      }
+  // These have room for what's stored past the last token.
+  var strip = Strip {}
+  var heads = [u64(0); strip_size + block_size], looked_up = [u8(0); strip_size + lanes]
+  for from in 0..text.size by strip_size {
+    strip.load(text, from, last_flag)
+    fold_long_words(edit strip)
 
-      if at == text.size { return }
-      if of_nonletter(text, at) is some(token) { found.push(token) }
-      start = at + 1
+    var count: Size = 0
+    for block in 0..strip.block_count {
+      codes = strip.codes[block * block_size..][..block_size + 8]
+      edit stored = heads[count..][..block_size]
+      count += strips.each_bit(strip.starts[block], strips.usual_tokens_in_block, (index, at) => {
+        stored[index] = codes.load_le64(at)
+      })
     }
+
+    for at in 0..count by lanes { look_up(heads[at..][..lanes], edit looked_up[at..][..lanes]) }
+    found.extend(looked_up[..count])
   }
 }
 
-// Returns a bit for each letter in the block that starts at `at`.
-inline fn letters_at(line: [u8], at: Size) -> u64 {
-  require at <= line.size
+// Puts the ninth and tenth codes of each long word in the spare bits of its first eight.
+inline fn fold_long_words(edit strip: Strip) {
+  var long_starts = [u64(0); max_blocks]
+  for block in 0..max_blocks {
+    var starts = strip.starts[block]
+    for ahead in 0..=8 {
+      starts &= (strip.letters[block] >> ahead) | (strip.letters[block + 1] <<% 1 <<% (63 - ahead))
+    }
 
-  if at + block_size <= line.size { return masks.bitmask_x64(k => line[at + k].is_letter()) }
-  var padded = [u8(0); block_size]
-  padded[..line.size - at].copy_from(line[at..])
-  masks.bitmask_x64(k => padded[k].is_letter())
+    long_starts[block] = starts
+  }
+
+  // At most eight long words start in a block.
+  var offsets = [u16(0); 8 * max_blocks + block_size], count: Size = 0
+  for block in 0..strip.block_count {
+    edit stored = offsets[count..][..block_size]
+    count += strips.each_bit(long_starts[block], 2, (index, at) => {
+      stored[index] = u16(block * block_size + at)
+    })
+  }
+
+  for at in offsets[..count] {
+    edit word = strip.codes[at..][..longest_word]
+    tail = up_to_last(u64(word.load_le16(8)))
+    word.store_le64(0, with_tail(word.load_le64(0), tail))
+  }
 }
 
-inline fn look_up(line: [u8], start: Size, end: Size) -> Kind? {
-  require start < end <= line.size
-
-  size = end - start
-  head = head_of(line[start..], size)
-  slot = slots[slot_of(head, size, multiplier)]
-  if slot.head != head or Int(slot.size) != size { return none }
-  if size > 8 and slot.tail != (line.load_le64(end - 8) | lower_case_bits) { return none }
-  slot.kind
+// Drops what follows the token's last code.
+inline fn up_to_last(codes: u64) -> u64 {
+  flags = codes & last_flags
+  codes & (flags ^ (flags -% 1))
 }
 
-// Returns the first eight letters of the word at the start of `text`, in lower case.
-inline fn head_of(text: [u8], size: Size) -> u64 {
-  require size > 0
-
-  (text.load_le64_padded() | lower_case_bits) & (u64.max_value() >> (64 - 8 * min(size, 8)))
+inline fn with_tail(head: u64, tail: u64) -> u64 {
+  head | u64(in_spare_bits[u8.wrap(tail)]) | (u64(in_spare_bits[u8.wrap(tail >> 8)]) << 32)
 }
 
-// The size is mixed in because two words, such as "contact" and "contacting", may begin alike.
-inline fn slot_of(head: u64, size: Size, by: u64) -> Int {
-  Int(((head +% u64(size)) *% by) >> (64 - slot_bits))
+inline fn look_up(heads: [u64], edit found: [Token]) {
+  require heads.size == lanes, found.size == lanes
+
+  var hashes = [u64(0); lanes], rests = [u64(0); lanes]
+  for k in 0..lanes { hashes[k] = up_to_last(heads[k]) *% multiplier }
+  for k in 0..lanes {
+    rests[k] = slots[slot_of(hashes[k])] ^ (hashes[k] <<% slot_bits)
+  }
+
+  // If the hash matched, only the token is left. Anything else is larger than every token.
+  for k in 0..lanes { found[k] = u8(min(rests[k], u64(tokens.unknown_word))) }
 }
 
-fn slot_of_word(spelling: [u8], by: u64) -> Int {
-  slot_of(head_of(spelling, spelling.size), spelling.size, by)
+inline fn slot_of(hash: u64) -> Int { Int(hash >> (64 - slot_bits)) }
+
+// The rest of this file runs at build time.
+
+fn fill_spare_bits() -> [u32; 256] {
+  var spread = [u32(0); 256]
+  for byte in 0..256 {
+    for pair in 0..4 {
+      spread[byte] |= u32((byte >> (2 * pair)) & 3) << (8 * pair + 5)
+    }
+  }
+
+  spread
 }
 
-// Returns a multiplier that gives each known word a slot of its own. This runs at build time.
+data Entry { key: u64, token: Token }
+
+fn entries() -> List<Entry> {
+  var all = vocabulary.map(word => {
+    Entry { key: key_of(word.spelling), token: tokens.of_kind(word.kind) }
+  })
+
+  for index, token in strips.nonletters {
+    all.push(Entry { key: u64((strips.first_nonletter_code + u8(index)) | last_flag), token })
+  }
+
+  all
+}
+
+fn key_of(spelling: [u8]) -> u64 {
+  if spelling.size > longest_word { panic("a key has room for ten letters") }
+  var codes = [u8(0); longest_word]
+  for at, letter in spelling { codes[at] = strips.code_of_letter(letter) }
+  codes[spelling.size - 1] |= last_flag
+  with_tail(codes.load_le64(0), u64(codes.load_le16(8)))
+}
+
+// Returns an odd multiplier that gives each entry a slot of its own.
 fn find_multiplier() -> u64 {
+  all = entries()
   var candidate: u64 = 1
-  for _ in 0..10_000 {
+  for _ in 0..100_000 {
     candidate *%= 0x9e37_79b9_7f4a_7c15
-    used = Set.of(vocabulary.map(word => slot_of_word(word.spelling, candidate)))
-    if used.size == vocabulary.size { return candidate }
+    if spreads(all, candidate) { return candidate }
   }
 
-  panic("the vocabulary needs more slots, or two words have the same size and first eight letters")
+  panic("the vocabulary needs more slots")
 }
 
-fn fill_slots() -> List<Slot> {
-  var filled = List.filled(1 << slot_bits, Slot {})
-  for word in vocabulary {
-    letters = word.spelling.bytes
-    if letters.size > 16 { panic("a slot holds at most sixteen letters") }
-    filled[slot_of_word(letters, multiplier)] = Slot {
-      head: head_of(letters, letters.size),
-      tail: letters.last_items(8).load_le64_padded(),
-      size: u8(letters.size),
-      kind: word.kind,
-    }
+fn spreads(all: [Entry], by: u64) -> Bool {
+  var is_used = [false; 1 << slot_bits]
+  for entry in all {
+    if replace(edit is_used[slot_of(entry.key *% by)], true) { return false }
+  }
+
+  true
+}
+
+fn fill_slots() -> [u64; 1 << slot_bits] {
+  var filled = [u64(tokens.unknown_word); 1 << slot_bits]
+  for entry in entries() {
+    hash = entry.key *% multiplier
+    filled[slot_of(hash)] = (hash <<% slot_bits) | u64(entry.token)
   }
 
   filled

@@ -20,6 +20,8 @@ test "each known word is found, and isn't with any letter changed" {
       changed[at] = 'z' - u8(changed[at] == 'z')
       expect scanned(changed) == [tokens.unknown_word]
     }
+
+    expect scanned("{word.spelling}z") == [tokens.unknown_word]
   }
 }
 
@@ -28,6 +30,19 @@ test "a word may cross a block's edge, or end at it" {
     line = " ".repeat(start) + "controller"
     expect scanned(line) == [tokens.station]
   }
+}
+
+test "a word may cross a strip's edge, or end at it" {
+  for start in strip_size - 12..strip_size + 2 {
+    text = " ".repeat(start) + "controller controllers xcontroller"
+    expect scanned(text) == [tokens.station, tokens.unknown_word, tokens.unknown_word]
+    expect scanned(" ".repeat(start) + ":1") == [tokens.pause, tokens.numeral]
+  }
+}
+
+test "a strip may be full of tokens, or of long words" {
+  expect scanned(",".repeat(2 * strip_size)) == List.filled(2 * strip_size, tokens.pause)
+  expect scanned("departure ".repeat(1000)) == List.filled(1000, tokens.station)
 }
 
 test "it agrees with the plain tokenizer" (pieces: List<Piece>) {
