@@ -4,7 +4,7 @@
 // transcript can be read by itself, on any core, and only what precedes it has to wait its turn.
 import ./channels { Channel }
 import ./scanner
-import ./search { Search }
+import ./search
 import ./tokens { Token }
 import ./transcript { Found, Transcript }
 
@@ -20,12 +20,12 @@ pub type Part {
 
 type Rest { found: List<Found>, line_count: Size, transcript: Transcript }
 
-// Reads some whole lines. `search` is none if the scanner was chosen.
-pub fn Part.of(lines: [u8], search: Search?) -> Part {
+// Reads some whole lines.
+pub fn Part.of(lines: [u8], tokenizer: Tokenizer) -> Part {
   var said = List<Token>()
-  match search {
-    some(chosen) => chosen.tokenize(lines, edit said)
-    none => scanner.tokenize(lines, edit said)
+  match tokenizer {
+    :scanner => scanner.tokenize(lines, edit said)
+    :search => search.tokenize(lines, edit said)
   }
 
   if not lines.ends_with("\n") { said.push(tokens.line_end) }

@@ -4,10 +4,9 @@ import ./sample_lines { Piece, line_of }
 import ./sample_transcripts { any_transcript }
 
 fn listed_in_pieces(tokenizer: Tokenizer, pieces: [List<u8>]) -> Text {
-  search = if tokenizer is :search { Search.new() } else { none }
   var lister = Listing.new(), rows = ""
   for piece in pieces {
-    lister.add(Part.of(piece, search))
+    lister.add(Part.of(piece, tokenizer))
     rows.add(lister.rows)
   }
 

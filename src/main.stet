@@ -5,7 +5,6 @@ import printf
 import ./listing { Listing, Part, Tokenizer }
 import ./pieces
 import ./race { Lap, Race }
-import ./search { Search }
 
 // Finds the frequency changes in transcripts of pilots and controllers.
 type Command =
@@ -23,12 +22,11 @@ ListOptions is cli.Cli { tokenizer as "--tokenizer" }
 
 fn list(file: cli.FileOrDash, tokenizer: Tokenizer) {
   input = pieces.open(file.path())
-  search = if tokenizer is :search { Search.new() } else { none }
   io.write_stdout(listing.header)
   _ = pieces.fold(
     input,
     Listing.new(),
-    lines => Part.of(lines, search),
+    lines => Part.of(lines, tokenizer),
     (edit lister, take part) => {
       lister.add(part)
       if not lister.rows.is_empty() { io.write_stdout(lister.rows) }
@@ -39,8 +37,7 @@ fn list(file: cli.FileOrDash, tokenizer: Tokenizer) {
 fn time(file: cli.FileOrDash) {
   input = pieces.open(file.path())
   size = input.size()
-  search = Search.new()
-  report = pieces.fold(input, Race.new(), lines => Lap.of(lines, size, search), Race.add).report()
+  report = pieces.fold(input, Race.new(), lines => Lap.of(lines, size), Race.add).report()
   io.with_stdout(print => print("{printf.replace_control_chars(file.text())}: {report}"))
 }
 

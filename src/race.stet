@@ -4,7 +4,7 @@
 // command tokenizes it. The pieces' times are then added up, round by round.
 import extra/timing
 import ./scanner
-import ./search { Search }
+import ./search
 import ./tokens { Token }
 
 // This is the fewest rounds in which extra/timing can tell that one case is faster.
@@ -25,7 +25,7 @@ pub type Lap {
 }
 
 // Times both tokenizers on some whole lines, from a file whose size may not be known.
-pub fn Lap.of(lines: [u8], file_size: Size?, search: Search) -> Lap {
+pub fn Lap.of(lines: [u8], file_size: Size?) -> Lap {
   pieces_in_file = file_size.map(size => size / lines.size)
   share = if pieces_in_file is some(count) and count > 0 { least_time_for_file / count } else { 0s }
   options = timing.Options { rounds, time_per_case: max(share, least_time_for_piece) }

@@ -1,6 +1,6 @@
 fn race_of(pieces: [Str]) -> Race {
   var race = Race.new()
-  for piece in pieces { race.add(Lap.of(piece, none, Search.new())) }
+  for piece in pieces { race.add(Lap.of(piece, none)) }
   race
 }
 
@@ -25,6 +25,6 @@ test "a disagreement names its line in the file" {
   differing_line =
     first_differing_line(tokens.plain_tokens("a\none"), tokens.plain_tokens("a\ntwo"))
   var race = race_of(["one\ntwo\n"])
-  lap = Lap { ..Lap.of("a\none", none, Search.new()), differing_line }
+  lap = Lap { ..Lap.of("a\none", none), differing_line }
   expect race.add(lap) fails Disagreement { line_number: 4 }
 }

@@ -4,14 +4,13 @@ import cpu/simd
 import cpu/simd512
 import ./strips { Strip, block_size, max_blocks, strip_size }
 import ./tokens { Token }
-import ./words { vocabulary }
+import ./words { longest_word, vocabulary }
 
 // A key has the token's first eight codes, a byte for each, and this flag on its last code.
 const last_flag: u8 = 0x80
 const last_flags: u64 = 0x8080_8080_8080_8080
 
 // That leaves two bits of each byte, which are just enough for two more codes.
-const longest_word = 10
 const in_spare_bits: [u32; 256] = fill_spare_bits()
 
 const lanes = 16
@@ -132,7 +131,7 @@ fn entries() -> List<Entry> {
 }
 
 fn key_of(spelling: [u8]) -> u64 {
-  if spelling.size > longest_word { panic("a key has room for ten letters") }
+  if spelling.size > 10 { panic("a key has room for ten letters") }
   var codes = [u8(0); longest_word]
   for at, letter in spelling { codes[at] = strips.code_of_letter(letter) }
   codes[spelling.size - 1] |= last_flag

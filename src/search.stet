@@ -1,46 +1,123 @@
-// The tokenizer that looks for every known word at once, in a single pass.
-import extra/multi_search
-import ./tokens { Token, of_kind, of_nonletter, plain_tokens, unknown_word }
-import ./words { vocabulary }
+// The tokenizer that looks for every known word at once, in a single pass. All of them are in one
+// automaton, which takes a step for each byte.
+//
+// It reads backward, so that it has seen the whole of a word when it gets to where the word starts.
+import hint
+import cpu/simd512
+import ./strips { Strip, block_size, strip_size }
+import ./tokens { Token }
+import ./words { longest_word, vocabulary }
 
-pub type Search { searcher: multi_search.Searcher }
+// A state is a node of the automaton in its high bits, and in its low five the token that starts
+// here, if one does. The next state is at `state ^ code`, which stays within the node's row.
+const row_size = 32
+const max_nodes = 512
+type State = u16 where it < max_nodes * row_size
 
-pub fn Search.new() -> Search {
-  needles = vocabulary.map(word => word.spelling.bytes)
-  searcher = multi_search.compile(needles, :longest, ignore_case: true)
-    else panic("no known word is empty, and there are few of them")
-  Search { searcher }
-}
+const next_states: [State; max_nodes * row_size] = fill_next_states()
+const first_state: State = state_of(build_nodes(), between_words)
+
+// Each step waits for the one before it, so eight parts of a strip are read side by side.
+const lanes = 8
+const lane_size = strip_size / lanes
+const blocks_in_lane = lane_size / block_size
+
+// The low byte of the state at each offset of each lane, with the lanes interleaved.
+const trail_size = (lane_size + longest_word) * lanes
+type Trail = [u8; trail_size]
 
 // Replaces `found` with the tokens of the text.
-//
-// A needle has only letters, so a match never reaches from one word into the next. Where a whole
-// word is a needle, that's the leftmost and longest match in it. Any other match touches a letter.
-pub fn Search.tokenize(self, text: [u8], edit found: List<Token>) {
-  tested claim found == plain_tokens(text)
+pub simd fn tokenize(text: [u8], edit found: List<Token>) {
+  tested claim found == tokens.plain_tokens(text)
 
+  simd512.enable()
   found.clear()
-  var end = 0
-  @searcher.each_match(text, word => {
-    if not is_letter_at(text, word.start - 1) and not is_letter_at(text, word.end) {
-      add_gap(text, end, word.start, edit found)
-      found.push(of_kind(vocabulary[word.index].kind))
-      end = word.end
-    }
-  })
+  var strip = Strip {}, trail: Trail = [0; trail_size]
+  var picked = [u8(0); strip_size + block_size]
+  for from in 0..text.size by strip_size {
+    strip.load(text, from, last_flag: 0)
+    walk(strip, edit trail)
 
-  add_gap(text, end, text.size, edit found)
+    var count: Size = 0
+    for block in 0..strip.block_count {
+      lane = block / blocks_in_lane
+      steps = trail[block % blocks_in_lane * block_size * lanes + lane..][..=block_size * lanes]
+      edit stored = picked[count..][..block_size]
+      count += strips.each_bit(strip.starts[block], strips.usual_tokens_in_block, (index, at) => {
+        stored[index] = steps[at * lanes]
+      })
+    }
+
+    for edit state in picked[..count] { state %= row_size }
+    found.extend(picked[..count])
+  }
 }
 
-// Adds the tokens that lie between two known words.
-fn add_gap(text: [u8], start: Size, end: Size, edit found: List<Token>) {
-  for at in start..end {
-    if not text[at].is_letter() {
-      if of_nonletter(text, at) is some(token) { found.push(token) }
-    } else if not is_letter_at(text, at - 1) {
-      found.push(unknown_word)
+// A lane begins the longest word's length past its end, as any word that goes further is
+// unknown. Lanes past the end of a short strip read old codes, and nothing looks at their trail.
+fn walk(strip: Strip, edit trail: Trail) {
+  // In a `simd fn` the states would be put in a vector, and taken out again for each step.
+  hint.no_inline()
+
+  var states: [State; lanes] = [first_state; lanes]
+  for at in reverse 0..min(strip.block_count * block_size, lane_size) + longest_word {
+    for lane in 0..lanes {
+      states[lane] = next_states[states[lane] ^ u16(strip.codes[lane * lane_size + at])]
+      trail[at * lanes + lane] = u8.wrap(states[lane])
     }
   }
 }
 
-fn is_letter_at(line: [u8], at: Int) -> Bool { line.get(at) is some(byte) and byte.is_letter() }
+// The rest of this file runs at build time.
+
+// The first node is between words, and the second is within an unknown one. The next are just after
+// each token that isn't a word, and the rest are within the ends of known words.
+const between_words = 0
+const within_unknown_word = 1
+const first_nonletter = 2
+
+type Node { token: Token, by_letter: Map<u8, Size> = Map() }
+
+fn build_nodes() -> List<Node> {
+  var nodes = List.filled(first_nonletter, Node { token: tokens.unknown_word })
+  for token in strips.nonletters { nodes.push(Node { token }) }
+  for word in vocabulary {
+    var at: Size = between_words
+    for letter in reverse word.spelling.bytes {
+      new_node = nodes.size
+      at = nodes[at].by_letter.get_or_insert(strips.code_of_letter(letter), new_node)
+      if at == new_node { nodes.push(Node { token: tokens.unknown_word }) }
+    }
+
+    nodes[at].token = tokens.of_kind(word.kind)
+  }
+
+  if nodes.size > max_nodes { panic("the vocabulary needs more nodes") }
+  nodes
+}
+
+fn next_node(nodes: [Node], from: Size, code: u8) -> Size {
+  if code == 0 { return between_words }
+  if code >= strips.first_nonletter_code {
+    return first_nonletter + Int(code - strips.first_nonletter_code)
+  }
+
+  is_after_nonletter = first_nonletter <= from < first_nonletter + strips.nonletters.size
+  nodes[if is_after_nonletter { between_words } else { from }].by_letter.get(code)
+    else within_unknown_word
+}
+
+fn state_of(nodes: [Node], node: Size) -> State { u16(node * row_size) + u16(nodes[node].token) }
+
+fn fill_next_states() -> [State; max_nodes * row_size] {
+  nodes = build_nodes()
+  var filled: [State; max_nodes * row_size] = [0; max_nodes * row_size]
+  for node in 0..nodes.size {
+    for code in 0..row_size {
+      next = next_node(nodes, node, u8(code))
+      filled[state_of(nodes, node) ^ u16(code)] = state_of(nodes, next)
+    }
+  }
+
+  filled
+}

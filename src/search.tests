@@ -1,9 +1,10 @@
 import ./sample_lines { Piece, line_of }
 import ./scanner
+import ./tokens { unknown_word }
 
-fn expect_agreement(search: Search, line: [u8]) {
+fn expect_agreement(line: [u8]) {
   var searched = List<Token>(), scanned = List<Token>()
-  search.tokenize(line, edit searched)
+  tokenize(line, edit searched)
   scanner.tokenize(line, edit scanned)
   expect searched == scanned
   expect searched == tokens.plain_tokens(line)
@@ -11,19 +12,40 @@ fn expect_agreement(search: Search, line: [u8]) {
 
 test "the longest word wins, and a word inside another doesn't count" {
   var found = List<Token>()
-  Search.new().tokenize("Niner someone sixteens oneone CONTROLLER", edit found)
+  tokenize("Niner someone sixteens oneone CONTROLLER", edit found)
   expect found == [9, unknown_word, unknown_word, unknown_word, tokens.station]
 }
 
 test "both tokenizers agree on each known word, with any byte beside it" {
-  search = Search.new()
-  for word in vocabulary { expect_agreement(search, "{word.spelling} x{word.spelling}") }
+  for word in vocabulary { expect_agreement("{word.spelling} x{word.spelling}") }
   for byte in 0..256 {
-    expect_agreement(search, concat([[u8(byte)], "one two", [u8(byte)]]))
+    expect_agreement(concat([[u8(byte)], "one two", [u8(byte)]]))
   }
 }
 
+test "a word may cross the edge of a lane or of a strip" {
+  edge = each(lane_size, strip_size)
+  for start in edge - 12..edge + 2 {
+    var found = List<Token>()
+    tokenize(" ".repeat(start) + "controller", edit found)
+    expect found == [tokens.station]
+    for longer in ["controllers", "xcontroller", "controllerone"] {
+      tokenize(" ".repeat(start) + longer, edit found)
+      expect found == [unknown_word]
+    }
+  }
+}
+
+test "both tokenizers agree on a text of several strips" (line: List<Piece>) {
+  piece = concat([line_of(line), " one, "])
+  text = piece.repeat(1 + 2 * strip_size / piece.size)
+  var searched = List<Token>(), scanned = List<Token>()
+  tokenize(text, edit searched)
+  scanner.tokenize(text, edit scanned)
+  expect searched == scanned
+  expect searched == tokens.plain_tokens(piece).repeat(text.size / piece.size)
+}
+
 test "both tokenizers agree on generated lines" (lines: List<List<Piece>>) {
-  search = Search.new()
-  for pieces in lines { expect_agreement(search, line_of(pieces)) }
+  for pieces in lines { expect_agreement(line_of(pieces)) }
 }

@@ -17,6 +17,9 @@ pub type Kind =
 
 pub data Word { spelling: Text, kind: Kind }
 
+// The tokenizers look no further than this from the start of a word.
+pub const longest_word = 10
+
 pub const vocabulary: List<Word> = spelled(:digit(0), "zero oh")
   + spelled(:digit(1), "one wun")
   + spelled(:digit(2), "two")
@@ -46,9 +49,10 @@ fn spelled(kind: Kind, spellings: Str) -> List<Word> {
   spellings.words().map(spelling => Word { spelling, kind })
 }
 
-test "each word is in lower-case letters, and is listed once" {
+test "each word is in lower-case letters, isn't too long, and is listed once" {
   for word in vocabulary {
     expect word.spelling.bytes.all(byte => byte is 'a'..='z')
+    expect word.spelling.size <= longest_word
     expect vocabulary.count(other => other.spelling == word.spelling) == 1
   }
 }
