@@ -23,6 +23,18 @@ pub data Number {
 // Whether the number is nothing but the digits in `whole`.
 pub fn Number.is_bare(self) -> Bool { @fraction is none and not @is_garbled }
 
+// The lead after each token, for each lead before it. Looking it up takes no branch.
+const leads_after: [[Lead; 256]; 6] = fill_leads_after()
+
+fn fill_leads_after() -> [[Lead; 256]; 6] {
+  var filled = [[Lead.other; 256]; 6]
+  for lead in Lead.all {
+    for token in 0..256 { filled[Int(lead)][token] = lead_after(lead, u8(token)) }
+  }
+
+  filled
+}
+
 fn lead_after(lead: Lead, token: Token) -> Lead {
   match token {
     tokens.handoff => :handoff
@@ -40,15 +52,39 @@ fn lead_after(lead: Lead, token: Token) -> Lead {
   }
 }
 
+// Reads the numbers in a line's speech, or as many of them as are wanted.
+pub type Reader { pub readonly at: Size, lead: Lead = :nothing }
+
+pub fn Reader.new(speech_start: Size) -> Reader { Reader { at: speech_start } }
+
+// Reads the number that `said[inside]` is part of, and passes over any before it. Those mustn't
+// have a point, or a lead other than `other` or `measure`, so that no pause is inside them.
+pub inline fn Reader.number_at(edit self, said: [Token], inside: Size) -> Number {
+  var start = inside, at = inside
+  while at > @at and may_be_in_number(said[at - 1]) {
+    at -= 1
+    if tokens.is_in_number(said[at]) { start = at }
+  }
+
+  var lead = @lead
+  for token in said[@at..start] { lead = leads_after[Int(lead)][token] }
+  number = read_number(said, edit start, lead)
+  self = Reader { at: start, lead: :other }
+  number
+}
+
+fn may_be_in_number(token: Token) -> Bool {
+  tokens.is_in_number(token) or token is tokens.hesitation | tokens.mark
+}
+
 // Calls `handle` with each number from `said[from]` to the end of its line.
 pub fn each_number(said: [Token], from: Size, handle: fn(Number)) {
-  var lead = Lead.nothing, at = from
+  var reader = Reader.new(from), at = from
   while said[at] != tokens.line_end {
     if tokens.is_in_number(said[at]) {
-      handle(read_number(said, edit at, lead))
-      lead = :other
+      handle(reader.number_at(said, at))
+      at = reader.at
     } else {
-      lead = lead_after(lead, said[at])
       at += 1
     }
   }

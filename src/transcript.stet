@@ -1,8 +1,11 @@
-// Follows a transcript line by line, and finds its instructions and readbacks.
+// Follows a transcript's speakers and exchanges, and finds its instructions and readbacks.
+//
+// It goes from one suspect to the next, and looks at the lines between only as far as it has to.
 import ./digits { Digits }
 import ./exchange { Exchange, Finding }
 import ./mentions { Voice }
 import ./numbers { Number }
+import ./suspects { Suspect }
 import ./tokens { Token }
 
 pub type Transcript {
@@ -10,6 +13,9 @@ pub type Transcript {
   // The call sign, heading and so on in the controller's latest line, which a pilot may repeat with
   // nothing to say what they are.
   other_numbers: Set<Digits> = Set(),
+  // Where that line's speech starts, if some of its numbers were passed over and aren't in the set
+  // yet. They're seldom needed. This is always none between calls of `read`.
+  unread_speech: Size? = none,
 }
 
 pub fn Transcript.new() -> Transcript { Transcript {} }
@@ -18,41 +24,91 @@ pub fn Transcript.new() -> Transcript { Transcript {} }
 pub data Found { line: Size, finding: Finding }
 
 // Reads the tokens of some whole lines, adds what it finds to `found`, and counts the lines.
-pub fn Transcript.read(edit self, said: [Token], edit found: List<Found>) -> Size {
-  var start = 0, line = 0
-  while said[start..].find(tokens.line_end) is some(size) {
-    @read_line(said[start..=start + size], line, edit found)
-    start += size + 1
-    line += 1
-  }
+pub simd fn Transcript.read(edit self, said: [Token], edit found: List<Found>) -> Size {
+  var next_line = 0, exchange_start = 0, is_controller = false, reader = numbers.Reader.new(0)
+  end = suspects.each_suspect(said, suspect => {
+    if suspect.line >= next_line {
+      @pass_lines(said, suspect, next_line, exchange_start)
+      (next_line, exchange_start) = (suspect.line + 1, suspect.exchange_start)
+      speaker = @speaker(said, suspect.line_start)
+      (is_controller, reader) = (speaker.is_controller, numbers.Reader.new(speaker.speech_start))
+      if is_controller { @begin_controller_line(speaker.speech_start) }
+    }
 
-  line
+    // A suspect may be in the label, or in the number that was just read.
+    if suspect.at >= reader.at {
+      number = reader.number_at(said, suspect.at)
+      finding = if is_controller { @hear_controller(number) } else { @hear_pilot(number, said) }
+      if finding is some(heard) { found.push(Found { line: suspect.line, finding: heard }) }
+    }
+  })
+
+  @pass_lines(said, end, next_line, exchange_start)
+  @read_other_numbers(said)
+  end.line
 }
 
-fn Transcript.read_line(edit self, line: [Token], index: Size, edit found: List<Found>) {
+// Takes account of the lines from `first_line` up to the suspect's, which have no frequencies.
+inline fn Transcript.pass_lines(
+  edit self,
+  said: [Token],
+  to: Suspect,
+  first_line: Size,
+  exchange_start: Size,
+) {
+  if to.exchange_start != exchange_start { @end_exchange() }
+
+  // All that matters is which of them the controller spoke last.
+  var start = to.line_start
+  for _ in first_line..to.line {
+    if start == to.exchange_start { return }
+    start = if said[..start - 1].find_last(tokens.line_end) is some(end) { end + 1 } else { 0 }
+    speaker = @speaker(said, start)
+    if speaker.is_controller { return @begin_controller_line(speaker.speech_start) }
+  }
+}
+
+fn Transcript.end_exchange(edit self) {
   // Nothing is carried from one exchange to the next.
-  claim if line[0] == tokens.line_end {
-    @exchange.latest_full is none and @exchange.instructed is none
-  }
+  claim @exchange.latest_full is none and @exchange.instructed is none
 
-  if line[0] == tokens.line_end {
-    @exchange = Exchange.new()
-    @other_numbers.clear()
-    return
-  }
+  @exchange = Exchange.new()
+  @other_numbers.clear()
+  @unread_speech = none
+}
 
-  from = label_end(line) else 0
-  is_controller = if from > 0 {
-    line[..from].has(tokens.station)
-  } else {
-    not @exchange.awaits_readback and line.has(tokens.handoff)
-  }
+fn Transcript.begin_controller_line(edit self, speech_start: Size) {
+  @other_numbers.clear()
+  @unread_speech = speech_start
+}
 
-  if is_controller { @other_numbers.clear() }
-  numbers.each_number(line, from, number => {
-    finding = if is_controller { @hear_controller(number) } else { @hear_pilot(number) }
-    if finding is some(heard) { found.push(Found { line: index, finding: heard }) }
+// Adds the numbers that were passed over in the controller's latest line to the others.
+fn Transcript.read_other_numbers(edit self, said: [Token]) {
+  from = @unread_speech.take() else return
+  numbers.each_number(said, from, number => {
+    if number.is_bare() and number.lead is :other | :measure {
+      if mentions.as_frequency(number, :controller) is none { @other_numbers.add(number.whole) }
+    }
   })
+}
+
+data Speaker { is_controller: Bool, speech_start: Size }
+
+// A label ends with a colon. A time may come before it, so one doesn't count before the first word.
+inline fn Transcript.speaker(self, said: [Token], line_start: Size) -> Speaker {
+  var has_word = false, has_station = false, has_handoff = false
+  for offset, token in said[line_start..] {
+    if token == tokens.line_end { break }
+    if token == tokens.colon and has_word {
+      return Speaker { is_controller: has_station, speech_start: line_start + offset + 1 }
+    }
+
+    has_word |= tokens.is_known_word(token) | (token == tokens.unknown_word)
+    has_station |= token == tokens.station
+    has_handoff |= token == tokens.handoff
+  }
+
+  Speaker { is_controller: has_handoff and not @exchange.awaits_readback, speech_start: line_start }
 }
 
 fn Transcript.hear_controller(edit self, number: Number) -> Finding? {
@@ -69,9 +125,10 @@ fn Transcript.hear_controller(edit self, number: Number) -> Finding? {
   none
 }
 
-fn Transcript.hear_pilot(edit self, number: Number) -> Finding? {
+fn Transcript.hear_pilot(edit self, number: Number, said: [Token]) -> Finding? {
   voice: Voice = if @exchange.awaits_readback { :pilot_reading_back } else { :pilot }
   spoken = try mentions.as_frequency(number, voice)
+  if number.is_bare() { @read_other_numbers(said) }
   if not (number.is_bare() and @other_numbers.has(number.whole)) {
     return @exchange.read_back(spoken)
   }
@@ -79,11 +136,4 @@ fn Transcript.hear_pilot(edit self, number: Number) -> Finding? {
   // The pilot repeated one of the other numbers. If that also fits the instruction, there's no
   // telling which was meant.
   if @exchange.fits_instruction(spoken) { @exchange.read_back(:garbled) } else { none }
-}
-
-// Returns the position just past the colon of the speaker's label. A time may come before the
-// label, so a colon doesn't count before the first word.
-fn label_end(line: [Token]) -> Size? {
-  first = try line.find_where(token => tokens.is_known_word(token) or token == tokens.unknown_word)
-  first + (try line[first..].find(tokens.colon)) + 1
 }

@@ -6,11 +6,8 @@ fn khz_of(channel: Channel?) -> Text { channel.map(known => "{known.khz}") else 
 // Describes each instruction as "give" and its kilohertz, and each readback by its verdict.
 fn found_in(lines: [Str]) -> Text {
   var transcript = Transcript.new(), said = List<Token>(), found = List<Found>()
-  for line in lines {
-    scanner.tokenize("{line}\n", edit said)
-    _ = transcript.read(said, edit found)
-  }
-
+  scanner.tokenize(lines.map(line => "{line}\n").join(""), edit said)
+  _ = transcript.read(said, edit found)
   found
     .map(one => match one.finding {
       :instruction(channel) => "give {khz_of(channel)}"
@@ -74,4 +71,12 @@ test "digits that fit both a heading and the instruction are unresolved" {
     "ATC: heading two seven five, contact radar one two one decimal two seven five",
     "PILOT: two seven five",
   ]) == "give 121275, unchecked ?"
+}
+
+test "the controller's latest line counts, even if it has no frequency" {
+  heading = "fly heading two seven five"
+  expect found_in(["ATC: {heading}", "PILOT: wilco", "-", "PILOT: two seven five"]) == ""
+  expect found_in(["contact, {heading}", "PILOT: two seven five"]) == ""
+  expect found_in(["ATC: {heading}", each("ATC: roger", ""), "PILOT: two seven five"])
+    == "unchecked ?"
 }
