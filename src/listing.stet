@@ -2,13 +2,11 @@
 //
 // Nothing is carried past a blank line. So all that follows the first blank line in a piece of the
 // transcript can be read by itself, on any core, and only what precedes it has to wait its turn.
-import ./channels { Channel }
+import ./rows { Row }
 import ./scanner
 import ./search
 import ./tokens { Token }
-import ./transcript { Found, Transcript }
-
-pub const header = "line\tkind\tkhz\tspacing\treadback\n"
+import ./transcript { Transcript }
 
 pub type Tokenizer = scanner | search
 
@@ -18,7 +16,7 @@ pub type Part {
   rest: Rest?,
 }
 
-type Rest { found: List<Found>, line_count: Size, transcript: Transcript }
+type Rest { found: List<Row>, line_count: Size, transcript: Transcript }
 
 // Reads some whole lines.
 pub fn Part.of(lines: [u8], tokenizer: Tokenizer) -> Part {
@@ -30,9 +28,14 @@ pub fn Part.of(lines: [u8], tokenizer: Tokenizer) -> Part {
 
   if not lines.ends_with("\n") { said.push(tokens.line_end) }
   blank = first_blank_line(said) else return Part { opening: said, rest: none }
-  var transcript = Transcript.new(), found = List<Found>()
-  line_count = transcript.read(said[blank..], edit found)
+  var transcript = Transcript.new(), found = List<Row>()
+  line_count = read_rows(edit transcript, said[blank..], edit found)
   Part { opening: copy said[..blank], rest: Rest { found, line_count, transcript } }
+}
+
+// Returns the number of lines.
+simd fn read_rows(edit transcript: Transcript, said: [Token], edit found: List<Row>) -> Size {
+  transcript.read(said, (line, finding) => found.push(Row.of(line, finding)))
 }
 
 fn first_blank_line(said: [Token]) -> Size? {
@@ -42,17 +45,17 @@ fn first_blank_line(said: [Token]) -> Size? {
 
 pub type Listing {
   transcript: Transcript = Transcript.new(),
-  line_count: Int = 0,
-  pub readonly rows: Text = "",  // Those of the latest part.
+  line_count: Size = 0,
+  writer: rows.Writer = rows.Writer.new(),
 }
 
 pub fn Listing.new() -> Listing { Listing {} }
 
 // Finishes reading the transcript's next part.
 pub fn Listing.add(edit self, take part: Part) {
-  @rows.clear()
-  var found = List<Found>()
-  line_count = @transcript.read(part.opening, edit found)
+  @writer.clear()
+  var found = List<Row>()
+  line_count = read_rows(edit @transcript, part.opening, edit found)
   @add_rows(found, line_count)
   if take part.rest is some(rest) {
     @add_rows(rest.found, rest.line_count)
@@ -60,26 +63,10 @@ pub fn Listing.add(edit self, take part: Part) {
   }
 }
 
-fn Listing.add_rows(edit self, found: [Found], line_count: Size) {
-  for one in found {
-    line_number = @line_count + one.line + 1
-    match one.finding {
-      :instruction(channel) => add_row(edit @rows, line_number, "instruction", channel, "-")
-      :readback(channel, verdict) => {
-        add_row(edit @rows, line_number, "readback", channel, verdict.name)
-      }
-    }
-  }
-
+fn Listing.add_rows(edit self, found: [Row], line_count: Size) {
+  @writer.add(found, first_line: @line_count + 1)
   @line_count += line_count
 }
 
-fn add_row(edit rows: Text, line_number: Int, kind: Str, channel: Channel?, verdict: Str) {
-  rows.add("{line_number}\t{kind}\t")
-  match channel {
-    some(known) => rows.add("{known.khz}\t{if known.is_25_khz() { "25" } else { "8.33" }}")
-    none => rows.add("unresolved\t-")
-  }
-
-  rows.add("\t{verdict}\n")
-}
+// The rows of the part that was added last.
+pub fn Listing.latest_rows(self) -> [u8] { @writer.text() }

@@ -4,13 +4,13 @@ import ./sample_lines { Piece, line_of }
 import ./sample_transcripts { any_transcript }
 
 fn listed_in_pieces(tokenizer: Tokenizer, pieces: [List<u8>]) -> Text {
-  var lister = Listing.new(), rows = ""
+  var lister = Listing.new(), text = ""
   for piece in pieces {
     lister.add(Part.of(piece, tokenizer))
-    rows.add(lister.rows)
+    text.add(lister.latest_rows().utf8_lossy())
   }
 
-  rows
+  text
 }
 
 fn listed(tokenizer: Tokenizer, lines: [List<u8>]) -> Text {
@@ -42,8 +42,8 @@ fn lines_of(phrases: [Phrase]) -> List<List<u8>> {
   phrases.map(phrase => phrase.text).join(" ").lines().map(line => copy line.bytes)
 }
 
-fn without_line_numbers(rows: Str) -> List<Text> {
-  rows.lines().map(row => "{row.cut('\t').1 else panic("a row has columns")}")
+fn without_line_numbers(text: Str) -> List<Text> {
+  text.lines().map(row => "{row.cut('\t').1 else panic("a row has columns")}")
 }
 
 test "an exchange's rows don't depend on the exchange before it" (

@@ -5,6 +5,7 @@ import printf
 import ./listing { Listing, Part, Tokenizer }
 import ./pieces
 import ./race { Lap, Race }
+import ./rows
 
 // Finds the frequency changes in transcripts of pilots and controllers.
 type Command =
@@ -22,14 +23,14 @@ ListOptions is cli.Cli { tokenizer as "--tokenizer" }
 
 fn list(file: cli.FileOrDash, tokenizer: Tokenizer) {
   input = pieces.open(file.path())
-  io.write_stdout(listing.header)
+  io.write_stdout(rows.header)
   _ = pieces.fold(
     input,
     Listing.new(),
     lines => Part.of(lines, tokenizer),
     (edit lister, take part) => {
       lister.add(part)
-      if not lister.rows.is_empty() { io.write_stdout(lister.rows) }
+      if not lister.latest_rows().is_empty() { io.write_stdout(lister.latest_rows()) }
     },
   )
 }

@@ -3,7 +3,7 @@ import server/scenarios { CommandResult, run_command, start_command }
 
 const sample: [u8] = embed "../test/sample.txt"
 
-const sample_rows = listing.header
+const sample_rows = rows.header
   + "1\tinstruction\t121725\t25\t-\n"
   + "2\treadback\t121275\t25\tmismatched\n"
   + "3\tinstruction\t121725\t25\t-\n"
@@ -34,7 +34,7 @@ test "list reads standard input, in capitals and with CR LF" with scenarios {
 
 test "an empty file, a missing one and a wrong option" with scenarios {
   with_tool(() => {
-    expect run_command("list empty.txt") == CommandResult { stdout: listing.header }
+    expect run_command("list empty.txt") == CommandResult { stdout: rows.header }
     expect run_command("list x")
       == CommandResult { exit_code: 2, stderr: "readbacks: \"x\": no such file or folder\n" }
     expect run_command("list sample.txt --tokenizer regex").exit_code == 2

@@ -20,11 +20,9 @@ pub type Transcript {
 
 pub fn Transcript.new() -> Transcript { Transcript {} }
 
-// A finding, and the index of its line among those that were read with it.
-pub data Found { line: Size, finding: Finding }
-
-// Reads the tokens of some whole lines, adds what it finds to `found`, and counts the lines.
-pub simd fn Transcript.read(edit self, said: [Token], edit found: List<Found>) -> Size {
+// Reads the tokens of some whole lines, and counts the lines. It calls `report` with each finding,
+// and the index of its line.
+pub inline fn Transcript.read(edit self, said: [Token], report: fn(Size, Finding)) -> Size {
   var next_line = 0, exchange_start = 0, is_controller = false, reader = numbers.Reader.new(0)
   end = suspects.each_suspect(said, suspect => {
     if suspect.line >= next_line {
@@ -39,7 +37,7 @@ pub simd fn Transcript.read(edit self, said: [Token], edit found: List<Found>) -
     if suspect.at >= reader.at {
       number = reader.number_at(said, suspect.at)
       finding = if is_controller { @hear_controller(number) } else { @hear_pilot(number, said) }
-      if finding is some(heard) { found.push(Found { line: suspect.line, finding: heard }) }
+      if finding is some(heard) { report(suspect.line, heard) }
     }
   })
 

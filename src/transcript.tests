@@ -5,11 +5,11 @@ fn khz_of(channel: Channel?) -> Text { channel.map(known => "{known.khz}") else 
 
 // Describes each instruction as "give" and its kilohertz, and each readback by its verdict.
 fn found_in(lines: [Str]) -> Text {
-  var transcript = Transcript.new(), said = List<Token>(), found = List<Found>()
+  var transcript = Transcript.new(), said = List<Token>(), found = List<Finding>()
   scanner.tokenize(lines.map(line => "{line}\n").join(""), edit said)
-  _ = transcript.read(said, edit found)
+  _ = transcript.read(said, (_, finding) => found.push(finding))
   found
-    .map(one => match one.finding {
+    .map(finding => match finding {
       :instruction(channel) => "give {khz_of(channel)}"
       :readback(channel, verdict) => "{verdict.name} {khz_of(channel)}"
     })
