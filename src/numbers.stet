@@ -23,13 +23,17 @@ pub data Number {
 // Whether the number is nothing but the digits in `whole`.
 pub fn Number.is_bare(self) -> Bool { @fraction is none and not @is_garbled }
 
-// The lead after each token, for each lead before it. Looking it up takes no branch.
-const leads_after: [[Lead; 256]; 6] = fill_leads_after()
+// The lead after each token, for each lead before it. They're numbered, and the last is `unsure`.
+const unsure: u8 = 6
+type Guess = u8 where it <= unsure
+const leads_after: [[Guess; 256]; 7] = fill_leads_after()
 
-fn fill_leads_after() -> [[Lead; 256]; 6] {
-  var filled = [[Lead.other; 256]; 6]
-  for lead in Lead.all {
-    for token in 0..256 { filled[Int(lead)][token] = lead_after(lead, u8(token)) }
+fn fill_leads_after() -> [[Guess; 256]; 7] {
+  var filled: [[Guess; 256]; 7] = [[unsure; 256]; 7]
+  for token in 0..256 {
+    after = Lead.all.map(lead => u8(Int(lead_after(lead, u8(token)))))
+    for before, guess in after { filled[before][token] = guess }
+    if after.all(guess => guess == after[0]) { filled[unsure][token] = after[0] }
   }
 
   filled
@@ -66,11 +70,78 @@ pub inline fn Reader.number_at(edit self, said: [Token], inside: Size) -> Number
     if tokens.is_in_number(said[at]) { start = at }
   }
 
-  var lead = @lead
-  for token in said[@at..start] { lead = leads_after[Int(lead)][token] }
-  number = read_number(said, edit start, lead)
+  lead = @lead_at(said, start)
+  number = read_usual_number(said, edit start, lead) else read_number(said, edit start, lead)
   self = Reader { at: start, lead: :other }
   number
+}
+
+// Most tokens set the lead whatever it was, so the last four usually settle it.
+inline fn Reader.lead_at(self, said: [Token], start: Size) -> Lead {
+  if start >= 4 {
+    distance = start - @at
+    var guess = if distance <= 4 { u8(Int(@lead)) } else { unsure }
+    for back in reverse 1..=4 {
+      next = leads_after[guess][said[start - back]]
+      guess = if back <= distance { next } else { guess }
+    }
+
+    if guess != unsure { return Lead.all[guess] }
+  }
+
+  var lead = @lead
+  for token in said[@at..start] { lead = lead_after(lead, token) }
+  lead
+}
+
+// Reads digits, perhaps with a point among them, with no loop. Returns none for any other number.
+inline fn read_usual_number(said: [Token], edit at: Size, lead: Lead) -> Number? {
+  window = try said.slice(at, at + 16)
+  whole = try leading_digits(window.load_le64(0))
+  var number = Number { lead, whole }, size: Size = whole.count
+  if window[size] == tokens.decimal {
+    fraction = try leading_digits(window.load_le64(size + 1))
+    if fraction.count == 0 { return none }
+    number.fraction = fraction
+    size += 1 + fraction.count
+  }
+
+  if not ends_plainly(window[size], window[size + 1]) { return none }
+  at += size
+  number
+}
+
+const ending_at_once: u32 = bits_for([
+  tokens.line_end,
+  tokens.unknown_word,
+  tokens.measure,
+  tokens.handoff,
+  tokens.station,
+  tokens.acknowledgment,
+  tokens.link,
+])
+
+const pauses: u32 = bits_for([tokens.pause, tokens.colon])
+const bridging: u32 = pauses | bits_for([tokens.decimal, tokens.hesitation, tokens.mark])
+
+fn bits_for(some_tokens: [Token]) -> u32 { u32(some_tokens.sum(token => 1 << token)) }
+
+// Whether a digit that's followed by these two tokens is sure to end its number, with no unit.
+inline fn ends_plainly(first: Token, second: Token) -> Bool {
+  (((ending_at_once >> first) | ((pauses >> first) & ~(bridging >> second))) & 1) == 1
+}
+
+// Returns the digits at the start of eight tokens, or none if there are more than six.
+inline fn leading_digits(eight: u64) -> Digits? {
+  count = try digits.Count.of(
+    ((eight +% 0x7676_7676_7676_7676) & 0x8080_8080_8080_8080).trailing_zeros() / 8
+  )
+
+  // Line the digits up at the end, and then join them in twos, fours and eights.
+  ones = eight <<% 8 <<% (56 - 8 * count)
+  twos = ((ones *% (10 * 0x100 + 1)) >> 8) & 0x00ff_00ff_00ff_00ff
+  fours = ((twos *% (100 * 0x1_0000 + 1)) >> 16) & 0x0000_ffff_0000_ffff
+  Digits { value: Int((fours *% (10_000 * 0x1_0000_0000 + 1)) >> 32), count }
 }
 
 fn may_be_in_number(token: Token) -> Bool {

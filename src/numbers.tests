@@ -55,3 +55,24 @@ test "units and garbled numbers" {
   expect numbers_in("one point two point tree") == "nothing 1.23?"
   expect numbers_in("one two tree four five six seven") == "nothing 123456?"
 }
+
+test "a usual number is read as any other would be" (bytes: [u8; 16], lead: Lead) {
+  said = bytes.map(byte => if byte < 128 { byte % 10 } else { byte % 25 }) + [tokens.line_end]
+  var usual_end: Size = 0, end: Size = 0
+  if tokens.is_in_number(said[0]) and read_usual_number(said, edit usual_end, lead) is some(usual) {
+    expect usual == read_number(said, edit end, lead) and usual_end == end
+  }
+}
+
+test "usual numbers are read with no loop" {
+  for phrase in ["one two one decimal seven, Delta", "point seven\n", "seven two five tower"] {
+    var at: Size = 0
+    said = tokens.plain_tokens(phrase + "\n".repeat(16))
+    expect read_usual_number(said, edit at, :nothing) is not none
+  }
+}
+
+test "a lead may be settled long before its number" {
+  expect numbers_in("contact New York Kennedy on to uh one") == "name 1"
+  expect numbers_in("climb to to to to to one") == "measure 1"
+}

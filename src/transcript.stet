@@ -1,6 +1,7 @@
 // Follows a transcript's speakers and exchanges, and finds its instructions and readbacks.
 //
 // It goes from one suspect to the next, and looks at the lines between only as far as it has to.
+import masks
 import ./digits { Digits }
 import ./exchange { Exchange, Finding }
 import ./mentions { Voice }
@@ -26,11 +27,16 @@ pub inline fn Transcript.read(edit self, said: [Token], report: fn(Size, Finding
   var next_line = 0, exchange_start = 0, is_controller = false, reader = numbers.Reader.new(0)
   end = suspects.each_suspect(said, suspect => {
     if suspect.line >= next_line {
-      @pass_lines(said, suspect, next_line, exchange_start)
-      (next_line, exchange_start) = (suspect.line + 1, suspect.exchange_start)
+      if suspect.exchange_start != exchange_start { @end_exchange() }
       speaker = @speaker(said, suspect.line_start)
+      if speaker.is_controller {
+        @begin_controller_line(speaker.speech_start)
+      } else {
+        @pass_lines(said, next_line, suspect)
+      }
+
+      (next_line, exchange_start) = (suspect.line + 1, suspect.exchange_start)
       (is_controller, reader) = (speaker.is_controller, numbers.Reader.new(speaker.speech_start))
-      if is_controller { @begin_controller_line(speaker.speech_start) }
     }
 
     // A suspect may be in the label, or in the number that was just read.
@@ -41,22 +47,15 @@ pub inline fn Transcript.read(edit self, said: [Token], report: fn(Size, Finding
     }
   })
 
-  @pass_lines(said, end, next_line, exchange_start)
+  if end.exchange_start != exchange_start { @end_exchange() }
+  @pass_lines(said, next_line, end)
   @read_other_numbers(said)
   end.line
 }
 
-// Takes account of the lines from `first_line` up to the suspect's, which have no frequencies.
-inline fn Transcript.pass_lines(
-  edit self,
-  said: [Token],
-  to: Suspect,
-  first_line: Size,
-  exchange_start: Size,
-) {
-  if to.exchange_start != exchange_start { @end_exchange() }
-
-  // All that matters is which of them the controller spoke last.
+// Takes account of the lines from `first_line` up to the suspect's. They have no frequencies, so
+// all that matters is which of them the controller spoke last.
+inline fn Transcript.pass_lines(edit self, said: [Token], first_line: Size, to: Suspect) {
   var start = to.line_start
   for _ in first_line..to.line {
     if start == to.exchange_start { return }
@@ -92,8 +91,25 @@ fn Transcript.read_other_numbers(edit self, said: [Token]) {
 
 data Speaker { is_controller: Bool, speech_start: Size }
 
-// A label ends with a colon. A time may come before it, so one doesn't count before the first word.
+// Most labels are short, and are read with no loop, whose end would be hard to predict.
 inline fn Transcript.speaker(self, said: [Token], line_start: Size) -> Speaker {
+  if said.slice(line_start, line_start + 16) is some(first) and is_word(first[0]) {
+    ends = masks.bitmask_x16(k => (first[k] == tokens.colon) | (first[k] == tokens.line_end))
+    size = ends.trailing_zeros()
+    if size < 16 and first[size] == tokens.colon {
+      stations = masks.bitmask_x16(k => first[k] == tokens.station)
+      is_controller = stations.trailing_zeros() < size
+      return Speaker { is_controller, speech_start: line_start + size + 1 }
+    }
+  }
+
+  @any_speaker(said, line_start)
+}
+
+fn is_word(token: Token) -> Bool { tokens.is_known_word(token) | (token == tokens.unknown_word) }
+
+// A label ends with a colon. A time may come before it, so one doesn't count before the first word.
+fn Transcript.any_speaker(self, said: [Token], line_start: Size) -> Speaker {
   var has_word = false, has_station = false, has_handoff = false
   for offset, token in said[line_start..] {
     if token == tokens.line_end { break }
@@ -101,7 +117,7 @@ inline fn Transcript.speaker(self, said: [Token], line_start: Size) -> Speaker {
       return Speaker { is_controller: has_station, speech_start: line_start + offset + 1 }
     }
 
-    has_word |= tokens.is_known_word(token) | (token == tokens.unknown_word)
+    has_word |= is_word(token)
     has_station |= token == tokens.station
     has_handoff |= token == tokens.handoff
   }
