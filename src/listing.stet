@@ -21,6 +21,7 @@ type Rest { found: List<Row>, line_count: Size, transcript: Transcript }
 // Reads some whole lines.
 pub fn Part.of(lines: [u8], tokenizer: Tokenizer) -> Part {
   var said = List<Token>()
+  said.reserve(tokens.usual_count(lines))
   match tokenizer {
     :scanner => scanner.tokenize(lines, edit said)
     :search => search.tokenize(lines, edit said)

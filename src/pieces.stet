@@ -2,8 +2,9 @@
 import cores
 import io
 
-// A piece and its tokens should stay in one core's cache.
-const usual_piece_size = 256 * 1024
+// A piece and its tokens should stay in one core's cache. Twice this is no faster, and takes nearly
+// three times the memory.
+const usual_piece_size = 128 * 1024
 
 pub type Input = large_file(LargeFile) | stream(io.Reader)
 

@@ -10,9 +10,8 @@ import ./tokens { Token }
 // This is the fewest rounds in which extra/timing can tell that one case is faster.
 const rounds = 6
 
-// A short file or piece is tokenized repeatedly in each round, to fill this much time in all.
-const least_time_for_file = 100ms
-const least_time_for_piece = 300us
+// One pass over this many bytes takes long enough to time.
+const long_piece = 16 * 1024
 
 // What was learned from one piece.
 pub type Lap {
@@ -26,17 +25,16 @@ pub type Lap {
 
 // Times both tokenizers on some whole lines, from a file whose size may not be known.
 pub fn Lap.of(lines: [u8], file_size: Size?) -> Lap {
-  pieces_in_file = file_size.map(size => size / lines.size)
-  share = if pieces_in_file is some(count) and count > 0 { least_time_for_file / count } else { 0s }
-  options = timing.Options { rounds, time_per_case: max(share, least_time_for_piece) }
-
-  // The input is the size of the piece, which saves copying it.
-  whole = timing.inputs_with_size([lines.size], "B", size => size)
   var scanned = List<Token>(), searched = List<Token>()
-  report = timing.run(options, (edit bench) => {
-    bench.time("scanner", whole, size => scanner.tokenize(lines[..size], edit scanned))
-    bench.time("search", whole, size => search.tokenize(lines[..size], edit searched))
-  })
+  scanned.reserve(tokens.usual_count(lines))
+  searched.reserve(tokens.usual_count(lines))
+  cases = if file_size == lines.size {
+    time_repeatedly(lines, 100ms, edit scanned, edit searched)
+  } else if lines.size < long_piece {
+    time_repeatedly(lines, 300us, edit scanned, edit searched)
+  } else {
+    time_single_passes(lines, edit scanned, edit searched)
+  }
 
   Lap {
     line_count: count_line_ends(scanned) + Int(not lines.ends_with("\n")),
@@ -44,8 +42,49 @@ pub fn Lap.of(lines: [u8], file_size: Size?) -> Lap {
     differing_line: first_differing_line(scanned, searched),
     is_empty: has_only_line_endings(lines.strip_prefix(byte_order_mark) else lines),
     has_mark: lines.starts_with(byte_order_mark),
-    cases: report.cases,
+    cases,
   }
+}
+
+fn time_repeatedly(
+  lines: [u8],
+  time_per_case: Duration,
+  edit scanned: List<Token>,
+  edit searched: List<Token>,
+) -> List<timing.Case> {
+  // The input is the size of the piece, which saves copying it.
+  whole = timing.inputs_with_size([lines.size], "B", size => size)
+  report = timing.run(timing.Options { rounds, time_per_case }, (edit bench) => {
+    bench.time("scanner", whole, size => scanner.tokenize(lines[..size], edit scanned))
+    bench.time("search", whole, size => search.tokenize(lines[..size], edit searched))
+  })
+
+  report.cases
+}
+
+// `timing.run` takes about as long to calibrate itself as these passes do.
+fn time_single_passes(
+  lines: [u8],
+  edit scanned: List<Token>,
+  edit searched: List<Token>,
+) -> List<timing.Case> {
+  var scanner_ns = List<F64>(), search_ns = List<F64>()
+  for _ in 0..rounds {
+    scanner_ns.push(nanoseconds_for(() => scanner.tokenize(lines, edit scanned)))
+    search_ns.push(nanoseconds_for(() => search.tokenize(lines, edit searched)))
+  }
+
+  mean_input_size = F64(lines.size)
+  [
+    timing.Case { name: "scanner", samples_ns: scanner_ns, mean_input_size, unit: "B" },
+    timing.Case { name: "search", samples_ns: search_ns, mean_input_size, unit: "B" },
+  ]
+}
+
+fn nanoseconds_for(work: fn()) -> F64 {
+  start = Clock.monotonic()
+  work()
+  (Clock.monotonic() - start).float_seconds() * 1e9
 }
 
 const byte_order_mark: [u8; 3] = [0xef, 0xbb, 0xbf]

@@ -10,6 +10,13 @@ test "the pieces' lines, known words and bytes are added up" {
   expect race.cases.map(case => case.mean_input_size) == [20.0, 20.0]
 }
 
+test "long and short pieces are timed alike" {
+  race = race_of(["one\n", "two tree four\n".repeat(long_piece / 10)])
+  expect race.cases.map(case => (case.name, case.unit, case.samples_ns.size))
+    == [("scanner", "B", rounds), ("search", "B", rounds)]
+  expect race.token_count == 1 + 3 * (long_piece / 10)
+}
+
 test "times are added up round by round" {
   case = timing.Case { name: "scanner", samples_ns: [1.0, 2.0, 3.0, 4.0, 5.0, 6.0] }
   expect sum_of(case, case).samples_ns == [2.0, 4.0, 6.0, 8.0, 10.0, 12.0]

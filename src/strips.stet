@@ -126,4 +126,4 @@ pub inline fn each_bit(mask: u64, usual: Offset, store: fn(masks.Lane64, Offset)
 }
 
 // Few blocks of speech have more tokens than this.
-pub const usual_tokens_in_block = 16
+pub const usual_tokens_in_block = 18

@@ -30,6 +30,9 @@ pub fn is_in_number(token: Token) -> Bool { token <= decimal }
 
 pub fn is_known_word(token: Token) -> Bool { token <= hesitation }
 
+// Speech seldom has more tokens than this, so it's how much room to reserve.
+pub fn usual_count(text: [u8]) -> Size { text.size / 4 }
+
 pub fn of_kind(kind: Kind) -> Token {
   match kind {
     :digit(value) => u8(value)
