@@ -9,6 +9,11 @@ pub type Voice = controller | pilot | pilot_reading_back
 
 // Returns none if the number isn't a frequency at all.
 pub fn as_frequency(number: Number, voice: Voice) -> Spoken? {
+  // src/suspects.stet counts on this to pass over such numbers.
+  claim if number.fraction is none and number.whole.count < 6 and number.lead is :other | :measure {
+    result is none
+  }
+
   if number.fraction is some(fraction) { return with_point(number, fraction) }
   without_point(number, voice)
 }

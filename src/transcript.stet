@@ -24,6 +24,13 @@ pub fn Transcript.new() -> Transcript { Transcript {} }
 // Reads the tokens of some whole lines, and counts the lines. It calls `report` with each finding,
 // and the index of its line.
 pub inline fn Transcript.read(edit self, said: [Token], report: fn(Size, Finding)) -> Size {
+  require said.is_empty() or said.last() == tokens.line_end
+
+  // Nothing is carried past a blank line.
+  tested claim if said == [tokens.line_end] or said.ends_with([tokens.line_end, tokens.line_end]) {
+    @exchange.latest_full is none and @exchange.instructed is none
+  }
+
   var next_line = 0, exchange_start = 0, is_controller = false, reader = numbers.Reader.new(0)
   end = suspects.each_suspect(said, suspect => {
     if suspect.line >= next_line {

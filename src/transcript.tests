@@ -31,6 +31,15 @@ test "a blank line ends the exchange" {
     == "give 121725, unchecked 121725"
 }
 
+test "a blank line may be read apart from the lines around it" {
+  var transcript = Transcript.new(), found = List<Finding>()
+  for text in ["{handoff}\n", each("\n", "-\n\n"), "PILOT: seven two five\n"] {
+    _ = transcript.read(tokens.plain_tokens(text), (_, finding) => found.push(finding))
+  }
+
+  expect found[1..] == [Finding.readback(none, :unchecked)]
+}
+
 test "a correction is followed" {
   expect found_in([
     handoff,

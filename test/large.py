@@ -1,5 +1,5 @@
 #!/usr/bin/env python3
-"""Runs the built program on two million lines, and on one enormous line.
+"""Runs the built program on two million lines, on one enormous line and one long exchange.
 
 The transcript is spoken from frequencies chosen here, so the right rows are known in advance.
 """
@@ -52,13 +52,16 @@ def exchange():
     ]
 
 
-def run(*arguments):
-    return subprocess.run([PROGRAM, *arguments], check=True, stdout=subprocess.PIPE).stdout.decode()
+def run(*arguments, stdin=None):
+    command = [PROGRAM, *arguments]
+    return subprocess.run(command, check=True, stdin=stdin, stdout=subprocess.PIPE).stdout.decode()
 
 
 def check(path, rows):
     for tokenizer in ("scanner", "search"):
         assert run("list", path, "--tokenizer", tokenizer) == HEADER + rows, (path, tokenizer)
+    with open(path) as file:
+        assert run("list", "-", stdin=file) == HEADER + rows, path
 
 
 pool = [exchange() for _ in range(20_000)]
@@ -74,3 +77,9 @@ assert [line.split()[0] for line in report[2:]] == ["scanner", "search"], report
 with open("long.txt", "w") as file:
     file.write("ATC: " + "contact one one eight point one, Delta one two, " * 300_000 + "x" * 10**7)
 check("long.txt", "1\tinstruction\t118100\t25\t-\n" * 300_000)
+
+# Several cores read this exchange. The pilot's heading is no readback, and the last line is one.
+with open("exchange.txt", "w") as file:
+    file.write("ATC: heading two seven zero, contact tower one one eight point one\n")
+    file.write("PILOT: two seven zero\n" * 200_000 + "PILOT: point one")
+check("exchange.txt", "1\tinstruction\t118100\t25\t-\n200002\treadback\t118100\t25\tmatched\n")
