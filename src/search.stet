@@ -2,7 +2,6 @@
 // automaton, which takes a step for each byte.
 //
 // It reads backward, so that it has seen the whole of a word when it gets to where the word starts.
-import hint
 import cpu/simd512
 import ./strips { Strip, block_size, strip_size }
 import ./tokens { Token }
@@ -26,39 +25,36 @@ const blocks_in_lane = lane_size / block_size
 const trail_size = (lane_size + longest_word) * lanes
 type Trail = [u8; trail_size]
 
+// A strip's tokens, with room for what's stored past the last.
+type Picked = [u8; strip_size + block_size]
+
 // Replaces `found` with the tokens of the text.
-pub simd fn tokenize(text: [u8], edit found: List<Token>) {
+//
+// This isn't a `simd fn`, because `walk` is a quarter slower once it's inlined into one.
+pub fn tokenize(text: [u8], edit found: List<Token>) {
   tested claim found == tokens.plain_tokens(text)
 
-  simd512.enable()
   found.clear()
   var strip = Strip {}, trail: Trail = [0; trail_size]
-  var picked = [u8(0); strip_size + block_size]
+  var picked: Picked = [0; strip_size + block_size]
   for from in 0..text.size by strip_size {
-    strip.load(text, from, last_flag: 0)
+    load(edit strip, text, from)
     walk(strip, edit trail)
-
-    var count: Size = 0
-    for block in 0..strip.block_count {
-      lane = block / blocks_in_lane
-      steps = trail[block % blocks_in_lane * block_size * lanes + lane..][..=block_size * lanes]
-      edit stored = picked[count..][..block_size]
-      count += strips.each_bit(strip.starts[block], strips.usual_tokens_in_block, (index, at) => {
-        stored[index] = steps[at * lanes]
-      })
-    }
-
-    for edit state in picked[..count] { state %= row_size }
+    count = pick_tokens(strip, trail, edit picked)
     found.extend(picked[..count])
   }
+}
+
+simd fn load(edit strip: Strip, text: [u8], from: Size) {
+  require from < text.size
+
+  simd512.enable()
+  strip.load(text, from, last_flag: 0)
 }
 
 // A lane begins the longest word's length past its end, as any word that goes further is
 // unknown. Lanes past the end of a short strip read old codes, and nothing looks at their trail.
 fn walk(strip: Strip, edit trail: Trail) {
-  // In a `simd fn` the states would be put in a vector, and taken out again for each step.
-  hint.no_inline()
-
   var states: [State; lanes] = [first_state; lanes]
   for at in reverse 0..min(strip.block_count * block_size, lane_size) + longest_word {
     for lane in 0..lanes {
@@ -66,6 +62,22 @@ fn walk(strip: Strip, edit trail: Trail) {
       trail[at * lanes + lane] = u8.wrap(states[lane])
     }
   }
+}
+
+// Takes the token from the state at each place where one starts, and returns their count.
+simd fn pick_tokens(strip: Strip, trail: Trail, edit picked: Picked) -> Size {
+  var count: Size = 0
+  for block in 0..strip.block_count {
+    (lane, first) = (block / blocks_in_lane, block % blocks_in_lane * block_size)
+    steps = trail[first * lanes + lane..][..=block_size * lanes]
+    edit stored = picked[count..][..block_size]
+    count += strips.each_bit(strip.starts[block], strips.usual_tokens_in_block, (index, at) => {
+      stored[index] = steps[at * lanes]
+    })
+  }
+
+  for edit state in picked[..count] { state %= row_size }
+  count
 }
 
 // The rest of this file runs at build time.
