@@ -32,17 +32,17 @@ A label with a word such as ATC, controller, tower or approach is a controller's
 
 The columns are separated by tabs. For an 8.33 kHz channel, `khz` is its name and not its carrier. A readback is `unchecked` if it's unresolved, or if the latest instruction in its exchange is unresolved or missing.
 
-The file is read a line at a time, and `-` is standard input. Two million lines take about 0.3 s. `--tokenizer search` uses the one-pass word search in place of the hand-written scanner.
+The file is read in pieces, on all cores, and `-` is standard input. Twenty million lines (1.2 GB) take about 0.35 s and 4.4 MB on four cores with AVX-512, and about 0.5 s with AVX2. Set `STET_CORES` to use fewer cores. `--tokenizer search` uses the one-pass word search in place of the hand-written scanner.
 
 ## Timing the tokenizers
 
     $ out/readbacks time test/sample.txt
 
-For each file that you name, this loads it into memory, checks that the tokenizers agree on every line, and times them. "A call" is one pass over the whole file. On two million lines it printed:
+For each file that you name, this checks that the tokenizers agree on every line, and times them. The tokens that it counts are the known words. "A call" is one core's time for a pass over the whole file: the file's pieces are timed on all cores, six times each, and their times are added up. Two million lines take about 0.25 s, and it printed:
 
-             a call    best  spread  rounds      rate  against search
-    scanner  134 ms  123 ms    2.0%       9  867 MB/s  3.26x faster
-    search   437 ms  431 ms    0.9%       6  267 MB/s
+              a call     best  spread  rounds       rate  against search
+    scanner  57.6 ms  57.3 ms    0.7%       6  2.02 GB/s  1.58x faster
+    search   91.7 ms  90.8 ms    1.1%       6  1.27 GB/s
 
 The exit code is 0 whatever the readbacks were, 1 if the tokenizers disagree, and 2 for a wrong option, or input or output that fails.
 
@@ -50,11 +50,13 @@ The exit code is 0 whatever the readbacks were, 1 if the tokenizers disagree, an
 
 - Every channel that's found is between 118.000 and 136.990 MHz, and is a 25 kHz channel or an 8.33 kHz channel name.
 - Snapping changes no digit that was said. It accepts every channel's name, with or without trailing zeros, and a 25 kHz channel without its final 5. It accepts nothing else.
-- A resolved shortened readback has the pilot's digits, and takes every digit before them from the most recent full frequency that was recognized. A blank line forgets that frequency, and the instruction.
+- A resolved shortened readback has the pilot's digits, and takes every digit before them from the most recent full frequency that was recognized. Ending an exchange forgets that frequency, and the instruction.
 - A readback is matched exactly when it's the channel of the latest instruction that was recognized.
 
 ## What's only tested
 
 - That both tokenizers give the same tokens. Each is compared with a plain version and with the other, and `time` checks it on your own files.
 - Recognizing frequencies and speakers: joining words into numbers, telling frequencies from call signs and headings, and reading labels. These are rules of thumb, and were tried only on made-up transcripts.
+- That a blank line ends the exchange.
+- Passing over the numbers that can't be frequencies, and reading a transcript in pieces. The rows are compared with those of src/plain.tests, which reads every number of every line in order.
 - Printing the rows, and their line numbers.

@@ -111,6 +111,7 @@ inline fn read_usual_number(said: [Token], edit at: Size, lead: Lead) -> Number?
   number
 }
 
+// These sets of tokens have a bit for each. The first are those that end a number outright.
 const ending_at_once: u32 = bits_for([
   tokens.line_end,
   tokens.unknown_word,
@@ -122,6 +123,8 @@ const ending_at_once: u32 = bits_for([
 ])
 
 const pauses: u32 = bits_for([tokens.pause, tokens.colon])
+
+// A number may go on after a pause if one of these comes next.
 const bridging: u32 = pauses | bits_for([tokens.decimal, tokens.hesitation, tokens.mark])
 
 fn bits_for(some_tokens: [Token]) -> u32 { u32(some_tokens.sum(token => 1 << token)) }
@@ -133,9 +136,9 @@ inline fn ends_plainly(first: Token, second: Token) -> Bool {
 
 // Returns the digits at the start of eight tokens, or none if there are more than six.
 inline fn leading_digits(eight: u64) -> Digits? {
-  count = try digits.Count.of(
-    ((eight +% 0x7676_7676_7676_7676) & 0x8080_8080_8080_8080).trailing_zeros() / 8
-  )
+  // Adding 118 sets the top bit of any token over 9.
+  nondigits = (eight +% 0x7676_7676_7676_7676) & 0x8080_8080_8080_8080
+  count = try digits.Count.of(nondigits.trailing_zeros() / 8)
 
   // Line the digits up at the end, and then join them in twos, fours and eights.
   ones = eight <<% 8 <<% (56 - 8 * count)

@@ -49,7 +49,7 @@ pub fn of_kind(kind: Kind) -> Token {
 }
 
 // Returns the token for a byte that isn't a letter, or none for a space.
-pub fn of_nonletter(text: [u8], at: Size) -> Token? {
+fn of_nonletter(text: [u8], at: Size) -> Token? {
   match text[at] {
     '\n' => line_end
     ':' => if text.get(at + 1) is some(next) and next.is_digit() { pause } else { colon }
