@@ -1,17 +1,43 @@
 // Writes findings as tab-separated rows, by filling digits into ready-made text.
+import ./channels { Channel }
 import ./exchange { Finding, Verdict }
+
+part proofs/rows
 
 pub const header = "line\tkind\tkhz\tspacing\treadback\n"
 
+// The row that an analyst has to see for a finding.
+pub spec fn row_text(line_number: Int, finding: Finding) -> [u8] {
+  signed_decimal(line_number) + "\t" + finding_text(finding)
+}
+
+spec fn finding_text(finding: Finding) -> [u8] {
+  match finding {
+    :instruction(channel) => "instruction\t" + channel_text(channel) + "\t-\n"
+    :readback(channel, :matched) => "readback\t" + channel_text(channel) + "\tmatched\n"
+    :readback(channel, :mismatched) => "readback\t" + channel_text(channel) + "\tmismatched\n"
+    :readback(channel, :unchecked) => "readback\t" + channel_text(channel) + "\tunchecked\n"
+  }
+}
+
+spec fn channel_text(channel: Channel?) -> [u8] {
+  known = channel else return "unresolved\t-"
+  signed_decimal(known.khz) + if known.khz % 25 == 0 { "\t25" } else { "\t8.33" }
+}
+
 // A finding in eight bytes, since thousands of them may be waiting for their turn to be written.
 pub type Row {
-  line: u32,  // Its index among the lines of one piece.
+  pub readonly line: u32,  // Its index among the lines of one piece.
   thousandths: u16 where it <= 999,
   mhz: u8,
   form: u8 where it < form_count,
+  pub readonly finding: ProofOnly<Finding>,
 }
+  claim is_packed(@finding, @mhz, @thousandths, @form)
 
 pub inline fn Row.of(line: Size, finding: Finding) -> Row {
+  claim result.line == line and result.finding == finding
+
   (channel, role) = match finding {
     :instruction(channel) => (channel, 0)
     :readback(channel, verdict) => (channel, 1 + Int(verdict))
@@ -27,6 +53,7 @@ pub inline fn Row.of(line: Size, finding: Finding) -> Row {
     thousandths: u16(khz % 1000),
     mhz: u8(khz / 1000),
     form: u8(3 * role + spacing),
+    finding: proof_only(finding),
   }
 }
 
@@ -62,6 +89,7 @@ const thousands_room = 16
 const row_room = thousands_room + 4 + form_room
 
 pub type Writer { buffer: List<u8> = [], size: Size = 0 }
+  claim @size <= @buffer.size
 
 pub fn Writer.new() -> Writer { Writer {} }
 
@@ -71,31 +99,77 @@ pub fn Writer.clear(edit self) { @size = 0 }
 
 // `first_line` is the number of the line whose index is 0.
 pub simd fn Writer.add(edit self, rows: [Row], first_line: Size) {
+  claim @text()
+    == (old self).text() + rows.flat_map(row => row_text(first_line + row.line, row.finding))
+
   @buffer.grow_to(@size + rows.size * row_room, 0)
 
-  // All but the last three digits of the line number seldom change.
-  var at = @size, thousands = 0, thousands_text = [u8(0); thousands_room], thousands_size = 0
-  for row in rows {
+  var at = @size, thousands = Thousands {}
+  for done, row in rows {
+    invariant at <= @buffer.size
+    invariant @buffer[..at]
+      == (old self).text()
+        + rows[..done].flat_map(each => row_text(first_line + each.line, each.finding))
+
     line = first_line + row.line
-    if line / 1000 != thousands {
-      thousands = line / 1000
-      digits = "{thousands}"
-      thousands_text[..digits.size].copy_from(digits)
-      thousands_size = digits.size
-    }
-
-    edit room = @buffer[at..][..row_room]
-    room[..thousands_room].copy_from(thousands_text)
-    zeros = if line >= 100 { 0 } else if line >= 10 { 1 } else { 2 }
-    room.store_le32(thousands_size, three_digits[line % 1000] >> (8 * zeros))
-
-    form = forms[row.form]
-    edit rest = room[thousands_size + 4 - zeros..][..form_room]
-    rest.copy_from(form.text)
-    rest.store_le32(form.khz_at, three_digits[row.mhz])
-    rest.store_le32(form.khz_at + 3, three_digits[row.thousandths])
-    at += thousands_size + 4 - zeros + form.size
+    if line / 1000 != thousands.value { thousands = Thousands.of(line / 1000) }
+    spec before = @buffer[..at]
+    size = write_row(edit @buffer[at..][..row_room], line, thousands, row)
+    prove @buffer[..at + size] == before + row_text(line, row.finding)
+    at += size
   }
 
   @size = at
+}
+
+// All but the last three digits of a line number, which seldom change.
+type Thousands { value: Size = 0, text: [u8; thousands_room] = [0; thousands_room], size: Size = 0 }
+  claim @size <= thousands_room and @text[..@size] == thousands_text(@value)
+
+inline fn Thousands.of(value: Size) -> Thousands {
+  claim result.value == value
+
+  digits = if value == 0 { "" } else { "{value}" }
+  var text = [u8(0); thousands_room]
+  text[..digits.size].copy_from(digits)
+  Thousands { value, text, size: digits.size }
+}
+
+// Returns the row's size. What follows it in the room is overwritten too.
+inline fn write_row(edit room: [u8], line: Size, thousands: Thousands, row: Row) -> Size {
+  require room.size == row_room
+  proved require thousands.value == line / 1000
+  claim result <= row_room and room[..result] == row_text(line, row.finding)
+
+  size = write_line_number(edit room, line, thousands)
+  size + write_finding(edit room[size..][..form_room], row)
+}
+
+inline fn write_line_number(edit room: [u8], line: Size, thousands: Thousands) -> Size {
+  require room.size == row_room
+  proved require thousands.value == line / 1000
+  claim result <= thousands_room + 4 and room[..result] == signed_decimal(line) + "\t"
+
+  room[..thousands_room].copy_from(thousands.text)
+  zeros = if line >= 100 { 0 } else if line >= 10 { 1 } else { 2 }
+  room.store_le32(thousands.size, three_digits[line % 1000] >> (8 * zeros))
+  proof three_digits_are_right(line % 1000)
+  proof ends_in_three_digits(line)
+  prove room[..thousands.size] == thousands_text(line / 1000)
+  prove room[thousands.size..thousands.size + 4 - zeros] == (digits_of(line % 1000) + "\t")[zeros..]
+  thousands.size + 4 - zeros
+}
+
+inline fn write_finding(edit room: [u8], row: Row) -> Size {
+  require room.size == form_room
+  claim result <= form_room and room[..result] == finding_text(row.finding)
+
+  form = forms[row.form]
+  room.copy_from(form.text)
+  room.store_le32(form.khz_at, three_digits[row.mhz])
+  room.store_le32(form.khz_at + 3, three_digits[row.thousandths])
+  proof three_digits_are_right(row.mhz)
+  proof three_digits_are_right(row.thousandths)
+  proof filled_form_is_right(row, room)
+  form.size
 }

@@ -24,6 +24,13 @@ test "every channel is written as the plain version writes it" {
   expect_plain_rows(findings, 1)
 }
 
+test "a line number may be lower than the one before it" {
+  finding = Finding.instruction(none)
+  var writer = Writer.new()
+  writer.add([Row.of(792, finding), Row.of(0, finding)], first_line: 208)
+  expect writer.text() == (plain.row(1000, finding) + plain.row(208, finding)).bytes
+}
+
 test "a line number may gain a digit" {
   for digits in 1..=16 { expect_plain_rows(findings_of(none), 10.pow(digits) - 3) }
 }
