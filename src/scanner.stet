@@ -40,9 +40,8 @@ pub simd fn tokenize(text: [u8], edit found: List<Token>) {
     for block in 0..strip.block_count {
       codes = strip.codes[block * block_size..][..block_size + 8]
       edit stored = heads[count..][..block_size]
-      count += strips.each_bit(strip.starts[block], strips.usual_tokens_in_block, (index, at) => {
-        stored[index] = codes.load_le64(at)
-      })
+      (starts, usual) = (strip.starts[block], strips.usual_tokens_in_block)
+      count += strips.store_each_bit(starts, usual, edit stored, at => codes.load_le64(at))
     }
 
     for at in 0..count by lanes { look_up(heads[at..][..lanes], edit looked_up[at..][..lanes]) }
@@ -66,9 +65,12 @@ inline fn fold_long_words(edit strip: Strip) {
   var offsets = [u16(0); 8 * max_blocks + block_size], count: Size = 0
   for block in 0..strip.block_count {
     edit stored = offsets[count..][..block_size]
-    count += strips.each_bit(long_starts[block], 2, (index, at) => {
-      stored[index] = u16(block * block_size + at)
-    })
+    count += strips.store_each_bit(
+      long_starts[block],
+      2,
+      edit stored,
+      at => u16(block * block_size + at),
+    )
   }
 
   for at in offsets[..count] {

@@ -71,9 +71,8 @@ simd fn pick_tokens(strip: Strip, trail: Trail, edit picked: Picked) -> Size {
     (lane, first) = (block / blocks_in_lane, block % blocks_in_lane * block_size)
     steps = trail[first * lanes + lane..][..=block_size * lanes]
     edit stored = picked[count..][..block_size]
-    count += strips.each_bit(strip.starts[block], strips.usual_tokens_in_block, (index, at) => {
-      stored[index] = steps[at * lanes]
-    })
+    (starts, usual) = (strip.starts[block], strips.usual_tokens_in_block)
+    count += strips.store_each_bit(starts, usual, edit stored, at => steps[at * lanes])
   }
 
   for edit state in picked[..count] { state %= row_size }

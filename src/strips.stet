@@ -1,7 +1,9 @@
 // Prepares a text for either tokenizer, a few kilobytes at a time. Each byte becomes a 5-bit code,
 // and a mask says where the tokens start. Telling one word from another is left to the tokenizer.
 import masks
-import ./tokens { Token }
+import ./tokens { Token, is_letter_at, nonletter_at, starts_token }
+
+part proofs/strips
 
 pub const block_size = 64
 pub const max_blocks = 64
@@ -50,22 +52,76 @@ pub data Strip {
 
 type BlockCount = Int where 0 <= it <= max_blocks
 
+// Whether this is the strip that starts at `text[from]`.
+pub spec fn Strip.is_loaded(self, text: [u8], from: Int, last_flag: u8) -> Bool {
+  @block_count == min((text.size - from).ceil_div(block_size), max_blocks)
+    and @has_blocks(text, from, last_flag, @block_count + 1)
+}
+
+pub spec fn Strip.has_blocks(self, text: [u8], from: Int, last_flag: u8, count: Int) -> Bool {
+  count <= max_blocks + 1
+    and (every at in 0..count * block_size { @codes[at] == code_in(text, from + at, last_flag) })
+    and every block in 0..count {
+      marks_letters(@letters[block], text, from + block * block_size)
+        and marks_starts(@starts[block], text, from + block * block_size)
+    }
+}
+
+pub spec fn marks_letters(mask: u64, text: [u8], from: Int) -> Bool {
+  opaque
+
+  every k in 0..block_size { has_bit(mask, k) == is_letter_at(text, from + k) }
+}
+
+pub spec fn marks_starts(mask: u64, text: [u8], from: Int) -> Bool {
+  opaque
+
+  every k in 0..block_size { has_bit(mask, k) == starts_token(text, from + k) }
+}
+
+pub spec fn code_in(text: [u8], at: Int, last_flag: u8) -> u8 {
+  opaque
+
+  code_for(tokens.byte_at(text, at), tokens.byte_at(text, at + 1), last_flag)
+}
+
+pub spec fn code_for(byte: u8, next: u8, last_flag: u8) -> u8 {
+  if byte.is_letter() {
+    return (byte & 31) | (if next.is_letter() { 0 } else { last_flag })
+  }
+
+  token = tokens.of_nonletter(byte, next) else return last_flag
+  u8(first_nonletter_code + token - tokens.line_end) | last_flag
+}
+
 // Loads the strip that starts at `text[from]`. `last_flag` is added to each token's last code.
 pub inline fn Strip.load(edit self, text: [u8], from: Size, last_flag: u8) {
   require from < text.size
+  proved require last_flag is 0 | 0x80
+  claim @is_loaded(text, from, last_flag)
 
   @block_count = min((text.size - from).ceil_div(block_size), max_blocks)
   var ends_in_letter = u64(from > 0 and text[from - 1].is_letter())
   var padded = [u8(0); block_size + 1]
-  for block in 0..=@block_count {
+  for block in 0..@block_count + 1 {
+    invariant @has_blocks(text, from, last_flag, block)
+    invariant ends_in_letter == u64(is_letter_at(text, from + block * block_size - 1))
+
     at = from + block * block_size
     if at + block_size < text.size {
-      @load_block(block, text[at..=at + block_size], last_flag, edit ends_in_letter)
+      @load_block(
+        block,
+        text[at..=at + block_size],
+        last_flag,
+        edit ends_in_letter,
+        proof_only(text),
+        from,
+      )
     } else {
       rest = text[min(at, text.size)..]
       padded.fill(' ')
       padded[..rest.size].copy_from(rest)
-      @load_block(block, padded, last_flag, edit ends_in_letter)
+      @load_block(block, padded, last_flag, edit ends_in_letter, proof_only(text), from)
     }
   }
 }
@@ -76,13 +132,28 @@ inline fn Strip.load_block(
   bytes: [u8],
   last_flag: u8,
   edit ends_in_letter: u64,
+  text: ProofOnly<[u8]>,
+  from: Size,
 ) {
+  spec at = from + block * block_size
   require bytes.size == block_size + 1
+  proved require last_flag is 0 | 0x80, @has_blocks(text, from, last_flag, block)
+  proved require every k in 0..=block_size { bytes[k] == tokens.byte_at(text, at + k) }
+  proved require ends_in_letter == u64(is_letter_at(text, at - 1))
+  claim @has_blocks(text, from, last_flag, block + 1) and @block_count == old @block_count
+  claim ends_in_letter == u64(is_letter_at(text, at + block_size - 1))
 
   var codes = [u8(0); block_size]
-  for k in 0..block_size { codes[k] = code_at(bytes[k], bytes[k + 1], last_flag) }
+  for k in 0..block_size {
+    invariant every i in 0..k { codes[i] == code_in(text, at + i, last_flag) }
+
+    codes[k] = code_at(bytes[k], bytes[k + 1], last_flag)
+  }
+
   letters = masks.bitmask_x64(k => is_letter(bytes[k]))
   nonspaces = masks.bitmask_x64(k => codes[k] != last_flag)
+  prove marks_letters(letters, text, at)
+  proof finds_starts(text, at, last_flag, letters, nonspaces, ends_in_letter)
 
   for k in 0..block_size { @codes[block * block_size + k] = codes[k] }
   @letters[block] = letters
@@ -91,6 +162,8 @@ inline fn Strip.load_block(
 }
 
 inline fn code_at(byte: u8, next: u8, last_flag: u8) -> u8 {
+  claim result == code_for(byte, next, last_flag)
+
   low_code = low_codes[byte & 63]
   by_itself = if byte < 64 { low_code } else { mark_code }
   nonletter = if (byte == ':') & is_numeral(next) { pause_code } else { by_itself }
@@ -106,19 +179,49 @@ inline fn is_numeral(byte: u8) -> Bool { (byte -% '0') < 10 }
 // A bit's position in a mask, or 64.
 pub type Offset = Int where 0 <= it <= block_size
 
-// Calls `store` with the index and the position of each bit of the mask, and returns their count.
-// It always makes `usual` calls or more, so that its branches can be predicted. The caller has to
-// ignore what the extra ones store.
-pub inline fn each_bit(mask: u64, usual: Offset, store: fn(masks.Lane64, Offset)) -> Offset {
+// The positions of a mask's bits, in order.
+pub spec fn set_bits(mask: u64) -> [Int] {
+  decreases mask
+  claim every at in result { has_bit(mask, at) }
+
+  if mask == 0 { return [] }
+  [masks.first_set_bit(mask)] + set_bits(masks.clear_first_set_bit(mask))
+}
+
+// Stores an item for the position of each bit of the mask, and returns their count. It always
+// stores `usual` items or more, so that its branches can be predicted. The caller has to ignore the
+// extra ones.
+pub inline fn store_each_bit<T: Plain>(
+  mask: u64,
+  usual: Offset,
+  edit stored: [T],
+  item_at: fn(Offset) -> T,
+) -> Offset {
+  require stored.size == block_size
+  spec positions = set_bits(mask)
+  claim result == positions.size
+  claim every i in 0..result { identical(stored[i], item_at(positions[i])) }
+
+  proof counts_set_bits(mask)
   var left = mask
   for index in 0..usual {
-    store(index, masks.first_set_bit(left))
+    invariant set_bits(left) == positions[min(index, positions.size)..]
+    invariant every i in 0..min(index, positions.size) {
+      identical(stored[i], item_at(positions[i]))
+    }
+
+    stored[index] = item_at(masks.first_set_bit(left))
     left = masks.clear_first_set_bit(left)
   }
 
   count = mask.count_ones()
   for index in usual..count {
-    store(index, masks.first_set_bit(left))
+    invariant set_bits(left) == positions[min(index, positions.size)..]
+    invariant every i in 0..min(index, positions.size) {
+      identical(stored[i], item_at(positions[i]))
+    }
+
+    stored[index] = item_at(masks.first_set_bit(left))
     left = masks.clear_first_set_bit(left)
   }
 

@@ -7,6 +7,6 @@ test "the vector tests agree with the prelude's on every byte" {
 
 test "each bit is stored, whether there are few or many" (mask: u64, usual: Offset) {
   var stored = [0; 64]
-  count = each_bit(mask, usual, (index, at) => { stored[index] = at })
+  count = store_each_bit(mask, usual, edit stored, at => Int(at))
   expect stored[..count] == List.filled_by(64, at => at).filter(at => ((mask >> at) & 1) == 1)
 }

@@ -4,6 +4,8 @@
 // that 64 of them can be tested at once.
 import ./words { Kind, vocabulary }
 
+part proofs/tokens
+
 // A spoken digit's token is its value.
 pub type Token = u8
 
@@ -49,23 +51,78 @@ pub fn of_kind(kind: Kind) -> Token {
 }
 
 // Returns the token for a byte that isn't a letter, or none for a space.
-fn of_nonletter(text: [u8], at: Size) -> Token? {
-  match text[at] {
+pub fn of_nonletter(byte: u8, next: u8) -> Token? {
+  match byte {
     '\n' => line_end
-    ':' => if text.get(at + 1) is some(next) and next.is_digit() { pause } else { colon }
+    ':' => if next.is_digit() { pause } else { colon }
     ',' | '.' | ';' | '!' | '?' => pause
     '0'..='9' => numeral
-    else => if text[at].is_space() { none } else { mark }
+    else => if byte.is_space() { none } else { mark }
   }
 }
 
-// What a tokenizer has to return, worked out in the slow and obvious way.
+// What a tokenizer has to return.
+pub spec fn tokens_of(text: [u8]) -> [Token] { tokens_between(text, 0, text.size) }
+
+// The tokens that start in a range of the text.
+pub spec fn tokens_between(text: [u8], from: Int, to: Int) -> [Token] {
+  decreases to - from
+
+  if from >= to { return [] }
+  rest = tokens_between(text, from + 1, to)
+  if starts_token(text, from) { [token_at(text, from)] + rest } else { rest }
+}
+
+pub spec fn starts_token(text: [u8], at: Int) -> Bool {
+  if is_letter_at(text, at) {
+    not is_letter_at(text, at - 1)
+  } else {
+    nonletter_at(text, at) is not none
+  }
+}
+
+pub spec fn token_at(text: [u8], at: Int) -> Token {
+  opaque
+
+  if not is_letter_at(text, at) { return nonletter_at(text, at) else unknown_word }
+  index = vocabulary.find_where(word => is_word_at(text, at, word.spelling.bytes))
+    else return unknown_word
+  of_kind(vocabulary[index].kind)
+}
+
+pub spec fn is_word_at(text: [u8], at: Int, spelling: [u8]) -> Bool {
+  not is_letter_at(text, at + spelling.size)
+    and every k in 0..spelling.size { byte_at(text, at + k).lower_ascii() == spelling[k] }
+}
+
+pub spec fn nonletter_at(text: [u8], at: Int) -> Token? {
+  of_nonletter(byte_at(text, at), byte_at(text, at + 1))
+}
+
+pub spec fn is_letter_at(text: [u8], at: Int) -> Bool { byte_at(text, at).is_letter() }
+
+// A text is taken to have spaces on both sides.
+pub spec fn byte_at(text: [u8], at: Int) -> u8 {
+  if 0 <= at < text.size { text[at] } else { ' ' }
+}
+
+// The same tokens for the tests, worked out in the slow and obvious way.
 pub fn plain_tokens(text: [u8]) -> List<Token> {
+  claim result == tokens_of(text)
+
   var found = List<Token>(), start = 0
-  for end in 0..=text.size {
+  for end in 0..text.size + 1 {
+    invariant 0 <= start <= end and not is_letter_at(text, start - 1)
+    invariant every at in start..end { is_letter_at(text, at) }
+    invariant found + tokens_between(text, start, text.size) == tokens_of(text)
+
     if end < text.size and text[end].is_letter() { continue }
+    proof tokens_of_word(text, start, end)
     if start < end { found.push(of_word(text[start..end].lower_ascii())) }
-    if end < text.size and of_nonletter(text, end) is some(token) { found.push(token) }
+    if end < text.size and of_nonletter(text[end], text.get(end + 1) else ' ') is some(token) {
+      found.push(token)
+    }
+
     start = end + 1
   }
 
