@@ -3,8 +3,10 @@
 import cpu/simd
 import cpu/simd512
 import ./strips { Strip, block_size, max_blocks, strip_size }
-import ./tokens { Token }
+import ./tokens { Token, tokens_between, tokens_of }
 import ./words { longest_word, vocabulary }
+
+part proofs/scanner_keys, proofs/scanner_strips
 
 // A key has the token's first eight codes, a byte for each, and this flag on its last code.
 const last_flag: u8 = 0x80
@@ -19,65 +21,187 @@ const multiplier: u64 = find_multiplier()
 
 // A hash's top bits choose a slot. The slot has the other bits of its own hash, and then its token.
 // No two keys have the same hash, as the multiplier is odd, so that's as good as comparing keys.
-const slots: [u64; 1 << slot_bits] = fill_slots()
+const slots: Slots = Slots.checked(fill_slots())
+
+type Table = [u64; 1 << slot_bits]
+
+type Slots { entries: Table }
+  claim is_right(@entries)
+
+// These have room for what's stored past a strip's last token.
+type Heads = [u64; strip_size + block_size]
+type LookedUp = [Token; strip_size + lanes]
 
 // Replaces `found` with the tokens of the text.
 pub simd fn tokenize(text: [u8], edit found: List<Token>) {
-  tested claim found == tokens.plain_tokens(text)
+  claim found == tokens_of(text)
 
   simd512.enable()
   simd.enable_gathers()
   found.clear()
 
-  // These have room for what's stored past the last token.
   var strip = Strip {}
-  var heads = [u64(0); strip_size + block_size], looked_up = [u8(0); strip_size + lanes]
-  for from in 0..text.size by strip_size {
-    strip.load(text, from, last_flag)
-    fold_long_words(edit strip)
+  var heads: Heads = [0; strip_size + block_size], looked_up: LookedUp = [0; strip_size + lanes]
+  for index in 0..text.size.ceil_div(strip_size) {
+    invariant found == tokens_between(text, 0, index * strip_size)
 
-    var count: Size = 0
-    for block in 0..strip.block_count {
-      codes = strip.codes[block * block_size..][..block_size + 8]
-      edit stored = heads[count..][..block_size]
-      (starts, usual) = (strip.starts[block], strips.usual_tokens_in_block)
-      count += strips.store_each_bit(starts, usual, edit stored, at => codes.load_le64(at))
+    from = index * strip_size
+    strip.load(text, from, last_flag)
+    fold_long_words(edit strip, proof_only(text), from)
+    count = gather_heads(strip, edit heads, proof_only(text), from)
+    look_up_all(heads, count, edit looked_up)
+    proof tokens.strip_is_added(
+      text,
+      from,
+      from + strip.block_count * block_size,
+      from + strip_size,
+    )
+    prove looked_up[..count] == tokens_between(text, from, from + strip.block_count * block_size)
+    found.extend(looked_up[..count])
+  }
+
+  proof tokens.strip_is_added(text, 0, text.size, text.size.ceil_div(strip_size) * strip_size)
+}
+
+// Stores the first eight codes of each token, and returns their count.
+inline fn gather_heads(strip: Strip, edit heads: Heads, text: ProofOnly<[u8]>, from: Size) -> Size {
+  proved require has_keys(strip, text, from)
+  claim are_heads(heads, result, tokens_between(text, from, from + strip.block_count * block_size))
+
+  var count: Size = 0
+  for block in 0..strip.block_count {
+    spec start = from + block * block_size
+
+    invariant count <= block * block_size
+      and are_heads(heads, count, tokens_between(text, from, start))
+
+    codes = strip.codes[block * block_size..][..block_size + 8]
+    (starts, usual) = (strip.starts[block], strips.usual_tokens_in_block)
+    spec before = heads
+    added = strips.store_each_bit(
+      starts,
+      usual,
+      edit heads[count..][..block_size],
+      at => codes.load_le64(at),
+    )
+    prove every i in 0..added {
+      heads[count + i] == strip.codes.load_le64(block * block_size + strips.set_bits(starts)[i])
     }
 
-    for at in 0..count by lanes { look_up(heads[at..][..lanes], edit looked_up[at..][..lanes]) }
-    found.extend(looked_up[..count])
+    proof heads_are_added(strip, text, from, block, before, heads, count)
+    count += added
+  }
+
+  count
+}
+
+inline fn look_up_all(heads: Heads, count: Size, edit looked_up: LookedUp) {
+  claim every i in 0..count { looked_up[i] == token_of_key(up_to_last(heads[i])) }
+
+  for at in 0..count by lanes {
+    invariant every i in 0..at { looked_up[i] == token_of_key(up_to_last(heads[i])) }
+
+    look_up(heads[at..][..lanes], edit looked_up[at..][..lanes])
   }
 }
 
 // Puts the ninth and tenth codes of each long word in the spare bits of its first eight.
-inline fn fold_long_words(edit strip: Strip) {
-  var long_starts = [u64(0); max_blocks]
-  for block in 0..max_blocks {
-    var starts = strip.starts[block]
-    for ahead in 0..=8 {
-      starts &= (strip.letters[block] >> ahead) | (strip.letters[block + 1] <<% 1 <<% (63 - ahead))
-    }
-
-    long_starts[block] = starts
-  }
+inline fn fold_long_words(edit strip: Strip, text: ProofOnly<[u8]>, from: Size) {
+  proved require strip.is_loaded(text, from, last_flag)
+  claim has_keys(strip, text, from) and strip.block_count == old strip.block_count
 
   // At most eight long words start in a block.
-  var offsets = [u16(0); 8 * max_blocks + block_size], count: Size = 0
-  for block in 0..strip.block_count {
-    edit stored = offsets[count..][..block_size]
-    count += strips.store_each_bit(
-      long_starts[block],
-      2,
-      edit stored,
-      at => u16(block * block_size + at),
+  var offsets = [u16(0); 8 * max_blocks + block_size]
+  count = find_long_words(strip, edit offsets, text, from)
+  spec size = strip.block_count * block_size
+  proof starts_unfolded(strip, text, from)
+  for done, at in offsets[..count] {
+    invariant are_folded(
+      strip.codes,
+      text,
+      from,
+      size,
+      if done < count { offsets[done] } else { size },
     )
-  }
 
-  for at in offsets[..count] {
+    spec before = strip.codes
     edit word = strip.codes[at..][..longest_word]
     tail = up_to_last(u64(word.load_le16(8)))
     word.store_le64(0, with_tail(word.load_le64(0), tail))
+    proof folds_one_more(
+      before,
+      strip.codes,
+      text,
+      from,
+      size,
+      at,
+      if done + 1 < count { offsets[done + 1] } else { size },
+    )
   }
+
+  proof folded_words_have_keys(strip.codes, text, from, size)
+}
+
+// Stores where each word of more than eight letters starts, and returns their count.
+inline fn find_long_words(
+  strip: Strip,
+  edit offsets: [u16],
+  text: ProofOnly<[u8]>,
+  from: Size,
+) -> Size {
+  proved require strip.is_loaded(text, from, last_flag)
+  claim are_long_words(offsets, result, text, from, strip.block_count * block_size)
+
+  var long_starts = [u64(0); max_blocks]
+  for block in 0..max_blocks {
+    invariant every i in 0..block {
+      long_starts[i] == long_starts_of(strip.starts[i], strip.letters[i], strip.letters[i + 1])
+    }
+
+    long_starts[block] =
+      long_starts_of(strip.starts[block], strip.letters[block], strip.letters[block + 1])
+  }
+
+  var count: Size = 0
+  for block in 0..strip.block_count {
+    invariant are_long_words(offsets, count, text, from, block * block_size)
+
+    spec before = offsets
+    added = strips.store_each_bit(
+      long_starts[block],
+      2,
+      edit offsets[count..][..block_size],
+      at => u16(block * block_size + at),
+    )
+    proof marks_long_words(
+      strip.starts[block],
+      strip.letters[block],
+      strip.letters[block + 1],
+      text,
+      from + block * block_size,
+    )
+    proof long_words_are_added(
+      before,
+      offsets,
+      count,
+      long_starts[block],
+      text,
+      from,
+      block * block_size,
+    )
+    count += added
+  }
+
+  count
+}
+
+inline fn long_starts_of(starts: u64, letters: u64, next_letters: u64) -> u64 {
+  var long = starts
+  for ahead in 0..=8 {
+    long &= (letters >> ahead) | (next_letters <<% 1 <<% (63 - ahead))
+  }
+
+  long
 }
 
 // Drops what follows the token's last code.
@@ -92,11 +216,12 @@ inline fn with_tail(head: u64, tail: u64) -> u64 {
 
 inline fn look_up(heads: [u64], edit found: [Token]) {
   require heads.size == lanes, found.size == lanes
+  claim every k in 0..lanes { found[k] == token_of_key(up_to_last(heads[k])) }
 
   var hashes = [u64(0); lanes], rests = [u64(0); lanes]
   for k in 0..lanes { hashes[k] = up_to_last(heads[k]) *% multiplier }
   for k in 0..lanes {
-    rests[k] = slots[slot_of(hashes[k])] ^ (hashes[k] <<% slot_bits)
+    rests[k] = slots.entries[slot_of(hashes[k])] ^ (hashes[k] <<% slot_bits)
   }
 
   // If the hash matched, only the token is left. Anything else is larger than every token.
@@ -133,10 +258,14 @@ fn entries() -> List<Entry> {
 }
 
 fn key_of(spelling: [u8]) -> u64 {
-  if spelling.size > 10 { panic("a key has room for ten letters") }
+  require 1 <= spelling.size <= longest_word, "a key has room for ten letters"
+  claim never panics
+  claim if words.is_spelling(spelling) { result == key_at(spelling, 0) }
+
   var codes = [u8(0); longest_word]
   for at, letter in spelling { codes[at] = strips.code_of_letter(letter) }
   codes[spelling.size - 1] |= last_flag
+  proof spelling_has_key(spelling, codes)
   with_tail(codes.load_le64(0), u64(codes.load_le16(8)))
 }
 
@@ -161,7 +290,12 @@ fn spreads(all: [Entry], by: u64) -> Bool {
   true
 }
 
-fn fill_slots() -> [u64; 1 << slot_bits] {
+fn Slots.checked(entries: Table) -> Slots {
+  if not is_right(entries) { panic("the table doesn't match the vocabulary") }
+  Slots { entries }
+}
+
+fn fill_slots() -> Table {
   var filled = [u64(tokens.unknown_word); 1 << slot_bits]
   for entry in entries() {
     hash = entry.key *% multiplier

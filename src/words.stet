@@ -49,12 +49,8 @@ pub fn is_spelling(spelling: [u8]) -> Bool {
   1 <= spelling.size <= longest_word and spelling.all(byte => byte is 'a'..='z')
 }
 
-const are_spellings: Bool = vocabulary.all(word => is_spelling(word.spelling.bytes))
-
 pub proof fn words_are_short_and_lower_case() {
   claim every word in vocabulary { is_spelling(word.spelling.bytes) }
-
-  prove are_spellings
 }
 
 fn spelled(kind: Kind, spellings: Str) -> List<Word> {

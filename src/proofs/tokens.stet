@@ -40,3 +40,14 @@ proof fn tokens_of_word(text: [u8], start: Int, end: Int) {
 
   prove token_at(text, start) == of_word(spelling) by { unfold token_at(text, start) }
 }
+
+// A strip's tokens end at `end`, which is `limit` unless the text ends first.
+pub proof fn strip_is_added(text: [u8], from: Int, end: Int, limit: Int) {
+  require 0 <= from <= end <= limit, end == limit or text.size <= end
+  claim tokens_between(text, 0, limit)
+    == tokens_between(text, 0, from) + tokens_between(text, from, end)
+
+  ranges_join(text, 0, from, end)
+  ranges_join(text, 0, end, limit)
+  no_tokens_start(text, end, limit)
+}
