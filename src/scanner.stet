@@ -21,12 +21,9 @@ const multiplier: u64 = find_multiplier()
 
 // A hash's top bits choose a slot. The slot has the other bits of its own hash, and then its token.
 // No two keys have the same hash, as the multiplier is odd, so that's as good as comparing keys.
-const slots: Slots = Slots.checked(fill_slots())
+const slots: Table = fill_slots()
 
 type Table = [u64; 1 << slot_bits]
-
-type Slots { entries: Table }
-  claim is_right(@entries)
 
 // These have room for what's stored past a strip's last token.
 type Heads = [u64; strip_size + block_size]
@@ -221,7 +218,7 @@ inline fn look_up(heads: [u64], edit found: [Token]) {
   var hashes = [u64(0); lanes], rests = [u64(0); lanes]
   for k in 0..lanes { hashes[k] = up_to_last(heads[k]) *% multiplier }
   for k in 0..lanes {
-    rests[k] = slots.entries[slot_of(hashes[k])] ^ (hashes[k] <<% slot_bits)
+    rests[k] = slots[slot_of(hashes[k])] ^ (hashes[k] <<% slot_bits)
   }
 
   // If the hash matched, only the token is left. Anything else is larger than every token.
@@ -288,11 +285,6 @@ fn spreads(all: [Entry], by: u64) -> Bool {
   }
 
   true
-}
-
-fn Slots.checked(entries: Table) -> Slots {
-  if not is_right(entries) { panic("the table doesn't match the vocabulary") }
-  Slots { entries }
 }
 
 fn fill_slots() -> Table {

@@ -99,12 +99,16 @@ pub inline fn Strip.load(edit self, text: [u8], from: Size, last_flag: u8) {
   require from < text.size
   proved require last_flag is 0 | 0x80
   claim @is_loaded(text, from, last_flag)
+  claim every at in (@block_count + 1) * block_size..@codes.size {
+    @codes[at] == (old self).codes[at]
+  }
 
   @block_count = min((text.size - from).ceil_div(block_size), max_blocks)
   var ends_in_letter = u64(from > 0 and text[from - 1].is_letter())
   var padded = [u8(0); block_size + 1]
   for block in 0..@block_count + 1 {
     invariant @has_blocks(text, from, last_flag, block)
+    invariant every at in block * block_size..@codes.size { @codes[at] == (old self).codes[at] }
     invariant ends_in_letter == u64(is_letter_at(text, from + block * block_size - 1))
 
     at = from + block * block_size
@@ -141,6 +145,7 @@ inline fn Strip.load_block(
   proved require every k in 0..=block_size { bytes[k] == tokens.byte_at(text, at + k) }
   proved require ends_in_letter == u64(is_letter_at(text, at - 1))
   claim @has_blocks(text, from, last_flag, block + 1) and @block_count == old @block_count
+  claim every i in (block + 1) * block_size..@codes.size { @codes[i] == (old self).codes[i] }
   claim ends_in_letter == u64(is_letter_at(text, at + block_size - 1))
 
   var codes = [u8(0); block_size]

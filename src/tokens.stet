@@ -129,7 +129,7 @@ pub fn plain_tokens(text: [u8]) -> List<Token> {
   found
 }
 
-fn of_word(spelling: [u8]) -> Token {
+pub fn of_word(spelling: [u8]) -> Token {
   word = vocabulary.first_where(known => known.spelling.bytes == spelling) else return unknown_word
   of_kind(word.kind)
 }

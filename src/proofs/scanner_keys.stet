@@ -104,13 +104,20 @@ spec fn is_in_token(text: [u8], at: Int, k: Int) -> Bool {
       and tokens.is_letter_at(text, at + k))
 }
 
-fn token_of_key(key: u64) -> Token { token_in(slots.entries, key *% multiplier) }
+fn token_of_key(key: u64) -> Token { token_in(slots, key *% multiplier) }
 
 fn token_in(table: Table, hash: u64) -> Token {
   u8(min(table[slot_of(hash)] ^ (hash <<% slot_bits), u64(tokens.unknown_word)))
 }
 
 fn nonletter_key(token: Token) -> u64 { u64(token) + 136 }
+
+// How the table is made isn't proved. The compiler checks all of it, and the proofs need it to
+// pass.
+const check: Check = Check { has_passed: is_right(slots) }
+
+type Check { has_passed: Bool }
+  claim if @has_passed { is_right(slots) }
 
 // Whether each key has its token, and no slot has any other key.
 fn is_right(table: Table) -> Bool {
@@ -154,11 +161,13 @@ proof fn hash_gives_key_back(key: u64) {
 }
 
 proof fn only_known_hashes_match(hash: u64) {
-  require token_in(slots.entries, hash) != tokens.unknown_word
+  require token_in(slots, hash) != tokens.unknown_word
   claim is_known_key(hash *% inverse)
 
+  prove check.has_passed
+
   slot = slot_of(hash)
-  prove is_empty_or_known(slot, slots.entries[slot])
+  prove is_empty_or_known(slot, slots[slot])
   prove every entry: u64 {
     if (entry ^ (hash <<% slot_bits)) < 24 {
       entry & 1023 != 24 and (u64.wrap(slot) <<% 54) | (entry >> 10) == hash
@@ -263,6 +272,7 @@ proof fn key_gives_token(text: [u8], at: Int) {
   unfold tokens.token_at(text, at)
   if tokens.is_letter_at(text, at) {
     words.words_are_short_and_lower_case()
+    prove check.has_passed
     prove every word in vocabulary {
       (key == key_of(word.spelling)) == tokens.is_word_at(text, at, word.spelling.bytes)
     } by {
