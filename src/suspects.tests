@@ -1,7 +1,11 @@
 fn suspects_in(text: Str) -> List<Suspect> {
-  var found = List<Suspect>()
-  _ = each_suspect(tokens.plain_tokens(text), suspect => found.push(suspect))
-  found
+  said = tokens.plain_tokens(text)
+  var found = List<Suspect>(), cursor = Cursor.new(said)
+  loop {
+    suspect = cursor.next(said)
+    if suspect.at == said.size { return found }
+    found.push(suspect)
+  }
 }
 
 test "call signs, headings and levels are passed over" {

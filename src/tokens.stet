@@ -106,6 +106,11 @@ pub spec fn byte_at(text: [u8], at: Int) -> u8 {
   if 0 <= at < text.size { text[at] } else { ' ' }
 }
 
+// Tokens are taken to have line ends on both sides.
+pub spec fn token_in(said: [Token], at: Int) -> Token {
+  if 0 <= at < said.size { said[at] } else { line_end }
+}
+
 // The same tokens for the tests, worked out in the slow and obvious way.
 pub fn plain_tokens(text: [u8]) -> List<Token> {
   claim result == tokens_of(text)

@@ -27,37 +27,50 @@ pub inline fn Transcript.read(edit self, said: [Token], report: fn(Size, Finding
   require said.is_empty() or said.last() == tokens.line_end
 
   // Nothing is carried past a blank line.
-  tested claim if said == [tokens.line_end] or said.ends_with([tokens.line_end, tokens.line_end]) {
+  claim if said == [tokens.line_end] or said.ends_with([tokens.line_end, tokens.line_end]) {
     @exchange.latest_full is none and @exchange.instructed is none
   }
 
-  var next_line = 0, exchange_start = 0, is_controller = false, reader = numbers.Reader.new(0)
-  end = suspects.each_suspect(said, suspect => {
-    if suspect.line >= next_line {
-      if suspect.exchange_start != exchange_start { @end_exchange() }
-      speaker = @speaker(said, suspect.line_start)
-      if speaker.is_controller {
-        @begin_controller_line(speaker.speech_start)
-      } else {
-        @pass_lines(said, next_line, suspect)
+  var cursor = suspects.Cursor.new(said), next_line = 0, exchange_start = 0
+  var suspect = cursor.next(said)
+  loop {
+    invariant suspect.is_place_in(said) and exchange_start < max(said.size, 1)
+    invariant suspect.at == said.size or (cursor.is_in(said) and cursor.from <= said.size)
+
+    if suspect.exchange_start != exchange_start { @end_exchange() }
+    if suspect.at == said.size { break }
+    speaker = @speaker(said, suspect.line_start)
+    if speaker.is_controller {
+      @begin_controller_line(speaker.speech_start)
+    } else {
+      @pass_lines(said, next_line, suspect)
+    }
+
+    (next_line, exchange_start) = (suspect.line + 1, suspect.exchange_start)
+    var reader = numbers.Reader.new(speaker.speech_start)
+    while suspect.line < next_line and suspect.at < said.size {
+      invariant suspect.is_place_in(said)
+      invariant suspect.at == said.size or (cursor.is_in(said) and cursor.from <= said.size)
+
+      // A suspect may be in the label, or in the number that was just read.
+      if suspect.at >= reader.at {
+        number = reader.number_at(said, suspect.at)
+        finding = if speaker.is_controller {
+          @hear_controller(number)
+        } else {
+          @hear_pilot(number, said)
+        }
+
+        if finding is some(heard) { report(suspect.line, heard) }
       }
 
-      (next_line, exchange_start) = (suspect.line + 1, suspect.exchange_start)
-      (is_controller, reader) = (speaker.is_controller, numbers.Reader.new(speaker.speech_start))
+      suspect = cursor.next(said)
     }
+  }
 
-    // A suspect may be in the label, or in the number that was just read.
-    if suspect.at >= reader.at {
-      number = reader.number_at(said, suspect.at)
-      finding = if is_controller { @hear_controller(number) } else { @hear_pilot(number, said) }
-      if finding is some(heard) { report(suspect.line, heard) }
-    }
-  })
-
-  if end.exchange_start != exchange_start { @end_exchange() }
-  @pass_lines(said, next_line, end)
+  @pass_lines(said, next_line, suspect)
   @read_other_numbers(said)
-  end.line
+  suspect.line
 }
 
 // Takes account of the lines from `first_line` up to the suspect's. They have no frequencies, so

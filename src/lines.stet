@@ -1,0 +1,37 @@
+// Where a transcript's lines and exchanges start, for claims. `at` is a place between two tokens.
+import ./tokens { Token, line_end, token_in }
+
+pub spec fn count_before(said: [Token], at: Int) -> Int {
+  claim 0 <= result <= max(at, 0)
+
+  if at <= 0 {
+    0
+  } else {
+    count_before(said, at - 1) + Int(token_in(said, at - 1) == line_end)
+  }
+}
+
+pub spec fn is_line_start(said: [Token], at: Int) -> Bool {
+  0 <= at <= said.size and token_in(said, at - 1) == line_end
+}
+
+pub spec fn line_start(said: [Token], at: Int) -> Int {
+  claim 0 <= result <= max(at, 0) and token_in(said, result - 1) == line_end
+  claim every i in result..at { token_in(said, i) != line_end }
+
+  if at <= 0 { return 0 }
+  if token_in(said, at - 1) == line_end { at } else { line_start(said, at - 1) }
+}
+
+// Just past the latest blank line, or 0 if there's none.
+pub spec fn exchange_start(said: [Token], at: Int) -> Int {
+  claim 0 <= result <= max(at, 0) and (result == 0 or is_blank_line(said, result - 1))
+  claim every i in result..at { not is_blank_line(said, i) }
+
+  if at <= 0 { return 0 }
+  if is_blank_line(said, at - 1) { at } else { exchange_start(said, at - 1) }
+}
+
+pub spec fn is_blank_line(said: [Token], at: Int) -> Bool {
+  token_in(said, at - 1) == line_end and token_in(said, at) == line_end
+}
