@@ -35,3 +35,27 @@ pub spec fn exchange_start(said: [Token], at: Int) -> Int {
 pub spec fn is_blank_line(said: [Token], at: Int) -> Bool {
   token_in(said, at - 1) == line_end and token_in(said, at) == line_end
 }
+
+// Whether every token is one, and the last ends a line.
+pub spec fn are_lines(said: [Token]) -> Bool {
+  tokens.are_tokens(said) and is_line_start(said, said.size)
+}
+
+// Where the token is that ends the line.
+pub spec fn end_of_line(said: [Token], at: Int) -> Int {
+  decreases said.size - at
+  claim at <= result <= max(at, said.size) and token_in(said, result) == line_end
+  claim every i in at..result { token_in(said, i) != line_end }
+
+  if token_in(said, at) == line_end { at } else { end_of_line(said, at + 1) }
+}
+
+// A place is on a later line if there's a line end before it.
+pub proof fn counts_lines(said: [Token], from: Int, to: Int) {
+  require 0 <= from <= to
+  decreases to - from
+  claim count_before(said, from) <= count_before(said, to)
+  claim (count_before(said, from) == count_before(said, to)) == (to <= end_of_line(said, from))
+
+  if from < to { counts_lines(said, from, to - 1) }
+}

@@ -15,8 +15,10 @@ pub type Part {
   opening: List<Token>,  // The lines before the first blank one.
   rest: Rest?,
 }
+  claim tokens.are_tokens(@opening)
 
 type Rest { found: List<Row>, line_count: Size, transcript: Transcript }
+  claim @transcript.is_between_reads()
 
 // Reads some whole lines.
 pub fn Part.of(lines: [u8], tokenizer: Tokenizer) -> Part {
@@ -36,6 +38,9 @@ pub fn Part.of(lines: [u8], tokenizer: Tokenizer) -> Part {
 
 // Returns the number of lines.
 simd fn read_rows(edit transcript: Transcript, said: [Token], edit found: List<Row>) -> Size {
+  proved require tokens.are_tokens(said), transcript.is_between_reads()
+  claim transcript.is_between_reads()
+
   transcript.read(said, (line, finding) => found.push(Row.of(line, finding)))
 }
 
@@ -49,6 +54,7 @@ pub type Listing {
   line_count: Size = 0,
   writer: rows.Writer = rows.Writer.new(),
 }
+  claim @transcript.is_between_reads()
 
 pub fn Listing.new() -> Listing { Listing {} }
 

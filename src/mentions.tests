@@ -3,14 +3,16 @@ import ./tokens
 // Describes each frequency in a line: its kilohertz if it's full, and else what kind it is.
 fn heard(voice: Voice, line: Str) -> Text {
   var found = List<Text>()
-  numbers.each_number(tokens.plain_tokens("{line}\n"), 0, number => {
+  speech = tokens.plain_tokens("{line}\n")
+  var reader = numbers.Reader.new(0)
+  while reader.next(speech) is some(number) {
     match as_frequency(number, voice) {
       some(:full(said)) => found.push("{said.khz()}")
       some(:shortened(_)) => found.push("shortened")
       some(:garbled) => found.push("garbled")
       none => {}
     }
-  })
+  }
 
   found.join(" ")
 }

@@ -1,7 +1,10 @@
 // Groups a line's tokens into numbers, and notes what came before and after each one. It doesn't
 // decide which of them are frequencies.
 import ./digits { Digits }
-import ./tokens { Token }
+import ./suspects { has_no_suspect }
+import ./tokens { Token, are_tokens, token_in }
+
+part proofs/numbers
 
 // What came just before a number.
 pub type Lead =
@@ -22,6 +25,58 @@ pub data Number {
 
 // Whether the number is nothing but the digits in `whole`.
 pub fn Number.is_bare(self) -> Bool { @fraction is none and not @is_garbled }
+
+// Every number from `said[at]` to the end of its line, read a token at a time.
+pub spec fn numbers_from(said: [Token], at: Int, lead: Lead) -> [Number] {
+  decreases said.size - at
+
+  token = token_in(said, at)
+  if token == tokens.line_end { return [] }
+  if not tokens.is_in_number(token) { return numbers_from(said, at + 1, lead_after(lead, token)) }
+  (number, end) = number_from(said, at, Number { lead })
+  [number] + numbers_from(said, end, :other)
+}
+
+// The whole of a number that goes on with `said[at]`, and where it ends.
+spec fn number_from(said: [Token], at: Int, so_far: Number) -> (Number, Int) {
+  opaque
+
+  decreases said.size - at
+  claim result.1 > at and result.0.lead == so_far.lead
+
+  var number = so_far
+  number.add(token_in(said, at))
+  next_at = gap_end(said, at + 1)
+  next = token_in(said, next_at)
+  is_joined = not has_pause_in(said, at + 1, next_at)
+    or number.continues_after_pause(token_in(said, at), next)
+  if is_joined and (tokens.is_in_number(next) or next == tokens.hesitation) {
+    return number_from(said, next_at, number)
+  }
+
+  is_garbled = number.is_garbled or token_in(said, at + 1) == tokens.numeral
+  (Number { ..number, is_garbled, has_unit: is_joined and next == tokens.unit }, at + 1)
+}
+
+// Where the punctuation that starts at `said[at]` ends.
+spec fn gap_end(said: [Token], at: Int) -> Int {
+  decreases said.size - at
+  claim result >= at and not is_punctuation(token_in(said, result))
+  claim every i in at..result { is_punctuation(token_in(said, i)) }
+
+  if is_punctuation(token_in(said, at)) { gap_end(said, at + 1) } else { at }
+}
+
+spec fn is_punctuation(token: Token) -> Bool { token is tokens.pause | tokens.colon | tokens.mark }
+
+spec fn has_pause_in(said: [Token], from: Int, to: Int) -> Bool {
+  any at in from..to { token_in(said, at) != tokens.mark }
+}
+
+// `mentions.as_frequency` is proved never to take such a number for a frequency.
+pub spec fn is_passed_over(number: Number) -> Bool {
+  number.fraction is none and number.whole.count < 6 and number.lead is :other | :measure
+}
 
 // The lead after each token, for each lead before it. They're numbered, and the last is `unsure`.
 const unsure: u8 = 6
@@ -59,18 +114,46 @@ fn lead_after(lead: Lead, token: Token) -> Lead {
 // Reads the numbers in a line's speech, or as many of them as are wanted.
 pub type Reader { pub readonly at: Size, lead: Lead = :nothing }
 
+// The numbers that it has yet to read.
+pub spec fn Reader.rest(self, said: [Token]) -> [Number] { numbers_from(said, @at, @lead) }
+
+// Whether it's between two numbers, with a lead that agrees with the masks.
+pub spec fn Reader.is_in(self, said: [Token]) -> Bool { is_between_numbers(said, @at, @lead) }
+
+pub spec fn is_speech_start(said: [Token], at: Int) -> Bool {
+  0 <= at < said.size and token_in(said, at - 1) is tokens.line_end | tokens.colon
+}
+
 pub fn Reader.new(speech_start: Size) -> Reader { Reader { at: speech_start } }
 
 // Reads the number that `said[inside]` is part of, and passes over any before it. Those mustn't
 // have a point, or a lead other than `other` or `measure`, so that no pause is inside them.
 pub inline fn Reader.number_at(edit self, said: [Token], inside: Size) -> Number {
+  spec before = (old self).rest(said)
+  proved require are_tokens(said), @at <= inside < said.size, tokens.is_in_number(said[inside])
+  proved require has_no_line_end(said, @at, inside),
+    @is_in(said),
+    has_no_suspect(said, @at, inside) or has_no_number(said, @at, inside)
+  claim @at > inside and has_no_line_end(said, inside, @at) and @is_in(said)
+
+  // Nothing is passed over that could be a frequency.
+  claim skips_to(before, [result] + @rest(said))
+  claim if has_no_number(said, old @at, inside) { before == [result] + @rest(said) }
+
   var start = inside, at = inside
   while at > @at and may_be_in_number(said[at - 1]) {
+    invariant @at <= at <= start <= inside
+      and tokens.is_in_number(said[start])
+      and has_no_number(said, at, start)
+    invariant every i in at..inside { may_be_in_number(said[i]) }
+
     at -= 1
     if tokens.is_in_number(said[at]) { start = at }
   }
 
   lead = @lead_at(said, start)
+  proof reaches_number(said, @at, @lead, at, start)
+  proof number_is_whole(said, start, Number { lead }, inside)
   number = read_usual_number(said, edit start, lead) else read_number(said, edit start, lead)
   self = Reader { at: start, lead: :other }
   number
@@ -78,10 +161,17 @@ pub inline fn Reader.number_at(edit self, said: [Token], inside: Size) -> Number
 
 // Most tokens set the lead whatever it was, so the last four usually settle it.
 inline fn Reader.lead_at(self, said: [Token], start: Size) -> Lead {
+  proved require @at <= start <= said.size
+  claim result == lead_over(said, @at, start, @lead)
+
   if start >= 4 {
     distance = start - @at
     var guess = if distance <= 4 { u8(Int(@lead)) } else { unsure }
-    for back in reverse 1..=4 {
+    for back in reverse 1..5 {
+      invariant guess == unsure or guess == Int(lead_over(said, @at, start - back + 1, @lead))
+      invariant guess == unsure or distance <= 4 or back < 5
+
+      proof guess_is_right(guess, lead_over(said, @at, start - back, @lead), said[start - back])
       next = leads_after[guess][said[start - back]]
       guess = if back <= distance { next } else { guess }
     }
@@ -90,23 +180,42 @@ inline fn Reader.lead_at(self, said: [Token], start: Size) -> Lead {
   }
 
   var lead = @lead
-  for token in said[@at..start] { lead = lead_after(lead, token) }
+  for at in @at..start {
+    invariant lead == lead_over(said, @at, at, @lead)
+
+    lead = lead_after(lead, said[at])
+  }
+
   lead
 }
 
 // Reads digits, perhaps with a point among them, with no loop. Returns none for any other number.
 inline fn read_usual_number(said: [Token], edit at: Size, lead: Lead) -> Number? {
+  proved require are_tokens(said), tokens.is_in_number(token_in(said, at))
+  claim if result is some(number) {
+    (number, at) == number_from(said, old at, Number { lead })
+  } else {
+    at == old at
+  }
+
   window = try said.slice(at, at + 16)
-  whole = try leading_digits(window.load_le64(0))
+  proof loaded_word_has_bytes(window, 0)
+  whole = try leading_digits(window.load_le64(0), proof_only(said), at)
   var number = Number { lead, whole }, size: Size = whole.count
   if window[size] == tokens.decimal {
-    fraction = try leading_digits(window.load_le64(size + 1))
+    proof loaded_word_has_bytes(window, size + 1)
+    prove every k in 0..8 {
+      byte_of(window.load_le64(size + 1), k) == said[at + size + 1 + k]
+    }
+
+    fraction = try leading_digits(window.load_le64(size + 1), proof_only(said), at + size + 1)
     if fraction.count == 0 { return none }
     number.fraction = fraction
     size += 1 + fraction.count
   }
 
   if not ends_plainly(window[size], window[size + 1]) { return none }
+  proof usual_number_is_right(said, at, number)
   at += size
   number
 }
@@ -131,11 +240,16 @@ fn bits_for(some_tokens: [Token]) -> u32 { u32(some_tokens.sum(token => 1 << tok
 
 // Whether a digit that's followed by these two tokens is sure to end its number, with no unit.
 inline fn ends_plainly(first: Token, second: Token) -> Bool {
+  claim if result { is_plain_ending(first, second) }
+
   (((ending_at_once >> first) | ((pauses >> first) & ~(bridging >> second))) & 1) == 1
 }
 
 // Returns the digits at the start of eight tokens, or none if there are more than six.
-inline fn leading_digits(eight: u64) -> Digits? {
+inline fn leading_digits(eight: u64, said: ProofOnly<[Token]>, at: Size) -> Digits? {
+  proved require are_tokens(said), every k in 0..8 { byte_of(eight, k) == token_in(said, at + k) }
+  claim if result is some(run) { are_digits(said, at, run) }
+
   // Adding 118 sets the top bit of any token over 9.
   nondigits = (eight +% 0x7676_7676_7676_7676) & 0x8080_8080_8080_8080
   count = try digits.Count.of(nondigits.trailing_zeros() / 8)
@@ -144,6 +258,7 @@ inline fn leading_digits(eight: u64) -> Digits? {
   ones = eight <<% 8 <<% (56 - 8 * count)
   twos = ((ones *% (10 * 0x100 + 1)) >> 8) & 0x00ff_00ff_00ff_00ff
   fours = ((twos *% (100 * 0x1_0000 + 1)) >> 16) & 0x0000_ffff_0000_ffff
+  proof digits_are_joined(eight, count, said, at)
   Digits { value: Int((fours *% (10_000 * 0x1_0000_0000 + 1)) >> 32), count }
 }
 
@@ -151,29 +266,46 @@ fn may_be_in_number(token: Token) -> Bool {
   tokens.is_in_number(token) or token is tokens.hesitation | tokens.mark
 }
 
-// Calls `handle` with each number from `said[from]` to the end of its line.
-pub fn each_number(said: [Token], from: Size, handle: fn(Number)) {
-  var reader = Reader.new(from), at = from
-  while said[at] != tokens.line_end {
-    if tokens.is_in_number(said[at]) {
-      handle(reader.number_at(said, at))
-      at = reader.at
-    } else {
-      at += 1
+// Reads the line's next number, if it has one.
+pub fn Reader.next(edit self, said: [Token]) -> Number? {
+  proved require are_tokens(said), @is_in(said)
+  claim @is_in(said)
+  claim (old self).rest(said) == if result is some(number) { [number] + @rest(said) } else { [] }
+
+  var at = @at
+  while not tokens.is_in_number(said[at]) {
+    invariant at >= @at and has_no_number(said, @at, at) and has_no_line_end(said, @at, at)
+
+    if said[at] == tokens.line_end {
+      proof passes_words(said, @at, @lead, at)
+      return none
     }
+
+    at += 1
   }
+
+  @number_at(said, at)
 }
 
 // Reads the number that starts at `said[at]`, and moves `at` past it.
 fn read_number(said: [Token], edit at: Size, lead: Lead) -> Number {
+  claim (result, at) == number_from(said, old at, Number { lead })
+
   var number = Number { lead }
   loop {
+    invariant not number.has_unit
+      and number_from(said, at, number) == number_from(said, old at, Number { lead })
+
+    proof unfold number_from(said, at, number)
     previous = said[at]
     number.add(previous)
     at += 1
 
     var next_at = at, has_pause = false
     while said[next_at] is tokens.pause | tokens.colon | tokens.mark {
+      invariant at <= next_at and gap_end(said, next_at) == gap_end(said, at)
+      invariant has_pause == has_pause_in(said, at, next_at)
+
       has_pause = has_pause or said[next_at] != tokens.mark
       next_at += 1
     }

@@ -5,13 +5,15 @@ fn spelled(run: Digits) -> Text {
 // Describes each number as its lead, its digits, "?" if it's garbled, and "+" if it has a unit.
 fn numbers_in(line: Str) -> Text {
   var found = List<Text>()
-  each_number(tokens.plain_tokens("{line}\n"), 0, number => {
+  said = tokens.plain_tokens("{line}\n")
+  var reader = Reader.new(0)
+  while reader.next(said) is some(number) {
     var text = "{number.lead.name} {spelled(number.whole)}"
     if number.fraction is some(fraction) { text.add(".{spelled(fraction)}") }
     if number.is_garbled { text.add("?") }
     if number.has_unit { text.add("+") }
     found.push(text)
-  })
+  }
 
   found.join(", ")
 }

@@ -67,6 +67,7 @@ pub spec fn tokens_of(text: [u8]) -> [Token] { tokens_between(text, 0, text.size
 // The tokens that start in a range of the text.
 pub spec fn tokens_between(text: [u8], from: Int, to: Int) -> [Token] {
   decreases to - from
+  claim are_tokens(result)
 
   if from >= to { return [] }
   rest = tokens_between(text, from + 1, to)
@@ -83,6 +84,8 @@ pub spec fn starts_token(text: [u8], at: Int) -> Bool {
 
 pub spec fn token_at(text: [u8], at: Int) -> Token {
   opaque
+
+  claim result <= unknown_word
 
   if not is_letter_at(text, at) { return nonletter_at(text, at) else unknown_word }
   index = vocabulary.find_where(word => is_word_at(text, at, word.spelling.bytes))
@@ -104,6 +107,10 @@ pub spec fn is_letter_at(text: [u8], at: Int) -> Bool { byte_at(text, at).is_let
 // A text is taken to have spaces on both sides.
 pub spec fn byte_at(text: [u8], at: Int) -> u8 {
   if 0 <= at < text.size { text[at] } else { ' ' }
+}
+
+pub spec fn are_tokens(said: [Token]) -> Bool {
+  every token in said { token <= unknown_word }
 }
 
 // Tokens are taken to have line ends on both sides.
