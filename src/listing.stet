@@ -2,11 +2,11 @@
 //
 // Nothing is carried past a blank line. So all that follows the first blank line in a piece of the
 // transcript can be read by itself, on any core, and only what precedes it has to wait its turn.
-import ./rows { Row }
+import ./rows
 import ./scanner
 import ./search
 import ./tokens { Token }
-import ./transcript { Transcript }
+import ./transcript { Batch, Transcript }
 
 pub type Tokenizer = scanner | search
 
@@ -17,7 +17,7 @@ pub type Part {
 }
   claim tokens.are_tokens(@opening)
 
-type Rest { found: List<Row>, line_count: Size, transcript: Transcript }
+type Rest { batch: Batch, transcript: Transcript }
   claim @transcript.is_between_reads()
 
 // Reads some whole lines.
@@ -31,17 +31,9 @@ pub fn Part.of(lines: [u8], tokenizer: Tokenizer) -> Part {
 
   if not lines.ends_with("\n") { said.push(tokens.line_end) }
   blank = first_blank_line(said) else return Part { opening: said, rest: none }
-  var transcript = Transcript.new(), found = List<Row>()
-  line_count = read_rows(edit transcript, said[blank..], edit found)
-  Part { opening: copy said[..blank], rest: Rest { found, line_count, transcript } }
-}
-
-// Returns the number of lines.
-simd fn read_rows(edit transcript: Transcript, said: [Token], edit found: List<Row>) -> Size {
-  proved require tokens.are_tokens(said), transcript.is_between_reads()
-  claim transcript.is_between_reads()
-
-  transcript.read(said, (line, finding) => found.push(Row.of(line, finding)))
+  var transcript = Transcript.new()
+  batch = transcript.read(said[blank..])
+  Part { opening: copy said[..blank], rest: Rest { batch, transcript } }
 }
 
 fn first_blank_line(said: [Token]) -> Size? {
@@ -61,18 +53,16 @@ pub fn Listing.new() -> Listing { Listing {} }
 // Finishes reading the transcript's next part.
 pub fn Listing.add(edit self, take part: Part) {
   @writer.clear()
-  var found = List<Row>()
-  line_count = read_rows(edit @transcript, part.opening, edit found)
-  @add_rows(found, line_count)
+  @add_rows(@transcript.read(part.opening))
   if take part.rest is some(rest) {
-    @add_rows(rest.found, rest.line_count)
+    @add_rows(rest.batch)
     @transcript = take rest.transcript
   }
 }
 
-fn Listing.add_rows(edit self, found: [Row], line_count: Size) {
-  @writer.add(found, first_line: @line_count + 1)
-  @line_count += line_count
+fn Listing.add_rows(edit self, batch: Batch) {
+  @writer.add(batch.found, first_line: @line_count + 1)
+  @line_count += batch.line_count
 }
 
 // The rows of the part that was added last.

@@ -6,9 +6,13 @@ import ./digits { Digits }
 import ./exchange { Exchange, Finding }
 import ./lines
 import ./mentions { Voice }
+import ./model { Heard, Memory }
 import ./numbers { Number }
-import ./suspects { Suspect }
+import ./rows { Row }
+import ./suspects { Cursor, Suspect }
 import ./tokens { Token }
+
+part proofs/transcript
 
 pub type Transcript {
   exchange: Exchange = Exchange.new(),
@@ -18,59 +22,122 @@ pub type Transcript {
   // Where that line's speech starts, if some of its numbers were passed over and aren't in the set
   // yet. They're seldom needed. This is always none between calls of `read`.
   unread_speech: Size? = none,
+  // What the model remembered after the latest call of `read`.
+  pub readonly memory: ProofOnly<Memory> = proof_only(model.no_memory()),
 }
 
-pub fn Transcript.new() -> Transcript { Transcript {} }
+pub fn Transcript.new() -> Transcript {
+  claim result.is_between_reads() and result.memory == model.no_memory()
 
-// Reads the tokens of some whole lines, and counts the lines. It calls `report` with each finding,
-// and the index of its line.
-pub inline fn Transcript.read(edit self, said: [Token], report: fn(Size, Finding)) -> Size {
+  Transcript {}
+}
+
+// Whether it remembers just what the model does.
+pub spec fn Transcript.is_between_reads(self) -> Bool {
+  @unread_speech is none
+    and @exchange == @memory.exchange
+    and every other: Digits { @other_numbers.has(other) == @memory.others.has(other) }
+}
+
+// The findings of some whole lines.
+pub data Batch { found: List<Row>, line_count: Size }
+
+pub spec fn Batch.is_of(self, reading: model.Reading) -> Bool {
+  unpacked(@found) == reading.found and @line_count == reading.line_count
+}
+
+pub spec fn unpacked(found: [Row]) -> [model.Found] {
+  found.map(row => model.Found { line: row.line, finding: row.finding })
+}
+
+// Reads the tokens of some whole lines.
+pub simd fn Transcript.read(edit self, said: [Token]) -> Batch {
   require said.is_empty() or said.last() == tokens.line_end
   proved require tokens.are_tokens(said), @is_between_reads()
-  claim @is_between_reads()
+
+  // It finds and remembers just what reading every number of every line would.
+  spec reading = model.read(old @memory, said)
+  claim result.is_of(reading) and @memory == reading.memory and @is_between_reads()
 
   // Nothing is carried past a blank line.
   claim if said == [tokens.line_end] or said.ends_with([tokens.line_end, tokens.line_end]) {
     @exchange.latest_full is none and @exchange.instructed is none
   }
 
-  var cursor = suspects.Cursor.new(said), next_line = 0, exchange_start = 0
+  var cursor = Cursor.new(said), found = List<Row>(), next_line = 0, exchange_start = 0
   var suspect = cursor.next(said)
+  spec var done = 0
+  proof starts_reading(self, said)
   loop {
-    invariant exchange_start < max(said.size, 1) and @can_read_others(said)
-    invariant is_latest(suspect, cursor, said)
-      and suspects.has_no_suspect(said, suspect.line_start, suspect.at)
+    invariant is_latest(suspect, cursor, said) and is_quiet(said, done, suspect)
+    invariant next_line == lines.count_before(said, done)
+      and exchange_start == lines.exchange_start(said, done)
+    invariant @has_read(said, done)
+      and unpacked(found) == model.read_up_to(@memory, said, done).found
 
-    if suspect.exchange_start != exchange_start { @end_exchange() }
+    @pass_blank_lines(said, exchange_start, suspect, proof_only(done))
     if suspect.at == said.size { break }
-    speaker = @speaker(said, suspect.line_start)
-    if speaker.is_controller {
-      @begin_controller_line(speaker.speech_start)
-    } else {
-      @pass_lines(said, next_line, suspect)
-    }
-
+    speaker = @begin_line(said, next_line, suspect, proof_only(done))
     (next_line, exchange_start) = (suspect.line + 1, suspect.exchange_start)
-    @read_line(said, speaker, edit cursor, edit suspect, report)
+    proof ends_line(said, suspect)
+    spec done = lines.end_of_line(said, suspect.line_start) + 1
+    @read_line(said, speaker, edit cursor, edit suspect, edit found)
   }
 
-  @pass_lines(said, next_line, suspect)
+  @pass_lines(said, next_line, suspect, proof_only(done))
+  spec unread = self
   @read_other_numbers(said)
-  suspect.line
+  proof ends_reading(unread, self, said)
+  @memory = proof_only(model.read(@memory, said).memory)
+  Batch { found, line_count: suspect.line }
 }
 
-pub spec fn Transcript.is_between_reads(self) -> Bool { @unread_speech is none }
+// Ends the exchange if the suspect is in a later one than the lines before `done`.
+inline fn Transcript.pass_blank_lines(
+  edit self,
+  said: [Token],
+  exchange_start: Size,
+  to: Suspect,
+  done: ProofOnly<Int>,
+) {
+  spec before = model.read_up_to(old @memory, said, done)
+  proved require is_quiet(said, done, to),
+    @has_read(said, done),
+    exchange_start == lines.exchange_start(said, done)
+  claim @has_read(said, max(done, to.exchange_start)) and @memory == old @memory
+  claim model.read_up_to(@memory, said, to.line_start).found == before.found
 
-spec fn Transcript.can_read_others(self, said: [Token]) -> Bool {
-  if @unread_speech is some(from) { numbers.is_speech_start(said, from) }
+  proof passes_quiet_lines(@memory, said, done, to.line_start)
+  if to.exchange_start != exchange_start {
+    @end_exchange()
+    proof forgets_at_blank_line(self, said, to.exchange_start)
+  }
 }
 
-spec fn is_latest(suspect: Suspect, cursor: suspects.Cursor, said: [Token]) -> Bool {
-  suspect.is_place_in(said)
-    and (suspect.at == said.size
-      or (suspects.is_suspect(said, suspect.at)
-        and cursor.is_in(said)
-        and cursor.from == suspect.at + 1))
+// Gets ready to hear the suspect's line.
+inline fn Transcript.begin_line(
+  edit self,
+  said: [Token],
+  first_line: Size,
+  suspect: Suspect,
+  done: ProofOnly<Int>,
+) -> Speaker {
+  proved require is_quiet(said, done, suspect),
+    suspect.at < said.size,
+    first_line == lines.count_before(said, done)
+  proved require @has_read(said, max(done, suspect.exchange_start))
+  claim @is_at_speech(said, suspect.line_start, result) and @memory == old @memory
+
+  proof keeps_exchange(self, said, max(done, suspect.exchange_start), suspect.line_start)
+  speaker = @speaker(said, suspect.line_start)
+  if speaker.is_controller {
+    @begin_controller_line(speaker.speech_start)
+  } else {
+    @pass_lines(said, first_line, suspect, done)
+  }
+
+  proof reaches_speech(self, said, suspect.line_start, speaker)
+  speaker
 }
 
 // Reads the line whose first suspect this is, and moves on to the first of a later line.
@@ -78,64 +145,103 @@ inline fn Transcript.read_line(
   edit self,
   said: [Token],
   speaker: Speaker,
-  edit cursor: suspects.Cursor,
+  edit cursor: Cursor,
   edit suspect: Suspect,
-  report: fn(Size, Finding),
+  edit found: List<Row>,
 ) {
   spec start = (old suspect).line_start
   spec end = lines.end_of_line(said, start)
-  proved require lines.are_lines(said),
-    @can_read_others(said),
-    is_latest(suspect, cursor, said),
-    suspect.at < said.size
-  proved require suspects.has_no_suspect(said, start, suspect.at)
-  proved require numbers.is_speech_start(said, speaker.speech_start),
-    start <= speaker.speech_start <= end
-  claim @can_read_others(said) and is_latest(suspect, cursor, said)
-  claim end < suspect.line_start and suspects.has_no_suspect(said, end, suspect.at)
+  proved require is_latest(suspect, cursor, said),
+    suspect.at < said.size,
+    is_quiet(said, start, suspect)
+  proved require @is_at_speech(said, start, speaker),
+    unpacked(found) == model.read_up_to(@memory, said, start).found
+  claim is_latest(suspect, cursor, said) and is_quiet(said, end + 1, suspect)
+  claim @has_read(said, end + 1) and @memory == old @memory
+  claim unpacked(found) == model.read_up_to(@memory, said, end + 1).found
 
   line = suspect.line
   var reader = numbers.Reader.new(speaker.speech_start)
+  spec is_controller = speaker.is_controller
+  spec var heard = model.before_speech(model.read_up_to(@memory, said, start).memory, is_controller)
+  spec whole = model.hear_all(heard, reader.rest(said), is_controller)
   proof lines.counts_lines(said, start, suspect.at)
+  proof reads_line(@memory, said, start, speaker)
   while suspect.line == line {
-    invariant @can_read_others(said) and is_latest(suspect, cursor, said) and start <= suspect.at
-    invariant (suspect.line == line) == (suspect.at <= end)
+    invariant is_latest(suspect, cursor, said)
+      and start <= suspect.at
+      and (suspect.line == line) == (suspect.at <= end)
     invariant reader.is_in(said)
       and start <= reader.at <= end
       and suspects.has_no_suspect(said, reader.at, suspect.at)
+    invariant @is_hearing(said, heard.memory, reader.rest(said), is_controller)
+      and @memory == old @memory
+    invariant model.hear_all(heard, reader.rest(said), is_controller) == whole
+    invariant unpacked(found) == unpacked(old found) + model.on_line(heard.findings, line)
 
     // A suspect may be in the label, or in the number that was just read.
     if suspect.at >= reader.at {
+      spec all = reader.rest(said)
       number = reader.number_at(said, suspect.at)
+      spec rest = reader.rest(said)
+      proof skips_numbers(self, said, heard, all, [number] + rest, is_controller)
+      spec heard = after_skipping(heard, all, [number] + rest, is_controller)
+      spec before = self
       finding = if speaker.is_controller {
         @hear_controller(number)
       } else {
         @hear_pilot(number, said)
       }
 
-      if finding is some(heard) { report(line, heard) }
+      proof hears_number(before, self, said, heard, number, rest, is_controller, finding)
+      spec heard = model.hear(heard, number, is_controller)
+      if finding is some(known) { found.push(Row.of(line, known)) }
     }
 
     suspect = cursor.next(said)
     proof lines.counts_lines(said, start, suspect.at)
   }
+
+  proof numbers.passes_rest_of_line(said, reader, end)
+  proof skips_numbers(self, said, heard, reader.rest(said), [], is_controller)
+  proof has_heard_all(self, said, whole.memory, is_controller)
 }
 
 // Takes account of the lines from `first_line` up to the suspect's. They have no frequencies, so
 // all that matters is which of them the controller spoke last.
-inline fn Transcript.pass_lines(edit self, said: [Token], first_line: Size, to: Suspect) {
-  proved require lines.are_lines(said), @can_read_others(said), to.is_place_in(said)
-  claim @can_read_others(said) and @exchange == old @exchange
+inline fn Transcript.pass_lines(
+  edit self,
+  said: [Token],
+  first_line: Size,
+  to: Suspect,
+  done: ProofOnly<Int>,
+) {
+  spec from = max(done, to.exchange_start)
+  proved require is_quiet(said, done, to),
+    first_line == lines.count_before(said, done),
+    @has_read(said, from)
+  claim @has_read(said, to.line_start) and @memory == old @memory
 
   var start = to.line_start
-  for _ in first_line..to.line {
-    invariant lines.is_line_start(said, start)
+  proof lines.counts_lines(said, start, to.at)
+  proof lines.counts_lines(said, done, start)
+  for line in first_line..to.line {
+    invariant lines.is_line_start(said, start) and from <= start <= to.line_start
+    invariant lines.count_before(said, start) == to.line - (line - first_line)
+    invariant model.read_up_to(@memory, said, start).memory
+      == model.read_up_to(@memory, said, to.line_start).memory
 
     if start == to.exchange_start { return }
+    spec next = start
     start = if said[..start - 1].find_last(tokens.line_end) is some(end) { end + 1 } else { 0 }
+    prove start == lines.line_start(said, next - 1) and from <= start
+    proof keeps_exchange(self, said, from, start)
     speaker = @speaker(said, start)
+    proof passes_speech(@memory, said, start, next, speaker)
     if speaker.is_controller { return @begin_controller_line(speaker.speech_start) }
   }
+
+  proof lines.counts_lines(said, done, start)
 }
 
 fn Transcript.end_exchange(edit self) {
@@ -155,12 +261,20 @@ fn Transcript.begin_controller_line(edit self, speech_start: Size) {
 // Adds the numbers that were passed over in the controller's latest line to the others.
 fn Transcript.read_other_numbers(edit self, said: [Token]) {
   proved require tokens.are_tokens(said), @can_read_others(said)
-  claim @unread_speech is none and @exchange == old @exchange
+  claim @unread_speech is none
+    and @exchange == old @exchange
+    and has_same_others(self, old self, said)
 
   var reader = numbers.Reader.new(@unread_speech.take() else return)
-  while reader.next(said) is some(number) {
+  loop {
     invariant reader.is_in(said)
+    invariant every other: Digits {
+      (@other_numbers.has(other) or has_unheard(reader.rest(said), other))
+        == (old self).has_other(said, other)
+    }
 
+    number = reader.next(said) else return
+    proof unheard_numbers_join(number, reader.rest(said))
     if number.is_bare() and number.lead is :other | :measure {
       if mentions.as_frequency(number, :controller) is none { @other_numbers.add(number.whole) }
     }
@@ -174,8 +288,7 @@ inline fn Transcript.speaker(self, said: [Token], line_start: Size) -> Speaker {
   proved require lines.are_lines(said),
     lines.is_line_start(said, line_start),
     line_start < said.size
-  claim numbers.is_speech_start(said, result.speech_start)
-    and line_start <= result.speech_start <= lines.end_of_line(said, line_start)
+  claim is_speaker(result, said, line_start, @exchange.awaits_readback)
 
   if said.slice(line_start, line_start + 16) is some(first) and is_word(first[0]) {
     ends = masks.bitmask_x16(k => (first[k] == tokens.colon) | (first[k] == tokens.line_end))
@@ -183,6 +296,15 @@ inline fn Transcript.speaker(self, said: [Token], line_start: Size) -> Speaker {
     if size < 16 and first[size] == tokens.colon {
       stations = masks.bitmask_x16(k => first[k] == tokens.station)
       is_controller = stations.trailing_zeros() < size
+      prove every k in 0..size { first[k] != tokens.colon and first[k] != tokens.line_end }
+      prove is_controller == any k in 0..size { first[k] == tokens.station }
+      proof finds_label(
+        said,
+        line_start,
+        line_start + size,
+        is_controller,
+        @exchange.awaits_readback,
+      )
       return Speaker { is_controller, speech_start: line_start + size + 1 }
     }
   }
@@ -197,25 +319,40 @@ fn Transcript.any_speaker(self, said: [Token], line_start: Size) -> Speaker {
   proved require lines.are_lines(said),
     lines.is_line_start(said, line_start),
     line_start < said.size
-  claim numbers.is_speech_start(said, result.speech_start)
-    and line_start <= result.speech_start <= lines.end_of_line(said, line_start)
+  claim is_speaker(result, said, line_start, @exchange.awaits_readback)
 
-  var has_word = false, has_station = false, has_handoff = false
-  for offset, token in said[line_start..] {
-    if token == tokens.line_end { break }
+  var has_word = false, has_station = false, has_handoff = false, at = line_start
+  while said[at] != tokens.line_end {
+    invariant line_start <= at <= lines.end_of_line(said, line_start)
+      and has_no_label(said, line_start, at)
+    invariant has_word == any i in line_start..at { is_word(said[i]) }
+    invariant has_station == any i in line_start..at { said[i] == tokens.station }
+    invariant has_handoff == any i in line_start..at { said[i] == tokens.handoff }
+
+    token = said[at]
     if token == tokens.colon and has_word {
-      return Speaker { is_controller: has_station, speech_start: line_start + offset + 1 }
+      proof finds_label(said, line_start, at, has_station, @exchange.awaits_readback)
+      return Speaker { is_controller: has_station, speech_start: at + 1 }
     }
 
     has_word |= is_word(token)
     has_station |= token == tokens.station
     has_handoff |= token == tokens.handoff
+    at += 1
   }
 
+  proof finds_no_label(said, line_start, has_handoff, @exchange.awaits_readback)
   Speaker { is_controller: has_handoff and not @exchange.awaits_readback, speech_start: line_start }
 }
 
 fn Transcript.hear_controller(edit self, number: Number) -> Finding? {
+  claim (@exchange, result) == model.hear_controller(old @exchange, number)
+  claim every other: Digits {
+    @other_numbers.has(other)
+      == ((old @other_numbers).has(other)
+        or (result is none and number.is_bare() and other == number.whole))
+  }
+
   // A correction stands alone, and sounds like the readback that it asks for.
   if number.lead is :nothing and mentions.as_frequency(number, :pilot) is some(:shortened(short)) {
     if @exchange.repeat_instruction(short) is some(finding) { return finding }
@@ -231,7 +368,9 @@ fn Transcript.hear_controller(edit self, number: Number) -> Finding? {
 
 fn Transcript.hear_pilot(edit self, number: Number, said: [Token]) -> Finding? {
   proved require tokens.are_tokens(said), @can_read_others(said)
-  claim @can_read_others(said)
+  spec is_other = number.is_bare() and (old self).has_other(said, number.whole)
+  claim (@exchange, result) == model.hear_pilot(old @exchange, number, is_other)
+  claim @can_read_others(said) and has_same_others(self, old self, said)
 
   voice: Voice = if @exchange.awaits_readback { :pilot_reading_back } else { :pilot }
   spoken = try mentions.as_frequency(number, voice)

@@ -1,19 +1,23 @@
-import ./channels { Channel }
 import ./scanner
 
-fn khz_of(channel: Channel?) -> Text { channel.map(known => "{known.khz}") else "?" }
-
 // Describes each instruction as "give" and its kilohertz, and each readback by its verdict.
-fn found_in(lines: [Str]) -> Text {
-  var transcript = Transcript.new(), said = List<Token>(), found = List<Finding>()
-  scanner.tokenize(lines.map(line => "{line}\n").join(""), edit said)
-  _ = transcript.read(said, (_, finding) => found.push(finding))
-  found
-    .map(finding => match finding {
-      :instruction(channel) => "give {khz_of(channel)}"
-      :readback(channel, verdict) => "{verdict.name} {khz_of(channel)}"
+fn described(found: [Row]) -> Text {
+  var writer = rows.Writer.new()
+  writer.add(found, first_line: 1)
+  writer.text()
+    .utf8_lossy()
+    .lines()
+    .map(row => {
+      [_, kind, khz, _, verdict] = row.split('\t').list() else panic("a row has five columns")
+      "{if kind == "instruction" { "give" } else { verdict }} {khz.replace("unresolved", "?")}"
     })
     .join(", ")
+}
+
+fn found_in(spoken: [Str]) -> Text {
+  var transcript = Transcript.new(), said = List<Token>()
+  scanner.tokenize(spoken.map(line => "{line}\n").join(""), edit said)
+  described(transcript.read(said).found)
 }
 
 const handoff = "ATC: Speedbird four one five, contact tower one two one decimal seven two five"
@@ -32,12 +36,12 @@ test "a blank line ends the exchange" {
 }
 
 test "a blank line may be read apart from the lines around it" {
-  var transcript = Transcript.new(), found = List<Finding>()
+  var transcript = Transcript.new(), found = List<Row>()
   for text in ["{handoff}\n", each("\n", "-\n\n"), "PILOT: seven two five\n"] {
-    _ = transcript.read(tokens.plain_tokens(text), (_, finding) => found.push(finding))
+    found.append(transcript.read(tokens.plain_tokens(text)).found)
   }
 
-  expect found[1..] == [Finding.readback(none, :unchecked)]
+  expect described(found) == "give 121725, unchecked ?"
 }
 
 test "a correction is followed" {

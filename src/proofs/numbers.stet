@@ -353,3 +353,53 @@ proof fn usual_number_is_right(said: [Token], at: Int, number: Number) {
     }))
   }
 }
+
+spec fn is_line_at(said: [Token], start: Int, line: [Token]) -> Bool {
+  every at in start..start + line.size + 1 { token_in(said, at) == token_in(line, at - start) }
+}
+
+// A line's numbers don't depend on the lines around it.
+pub proof fn numbers_stay_in_line(said: [Token], start: Int, line: [Token], at: Int, lead: Lead) {
+  require is_line_at(said, start, line), 0 <= at <= line.size
+  decreases line.size - at
+  claim numbers_from(said, start + at, lead) == numbers_from(line, at, lead)
+
+  token = token_in(line, at)
+  if token == tokens.line_end { return }
+  if tokens.is_in_number(token) {
+    number_stays_in_line(said, start, line, at, Number { lead })
+    numbers_stay_in_line(said, start, line, number_from(line, at, Number { lead }).1, :other)
+  } else {
+    numbers_stay_in_line(said, start, line, at + 1, lead_after(lead, token))
+  }
+}
+
+proof fn number_stays_in_line(said: [Token], start: Int, line: [Token], at: Int, so_far: Number) {
+  spec read = number_from(line, at, so_far)
+
+  require is_line_at(said, start, line), 0 <= at < line.size
+  decreases line.size - at
+
+  claim number_from(said, start + at, so_far) == (read.0, start + read.1) and read.1 <= line.size
+
+  unfold number_from(line, at, so_far)
+  unfold number_from(said, start + at, so_far)
+  gap_stays_in_line(said, start, line, at + 1)
+  next_at = gap_end(line, at + 1)
+  if next_at < line.size {
+    number_stays_in_line(said, start, line, next_at, with_token(so_far, token_in(line, at)))
+  }
+}
+
+proof fn gap_stays_in_line(said: [Token], start: Int, line: [Token], at: Int) {
+  spec end = gap_end(line, at)
+
+  require is_line_at(said, start, line), 0 <= at <= line.size
+  decreases line.size - at
+
+  claim gap_end(said, start + at) == start + end and end <= line.size
+  claim has_pause_in(said, start + at, start + end) == has_pause_in(line, at, end)
+
+  prove token_in(said, start + at) == token_in(line, at)
+  if is_punctuation(token_in(line, at)) { gap_stays_in_line(said, start, line, at + 1) }
+}

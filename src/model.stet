@@ -1,0 +1,129 @@
+// What a transcript's findings have to be. This reads every number of every line, in order, and the
+// program is proved to agree with it. It's never compiled, so keep it plain.
+import ./digits { Digits }
+import ./exchange { Exchange, Finding }
+import ./lines
+import ./mentions { Voice }
+import ./numbers { Number }
+import ./tokens { Token }
+
+part proofs/model
+
+// All that's carried from one line to the next. `others` has the numbers in the controller's latest
+// line that weren't frequencies.
+pub spec data Memory { exchange: Exchange, others: List<Digits> }
+
+pub spec fn no_memory() -> Memory { Memory { exchange: Exchange.new(), others: [] } }
+
+// `line` counts from 0.
+pub spec data Found { line: Int, finding: Finding }
+
+pub spec data Reading { memory: Memory, line_count: Int, found: List<Found> }
+
+// Reads some whole lines.
+pub spec fn read(memory: Memory, said: [Token]) -> Reading { read_up_to(memory, said, said.size) }
+
+// Reads the lines before `said[end]`.
+pub spec fn read_up_to(memory: Memory, said: [Token], end: Int) -> Reading {
+  opaque
+
+  decreases end
+
+  if not (0 < end <= said.size) { return Reading { memory, line_count: 0, found: [] } }
+  start = lines.line_start(said, end - 1)
+  before = read_up_to(memory, said, start)
+  heard = read_line(before.memory, said[start..end - 1])
+  Reading {
+    memory: heard.memory,
+    line_count: before.line_count + 1,
+    found: before.found + on_line(heard.findings, before.line_count),
+  }
+}
+
+pub spec fn on_line(findings: [Finding], line: Int) -> [Found] {
+  findings.map(finding => Found { line, finding })
+}
+
+pub spec data Heard { memory: Memory, findings: List<Finding> = [] }
+
+// A blank line ends the exchange.
+pub spec fn read_line(memory: Memory, line: [Token]) -> Heard {
+  opaque
+
+  if line.is_empty() { return Heard { memory: no_memory() } }
+  speaker = speaker_of(line, memory.exchange.awaits_readback)
+  spoken = numbers.numbers_from(line, speaker.label_size, :nothing)
+  hear_all(before_speech(memory, speaker.is_controller), spoken, speaker.is_controller)
+}
+
+pub spec fn before_speech(memory: Memory, is_controller: Bool) -> Heard {
+  Heard { memory: if is_controller { Memory { ..memory, others: [] } } else { memory } }
+}
+
+pub spec data Speaker { is_controller: Bool, label_size: Int }
+
+// A label ends at the first colon that has a word somewhere before it.
+pub spec fn speaker_of(line: [Token], awaits_readback: Bool) -> Speaker {
+  opaque
+
+  claim 0 <= result.label_size <= line.size
+  claim result.label_size == 0 or line[result.label_size - 1] == tokens.colon
+
+  colon = range_list(0, line.size).find_where(at => may_end_label(line, at)) else return Speaker {
+    is_controller: line.has(tokens.handoff) and not awaits_readback,
+    label_size: 0,
+  }
+
+  Speaker { is_controller: line[..colon].has(tokens.station), label_size: colon + 1 }
+}
+
+pub spec fn may_end_label(line: [Token], at: Int) -> Bool {
+  line.get(at) == tokens.colon and any i in 0..at {
+    tokens.is_known_word(line[i]) or line[i] == tokens.unknown_word
+  }
+}
+
+pub spec fn hear_all(so_far: Heard, spoken: [Number], is_controller: Bool) -> Heard {
+  decreases spoken.size
+
+  if spoken.is_empty() { return so_far }
+  hear_all(hear(so_far, spoken[0], is_controller), spoken[1..], is_controller)
+}
+
+pub spec fn hear(so_far: Heard, number: Number, is_controller: Bool) -> Heard {
+  opaque
+
+  others = so_far.memory.others
+  (exchange, finding) = if is_controller {
+    hear_controller(so_far.memory.exchange, number)
+  } else {
+    hear_pilot(so_far.memory.exchange, number, number.is_bare() and others.has(number.whole))
+  }
+
+  is_other = is_controller and finding is none and number.is_bare()
+  Heard {
+    memory: Memory { exchange, others: if is_other { others + [number.whole] } else { others } },
+    findings: if finding is some(found) { so_far.findings + [found] } else { so_far.findings },
+  }
+}
+
+pub spec fn hear_controller(before: Exchange, number: Number) -> (Exchange, Finding?) {
+  var exchange = before
+  if number.lead is :nothing and mentions.as_frequency(number, :pilot) is some(:shortened(short)) {
+    repeated = exchange.repeat_instruction(short)
+    if repeated is not none { return (exchange, repeated) }
+  }
+
+  spoken = mentions.as_frequency(number, :controller) else return (before, none)
+  finding = exchange.instruct(spoken)
+  (exchange, finding)
+}
+
+pub spec fn hear_pilot(before: Exchange, number: Number, is_other: Bool) -> (Exchange, Finding?) {
+  var exchange = before
+  voice: Voice = if before.awaits_readback { :pilot_reading_back } else { :pilot }
+  spoken = mentions.as_frequency(number, voice) else return (before, none)
+  if is_other and not before.fits_instruction(spoken) { return (before, none) }
+  finding = exchange.read_back(if is_other { :garbled } else { spoken })
+  (exchange, finding)
+}

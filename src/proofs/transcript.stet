@@ -1,0 +1,436 @@
+// Why going from suspect to suspect finds what the model does.
+part of transcript
+
+spec fn is_latest(suspect: Suspect, cursor: Cursor, said: [Token]) -> Bool {
+  suspect.is_place_in(said)
+    and (suspect.at == said.size
+      or (suspects.is_suspect(said, suspect.at)
+        and cursor.is_in(said)
+        and cursor.from == suspect.at + 1))
+}
+
+// Whether there's no suspect from the line that starts at `from` up to this one.
+spec fn is_quiet(said: [Token], from: Int, to: Suspect) -> Bool {
+  lines.are_lines(said)
+    and to.is_place_in(said)
+    and lines.is_line_start(said, from)
+    and from <= to.line_start
+    and suspects.has_no_suspect(said, from, to.at)
+}
+
+spec fn Transcript.can_read_others(self, said: [Token]) -> Bool {
+  if @unread_speech is some(from) { numbers.is_speech_start(said, from) }
+}
+
+// Whether this would be among the other numbers, once they'd all been read.
+spec fn Transcript.has_other(self, said: [Token], other: Digits) -> Bool {
+  @other_numbers.has(other)
+    or (@unread_speech is some(from)
+      and has_unheard(numbers.numbers_from(said, from, :nothing), other))
+}
+
+spec fn has_unheard(spoken: [Number], other: Digits) -> Bool {
+  opaque
+
+  any number in spoken { is_unheard(number) and number.whole == other }
+}
+
+spec fn is_unheard(number: Number) -> Bool {
+  number.is_bare()
+    and number.lead is :other | :measure
+    and mentions.as_frequency(number, :controller) is none
+}
+
+proof fn unheard_numbers_join(first: Number, rest: [Number]) {
+  claim every other: Digits {
+    has_unheard([first] + rest, other)
+      == ((is_unheard(first) and first.whole == other) or has_unheard(rest, other))
+  }
+}
+
+spec fn has_same_others(a: Transcript, b: Transcript, said: [Token]) -> Bool {
+  every other: Digits { a.has_other(said, other) == b.has_other(said, other) }
+}
+
+// Whether it agrees with the model partway through a line, of which `rest` is still to be heard.
+spec fn Transcript.is_hearing(
+  self,
+  said: [Token],
+  memory: Memory,
+  rest: [Number],
+  is_controller: Bool,
+) -> Bool {
+  @can_read_others(said) and @exchange == memory.exchange and every other: Digits {
+    @has_other(said, other)
+      == (memory.others.has(other) or (is_controller and has_unheard(rest, other)))
+  }
+}
+
+spec fn Transcript.has_read(self, said: [Token], end: Int) -> Bool {
+  @is_hearing(said, model.read_up_to(@memory, said, end).memory, [], false)
+}
+
+spec fn line_at(said: [Token], start: Int) -> [Token] {
+  require 0 <= start <= said.size
+
+  said[start..lines.end_of_line(said, start)]
+}
+
+spec fn is_speaker(speaker: Speaker, said: [Token], start: Int, awaits_readback: Bool) -> Bool {
+  if not (0 <= start < said.size) { return false }
+  expected = model.speaker_of(line_at(said, start), awaits_readback)
+  speaker.is_controller == expected.is_controller
+    and speaker.speech_start == start + expected.label_size
+    and numbers.is_speech_start(said, speaker.speech_start)
+    and speaker.speech_start <= lines.end_of_line(said, start)
+}
+
+spec fn speech_of(speaker: Speaker, said: [Token]) -> [Number] {
+  numbers.numbers_from(said, speaker.speech_start, :nothing)
+}
+
+spec fn Transcript.is_at_speech(self, said: [Token], start: Int, speaker: Speaker) -> Bool {
+  before = model.read_up_to(@memory, said, start).memory
+  is_speaker(speaker, said, start, before.exchange.awaits_readback)
+    and @is_hearing(
+      said,
+      model.before_speech(before, speaker.is_controller).memory,
+      speech_of(speaker, said),
+      speaker.is_controller,
+    )
+}
+
+spec fn has_no_label(said: [Token], start: Int, end: Int) -> Bool {
+  0 <= start and end <= said.size and every at in start..end {
+    said[at] != tokens.colon or every i in start..at { not is_word(said[i]) }
+  }
+}
+
+proof fn finds_label(
+  said: [Token],
+  start: Int,
+  colon: Int,
+  has_station: Bool,
+  awaits_readback: Bool,
+) {
+  require lines.are_lines(said),
+    0 <= start <= colon < said.size <= Size.max_items(),
+    said[colon] == tokens.colon
+  require colon <= lines.end_of_line(said, start),
+    has_no_label(said, start, colon),
+    any at in start..colon { is_word(said[at]) }
+  require has_station == any at in start..colon { said[at] == tokens.station }
+  claim is_speaker(
+    Speaker { is_controller: has_station, speech_start: colon + 1 },
+    said,
+    start,
+    awaits_readback,
+  )
+
+  line = line_at(said, start)
+  prove every at in start..colon + 1 { said[at] == line[at - start] }
+  prove every at in 0..colon - start { not model.may_end_label(line, at) }
+  prove model.may_end_label(line, colon - start)
+  find_at(range_list(0, line.size), at => model.may_end_label(line, at), colon - start)
+  prove has_station == line[..colon - start].has(tokens.station)
+  unfold model.speaker_of(line, awaits_readback)
+}
+
+proof fn finds_no_label(said: [Token], start: Size, has_handoff: Bool, awaits_readback: Bool) {
+  spec end = lines.end_of_line(said, start)
+
+  require lines.is_line_start(said, start), start < said.size, has_no_label(said, start, end)
+  require has_handoff == any at in start..end { said[at] == tokens.handoff }
+
+  claim is_speaker(
+    Speaker { is_controller: has_handoff and not awaits_readback, speech_start: start },
+    said,
+    start,
+    awaits_readback,
+  )
+
+  line = line_at(said, start)
+  prove every at in start..end { said[at] == line[at - start] }
+  prove every at in 0..line.size { not model.may_end_label(line, at) }
+  prove has_handoff == line.has(tokens.handoff)
+  unfold model.speaker_of(line, awaits_readback)
+}
+
+proof fn starts_reading(transcript: Transcript, said: [Token]) {
+  require transcript.is_between_reads()
+  claim transcript.has_read(said, 0) and model.read_up_to(transcript.memory, said, 0).found == []
+
+  unfold model.read_up_to(transcript.memory, said, 0)
+}
+
+proof fn ends_reading(before: Transcript, after: Transcript, said: [Token]) {
+  spec reading = model.read(before.memory, said)
+
+  require lines.are_lines(said),
+    before.has_read(said, said.size),
+    has_same_others(after, before, said),
+    after.unread_speech is none
+
+  claim every other: Digits {
+    after.other_numbers.has(other) == reading.memory.others.has(other)
+  }
+
+  claim reading.line_count == lines.count_before(said, said.size)
+  claim if said.size > 0 and lines.is_blank_line(said, said.size - 1) {
+    reading.memory == model.no_memory()
+  }
+
+  model.counts_lines(before.memory, said, said.size)
+  model.blank_line_forgets(before.memory, said, said.size)
+}
+
+proof fn forgets_at_blank_line(transcript: Transcript, said: [Token], end: Int) {
+  require 0 < end <= said.size, lines.is_blank_line(said, end - 1)
+  require transcript.exchange == Exchange.new(),
+    transcript.other_numbers.is_empty(),
+    transcript.unread_speech is none
+  claim transcript.has_read(said, end)
+
+  model.blank_line_forgets(transcript.memory, said, end)
+}
+
+proof fn ends_line(said: [Token], suspect: Suspect) {
+  spec end = lines.end_of_line(said, suspect.line_start)
+
+  require lines.are_lines(said), suspect.is_place_in(said), suspects.is_suspect(said, suspect.at)
+
+  claim lines.count_before(said, end + 1) == suspect.line + 1
+    and lines.exchange_start(said, end + 1) == suspect.exchange_start
+
+  lines.counts_lines(said, suspect.line_start, suspect.at)
+  lines.counts_lines(said, suspect.line_start, end)
+}
+
+// What the model makes of a line that isn't blank.
+proof fn reads_line(memory: Memory, said: [Token], start: Int, speaker: Speaker) {
+  spec end = lines.end_of_line(said, start)
+  spec before = model.read_up_to(memory, said, start)
+  spec after = model.read_up_to(memory, said, end + 1)
+  spec heard = model.hear_all(
+    model.before_speech(before.memory, speaker.is_controller),
+    speech_of(speaker, said),
+    speaker.is_controller,
+  )
+
+  require lines.are_lines(said), lines.is_line_start(said, start), start < end
+  require is_speaker(speaker, said, start, before.memory.exchange.awaits_readback)
+
+  claim after.memory == heard.memory
+  claim after.found == before.found + model.on_line(heard.findings, lines.count_before(said, start))
+
+  line = line_at(said, start)
+  prove lines.line_start(said, end) == start
+  unfold model.read_up_to(memory, said, end + 1)
+  unfold model.read_line(before.memory, line)
+  numbers.numbers_stay_in_line(said, start, line, speaker.speech_start - start, :nothing)
+  model.counts_lines(memory, said, start)
+}
+
+proof fn reaches_speech(transcript: Transcript, said: [Token], start: Int, speaker: Speaker) {
+  require transcript.exchange == model.read_up_to(transcript.memory, said, start).memory.exchange
+  require is_speaker(speaker, said, start, transcript.exchange.awaits_readback)
+  require if speaker.is_controller {
+    transcript.other_numbers.is_empty() and transcript.unread_speech == speaker.speech_start
+  } else {
+    transcript.has_read(said, start)
+  }
+
+  claim transcript.is_at_speech(said, start, speaker)
+}
+
+// What the model has heard once it's past those of `all` that come before `rest`.
+spec fn after_skipping(heard: Heard, all: [Number], rest: [Number], is_controller: Bool) -> Heard {
+  decreases all.size
+
+  if all.size <= rest.size { return heard }
+  after_skipping(model.hear(heard, all[0], is_controller), all[1..], rest, is_controller)
+}
+
+proof fn skipping_finds_nothing(heard: Heard, all: [Number], rest: [Number], is_controller: Bool) {
+  spec after = after_skipping(heard, all, rest, is_controller)
+
+  require numbers.skips_to(all, rest)
+  decreases all.size
+
+  claim all.size >= rest.size
+    and model.hear_all(after, rest, is_controller) == model.hear_all(heard, all, is_controller)
+  claim after.findings == heard.findings and after.memory.exchange == heard.memory.exchange
+  claim is_controller or after == heard
+  claim every other: Digits {
+    not is_controller
+      or (after.memory.others.has(other) or has_unheard(rest, other))
+        == (heard.memory.others.has(other) or has_unheard(all, other))
+  }
+
+  unfold numbers.skips_to(all, rest)
+  if all != rest {
+    skipping_finds_nothing(model.hear(heard, all[0], is_controller), all[1..], rest, is_controller)
+    skips_number(heard, all[0], is_controller)
+    unheard_numbers_join(all[0], all[1..])
+    prove all == [all[0]] + all[1..]
+  }
+}
+
+proof fn skips_number(heard: Heard, number: Number, is_controller: Bool) {
+  spec others = heard.memory.others
+    + if is_controller and is_unheard(number) { [number.whole] } else { [] }
+
+  require numbers.is_passed_over(number)
+
+  claim model.hear(heard, number, is_controller)
+    == Heard { ..heard, memory: Memory { ..heard.memory, others } }
+
+  unfold model.hear(heard, number, is_controller)
+}
+
+proof fn skips_numbers(
+  transcript: Transcript,
+  said: [Token],
+  heard: Heard,
+  all: [Number],
+  rest: [Number],
+  is_controller: Bool,
+) {
+  spec after = after_skipping(heard, all, rest, is_controller)
+
+  require numbers.skips_to(all, rest), transcript.is_hearing(said, heard.memory, all, is_controller)
+
+  claim transcript.is_hearing(said, after.memory, rest, is_controller)
+    and after.findings == heard.findings
+  claim model.hear_all(after, rest, is_controller) == model.hear_all(heard, all, is_controller)
+
+  skipping_finds_nothing(heard, all, rest, is_controller)
+}
+
+proof fn hears_number(
+  before: Transcript,
+  after: Transcript,
+  said: [Token],
+  heard: Heard,
+  number: Number,
+  rest: [Number],
+  is_controller: Bool,
+  finding: Finding?,
+) {
+  spec next = model.hear(heard, number, is_controller)
+
+  require before.is_hearing(said, heard.memory, [number] + rest, is_controller),
+    after.can_read_others(said)
+  require (after.exchange, finding)
+    == if is_controller {
+      model.hear_controller(before.exchange, number)
+    } else {
+      model.hear_pilot(
+        before.exchange,
+        number,
+        number.is_bare() and before.has_other(said, number.whole),
+      )
+    }
+
+  require every other: Digits {
+    after.has_other(said, other)
+      == (before.has_other(said, other)
+        or (is_controller and finding is none and number.is_bare() and other == number.whole))
+  }
+
+  claim after.is_hearing(said, next.memory, rest, is_controller)
+  claim next.findings
+    == if finding is some(known) { heard.findings + [known] } else { heard.findings }
+  claim model.hear_all(next, rest, is_controller)
+    == model.hear_all(heard, [number] + rest, is_controller)
+
+  unfold model.hear(heard, number, is_controller)
+  unheard_numbers_join(number, rest)
+  prove ([number] + rest)[1..] == rest
+  prove not (is_controller and is_unheard(number)) or finding is none
+}
+
+proof fn has_heard_all(transcript: Transcript, said: [Token], memory: Memory, is_controller: Bool) {
+  require transcript.is_hearing(said, memory, [], is_controller)
+  claim transcript.is_hearing(said, memory, [], false)
+}
+
+// A line with no suspect has no finding, and changes only the other numbers.
+proof fn passes_speech(memory: Memory, said: [Token], start: Int, next: Int, speaker: Speaker) {
+  spec before = model.read_up_to(memory, said, start)
+  spec after = model.read_up_to(memory, said, next)
+
+  require lines.are_lines(said),
+    lines.is_line_start(said, next),
+    start == lines.line_start(said, next - 1),
+    start < next - 1
+  require suspects.has_no_suspect(said, start, next),
+    is_speaker(speaker, said, start, before.memory.exchange.awaits_readback)
+
+  claim after.found == before.found and after.memory.exchange == before.memory.exchange
+  claim lines.count_before(said, next) == lines.count_before(said, start) + 1
+  claim if speaker.is_controller {
+    every other: Digits {
+      after.memory.others.has(other) == has_unheard(speech_of(speaker, said), other)
+    }
+  } else {
+    after.memory == before.memory
+  }
+
+  prove lines.end_of_line(said, start) == next - 1
+  lines.counts_lines(said, start, next - 1)
+  reads_line(memory, said, start, speaker)
+  numbers.passes_rest_of_line(said, numbers.Reader.new(speaker.speech_start), next - 1)
+  skipping_finds_nothing(
+    model.before_speech(before.memory, speaker.is_controller),
+    speech_of(speaker, said),
+    [],
+    speaker.is_controller,
+  )
+}
+
+proof fn passes_quiet_lines(memory: Memory, said: [Token], from: Int, to: Int) {
+  spec before = model.read_up_to(memory, said, from)
+  spec after = model.read_up_to(memory, said, to)
+
+  require lines.are_lines(said),
+    said.size <= Size.max_items(),
+    lines.is_line_start(said, from),
+    lines.is_line_start(said, to),
+    from <= to
+  require suspects.has_no_suspect(said, from, to)
+  decreases to
+
+  claim after.found == before.found
+  claim if lines.exchange_start(said, to) <= from {
+    after.memory.exchange == before.memory.exchange
+  }
+
+  if from == to { return }
+  start = lines.line_start(said, to - 1)
+  passes_quiet_lines(memory, said, from, start)
+  if start == to - 1 {
+    model.blank_line_forgets(memory, said, to)
+  } else {
+    awaits_readback = model.read_up_to(memory, said, start).memory.exchange.awaits_readback
+    label = model.speaker_of(line_at(said, start), awaits_readback)
+    passes_speech(memory, said, start, to, Speaker {
+      is_controller: label.is_controller,
+      speech_start: start + label.label_size,
+    })
+  }
+}
+
+proof fn keeps_exchange(transcript: Transcript, said: [Token], from: Int, to: Int) {
+  require lines.are_lines(said),
+    said.size <= Size.max_items(),
+    lines.is_line_start(said, from),
+    lines.is_line_start(said, to),
+    from <= to
+  require suspects.has_no_suspect(said, from, to),
+    every at in from..to { not lines.is_blank_line(said, at) }
+  require transcript.has_read(said, from)
+  claim transcript.exchange == model.read_up_to(transcript.memory, said, to).memory.exchange
+
+  passes_quiet_lines(transcript.memory, said, from, to)
+}
