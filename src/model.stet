@@ -1,5 +1,6 @@
 // What a transcript's findings have to be. This reads every number of every line, in order, and the
 // program is proved to agree with it. It's never compiled, so keep it plain.
+import ./channels { Channel }
 import ./digits { Digits }
 import ./exchange { Exchange, Finding }
 import ./lines
@@ -37,6 +38,62 @@ pub spec fn read_up_to(memory: Memory, said: [Token], end: Int) -> Reading {
     memory: heard.memory,
     line_count: before.line_count + 1,
     found: before.found + on_line(heard.findings, before.line_count),
+  }
+}
+
+// One reading and then another, whose lines are counted on from the first's.
+pub spec fn Reading.then(self, later: Reading) -> Reading {
+  Reading {
+    memory: later.memory,
+    line_count: @line_count + later.line_count,
+    found: @found + later.found.map(each => Found { ..each, line: @line_count + each.line }),
+  }
+}
+
+// Lines can be read a few at a time.
+pub proof fn readings_join(memory: Memory, first: [Token], second: [Token]) {
+  require lines.is_line_start(first, first.size)
+
+  spec earlier = read(memory, first)
+  claim read(memory, first + second) == earlier.then(read(earlier.memory, second))
+
+  reads_on(memory, first, second, second.size)
+}
+
+// Wherever a blank line is, what follows it is read as if the transcript began there.
+pub proof fn nothing_crosses_a_blank_line(memory: Memory, first: [Token], second: [Token]) {
+  require lines.is_line_start(first, first.size), second.first() == tokens.line_end
+  claim read(memory, first + second) == read(memory, first).then(read(no_memory(), second))
+
+  readings_join(memory, first, second)
+  starts_afresh(read(memory, first).memory, second, second.size)
+}
+
+// In each exchange, a readback is matched if it's the channel of the latest instruction that's
+// listed, and only then.
+pub proof fn matches_latest_instruction(exchange: [Token]) {
+  require lines.is_line_start(exchange, exchange.size)
+  require every at in 1..exchange.size { not lines.is_blank_line(exchange, at) }
+  claim has_right_verdicts(read(no_memory(), exchange).found.map(each => each.finding))
+
+  follows_instructions(exchange, exchange.size)
+}
+
+spec fn has_right_verdicts(findings: [Finding]) -> Bool {
+  every at in 0..findings.size {
+    if findings[at] is :readback(channel, verdict) {
+      (verdict is :matched)
+        == (channel is not none and channel == latest_instruction(findings[..at]))
+    }
+  }
+}
+
+spec fn latest_instruction(findings: [Finding]) -> Channel? {
+  last = findings.last() else return none
+  if last is :instruction(channel) {
+    channel
+  } else {
+    latest_instruction(findings[..findings.size - 1])
   }
 }
 

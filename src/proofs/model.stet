@@ -23,3 +23,129 @@ pub proof fn blank_line_forgets(memory: Memory, said: [Token], end: Int) {
     unfold read_line(read_up_to(memory, said, end - 1).memory, said[end - 1..end - 1])
   }
 }
+
+proof fn ignores_later_lines(memory: Memory, first: [Token], second: [Token], end: Int) {
+  require end <= first.size
+  decreases end
+  claim read_up_to(memory, first + second, end) == read_up_to(memory, first, end)
+
+  unfold read_up_to(memory, first + second, end)
+  unfold read_up_to(memory, first, end)
+  if end > 0 {
+    start = lines.line_start(first, end - 1)
+    prove lines.line_start(first + second, end - 1) == start
+    ignores_later_lines(memory, first, second, start)
+    prove (first + second)[start..end - 1] == first[start..end - 1]
+  }
+}
+
+proof fn reads_on(memory: Memory, first: [Token], second: [Token], end: Int) {
+  spec earlier = read(memory, first)
+
+  require lines.is_line_start(first, first.size), 0 <= end <= second.size
+  decreases end
+
+  claim read_up_to(memory, first + second, first.size + end)
+    == earlier.then(read_up_to(earlier.memory, second, end))
+
+  unfold read_up_to(earlier.memory, second, end)
+  if end == 0 {
+    ignores_later_lines(memory, first, second, first.size)
+    return
+  }
+
+  start = lines.line_start(second, end - 1)
+  prove lines.line_start(first + second, first.size + end - 1) == first.size + start
+  reads_on(memory, first, second, start)
+  prove (first + second)[first.size + start..first.size + end - 1] == second[start..end - 1]
+  unfold read_up_to(memory, first + second, first.size + end)
+}
+
+proof fn starts_afresh(memory: Memory, said: [Token], end: Int) {
+  require said.first() == tokens.line_end, 0 < end <= said.size
+  decreases end
+  claim read_up_to(memory, said, end) == read_up_to(no_memory(), said, end)
+
+  unfold read_up_to(memory, said, end)
+  unfold read_up_to(no_memory(), said, end)
+  if end == 1 {
+    unfold read_up_to(memory, said, 0)
+    unfold read_up_to(no_memory(), said, 0)
+    unfold read_line(memory, said[0..0])
+    unfold read_line(no_memory(), said[0..0])
+  } else {
+    starts_afresh(memory, said, lines.line_start(said, end - 1))
+  }
+}
+
+// Whether the verdicts are right, and the exchange knows which instruction was the latest.
+spec fn is_in_step(exchange: Exchange, findings: [Finding]) -> Bool {
+  has_right_verdicts(findings) and exchange.instructed == latest_instruction(findings)
+}
+
+proof fn follows_instructions(said: [Token], end: Int) {
+  spec reading = read_up_to(no_memory(), said, end)
+
+  require lines.is_line_start(said, end), every at in 1..end { not lines.is_blank_line(said, at) }
+  decreases end
+
+  claim is_in_step(reading.memory.exchange, reading.found.map(each => each.finding))
+
+  unfold read_up_to(no_memory(), said, end)
+  if end == 0 { return }
+  start = lines.line_start(said, end - 1)
+  follows_instructions(said, start)
+  before = read_up_to(no_memory(), said, start)
+  earlier = before.found.map(each => each.finding)
+  line = said[start..end - 1]
+  prove reading.found.map(each => each.finding) == earlier + read_line(before.memory, line).findings
+  unfold read_line(before.memory, line)
+  if line.is_empty() {
+    prove start == 0
+    unfold read_up_to(no_memory(), said, 0)
+  } else {
+    speaker = speaker_of(line, before.memory.exchange.awaits_readback)
+    spoken = numbers.numbers_from(line, speaker.label_size, :nothing)
+    stays_in_step(
+      earlier,
+      before_speech(before.memory, speaker.is_controller),
+      spoken,
+      speaker.is_controller,
+    )
+  }
+}
+
+proof fn stays_in_step(earlier: [Finding], heard: Heard, spoken: [Number], is_controller: Bool) {
+  spec after = hear_all(heard, spoken, is_controller)
+
+  require is_in_step(heard.memory.exchange, earlier + heard.findings)
+  decreases spoken.size
+
+  claim is_in_step(after.memory.exchange, earlier + after.findings)
+
+  if spoken.is_empty() { return }
+  next = hear(heard, spoken[0], is_controller)
+  prove is_in_step(next.memory.exchange, earlier + next.findings) by {
+    unfold hear(heard, spoken[0], is_controller)
+    if next.findings.size > heard.findings.size {
+      finding = next.findings[heard.findings.size]
+      adds_finding(heard.memory.exchange, next.memory.exchange, earlier + heard.findings, finding)
+      prove earlier + next.findings == earlier + heard.findings + [finding]
+    }
+  }
+
+  stays_in_step(earlier, next, spoken[1..], is_controller)
+}
+
+proof fn adds_finding(before: Exchange, after: Exchange, findings: [Finding], finding: Finding) {
+  require is_in_step(before, findings)
+  require match finding {
+    :instruction(channel) => after.instructed == channel
+    :readback(channel, verdict) => after.instructed == before.instructed
+      and (verdict is :matched) == (channel is not none and channel == before.instructed)
+  }
+
+  claim is_in_step(after, findings + [finding])
+
+  prove every at in 0..findings.size + 1 { (findings + [finding])[..at] == findings[..at] }
+}
