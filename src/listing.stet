@@ -2,11 +2,29 @@
 //
 // Nothing is carried past a blank line. So all that follows the first blank line in a piece of the
 // transcript can be read by itself, on any core, and only what precedes it has to wait its turn.
+import ./lines
+import ./model
 import ./rows
 import ./scanner
 import ./search
-import ./tokens { Token }
-import ./transcript { Batch, Transcript }
+import ./tokens { Token, tokens_of }
+import ./transcript { Batch, Transcript, unpacked }
+
+part proofs/listing
+
+// The rows that have to be printed for some whole lines at the start of a transcript.
+pub spec fn rows_for(text: [u8]) -> [u8] { text_of(reading_of(text).found, 1) }
+
+spec fn reading_of(text: [u8]) -> model.Reading { model.read(model.no_memory(), tokens_of(text)) }
+
+spec fn text_of(found: [model.Found], first_line: Int) -> [u8] {
+  found.flat_map(each => rows.row_text(first_line + each.line, each.finding))
+}
+
+// The last line of a transcript may have no line feed.
+pub spec fn with_line_end(piece: [u8]) -> [u8] {
+  if piece.last() == '\n' { piece } else { piece + "\n" }
+}
 
 pub type Tokenizer = scanner | search
 
@@ -14,29 +32,37 @@ pub type Tokenizer = scanner | search
 pub type Part {
   opening: List<Token>,  // The lines before the first blank one.
   rest: Rest?,
+  pub readonly text: ProofOnly<List<u8>>,
 }
-  claim tokens.are_tokens(@opening)
+  claim is_part_of(@text, @opening, @rest)
 
 type Rest { batch: Batch, transcript: Transcript }
-  claim @transcript.is_between_reads()
 
 // Reads some whole lines.
-pub fn Part.of(lines: [u8], tokenizer: Tokenizer) -> Part {
+pub fn Part.of(piece: [u8], tokenizer: Tokenizer) -> Part {
+  claim result.text == with_line_end(piece)
+
   var said = List<Token>()
-  said.reserve(tokens.usual_count(lines))
+  said.reserve(tokens.usual_count(piece))
   match tokenizer {
-    :scanner => scanner.tokenize(lines, edit said)
-    :search => search.tokenize(lines, edit said)
+    :scanner => scanner.tokenize(piece, edit said)
+    :search => search.tokenize(piece, edit said)
   }
 
-  if not lines.ends_with("\n") { said.push(tokens.line_end) }
-  blank = first_blank_line(said) else return Part { opening: said, rest: none }
+  if not piece.ends_with("\n") { said.push(tokens.line_end) }
+  spec text = with_line_end(piece)
+  proof tokens.ends_with_line_end(text)
+  prove said == tokens_of(text)
+  blank = first_blank_line(said)
+    else return Part { opening: said, rest: none, text: proof_only(text) }
   var transcript = Transcript.new()
   batch = transcript.read(said[blank..])
-  Part { opening: copy said[..blank], rest: Rest { batch, transcript } }
+  Part { opening: copy said[..blank], rest: Rest { batch, transcript }, text: proof_only(text) }
 }
 
 fn first_blank_line(said: [Token]) -> Size? {
+  claim if result is some(at) { at < said.size and lines.is_blank_line(said, at) }
+
   if said.first() == tokens.line_end { return 0 }
   (try said.find_bytes([tokens.line_end, tokens.line_end])) + 1
 }
@@ -45,24 +71,44 @@ pub type Listing {
   transcript: Transcript = Transcript.new(),
   line_count: Size = 0,
   writer: rows.Writer = rows.Writer.new(),
+  pub readonly text: ProofOnly<List<u8>> = proof_only([]),  // All the parts so far.
 }
-  claim @transcript.is_between_reads()
+  claim is_after(@text, @transcript, @line_count)
 
-pub fn Listing.new() -> Listing { Listing {} }
+pub fn Listing.new() -> Listing {
+  claim result.text.is_empty()
+
+  proof starts_empty()
+  Listing {}
+}
 
 // Finishes reading the transcript's next part.
 pub fn Listing.add(edit self, take part: Part) {
+  // However the transcript is cut, the parts' rows add up to those of the whole.
+  claim @text == old @text + part.text
+  claim rows_for(@text) == rows_for(old @text) + @latest_rows()
+
   @writer.clear()
-  @add_rows(@transcript.read(part.opening))
+  spec earlier = reading_of(@text)
+  proof parts_join(@text, part)
+  opening = @transcript.read(part.opening)
+  add_rows(edit @writer, edit @line_count, opening)
+  spec opened = earlier.then(model.read(earlier.memory, part.opening))
+  proof texts_join(earlier, model.read(earlier.memory, part.opening))
+  @text = proof_only(@text + part.text)
   if take part.rest is some(rest) {
-    @add_rows(rest.batch)
+    proof texts_join(opened, rest_of((old part).text, (old part).opening))
+    add_rows(edit @writer, edit @line_count, rest.batch)
     @transcript = take rest.transcript
   }
 }
 
-fn Listing.add_rows(edit self, batch: Batch) {
-  @writer.add(batch.found, first_line: @line_count + 1)
-  @line_count += batch.line_count
+fn add_rows(edit writer: rows.Writer, edit line_count: Size, batch: Batch) {
+  claim writer.text() == (old writer).text() + text_of(unpacked(batch.found), old line_count + 1)
+  claim line_count == old line_count + batch.line_count
+
+  writer.add(batch.found, first_line: line_count + 1)
+  line_count += batch.line_count
 }
 
 // The rows of the part that was added last.

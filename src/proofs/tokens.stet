@@ -51,3 +51,90 @@ pub proof fn strip_is_added(text: [u8], from: Int, end: Int, limit: Int) {
   ranges_join(text, 0, end, limit)
   no_tokens_start(text, end, limit)
 }
+
+// Whether a line ends or starts where these two meet.
+spec fn meet_at_line_end(first: [u8], second: [u8]) -> Bool {
+  first.is_empty() or first.last() == '\n' or second.first() == '\n'
+}
+
+// A line's tokens don't depend on the lines around it.
+pub proof fn texts_join(first: [u8], second: [u8]) {
+  require meet_at_line_end(first, second)
+  claim tokens_of(first + second) == tokens_of(first) + tokens_of(second)
+
+  whole = first + second
+  ranges_join(whole, 0, first.size, whole.size)
+  prove every at in 0..first.size { has_same_token(whole, at, first, at) } by {
+    keeps_first_token(first, second, at)
+  }
+
+  prove every at in 0..second.size { has_same_token(whole, first.size + at, second, at) } by {
+    keeps_second_token(first, second, at)
+  }
+
+  has_same_tokens(whole, 0, first, 0)
+  has_same_tokens(whole, first.size, second, 0)
+}
+
+spec fn has_same_token(a: [u8], i: Int, b: [u8], j: Int) -> Bool {
+  starts_token(a, i) == starts_token(b, j) and token_at(a, i) == token_at(b, j)
+}
+
+proof fn has_same_tokens(whole: [u8], offset: Int, text: [u8], from: Int) {
+  require every at in from..text.size { has_same_token(whole, offset + at, text, at) }
+  decreases text.size - from
+  claim tokens_between(whole, offset + from, offset + text.size)
+    == tokens_between(text, from, text.size)
+
+  if from < text.size { has_same_tokens(whole, offset, text, from + 1) }
+}
+
+proof fn keeps_first_token(first: [u8], second: [u8], at: Int) {
+  require meet_at_line_end(first, second), 0 <= at < first.size
+  claim has_same_token(first + second, at, first, at)
+
+  words.words_are_short_and_lower_case()
+  if is_letter_at(first, at) {
+    prove every word in vocabulary {
+      is_word_at(first + second, at, word.spelling.bytes)
+        == is_word_at(first, at, word.spelling.bytes)
+    } by {
+      keeps_first_word(first, second, at, word.spelling.bytes)
+    }
+  }
+
+  unfold token_at(first + second, at)
+  unfold token_at(first, at)
+}
+
+proof fn keeps_first_word(first: [u8], second: [u8], at: Int, spelling: [u8]) {
+  require meet_at_line_end(first, second), 0 <= at < first.size, is_letter_at(first, at)
+  require every letter in spelling { letter.is_letter() }
+  claim is_word_at(first + second, at, spelling) == is_word_at(first, at, spelling)
+
+  stop = if first.last() == '\n' { first.size - 1 } else { first.size }
+  if stop < at + spelling.size { prove spelling[stop - at].is_letter() }
+}
+
+proof fn keeps_second_token(first: [u8], second: [u8], at: Int) {
+  require meet_at_line_end(first, second), 0 <= at < second.size
+  claim has_same_token(first + second, first.size + at, second, at)
+
+  prove every word in vocabulary {
+    is_word_at(first + second, first.size + at, word.spelling.bytes)
+      == is_word_at(second, at, word.spelling.bytes)
+  }
+
+  unfold token_at(first + second, first.size + at)
+  unfold token_at(second, at)
+}
+
+pub proof fn ends_with_line_end(text: [u8]) {
+  require text.last() == '\n'
+  claim tokens_of(text) == tokens_of(text[..text.size - 1]) + [line_end]
+
+  texts_join(text[..text.size - 1], "\n")
+  prove text == text[..text.size - 1] + "\n"
+  unfold token_at("\n", 0)
+  unfold tokens_between("\n", 0, 1) 2
+}
