@@ -2,7 +2,7 @@
 import cli
 import io
 import printf
-import ./listing { Listing, Part, Tokenizer }
+import ./listing { Listing, Part, Tokenizer, rows_for }
 import ./pieces
 import ./race { Lap, Race }
 import ./rows
@@ -24,15 +24,18 @@ ListOptions is cli.Cli { tokenizer as "--tokenizer" }
 fn list(file: cli.FileOrDash, tokenizer: Tokenizer) {
   input = pieces.open(file.path())
   io.write_stdout(rows.header)
-  _ = pieces.fold(
-    input,
-    Listing.new(),
-    lines => Part.of(lines, tokenizer),
-    (edit lister, take part) => {
-      lister.add(part)
-      if not lister.latest_rows().is_empty() { io.write_stdout(lister.latest_rows()) }
-    },
-  )
+  _ = pieces.fold(input, Listing.new(), lines => Part.of(lines, tokenizer), print_rows)
+}
+
+fn print_rows(edit lister: Listing, take part: Part) {
+  // It prints just the rows that the part adds to the transcript.
+  claim if succeeds {
+    io.printed() is some(printed)
+      and rows_for(old lister.text + old part.text) == rows_for(old lister.text) + printed
+  }
+
+  lister.add(part)
+  if not lister.latest_rows().is_empty() { io.write_stdout(lister.latest_rows()) }
 }
 
 fn time(file: cli.FileOrDash) {
