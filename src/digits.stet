@@ -21,8 +21,15 @@ pub table power_of_ten(count: Count) -> Int {
 claim power_of_ten(0) == 1
 claim every count in 0..6 { power_of_ten(count + 1) == 10 * power_of_ten(count) }
 
+pub spec fn Digits.is_after(self, before: Digits, digit: Int) -> Bool {
+  @count == before.count + 1 and @value / 10 == before.value and @value % 10 == digit
+}
+
 // Returns false if there's no room for the digit.
 pub fn Digits.push(edit self, digit: UpTo9) -> Bool {
+  claim result == (old @count < 6)
+  claim if result { @is_after(old self, digit) } else { self == old self }
+
   if @count == 6 { return false }
   self = Digits { value: 10 * @value + digit, count: @count + 1 }
   true

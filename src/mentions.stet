@@ -14,8 +14,41 @@ pub fn as_frequency(number: Number, voice: Voice) -> Spoken? {
     result is none
   }
 
+  // Nothing is guessed: a frequency has just the digits that were said, and all of them.
+  claim if result is some(spoken) and spoken is not :garbled {
+    not number.is_garbled and not number.has_unit and has_digits_of(spoken, number)
+  }
+
+  // Whoever says three digits, a point and up to three more is heard, whatever came before.
+  claim if number.whole.count == 3 and number.fraction is some(fraction) {
+    is_clear = 1 <= fraction.count <= 3 and not number.is_garbled and not number.has_unit
+    result is some(spoken) and (spoken is :full(_)) == is_clear
+  }
+
   if number.fraction is some(fraction) { return with_point(number, fraction) }
   without_point(number, voice)
+}
+
+spec fn has_digits_of(spoken: Spoken, number: Number) -> Bool {
+  whole = number.whole
+  match (spoken, number.fraction) {
+    (:full(said), some(fraction)) =>
+      whole == Digits { value: said.mhz, count: 3 } and fraction == digits_of(said.decimals)
+    (:full(said), none) => whole.count == 3 + digits_of(said.decimals).count
+      and whole.value == said.mhz * power_of_ten(whole.count - 3) + digits_of(said.decimals).value
+    (:shortened(:with_point(mhz, decimals)), some(fraction)) =>
+      whole == mhz and fraction == digits_of(decimals)
+    (:shortened(:bare(heard)), none) => whole == heard
+    else => false
+  }
+}
+
+spec fn digits_of(decimals: Decimals) -> Digits {
+  match decimals {
+    :tenths(value) => Digits { value, count: 1 }
+    :hundredths(value) => Digits { value, count: 2 }
+    :thousandths(value) => Digits { value, count: 3 }
+  }
 }
 
 fn with_point(number: Number, fraction: Digits) -> Spoken? {

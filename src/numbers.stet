@@ -341,6 +341,18 @@ fn Number.continues_after_pause(self, previous: Token, next: Token) -> Bool {
 }
 
 fn Number.add(edit self, token: Token) {
+  // Unless the number is garbled, each word but a hesitation is added at its end.
+  spec before = old self
+  claim if not @is_garbled {
+    not before.is_garbled and match token {
+      0..=9 => (@fraction is none) == (before.fraction is none)
+        and (@fraction is none or @whole == before.whole)
+        and (@fraction else @whole).is_after(before.fraction else before.whole, token)
+      tokens.decimal => before.fraction is none and self == Number { ..before, fraction: Digits {} }
+      else => token == tokens.hesitation and self == before
+    }
+  }
+
   if tokens.is_digit(token) {
     fits = if edit @fraction is some(fraction) { fraction.push(token) } else { @whole.push(token) }
     if not fits { @is_garbled = true }

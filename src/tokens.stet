@@ -36,6 +36,9 @@ pub fn is_known_word(token: Token) -> Bool { token <= hesitation }
 pub fn usual_count(text: [u8]) -> Size { text.size / 4 }
 
 pub fn of_kind(kind: Kind) -> Token {
+  claim if kind is :digit(value) { result == value } else { not is_digit(result) }
+  claim is_in_number(result) == (kind is :digit(_) | :group | :decimal) and is_known_word(result)
+
   match kind {
     :digit(value) => u8(value)
     :group => group
