@@ -29,9 +29,14 @@ type Table = [u64; 1 << slot_bits]
 type Heads = [u64; strip_size + block_size]
 type LookedUp = [Token; strip_size + lanes]
 
+// At most eight long words start in a block.
+type Offsets = [u16; 8 * max_blocks + block_size]
+
 // Replaces `found` with the tokens of the text.
 pub simd fn tokenize(text: [u8], edit found: List<Token>) {
   claim found == tokens_of(text)
+  claim never panics
+  claim terminates
 
   simd512.enable()
   simd.enable_gathers()
@@ -107,8 +112,7 @@ inline fn fold_long_words(edit strip: Strip, text: ProofOnly<[u8]>, from: Size) 
   proved require strip.is_loaded(text, from, last_flag)
   claim has_keys(strip, text, from) and strip.block_count == old strip.block_count
 
-  // At most eight long words start in a block.
-  var offsets = [u16(0); 8 * max_blocks + block_size]
+  var offsets: Offsets = [0; 8 * max_blocks + block_size]
   count = find_long_words(strip, edit offsets, text, from)
   spec size = strip.block_count * block_size
   proof starts_unfolded(strip, text, from)
@@ -142,7 +146,7 @@ inline fn fold_long_words(edit strip: Strip, text: ProofOnly<[u8]>, from: Size) 
 // Stores where each word of more than eight letters starts, and returns their count.
 inline fn find_long_words(
   strip: Strip,
-  edit offsets: [u16],
+  edit offsets: Offsets,
   text: ProofOnly<[u8]>,
   from: Size,
 ) -> Size {
@@ -163,6 +167,7 @@ inline fn find_long_words(
   for block in 0..strip.block_count {
     invariant are_long_words(offsets, count, text, from, block * block_size)
 
+    proof long_words_are_apart(offsets, count, text, from, block * block_size)
     spec before = offsets
     added = strips.store_each_bit(
       long_starts[block],

@@ -37,6 +37,8 @@ type Picked = [u8; strip_size + block_size]
 // This isn't a `simd fn`, because `walk` is a quarter slower once it's inlined into one.
 pub fn tokenize(text: [u8], edit found: List<Token>) {
   claim found == tokens_of(text)
+  claim never panics
+  claim terminates
 
   found.clear()
   var strip = Strip {}, trail: Trail = [0; trail_size]

@@ -99,6 +99,19 @@ spec fn are_long_words(offsets: [u16], count: Int, text: [u8], from: Int, size: 
     }
 }
 
+proof fn long_words_are_apart(offsets: [u16], count: Int, text: [u8], from: Int, size: Int) {
+  require size >= 0, are_long_words(offsets, count, text, from, size)
+  claim 8 * count < size + 8
+
+  prove every i in 1..count { offsets[i] >= offsets[i - 1] + 8 } by {
+    is_all_letters(text, from + offsets[i - 1], 8)
+  }
+
+  prove every i in 0..count { offsets[i] >= 8 * i }
+
+  if count > 0 { prove offsets[count - 1] < size }
+}
+
 proof fn long_words_are_added(
   before: [u16],
   after: [u16],
