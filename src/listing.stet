@@ -52,7 +52,6 @@ pub fn Part.of(piece: [u8], tokenizer: Tokenizer) -> Part {
   if not piece.ends_with("\n") { said.push(tokens.line_end) }
   spec text = with_line_end(piece)
   proof tokens.ends_with_line_end(text)
-  prove said == tokens_of(text)
   blank = first_blank_line(said)
     else return Part { opening: said, rest: none, text: proof_only(text) }
   var transcript = Transcript.new()
@@ -78,7 +77,6 @@ pub type Listing {
 pub fn Listing.new() -> Listing {
   claim result.text.is_empty()
 
-  proof starts_empty()
   Listing {}
 }
 
@@ -93,11 +91,9 @@ pub fn Listing.add(edit self, take part: Part) {
   proof parts_join(@text, part)
   opening = @transcript.read(part.opening)
   add_rows(edit @writer, edit @line_count, opening)
-  spec opened = earlier.then(model.read(earlier.memory, part.opening))
   proof texts_join(earlier, model.read(earlier.memory, part.opening))
   @text = proof_only(@text + part.text)
   if take part.rest is some(rest) {
-    proof texts_join(opened, rest_of((old part).text, (old part).opening))
     add_rows(edit @writer, edit @line_count, rest.batch)
     @transcript = take rest.transcript
   }

@@ -145,7 +145,6 @@ pub inline fn Reader.number_at(edit self, said: [Token], inside: Size) -> Number
     invariant @at <= at <= start <= inside
       and tokens.is_in_number(said[start])
       and has_no_number(said, at, start)
-    invariant every i in at..inside { may_be_in_number(said[i]) }
 
     at -= 1
     if tokens.is_in_number(said[at]) { start = at }
@@ -169,7 +168,6 @@ inline fn Reader.lead_at(self, said: [Token], start: Size) -> Lead {
     var guess = if distance <= 4 { u8(Int(@lead)) } else { unsure }
     for back in reverse 1..5 {
       invariant guess == unsure or guess == Int(lead_over(said, @at, start - back + 1, @lead))
-      invariant guess == unsure or distance <= 4 or back < 5
 
       proof guess_is_right(guess, lead_over(said, @at, start - back, @lead), said[start - back])
       next = leads_after[guess][said[start - back]]
@@ -180,12 +178,7 @@ inline fn Reader.lead_at(self, said: [Token], start: Size) -> Lead {
   }
 
   var lead = @lead
-  for at in @at..start {
-    invariant lead == lead_over(said, @at, at, @lead)
-
-    lead = lead_after(lead, said[at])
-  }
-
+  for at in @at..start { lead = lead_after(lead, said[at]) }
   lead
 }
 
@@ -199,15 +192,9 @@ inline fn read_usual_number(said: [Token], edit at: Size, lead: Lead) -> Number?
   }
 
   window = try said.slice(at, at + 16)
-  proof loaded_word_has_bytes(window, 0)
   whole = try leading_digits(window.load_le64(0), proof_only(said), at)
   var number = Number { lead, whole }, size: Size = whole.count
   if window[size] == tokens.decimal {
-    proof loaded_word_has_bytes(window, size + 1)
-    prove every k in 0..8 {
-      byte_of(window.load_le64(size + 1), k) == said[at + size + 1 + k]
-    }
-
     fraction = try leading_digits(window.load_le64(size + 1), proof_only(said), at + size + 1)
     if fraction.count == 0 { return none }
     number.fraction = fraction
@@ -274,8 +261,6 @@ pub fn Reader.next(edit self, said: [Token]) -> Number? {
 
   var at = @at
   while not tokens.is_in_number(said[at]) {
-    invariant at >= @at and has_no_number(said, @at, at) and has_no_line_end(said, @at, at)
-
     if said[at] == tokens.line_end {
       proof passes_words(said, @at, @lead, at)
       return none
@@ -296,7 +281,6 @@ fn read_number(said: [Token], edit at: Size, lead: Lead) -> Number {
     invariant not number.has_unit
       and number_from(said, at, number) == number_from(said, old at, Number { lead })
 
-    proof unfold number_from(said, at, number)
     previous = said[at]
     number.add(previous)
     at += 1

@@ -58,7 +58,6 @@ pub simd fn tokenize(text: [u8], edit found: List<Token>) {
       from + strip.block_count * block_size,
       from + strip_size,
     )
-    prove looked_up[..count] == tokens_between(text, from, from + strip.block_count * block_size)
     found.extend(looked_up[..count])
   }
 
@@ -72,10 +71,8 @@ inline fn gather_heads(strip: Strip, edit heads: Heads, text: ProofOnly<[u8]>, f
 
   var count: Size = 0
   for block in 0..strip.block_count {
-    spec start = from + block * block_size
-
-    invariant count <= block * block_size
-      and are_heads(heads, count, tokens_between(text, from, start))
+    // Looking up the heads so far would give the tokens of the blocks so far.
+    invariant are_heads(heads, count, tokens_between(text, from, from + block * block_size))
 
     codes = strip.codes[block * block_size..][..block_size + 8]
     (starts, usual) = (strip.starts[block], strips.usual_tokens_in_block)
@@ -86,10 +83,6 @@ inline fn gather_heads(strip: Strip, edit heads: Heads, text: ProofOnly<[u8]>, f
       edit heads[count..][..block_size],
       at => codes.load_le64(at),
     )
-    prove every i in 0..added {
-      heads[count + i] == strip.codes.load_le64(block * block_size + strips.set_bits(starts)[i])
-    }
-
     proof heads_are_added(strip, text, from, block, before, heads, count)
     count += added
   }
@@ -100,11 +93,7 @@ inline fn gather_heads(strip: Strip, edit heads: Heads, text: ProofOnly<[u8]>, f
 inline fn look_up_all(heads: Heads, count: Size, edit looked_up: LookedUp) {
   claim every i in 0..count { looked_up[i] == token_of_key(up_to_last(heads[i])) }
 
-  for at in 0..count by lanes {
-    invariant every i in 0..at { looked_up[i] == token_of_key(up_to_last(heads[i])) }
-
-    look_up(heads[at..][..lanes], edit looked_up[at..][..lanes])
-  }
+  for at in 0..count by lanes { look_up(heads[at..][..lanes], edit looked_up[at..][..lanes]) }
 }
 
 // Puts the ninth and tenth codes of each long word in the spare bits of its first eight.
@@ -115,7 +104,6 @@ inline fn fold_long_words(edit strip: Strip, text: ProofOnly<[u8]>, from: Size) 
   var offsets: Offsets = [0; 8 * max_blocks + block_size]
   count = find_long_words(strip, edit offsets, text, from)
   spec size = strip.block_count * block_size
-  proof starts_unfolded(strip, text, from)
   for done, at in offsets[..count] {
     invariant are_folded(
       strip.codes,
@@ -165,8 +153,6 @@ inline fn find_long_words(
 
   var count: Size = 0
   for block in 0..strip.block_count {
-    invariant are_long_words(offsets, count, text, from, block * block_size)
-
     proof long_words_are_apart(offsets, count, text, from, block * block_size)
     spec before = offsets
     added = strips.store_each_bit(

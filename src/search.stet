@@ -69,9 +69,6 @@ simd fn load(edit strip: Strip, text: [u8], from: Size) {
 
   simd512.enable()
   strip.load(text, from, last_flag: 0)
-  prove every at in 0..(strip.block_count + 1) * block_size { strip.codes[at] < row_size } by {
-    unfold strips.code_in(text, from + at, 0)
-  }
 }
 
 // A lane begins the longest word's length past its end, as any word that goes further is
@@ -85,9 +82,6 @@ fn walk(strip: Strip, edit trail: Trail) {
   proof starts_between_words(strip.codes, steps)
   for at in reverse 0..min(strip.block_count * block_size, lane_size) + longest_word {
     invariant every lane in 0..lanes { has_read(states[lane], strip.codes, steps, lane, at) }
-    invariant every slot in at * lanes..steps * lanes {
-      has_token(trail[slot], strip.codes, steps, slot % lanes, slot / lanes)
-    }
 
     for lane in 0..lanes {
       invariant every other in 0..lanes {
@@ -120,6 +114,7 @@ simd fn pick_tokens(
 
   var count: Size = 0
   for block in 0..strip.block_count {
+    // The states so far have the tokens of the blocks so far in their low bits.
     invariant are_picked(picked, count, tokens_between(text, from, from + block * block_size))
 
     (lane, first) = (block / blocks_in_lane, block % blocks_in_lane * block_size)
@@ -136,14 +131,7 @@ simd fn pick_tokens(
     count += added
   }
 
-  spec states = picked
-  for at in 0..count {
-    invariant every i in 0..count {
-      picked[i] == if i < at { states[i] % row_size } else { states[i] }
-    }
-
-    picked[at] %= row_size
-  }
+  for at in 0..count { picked[at] %= row_size }
 
   count
 }

@@ -107,10 +107,6 @@ pub inline fn Strip.load(edit self, text: [u8], from: Size, last_flag: u8) {
   var ends_in_letter = u64(from > 0 and text[from - 1].is_letter())
   var padded = [u8(0); block_size + 1]
   for block in 0..@block_count + 1 {
-    invariant @has_blocks(text, from, last_flag, block)
-    invariant every at in block * block_size..@codes.size { @codes[at] == (old self).codes[at] }
-    invariant ends_in_letter == u64(is_letter_at(text, from + block * block_size - 1))
-
     at = from + block * block_size
     if at + block_size < text.size {
       @load_block(
@@ -157,7 +153,6 @@ inline fn Strip.load_block(
 
   letters = masks.bitmask_x64(k => is_letter(bytes[k]))
   nonspaces = masks.bitmask_x64(k => codes[k] != last_flag)
-  prove marks_letters(letters, text, at)
   proof finds_starts(text, at, last_flag, letters, nonspaces, ends_in_letter)
 
   for k in 0..block_size { @codes[block * block_size + k] = codes[k] }

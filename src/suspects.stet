@@ -94,7 +94,6 @@ pub inline fn Cursor.new(said: [Token]) -> Cursor {
   claim result.is_in(said) and result.from == 0
 
   before = Bits { line_ends: 1 << 63 }
-  proof describes_the_start(before, said)
   bits = bits_at(said, 0, before)
   block = Suspect { at: 0, line: 0, line_start: 0, exchange_start: 0 }
   Cursor { block, bits, left: bits.suspects, from: proof_only(0) }
@@ -111,13 +110,10 @@ pub inline fn Cursor.next(edit self, said: [Token]) -> Suspect {
     is_suspect(said, result.at) and @is_in(said) and @from == result.at + 1
   }
 
-  proof unfold @is_in(said)
   while @left == 0 {
-    invariant @block.is_place_in(said) and describes(@bits, said, @block.at)
     invariant old @from <= @from <= said.size and @block.at <= @from <= @block.at + block_size
     invariant has_suspects(@left, said, @block.at, @from) and has_no_suspect(said, old @from, @from)
 
-    proof none_are_left(said, @block.at, @from)
     rest = said.size - @block.at
     if rest <= block_size { return @block.advanced(@bits, rest, proof_only(said)) }
     @block = @block.advanced(@bits, block_size, proof_only(said))

@@ -69,11 +69,10 @@ pub simd fn Transcript.read(edit self, said: [Token]) -> Batch {
   spec var done = 0
   proof starts_reading(self, said)
   loop {
-    invariant is_latest(suspect, cursor, said) and is_quiet(said, done, suspect)
-    invariant next_line == lines.count_before(said, done)
-      and exchange_start == lines.exchange_start(said, done)
+    // It agrees with the model on the lines before `done`, and no suspect comes before this one.
     invariant @has_read(said, done)
       and unpacked(found) == model.read_up_to(@memory, said, done).found
+    invariant is_latest(suspect, cursor, said) and is_quiet(said, done, suspect)
 
     @pass_blank_lines(said, exchange_start, suspect, proof_only(done))
     if suspect.at == said.size { break }
@@ -108,10 +107,7 @@ inline fn Transcript.pass_blank_lines(
   claim model.read_up_to(@memory, said, to.line_start).found == before.found
 
   proof passes_quiet_lines(@memory, said, done, to.line_start)
-  if to.exchange_start != exchange_start {
-    @end_exchange()
-    proof forgets_at_blank_line(self, said, to.exchange_start)
-  }
+  if to.exchange_start != exchange_start { @end_exchange() }
 }
 
 // Gets ready to hear the suspect's line.
@@ -136,7 +132,6 @@ inline fn Transcript.begin_line(
     @pass_lines(said, first_line, suspect, done)
   }
 
-  proof reaches_speech(self, said, suspect.line_start, speaker)
   speaker
 }
 
@@ -267,14 +262,12 @@ fn Transcript.read_other_numbers(edit self, said: [Token]) {
 
   var reader = numbers.Reader.new(@unread_speech.take() else return)
   loop {
-    invariant reader.is_in(said)
     invariant every other: Digits {
       (@other_numbers.has(other) or has_unheard(reader.rest(said), other))
         == (old self).has_other(said, other)
     }
 
     number = reader.next(said) else return
-    proof unheard_numbers_join(number, reader.rest(said))
     if number.is_bare() and number.lead is :other | :measure {
       if mentions.as_frequency(number, :controller) is none { @other_numbers.add(number.whole) }
     }
@@ -296,8 +289,6 @@ inline fn Transcript.speaker(self, said: [Token], line_start: Size) -> Speaker {
     if size < 16 and first[size] == tokens.colon {
       stations = masks.bitmask_x16(k => first[k] == tokens.station)
       is_controller = stations.trailing_zeros() < size
-      prove every k in 0..size { first[k] != tokens.colon and first[k] != tokens.line_end }
-      prove is_controller == any k in 0..size { first[k] == tokens.station }
       proof finds_label(
         said,
         line_start,
@@ -323,10 +314,7 @@ fn Transcript.any_speaker(self, said: [Token], line_start: Size) -> Speaker {
 
   var has_word = false, has_station = false, has_handoff = false, at = line_start
   while said[at] != tokens.line_end {
-    invariant line_start <= at <= lines.end_of_line(said, line_start)
-      and has_no_label(said, line_start, at)
     invariant has_word == any i in line_start..at { is_word(said[i]) }
-    invariant has_station == any i in line_start..at { said[i] == tokens.station }
     invariant has_handoff == any i in line_start..at { said[i] == tokens.handoff }
 
     token = said[at]
@@ -341,7 +329,6 @@ fn Transcript.any_speaker(self, said: [Token], line_start: Size) -> Speaker {
     at += 1
   }
 
-  proof finds_no_label(said, line_start, has_handoff, @exchange.awaits_readback)
   Speaker { is_controller: has_handoff and not @exchange.awaits_readback, speech_start: line_start }
 }
 

@@ -29,12 +29,6 @@ spec fn is_after(text: [u8], transcript: Transcript, line_count: Int) -> Bool {
     and line_count == reading_of(text).line_count
 }
 
-proof fn starts_empty() {
-  claim reading_of([]) == model.Reading { memory: model.no_memory(), line_count: 0, found: [] }
-
-  unfold model.read_up_to(model.no_memory(), [], 0)
-}
-
 proof fn parts_join(text: [u8], part: Part) {
   spec earlier = reading_of(text)
   spec opened = earlier.then(model.read(earlier.memory, part.opening))
@@ -49,7 +43,6 @@ proof fn parts_join(text: [u8], part: Part) {
   model.readings_join(model.no_memory(), tokens_of(text), part.opening)
   if part.rest is not none {
     later = tokens_of(part.text)[part.opening.size..]
-    prove tokens_of(text + part.text) == tokens_of(text) + part.opening + later
     model.nothing_crosses_a_blank_line(model.no_memory(), tokens_of(text) + part.opening, later)
   }
 }
@@ -59,7 +52,6 @@ proof fn texts_join(earlier: model.Reading, later: model.Reading) {
     == text_of(earlier.found, 1) + text_of(later.found, earlier.line_count + 1)
 
   moved = later.found.map(each => model.Found { ..each, line: earlier.line_count + each.line })
-  flat_map_join(earlier.found, moved, each => rows.row_text(1 + each.line, each.finding))
   flat_map_same(
     moved,
     each => rows.row_text(1 + each.line, each.finding),

@@ -5,7 +5,6 @@ pub proof fn counts_lines(memory: Memory, said: [Token], end: Int) {
   decreases end
   claim read_up_to(memory, said, end).line_count == lines.count_before(said, end)
 
-  unfold read_up_to(memory, said, end)
   if end > 0 {
     counts_lines(memory, said, lines.line_start(said, end - 1))
     lines.counts_lines(said, lines.line_start(said, end - 1), end - 1)
@@ -17,11 +16,6 @@ pub proof fn blank_line_forgets(memory: Memory, said: [Token], end: Int) {
   claim if 0 < end <= said.size and lines.is_blank_line(said, end - 1) {
     after.memory == no_memory() and after.found == read_up_to(memory, said, end - 1).found
   }
-
-  unfold read_up_to(memory, said, end)
-  if 0 < end <= said.size and lines.is_blank_line(said, end - 1) {
-    unfold read_line(read_up_to(memory, said, end - 1).memory, said[end - 1..end - 1])
-  }
 }
 
 proof fn ignores_later_lines(memory: Memory, first: [Token], second: [Token], end: Int) {
@@ -29,13 +23,9 @@ proof fn ignores_later_lines(memory: Memory, first: [Token], second: [Token], en
   decreases end
   claim read_up_to(memory, first + second, end) == read_up_to(memory, first, end)
 
-  unfold read_up_to(memory, first + second, end)
-  unfold read_up_to(memory, first, end)
   if end > 0 {
     start = lines.line_start(first, end - 1)
-    prove lines.line_start(first + second, end - 1) == start
     ignores_later_lines(memory, first, second, start)
-    prove (first + second)[start..end - 1] == first[start..end - 1]
   }
 }
 
@@ -66,16 +56,7 @@ proof fn starts_afresh(memory: Memory, said: [Token], end: Int) {
   decreases end
   claim read_up_to(memory, said, end) == read_up_to(no_memory(), said, end)
 
-  unfold read_up_to(memory, said, end)
-  unfold read_up_to(no_memory(), said, end)
-  if end == 1 {
-    unfold read_up_to(memory, said, 0)
-    unfold read_up_to(no_memory(), said, 0)
-    unfold read_line(memory, said[0..0])
-    unfold read_line(no_memory(), said[0..0])
-  } else {
-    starts_afresh(memory, said, lines.line_start(said, end - 1))
-  }
+  if end == 1 {} else { starts_afresh(memory, said, lines.line_start(said, end - 1)) }
 }
 
 // Whether the verdicts are right, and the exchange knows which instruction was the latest.
@@ -91,19 +72,13 @@ proof fn follows_instructions(said: [Token], end: Int) {
 
   claim is_in_step(reading.memory.exchange, reading.found.map(each => each.finding))
 
-  unfold read_up_to(no_memory(), said, end)
   if end == 0 { return }
   start = lines.line_start(said, end - 1)
   follows_instructions(said, start)
   before = read_up_to(no_memory(), said, start)
   earlier = before.found.map(each => each.finding)
   line = said[start..end - 1]
-  prove reading.found.map(each => each.finding) == earlier + read_line(before.memory, line).findings
-  unfold read_line(before.memory, line)
-  if line.is_empty() {
-    prove start == 0
-    unfold read_up_to(no_memory(), said, 0)
-  } else {
+  if line.is_empty() {} else {
     speaker = speaker_of(line, before.memory.exchange.awaits_readback)
     spoken = numbers.numbers_from(line, speaker.label_size, :nothing)
     stays_in_step(
@@ -125,27 +100,6 @@ proof fn stays_in_step(earlier: [Finding], heard: Heard, spoken: [Number], is_co
 
   if spoken.is_empty() { return }
   next = hear(heard, spoken[0], is_controller)
-  prove is_in_step(next.memory.exchange, earlier + next.findings) by {
-    unfold hear(heard, spoken[0], is_controller)
-    if next.findings.size > heard.findings.size {
-      finding = next.findings[heard.findings.size]
-      adds_finding(heard.memory.exchange, next.memory.exchange, earlier + heard.findings, finding)
-      prove earlier + next.findings == earlier + heard.findings + [finding]
-    }
-  }
 
   stays_in_step(earlier, next, spoken[1..], is_controller)
-}
-
-proof fn adds_finding(before: Exchange, after: Exchange, findings: [Finding], finding: Finding) {
-  require is_in_step(before, findings)
-  require match finding {
-    :instruction(channel) => after.instructed == channel
-    :readback(channel, verdict) => after.instructed == before.instructed
-      and (verdict is :matched) == (channel is not none and channel == before.instructed)
-  }
-
-  claim is_in_step(after, findings + [finding])
-
-  prove every at in 0..findings.size + 1 { (findings + [finding])[..at] == findings[..at] }
 }

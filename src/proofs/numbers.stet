@@ -39,8 +39,6 @@ proof fn guess_is_right(guess: Guess, lead: Lead, token: Token) {
   spec next = leads_after[guess][token]
   claim if guess == unsure or guess == Int(lead) {
     next == unsure or next == Int(lead_after(lead, token))
-  } by {
-    cases guess, lead
   }
 }
 
@@ -72,7 +70,6 @@ proof fn number_is_whole(said: [Token], at: Int, so_far: Number, inside: Int) {
 
   claim end > inside and has_no_line_end(said, at, end) and not suspects.is_in_number(said, end)
 
-  unfold number_from(said, at, so_far)
   next_at = gap_end(said, at + 1)
   next = token_in(said, next_at)
   if tokens.is_in_number(next) or next == tokens.hesitation {
@@ -107,18 +104,12 @@ proof fn unsuspected_number(said: [Token], at: Int, so_far: Number, run: Int, st
     if lead is :other or tokens.is_in_number(token) { lead_over(said, at, end, lead) is :other }
   }
 
-  unfold number_from(said, at, so_far)
   longer = with_token(so_far, token)
-  prove not suspects.is_suspect(said, at)
-  prove token != tokens.decimal and (token == tokens.hesitation or run < 5)
   prove is_passed_over(longer)
   next_at = gap_end(said, at + 1)
   next = token_in(said, next_at)
   if not has_pause_in(said, at + 1, next_at)
       and (tokens.is_in_number(next) or next == tokens.hesitation) {
-    prove next_at < stop
-    prove not suspects.is_suspect(said, next_at)
-    prove next == tokens.hesitation or (next_at == at + 1 and token != tokens.hesitation)
     unsuspected_number(
       said,
       next_at,
@@ -156,19 +147,13 @@ proof fn passes_numbers(said: [Token], at: Int, lead: Lead, stop: Int) {
     numbers_from(said, stop, lead_over(said, at, stop, lead)),
   )
 
-  unfold skips_to(
-    numbers_from(said, at, lead),
-    numbers_from(said, stop, lead_over(said, at, stop, lead)),
-  )
   if at == stop { return }
   token = token_in(said, at)
   if tokens.is_in_number(token) {
-    prove not suspects.is_suspect(said, at)
     unsuspected_number(said, at, Number { lead }, 0, stop)
     end = number_from(said, at, Number { lead }).1
     passes_numbers(said, end, :other, stop)
     leads_join(said, at, end, stop, lead)
-    prove numbers_from(said, at, lead)[1..] == numbers_from(said, end, :other)
   } else {
     passes_numbers(said, at + 1, lead_after(lead, token), stop)
     leads_join(said, at, at + 1, stop, lead)
@@ -187,14 +172,10 @@ proof fn reaches_number(said: [Token], at: Int, lead: Lead, run_start: Int, star
   claim skips_to(numbers_from(said, at, lead), rest)
   claim if has_no_number(said, at, start) { numbers_from(said, at, lead) == rest }
 
-  if has_no_number(said, at, start) {
-    passes_words(said, at, lead, start)
-    unfold skips_to(rest, rest)
-  } else {
+  if has_no_number(said, at, start) {} else {
     stop = run_start - 1
     passes_numbers(said, at, lead, stop)
     passes_words(said, stop, lead_over(said, at, stop, lead), start)
-    leads_join(said, at, stop, start, lead)
   }
 }
 
@@ -248,13 +229,9 @@ proof fn digits_are_joined(eight: u64, count: Int, said: [Token], at: Int) {
   claim joined_digits(eight, count) == value_of(said, at, count)
 
   finds_digits(eight)
-  prove every i in at..at + count { tokens.is_digit(token_in(said, i)) } by {
-    prove byte_of(eight, i - at) <= 9
-  }
 
   joins_digits(eight, count)
   prove joined_digits(eight, count) == value_of(said, at, count) by {
-    cases count
     unfold value_of(said, at, count) 7
   }
 }
@@ -274,14 +251,12 @@ spec fn digit_from_end(eight: u64, count: Int, back: Int) -> Int {
 proof fn joins_digits(eight: u64, count: Int) {
   require 0 <= count <= 6, every k in 0..8 { k >= count or byte_of(eight, k) <= 9 }
   claim joined_digits(eight, count)
-      == digit_from_end(eight, count, 1)
-        + 10 * digit_from_end(eight, count, 2)
-        + 100 * digit_from_end(eight, count, 3)
-        + 1000 * digit_from_end(eight, count, 4)
-        + 10_000 * digit_from_end(eight, count, 5)
-        + 100_000 * digit_from_end(eight, count, 6) by {
-    cases count
-  }
+    == digit_from_end(eight, count, 1)
+      + 10 * digit_from_end(eight, count, 2)
+      + 100 * digit_from_end(eight, count, 3)
+      + 1000 * digit_from_end(eight, count, 4)
+      + 10_000 * digit_from_end(eight, count, 5)
+      + 100_000 * digit_from_end(eight, count, 6)
 }
 
 // Digits in a row are added to the whole part, or after a point to the fraction.
@@ -296,13 +271,7 @@ proof fn reads_digits(said: [Token], at: Int, start: Number, run: Digits) {
   claim number_from(said, at, start) == number_from(said, last, with_digits(start, fewer))
   claim with_token(with_digits(start, fewer), token_in(said, last)) == with_digits(start, run)
 
-  if run.count > 1 {
-    reads_digits(said, at, start, fewer)
-    unfold number_from(said, last - 1, with_digits(start, Digits {
-      value: fewer.value / 10,
-      count: fewer.count - 1,
-    }))
-  }
+  if run.count > 1 { reads_digits(said, at, start, fewer) }
 }
 
 spec fn with_digits(number: Number, run: Digits) -> Number {
@@ -329,28 +298,14 @@ proof fn usual_number_is_right(said: [Token], at: Int, number: Number) {
   claim number_from(said, at, Number { lead: number.lead }) == (number, end)
 
   empty = Number { lead: number.lead }
-  if number.whole.count > 0 {
-    reads_digits(said, at, empty, number.whole)
-    unfold number_from(said, point - 1, with_digits(empty, Digits {
-      value: number.whole.value / 10,
-      count: number.whole.count - 1,
-    }))
-  }
+  if number.whole.count > 0 { reads_digits(said, at, empty, number.whole) }
 
-  unfold gap_end(said, end) 2
   if number.fraction is some(fraction) {
     whole = with_digits(empty, number.whole)
     pointed = Number { ..whole, fraction: Digits {} }
-    prove number_from(said, at, empty) == number_from(said, point, whole)
-    prove number_from(said, point, whole) == number_from(said, point + 1, pointed) by {
-      unfold number_from(said, point, whole)
-    }
+    prove number_from(said, point, whole) == number_from(said, point + 1, pointed)
 
     reads_digits(said, point + 1, pointed, fraction)
-    unfold number_from(said, end - 1, with_digits(pointed, Digits {
-      value: fraction.value / 10,
-      count: fraction.count - 1,
-    }))
   }
 }
 
@@ -382,8 +337,6 @@ proof fn number_stays_in_line(said: [Token], start: Int, line: [Token], at: Int,
 
   claim number_from(said, start + at, so_far) == (read.0, start + read.1) and read.1 <= line.size
 
-  unfold number_from(line, at, so_far)
-  unfold number_from(said, start + at, so_far)
   gap_stays_in_line(said, start, line, at + 1)
   next_at = gap_end(line, at + 1)
   if next_at < line.size {
@@ -400,6 +353,5 @@ proof fn gap_stays_in_line(said: [Token], start: Int, line: [Token], at: Int) {
   claim gap_end(said, start + at) == start + end and end <= line.size
   claim has_pause_in(said, start + at, start + end) == has_pause_in(line, at, end)
 
-  prove token_in(said, start + at) == token_in(line, at)
   if is_punctuation(token_in(line, at)) { gap_stays_in_line(said, start, line, at + 1) }
 }

@@ -32,7 +32,6 @@ proof fn three_digits_are_right(n: Int) {
   prove byte_of(word, 0) == '0' + n / 100
   prove byte_of(word, 1) == '0' + n / 10 % 10
   prove byte_of(word, 2) == '0' + n % 10
-  prove byte_of(word, 3) == '\t'
 }
 
 proof fn ends_in_three_digits(n: Int) {
@@ -53,11 +52,10 @@ proof fn filled_form_is_right(row: Row, room: [u8]) {
   require room[form.khz_at..form.khz_at + 7]
     == digits_of(row.mhz) + digits_of(row.thousandths) + "\t"
 
-  claim room[..form.size] == finding_text(row.finding) by { cases row.form }
+  claim room[..form.size] == finding_text(row.finding)
 
   if channel_of(row.finding) is some(known) {
     ends_in_three_digits(known.khz)
-    ends_in_three_digits(row.mhz)
     prove signed_decimal(known.khz) == digits_of(row.mhz) + digits_of(row.thousandths)
   }
 }

@@ -68,21 +68,6 @@ proof fn bytes_with_tail(head: u64, tail: u64) {
   claim every k in 0..8 {
     byte_of(with_tail(head, tail), k) == byte_of(head, k) | spare_bits(byte_of(tail, k / 4), k % 4)
   }
-
-  prove every byte: u8 {
-    every pair in 0..4 {
-      byte_of(u64(in_spare_bits[byte]), pair) == spare_bits(byte, pair)
-    }
-  } by {
-    tail_is_spread(byte)
-  }
-
-  prove every k in 0..8 {
-    byte_of(with_tail(head, tail), k)
-      == byte_of(head, k) | byte_of(u64(in_spare_bits[byte_of(tail, k / 4)]), k % 4)
-  } by {
-    cases k
-  }
 }
 
 // The token's codes, followed by zeros.
@@ -153,9 +138,7 @@ proof fn hash_gives_key_back(key: u64) {
   modulus = 1 << 64
   hash = key *% multiplier
   carried = key * multiplier / modulus
-  prove hash == key * multiplier - modulus * carried
   whole = key * (multiplier * inverse / modulus) - carried * inverse
-  prove hash * inverse == whole * modulus + key
   division_is_unique(hash * inverse, modulus, whole, key)
   prove hash *% inverse == hash * inverse % modulus
 }
@@ -175,12 +158,6 @@ proof fn only_known_hashes_match(hash: u64) {
   }
 }
 
-proof fn tail_is_spread(byte: u8) {
-  spec bits = u32(byte)
-  claim in_spare_bits[byte]
-    == ((bits & 3) << 5) | ((bits & 0xc) << 11) | ((bits & 0x30) << 17) | ((bits & 0xc0) << 23)
-}
-
 proof fn keys_keep_their_codes(a: [u8], i: Int, b: [u8], j: Int) {
   claim (key_at(a, i) == key_at(b, j))
     == every k in 0..longest_word { key_code(a, i, k) == key_code(b, j, k) }
@@ -190,28 +167,8 @@ proof fn keys_keep_their_codes(a: [u8], i: Int, b: [u8], j: Int) {
       key_code(a, i, k) == key_code(b, j, k)
         and spare_bits(key_code(a, i, 8 + k / 4), k % 4)
           == spare_bits(key_code(b, j, 8 + k / 4), k % 4)
-    } by {
-      prove byte_of(key_at(a, i), k) == byte_of(key_at(b, j), k)
     }
-
-    prove every k in 8..longest_word { key_code(a, i, k) == key_code(b, j, k) } by {
-      prove every pair in 0..4 {
-        spare_bits(key_code(a, i, k), pair) == spare_bits(key_code(b, j, k), pair)
-      } by {
-        prove byte_of(key_at(a, i), 4 * (k - 8) + pair) == byte_of(key_at(b, j), 4 * (k - 8) + pair)
-      }
-
-      spare_bits_keep_code(key_code(a, i, k), key_code(b, j, k))
-    }
-  } else {
-    unfold key_at(a, i)
-    unfold key_at(b, j)
   }
-}
-
-proof fn spare_bits_keep_code(a: u8, b: u8) {
-  require every pair in 0..4 { spare_bits(a, pair) == spare_bits(b, pair) }
-  claim a == b by bits
 }
 
 proof fn same_key_is_same_word(text: [u8], at: Int, spelling: [u8]) {
@@ -226,7 +183,6 @@ proof fn same_key_is_same_word(text: [u8], at: Int, spelling: [u8]) {
     }
 
     prove every k in 0..longest_word { key_code(text, at, k) == key_code(spelling, 0, k) } by {
-      code_of_letter(text, at, k)
       code_of_letter(spelling, 0, k)
     }
   }
@@ -240,8 +196,6 @@ proof fn same_key_is_same_word(text: [u8], at: Int, spelling: [u8]) {
       code_of_letter(text, at, k)
       code_of_letter(spelling, 0, k)
     }
-
-    prove not tokens.is_letter_at(text, at + (spelling.size - 1) + 1)
   }
 }
 
@@ -257,9 +211,6 @@ proof fn code_of_letter(text: [u8], at: Int, k: Int) {
   } else {
     key_code(text, at, k) == 0
   }
-
-  unfold key_code(text, at, k)
-  unfold strips.code_in(text, at + k, last_flag)
 }
 
 proof fn key_gives_token(text: [u8], at: Int) {
@@ -297,28 +248,17 @@ proof fn key_gives_token(text: [u8], at: Int) {
 
 proof fn first_code_is_low_byte(text: [u8], at: Int) {
   claim key_at(text, at) & 0x9f == key_code(text, at, 0)
-
-  prove byte_of(key_at(text, at), 0) == key_byte(text, at, 0)
 }
 
 proof fn key_of_nonletter(text: [u8], at: Int) {
   require not tokens.is_letter_at(text, at)
   claim if tokens.nonletter_at(text, at) is some(token) { token_of_key(key_at(text, at)) == token }
 
-  prove every k in 1..longest_word { not is_in_token(text, at, k) }
-  prove every k in 1..longest_word { key_code(text, at, k) == 0 } by {
-    unfold key_code(text, at, k)
-  }
-
-  unfold key_code(text, at, 0)
-  unfold strips.code_in(text, at, last_flag)
-  prove key_at(text, at) == key_code(text, at, 0) by {
-    same_bytes_are_equal(key_at(text, at), key_code(text, at, 0))
-  }
+  prove key_at(text, at) == key_code(text, at, 0)
 
   if tokens.nonletter_at(text, at) is some(token) {
     prove key_at(text, at) == nonletter_key(token)
-    prove token_of_key(nonletter_key(token)) == token by { cases token }
+    prove token_of_key(nonletter_key(token)) == token
   }
 }
 
@@ -328,11 +268,6 @@ proof fn codes_make_key(head: u64, tail: u64, text: [u8], at: Int) {
   claim with_tail(head, tail) == key_at(text, at)
 
   bytes_with_tail(head, tail)
-  prove every k in 0..8 {
-    byte_of(with_tail(head, tail), k) == byte_of(key_at(text, at), k)
-  } by {
-    prove byte_of(tail, k / 4) == key_code(text, at, 8 + k / 4)
-  }
 
   same_bytes_are_equal(with_tail(head, tail), key_at(text, at))
 }
@@ -353,11 +288,7 @@ proof fn spelling_has_key(spelling: [u8], codes: [u8; longest_word]) {
   }
 
   if not words.is_spelling(spelling) { return }
-  prove every k in 0..longest_word + 1 { is_in_token(spelling, 0, k) == (k < spelling.size) }
-  prove every k in 0..longest_word { codes[k] == key_code(spelling, 0, k) } by {
-    code_of_letter(spelling, 0, k)
-  }
+  prove every k in 0..longest_word { codes[k] == key_code(spelling, 0, k) }
 
-  loaded_word_has_bytes(codes, 0)
   codes_make_key(codes.load_le64(0), u64(codes.load_le16(8)), spelling, 0)
 }

@@ -59,9 +59,6 @@ proof fn marks_long_words(starts: u64, letters: u64, next_letters: u64, text: [u
 
   claim every k in 0..block_size { has_bit(long, k) == starts_long_word(text, from + k) }
 
-  unfold strips.marks_starts(starts, text, from)
-  unfold strips.marks_letters(letters, text, from)
-  unfold strips.marks_letters(next_letters, text, from + block_size)
   prove every k in 0..block_size { has_bit(long, k) == starts_long_word(text, from + k) } by {
     bit_of_long_starts(starts, letters, next_letters, k)
     prove every i in k..k + 9 {
@@ -103,13 +100,7 @@ proof fn long_words_are_apart(offsets: [u16], count: Int, text: [u8], from: Int,
   require size >= 0, are_long_words(offsets, count, text, from, size)
   claim 8 * count < size + 8
 
-  prove every i in 1..count { offsets[i] >= offsets[i - 1] + 8 } by {
-    is_all_letters(text, from + offsets[i - 1], 8)
-  }
-
-  prove every i in 0..count { offsets[i] >= 8 * i }
-
-  if count > 0 { prove offsets[count - 1] < size }
+  prove every i in 1..count { offsets[i] >= offsets[i - 1] + 8 }
 }
 
 proof fn long_words_are_added(
@@ -131,7 +122,6 @@ proof fn long_words_are_added(
   claim are_long_words(after, count + bits.size, text, from, size + block_size)
 
   strips.set_bits_are_complete(mask)
-  prove every i in count..count + bits.size { after[i] == size + bits[i - count] }
   prove every at in size..size + block_size {
     if starts_long_word(text, from + at) {
       any i in count..count + bits.size { after[i] == at }
@@ -163,18 +153,6 @@ spec fn has_codes(codes: [u8], offset: Int, text: [u8], at: Int) -> Bool {
   }
 }
 
-proof fn starts_unfolded(strip: Strip, text: [u8], from: Int) {
-  spec size = strip.block_count * block_size
-
-  require strip.has_blocks(text, from, last_flag, strip.block_count + 1)
-
-  claim are_folded(strip.codes, text, from, size, 0)
-
-  prove every at in 0..size { has_codes(strip.codes, at, text, from + at) } by {
-    unfold has_codes(strip.codes, at, text, from + at)
-  }
-}
-
 proof fn folds_one_more(
   before: [u8],
   after: [u8],
@@ -201,30 +179,7 @@ proof fn folds_one_more(
       (if has_codes(before, at, text, from + at) { has_codes(after, at, text, from + at) })
         and if is_in_token(text, from + at, 8) { after.load_le64(at) == before.load_le64(at) }
     }
-  } by {
-    prove every k in 0..longest_word {
-      if is_in_token(text, from + at, k) { after[at + k] == before[at + k] }
-    } by {
-      is_all_letters(text, from + at, k)
-      is_all_letters(text, from + long, 8)
-    }
-
-    is_all_letters(text, from + at, 8)
-    unfold has_codes(before, at, text, from + at)
-    unfold has_codes(after, at, text, from + at)
-    loads_same(after, at, before, at)
   }
-}
-
-proof fn is_all_letters(text: [u8], at: Int, k: Int) {
-  decreases k
-  claim if k > 0 and is_in_token(text, at, k) {
-    every i in at..at + k + 1 {
-      tokens.is_letter_at(text, i) and is_in_token(text, at, i - at)
-    }
-  }
-
-  if k > 0 { is_all_letters(text, at, k - 1) }
 }
 
 proof fn folded_words_have_keys(codes: [u8], text: [u8], from: Int, size: Int) {
@@ -250,10 +205,6 @@ proof fn codes_end_at_flag(codes: [u8], offset: Int, text: [u8], at: Int, k: Int
   require 0 <= offset <= codes.size - longest_word
   claim key_code(text, at, k) == if is_in_token(text, at, k) { codes[offset + k] } else { 0 }
   claim is_in_token(text, at, k + 1) == (is_in_token(text, at, k) and codes[offset + k] < last_flag)
-
-  unfold has_codes(codes, offset, text, at)
-  unfold key_code(text, at, k)
-  unfold strips.code_in(text, at + k, last_flag)
 }
 
 proof fn short_token_has_key(codes: [u8], offset: Int, text: [u8], at: Int) {
@@ -267,7 +218,6 @@ proof fn short_token_has_key(codes: [u8], offset: Int, text: [u8], at: Int) {
   codes_end_at_flag(codes, offset, text, at, 8)
   codes_end_at_flag(codes, offset, text, at, 9)
   prove every k in 0..8 { byte_of(up_to_last(head), k) == byte_of(key_at(text, at), k) } by {
-    codes_end_at_flag(codes, offset, text, at, k)
     flag_ends_token(codes, offset, text, at, k)
     prove byte_of(up_to_last(head), k) == key_code(text, at, k)
   }
@@ -280,10 +230,7 @@ proof fn flag_ends_token(codes: [u8], offset: Int, text: [u8], at: Int, k: Int) 
   require 0 <= k < longest_word
   claim is_in_token(text, at, k) == every j in 0..k { codes[offset + j] < last_flag }
 
-  if k > 0 {
-    flag_ends_token(codes, offset, text, at, k - 1)
-    codes_end_at_flag(codes, offset, text, at, k - 1)
-  }
+  if k > 0 { flag_ends_token(codes, offset, text, at, k - 1) }
 }
 
 proof fn long_word_has_key(codes: [u8], offset: Int, text: [u8], at: Int) {
@@ -295,12 +242,6 @@ proof fn long_word_has_key(codes: [u8], offset: Int, text: [u8], at: Int) {
 
   loaded_word_has_bytes(codes, offset)
   flag_ends_token(codes, offset, text, at, 8)
-  prove every k in 0..8 {
-    byte_of(codes.load_le64(offset), k) == key_code(text, at, k) < last_flag
-  } by {
-    codes_end_at_flag(codes, offset, text, at, k)
-    flag_ends_token(codes, offset, text, at, k)
-  }
 
   codes_end_at_flag(codes, offset, text, at, 8)
   codes_end_at_flag(codes, offset, text, at, 9)

@@ -120,16 +120,11 @@ proof fn starts_between_words(codes: [u8], steps: Int) {
   claim every lane in 0..lanes { has_read(first_state, codes, steps, lane, steps) }
 
   prove check.has_passed
-  prove every lane in 0..lanes { has_read(first_state, codes, steps, lane, steps) } by {
-    unfold has_read(first_state, codes, steps, lane, steps)
-  }
 }
 
 proof fn table_has_steps(table: Table, state: State, code: u8) {
   require is_right(table), is_state(state), code < row_size
   claim is_step(state, code, table[state ^ u16(code)]) and misses_no_word(table, state)
-
-  prove states_of_nodes[state / row_size] == state
 }
 
 proof fn step_reads_letter(table: Table, state: State, code: u8, next: State, letters: [u8]) {
@@ -141,7 +136,6 @@ proof fn step_reads_letter(table: Table, state: State, code: u8, next: State, le
 
   claim stands_for(next, longer) and next % row_size == token_of_letters(longer)
 
-  unfold token_of_letters(longer)
   prove every word in vocabulary {
     if is_ending(longer, word.spelling.bytes) {
       is_ending(letters, word.spelling.bytes)
@@ -196,14 +190,8 @@ proof fn letters_spell_word(
   decreases spelling.size
   claim (letters_at(codes, offset, end) == spelling) == tokens.is_word_at(text, at, spelling)
 
-  code_gives_byte(text, at)
-  prove codes[offset] == strips.code_in(text, at, 0)
   if spelling.size > 0 {
     letters_spell_word(codes, offset + 1, end, text, at + 1, spelling[1..])
-    prove tokens.is_word_at(text, at, spelling)
-      == (tokens.byte_at(text, at).lower_ascii() == spelling[0]
-        and tokens.is_word_at(text, at + 1, spelling[1..]))
-    prove spelling == [spelling[0]] + spelling[1..]
   }
 }
 
@@ -215,8 +203,6 @@ proof fn code_gives_byte(text: [u8], at: Int) {
   } else if tokens.nonletter_at(text, at) is some(token) {
     code == token + 8
   }
-
-  unfold strips.code_in(text, at, 0)
 }
 
 proof fn trail_has_token(strip: Strip, trail: Trail, text: [u8], from: Int, block: Int, bit: Int) {
@@ -233,7 +219,6 @@ proof fn trail_has_token(strip: Strip, trail: Trail, text: [u8], from: Int, bloc
 
   steps = steps_in_lane(strip)
   prove has_token(trail[at * lanes + lane], strip.codes, steps, lane, at)
-  unfold has_token(trail[at * lanes + lane], strip.codes, steps, lane, at)
   prove lane * lane_size + at == offset
   code_gives_byte(text, from + offset)
   words.words_are_short_and_lower_case()

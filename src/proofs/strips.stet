@@ -19,24 +19,15 @@ proof fn finds_starts(
   claim marks_starts(starts, text, at)
   claim letters >> 63 == u64(is_letter_at(text, at + block_size - 1))
 
-  unfold marks_letters(letters, text, at)
   prove every k in 0..block_size { has_bit(starts, k) == starts_token(text, at + k) } by {
     only_spaces_are_zero(text, at + k, last_flag)
-    prove has_bit(starts, k)
-      == (has_bit(nonspaces, k)
-        and not (has_bit(letters, k)
-          and if k == 0 { carry == 1 } else { has_bit(letters, k - 1) })) by bits
   }
-
-  prove letters >> 63 == u64(has_bit(letters, 63))
 }
 
 proof fn only_spaces_are_zero(text: [u8], at: Int, last_flag: u8) {
   require last_flag is 0 | 0x80
   claim (code_in(text, at, last_flag) != last_flag)
     == (is_letter_at(text, at) or nonletter_at(text, at) is not none)
-
-  unfold code_in(text, at, last_flag)
 }
 
 proof fn counts_set_bits(mask: u64) {
@@ -74,7 +65,6 @@ pub proof fn tokens_of_block(mask: u64, text: [u8], from: Int) {
       and found[i] == tokens.token_at(text, from + set_bits(mask)[i])
   }
 
-  unfold marks_starts(mask, text, from)
   tokens_of_bits(mask, text, from, 0)
 }
 
@@ -90,7 +80,6 @@ proof fn tokens_of_bits(mask: u64, text: [u8], from: Int, skipped: Int) {
 
   if skipped == block_size { return }
   if has_bit(mask, skipped) {
-    prove masks.first_set_bit(mask) == skipped
     tokens_of_bits(masks.clear_first_set_bit(mask), text, from, skipped + 1)
   } else {
     tokens_of_bits(mask, text, from, skipped + 1)

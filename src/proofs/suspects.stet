@@ -21,20 +21,6 @@ spec fn has_suspects(mask: u64, said: [Token], at: Int, from: Int) -> Bool {
   }
 }
 
-proof fn describes_the_start(bits: Bits, said: [Token]) {
-  require bits == Bits { line_ends: 1 << 63 }
-  claim describes(bits, said, -block_size)
-}
-
-proof fn none_are_left(said: [Token], at: Int, from: Int) {
-  require at <= from, has_suspects(0, said, at, from)
-  claim has_no_suspect(said, from, at + block_size)
-
-  prove every i in from..at + block_size { not is_suspect(said, i) } by {
-    prove not has_bit(0, i - at)
-  }
-}
-
 proof fn first_is_next(mask: u64, said: [Token], at: Int, from: Int) {
   spec first = at + masks.first_set_bit(mask)
 
@@ -42,9 +28,6 @@ proof fn first_is_next(mask: u64, said: [Token], at: Int, from: Int) {
 
   claim from <= first and is_suspect(said, first) and has_no_suspect(said, from, first)
   claim has_suspects(masks.clear_first_set_bit(mask), said, at, first + 1)
-
-  prove has_bit(mask, first - at)
-  prove every i in from..first { not is_suspect(said, i) } by { prove not has_bit(mask, i - at) }
 }
 
 spec fn low_bits(mask: u64, count: Int) -> u64 {
@@ -103,9 +86,6 @@ proof fn carries_extend(seeds: u64, through: u64, before: u64) {
   require seeds & through == 0
 
   claim is_extension(bits, seeds, through, before)
-
-  prove bits == seeds | (through & ((bits <<% 1) | (before >> 63))) by bits
-  unfold is_extension(bits, seeds, through, before)
 }
 
 proof fn marks_announcing(
@@ -126,9 +106,6 @@ proof fn marks_announcing(
   }
 
   claim every k in 0..block_size { has_bit(bits, k) == is_announcing(said, at + k) }
-
-  unfold is_extension(bits, seeds, through, before.announcing)
-  prove every k in 0..block_size { has_bit(bits, k) == is_announcing(said, at + k) }
 }
 
 proof fn marks_dismissing(
@@ -150,7 +127,4 @@ proof fn marks_dismissing(
   }
 
   claim every k in 0..block_size { has_bit(bits, k) == is_dismissing(said, at + k) }
-
-  unfold is_extension(bits, seeds, through, before.dismissing)
-  prove every k in 0..block_size { has_bit(bits, k) == is_dismissing(said, at + k) }
 }

@@ -33,9 +33,6 @@ proof fn tokens_of_word(text: [u8], start: Int, end: Int) {
   spelling = text[start..end].lower_ascii()
   prove every word in vocabulary {
     is_word_at(text, start, word.spelling.bytes) == (word.spelling.bytes == spelling)
-  } by {
-    prove words.is_spelling(word.spelling.bytes)
-    if word.spelling.size > end - start { prove word.spelling.bytes[end - start].is_letter() }
   }
 
   prove token_at(text, start) == of_word(spelling) by { unfold token_at(text, start) }
@@ -72,7 +69,6 @@ pub proof fn texts_join(first: [u8], second: [u8]) {
     keeps_second_token(first, second, at)
   }
 
-  has_same_tokens(whole, 0, first, 0)
   has_same_tokens(whole, first.size, second, 0)
 }
 
@@ -98,22 +94,11 @@ proof fn keeps_first_token(first: [u8], second: [u8], at: Int) {
     prove every word in vocabulary {
       is_word_at(first + second, at, word.spelling.bytes)
         == is_word_at(first, at, word.spelling.bytes)
-    } by {
-      keeps_first_word(first, second, at, word.spelling.bytes)
     }
   }
 
   unfold token_at(first + second, at)
   unfold token_at(first, at)
-}
-
-proof fn keeps_first_word(first: [u8], second: [u8], at: Int, spelling: [u8]) {
-  require meet_at_line_end(first, second), 0 <= at < first.size, is_letter_at(first, at)
-  require every letter in spelling { letter.is_letter() }
-  claim is_word_at(first + second, at, spelling) == is_word_at(first, at, spelling)
-
-  stop = if first.last() == '\n' { first.size - 1 } else { first.size }
-  if stop < at + spelling.size { prove spelling[stop - at].is_letter() }
 }
 
 proof fn keeps_second_token(first: [u8], second: [u8], at: Int) {
@@ -134,7 +119,4 @@ pub proof fn ends_with_line_end(text: [u8]) {
   claim tokens_of(text) == tokens_of(text[..text.size - 1]) + [line_end]
 
   texts_join(text[..text.size - 1], "\n")
-  prove text == text[..text.size - 1] + "\n"
-  unfold token_at("\n", 0)
-  unfold tokens_between("\n", 0, 1) 2
 }

@@ -41,13 +41,6 @@ spec fn is_unheard(number: Number) -> Bool {
     and mentions.as_frequency(number, :controller) is none
 }
 
-proof fn unheard_numbers_join(first: Number, rest: [Number]) {
-  claim every other: Digits {
-    has_unheard([first] + rest, other)
-      == ((is_unheard(first) and first.whole == other) or has_unheard(rest, other))
-  }
-}
-
 spec fn has_same_others(a: Transcript, b: Transcript, said: [Token]) -> Bool {
   every other: Digits { a.has_other(said, other) == b.has_other(said, other) }
 }
@@ -128,39 +121,12 @@ proof fn finds_label(
   )
 
   line = line_at(said, start)
-  prove every at in start..colon + 1 { said[at] == line[at - start] }
-  prove every at in 0..colon - start { not model.may_end_label(line, at) }
-  prove model.may_end_label(line, colon - start)
   find_at(range_list(0, line.size), at => model.may_end_label(line, at), colon - start)
-  prove has_station == line[..colon - start].has(tokens.station)
-  unfold model.speaker_of(line, awaits_readback)
-}
-
-proof fn finds_no_label(said: [Token], start: Size, has_handoff: Bool, awaits_readback: Bool) {
-  spec end = lines.end_of_line(said, start)
-
-  require lines.is_line_start(said, start), start < said.size, has_no_label(said, start, end)
-  require has_handoff == any at in start..end { said[at] == tokens.handoff }
-
-  claim is_speaker(
-    Speaker { is_controller: has_handoff and not awaits_readback, speech_start: start },
-    said,
-    start,
-    awaits_readback,
-  )
-
-  line = line_at(said, start)
-  prove every at in start..end { said[at] == line[at - start] }
-  prove every at in 0..line.size { not model.may_end_label(line, at) }
-  prove has_handoff == line.has(tokens.handoff)
-  unfold model.speaker_of(line, awaits_readback)
 }
 
 proof fn starts_reading(transcript: Transcript, said: [Token]) {
   require transcript.is_between_reads()
   claim transcript.has_read(said, 0) and model.read_up_to(transcript.memory, said, 0).found == []
-
-  unfold model.read_up_to(transcript.memory, said, 0)
 }
 
 proof fn ends_reading(before: Transcript, after: Transcript, said: [Token]) {
@@ -181,17 +147,6 @@ proof fn ends_reading(before: Transcript, after: Transcript, said: [Token]) {
   }
 
   model.counts_lines(before.memory, said, said.size)
-  model.blank_line_forgets(before.memory, said, said.size)
-}
-
-proof fn forgets_at_blank_line(transcript: Transcript, said: [Token], end: Int) {
-  require 0 < end <= said.size, lines.is_blank_line(said, end - 1)
-  require transcript.exchange == Exchange.new(),
-    transcript.other_numbers.is_empty(),
-    transcript.unread_speech is none
-  claim transcript.has_read(said, end)
-
-  model.blank_line_forgets(transcript.memory, said, end)
 }
 
 proof fn ends_line(said: [Token], suspect: Suspect) {
@@ -202,7 +157,6 @@ proof fn ends_line(said: [Token], suspect: Suspect) {
   claim lines.count_before(said, end + 1) == suspect.line + 1
     and lines.exchange_start(said, end + 1) == suspect.exchange_start
 
-  lines.counts_lines(said, suspect.line_start, suspect.at)
   lines.counts_lines(said, suspect.line_start, end)
 }
 
@@ -224,23 +178,8 @@ proof fn reads_line(memory: Memory, said: [Token], start: Int, speaker: Speaker)
   claim after.found == before.found + model.on_line(heard.findings, lines.count_before(said, start))
 
   line = line_at(said, start)
-  prove lines.line_start(said, end) == start
-  unfold model.read_up_to(memory, said, end + 1)
-  unfold model.read_line(before.memory, line)
   numbers.numbers_stay_in_line(said, start, line, speaker.speech_start - start, :nothing)
   model.counts_lines(memory, said, start)
-}
-
-proof fn reaches_speech(transcript: Transcript, said: [Token], start: Int, speaker: Speaker) {
-  require transcript.exchange == model.read_up_to(transcript.memory, said, start).memory.exchange
-  require is_speaker(speaker, said, start, transcript.exchange.awaits_readback)
-  require if speaker.is_controller {
-    transcript.other_numbers.is_empty() and transcript.unread_speech == speaker.speech_start
-  } else {
-    transcript.has_read(said, start)
-  }
-
-  claim transcript.is_at_speech(said, start, speaker)
 }
 
 // What the model has heard once it's past those of `all` that come before `rest`.
@@ -267,25 +206,9 @@ proof fn skipping_finds_nothing(heard: Heard, all: [Number], rest: [Number], is_
         == (heard.memory.others.has(other) or has_unheard(all, other))
   }
 
-  unfold numbers.skips_to(all, rest)
   if all != rest {
     skipping_finds_nothing(model.hear(heard, all[0], is_controller), all[1..], rest, is_controller)
-    skips_number(heard, all[0], is_controller)
-    unheard_numbers_join(all[0], all[1..])
-    prove all == [all[0]] + all[1..]
   }
-}
-
-proof fn skips_number(heard: Heard, number: Number, is_controller: Bool) {
-  spec others = heard.memory.others
-    + if is_controller and is_unheard(number) { [number.whole] } else { [] }
-
-  require numbers.is_passed_over(number)
-
-  claim model.hear(heard, number, is_controller)
-    == Heard { ..heard, memory: Memory { ..heard.memory, others } }
-
-  unfold model.hear(heard, number, is_controller)
 }
 
 proof fn skips_numbers(
@@ -343,11 +266,6 @@ proof fn hears_number(
     == if finding is some(known) { heard.findings + [known] } else { heard.findings }
   claim model.hear_all(next, rest, is_controller)
     == model.hear_all(heard, [number] + rest, is_controller)
-
-  unfold model.hear(heard, number, is_controller)
-  unheard_numbers_join(number, rest)
-  prove ([number] + rest)[1..] == rest
-  prove not (is_controller and is_unheard(number)) or finding is none
 }
 
 proof fn has_heard_all(transcript: Transcript, said: [Token], memory: Memory, is_controller: Bool) {
@@ -377,7 +295,6 @@ proof fn passes_speech(memory: Memory, said: [Token], start: Int, next: Int, spe
     after.memory == before.memory
   }
 
-  prove lines.end_of_line(said, start) == next - 1
   lines.counts_lines(said, start, next - 1)
   reads_line(memory, said, start, speaker)
   numbers.passes_rest_of_line(said, numbers.Reader.new(speaker.speech_start), next - 1)
@@ -409,9 +326,7 @@ proof fn passes_quiet_lines(memory: Memory, said: [Token], from: Int, to: Int) {
   if from == to { return }
   start = lines.line_start(said, to - 1)
   passes_quiet_lines(memory, said, from, start)
-  if start == to - 1 {
-    model.blank_line_forgets(memory, said, to)
-  } else {
+  if start == to - 1 {} else {
     awaits_readback = model.read_up_to(memory, said, start).memory.exchange.awaits_readback
     label = model.speaker_of(line_at(said, start), awaits_readback)
     passes_speech(memory, said, start, to, Speaker {
