@@ -1,4 +1,7 @@
 import system { FakeDisk }
+import ./listing { Listing, Part }
+import ./plain
+import ./sample_transcripts { any_transcript }
 
 with Fs, Disk, FileInfo, FileControl = FakeDisk.new()
 
@@ -18,6 +21,26 @@ test "a file's pieces are whole lines, and make up the file" (bytes: List<u8>, p
   text = bytes.map(byte => if byte % 5 == 0 { u8('\n') } else { byte })
   io.save("in", text)
   expect_whole_lines(pieces_of(open("in", 1 + piece_size % 16)), text)
+}
+
+// No proof covers `fold`, which has to hand every piece on in order.
+test "a file that's read on several cores has the plain version's rows" (
+  line_count: u8,
+  piece_size: u8,
+) {
+  text = any_transcript(line_count % 30)
+  io.save("in", text)
+  (_, listed) = fold(
+    open("in", 1 + Int(piece_size)),
+    (Listing.new(), List<u8>()),
+    lines => Part.of(lines, :scanner),
+    (edit so_far, take part) => {
+      so_far.0.add(part)
+      so_far.1.extend(so_far.0.latest_rows())
+    },
+  )
+
+  expect listed == plain.rows_of(text).bytes
 }
 
 test "a line may be longer than a piece, or than a stream's chunk" {

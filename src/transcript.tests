@@ -35,6 +35,11 @@ test "a blank line ends the exchange" {
     == "give 121725, unchecked 121725"
 }
 
+test "a line with anything but spaces isn't blank" {
+  expect found_in([handoff, each("-", "\u{a0}"), "PILOT: seven two five"])
+    == "give 121725, matched 121725"
+}
+
 test "a blank line may be read apart from the lines around it" {
   var transcript = Transcript.new(), found = List<Row>()
   for text in ["{handoff}\n", each("\n", "-\n\n"), "PILOT: seven two five\n"] {

@@ -4,7 +4,9 @@
 The transcript is spoken from frequencies chosen here, so the right rows are known in advance.
 """
 import os
+import pathlib
 import random
+import re
 import subprocess
 
 PROGRAM = os.environ["PROGRAM"]
@@ -83,3 +85,16 @@ with open("exchange.txt", "w") as file:
     file.write("ATC: heading two seven zero, contact tower one one eight point one\n")
     file.write("PILOT: two seven zero\n" * 200_000 + "PILOT: point one")
 check("exchange.txt", "1\tinstruction\t118100\t25\t-\n200002\treadback\t118100\t25\tmatched\n")
+
+# The proofs are about the source. This tries the built vector code on odd bytes and near misses.
+words = [word.encode() for digit in DIGITS for word in digit] + [b"controller", b"monitoring"]
+scraps = words + [word[:-1].upper() for word in words] + [bytes([byte]) for byte in range(256)]
+scraps += [b" "] * 200
+lines = [b"".join(rng.choices(scraps, k=rng.randrange(40))) for _ in range(100_000)]
+with open("odd.txt", "wb") as file:
+    file.write(b"\n".join(lines))
+said = re.findall(rb"[a-z]+", b" ".join(lines).lower())
+source = (pathlib.Path(__file__).parent.parent / "src/words.stet").read_text()
+known = set(" ".join(re.findall(r'spelled\(.*, "(.*)"\)', source)).encode().split())
+count = sum(word in known for word in said)
+assert f" {count:,} tokens, the same from both tokenizers" in run("time", "odd.txt")
