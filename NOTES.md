@@ -15,6 +15,7 @@
 5. Both tokenizers produce the same token list for every line.
 
 ## Other rules
+- A blank line has nothing but ASCII spaces, tabs, form feeds and carriage returns. A line with just a dash or a no-break space doesn't end the exchange.
 - A label ends at the line's first colon that has a letter somewhere before it and no numeral just after it, so a time may come first.
 - A line with no label is a controller's if it has a word such as "contact" and no instruction awaits its readback. Otherwise it's a pilot's.
 - Every frequency that a controller says is an instruction, and every one that a pilot says is a readback. If a line gives several, readbacks are checked against the last.

@@ -48,15 +48,33 @@ The exit code is 0 whatever the readbacks were, 1 if the tokenizers disagree, an
 
 ## What's proved
 
+**The rules**
+
 - Every channel that's found is between 118.000 and 136.990 MHz, and is a 25 kHz channel or an 8.33 kHz channel name.
 - Snapping changes no digit that was said. It accepts every channel's name, with or without trailing zeros, and a 25 kHz channel without its final 5. It accepts nothing else.
-- A resolved shortened readback has the pilot's digits, and takes every digit before them from the most recent full frequency that was recognized. Ending an exchange forgets that frequency, and the instruction.
-- A readback is matched exactly when it's the channel of the latest instruction that was recognized.
+- When a number is taken for a frequency, that has all of the number's digits and no others. A garbled number is never resolved.
+- A resolved shortened readback has the pilot's digits, and takes every digit before them from the most recent full frequency that was recognized.
+- A readback is matched exactly when it's the channel of the latest instruction that's listed in its exchange.
+- Nothing is carried past a blank line, wherever it is. What follows one is read as if the transcript began there.
+- Both tokenizers return on every text, with the same tokens. A line's tokens don't depend on the lines around it.
+
+**That they hold of the rows that are printed**
+
+src/model.stet reads every number of every line, in order. The program's shortcuts are proved to change nothing:
+
+- It makes the model's findings, on the same lines. So the numbers that it passes over hide no instruction or readback.
+- Each finding is printed with its own line number, kind, kilohertz, spacing and verdict.
+- However a transcript is cut into whole lines, the pieces' rows add up to the rows of the whole.
+- Each piece of a large file is whole lines, and begins where the one before it ends, if the file doesn't change meanwhile.
+
+**Where the proofs stop**
+
+- They don't show that a frequency is *recognized*. The model has the program's rules of thumb, and shares its vocabulary and its functions for joining words into numbers and for telling frequencies from call signs. A frequency that those miss is missed by both.
+- Apart from the tokenizers, they're about runs that finish. Some indexes and counts are checked at run time, and a failure there would stop the program.
+- How the tokenizers' tables are made isn't proved. The compiler checks each table against the vocabulary, and `stet prove` fails if one is wrong.
 
 ## What's only tested
 
-- That both tokenizers give the same tokens. Each is compared with a plain version and with the other, and `time` checks it on your own files.
-- Recognizing frequencies and speakers: joining words into numbers, telling frequencies from call signs and headings, and reading labels. These are rules of thumb, and were tried only on made-up transcripts.
-- That a blank line ends the exchange.
-- Passing over the numbers that can't be frequencies, and reading a transcript in pieces. The rows are compared with those of src/plain.tests, which reads every number of every line in order.
-- Printing the rows, and their line numbers.
+- Recognizing frequencies and speakers. These are rules of thumb, and were tried only on made-up transcripts.
+- That every piece of the input is handed on once and in order (`pieces.fold`), including a stream's last line, and that the header is printed first. Generated transcripts are compared with the rows of src/plain.tests, and two million lines go through the built program.
+- The `time` command, the options and the exit codes. Both tokenizers start from the same code, so the comparison that `time` makes can't see a slip there. The proof does cover that code.
