@@ -98,3 +98,13 @@ test "the controller's latest line counts, even if it has no frequency" {
   expect found_in(["ATC: {heading}", each("ATC: roger", ""), "PILOT: two seven five"])
     == "unchecked ?"
 }
+
+test "digits that a pause cut off aren't replaced by borrowed ones" {
+  expect found_in([handoff, "PILOT: London one two two, decimal seven two five"])
+    == "give 121725, unchecked ?"
+  expect found_in([handoff, "PILOT: eight, uh, two five"]) == "give 121725, unchecked ?"
+  expect found_in([handoff, "PILOT: one two two, seven two five"])
+    == "give 121725, unchecked ?, unchecked ?"
+  expect found_in([handoff, "ATC: contact London one two two, seven two five"])
+    == "give 121725, give ?"
+}
