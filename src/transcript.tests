@@ -1,3 +1,4 @@
+import sim
 import ./scanner
 
 // Describes each instruction as "give" and its kilohertz, and each readback by its verdict.
@@ -107,4 +108,35 @@ test "digits that a pause cut off aren't replaced by borrowed ones" {
     == "give 121725, unchecked ?, unchecked ?"
   expect found_in([handoff, "ATC: contact London one two two, seven two five"])
     == "give 121725, give ?"
+}
+
+const digit_words: List<Text> = [
+  "zero", "one", "two", "tree", "four", "five", "six", "seven", "eight", "niner",
+]
+
+// The word for each character of a number such as "121.725".
+fn words_for(number: Str) -> List<Text> {
+  number.bytes.map(byte => if byte == '.' { "decimal" } else { digit_words[Int(byte - '0')] })
+}
+
+fn any_decimals() -> Text { (25 * Sim.below(40) + 5 * Sim.below(4)).zero_pad(3) }
+
+// The pauses come before the decimals, among the digits that a shortened frequency borrows.
+test "wherever a speaker pauses, one frequency isn't listed as another" (seed: u8) {
+  decimals = any_decimals()
+  given = 118 + seed % 19
+  mhz = 118 + Sim.below(19)
+  point = sim.one_of([".", ""])
+  var speech: Text = sim.one_of(["", "London ", "contact London ", "tower ", "roger, "])
+  for index, word in words_for("{mhz}{point}{decimals}") {
+    gap = if index < 3 { sim.one_of([" ", " ", "-", " uh ", ", ", "... ", ", uh, "]) } else { " " }
+    speech.add("{word}{gap}")
+  }
+
+  trace(speech)
+  instruction = "ATC: contact tower {words_for("{given}.{decimals}").join(" ")}"
+  found = found_in([instruction, "{each("PILOT", "ATC")}: {speech}"])
+  if found.cut_last(',').1 is some(last) {
+    expect last.ends_with(" ?") or last.ends_with(" {mhz}{decimals}")
+  }
 }
