@@ -1,5 +1,5 @@
 // Decides which numbers are said as frequencies, and which are call signs, headings and the like.
-import ./channels { Decimals, Frequency }
+import ./channels { Channel, Decimals, Frequency, snap }
 import ./digits { Digits, power_of_ten }
 import ./exchange { Spoken }
 import ./numbers { Number }
@@ -27,6 +27,19 @@ pub fn as_frequency(number: Number, voice: Voice) -> Spoken? {
 
   if number.fraction is some(fraction) { return with_point(number, fraction) }
   without_point(number, voice)
+}
+
+// Whether a number that would be taken for `channel` may be just the end of another frequency,
+// which a pause cut in two.
+pub fn may_be_cut(number: Number, channel: Channel?) -> Bool {
+  if number.before.count == 0 { return false }
+  count = digits.Count.of(number.before.count + number.whole.count) else return false
+  value = number.before.value * power_of_ten(number.whole.count) + number.whole.value
+  match as_frequency(Number { ..number, lead: :nothing, whole: Digits { value, count } }, :pilot) {
+    some(:full(said)) => said.mhz / 100 == 1 and snap(said) != channel
+    some(:shortened(_)) => true
+    else => false
+  }
 }
 
 spec fn has_digits_of(spoken: Spoken, number: Number) -> Bool {

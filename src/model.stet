@@ -154,7 +154,8 @@ pub spec fn hear(so_far: Heard, number: Number, is_controller: Bool) -> Heard {
   (exchange, finding) = if is_controller {
     hear_controller(so_far.memory.exchange, number)
   } else {
-    hear_pilot(so_far.memory.exchange, number, number.is_bare() and others.has(number.whole))
+    is_repeat = number.is_bare() and others.has(number.whole)
+    hear_pilot(so_far.memory.exchange, number, is_repeat, others.has(number.before))
   }
 
   is_other = is_controller and finding is none and number.is_bare()
@@ -167,6 +168,12 @@ pub spec fn hear(so_far: Heard, number: Number, is_controller: Bool) -> Heard {
 pub spec fn hear_controller(before: Exchange, number: Number) -> (Exchange, Finding?) {
   var exchange = before
   if number.lead is :nothing and mentions.as_frequency(number, :pilot) is some(:shortened(short)) {
+    is_cut = mentions.may_be_cut(number, before.instructed)
+    if is_cut and before.fits_instruction(:shortened(short)) {
+      unresolved = exchange.instruct(:garbled)
+      return (exchange, unresolved)
+    }
+
     repeated = exchange.repeat_instruction(short)
     if repeated is not none { return (exchange, repeated) }
   }
@@ -176,11 +183,17 @@ pub spec fn hear_controller(before: Exchange, number: Number) -> (Exchange, Find
   (exchange, finding)
 }
 
-pub spec fn hear_pilot(before: Exchange, number: Number, is_other: Bool) -> (Exchange, Finding?) {
+pub spec fn hear_pilot(
+  before: Exchange,
+  number: Number,
+  is_other: Bool,
+  follows_other: Bool,
+) -> (Exchange, Finding?) {
   var exchange = before
   voice: Voice = if before.awaits_readback { :pilot_reading_back } else { :pilot }
   spoken = mentions.as_frequency(number, voice) else return (before, none)
   if is_other and not before.fits_instruction(spoken) { return (before, none) }
-  finding = exchange.read_back(if is_other { :garbled } else { spoken })
+  is_cut = not follows_other and mentions.may_be_cut(number, before.resolve(spoken))
+  finding = exchange.read_back(if is_other or is_cut { :garbled } else { spoken })
   (exchange, finding)
 }

@@ -1,6 +1,6 @@
 // Groups a line's tokens into numbers, and notes what came before and after each one. It doesn't
 // decide which of them are frequencies.
-import ./digits { Digits }
+import ./digits { Digits, power_of_ten }
 import ./suspects { has_no_suspect }
 import ./tokens { Token, are_tokens, token_in }
 
@@ -21,6 +21,7 @@ pub data Number {
   fraction: Digits? = none,  // This is none unless "decimal" or "point" was said.
   is_garbled: Bool = false,  // It has too many digits or points, "twenty", or a numeral.
   has_unit: Bool = false,
+  before: Digits = Digits {},  // Any digits that only a pause parts from it, unless a measure's.
 }
 
 // Whether the number is nothing but the digits in `whole`.
@@ -34,7 +35,31 @@ pub spec fn numbers_from(said: [Token], at: Int, lead: Lead) -> [Number] {
   if token == tokens.line_end { return [] }
   if not tokens.is_in_number(token) { return numbers_from(said, at + 1, lead_after(lead, token)) }
   (number, end) = number_from(said, at, Number { lead })
-  [number] + numbers_from(said, end, :other)
+  [Number { ..number, before: digits_before(said, at, Digits {}) }]
+    + numbers_from(said, end, :other)
+}
+
+// The digits that lead up to `said[at]`, of which `so_far` are the last.
+spec fn digits_before(said: [Token], at: Int, so_far: Digits) -> Digits {
+  opaque
+
+  decreases at
+
+  (seen, goes_on) = look_back(so_far, token_in(said, at - 1))
+  if at > 0 and goes_on { digits_before(said, at - 1, seen) } else { seen }
+}
+
+// Takes in one more token, going backward from a number, and says whether earlier ones matter.
+inline fn look_back(seen: Digits, token: Token) -> (Digits, Bool) {
+  if tokens.is_digit(token) and seen.count < 6 {
+    value = Int(token) * power_of_ten(seen.count) + seen.value
+    return (Digits { value, count: seen.count + 1 }, true)
+  }
+
+  // They're a heading, say, or the end of a longer number.
+  if token == tokens.measure or tokens.is_in_number(token) { return (Digits {}, false) }
+  between = if seen.count == 0 { tokens.pause } else { tokens.link }
+  (seen, token == between or token is tokens.hesitation | tokens.mark)
 }
 
 // The whole of a number that goes on with `said[at]`, and where it ends.
@@ -153,9 +178,26 @@ pub inline fn Reader.number_at(edit self, said: [Token], inside: Size) -> Number
   lead = @lead_at(said, start)
   proof reaches_number(said, @at, @lead, at, start)
   proof number_is_whole(said, start, Number { lead }, inside)
+  earlier = read_digits_before(said, start)
   number = read_usual_number(said, edit start, lead) else read_number(said, edit start, lead)
   self = Reader { at: start, lead: :other }
-  number
+  Number { ..number, before: earlier }
+}
+
+inline fn read_digits_before(said: [Token], start: Size) -> Digits {
+  proved require start <= said.size
+  claim result == digits_before(said, start, Digits {})
+
+  var seen = Digits {}
+  for at in reverse 0..start {
+    invariant digits_before(said, at, seen) == digits_before(said, start, Digits {})
+
+    (longer, goes_on) = look_back(seen, said[at])
+    seen = longer
+    if not goes_on { break }
+  }
+
+  seen
 }
 
 // Most tokens set the lead whatever it was, so the last four usually settle it.

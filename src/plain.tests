@@ -82,6 +82,11 @@ fn Transcript.read_line(edit self, line: [u8], tokens: [Token], edit findings: L
 fn Transcript.hear_controller(edit self, number: Number) -> Finding? {
   // A correction stands alone, and sounds like the readback that it asks for.
   if number.lead is :nothing and mentions.as_frequency(number, :pilot) is some(:shortened(short)) {
+    is_cut = mentions.may_be_cut(number, @exchange.instructed)
+    if is_cut and @exchange.fits_instruction(:shortened(short)) {
+      return @exchange.instruct(:garbled)
+    }
+
     if @exchange.repeat_instruction(short) is some(finding) { return finding }
   }
 
@@ -97,7 +102,10 @@ fn Transcript.hear_pilot(edit self, number: Number) -> Finding? {
   voice: Voice = if @exchange.awaits_readback { :pilot_reading_back } else { :pilot }
   spoken = try mentions.as_frequency(number, voice)
   if not (number.is_bare() and @other_numbers.has(number.whole)) {
-    return @exchange.read_back(spoken)
+    // Digits before a pause are taken for a call sign if the controller said them too.
+    is_cut = mentions.may_be_cut(number, @exchange.resolve(spoken))
+      and not @other_numbers.has(number.before)
+    return @exchange.read_back(if is_cut { :garbled } else { spoken })
   }
 
   // The pilot repeated one of the other numbers. If that also fits the instruction, there's no
@@ -164,7 +172,7 @@ fn each_number(line: [u8], from: Size, tokens: [Token], handle: fn(Number)) {
 
 // Reads the number that starts at `tokens[at]`, and moves `at` past it.
 fn read_number(line: [u8], tokens: [Token], edit at: Int, lead: Lead) -> Number {
-  var number = Number { lead }
+  var number = Number { lead, before: digits_before(line, tokens[..=at]) }
   add(edit number, tokens[at].kind)
   at += 1
   while at < tokens.size {
@@ -190,6 +198,26 @@ fn read_number(line: [u8], tokens: [Token], edit at: Int, lead: Lead) -> Number 
   rest = line[tokens[at - 1].end..].trim_start()
   if rest.first() is some(byte) and byte.is_digit() { number.is_garbled = true }
   number
+}
+
+// The digits before the pause that precedes the last token, unless they follow a word such as
+// "heading" or are the end of a longer number.
+fn digits_before(line: [u8], tokens: [Token]) -> Digits {
+  var spelled = ""
+  for at in reverse 0..tokens.size - 1 {
+    bytes = line[tokens[at].end..tokens[at + 1].start]
+    gap = gap_between(bytes)
+    if gap is :unknown_word or bytes.has(':') or (gap is :pause and spelled != "") { break }
+    match tokens[at].kind {
+      :digit(digit) if spelled.size < 6 => spelled = "{digit}{spelled}"
+      :digit(_) | :group | :decimal | :measure => return Digits {}
+      :hesitation => {}
+      :link if spelled != "" => {}
+      else => break
+    }
+  }
+
+  Digits { value: spelled.to_int() else 0, count: spelled.size }
 }
 
 fn gap_between(bytes: [u8]) -> Gap {

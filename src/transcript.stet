@@ -342,6 +342,11 @@ fn Transcript.hear_controller(edit self, number: Number) -> Finding? {
 
   // A correction stands alone, and sounds like the readback that it asks for.
   if number.lead is :nothing and mentions.as_frequency(number, :pilot) is some(:shortened(short)) {
+    is_cut = mentions.may_be_cut(number, @exchange.instructed)
+    if is_cut and @exchange.fits_instruction(:shortened(short)) {
+      return @exchange.instruct(:garbled)
+    }
+
     if @exchange.repeat_instruction(short) is some(finding) { return finding }
   }
 
@@ -356,14 +361,19 @@ fn Transcript.hear_controller(edit self, number: Number) -> Finding? {
 fn Transcript.hear_pilot(edit self, number: Number, said: [Token]) -> Finding? {
   proved require tokens.are_tokens(said), @can_read_others(said)
   spec is_other = number.is_bare() and (old self).has_other(said, number.whole)
-  claim (@exchange, result) == model.hear_pilot(old @exchange, number, is_other)
+  spec follows_other = (old self).has_other(said, number.before)
+  claim (@exchange, result) == model.hear_pilot(old @exchange, number, is_other, follows_other)
   claim @can_read_others(said) and has_same_others(self, old self, said)
 
   voice: Voice = if @exchange.awaits_readback { :pilot_reading_back } else { :pilot }
   spoken = try mentions.as_frequency(number, voice)
-  if number.is_bare() { @read_other_numbers(said) }
+  if number.is_bare() or number.before.count > 0 { @read_other_numbers(said) }
   if not (number.is_bare() and @other_numbers.has(number.whole)) {
-    return @exchange.read_back(spoken)
+    // Digits before a pause are taken for a call sign if the controller said them too.
+    is_cut = number.before.count > 0
+      and mentions.may_be_cut(number, @exchange.resolve(spoken))
+      and not @other_numbers.has(number.before)
+    return @exchange.read_back(if is_cut { :garbled } else { spoken })
   }
 
   // The pilot repeated one of the other numbers. If that also fits the instruction, there's no

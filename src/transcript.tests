@@ -104,10 +104,25 @@ test "digits that a pause cut off aren't replaced by borrowed ones" {
   expect found_in([handoff, "PILOT: London one two two, decimal seven two five"])
     == "give 121725, unchecked ?"
   expect found_in([handoff, "PILOT: eight, uh, two five"]) == "give 121725, unchecked ?"
-  expect found_in([handoff, "PILOT: one two two, seven two five"])
-    == "give 121725, unchecked ?, unchecked ?"
+  expect found_in([
+    handoff,
+    "PILOT: {each("one two two, seven two five", "one tree, one one eight zero")}",
+  ]) == "give 121725, unchecked ?, unchecked ?"
   expect found_in([handoff, "ATC: contact London one two two, seven two five"])
     == "give 121725, give ?"
+}
+
+test "a call sign or a level may come before a shortened readback" {
+  opening = each(
+    "Delta one-two-two",
+    "Delta four one five",
+    "descend to one two zero",
+    "London one two one",
+  )
+  expect found_in([
+    "ATC: Delta one two two, contact tower one two one decimal seven two five",
+    "PILOT: {opening}, {each("", "decimal ")}seven two five",
+  ]) == "give 121725, matched 121725"
 }
 
 const digit_words: List<Text> = [

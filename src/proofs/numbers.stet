@@ -287,7 +287,8 @@ proof fn usual_number_is_right(said: [Token], at: Int, number: Number) {
   spec end = if number.fraction is some(fraction) { point + 1 + fraction.count } else { point }
 
   require tokens.is_in_number(token_in(said, at)), not number.is_garbled, not number.has_unit
-  require are_digits(said, at, number.whole),
+  require number.before == Digits {},
+    are_digits(said, at, number.whole),
     is_plain_ending(token_in(said, end), token_in(said, end + 1))
   require if number.fraction is some(fraction) {
     token_in(said, point) == tokens.decimal
@@ -310,7 +311,9 @@ proof fn usual_number_is_right(said: [Token], at: Int, number: Number) {
 }
 
 spec fn is_line_at(said: [Token], start: Int, line: [Token]) -> Bool {
-  every at in start..start + line.size + 1 { token_in(said, at) == token_in(line, at - start) }
+  start >= 0 and every at in start - 1..start + line.size + 1 {
+    token_in(said, at) == token_in(line, at - start)
+  }
 }
 
 // A line's numbers don't depend on the lines around it.
@@ -323,6 +326,7 @@ pub proof fn numbers_stay_in_line(said: [Token], start: Int, line: [Token], at: 
   if token == tokens.line_end { return }
   if tokens.is_in_number(token) {
     number_stays_in_line(said, start, line, at, Number { lead })
+    digits_stay_in_line(said, start, line, at, Digits {})
     numbers_stay_in_line(said, start, line, number_from(line, at, Number { lead }).1, :other)
   } else {
     numbers_stay_in_line(said, start, line, at + 1, lead_after(lead, token))
@@ -342,6 +346,15 @@ proof fn number_stays_in_line(said: [Token], start: Int, line: [Token], at: Int,
   if next_at < line.size {
     number_stays_in_line(said, start, line, next_at, with_token(so_far, token_in(line, at)))
   }
+}
+
+proof fn digits_stay_in_line(said: [Token], start: Int, line: [Token], at: Int, so_far: Digits) {
+  require is_line_at(said, start, line), 0 <= at <= line.size
+  decreases at
+  claim digits_before(said, start + at, so_far) == digits_before(line, at, so_far)
+
+  seen = look_back(so_far, token_in(line, at - 1)).0
+  if at > 0 { digits_stay_in_line(said, start, line, at - 1, seen) }
 }
 
 proof fn gap_stays_in_line(said: [Token], start: Int, line: [Token], at: Int) {

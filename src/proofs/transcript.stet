@@ -252,6 +252,7 @@ proof fn hears_number(
         before.exchange,
         number,
         number.is_bare() and before.has_other(said, number.whole),
+        before.has_other(said, number.before),
       )
     }
 
