@@ -155,3 +155,13 @@ test "wherever a speaker pauses, one frequency isn't listed as another" (seed: u
     expect last.ends_with(" ?") or last.ends_with(" {mhz}{decimals}")
   }
 }
+
+test "a repeated Mach number or altimeter setting isn't a readback" {
+  centre = "contact centre one tree two decimal eight"
+  expect found_in(["ATC: {centre}, maintain mach point eight zero", "PILOT: point eight zero"])
+    == "give 132800, unchecked ?"
+  expect found_in([
+    "ATC: altimeter two niner point niner two, {centre}",
+    "PILOT: two niner point niner two, decimal eight",
+  ]) == "give 132800, matched 132800"
+}
