@@ -79,6 +79,18 @@ pub proof fn matches_latest_instruction(exchange: [Token]) {
   follows_instructions(exchange, exchange.size)
 }
 
+// If a controller's number wasn't a frequency, a pilot who repeats it hasn't read back a channel.
+pub proof fn repeat_is_no_channel(so_far: Heard, said: Number, repeated: Number) {
+  spec told = hear(so_far, said, true)
+  spec answered = hear(told, repeated, false)
+
+  require told.findings == so_far.findings and not said.is_garbled
+  require repeated.whole == said.whole and repeated.fraction == said.fraction
+
+  claim answered.findings == told.findings
+    or answered.findings == told.findings + [:readback(none, :unchecked)]
+}
+
 spec fn has_right_verdicts(findings: [Finding]) -> Bool {
   every at in 0..findings.size {
     if findings[at] is :readback(channel, verdict) {
