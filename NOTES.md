@@ -29,4 +29,4 @@
 - Its digits replace the end of the full frequency, either as that was said or as its six-digit name. A reading that repeats the full frequency wins. If the two readings are two other channels, it's unresolved.
 - A frequency is unresolved if digits before a pause could be its start, as in "London one two two, decimal seven two five". It stands if they follow a word such as "heading", if they make it the same full frequency, or if a pilot repeats them from the controller's latest line.
 - The most recent full frequency may be a pilot's wrong one, or may not be a channel. After a frequency that couldn't be read, or a controller's unresolved shortened one, there's none to borrow from.
-- A pilot's digits that repeat another number in the controller's latest line, such as the call sign, aren't a readback. If they also fit the instruction, they're unresolved.
+- A pilot's digits that repeat another number in the controller's latest line, such as the call sign or a Mach number, aren't a readback. The point has to be repeated too. If they also fit the instruction, they're unresolved.

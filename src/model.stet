@@ -1,18 +1,17 @@
 // What a transcript's findings have to be. This reads every number of every line, in order, and the
 // program is proved to agree with it. It's never compiled, so keep it plain.
 import ./channels { Channel }
-import ./digits { Digits }
 import ./exchange { Exchange, Finding }
 import ./lines
 import ./mentions { Voice }
-import ./numbers { Number }
+import ./numbers { Figure, Number }
 import ./tokens { Token }
 
 part proofs/model
 
 // All that's carried from one line to the next. `others` has the numbers in the controller's latest
 // line that weren't frequencies.
-pub spec data Memory { exchange: Exchange, others: List<Digits> }
+pub spec data Memory { exchange: Exchange, others: List<Figure> }
 
 pub spec fn no_memory() -> Memory { Memory { exchange: Exchange.new(), others: [] } }
 
@@ -166,13 +165,15 @@ pub spec fn hear(so_far: Heard, number: Number, is_controller: Bool) -> Heard {
   (exchange, finding) = if is_controller {
     hear_controller(so_far.memory.exchange, number)
   } else {
-    is_repeat = number.is_bare() and others.has(number.whole)
-    hear_pilot(so_far.memory.exchange, number, is_repeat, others.has(number.before))
+    is_repeat = not number.is_garbled and others.has(number.figure())
+    hear_pilot(so_far.memory.exchange, number, is_repeat, others.has(Figure {
+      whole: number.before,
+    }))
   }
 
-  is_other = is_controller and finding is none and number.is_bare()
+  is_other = is_controller and finding is none and not number.is_garbled
   Heard {
-    memory: Memory { exchange, others: if is_other { others + [number.whole] } else { others } },
+    memory: Memory { exchange, others: if is_other { others + [number.figure()] } else { others } },
     findings: if finding is some(found) { so_far.findings + [found] } else { so_far.findings },
   }
 }

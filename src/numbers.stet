@@ -27,6 +27,11 @@ pub data Number {
 // Whether the number is nothing but the digits in `whole`.
 pub fn Number.is_bare(self) -> Bool { @fraction is none and not @is_garbled }
 
+// A number's digits and its point, by which a repeat of it is known.
+pub data Figure { whole: Digits, fraction: Digits? = none }
+
+pub fn Number.figure(self) -> Figure { Figure { whole: @whole, fraction: @fraction } }
+
 // Every number from `said[at]` to the end of its line, read a token at a time.
 pub spec fn numbers_from(said: [Token], at: Int, lead: Lead) -> [Number] {
   decreases said.size - at

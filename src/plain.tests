@@ -4,7 +4,7 @@ import ./channels { Channel }
 import ./digits { Digits }
 import ./exchange { Exchange, Finding }
 import ./mentions { Voice }
-import ./numbers { Lead, Number }
+import ./numbers { Figure, Lead, Number }
 import ./words { Kind, vocabulary }
 
 // Returns the rows for a whole transcript, without the header.
@@ -53,7 +53,7 @@ type Transcript {
   exchange: Exchange = Exchange.new(),
   // The call sign, heading and so on in the controller's latest line, which a pilot may repeat with
   // nothing to say what they are.
-  other_numbers: Set<Digits> = Set(),
+  other_numbers: Set<Figure> = Set(),
 }
 
 // Reads the next line, whose tokens are `tokens`, and adds what it finds to `findings`.
@@ -94,17 +94,17 @@ fn Transcript.hear_controller(edit self, number: Number) -> Finding? {
     return @exchange.instruct(spoken)
   }
 
-  if number.is_bare() { @other_numbers.add(number.whole) }
+  if not number.is_garbled { @other_numbers.add(number.figure()) }
   none
 }
 
 fn Transcript.hear_pilot(edit self, number: Number) -> Finding? {
   voice: Voice = if @exchange.awaits_readback { :pilot_reading_back } else { :pilot }
   spoken = try mentions.as_frequency(number, voice)
-  if not (number.is_bare() and @other_numbers.has(number.whole)) {
+  if number.is_garbled or not @other_numbers.has(number.figure()) {
     // Digits before a pause are taken for a call sign if the controller said them too.
     is_cut = mentions.may_be_cut(number, @exchange.resolve(spoken))
-      and not @other_numbers.has(number.before)
+      and not @other_numbers.has(Figure { whole: number.before })
     return @exchange.read_back(if is_cut { :garbled } else { spoken })
   }
 

@@ -27,6 +27,7 @@ const numbers: List<Text> = [
   "one two one point seven",
   "two one decimal seven",
   "point seven three",
+  "mach point seven three",
   "one two tree four five six seven eight nine",
 ]
 

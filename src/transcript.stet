@@ -2,12 +2,11 @@
 //
 // It goes from one suspect to the next, and looks at the lines between only as far as it has to.
 import masks
-import ./digits { Digits }
 import ./exchange { Exchange, Finding }
 import ./lines
 import ./mentions { Voice }
 import ./model { Heard, Memory }
-import ./numbers { Number }
+import ./numbers { Figure, Number }
 import ./rows { Row }
 import ./suspects { Cursor, Suspect }
 import ./tokens { Token }
@@ -18,7 +17,7 @@ pub type Transcript {
   exchange: Exchange = Exchange.new(),
   // The call sign, heading and so on in the controller's latest line, which a pilot may repeat with
   // nothing to say what they are.
-  other_numbers: Set<Digits> = Set(),
+  other_numbers: Set<Figure> = Set(),
   // Where that line's speech starts, if some of its numbers were passed over and aren't in the set
   // yet. They're seldom needed. This is always none between calls of `read`.
   unread_speech: Size? = none,
@@ -36,7 +35,7 @@ pub fn Transcript.new() -> Transcript {
 pub spec fn Transcript.is_between_reads(self) -> Bool {
   @unread_speech is none
     and @exchange == @memory.exchange
-    and every other: Digits { @other_numbers.has(other) == @memory.others.has(other) }
+    and every other: Figure { @other_numbers.has(other) == @memory.others.has(other) }
 }
 
 // The findings of some whole lines.
@@ -262,14 +261,14 @@ fn Transcript.read_other_numbers(edit self, said: [Token]) {
 
   var reader = numbers.Reader.new(@unread_speech.take() else return)
   loop {
-    invariant every other: Digits {
+    invariant every other: Figure {
       (@other_numbers.has(other) or has_unheard(reader.rest(said), other))
         == (old self).has_other(said, other)
     }
 
     number = reader.next(said) else return
     if number.is_bare() and number.lead is :other | :measure {
-      if mentions.as_frequency(number, :controller) is none { @other_numbers.add(number.whole) }
+      if mentions.as_frequency(number, :controller) is none { @other_numbers.add(number.figure()) }
     }
   }
 }
@@ -334,10 +333,10 @@ fn Transcript.any_speaker(self, said: [Token], line_start: Size) -> Speaker {
 
 fn Transcript.hear_controller(edit self, number: Number) -> Finding? {
   claim (@exchange, result) == model.hear_controller(old @exchange, number)
-  claim every other: Digits {
+  claim every other: Figure {
     @other_numbers.has(other)
       == ((old @other_numbers).has(other)
-        or (result is none and number.is_bare() and other == number.whole))
+        or (result is none and not number.is_garbled and other == number.figure()))
   }
 
   // A correction stands alone, and sounds like the readback that it asks for.
@@ -354,25 +353,25 @@ fn Transcript.hear_controller(edit self, number: Number) -> Finding? {
     return @exchange.instruct(spoken)
   }
 
-  if number.is_bare() { @other_numbers.add(number.whole) }
+  if not number.is_garbled { @other_numbers.add(number.figure()) }
   none
 }
 
 fn Transcript.hear_pilot(edit self, number: Number, said: [Token]) -> Finding? {
   proved require tokens.are_tokens(said), @can_read_others(said)
-  spec is_other = number.is_bare() and (old self).has_other(said, number.whole)
-  spec follows_other = (old self).has_other(said, number.before)
+  spec is_other = not number.is_garbled and (old self).has_other(said, number.figure())
+  spec follows_other = (old self).has_other(said, Figure { whole: number.before })
   claim (@exchange, result) == model.hear_pilot(old @exchange, number, is_other, follows_other)
   claim @can_read_others(said) and has_same_others(self, old self, said)
 
   voice: Voice = if @exchange.awaits_readback { :pilot_reading_back } else { :pilot }
   spoken = try mentions.as_frequency(number, voice)
   if number.is_bare() or number.before.count > 0 { @read_other_numbers(said) }
-  if not (number.is_bare() and @other_numbers.has(number.whole)) {
+  if number.is_garbled or not @other_numbers.has(number.figure()) {
     // Digits before a pause are taken for a call sign if the controller said them too.
     is_cut = number.before.count > 0
       and mentions.may_be_cut(number, @exchange.resolve(spoken))
-      and not @other_numbers.has(number.before)
+      and not @other_numbers.has(Figure { whole: number.before })
     return @exchange.read_back(if is_cut { :garbled } else { spoken })
   }
 

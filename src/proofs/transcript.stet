@@ -23,16 +23,16 @@ spec fn Transcript.can_read_others(self, said: [Token]) -> Bool {
 }
 
 // Whether this would be among the other numbers, once they'd all been read.
-spec fn Transcript.has_other(self, said: [Token], other: Digits) -> Bool {
+spec fn Transcript.has_other(self, said: [Token], other: Figure) -> Bool {
   @other_numbers.has(other)
     or (@unread_speech is some(from)
       and has_unheard(numbers.numbers_from(said, from, :nothing), other))
 }
 
-spec fn has_unheard(spoken: [Number], other: Digits) -> Bool {
+spec fn has_unheard(spoken: [Number], other: Figure) -> Bool {
   opaque
 
-  any number in spoken { is_unheard(number) and number.whole == other }
+  any number in spoken { is_unheard(number) and number.figure() == other }
 }
 
 spec fn is_unheard(number: Number) -> Bool {
@@ -42,7 +42,7 @@ spec fn is_unheard(number: Number) -> Bool {
 }
 
 spec fn has_same_others(a: Transcript, b: Transcript, said: [Token]) -> Bool {
-  every other: Digits { a.has_other(said, other) == b.has_other(said, other) }
+  every other: Figure { a.has_other(said, other) == b.has_other(said, other) }
 }
 
 // Whether it agrees with the model partway through a line, of which `rest` is still to be heard.
@@ -53,7 +53,7 @@ spec fn Transcript.is_hearing(
   rest: [Number],
   is_controller: Bool,
 ) -> Bool {
-  @can_read_others(said) and @exchange == memory.exchange and every other: Digits {
+  @can_read_others(said) and @exchange == memory.exchange and every other: Figure {
     @has_other(said, other)
       == (memory.others.has(other) or (is_controller and has_unheard(rest, other)))
   }
@@ -137,7 +137,7 @@ proof fn ends_reading(before: Transcript, after: Transcript, said: [Token]) {
     has_same_others(after, before, said),
     after.unread_speech is none
 
-  claim every other: Digits {
+  claim every other: Figure {
     after.other_numbers.has(other) == reading.memory.others.has(other)
   }
 
@@ -200,7 +200,7 @@ proof fn skipping_finds_nothing(heard: Heard, all: [Number], rest: [Number], is_
     and model.hear_all(after, rest, is_controller) == model.hear_all(heard, all, is_controller)
   claim after.findings == heard.findings and after.memory.exchange == heard.memory.exchange
   claim is_controller or after == heard
-  claim every other: Digits {
+  claim every other: Figure {
     not is_controller
       or (after.memory.others.has(other) or has_unheard(rest, other))
         == (heard.memory.others.has(other) or has_unheard(all, other))
@@ -251,15 +251,18 @@ proof fn hears_number(
       model.hear_pilot(
         before.exchange,
         number,
-        number.is_bare() and before.has_other(said, number.whole),
-        before.has_other(said, number.before),
+        not number.is_garbled and before.has_other(said, number.figure()),
+        before.has_other(said, Figure { whole: number.before }),
       )
     }
 
-  require every other: Digits {
+  require every other: Figure {
     after.has_other(said, other)
       == (before.has_other(said, other)
-        or (is_controller and finding is none and number.is_bare() and other == number.whole))
+        or (is_controller
+          and finding is none
+          and not number.is_garbled
+          and other == number.figure()))
   }
 
   claim after.is_hearing(said, next.memory, rest, is_controller)
@@ -289,7 +292,7 @@ proof fn passes_speech(memory: Memory, said: [Token], start: Int, next: Int, spe
   claim after.found == before.found and after.memory.exchange == before.memory.exchange
   claim lines.count_before(said, next) == lines.count_before(said, start) + 1
   claim if speaker.is_controller {
-    every other: Digits {
+    every other: Figure {
       after.memory.others.has(other) == has_unheard(speech_of(speaker, said), other)
     }
   } else {
