@@ -165,3 +165,9 @@ test "a repeated Mach number or altimeter setting isn't a readback" {
     "PILOT: two niner point niner two, decimal eight",
   ]) == "give 132800, matched 132800"
 }
+
+test "a frequency that runs on from another point is unresolved, and isn't dropped" {
+  opening = each("maintain mach point eight two", "at the holding point")
+  expect found_in([handoff, "ATC: {opening} one one eight decimal seven", "PILOT: seven two five"])
+    == "give 121725, give ?, unchecked ?"
+}
