@@ -171,3 +171,18 @@ test "a frequency that runs on from another point is unresolved, and isn't dropp
   expect found_in([handoff, "ATC: {opening} one one eight decimal seven", "PILOT: seven two five"])
     == "give 121725, give ?, unchecked ?"
 }
+
+const neighbors: List<Text> = [
+  "mach", "holding", "point", "two", "twenty", "miles", "Delta", "contact", "uh", ",", "25",
+]
+
+fn any_neighbors() -> Text {
+  List.filled_by(Sim.below(5), _ => sim.one_of(neighbors)).join(" ")
+}
+
+test "three digits, a point and a digit get a row, whatever is around them" (mhz: u8) {
+  frequency = words_for("{100 + Int(mhz)}.{Sim.below(10)}").join(" ")
+  line = "{each("ATC", "PILOT")}: {any_neighbors()} {frequency} {any_neighbors()}"
+  trace(line)
+  expect found_in([line]) != ""
+}
