@@ -67,7 +67,12 @@ spec fn digits_of(decimals: Decimals) -> Digits {
 fn with_point(number: Number, fraction: Digits) -> Spoken? {
   whole = number.whole
   if whole.count == 0 and fraction.count == 0 { return none }  // "at some point"
-  if whole.count < 3 and (number.lead is :measure or number.has_unit) { return none }
+
+  // A frequency may run on from a measure's point, as in "holding point one one eight decimal one".
+  runs_on = number.is_garbled and fraction.count > 3
+  if whole.count < 3 and (number.lead is :measure or number.has_unit) and not runs_on {
+    return none
+  }
 
   decimals = decimals_of(fraction) else return :garbled
   if number.is_garbled or number.has_unit or whole.count > 3 { return :garbled }
