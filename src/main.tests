@@ -32,6 +32,19 @@ test "list reads standard input, in capitals and with CR LF" with scenarios {
   })
 }
 
+const not_text = CommandResult {
+  exit_code: 2,
+  stdout: rows.header,
+  stderr: "readbacks: the transcript has a NUL byte. If it's UTF-16 or compressed, convert it to UTF-8\n",
+}
+
+test "a UTF-16 transcript is refused, and isn't listed as having no changes" with scenarios {
+  with_tool(() => {
+    scenarios.write_file("wide.txt", concat([[u8(0xff), 0xfe], sample.flat_map(byte => [byte, 0])]))
+    expect run_command("list wide.txt") == not_text
+  })
+}
+
 test "an empty file, a missing one and a wrong option" with scenarios {
   with_tool(() => {
     expect run_command("list empty.txt") == CommandResult { stdout: rows.header }
