@@ -45,6 +45,21 @@ test "a UTF-16 transcript is refused, and isn't listed as having no changes" wit
   })
 }
 
+// UTF-16 or UTF-32, in either byte order.
+fn widened(text: [u8], width: Int, is_big_endian: Bool) -> List<u8> {
+  padding = List.filled(width - 1, u8(0))
+  text.flat_map(byte => if is_big_endian { padding + [byte] } else { [byte] + padding })
+}
+
+test "wide text is refused from a file or a pipe, even after plain text" with scenarios {
+  input = concat([each("", "ATC: good day\n"), widened(sample, each(2, 4), each(false, true))])
+  with_tool(() => {
+    scenarios.write_file("wide.txt", input)
+    expect run_command("list wide.txt") == not_text
+    expect run_command("list -", input: input) == not_text
+  })
+}
+
 test "an empty file, a missing one and a wrong option" with scenarios {
   with_tool(() => {
     expect run_command("list empty.txt") == CommandResult { stdout: rows.header }
