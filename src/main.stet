@@ -24,7 +24,15 @@ ListOptions is cli.Cli { tokenizer as "--tokenizer" }
 fn list(file: cli.FileOrDash, tokenizer: Tokenizer) {
   input = pieces.open(file.path())
   io.write_stdout(rows.header)
-  _ = pieces.fold(input, Listing.new(), lines => Part.of(lines, tokenizer), print_rows)
+  _ = pieces.fold(input, Listing.new(), lines => read_part(lines, tokenizer), print_rows)
+}
+
+// No word would be found in such a file, so it would seem to have no frequency changes.
+type NotPlainText {}
+
+fn read_part(lines: [u8], tokenizer: Tokenizer) -> Part {
+  if lines.has(0) { fail NotPlainText {} }
+  Part.of(lines, tokenizer)
 }
 
 fn print_rows(edit lister: Listing, take part: Part) {
@@ -58,6 +66,8 @@ fn main() -> u8 {
     return match e {
       race.Disagreement(at) =>
         io.report(1, "readbacks: the tokenizers differ on line {at.line_number}")
+      NotPlainText(_) =>
+        io.report(2, "readbacks: the transcript has a NUL byte. Is it UTF-16, or compressed?")
       io.Error { reason: :closed, .. } => 141  // As a C program's, after `| head`.
       io.Error(reason) => io.report(2, "readbacks: {reason}")
     }

@@ -35,7 +35,7 @@ test "list reads standard input, in capitals and with CR LF" with scenarios {
 const not_text = CommandResult {
   exit_code: 2,
   stdout: rows.header,
-  stderr: "readbacks: the transcript has a NUL byte. If it's UTF-16 or compressed, convert it to UTF-8\n",
+  stderr: "readbacks: the transcript has a NUL byte. Is it UTF-16, or compressed?\n",
 }
 
 test "a UTF-16 transcript is refused, and isn't listed as having no changes" with scenarios {

@@ -25,6 +25,11 @@ printf '1\tinstruction\t118100\t25\t-\n2\treadback\t118100\t25\tmatched\n' >> ex
 expect_exit 0 "$PROGRAM" list in
 diff expected out
 
+# A large file is read on several cores, and may turn to UTF-16 only at its end.
+{ yes 'ATC: good day' | head -n 100000; printf 'A\0T\0C\0:\0\n\0'; } > wide
+expect_exit 2 "$PROGRAM" list wide
+expect_text err 'NUL byte'
+
 expect_exit 2 "$PROGRAM" list missing
 expect_text err 'no such file or folder'
 
