@@ -79,15 +79,26 @@ pub proof fn matches_latest_instruction(exchange: [Token]) {
 }
 
 // If a controller's number wasn't a frequency, a pilot who repeats it hasn't read back a channel.
-pub proof fn repeat_is_no_channel(so_far: Heard, said: Number, repeated: Number) {
+// `rest` is the rest of the controller's line, and `reply` is what pilots have said since.
+pub proof fn repeat_is_no_channel(
+  so_far: Heard,
+  said: Number,
+  rest: [Number],
+  reply: [Number],
+  repeated: Number,
+) {
   spec told = hear(so_far, said, true)
-  spec answered = hear(told, repeated, false)
+  spec before = hear_all(hear_all(told, rest, true), reply, false)
+  spec after = hear(before, repeated, false)
 
   require told.findings == so_far.findings and not said.is_garbled
   require repeated.whole == said.whole and repeated.fraction == said.fraction
 
-  claim answered.findings == told.findings
-    or answered.findings == told.findings + [:readback(none, :unchecked)]
+  claim after.findings == before.findings
+    or after.findings == before.findings + [:readback(none, :unchecked)]
+
+  keeps_other(told, rest, true, said.figure())
+  keeps_other(hear_all(told, rest, true), reply, false, said.figure())
 }
 
 spec fn has_right_verdicts(findings: [Finding]) -> Bool {

@@ -103,3 +103,12 @@ proof fn stays_in_step(earlier: [Finding], heard: Heard, spoken: [Number], is_co
 
   stays_in_step(earlier, next, spoken[1..], is_controller)
 }
+
+proof fn keeps_other(heard: Heard, spoken: [Number], is_controller: Bool, other: Figure) {
+  require heard.memory.others.has(other)
+  decreases spoken.size
+  claim hear_all(heard, spoken, is_controller).memory.others.has(other)
+
+  if spoken.is_empty() { return }
+  keeps_other(hear(heard, spoken[0], is_controller), spoken[1..], is_controller, other)
+}
