@@ -4,8 +4,14 @@
 - **What does a transcript look like?** The spec gives no format. Here each line is one transmission, written `SPEAKER: words`, and a blank line ends an exchange.
 - **How far may a number be snapped?** Only by digits that speech leaves off the end: 121.7 is 121.700, and 121.72 is 121.725. A number is never moved to the nearest channel, so 121.720 is unresolved.
 - **Where does the airband start?** At 118.000 MHz, since the part below that has no voice channels. Its last channel name is 136.990.
-- **Should numerals be read?** The spec speaks only of spoken words, so a frequency written as "118.7" isn't found, and a later readback is checked against the instruction before it.
+- **Should numerals be read?** The spec speaks only of spoken words, so a frequency written as "118.7" isn't found, and a later readback is checked against the instruction before it. That can pass a wrong readback, or fail a right one. Numerals beyond punctuation are ignored too, so "decimal seven-25" ends at the seven. Should such a line be read, or listed as unresolved?
 - **May a controller shorten a frequency?** Only to repeat the latest instruction, as in "negative, seven two five". "Contact ground point seven" is unresolved.
+- **Which of a line's frequencies is the instruction?** The last. After "121.725, not 121.275", or a fallback or ATIS frequency, the right readback is mismatched and the wrong one is matched. A readback could instead be unchecked when the line gave two channels.
+- **Should more of a controller's numbers with no point be listed as unresolved?** "Correction, one one eight seven" and "contact London one eighteen seven" are taken for call signs. They get no row, and a readback of the old frequency is matched. Listing them would list some call signs too.
+- **Does a pause end the decimals?** Yes, so "decimal seven, two five" is .700, as is "decimal seven" before a word that was misheard. With no pause, "decimal seven one moment" is .710. A frequency with a comma after every digit isn't found.
+- **What if a number could be two things?** Each of these is read one way, and could instead be unresolved. After 121.275, "one two seven five" is 127.5. After 127.500, "two seven five" is 127.275. "Eight zero" after "mach point eight zero" is a readback, and so is "two five left" unless the controller just said that runway.
+- **Which labels are a controller's?** Those with a word such as "tower". So "LONDON:" and "ATCO:" are pilots, "PILOT (to tower):" is a controller, and in "9:30 AM: ATC:" the label is the time.
+- **What else ends a line or an exchange?** Nothing. A row of dashes or a no-break space between exchanges lets a readback borrow from the one before. A file with only carriage returns is one line, all of it the first speaker's.
 
 ## Rules that must always hold
 1. Every reported frequency is in the airband, and is a 25 kHz channel or an 8.33 kHz channel name.
@@ -20,10 +26,10 @@
 - A line with no label is a controller's if it has a word such as "contact" and no instruction awaits its readback. Otherwise it's a pilot's.
 - Every frequency that a controller says is an instruction, and every one that a pilot says is a readback. If a line gives several, readbacks are checked against the last.
 - A 25 kHz channel doesn't match the 8.33 kHz name on the same carrier: 121.725 isn't 121.730.
-- Punctuation ends a number, except beside the "decimal" of a full frequency, or beside an "uh" in its decimals.
+- A pause, which is any of `, . ; : ! ?`, ends a number, except beside the "decimal" of a full frequency, or beside an "uh" in its decimals. Dashes, brackets and other marks don't.
 - A number with "decimal" or "point" is a frequency, unless it has fewer than three digits before the point and follows a word such as "mach" or has a unit such as "miles". If a frequency runs on from one of those, the two are one unresolved number.
 - Such a number is unresolved if it has too many digits (as when a call sign runs into it), has a word such as "twenty", runs into numerals or a unit, or is shortened and comes straight after an unknown word.
-- Digits with no point count only after a word such as "contact" or "tower", or when a pilot says them at the start, after punctuation or after "roger". They never count after a word such as "heading", or before a unit. So "London seven two five" is taken for a call sign, and its instruction is listed with no readback.
+- Digits with no point count only after a word such as "contact" or "tower", or when a pilot says them at the start, after a pause or after "roger". They never count after a word such as "heading", or before a unit. So "London seven two five" is taken for a call sign, and its instruction is listed with no readback.
 - Digits with no point are a full frequency if there are six, or four or five that start with 118 to 136. Those also count after "contact" and a name, and six digits count after any unknown word.
 - A shortened frequency with no point needs three digits, or two if a readback is awaited.
 - Its digits replace the end of the full frequency, either as that was said or as its six-digit name. A reading that repeats the full frequency wins. If the two readings are two other channels, it's unresolved.

@@ -34,7 +34,7 @@ A label with a word such as ATC, controller, tower or approach is a controller's
 
 The columns are separated by tabs. For an 8.33 kHz channel, `khz` is its name and not its carrier. A readback is `unchecked` if it's unresolved, or if the latest instruction in its exchange is unresolved or missing.
 
-The file is read in pieces, on all cores, and `-` is standard input. Twenty million lines (1.2 GB) take about 0.4 s and 4.4 MB on four cores with AVX-512, and about 0.5 s with AVX2. Set `STET_CORES` to use fewer cores. `--tokenizer search` uses the one-pass word search in place of the hand-written scanner.
+The file is read in pieces, on all cores, and `-` is standard input. Twenty million lines (1.2 GB) take about 0.5 s and 11 MB on four cores with AVX-512. Set `STET_CORES` to use fewer cores. `--tokenizer search` uses the one-pass word search in place of the hand-written scanner.
 
 ## Timing the tokenizers
 
@@ -57,6 +57,7 @@ The exit code is 0 whatever the readbacks were, 1 if the tokenizers disagree, an
 - When a number is taken for a frequency, that has all of the number's digits and no others. A garbled number is never resolved.
 - A resolved shortened readback has the pilot's digits, and takes every digit before them from the most recent full frequency that was recognized.
 - A readback is matched exactly when it's the channel of the latest instruction that's listed in its exchange.
+- A pilot who repeats another number from the controller's latest line, such as a heading or a Mach number, isn't listed as reading back a channel. This is only for the same digits, with the same point or none.
 - Nothing is carried past a blank line, wherever it is. What follows one is read as if the transcript began there.
 - Both tokenizers return on every text, with the same tokens. A line's tokens don't depend on the lines around it.
 
@@ -71,12 +72,12 @@ src/model.stet reads every number of every line, in order. The program's shortcu
 
 **Where the proofs stop**
 
-- They don't show that a frequency is *recognized*. The model has the program's rules of thumb, and shares its vocabulary and its functions for joining words into numbers and for telling frequencies from call signs. A frequency that those miss is missed by both.
+- They don't show that a frequency is *recognized*. The model has the program's rules of thumb, and shares its vocabulary and its functions for joining words into numbers and for telling frequencies from call signs. A frequency that those miss, or cut in the wrong place, is misread by both. So a row can say `matched` when the readback was wrong, and NOTES.md lists the known cases.
 - Apart from the tokenizers, they're about runs that finish. Some indexes and counts are checked at run time, and a failure there would stop the program.
 - How the tokenizers' tables are made isn't proved. The compiler checks each table against the vocabulary, and `stet prove` fails if one is wrong.
 
 ## What's only tested
 
-- Recognizing frequencies and speakers. These are rules of thumb, and were tried only on made-up transcripts.
+- Recognizing frequencies and speakers, and noticing that a pause has cut off a frequency's first digits. These are rules of thumb, and were tried only on made-up transcripts.
 - That every piece of the input is handed on once and in order (`pieces.fold`), including a stream's last line, and that the header is printed first. Generated transcripts are compared with the rows of src/plain.tests, and two million lines go through the built program.
-- The `time` command, the options and the exit codes. Both tokenizers start from the same code, so the comparison that `time` makes can't see a slip there. The proof does cover that code.
+- The `time` command, the options, the exit codes and the refusal of a NUL byte. Both tokenizers start from the same code, so the comparison that `time` makes can't see a slip there. The proof does cover that code.

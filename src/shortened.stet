@@ -31,7 +31,7 @@ pub spec fn is_made_from(khz: Int, short: Shortened, full: Frequency) -> Bool {
 pub fn complete(short: Shortened, full: Frequency) -> Channel? {
   claim if result is some(channel) { is_made_from(channel.khz, short, full) }
 
-  // A pilot who repeats the end of a channel's name is always understood.
+  // A shortened readback that's the end of the channel's name is always that channel.
   claim if snap(full) is some(given) and short is :bare(heard) {
     if given.khz % power_of_ten(heard.count) == heard.value { result == given }
   }
