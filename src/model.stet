@@ -97,6 +97,7 @@ pub proof fn repeat_is_no_channel(
   claim after.findings == before.findings
     or after.findings == before.findings + [:readback(none, :unchecked)]
 
+  // The number is remembered through the controller's line, and then through the reply.
   keeps_other(told, rest, true, said.figure())
   keeps_other(hear_all(told, rest, true), reply, false, said.figure())
 }

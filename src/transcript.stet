@@ -168,6 +168,8 @@ inline fn Transcript.read_line(
     invariant reader.is_in(said)
       and start <= reader.at <= end
       and suspects.has_no_suspect(said, reader.at, suspect.at)
+
+    // It agrees with the model on the part of the line that's been heard.
     invariant @is_hearing(said, heard.memory, reader.rest(said), is_controller)
       and @memory == old @memory
     invariant model.hear_all(heard, reader.rest(said), is_controller) == whole

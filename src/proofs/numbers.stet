@@ -105,7 +105,6 @@ proof fn unsuspected_number(said: [Token], at: Int, so_far: Number, run: Int, st
   }
 
   longer = with_token(so_far, token)
-  prove is_passed_over(longer)
   next_at = gap_end(said, at + 1)
   next = token_in(said, next_at)
   if not has_pause_in(said, at + 1, next_at)

@@ -136,6 +136,7 @@ proof fn step_reads_letter(table: Table, state: State, code: u8, next: State, le
 
   claim stands_for(next, longer) and next % row_size == token_of_letters(longer)
 
+  // A word that ends with the longer run ends with the shorter one, after this letter.
   prove every word in vocabulary {
     if is_ending(longer, word.spelling.bytes) {
       is_ending(letters, word.spelling.bytes)

@@ -35,7 +35,7 @@ proof fn tokens_of_word(text: [u8], start: Int, end: Int) {
     is_word_at(text, start, word.spelling.bytes) == (word.spelling.bytes == spelling)
   }
 
-  prove token_at(text, start) == of_word(spelling) by { unfold token_at(text, start) }
+  prove token_at(text, start) == of_word(spelling)
 }
 
 // A strip's tokens end at `end`, which is `limit` unless the text ends first.
