@@ -95,3 +95,85 @@ test "time reports on each file" with scenarios {
     expect run_command(each("time", "time x")).exit_code == 2
   })
 }
+
+// Lists a transcript with each tokenizer. `expected` has spaces in place of tabs.
+fn expect_rows(transcript: [Str], expected: [Str]) {
+  input = transcript.map(line => "{line}\n").join("")
+  stdout = rows.header + expected.map(row => "{row.replace(" ", "\t")}\n").join("")
+  with_tool(() => {
+    for tokenizer in Tokenizer.all {
+      expect run_command("list - --tokenizer {tokenizer.name}", input: input)
+        == CommandResult { stdout }
+    }
+  })
+}
+
+test "a line that gives two channels leaves its readbacks unchecked" with scenarios {
+  expect_rows(
+    [
+      "ATC: Speedbird four one two, contact London one two one decimal seven two five",
+      "PILOT: one two one decimal two seven five, Speedbird four one two",
+      "ATC: negative, one two one decimal seven two five, not one two one decimal two seven five",
+      "PILOT: one two one decimal two seven five, Speedbird four one two",
+      "ATC: Speedbird four one two, I say again one two one decimal seven two five",
+      "PILOT: seven two five, Speedbird four one two",
+      "",
+      "ATC: Delta niner, contact London one two seven decimal one, "
+        + "if no contact one three two decimal six",
+      "PILOT: decimal one, Delta niner",
+      "PILOT: one two seven decimal one, Delta niner",
+    ],
+    [
+      "1 instruction 121725 25 -",
+      "2 readback 121275 25 mismatched",
+      "3 instruction 121725 25 -",
+      "3 instruction 121275 25 -",
+      "4 readback 121275 25 unchecked",
+      "5 instruction 121725 25 -",
+      "6 readback 121725 25 matched",
+      "8 instruction 127100 25 -",
+      "8 instruction 132600 25 -",
+      "9 readback unresolved - unchecked",
+      "10 readback 127100 25 unchecked",
+    ],
+  )
+}
+
+test "a line's last channel stands if it repeats or corrects the others" with scenarios {
+  expect_rows(
+    [
+      "ATC: Delta niner, contact London one two one decimal seven, correction, "
+        + "contact London one two seven decimal one",
+      "PILOT: one two one decimal seven, Delta niner",
+      "PILOT: one two seven decimal one, Delta niner",
+      "",
+      "ATC: Delta niner, contact tower one one eight point three, "
+        + "I say again one one eight point three",
+      "PILOT: point three, Delta niner",
+      "",
+      "ATC: Delta niner, localizer one one zero decimal three, "
+        + "contact tower one one eight decimal three",
+      "PILOT: one one eight decimal three, Delta niner",
+      "",
+      "ATC: Delta niner, contact London one two seven decimal one, "
+        + "backup one three two decimal six, squawk four four one two, "
+        + "correction, squawk four four two one",
+      "PILOT: one three two decimal six, Delta niner",
+    ],
+    [
+      "1 instruction 121700 25 -",
+      "1 instruction 127100 25 -",
+      "2 readback 121700 25 mismatched",
+      "3 readback 127100 25 matched",
+      "5 instruction 118300 25 -",
+      "5 instruction 118300 25 -",
+      "6 readback 118300 25 matched",
+      "8 instruction unresolved - -",
+      "8 instruction 118300 25 -",
+      "9 readback 118300 25 matched",
+      "11 instruction 127100 25 -",
+      "11 instruction 132600 25 -",
+      "12 readback 132600 25 unchecked",
+    ],
+  )
+}
