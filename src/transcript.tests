@@ -186,3 +186,48 @@ test "three digits, a point and a digit get a row, whatever is around them" (mhz
   trace(line)
   expect found_in([line]) != ""
 }
+
+const some_channels: List<Text> = ["121.725", "121.275", "132.010"]
+
+fn spoken(number: Str) -> Text { words_for(number).join(" ") }
+
+fn khz_of(channel: Str) -> Text { channel.replace(".", "") }
+
+const asides: List<Text> = [
+  "not",
+  "if no contact",
+  "Delta four one two",
+  "heading two seven zero",
+  "localizer one one zero decimal three,",
+  "say ".repeat(60),
+]
+
+test "a readback is checked only if its instruction's line left one channel" (count: u8) {
+  var line = "ATC:", standing = Set<Text>(), last = ""
+  for _ in 0..=count % 5 {
+    if Sim.below(3) == 0 {
+      line.add(" correction{sim.one_of(["", ",", ", uh"])}")
+      standing.clear()
+    }
+
+    for _ in 0..Sim.below(3) { line.add(" {sim.one_of(asides)},") }
+    last = sim.one_of(some_channels)
+    line.add(" {spoken(last)},")
+    standing.add(last)
+  }
+
+  line.add(sim.one_of(["", " correction", " correction, squawk four four two one"]))
+  trace(line)
+  heard = sim.one_of(some_channels)
+  verdict = if standing.size > 1 {
+    "unchecked"
+  } else if heard == last {
+    "matched"
+  } else {
+    "mismatched"
+  }
+
+  between = sim.one_of(["ATC: good day", "PILOT: say again"])
+  found = found_in([handoff, line, between, "PILOT: {spoken(heard)}"])
+  expect found.ends_with(", {verdict} {khz_of(heard)}")
+}
