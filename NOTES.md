@@ -6,7 +6,6 @@
 - **Where does the airband start?** At 118.000 MHz, since the part below that has no voice channels. Its last channel name is 136.990.
 - **Should numerals be read?** The spec speaks only of spoken words, so a frequency written as "118.7" isn't found, and a later readback is checked against the instruction before it. That can pass a wrong readback, or fail a right one. Numerals beyond punctuation are ignored too, so "decimal seven-25" ends at the seven. Should such a line be read, or listed as unresolved?
 - **May a controller shorten a frequency?** Only to repeat the latest instruction, as in "negative, seven two five". "Contact ground point seven" is unresolved.
-- **Which of a line's frequencies is the instruction?** The last. After "121.725, not 121.275", or a fallback or ATIS frequency, the right readback is mismatched and the wrong one is matched. A readback could instead be unchecked when the line gave two channels.
 - **Should more of a controller's numbers with no point be listed as unresolved?** "Correction, one one eight seven" and "contact London one eighteen seven" are taken for call signs. They get no row, and a readback of the old frequency is matched. Listing them would list some call signs too.
 - **Does a pause end the decimals?** Yes, so "decimal seven, two five" is .700, as is "decimal seven" before a word that was misheard. With no pause, "decimal seven one moment" is .710. A frequency with a comma after every digit isn't found.
 - **What if a number could be two things?** Each of these is read one way, and could instead be unresolved. After 121.275, "one two seven five" is 127.5. After 127.500, "two seven five" is 127.275. "Eight zero" after "mach point eight zero" is a readback, and so is "two five left" unless the controller just said that runway.
@@ -19,12 +18,14 @@
 3. A shortened readback takes its missing leading digits only from the most recent full frequency in the same exchange.
 4. A readback is reported as matched only if it's the channel that the controller last gave in that exchange.
 5. Both tokenizers produce the same token list for every line.
+6. No readback is matched or mismatched against a line that left two different channels standing.
 
 ## Other rules
 - A blank line has nothing but ASCII spaces, tabs, form feeds and carriage returns. A line with just a dash or a no-break space doesn't end the exchange.
 - A label ends at the line's first colon that has a letter somewhere before it and no numeral just after it, so a time may come first.
 - A line with no label is a controller's if it has a word such as "contact" and no instruction awaits its readback. Otherwise it's a pilot's.
-- Every frequency that a controller says is an instruction, and every one that a pilot says is a readback. If a line gives several, readbacks are checked against the last.
+- Every frequency that a controller says is an instruction, and every one that a pilot says is a readback. If a line gives several, readbacks are checked against the last, unless it left two channels standing.
+- A controller's line leaves two channels standing if it gives a different channel before its last one, with no "correction" between the two. Its instructions are listed, but what follows it is read as after an unresolved instruction.
 - A 25 kHz channel doesn't match the 8.33 kHz name on the same carrier: 121.725 isn't 121.730.
 - A pause, which is any of `, . ; : ! ?`, ends a number, except beside the "decimal" of a full frequency, or beside an "uh" in its decimals. Dashes, brackets and other marks don't.
 - A number with "decimal" or "point" is a frequency, unless it has fewer than three digits before the point and follows a word such as "mach" or has a unit such as "miles". If a frequency runs on from one of those, the two are one unresolved number.

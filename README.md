@@ -32,7 +32,7 @@ A label with a word such as ATC, controller, tower or approach is a controller's
     7	readback	132010	8.33	matched
     9	readback	unresolved	-	unchecked
 
-The columns are separated by tabs. For an 8.33 kHz channel, `khz` is its name and not its carrier. A readback is `unchecked` if it's unresolved, or if the latest instruction in its exchange is unresolved or missing.
+The columns are separated by tabs. For an 8.33 kHz channel, `khz` is its name and not its carrier. A readback is `unchecked` if it's unresolved, or if the latest instruction in its exchange is unresolved or missing. It's also `unchecked` after a line that gave two different channels, such as a fallback frequency, with no "correction" between them.
 
 The file is read in pieces, on all cores, and `-` is standard input. Twenty million lines (1.2 GB) take about 0.5 s and 11 MB on four cores with AVX-512. Set `STET_CORES` to use fewer cores. `--tokenizer search` uses the one-pass word search in place of the hand-written scanner.
 

@@ -18,7 +18,7 @@ pub type Exchange {
   // The source of a shortened readback's leading digits. It's forgotten when a later frequency was
   // said whose leading digits are unknown, since a pilot would be repeating that one.
   pub readonly latest_full: Frequency? = none,
-  // The controller's latest instruction, unless that was unresolved.
+  // The controller's latest instruction, unless that was unresolved or its line left two channels.
   pub readonly instructed: Channel? = none,
   pub readonly awaits_readback: Bool = false,
 }
@@ -108,5 +108,19 @@ pub fn Exchange.resolve(self, spoken: Spoken) -> Channel? {
     :full(said) => snap(said)
     :shortened(short) => complete(short, try @latest_full)
     :garbled => none
+  }
+}
+
+// The channels that a controller has given so far in one line.
+pub data Standing {
+  latest: Channel? = none,  // This is none once "correction" has been said.
+  has_rival: Bool = false,  // A different channel came before the last, with no correction between.
+}
+
+pub fn Standing.add(edit self, follows_correction: Bool, finding: Finding?) {
+  if follows_correction { @latest = none }
+  if finding is some(:instruction(some(channel))) {
+    @has_rival = @latest is some(earlier) and (@has_rival or earlier != channel)
+    @latest = channel
   }
 }

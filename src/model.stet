@@ -124,7 +124,23 @@ pub spec fn on_line(findings: [Finding], line: Int) -> [Found] {
   findings.map(finding => Found { line, finding })
 }
 
-pub spec data Heard { memory: Memory, findings: List<Finding> = [] }
+// A line, or as much of it as has been heard. `corrections` counts the numbers that followed one.
+pub spec data Heard {
+  memory: Memory,
+  findings: List<Finding> = [],
+  corrections: Int = 0,
+  given: List<Given> = [],
+}
+
+// A channel that the controller gave, and how many corrections had come before it in the line.
+pub spec data Given { channel: Channel, corrections: Int }
+
+// Whether a different channel came before the last one, with no "correction" between the two.
+pub spec fn Heard.leaves_two_channels(self) -> Bool {
+  @given.last() is some(last) and any earlier in @given {
+    earlier.channel != last.channel and earlier.corrections == last.corrections
+  }
+}
 
 // A blank line ends the exchange.
 pub spec fn read_line(memory: Memory, line: [Token]) -> Heard {
@@ -133,7 +149,16 @@ pub spec fn read_line(memory: Memory, line: [Token]) -> Heard {
   if line.is_empty() { return Heard { memory: no_memory() } }
   speaker = speaker_of(line, memory.exchange.awaits_readback)
   spoken = numbers.numbers_from(line, speaker.label_size, :nothing)
-  hear_all(before_speech(memory, speaker.is_controller), spoken, speaker.is_controller)
+  after_speech(
+    hear_all(before_speech(memory, speaker.is_controller), spoken, speaker.is_controller)
+  )
+}
+
+// What follows a line that left two channels is read as after an unresolved instruction.
+pub spec fn after_speech(heard: Heard) -> Heard {
+  var exchange = heard.memory.exchange
+  if heard.leaves_two_channels() { _ = exchange.instruct(:garbled) }
+  Heard { ..heard, memory: Memory { ..heard.memory, exchange } }
 }
 
 pub spec fn before_speech(memory: Memory, is_controller: Bool) -> Heard {
@@ -184,9 +209,16 @@ pub spec fn hear(so_far: Heard, number: Number, is_controller: Bool) -> Heard {
   }
 
   is_other = is_controller and finding is none and not number.is_garbled
+  corrections = so_far.corrections + Int(number.follows_correction)
   Heard {
     memory: Memory { exchange, others: if is_other { others + [number.figure()] } else { others } },
     findings: if finding is some(found) { so_far.findings + [found] } else { so_far.findings },
+    corrections,
+    given: if finding is some(:instruction(some(channel))) {
+      so_far.given + [Given { channel, corrections }]
+    } else {
+      so_far.given
+    },
   }
 }
 

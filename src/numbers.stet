@@ -22,6 +22,7 @@ pub data Number {
   is_garbled: Bool = false,  // It has too many digits or points, "twenty", or a numeral.
   has_unit: Bool = false,
   before: Digits = Digits {},  // Any digits that only a pause parts from it, unless a measure's.
+  follows_correction: Bool = false,  // "Correction" was said since the number before it.
 }
 
 // Whether the number is nothing but the digits in `whole`.
@@ -40,8 +41,17 @@ pub spec fn numbers_from(said: [Token], at: Int, lead: Lead) -> [Number] {
   if token == tokens.line_end { return [] }
   if not tokens.is_in_number(token) { return numbers_from(said, at + 1, lead_after(lead, token)) }
   (number, end) = number_from(said, at, Number { lead })
-  [Number { ..number, before: digits_before(said, at, Digits {}) }]
+  before = digits_before(said, at, Digits {})
+  [Number { ..number, before, follows_correction: has_correction_before(said, at) }]
     + numbers_from(said, end, :other)
+}
+
+spec fn has_correction_before(said: [Token], at: Int) -> Bool {
+  decreases at
+
+  token = token_in(said, at - 1)
+  if token == tokens.line_end or tokens.is_in_number(token) { return false }
+  token == tokens.correction or has_correction_before(said, at - 1)
 }
 
 // The digits that lead up to `said[at]`, of which `so_far` are the last.
@@ -103,9 +113,13 @@ spec fn has_pause_in(said: [Token], from: Int, to: Int) -> Bool {
   any at in from..to { token_in(said, at) != tokens.mark }
 }
 
-// `mentions.as_frequency` is proved never to take such a number for a frequency.
+// Such a number corrects nothing, and `mentions.as_frequency` is proved never to take it for a
+// frequency.
 pub spec fn is_passed_over(number: Number) -> Bool {
-  number.fraction is none and number.whole.count < 6 and number.lead is :other | :measure
+  number.fraction is none
+    and number.whole.count < 6
+    and number.lead is :other | :measure
+    and not number.follows_correction
 }
 
 // The lead after each token, for each lead before it. They're numbered, and the last is `unsure`.
@@ -136,7 +150,11 @@ fn lead_after(lead: Lead, token: Token) -> Lead {
     } else {
       :nothing
     }
-    tokens.unknown_word | tokens.numeral => if lead is :handoff | :name { :name } else { :other }
+    tokens.unknown_word | tokens.numeral | tokens.correction => if lead is :handoff | :name {
+      :name
+    } else {
+      :other
+    }
     else => :other
   }
 }
@@ -184,9 +202,22 @@ pub inline fn Reader.number_at(edit self, said: [Token], inside: Size) -> Number
   proof reaches_number(said, @at, @lead, at, start)
   proof number_is_whole(said, start, Number { lead }, inside)
   earlier = read_digits_before(said, start)
+  follows_correction = read_correction_before(said, start)
   number = read_usual_number(said, edit start, lead) else read_number(said, edit start, lead)
   self = Reader { at: start, lead: :other }
-  Number { ..number, before: earlier }
+  Number { ..number, before: earlier, follows_correction }
+}
+
+inline fn read_correction_before(said: [Token], start: Size) -> Bool {
+  proved require start <= said.size
+  claim result == has_correction_before(said, start)
+
+  for at in reverse 0..start {
+    if said[at] == tokens.line_end or tokens.is_in_number(said[at]) { break }
+    if said[at] == tokens.correction { return true }
+  }
+
+  false
 }
 
 inline fn read_digits_before(said: [Token], start: Size) -> Digits {

@@ -59,7 +59,8 @@ test "units and garbled numbers" {
 }
 
 test "a usual number is read as any other would be" (bytes: [u8; 16], lead: Lead) {
-  said = bytes.map(byte => if byte < 128 { byte % 10 } else { byte % 25 }) + [tokens.line_end]
+  said = bytes.map(byte => if byte < 128 { byte % 10 } else { byte % (tokens.unknown_word + 1) })
+    + [tokens.line_end]
   var usual_end: Size = 0, end: Size = 0
   if tokens.is_in_number(said[0]) and read_usual_number(said, edit usual_end, lead) is some(usual) {
     expect usual == read_number(said, edit end, lead) and usual_end == end

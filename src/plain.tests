@@ -73,9 +73,24 @@ fn Transcript.read_line(edit self, line: [u8], tokens: [Token], edit findings: L
   }
 
   if is_controller { @other_numbers.clear() }
-  each_number(line, from, tokens[first..], number => {
+  var given = List<Given>()
+  each_number(line, from, tokens[first..], (number, start) => {
     finding = if is_controller { @hear_controller(number) } else { @hear_pilot(number) }
     if finding is some(found) { findings.push(found) }
+    if finding is some(:instruction(some(channel))) { given.push(Given { channel, start }) }
+  })
+
+  if leaves_two_channels(line, given) { _ = @exchange.instruct(:garbled) }
+}
+
+// A controller's channel, and its byte offset in the line.
+data Given { channel: Channel, start: Size }
+
+fn leaves_two_channels(line: [u8], given: [Given]) -> Bool {
+  last = given.last() else return false
+  given.any(earlier => {
+    between = known_words(line[earlier.start..last.start])
+    earlier.channel != last.channel and not between.any(token => token.kind is :correction)
   })
 }
 
@@ -149,18 +164,20 @@ fn after_token(lead: Lead, kind: Kind) -> Lead {
     :measure => :measure
     :acknowledgment => :nothing
     :link | :hesitation => lead
+    :correction => after_gap(lead, :unknown_word)
     :digit(_) | :decimal | :group | :unit => :other
   }
 }
 
-// Calls `handle` with each number in `line[from..]`, whose tokens are `tokens`.
-fn each_number(line: [u8], from: Size, tokens: [Token], handle: fn(Number)) {
+// Calls `handle` with each number in `line[from..]`, whose tokens are `tokens`, and its offset.
+fn each_number(line: [u8], from: Size, tokens: [Token], handle: fn(Number, Size)) {
   var lead = Lead.nothing, end = from, at = 0
   while at < tokens.size {
     for byte in line[end..tokens[at].start] { lead = after_gap(lead, gap_of_byte(byte)) }
     kind = tokens[at].kind
     if kind is :digit(_) | :decimal | :group {
-      handle(read_number(line, tokens, edit at, lead))
+      start = tokens[at].start
+      handle(read_number(line, tokens, edit at, lead), start)
     } else {
       at += 1
     }

@@ -39,6 +39,8 @@ const other_words: List<Text> = [
   "tower",
   "heading",
   "roger",
+  "correction",
+  "correction",
   "to",
   "uh",
   "knots",

@@ -2,7 +2,8 @@
 // headings and levels, and nothing needs to read those.
 //
 // A number is passed over only if it's a run of at most five words with no "decimal", and its lead
-// is sure to be `other` or `measure`. src/mentions.stet never takes that for a frequency.
+// is sure to be `other` or `measure`. src/mentions.stet never takes that for a frequency. The first
+// number after "correction" is always read.
 import masks
 import cpu/simd512
 import ./lines
@@ -28,11 +29,13 @@ pub spec fn Suspect.is_place_in(self, said: [Token]) -> Bool {
     and @exchange_start == lines.exchange_start(said, @at)
 }
 
-// Whether the token is a point, the sixth of a run, or the first of one that isn't dismissed.
+// Whether the token is a point, the sixth of a run, or the first of one that isn't dismissed or
+// follows a correction.
 pub spec fn is_suspect(said: [Token], at: Int) -> Bool {
   is_in_number(said, at)
     and (said[at] == tokens.decimal
       or (is_third(said, at) and is_third(said, at - 3))
+      or is_correcting(said, at - 1)
       or not (is_in_number(said, at - 1) or is_dismissing(said, at - 1)))
 }
 
@@ -55,7 +58,8 @@ pub spec fn is_announcing(said: [Token], at: Int) -> Bool {
   token = padded_token(said, at)
   token == tokens.handoff
     or (is_announcing(said, at - 1)
-      and (token >= tokens.numeral or token is tokens.link | tokens.hesitation | tokens.mark))
+      and (token >= tokens.numeral
+        or token is tokens.link | tokens.hesitation | tokens.mark | tokens.correction))
 }
 
 pub spec fn is_dismissing(said: [Token], at: Int) -> Bool {
@@ -66,6 +70,14 @@ pub spec fn is_dismissing(said: [Token], at: Int) -> Bool {
   token == tokens.measure
     or (token >= tokens.numeral and not is_announcing(said, at))
     or (token == tokens.link and is_dismissing(said, at - 1))
+}
+
+pub spec fn is_correcting(said: [Token], at: Int) -> Bool {
+  decreases at + 1
+
+  if at < 0 { return false }
+  token = padded_token(said, at)
+  token == tokens.correction or (is_correcting(said, at - 1) and not tokens.is_in_number(token))
 }
 
 // A block at the end is filled up with unknown words, and a line ends just before the first.
@@ -169,6 +181,7 @@ data Bits {
   third_in_number: u64 = 0,  // Or any later one.
   announcing: u64 = 0,       // The lead after it is `handoff` or `name`.
   dismissing: u64 = 0,       // The lead after it is sure to be `other` or `measure`.
+  correcting: u64 = 0,       // No number has come since "correction".
   suspects: u64 = 0,
 }
 
@@ -185,15 +198,20 @@ inline fn bits_of(block: [Token], before: Bits, said: ProofOnly<[Token]>, at: Si
   handoffs = masks.bitmask_x64(k => block[k] == tokens.handoff)
   measures = masks.bitmask_x64(k => block[k] == tokens.measure)
   links = masks.bitmask_x64(k => block[k] == tokens.link)
+  corrections = masks.bitmask_x64(k => block[k] == tokens.correction)
   unknowns = masks.bitmask_x64(k => block[k] >= tokens.numeral)
   fillers = masks.bitmask_x64(k => (block[k] == tokens.hesitation) | (block[k] == tokens.mark))
 
-  announcing = extended(handoffs, unknowns | links | fillers, before.announcing)
-  proof marks_announcing(announcing, handoffs, unknowns | links | fillers, before, said, at)
+  in_name = unknowns | corrections | links | fillers
+  announcing = extended(handoffs, in_name, before.announcing)
+  proof marks_announcing(announcing, handoffs, in_name, before, said, at)
 
   // A filler may be inside a number, so it never dismisses what follows it.
   dismissing = extended(measures | (unknowns & ~announcing), links, before.dismissing)
   proof marks_dismissing(dismissing, measures | (unknowns & ~announcing), links, before, said, at)
+
+  correcting = extended(corrections, ~(in_number | corrections), before.correcting)
+  dismissed = shifted(dismissing, before.dismissing, 1) & ~shifted(correcting, before.correcting, 1)
 
   after_number = shifted(in_number, before.in_number, 1)
   third_in_number = in_number & after_number & shifted(in_number, before.in_number, 2)
@@ -206,7 +224,8 @@ inline fn bits_of(block: [Token], before: Bits, said: ProofOnly<[Token]>, at: Si
     third_in_number,
     announcing,
     dismissing,
-    suspects: (first & ~shifted(dismissing, before.dismissing, 1)) | decimals | sixth,
+    correcting,
+    suspects: (first & ~dismissed) | decimals | sixth,
   }
 }
 

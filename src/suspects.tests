@@ -20,6 +20,7 @@ test "a suspect is found wherever a block's edge falls" {
     ("Delta one two one seven two five", 6),
     ("heading one uh two", 3),
     ("mach one point", 2),
+    ("correction, turn left heading two", 5),
   )
 
   for start in 55..66 {

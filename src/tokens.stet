@@ -18,19 +18,20 @@ pub const station: Token = 15
 pub const acknowledgment: Token = 16
 pub const link: Token = 17
 pub const hesitation: Token = 18
+pub const correction: Token = 19
 
-pub const line_end: Token = 19
-pub const colon: Token = 20  // One that may end a label. In a time such as 9:30, it's a pause.
-pub const pause: Token = 21
-pub const mark: Token = 22  // Any other byte, such as a hyphen.
-pub const numeral: Token = 23
-pub const unknown_word: Token = 24
+pub const line_end: Token = 20
+pub const colon: Token = 21  // One that may end a label. In a time such as 9:30, it's a pause.
+pub const pause: Token = 22
+pub const mark: Token = 23  // Any other byte, such as a hyphen.
+pub const numeral: Token = 24
+pub const unknown_word: Token = 25
 
 pub fn is_digit(token: Token) -> Bool { token <= 9 }
 
 pub fn is_in_number(token: Token) -> Bool { token <= decimal }
 
-pub fn is_known_word(token: Token) -> Bool { token <= hesitation }
+pub fn is_known_word(token: Token) -> Bool { token <= correction }
 
 // Speech seldom has more tokens than this, so it's how much room to reserve.
 pub fn usual_count(text: [u8]) -> Size { text.size / 4 }
@@ -50,6 +51,7 @@ pub fn of_kind(kind: Kind) -> Token {
     :acknowledgment => acknowledgment
     :link => link
     :hesitation => hesitation
+    :correction => correction
   }
 }
 

@@ -2,7 +2,7 @@
 //
 // It goes from one suspect to the next, and looks at the lines between only as far as it has to.
 import masks
-import ./exchange { Exchange, Finding }
+import ./exchange { Exchange, Finding, Standing }
 import ./lines
 import ./mentions { Voice }
 import ./model { Heard, Memory }
@@ -155,7 +155,7 @@ inline fn Transcript.read_line(
   claim unpacked(found) == model.read_up_to(@memory, said, end + 1).found
 
   line = suspect.line
-  var reader = numbers.Reader.new(speaker.speech_start)
+  var reader = numbers.Reader.new(speaker.speech_start), standing = Standing {}
   spec is_controller = speaker.is_controller
   spec var heard = model.before_speech(model.read_up_to(@memory, said, start).memory, is_controller)
   spec whole = model.hear_all(heard, reader.rest(said), is_controller)
@@ -191,6 +191,7 @@ inline fn Transcript.read_line(
 
       proof hears_number(before, self, said, heard, number, rest, is_controller, finding)
       spec heard = model.hear(heard, number, is_controller)
+      standing.add(number.follows_correction, finding)
       if finding is some(known) { found.push(Row.of(line, known)) }
     }
 
@@ -201,6 +202,9 @@ inline fn Transcript.read_line(
   proof numbers.passes_rest_of_line(said, reader, end)
   proof skips_numbers(self, said, heard, reader.rest(said), [], is_controller)
   proof has_heard_all(self, said, whole.memory, is_controller)
+
+  // The words don't say which of two channels the pilot has to read back.
+  if standing.has_rival { _ = @exchange.instruct(:garbled) }
 }
 
 // Takes account of the lines from `first_line` up to the suspect's. They have no frequencies, so

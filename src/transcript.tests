@@ -187,6 +187,17 @@ test "three digits, a point and a digit get a row, whatever is around them" (mhz
   expect found_in([line]) != ""
 }
 
+test "what follows two channels is read as after an unresolved instruction" {
+  two = "ATC: negative, seven two five, not one two one decimal two seven five"
+  before = "give 121725, give 121725, give 121275"
+  expect found_in([handoff, two, "ATC: negative, two seven five", "PILOT: two seven five"])
+    == before
+  expect found_in([handoff, two, "PILOT: one two one decimal seven, point seven"])
+    == "{before}, unchecked 121700, unchecked 121700"
+  expect found_in([handoff, "{two}, or one four one decimal five", "PILOT: two one decimal five"])
+    == "{before}, give ?, unchecked ?"
+}
+
 const some_channels: List<Text> = ["121.725", "121.275", "132.010"]
 
 fn spoken(number: Str) -> Text { words_for(number).join(" ") }

@@ -14,6 +14,7 @@ pub type Kind =
   | acknowledgment  // Opens a readback.
   | link            // Stands between a word and its number.
   | hesitation      // May come anywhere, even inside a number.
+  | correction      // Takes back what came before. To a number's lead, it's an unknown word.
 
 pub data Word { spelling: Text, kind: Kind }
 
@@ -44,6 +45,7 @@ pub const vocabulary: List<Word> = spelled(:digit(0), "zero oh")
   + spelled(:acknowledgment, "roger wilco copy okay ok over")
   + spelled(:link, "to on is now")
   + spelled(:hesitation, "uh um er ah")
+  + spelled(:correction, "correction")
 
 pub fn is_spelling(spelling: [u8]) -> Bool {
   1 <= spelling.size <= longest_word and spelling.all(byte => byte is 'a'..='z')

@@ -95,7 +95,7 @@ fn token_in(table: Table, hash: u64) -> Token {
   u8(min(table[slot_of(hash)] ^ (hash <<% slot_bits), u64(tokens.unknown_word)))
 }
 
-fn nonletter_key(token: Token) -> u64 { u64(token) + 136 }
+fn nonletter_key(token: Token) -> u64 { u64(token) + 135 }
 
 // How the table is made isn't proved. The compiler checks all of it, and the proofs need it to
 // pass.
@@ -115,7 +115,8 @@ fn is_right(table: Table) -> Bool {
 }
 
 fn is_empty_or_known(slot: Int, entry: u64) -> Bool {
-  entry & 1023 == 24 or is_known_key(((u64.wrap(slot) <<% 54) | (entry >> 10)) *% inverse)
+  entry & 1023 == u64(tokens.unknown_word)
+    or is_known_key(((u64.wrap(slot) <<% 54) | (entry >> 10)) *% inverse)
 }
 
 fn is_known_key(key: u64) -> Bool {
@@ -152,8 +153,8 @@ proof fn only_known_hashes_match(hash: u64) {
   slot = slot_of(hash)
   prove is_empty_or_known(slot, slots[slot])
   prove every entry: u64 {
-    if (entry ^ (hash <<% slot_bits)) < 24 {
-      entry & 1023 != 24 and (u64.wrap(slot) <<% 54) | (entry >> 10) == hash
+    if (entry ^ (hash <<% slot_bits)) < u64(tokens.unknown_word) {
+      entry & 1023 != u64(tokens.unknown_word) and (u64.wrap(slot) <<% 54) | (entry >> 10) == hash
     }
   }
 }
