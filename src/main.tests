@@ -177,3 +177,31 @@ test "a line's last channel stands if it repeats or corrects the others" with sc
     ],
   )
 }
+
+test "a frequency in numerals is unresolved, and other numerals are ignored" with scenarios {
+  expect_rows(
+    [
+      "ATC: Delta niner, contact tower one one eight point three",
+      "ATC: Delta niner, make that 118.7",
+      "PILOT: one one eight point three, Delta niner",
+      "",
+      "ATC: Speedbird 412, contact London one two one decimal seven two five",
+      "PILOT: Speedbird 412 121.725",
+      "PILOT: seven two five, Speedbird 412",
+      "",
+      "[123.45] ATC: Speedbird 412, contact London one two one decimal seven two five",
+      "ATC: Speedbird 412, QNH 1013.2, altimeter 29.92, traffic for 412. 5 miles ahead",
+      "PILOT: seven two five, Speedbird 412",
+    ],
+    [
+      "1 instruction 118300 25 -",
+      "2 instruction unresolved - -",
+      "3 readback 118300 25 unchecked",
+      "5 instruction 121725 25 -",
+      "6 readback unresolved - unchecked",
+      "7 readback unresolved - unchecked",
+      "9 instruction 121725 25 -",
+      "11 readback 121725 25 matched",
+    ],
+  )
+}
