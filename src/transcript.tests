@@ -242,3 +242,24 @@ test "a readback is checked only if its instruction's line left one channel" (co
   found = found_in([handoff, line, between, "PILOT: {spoken(heard)}"])
   expect found.ends_with(", {verdict} {khz_of(heard)}")
 }
+
+const numeral_runs: List<Text> = ["", "7", "29", "118", "118", "412", "1013"]
+const numeral_gaps: List<Text> = [".", ".", ".", ". ", " .", "..", ",", ":", "-", " ", "x"]
+
+test "numerals get a row for each run of three with a full stop and a numeral" (indent: u8) {
+  runs = List.filled_by(2 + Sim.below(3), _ => sim.one_of(numeral_runs))
+  var typed = copy runs[0], count = 0
+  for at in 1..runs.size {
+    gap = sim.one_of(numeral_gaps)
+    typed.add("{gap}{runs[at]}")
+    if runs[at - 1].size == 3 and gap == "." and runs[at] != "" { count += 1 }
+  }
+
+  opening = sim.one_of(["", "make that ", "heading ", "contact London ", "FL", "Delta one two, "])
+  speech = "{" ".repeat(Int(indent))}{opening}{typed}{sim.one_of(["", ".", " miles", "MHz"])}"
+  trace(speech)
+  (label, row) = each(("ATC", "give ?"), ("PILOT", "unchecked ?"))
+  verdict = if count > 0 and label == "ATC" { "unchecked" } else { "matched" }
+  expect found_in([handoff, "[123.45] {label}: {speech}", "PILOT: {spoken("121.725")}"])
+    == "give 121725, {"{row}, ".repeat(count)}{verdict} 121725"
+}
