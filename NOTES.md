@@ -4,7 +4,6 @@
 - **What does a transcript look like?** The spec gives no format. Here each line is one transmission, written `SPEAKER: words`, and a blank line ends an exchange.
 - **How far may a number be snapped?** Only by digits that speech leaves off the end: 121.7 is 121.700, and 121.72 is 121.725. A number is never moved to the nearest channel, so 121.720 is unresolved.
 - **Where does the airband start?** At 118.000 MHz, since the part below that has no voice channels. Its last channel name is 136.990.
-- **Should numerals be read?** The spec speaks only of spoken words, so a frequency written as "118.7" isn't found, and a later readback is checked against the instruction before it. That can pass a wrong readback, or fail a right one. Numerals beyond punctuation are ignored too, so "decimal seven-25" ends at the seven. Should such a line be read, or listed as unresolved?
 - **May a controller shorten a frequency?** Only to repeat the latest instruction, as in "negative, seven two five". "Contact ground point seven" is unresolved.
 - **Should more of a controller's numbers with no point be listed as unresolved?** "Correction, one one eight seven" and "contact London one eighteen seven" are taken for call signs. They get no row, and a readback of the old frequency is matched. Listing them would list some call signs too.
 - **Does a pause end the decimals?** Yes, so "decimal seven, two five" is .700, as is "decimal seven" before a word that was misheard. With no pause, "decimal seven one moment" is .710. A frequency with a comma after every digit isn't found.
@@ -19,6 +18,7 @@
 4. A readback is reported as matched only if it's the channel that the controller last gave in that exchange.
 5. Both tokenizers produce the same token list for every line.
 6. No readback is matched or mismatched against a line that left two different channels standing.
+7. No readback is matched against an instruction that came before a controller's frequency in numerals.
 
 ## Other rules
 - A blank line has nothing but ASCII spaces, tabs, form feeds and carriage returns. A line with just a dash or a no-break space doesn't end the exchange.
@@ -30,6 +30,7 @@
 - A pause, which is any of `, . ; : ! ?`, ends a number, except beside the "decimal" of a full frequency, or beside an "uh" in its decimals. Dashes, brackets and other marks don't.
 - A number with "decimal" or "point" is a frequency, unless it has fewer than three digits before the point and follows a word such as "mach" or has a unit such as "miles". If a frequency runs on from one of those, the two are one unresolved number.
 - Such a number is unresolved if it has too many digits (as when a call sign runs into it), has a word such as "twenty", runs into numerals or a unit, or is shortened and comes straight after an unknown word.
+- In speech, a run of exactly three numerals, then a full stop and a numeral, with no spaces, is a frequency that couldn't be read, and gets one unresolved row. Other numerals, and any in a label, get none. A spoken number runs into numerals only if no mark comes between, so "decimal seven-25" ends at the seven.
 - Digits with no point count only after a word such as "contact" or "tower", or when a pilot says them at the start, after a pause or after "roger". They never count after a word such as "heading", or before a unit. So "London seven two five" is taken for a call sign, and its instruction is listed with no readback.
 - Digits with no point are a full frequency if there are six, or four or five that start with 118 to 136. Those also count after "contact" and a name, and six digits count after any unknown word.
 - A shortened frequency with no point needs three digits, or two if a readback is awaited.

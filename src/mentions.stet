@@ -11,8 +11,11 @@ pub type Voice = controller | pilot | pilot_reading_back
 pub fn as_frequency(number: Number, voice: Voice) -> Spoken? {
   // src/suspects.stet counts on this to pass over such numbers.
   claim if number.fraction is none and number.whole.count < 6 and number.lead is :other | :measure {
-    result is none
+    result is none or number.is_typed
   }
+
+  // A frequency in numerals is never dropped, and never given a value.
+  claim if number.is_typed { result is some(:garbled) }
 
   // Nothing is guessed: a frequency has just the digits that were said, and all of them.
   claim if result is some(spoken) and spoken is not :garbled {
@@ -22,9 +25,10 @@ pub fn as_frequency(number: Number, voice: Voice) -> Spoken? {
   // Whoever says three digits, a point and up to three more is heard, whatever came before.
   claim if number.whole.count == 3 and number.fraction is some(fraction) {
     is_clear = 1 <= fraction.count <= 3 and not number.is_garbled and not number.has_unit
-    result is some(spoken) and (spoken is :full(_)) == is_clear
+    result is some(spoken) and (spoken is :full(_)) == (is_clear and not number.is_typed)
   }
 
+  if number.is_typed { return :garbled }
   if number.fraction is some(fraction) { return with_point(number, fraction) }
   without_point(number, voice)
 }

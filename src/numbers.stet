@@ -20,6 +20,7 @@ pub data Number {
   whole: Digits = Digits {},
   fraction: Digits? = none,  // This is none unless "decimal" or "point" was said.
   is_garbled: Bool = false,  // It has too many digits or points, "twenty", or a numeral.
+  is_typed: Bool = false,    // It's a frequency in numerals, which is garbled too.
   has_unit: Bool = false,
   before: Digits = Digits {},  // Any digits that only a pause parts from it, unless a measure's.
   follows_correction: Bool = false,  // "Correction" was said since the number before it.
@@ -117,6 +118,7 @@ spec fn has_pause_in(said: [Token], from: Int, to: Int) -> Bool {
 // frequency.
 pub spec fn is_passed_over(number: Number) -> Bool {
   number.fraction is none
+    and not number.is_typed
     and number.whole.count < 6
     and number.lead is :other | :measure
     and not number.follows_correction
@@ -422,5 +424,6 @@ fn Number.add(edit self, token: Token) {
     @fraction = Digits {}
   } else if token != tokens.hesitation {
     @is_garbled = true
+    @is_typed |= token == tokens.typed_point
   }
 }

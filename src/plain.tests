@@ -34,6 +34,12 @@ fn columns(channel: Channel?) -> Text {
 // A known word, and its byte offsets in the line.
 data Token { kind: Kind, start: Size, end: Size }
 
+// Whether a frequency in numerals starts here.
+fn is_typed_at(line: [u8], at: Size) -> Bool {
+  [a, b, c, '.', d, ..] = line[at..] else return false
+  [a, b, c, d].all(byte => byte.is_digit()) and not (at > 0 and line[at - 1].is_digit())
+}
+
 fn known_words(line: [u8]) -> List<Token> {
   var tokens = List<Token>(), start = 0
   for end in 0..=line.size {
@@ -73,12 +79,23 @@ fn Transcript.read_line(edit self, line: [u8], tokens: [Token], edit findings: L
   }
 
   if is_controller { @other_numbers.clear() }
-  var given = List<Given>()
-  each_number(line, from, tokens[first..], (number, start) => {
-    finding = if is_controller { @hear_controller(number) } else { @hear_pilot(number) }
+  var numbers = List<(Size, Number?)>(), given = List<Given>()
+  each_number(line, from, tokens[first..], (number, start) => numbers.push((start, number)))
+  for start in from..line.size {
+    if is_typed_at(line, start) { numbers.push((start, none)) }
+  }
+
+  // A number of none is a frequency in numerals.
+  for (start, spoken) in numbers.sorted_by(each => each.0) {
+    finding: Finding? = if spoken is some(number) {
+      if is_controller { @hear_controller(number) } else { @hear_pilot(number) }
+    } else {
+      if is_controller { @exchange.instruct(:garbled) } else { @exchange.read_back(:garbled) }
+    }
+
     if finding is some(found) { findings.push(found) }
     if finding is some(:instruction(some(channel))) { given.push(Given { channel, start }) }
-  })
+  }
 
   if leaves_two_channels(line, given) { _ = @exchange.instruct(:garbled) }
 }

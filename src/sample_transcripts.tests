@@ -13,6 +13,7 @@ const labels: List<Text> = [
   "12:03: London Control : ",
   "contact one two: ",
   "ATC:9 ",
+  "[123.45]: ATC: ",
 ]
 
 // The same few numbers come up often, so that a pilot repeats what a controller said.
@@ -48,6 +49,8 @@ const other_words: List<Text> = [
   "decimal",
   "one",
   "25",
+  "118.7",
+  "118.",
   "é",
 ]
 

@@ -242,6 +242,7 @@ fn entries() -> List<Entry> {
     all.push(Entry { key: u64((strips.first_nonletter_code + u8(index)) | last_flag), token })
   }
 
+  all.push(Entry { key: u64(last_flag), token: tokens.typed_point })
   all
 }
 

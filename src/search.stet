@@ -149,6 +149,7 @@ type Node { token: Token, ending: List<u8>? = [], by_letter: Map<u8, Size> = Map
 
 fn build_nodes() -> List<Node> {
   var nodes = List.filled(first_nonletter, Node { token: tokens.unknown_word })
+  nodes[between_words].token = tokens.typed_point  // No other token starts at a code of 0.
   nodes[within_unknown_word].ending = none
   for token in strips.nonletters { nodes.push(Node { token }) }
   for word in vocabulary {

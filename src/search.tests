@@ -36,6 +36,15 @@ test "a word may cross the edge of a lane or of a strip" {
   }
 }
 
+test "numerals may cross the edge of a block, a lane or a strip" {
+  edge = each(6, block_size, lane_size, strip_size)
+  for start in edge - 6..edge + 2 {
+    for numerals in ["118.7", "1118.7", "18.7", "118.", "118.725.1"] {
+      expect_agreement(" ".repeat(start) + numerals)
+    }
+  }
+}
+
 test "both tokenizers agree on a text of several strips" (line: List<Piece>) {
   piece = concat([line_of(line), " one, "])
   text = piece.repeat(1 + 2 * strip_size / piece.size)

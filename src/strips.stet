@@ -9,7 +9,12 @@ pub const block_size = 64
 pub const max_blocks = 64
 pub const strip_size = max_blocks * block_size
 
-// A space's code is 0, the letters' are 1 to 26, and these tokens have the rest.
+// A byte's code depends on this many bytes before it, and on one after it.
+const look_back = 4
+const window_size = look_back + block_size + 1
+
+// The letters' codes are 1 to 26, and these tokens have the rest. A space's is 0, and since a space
+// starts no token, a typed point can have that code too.
 pub const nonletters: [Token; 5] = [
   tokens.line_end,
   tokens.colon,
@@ -82,6 +87,7 @@ pub spec fn marks_starts(mask: u64, text: [u8], from: Int) -> Bool {
 pub spec fn code_in(text: [u8], at: Int, last_flag: u8) -> u8 {
   opaque
 
+  if tokens.is_typed_point_at(text, at) { return last_flag }
   code_for(tokens.byte_at(text, at), tokens.byte_at(text, at + 1), last_flag)
 }
 
@@ -105,22 +111,20 @@ pub inline fn Strip.load(edit self, text: [u8], from: Size, last_flag: u8) {
 
   @block_count = min((text.size - from).ceil_div(block_size), max_blocks)
   var ends_in_letter = u64(from > 0 and text[from - 1].is_letter())
-  var padded = [u8(0); block_size + 1]
+  var padded = [u8(0); window_size]
   for block in 0..@block_count + 1 {
     at = from + block * block_size
-    if at + block_size < text.size {
+    if look_back <= at and at + block_size < text.size {
       @load_block(
         block,
-        text[at..=at + block_size],
+        text[at - look_back..=at + block_size],
         last_flag,
         edit ends_in_letter,
         proof_only(text),
         from,
       )
     } else {
-      rest = text[min(at, text.size)..]
-      padded.fill(' ')
-      padded[..rest.size].copy_from(rest)
+      for k in 0..window_size { padded[k] = text.get(at - look_back + k) else ' ' }
       @load_block(block, padded, last_flag, edit ends_in_letter, proof_only(text), from)
     }
   }
@@ -129,30 +133,32 @@ pub inline fn Strip.load(edit self, text: [u8], from: Size, last_flag: u8) {
 inline fn Strip.load_block(
   edit self,
   block: BlockCount,
-  bytes: [u8],
+  window: [u8],
   last_flag: u8,
   edit ends_in_letter: u64,
   text: ProofOnly<[u8]>,
   from: Size,
 ) {
   spec at = from + block * block_size
-  require bytes.size == block_size + 1
+  require window.size == window_size
   proved require last_flag is 0 | 0x80, @has_blocks(text, from, last_flag, block)
-  proved require every k in 0..=block_size { bytes[k] == tokens.byte_at(text, at + k) }
+  proved require every k in 0..window_size { window[k] == tokens.byte_at(text, at - look_back + k) }
   proved require ends_in_letter == u64(is_letter_at(text, at - 1))
   claim @has_blocks(text, from, last_flag, block + 1) and @block_count == old @block_count
   claim every i in (block + 1) * block_size..@codes.size { @codes[i] == (old self).codes[i] }
   claim ends_in_letter == u64(is_letter_at(text, at + block_size - 1))
 
+  bytes = window[look_back..]
   var codes = [u8(0); block_size]
   for k in 0..block_size {
     invariant every i in 0..k { codes[i] == code_in(text, at + i, last_flag) }
 
-    codes[k] = code_at(bytes[k], bytes[k + 1], last_flag)
+    code = code_at(bytes[k], bytes[k + 1], last_flag)
+    codes[k] = if is_typed_point(window, k + look_back) { last_flag } else { code }
   }
 
   letters = masks.bitmask_x64(k => is_letter(bytes[k]))
-  nonspaces = masks.bitmask_x64(k => codes[k] != last_flag)
+  nonspaces = masks.bitmask_x64(k => (codes[k] != last_flag) | (bytes[k] == '.'))
   proof finds_starts(text, at, last_flag, letters, nonspaces, ends_in_letter)
 
   for k in 0..block_size { @codes[block * block_size + k] = codes[k] }
@@ -169,6 +175,15 @@ inline fn code_at(byte: u8, next: u8, last_flag: u8) -> u8 {
   nonletter = if (byte == ':') & is_numeral(next) { pause_code } else { by_itself }
   letter = code_of_letter(byte) | (if is_letter(next) { 0 } else { last_flag })
   if is_letter(byte) { letter } else { nonletter | last_flag }
+}
+
+inline fn is_typed_point(bytes: [u8], at: Size) -> Bool {
+  (bytes[at] == '.')
+    & (not is_numeral(bytes[at - 4]))
+    & is_numeral(bytes[at - 3])
+    & is_numeral(bytes[at - 2])
+    & is_numeral(bytes[at - 1])
+    & is_numeral(bytes[at + 1])
 }
 
 // In vector code, these take a third of the instructions that the prelude's tests do.

@@ -1,7 +1,7 @@
 // Finds the numbers that may be frequencies, 64 tokens at a time. Most numbers are call signs,
 // headings and levels, and nothing needs to read those.
 //
-// A number is passed over only if it's a run of at most five words with no "decimal", and its lead
+// A number is passed over only if it's a run of at most five words with no point, and its lead
 // is sure to be `other` or `measure`. src/mentions.stet never takes that for a frequency. The first
 // number after "correction" is always read.
 import masks
@@ -33,7 +33,7 @@ pub spec fn Suspect.is_place_in(self, said: [Token]) -> Bool {
 // follows a correction.
 pub spec fn is_suspect(said: [Token], at: Int) -> Bool {
   is_in_number(said, at)
-    and (said[at] == tokens.decimal
+    and (said[at] is tokens.decimal | tokens.typed_point
       or (is_third(said, at) and is_third(said, at - 3))
       or is_correcting(said, at - 1)
       or not (is_in_number(said, at - 1) or is_dismissing(said, at - 1)))
@@ -194,7 +194,7 @@ inline fn bits_of(block: [Token], before: Bits, said: ProofOnly<[Token]>, at: Si
   simd512.enable()
   line_ends = masks.bitmask_x64(k => block[k] == tokens.line_end)
   in_number = masks.bitmask_x64(k => tokens.is_in_number(block[k]))
-  decimals = masks.bitmask_x64(k => block[k] == tokens.decimal)
+  points = masks.bitmask_x64(k => (block[k] == tokens.decimal) | (block[k] == tokens.typed_point))
   handoffs = masks.bitmask_x64(k => block[k] == tokens.handoff)
   measures = masks.bitmask_x64(k => block[k] == tokens.measure)
   links = masks.bitmask_x64(k => block[k] == tokens.link)
@@ -225,7 +225,7 @@ inline fn bits_of(block: [Token], before: Bits, said: ProofOnly<[Token]>, at: Si
     announcing,
     dismissing,
     correcting,
-    suspects: (first & ~dismissed) | decimals | sixth,
+    suspects: (first & ~dismissed) | points | sixth,
   }
 }
 

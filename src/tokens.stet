@@ -11,27 +11,28 @@ pub type Token = u8
 
 pub const group: Token = 10
 pub const decimal: Token = 11
-pub const unit: Token = 12
-pub const measure: Token = 13
-pub const handoff: Token = 14
-pub const station: Token = 15
-pub const acknowledgment: Token = 16
-pub const link: Token = 17
-pub const hesitation: Token = 18
-pub const correction: Token = 19
+pub const typed_point: Token = 12  // The full stop of a frequency in numerals, such as 118.7.
+pub const unit: Token = 13
+pub const measure: Token = 14
+pub const handoff: Token = 15
+pub const station: Token = 16
+pub const acknowledgment: Token = 17
+pub const link: Token = 18
+pub const hesitation: Token = 19
+pub const correction: Token = 20
 
-pub const line_end: Token = 20
-pub const colon: Token = 21  // One that may end a label. In a time such as 9:30, it's a pause.
-pub const pause: Token = 22
-pub const mark: Token = 23  // Any other byte, such as a hyphen.
-pub const numeral: Token = 24
-pub const unknown_word: Token = 25
+pub const line_end: Token = 21
+pub const colon: Token = 22  // One that may end a label. In a time such as 9:30, it's a pause.
+pub const pause: Token = 23
+pub const mark: Token = 24  // Any other byte, such as a hyphen.
+pub const numeral: Token = 25
+pub const unknown_word: Token = 26
 
 pub fn is_digit(token: Token) -> Bool { token <= 9 }
 
-pub fn is_in_number(token: Token) -> Bool { token <= decimal }
+pub fn is_in_number(token: Token) -> Bool { token <= typed_point }
 
-pub fn is_known_word(token: Token) -> Bool { token <= correction }
+pub fn is_known_word(token: Token) -> Bool { (token <= correction) & (token != typed_point) }
 
 // Speech seldom has more tokens than this, so it's how much room to reserve.
 pub fn usual_count(text: [u8]) -> Size { text.size / 4 }
@@ -55,7 +56,7 @@ pub fn of_kind(kind: Kind) -> Token {
   }
 }
 
-// Returns the token for a byte that isn't a letter, or none for a space.
+// Returns the token for a byte that isn't a letter or a typed point, or none for a space.
 pub fn of_nonletter(byte: u8, next: u8) -> Token? {
   match byte {
     '\n' => line_end
@@ -104,8 +105,21 @@ pub spec fn is_word_at(text: [u8], at: Int, spelling: [u8]) -> Bool {
 }
 
 pub spec fn nonletter_at(text: [u8], at: Int) -> Token? {
+  if is_typed_point_at(text, at) { return typed_point }
   of_nonletter(byte_at(text, at), byte_at(text, at + 1))
 }
+
+// Whether this is a full stop with a run of exactly three numerals before it, and one after it.
+pub spec fn is_typed_point_at(text: [u8], at: Int) -> Bool {
+  byte_at(text, at) == '.'
+    and not is_numeral_at(text, at - 4)
+    and is_numeral_at(text, at - 3)
+    and is_numeral_at(text, at - 2)
+    and is_numeral_at(text, at - 1)
+    and is_numeral_at(text, at + 1)
+}
+
+pub spec fn is_numeral_at(text: [u8], at: Int) -> Bool { byte_at(text, at).is_digit() }
 
 pub spec fn is_letter_at(text: [u8], at: Int) -> Bool { byte_at(text, at).is_letter() }
 
@@ -136,14 +150,21 @@ pub fn plain_tokens(text: [u8]) -> List<Token> {
     if end < text.size and text[end].is_letter() { continue }
     proof tokens_of_word(text, start, end)
     if start < end { found.push(of_word(text[start..end].lower_ascii())) }
-    if end < text.size and of_nonletter(text[end], text.get(end + 1) else ' ') is some(token) {
-      found.push(token)
-    }
-
+    if end < text.size and plain_nonletter(text, end) is some(token) { found.push(token) }
     start = end + 1
   }
 
   found
+}
+
+fn plain_nonletter(text: [u8], at: Size) -> Token? {
+  require at < text.size
+  claim result == nonletter_at(text, at)
+
+  next = text.get(at + 1) else ' '
+  var run_start = at
+  while run_start > 0 and text[run_start - 1].is_digit() and text[at] == '.' { run_start -= 1 }
+  if at - run_start == 3 and next.is_digit() { typed_point } else { of_nonletter(text[at], next) }
 }
 
 pub fn of_word(spelling: [u8]) -> Token {
@@ -153,3 +174,5 @@ pub fn of_word(spelling: [u8]) -> Token {
 
 expect plain_tokens("9:30 ATC: Delta NINER-two,\r\n")
   == [numeral, pause, numeral, numeral, station, colon, unknown_word, 9, mark, 2, pause, line_end]
+
+expect plain_tokens("118.7. 5") == [numeral, numeral, numeral, typed_point, numeral, pause, numeral]

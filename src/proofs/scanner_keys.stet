@@ -95,7 +95,11 @@ fn token_in(table: Table, hash: u64) -> Token {
   u8(min(table[slot_of(hash)] ^ (hash <<% slot_bits), u64(tokens.unknown_word)))
 }
 
-fn nonletter_key(token: Token) -> u64 { u64(token) + 135 }
+fn nonletter_key(token: Token) -> u64 {
+  if token == tokens.typed_point { 128 } else { u64(token) + 134 }
+}
+
+const nonletters: List<Token> = strips.nonletters[..] + [tokens.typed_point]
 
 // How the table is made isn't proved. The compiler checks all of it, and the proofs need it to
 // pass.
@@ -110,7 +114,7 @@ fn is_right(table: Table) -> Bool {
     word => words.is_spelling(word.spelling)
       and token_in(table, key_of(word.spelling) *% multiplier) == tokens.of_kind(word.kind)
   )
-    and strips.nonletters.all(token => token_in(table, nonletter_key(token) *% multiplier) == token)
+    and nonletters.all(token => token_in(table, nonletter_key(token) *% multiplier) == token)
     and every slot in 0..table.size { is_empty_or_known(slot, table[slot]) }
 }
 
@@ -121,7 +125,7 @@ fn is_empty_or_known(slot: Int, entry: u64) -> Bool {
 
 fn is_known_key(key: u64) -> Bool {
   vocabulary.any(word => words.is_spelling(word.spelling) and key_of(word.spelling) == key)
-    or strips.nonletters.any(token => nonletter_key(token) == key)
+    or nonletters.any(token => nonletter_key(token) == key)
 }
 
 // Each step doubles the bits that are right.
@@ -240,7 +244,7 @@ proof fn key_gives_token(text: [u8], at: Int) {
       hash_gives_key_back(key)
       code_of_letter(text, at, 0)
       first_code_is_low_byte(text, at)
-      prove every token in strips.nonletters { nonletter_key(token) != key }
+      prove every token in nonletters { nonletter_key(token) != key }
     }
   } else {
     key_of_nonletter(text, at)

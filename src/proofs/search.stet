@@ -1,9 +1,6 @@
 // Why the automaton's state has the token that starts there.
 part of search
 
-// How far the code of a byte that isn't a letter is above its token.
-const code_offset: u8 = strips.first_nonletter_code - tokens.line_end
-
 const all_nodes: List<Node> = build_nodes()
 
 const states_of_nodes: List<State> =
@@ -48,7 +45,7 @@ fn is_step(state: State, code: u8, next: State) -> Bool {
   if not (is_state(state) and is_state(next)) { return false }
   token = u8(next % row_size)
   if not is_letter_code(code) {
-    return is_between_words(next) and (code == 0 or token + code_offset == code)
+    return is_between_words(next) and code_of_nonletter(token) == code
   }
 
   letter = code + 96
@@ -60,6 +57,14 @@ fn is_step(state: State, code: u8, next: State) -> Bool {
 }
 
 fn is_letter_code(code: u8) -> Bool { 1 <= code <= 26 }
+
+fn code_of_nonletter(token: Token) -> Int {
+  if token == tokens.typed_point {
+    0
+  } else {
+    Int(token) - tokens.line_end + strips.first_nonletter_code
+  }
+}
 
 spec fn are_codes(codes: [u8]) -> Bool {
   every code in codes { code < row_size }
@@ -100,7 +105,7 @@ spec fn has_token(state: u8, codes: [u8], steps: Int, lane: Int, at: Int) -> Boo
 
   offset = lane * lane_size + at
   code = codes.get(offset) else return false
-  if not is_letter_code(code) { return code == 0 or state % row_size + code_offset == code }
+  if not is_letter_code(code) { return code_of_nonletter(state % row_size) == code }
   state % row_size == token_of_letters(letters_at(codes, offset, lane * lane_size + steps))
 }
 
@@ -205,7 +210,7 @@ proof fn code_gives_byte(text: [u8], at: Int) {
   claim if is_letter_code(code) {
     code + 96 == tokens.byte_at(text, at).lower_ascii()
   } else if tokens.nonletter_at(text, at) is some(token) {
-    code == token + code_offset
+    code == code_of_nonletter(token)
   }
 }
 
