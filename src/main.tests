@@ -205,3 +205,34 @@ test "a frequency in numerals is unresolved, and other numerals are ignored" wit
     ],
   )
 }
+
+test "a correction with no point is an unresolved instruction" with scenarios {
+  expect_rows(
+    [
+      "ATC: Delta niner, contact tower one one eight point three",
+      "ATC: correction, one one eight seven",
+      "PILOT: one one eight point three, Delta niner",
+      "",
+      "ATC: Delta niner, contact London one two one decimal seven two five, "
+        + "correction uh two seven five",
+      "PILOT: seven two five, Delta niner",
+      "",
+      "ATC: Delta niner, heading two seven zero, correction, two eight zero",
+      "ATC: Delta niner, contact London one two one decimal seven two five",
+      "ATC: descend four thousand feet, correction, five thousand feet",
+      "ATC: correction, seven two five",
+      "PILOT: seven two five, Delta niner",
+    ],
+    [
+      "1 instruction 118300 25 -",
+      "2 instruction unresolved - -",
+      "3 readback 118300 25 unchecked",
+      "5 instruction 121725 25 -",
+      "5 instruction unresolved - -",
+      "6 readback unresolved - unchecked",
+      "9 instruction 121725 25 -",
+      "11 instruction 121725 25 -",
+      "12 readback 121725 25 matched",
+    ],
+  )
+}
