@@ -263,3 +263,18 @@ test "numerals get a row for each run of three with a full stop and a numeral" (
   expect found_in([handoff, "[123.45] {label}: {speech}", "PILOT: {spoken("121.725")}"])
     == "give 121725, {"{row}, ".repeat(count)}{verdict} 121725"
 }
+
+const correction_gaps: List<Text> = [" ", ", ", ": ", "... ", " - ", " uh ", ", uh, ", " um er "]
+
+test "no number straight after a correction leaves the old channel to be matched" (value: u32) {
+  number = "{value}".first_bytes(1 + Sim.below(7))
+  said = sim.one_of([spoken(number), spoken(".{number}"), "{spoken(number)} twenty"])
+  opening = sim.one_of(["", "Delta niner ", "contact London ", "heading ", "say ".repeat(60)])
+  line = "ATC: {opening}correction{sim.one_of(correction_gaps)}{said}"
+  trace(line)
+
+  // Only the channel itself, said again, can be the instruction after this.
+  found = found_in([handoff, line, "PILOT: {spoken("121.725")}"])
+  expect found.count("give") == 2
+  expect found == "give 121725, give 121725, matched 121725" or not found.contains(" matched")
+}
