@@ -5,7 +5,6 @@
 - **How far may a number be snapped?** Only by digits that speech leaves off the end: 121.7 is 121.700, and 121.72 is 121.725. A number is never moved to the nearest channel, so 121.720 is unresolved.
 - **Where does the airband start?** At 118.000 MHz, since the part below that has no voice channels. Its last channel name is 136.990.
 - **May a controller shorten a frequency?** Only to repeat the latest instruction, as in "negative, seven two five". "Contact ground point seven" is unresolved.
-- **Should more of a controller's numbers with no point be listed as unresolved?** "Correction, one one eight seven" and "contact London one eighteen seven" are taken for call signs. They get no row, and a readback of the old frequency is matched. Listing them would list some call signs too.
 - **Does a pause end the decimals?** Yes, so "decimal seven, two five" is .700, as is "decimal seven" before a word that was misheard. With no pause, "decimal seven one moment" is .710. A frequency with a comma after every digit isn't found.
 - **What if a number could be two things?** Each of these is read one way, and could instead be unresolved. After 121.275, "one two seven five" is 127.5. After 127.500, "two seven five" is 127.275. "Eight zero" after "mach point eight zero" is a readback, and so is "two five left" unless the controller just said that runway.
 - **Which labels are a controller's?** Those with a word such as "tower". So "LONDON:" and "ATCO:" are pilots, "PILOT (to tower):" is a controller, and in "9:30 AM: ATC:" the label is the time.
@@ -32,6 +31,7 @@
 - Such a number is unresolved if it has too many digits (as when a call sign runs into it), has a word such as "twenty", runs into numerals or a unit, or is shortened and comes straight after an unknown word.
 - In speech, a run of exactly three numerals, then a full stop and a numeral, with no spaces, is a frequency that couldn't be read, and gets one unresolved row. Other numerals, and any in a label, get none. A spoken number runs into numerals only if no mark comes between, so "decimal seven-25" ends at the seven.
 - Digits with no point count only after a word such as "contact" or "tower", or when a pilot says them at the start, after a pause or after "roger". They never count after a word such as "heading", or before a unit. So "London seven two five" is taken for a call sign, and its instruction is listed with no readback.
+- While the exchange's latest instruction is a channel, a controller's spoken number straight after "correction" is an unresolved instruction, if it has no unit and would otherwise get no row. Only pauses, marks and words such as "uh" may come between, and "correction" in a label doesn't count. So a corrected heading sometimes gets a row, and "contact London one eighteen seven" gets none.
 - Digits with no point are a full frequency if there are six, or four or five that start with 118 to 136. Those also count after "contact" and a name, and six digits count after any unknown word.
 - A shortened frequency with no point needs three digits, or two if a readback is awaited.
 - Its digits replace the end of the full frequency, either as that was said or as its six-digit name. A reading that repeats the full frequency wins. If the two readings are two other channels, it's unresolved.

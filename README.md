@@ -1,6 +1,6 @@
 # readbacks
 
-Finds the frequency changes in a transcript of pilots and controllers, and says whether each readback matched. It understands spoken digits ("niner", "tree", "decimal", "point") and shortened readbacks ("seven two five"). A frequency in numerals, such as 118.7, is listed as unresolved.
+Finds the frequency changes in a transcript of pilots and controllers, and says whether each readback matched. It understands spoken digits ("niner", "tree", "decimal", "point") and shortened readbacks ("seven two five"). A frequency in numerals, such as 118.7, is listed as unresolved, and so is a correction such as "correction, one one eight seven".
 
 Build it with `stet release -o out/readbacks`.
 

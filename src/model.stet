@@ -148,7 +148,7 @@ pub spec fn read_line(memory: Memory, line: [Token]) -> Heard {
 
   if line.is_empty() { return Heard { memory: no_memory() } }
   speaker = speaker_of(line, memory.exchange.awaits_readback)
-  spoken = numbers.numbers_from(line, speaker.label_size, :nothing)
+  spoken = numbers.numbers_of(line, speaker.label_size)
   after_speech(
     hear_all(before_speech(memory, speaker.is_controller), spoken, speaker.is_controller)
   )
@@ -209,7 +209,7 @@ pub spec fn hear(so_far: Heard, number: Number, is_controller: Bool) -> Heard {
   }
 
   is_other = is_controller and finding is none and not number.is_garbled
-  corrections = so_far.corrections + Int(number.follows_correction)
+  corrections = so_far.corrections + Int(number.correction is not :absent)
   Heard {
     memory: Memory { exchange, others: if is_other { others + [number.figure()] } else { others } },
     findings: if finding is some(found) { so_far.findings + [found] } else { so_far.findings },
@@ -235,8 +235,11 @@ pub spec fn hear_controller(before: Exchange, number: Number) -> (Exchange, Find
     if repeated is not none { return (exchange, repeated) }
   }
 
-  spoken = mentions.as_frequency(number, :controller) else return (before, none)
-  finding = exchange.instruct(spoken)
+  spoken = mentions.as_frequency(number, :controller)
+  corrects_channel =
+    before.instructed is not none and number.correction is :just_before and not number.has_unit
+  if spoken is none and not corrects_channel { return (before, none) }
+  finding = exchange.instruct(spoken else :garbled)
   (exchange, finding)
 }
 

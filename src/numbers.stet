@@ -15,6 +15,12 @@ pub type Lead =
   | measure  // "heading"
   | other    // Any other word, such as the airline in a call sign.
 
+// Whether "correction" was said between a number and the one before it in the same speech.
+pub type Correction =
+  | absent
+  | earlier      // "correction, heading"
+  | just_before  // "correction, uh"
+
 pub data Number {
   lead: Lead,
   whole: Digits = Digits {},
@@ -23,7 +29,7 @@ pub data Number {
   is_typed: Bool = false,    // It's a frequency in numerals, which is garbled too.
   has_unit: Bool = false,
   before: Digits = Digits {},  // Any digits that only a pause parts from it, unless a measure's.
-  follows_correction: Bool = false,  // "Correction" was said since the number before it.
+  correction: Correction = :absent,
 }
 
 // Whether the number is nothing but the digits in `whole`.
@@ -34,25 +40,36 @@ pub data Figure { whole: Digits, fraction: Digits? = none }
 
 pub fn Number.figure(self) -> Figure { Figure { whole: @whole, fraction: @fraction } }
 
-// Every number from `said[at]` to the end of its line, read a token at a time.
-pub spec fn numbers_from(said: [Token], at: Int, lead: Lead) -> [Number] {
+// Every number in the speech that starts at `said[speech]`.
+pub spec fn numbers_of(said: [Token], speech: Int) -> [Number] {
+  numbers_from(said, speech, speech, :nothing)
+}
+
+// Those from `said[at]` to the end of the line, read a token at a time.
+spec fn numbers_from(said: [Token], speech: Int, at: Int, lead: Lead) -> [Number] {
   decreases said.size - at
 
   token = token_in(said, at)
   if token == tokens.line_end { return [] }
-  if not tokens.is_in_number(token) { return numbers_from(said, at + 1, lead_after(lead, token)) }
+  if not tokens.is_in_number(token) {
+    return numbers_from(said, speech, at + 1, lead_after(lead, token))
+  }
+
   (number, end) = number_from(said, at, Number { lead })
   before = digits_before(said, at, Digits {})
-  [Number { ..number, before, follows_correction: has_correction_before(said, at) }]
-    + numbers_from(said, end, :other)
+  [Number { ..number, before, correction: correction_before(said, speech, at, :just_before) }]
+    + numbers_from(said, speech, end, :other)
 }
 
-spec fn has_correction_before(said: [Token], at: Int) -> Bool {
-  decreases at
+// `nearness` is what a correction at `said[at - 1]` would be.
+spec fn correction_before(said: [Token], speech: Int, at: Int, nearness: Correction) -> Correction {
+  decreases at - speech
 
   token = token_in(said, at - 1)
-  if token == tokens.line_end or tokens.is_in_number(token) { return false }
-  token == tokens.correction or has_correction_before(said, at - 1)
+  if at <= speech or tokens.is_in_number(token) { return :absent }
+  if token == tokens.correction { return nearness }
+  is_filler = is_punctuation(token) or token == tokens.hesitation
+  correction_before(said, speech, at - 1, if is_filler { nearness } else { :earlier })
 }
 
 // The digits that lead up to `said[at]`, of which `so_far` are the last.
@@ -121,7 +138,7 @@ pub spec fn is_passed_over(number: Number) -> Bool {
     and not number.is_typed
     and number.whole.count < 6
     and number.lead is :other | :measure
-    and not number.follows_correction
+    and number.correction is :absent
 }
 
 // The lead after each token, for each lead before it. They're numbered, and the last is `unsure`.
@@ -162,10 +179,12 @@ fn lead_after(lead: Lead, token: Token) -> Lead {
 }
 
 // Reads the numbers in a line's speech, or as many of them as are wanted.
-pub type Reader { pub readonly at: Size, lead: Lead = :nothing }
+pub type Reader { pub readonly speech_start: Size, pub readonly at: Size, lead: Lead = :nothing }
 
 // The numbers that it has yet to read.
-pub spec fn Reader.rest(self, said: [Token]) -> [Number] { numbers_from(said, @at, @lead) }
+pub spec fn Reader.rest(self, said: [Token]) -> [Number] {
+  numbers_from(said, @speech_start, @at, @lead)
+}
 
 // Whether it's between two numbers, with a lead that agrees with the masks.
 pub spec fn Reader.is_in(self, said: [Token]) -> Bool { is_between_numbers(said, @at, @lead) }
@@ -174,7 +193,7 @@ pub spec fn is_speech_start(said: [Token], at: Int) -> Bool {
   0 <= at < said.size and token_in(said, at - 1) is tokens.line_end | tokens.colon
 }
 
-pub fn Reader.new(speech_start: Size) -> Reader { Reader { at: speech_start } }
+pub fn Reader.new(speech_start: Size) -> Reader { Reader { speech_start, at: speech_start } }
 
 // Reads the number that `said[inside]` is part of, and passes over any before it. Those mustn't
 // have a point, or a lead other than `other` or `measure`, so that no pause is inside them.
@@ -201,25 +220,32 @@ pub inline fn Reader.number_at(edit self, said: [Token], inside: Size) -> Number
   }
 
   lead = @lead_at(said, start)
-  proof reaches_number(said, @at, @lead, at, start)
+  proof reaches_number(said, @speech_start, @at, @lead, at, start)
   proof number_is_whole(said, start, Number { lead }, inside)
   earlier = read_digits_before(said, start)
-  follows_correction = read_correction_before(said, start)
+  correction = read_correction_before(said, @speech_start, start)
   number = read_usual_number(said, edit start, lead) else read_number(said, edit start, lead)
-  self = Reader { at: start, lead: :other }
-  Number { ..number, before: earlier, follows_correction }
+  self = Reader { ..self, at: start, lead: :other }
+  Number { ..number, before: earlier, correction }
 }
 
-inline fn read_correction_before(said: [Token], start: Size) -> Bool {
+inline fn read_correction_before(said: [Token], speech: Size, start: Size) -> Correction {
   proved require start <= said.size
-  claim result == has_correction_before(said, start)
+  claim result == correction_before(said, speech, start, :just_before)
 
-  for at in reverse 0..start {
-    if said[at] == tokens.line_end or tokens.is_in_number(said[at]) { break }
-    if said[at] == tokens.correction { return true }
+  var nearness = Correction.just_before
+  for at in reverse speech..start {
+    invariant correction_before(said, speech, at, nearness)
+      == correction_before(said, speech, start, :just_before)
+
+    if tokens.is_in_number(said[at]) { break }
+    if said[at] == tokens.correction { return nearness }
+    if said[at] is not tokens.pause | tokens.colon | tokens.mark | tokens.hesitation {
+      nearness = :earlier
+    }
   }
 
-  false
+  :absent
 }
 
 inline fn read_digits_before(said: [Token], start: Size) -> Digits {
@@ -342,7 +368,7 @@ pub fn Reader.next(edit self, said: [Token]) -> Number? {
   var at = @at
   while not tokens.is_in_number(said[at]) {
     if said[at] == tokens.line_end {
-      proof passes_words(said, @at, @lead, at)
+      proof passes_words(said, @speech_start, @at, @lead, at)
       return none
     }
 

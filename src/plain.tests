@@ -88,7 +88,8 @@ fn Transcript.read_line(edit self, line: [u8], tokens: [Token], edit findings: L
   // A number of none is a frequency in numerals.
   for (start, spoken) in numbers.sorted_by(each => each.0) {
     finding: Finding? = if spoken is some(number) {
-      if is_controller { @hear_controller(number) } else { @hear_pilot(number) }
+      is_correction = ends_with_correction(line[from..start])
+      if is_controller { @hear_controller(number, is_correction) } else { @hear_pilot(number) }
     } else {
       if is_controller { @exchange.instruct(:garbled) } else { @exchange.read_back(:garbled) }
     }
@@ -111,7 +112,16 @@ fn leaves_two_channels(line: [u8], given: [Given]) -> Bool {
   })
 }
 
-fn Transcript.hear_controller(edit self, number: Number) -> Finding? {
+// Whether "correction" is the last word but for hesitations, and no numeral follows it.
+fn ends_with_correction(speech: [u8]) -> Bool {
+  last = known_words(speech).last_where(token => token.kind is not :hesitation) else return false
+  rest = speech[last.end..]
+  hesitation_size = known_words(rest).sum(token => token.end - token.start)
+  last.kind is :correction
+    and rest.count(byte => byte.is_letter() or byte.is_digit()) == hesitation_size
+}
+
+fn Transcript.hear_controller(edit self, number: Number, is_correction: Bool) -> Finding? {
   // A correction stands alone, and sounds like the readback that it asks for.
   if number.lead is :nothing and mentions.as_frequency(number, :pilot) is some(:shortened(short)) {
     is_cut = mentions.may_be_cut(number, @exchange.instructed)
@@ -124,6 +134,10 @@ fn Transcript.hear_controller(edit self, number: Number) -> Finding? {
 
   if mentions.as_frequency(number, :controller) is some(spoken) {
     return @exchange.instruct(spoken)
+  }
+
+  if is_correction and not number.has_unit and @exchange.instructed is not none {
+    return @exchange.instruct(:garbled)
   }
 
   if not number.is_garbled { @other_numbers.add(number.figure()) }

@@ -13,6 +13,7 @@ const labels: List<Text> = [
   "12:03: London Control : ",
   "contact one two: ",
   "ATC:9 ",
+  "ATC correction: ",
   "[123.45]: ATC: ",
 ]
 

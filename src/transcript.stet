@@ -191,7 +191,7 @@ inline fn Transcript.read_line(
 
       proof hears_number(before, self, said, heard, number, rest, is_controller, finding)
       spec heard = model.hear(heard, number, is_controller)
-      standing.add(number.follows_correction, finding)
+      standing.add(number.correction is not :absent, finding)
       if finding is some(known) { found.push(Row.of(line, known)) }
     }
 
@@ -273,7 +273,7 @@ fn Transcript.read_other_numbers(edit self, said: [Token]) {
     }
 
     number = reader.next(said) else return
-    if number.is_bare() and number.lead is :other | :measure {
+    if number.is_bare() and number.correction is :absent and number.lead is :other | :measure {
       if mentions.as_frequency(number, :controller) is none { @other_numbers.add(number.figure()) }
     }
   }
@@ -357,6 +357,13 @@ fn Transcript.hear_controller(edit self, number: Number) -> Finding? {
 
   if mentions.as_frequency(number, :controller) is some(spoken) {
     return @exchange.instruct(spoken)
+  }
+
+  // This may take the channel back, or it may correct a heading, say.
+  if number.correction is :just_before
+      and not number.has_unit
+      and @exchange.instructed is not none {
+    return @exchange.instruct(:garbled)
   }
 
   if not number.is_garbled { @other_numbers.add(number.figure()) }

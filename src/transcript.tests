@@ -264,6 +264,30 @@ test "numerals get a row for each run of three with a full stop and a numeral" (
     == "give 121725, {"{row}, ".repeat(count)}{verdict} 121725"
 }
 
+test "other corrections leave the instruction alone" {
+  line = each(
+    "ATC: correction, heading two eight zero",
+    "ATC: correction to one one eight seven",
+    "ATC: correction, two five zero knots",
+    "ATC correction: one one eight seven",
+    "PILOT: correction one one eight seven",
+  )
+  expect found_in([handoff, line, "PILOT: seven two five"]) == "give 121725, matched 121725"
+}
+
+test "a correction gets no row unless the latest instruction is a channel" {
+  correction = "ATC: correction, one one eight seven"
+  two = "{handoff}, backup one one eight point five"
+  expect found_in([correction]) == ""
+  expect found_in([handoff, correction, correction]) == "give 121725, give ?"
+  expect found_in([two, correction]) == "give 121725, give 118500"
+}
+
+test "a correction that gets a row isn't taken for a call sign when it's read back" {
+  expect found_in([handoff, "ATC: correction one one eight seven", "PILOT: one one eight seven"])
+    == "give 121725, give ?, unchecked 118700"
+}
+
 const correction_gaps: List<Text> = [" ", ", ", ": ", "... ", " - ", " uh ", ", uh, ", " um er "]
 
 test "no number straight after a correction leaves the old channel to be matched" (value: u32) {

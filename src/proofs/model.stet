@@ -80,7 +80,7 @@ proof fn follows_instructions(said: [Token], end: Int) {
   line = said[start..end - 1]
   if line.is_empty() {} else {
     speaker = speaker_of(line, before.memory.exchange.awaits_readback)
-    spoken = numbers.numbers_from(line, speaker.label_size, :nothing)
+    spoken = numbers.numbers_of(line, speaker.label_size)
     stays_in_step(
       earlier,
       before_speech(before.memory, speaker.is_controller),

@@ -42,12 +42,13 @@ proof fn guess_is_right(guess: Guess, lead: Lead, token: Token) {
   }
 }
 
-proof fn passes_words(said: [Token], from: Int, lead: Lead, to: Int) {
+proof fn passes_words(said: [Token], speech: Int, from: Int, lead: Lead, to: Int) {
   require from <= to, has_no_number(said, from, to), has_no_line_end(said, from, to)
   decreases to - from
-  claim numbers_from(said, from, lead) == numbers_from(said, to, lead_over(said, from, to, lead))
+  claim numbers_from(said, speech, from, lead)
+    == numbers_from(said, speech, to, lead_over(said, from, to, lead))
 
-  if from < to { passes_words(said, from, lead, to - 1) }
+  if from < to { passes_words(said, speech, from, lead, to - 1) }
 }
 
 proof fn leads_join(said: [Token], from: Int, middle: Int, to: Int, lead: Lead) {
@@ -135,15 +136,15 @@ proof fn marks_keep_lead(said: [Token], from: Int, to: Int, lead: Lead) {
 }
 
 // All the numbers before `stop`, which is in none of them, may be passed over.
-proof fn passes_numbers(said: [Token], at: Int, lead: Lead, stop: Int) {
+proof fn passes_numbers(said: [Token], speech: Int, at: Int, lead: Lead, stop: Int) {
   require is_between_numbers(said, at, lead), at <= stop, are_tokens(said)
   require has_no_suspect(said, at, stop),
     has_no_line_end(said, at, stop),
     not may_be_in_number(token_in(said, stop))
   decreases stop - at
   claim skips_to(
-    numbers_from(said, at, lead),
-    numbers_from(said, stop, lead_over(said, at, stop, lead)),
+    numbers_from(said, speech, at, lead),
+    numbers_from(said, speech, stop, lead_over(said, at, stop, lead)),
   )
 
   if at == stop { return }
@@ -151,30 +152,37 @@ proof fn passes_numbers(said: [Token], at: Int, lead: Lead, stop: Int) {
   if tokens.is_in_number(token) {
     unsuspected_number(said, at, Number { lead }, 0, stop)
     end = number_from(said, at, Number { lead }).1
-    passes_numbers(said, end, :other, stop)
+    passes_numbers(said, speech, end, :other, stop)
     leads_join(said, at, end, stop, lead)
   } else {
-    passes_numbers(said, at + 1, lead_after(lead, token), stop)
+    passes_numbers(said, speech, at + 1, lead_after(lead, token), stop)
     leads_join(said, at, at + 1, stop, lead)
   }
 }
 
 // `start` is the first word of a number in the run of tokens that begins at `run_start`.
-proof fn reaches_number(said: [Token], at: Int, lead: Lead, run_start: Int, start: Int) {
-  spec rest = numbers_from(said, start, lead_over(said, at, start, lead))
+proof fn reaches_number(
+  said: [Token],
+  speech: Int,
+  at: Int,
+  lead: Lead,
+  run_start: Int,
+  start: Int,
+) {
+  spec rest = numbers_from(said, speech, start, lead_over(said, at, start, lead))
 
   require is_between_numbers(said, at, lead), at <= run_start <= start, are_tokens(said)
   require has_no_suspect(said, at, start) or has_no_number(said, at, start)
   require has_no_line_end(said, at, start), has_no_number(said, run_start, start)
   require run_start == at or not may_be_in_number(token_in(said, run_start - 1))
 
-  claim skips_to(numbers_from(said, at, lead), rest)
-  claim if has_no_number(said, at, start) { numbers_from(said, at, lead) == rest }
+  claim skips_to(numbers_from(said, speech, at, lead), rest)
+  claim if has_no_number(said, at, start) { numbers_from(said, speech, at, lead) == rest }
 
   if has_no_number(said, at, start) {} else {
     stop = run_start - 1
-    passes_numbers(said, at, lead, stop)
-    passes_words(said, stop, lead_over(said, at, stop, lead), start)
+    passes_numbers(said, speech, at, lead, stop)
+    passes_words(said, speech, stop, lead_over(said, at, stop, lead), start)
   }
 }
 
@@ -187,7 +195,7 @@ pub proof fn passes_rest_of_line(said: [Token], reader: Reader, end: Int) {
   require has_no_suspect(said, reader.at, end), has_no_line_end(said, reader.at, end)
   claim skips_to(reader.rest(said), [])
 
-  passes_numbers(said, reader.at, reader.lead, end)
+  passes_numbers(said, reader.speech_start, reader.at, reader.lead, end)
 }
 
 spec fn value_of(said: [Token], at: Int, count: Int) -> Int {
@@ -316,19 +324,33 @@ spec fn is_line_at(said: [Token], start: Int, line: [Token]) -> Bool {
 }
 
 // A line's numbers don't depend on the lines around it.
-pub proof fn numbers_stay_in_line(said: [Token], start: Int, line: [Token], at: Int, lead: Lead) {
+pub proof fn numbers_stay_in_line(
+  said: [Token],
+  start: Int,
+  line: [Token],
+  speech: Int,
+  at: Int,
+  lead: Lead,
+) {
   require is_line_at(said, start, line), 0 <= at <= line.size
   decreases line.size - at
-  claim numbers_from(said, start + at, lead) == numbers_from(line, at, lead)
+  claim numbers_from(said, start + speech, start + at, lead) == numbers_from(line, speech, at, lead)
 
   token = token_in(line, at)
   if token == tokens.line_end { return }
   if tokens.is_in_number(token) {
     number_stays_in_line(said, start, line, at, Number { lead })
     digits_stay_in_line(said, start, line, at, Digits {})
-    numbers_stay_in_line(said, start, line, number_from(line, at, Number { lead }).1, :other)
+    numbers_stay_in_line(
+      said,
+      start,
+      line,
+      speech,
+      number_from(line, at, Number { lead }).1,
+      :other,
+    )
   } else {
-    numbers_stay_in_line(said, start, line, at + 1, lead_after(lead, token))
+    numbers_stay_in_line(said, start, line, speech, at + 1, lead_after(lead, token))
   }
 }
 

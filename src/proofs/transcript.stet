@@ -25,8 +25,7 @@ spec fn Transcript.can_read_others(self, said: [Token]) -> Bool {
 // Whether this would be among the other numbers, once they'd all been read.
 spec fn Transcript.has_other(self, said: [Token], other: Figure) -> Bool {
   @other_numbers.has(other)
-    or (@unread_speech is some(from)
-      and has_unheard(numbers.numbers_from(said, from, :nothing), other))
+    or (@unread_speech is some(from) and has_unheard(numbers.numbers_of(said, from), other))
 }
 
 spec fn has_unheard(spoken: [Number], other: Figure) -> Bool {
@@ -37,6 +36,7 @@ spec fn has_unheard(spoken: [Number], other: Figure) -> Bool {
 
 spec fn is_unheard(number: Number) -> Bool {
   number.is_bare()
+    and number.correction is :absent
     and number.lead is :other | :measure
     and mentions.as_frequency(number, :controller) is none
 }
@@ -79,7 +79,7 @@ spec fn is_speaker(speaker: Speaker, said: [Token], start: Int, awaits_readback:
 }
 
 spec fn speech_of(speaker: Speaker, said: [Token]) -> [Number] {
-  numbers.numbers_from(said, speaker.speech_start, :nothing)
+  numbers.numbers_of(said, speaker.speech_start)
 }
 
 spec fn Transcript.is_at_speech(self, said: [Token], start: Int, speaker: Speaker) -> Bool {
@@ -178,7 +178,8 @@ proof fn reads_line(memory: Memory, said: [Token], start: Int, speaker: Speaker)
   claim after.found == before.found + model.on_line(heard.findings, lines.count_before(said, start))
 
   line = line_at(said, start)
-  numbers.numbers_stay_in_line(said, start, line, speaker.speech_start - start, :nothing)
+  speech = speaker.speech_start - start
+  numbers.numbers_stay_in_line(said, start, line, speech, speech, :nothing)
   model.counts_lines(memory, said, start)
 }
 
