@@ -236,3 +236,23 @@ test "a correction with no point is an unresolved instruction" with scenarios {
     ],
   )
 }
+
+test "a label's speaker is named before any \"to\", and ATCO is a controller" with scenarios {
+  expect_rows(
+    [
+      "ATCO: Delta niner, contact tower one one eight point three",
+      "PILOT (to tower): one one eight point seven, Delta niner",
+      "TOWER (to pilot): negative, one one eight point three",
+      "DAL9 on ground: one one eight point three, Delta niner",
+      "",
+      "LONDON: Delta niner, contact Scottish one two niner decimal two two five",
+    ],
+    [
+      "1 instruction 118300 25 -",
+      "2 readback 118700 25 mismatched",
+      "3 instruction 118300 25 -",
+      "4 readback 118300 25 matched",
+      "6 readback 129225 25 unchecked",
+    ],
+  )
+}
