@@ -73,6 +73,21 @@ test "a label says who is speaking, and isn't speech" {
   expect found_in([handoff, "four one two: tower, good day"]) == "give 121725"
 }
 
+const controllers: List<Text> = ["ATC", "ATCO", "atco 2", "London Control", "EGLL_TWR"]
+const pilots: List<Text> = ["PILOT", "DAL9", "Speedbird four one two", "LONDON", "Toronto 1"]
+
+// A long time stamp takes the label past what's read with no loop.
+test "whoever is spoken to, a label's speaker is the one it names first" (stamp_size: u8) {
+  (speakers, row) = each((controllers, "give 118500"), (pilots, "unchecked 118500"))
+  link = sim.one_of(["to", "TO", "on", "is", "now on"])
+  other = sim.one_of(controllers + pilots)
+  rest = sim.one_of(["", " {link} {other}", " ({link} {other})", ", {link} the {other} to ATC"])
+  stamp = "{sim.one_of(["", "Jan "])}{"1".repeat(stamp_size % 20)}"
+  label = "{stamp} {sim.one_of(speakers)}{rest}"
+  trace(label)
+  expect found_in(["{label}: one one eight point five, Delta one two, good day to you"]) == row
+}
+
 test "without labels, a handoff is an instruction unless one awaits its readback" {
   line = "contact tower one one eight point five"
   expect found_in([line, line, line, "point five"])
