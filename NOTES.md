@@ -7,7 +7,6 @@
 - **May a controller shorten a frequency?** Only to repeat the latest instruction, as in "negative, seven two five". "Contact ground point seven" is unresolved.
 - **Does a pause end the decimals?** Yes, so "decimal seven, two five" is .700, as is "decimal seven" before a word that was misheard. With no pause, "decimal seven one moment" is .710. A frequency with a comma after every digit isn't found.
 - **What if a number could be two things?** Each of these is read one way, and could instead be unresolved. After 121.275, "one two seven five" is 127.5. After 127.500, "two seven five" is 127.275. "Eight zero" after "mach point eight zero" is a readback, and so is "two five left" unless the controller just said that runway.
-- **Which labels are a controller's?** Those with a word such as "tower". So "LONDON:" and "ATCO:" are pilots, "PILOT (to tower):" is a controller, and in "9:30 AM: ATC:" the label is the time.
 - **What else ends a line or an exchange?** Nothing. A row of dashes or a no-break space between exchanges lets a readback borrow from the one before. A file with only carriage returns is one line, all of it the first speaker's.
 
 ## Rules that must always hold
@@ -21,7 +20,8 @@
 
 ## Other rules
 - A blank line has nothing but ASCII spaces, tabs, form feeds and carriage returns. A line with just a dash or a no-break space doesn't end the exchange.
-- A label ends at the line's first colon that has a letter somewhere before it and no numeral just after it, so a time may come first.
+- A label ends at the line's first colon that has a letter somewhere before it and no numeral just after it, so a time may come first. But in "9:30 AM: ATC:" the label is the time.
+- A label is a controller's if it has a word such as "tower", "ATC" or "ATCO" with no "to", "on", "is" or "now" before it. So "LONDON:" and "PILOT (to tower):" are pilots, and "PILOT calling tower:" is a controller.
 - A line with no label is a controller's if it has a word such as "contact" and no instruction awaits its readback. Otherwise it's a pilot's.
 - Every frequency that a controller says is an instruction, and every one that a pilot says is a readback. If a line gives several, readbacks are checked against the last, unless it left two channels standing.
 - A controller's line leaves two channels standing if it gives a different channel before its last one, with no "correction" between the two. Its instructions are listed, but what follows it is read as after an unresolved instruction.

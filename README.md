@@ -20,7 +20,7 @@ A transcript has one transmission on each line, and a blank line between exchang
 
 It has to be plain text, such as ASCII or UTF-8. The listing stops with an error at a NUL byte, as in a UTF-16 or compressed file.
 
-A label with a word such as ATC, controller, tower or approach is a controller's, and any other is a pilot's. src/words.stet lists the known words, and NOTES.md says which numbers count as frequencies.
+A label with a word such as ATC, ATCO, controller, tower or approach is a controller's, and any other is a pilot's. Nothing after a word such as "to" or "on" counts, so `PILOT (to tower):` is a pilot's. src/words.stet lists the known words, and NOTES.md says which numbers count as frequencies.
 
     $ out/readbacks list test/sample.txt
     line	kind	khz	spacing	readback

@@ -179,7 +179,14 @@ pub spec fn speaker_of(line: [Token], awaits_readback: Bool) -> Speaker {
     label_size: 0,
   }
 
-  Speaker { is_controller: line[..colon].has(tokens.station), label_size: colon + 1 }
+  Speaker { is_controller: names_controller(line, 0, colon), label_size: colon + 1 }
+}
+
+// Whether a label has a word such as "tower", with no word such as "to" before it.
+pub spec fn names_controller(said: [Token], start: Int, end: Int) -> Bool {
+  any at in start..end {
+    said.get(at) == tokens.station and every i in start..at { said.get(i) != tokens.link }
+  }
 }
 
 pub spec fn may_end_label(line: [Token], at: Int) -> Bool {

@@ -73,7 +73,8 @@ fn Transcript.read_line(edit self, line: [u8], tokens: [Token], edit findings: L
   from = label_end(line) else 0
   first = tokens.find_where(token => token.start >= from) else tokens.size
   is_controller = if from > 0 {
-    tokens[..first].any(token => token.kind is :station)
+    speaker_end = tokens[..first].find_where(token => token.kind is :link) else first
+    tokens[..speaker_end].any(token => token.kind is :station)
   } else {
     not @exchange.awaits_readback and tokens.any(token => token.kind is :handoff)
   }

@@ -13,6 +13,8 @@ const labels: List<Text> = [
   "12:03: London Control : ",
   "contact one two: ",
   "ATC:9 ",
+  "PILOT (to tower): ",
+  "ATCO to pilot: ",
   "ATC correction: ",
   "[123.45]: ATC: ",
 ]

@@ -293,7 +293,8 @@ inline fn Transcript.speaker(self, said: [Token], line_start: Size) -> Speaker {
     size = ends.trailing_zeros()
     if size < 16 and first[size] == tokens.colon {
       stations = masks.bitmask_x16(k => first[k] == tokens.station)
-      is_controller = stations.trailing_zeros() < size
+      links = masks.bitmask_x16(k => first[k] == tokens.link)
+      is_controller = stations.trailing_zeros() < min(size, links.trailing_zeros())
       proof finds_label(
         said,
         line_start,
@@ -311,25 +312,28 @@ inline fn Transcript.speaker(self, said: [Token], line_start: Size) -> Speaker {
 fn is_word(token: Token) -> Bool { tokens.is_known_word(token) | (token == tokens.unknown_word) }
 
 // A label ends with a colon. A time may come before it, so one doesn't count before the first word.
+// What follows a word such as "to" isn't the speaker, as in "PILOT (to tower):".
 fn Transcript.any_speaker(self, said: [Token], line_start: Size) -> Speaker {
   proved require lines.are_lines(said),
     lines.is_line_start(said, line_start),
     line_start < said.size
   claim is_speaker(result, said, line_start, @exchange.awaits_readback)
 
-  var has_word = false, has_station = false, has_handoff = false, at = line_start
+  var has_word = false, has_link = false, is_controller = false, has_handoff = false
+  var at = line_start
   while said[at] != tokens.line_end {
     invariant has_word == any i in line_start..at { is_word(said[i]) }
     invariant has_handoff == any i in line_start..at { said[i] == tokens.handoff }
 
     token = said[at]
     if token == tokens.colon and has_word {
-      proof finds_label(said, line_start, at, has_station, @exchange.awaits_readback)
-      return Speaker { is_controller: has_station, speech_start: at + 1 }
+      proof finds_label(said, line_start, at, is_controller, @exchange.awaits_readback)
+      return Speaker { is_controller, speech_start: at + 1 }
     }
 
     has_word |= is_word(token)
-    has_station |= token == tokens.station
+    has_link |= token == tokens.link
+    is_controller |= token == tokens.station and not has_link
     has_handoff |= token == tokens.handoff
     at += 1
   }

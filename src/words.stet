@@ -12,7 +12,7 @@ pub type Kind =
   | handoff         // Announces a frequency, perhaps after a station's name.
   | station         // A controller's position.
   | acknowledgment  // Opens a readback.
-  | link            // Stands between a word and its number.
+  | link            // Stands between a word and its number, or after the speaker in a label.
   | hesitation      // May come anywhere, even inside a number.
   | correction      // Takes back what came before. To a number's lead, it's an unknown word.
 
@@ -41,7 +41,7 @@ pub const vocabulary: List<Word> = spelled(:digit(0), "zero oh")
   + spelled(:handoff, "contact contacting monitor monitoring switch switching frequency")
   + spelled(:station, "atc controller tower ground approach departure arrival director center")
   + spelled(:station, "centre control radar radio delivery clearance apron ramp")
-  + spelled(:station, "twr gnd app dep ctr")
+  + spelled(:station, "atco twr gnd app dep ctr")
   + spelled(:acknowledgment, "roger wilco copy okay ok over")
   + spelled(:link, "to on is now")
   + spelled(:hesitation, "uh um er ah")

@@ -103,7 +103,7 @@ proof fn finds_label(
   said: [Token],
   start: Int,
   colon: Int,
-  has_station: Bool,
+  is_controller: Bool,
   awaits_readback: Bool,
 ) {
   require lines.are_lines(said),
@@ -112,13 +112,8 @@ proof fn finds_label(
   require colon <= lines.end_of_line(said, start),
     has_no_label(said, start, colon),
     any at in start..colon { is_word(said[at]) }
-  require has_station == any at in start..colon { said[at] == tokens.station }
-  claim is_speaker(
-    Speaker { is_controller: has_station, speech_start: colon + 1 },
-    said,
-    start,
-    awaits_readback,
-  )
+  require is_controller == model.names_controller(said, start, colon)
+  claim is_speaker(Speaker { is_controller, speech_start: colon + 1 }, said, start, awaits_readback)
 
   line = line_at(said, start)
   find_at(range_list(0, line.size), at => model.may_end_label(line, at), colon - start)
