@@ -256,3 +256,53 @@ test "a label's speaker is named before any \"to\", and ATCO is a controller" wi
     ],
   )
 }
+
+test "a line with no letter or numeral ends the exchange" with scenarios {
+  expect_rows(
+    [
+      "ATC: Delta niner, contact London one two one decimal seven two five",
+      "-----",
+      "PILOT: seven two five",
+      "ATC: Delta niner, contact London one two one decimal seven two five",
+      "\u{a0}",
+      "PILOT: one two one decimal seven two five, Delta niner",
+      "ATC: Delta niner, contact London one two one decimal seven two five",
+      "- 2 -",
+      "PILOT: seven two five, Delta niner",
+    ],
+    [
+      "1 instruction 121725 25 -",
+      "3 readback unresolved - unchecked",
+      "4 instruction 121725 25 -",
+      "6 readback 121725 25 unchecked",
+      "7 instruction 121725 25 -",
+      "9 readback 121725 25 matched",
+    ],
+  )
+}
+
+test "labels, two channels, a separator, numerals and corrections together" with scenarios {
+  expect_rows(
+    [
+      "atco: Ryanair six two, contact Scottish one three two decimal zero one zero, "
+        + "not one three two decimal one",
+      "RYR62 to Control: one three two decimal one, Ryanair six two",
+      "* * *",
+      "ATCO: Ryanair six two, contact Scottish 132.010, CORRECTION, "
+        + "one three two decimal zero one five",
+      "RYR62 to Control: decimal zero one five, Ryanair six two",
+      "ATCO: Correction, one three two two",
+      "RYR62 to Control: one three two decimal zero one five, Ryanair six two",
+    ],
+    [
+      "1 instruction 132010 8.33 -",
+      "1 instruction 132100 25 -",
+      "2 readback 132100 25 unchecked",
+      "4 instruction unresolved - -",
+      "4 instruction 132015 8.33 -",
+      "5 readback 132015 8.33 matched",
+      "6 instruction unresolved - -",
+      "7 readback 132015 8.33 unchecked",
+    ],
+  )
+}
