@@ -57,6 +57,21 @@ test "an exchange's rows don't depend on the exchange before it" (
     == without_line_numbers(listed(:scanner, first) + listed(:scanner, second))
 }
 
+test "any line with no letter or numeral lists as an empty one does" (
+  earlier: List<Phrase>,
+  bytes: List<u8>,
+  later: List<Phrase>,
+) {
+  first = lines_of([Phrase.controller, Phrase.channel] + earlier)
+  second = lines_of([Phrase.channel] + later)
+  marks = bytes.filter(byte => not (byte.is_letter() or byte.is_digit() or byte == '\n'))
+  separator = marks.repeat(each(1, 70))
+  expected = listed(:scanner, first + [List<u8>()] + second)
+  expect listed(each(Tokenizer.all), first + [separator] + second) == expected
+  expect listed_in_pieces(:scanner, (first + [separator] + second).map(line => line + "\n"))
+    == expected
+}
+
 test "any bytes give the same rows with either tokenizer" (lines: List<List<Piece>>) {
   text = lines.map(pieces => line_of(pieces))
   expect listed(:scanner, text) == listed(:search, text)
