@@ -7,7 +7,6 @@
 - **May a controller shorten a frequency?** Only to repeat the latest instruction, as in "negative, seven two five". "Contact ground point seven" is unresolved.
 - **Does a pause end the decimals?** Yes, so "decimal seven, two five" is .700, as is "decimal seven" before a word that was misheard. With no pause, "decimal seven one moment" is .710. A frequency with a comma after every digit isn't found.
 - **What if a number could be two things?** Each of these is read one way, and could instead be unresolved. After 121.275, "one two seven five" is 127.5. After 127.500, "two seven five" is 127.275. "Eight zero" after "mach point eight zero" is a readback, and so is "two five left" unless the controller just said that runway.
-- **What else ends a line or an exchange?** Nothing. A row of dashes or a no-break space between exchanges lets a readback borrow from the one before. A file with only carriage returns is one line, all of it the first speaker's.
 
 ## Rules that must always hold
 1. Every reported frequency is in the airband, and is a 25 kHz channel or an 8.33 kHz channel name.
@@ -17,9 +16,10 @@
 5. Both tokenizers produce the same token list for every line.
 6. No readback is matched or mismatched against a line that left two different channels standing.
 7. No readback is matched against an instruction that came before a controller's frequency in numerals.
+8. Nothing is carried past a line that ends an exchange.
 
 ## Other rules
-- A blank line has nothing but ASCII spaces, tabs, form feeds and carriage returns. A line with just a dash or a no-break space doesn't end the exchange.
+- A line with no ASCII letter or numeral is blank, and ends the exchange. It still counts in the line numbers. Only a line feed ends a line, so a file with only carriage returns is one line, all of it the first speaker's.
 - A label ends at the line's first colon that has a letter somewhere before it and no numeral just after it, so a time may come first. But in "9:30 AM: ATC:" the label is the time.
 - A label is a controller's if it has a word such as "tower", "ATC" or "ATCO" with no "to", "on", "is" or "now" before it. So "LONDON:" and "PILOT (to tower):" are pilots, and "PILOT calling tower:" is a controller.
 - A line with no label is a controller's if it has a word such as "contact" and no instruction awaits its readback. Otherwise it's a pilot's.

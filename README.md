@@ -6,7 +6,7 @@ Build it with `stet release -o out/readbacks`.
 
 ## Listing frequency changes
 
-A transcript has one transmission on each line, and a blank line between exchanges. test/sample.txt is:
+A transcript has one transmission on each line, and a blank line between exchanges. Any line with no ASCII letter or numeral, such as a row of dashes, counts as blank. test/sample.txt is:
 
     ATC: Speedbird four one two, contact London one two one decimal seven two five
     PILOT: two seven five, Speedbird four one two

@@ -32,8 +32,19 @@ pub spec fn exchange_start(said: [Token], at: Int) -> Int {
   if is_blank_line(said, at - 1) { at } else { exchange_start(said, at - 1) }
 }
 
+// Whether `said[at]` ends a blank line, which is any with no letter or numeral.
 pub spec fn is_blank_line(said: [Token], at: Int) -> Bool {
-  token_in(said, at - 1) == line_end and token_in(said, at) == line_end
+  token_in(said, at) == line_end and is_blank(said, line_start(said, at), at)
+}
+
+pub spec fn is_blank(said: [Token], from: Int, to: Int) -> Bool {
+  every at in from..to { tokens.is_punctuation(token_in(said, at)) }
+}
+
+pub spec fn starts_blank_line(said: [Token], at: Int) -> Bool {
+  is_line_start(said, at)
+    and end_of_line(said, at) < said.size
+    and is_blank(said, at, end_of_line(said, at))
 }
 
 // Whether every token is one, and the last ends a line.

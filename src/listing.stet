@@ -59,11 +59,18 @@ pub fn Part.of(piece: [u8], tokenizer: Tokenizer) -> Part {
   Part { opening: copy said[..blank], rest: Rest { batch, transcript }, text: proof_only(text) }
 }
 
+// Returns where it starts.
 fn first_blank_line(said: [Token]) -> Size? {
-  claim if result is some(at) { at < said.size and lines.is_blank_line(said, at) }
+  claim if result is some(at) { lines.starts_blank_line(said, at) }
 
-  if said.first() == tokens.line_end { return 0 }
-  (try said.find_bytes([tokens.line_end, tokens.line_end])) + 1
+  var start: Size = 0
+  loop {
+    invariant lines.is_line_start(said, start)
+
+    line = said[start..][..try said[start..].find(tokens.line_end)]
+    if line.all(tokens.is_punctuation) { return start }
+    start += line.size + 1
+  }
 }
 
 pub type Listing {

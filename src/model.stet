@@ -61,7 +61,9 @@ pub proof fn readings_join(memory: Memory, first: [Token], second: [Token]) {
 
 // Wherever a blank line is, what follows it is read as if the transcript began there.
 pub proof fn nothing_crosses_a_blank_line(memory: Memory, first: [Token], second: [Token]) {
-  require lines.is_line_start(first, first.size), second.first() == tokens.line_end
+  require lines.is_line_start(first, first.size),
+    lines.starts_blank_line(second, 0),
+    lines.is_line_start(second, second.size)
   claim read(memory, first + second) == read(memory, first).then(read(no_memory(), second))
 
   readings_join(memory, first, second)
@@ -146,7 +148,7 @@ pub spec fn Heard.leaves_two_channels(self) -> Bool {
 pub spec fn read_line(memory: Memory, line: [Token]) -> Heard {
   opaque
 
-  if line.is_empty() { return Heard { memory: no_memory() } }
+  if lines.is_blank(line, 0, line.size) { return Heard { memory: no_memory() } }
   speaker = speaker_of(line, memory.exchange.awaits_readback)
   spoken = numbers.numbers_of(line, speaker.label_size)
   after_speech(

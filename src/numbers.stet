@@ -2,7 +2,7 @@
 // decide which of them are frequencies.
 import ./digits { Digits, power_of_ten }
 import ./suspects { has_no_suspect }
-import ./tokens { Token, are_tokens, token_in }
+import ./tokens { Token, are_tokens, is_punctuation, token_in }
 
 part proofs/numbers
 
@@ -125,8 +125,6 @@ spec fn gap_end(said: [Token], at: Int) -> Int {
   if is_punctuation(token_in(said, at)) { gap_end(said, at + 1) } else { at }
 }
 
-spec fn is_punctuation(token: Token) -> Bool { token is tokens.pause | tokens.colon | tokens.mark }
-
 spec fn has_pause_in(said: [Token], from: Int, to: Int) -> Bool {
   any at in from..to { token_in(said, at) != tokens.mark }
 }
@@ -240,9 +238,7 @@ inline fn read_correction_before(said: [Token], speech: Size, start: Size) -> Co
 
     if tokens.is_in_number(said[at]) { break }
     if said[at] == tokens.correction { return nearness }
-    if said[at] is not tokens.pause | tokens.colon | tokens.mark | tokens.hesitation {
-      nearness = :earlier
-    }
+    if not (is_punctuation(said[at]) or said[at] == tokens.hesitation) { nearness = :earlier }
   }
 
   :absent

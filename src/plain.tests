@@ -64,7 +64,7 @@ type Transcript {
 
 // Reads the next line, whose tokens are `tokens`, and adds what it finds to `findings`.
 fn Transcript.read_line(edit self, line: [u8], tokens: [Token], edit findings: List<Finding>) {
-  if line.trim().is_empty() {
+  if not line.any(byte => byte.is_letter() or byte.is_digit()) {
     @exchange = Exchange.new()
     @other_numbers.clear()
     return

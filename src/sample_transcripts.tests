@@ -58,7 +58,10 @@ const other_words: List<Text> = [
 ]
 
 const gaps: List<Text> = [", ", ", ", "-", " uh ", ", uh, ", ": ", " - ", "\t", ":7"]
-const line_ends: List<Text> = ["\n", "\n", "\n", "\n", "\n", "\r\n", "\n\n", "\n \r\n", "\n-\n"]
+
+const line_ends: List<Text> = [
+  "\n", "\n", "\n", "\n", "\n", "\r\n", "\n\n", "\n \r\n", "\n-\n", "\n*:.é\n", "\n- 2 -\n",
+]
 
 // The last line may have no ending.
 pub fn any_transcript(line_count: Int) -> Text {

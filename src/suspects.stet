@@ -105,7 +105,7 @@ pub spec fn Cursor.is_in(self, said: [Token]) -> Bool {
 pub inline fn Cursor.new(said: [Token]) -> Cursor {
   claim result.is_in(said) and result.from == 0
 
-  before = Bits { line_ends: 1 << 63 }
+  before = Bits { blank_so_far: 1 << 63 }
   bits = bits_at(said, 0, before)
   block = Suspect { at: 0, line: 0, line_start: 0, exchange_start: 0 }
   Cursor { block, bits, left: bits.suspects, from: proof_only(0) }
@@ -176,6 +176,7 @@ inline fn Suspect.advanced(self, bits: Bits, count: Size, said: ProofOnly<[Token
 // A bit for each token of a block.
 data Bits {
   line_ends: u64 = 0,
+  blank_so_far: u64 = 0,  // It's a line end, or only punctuation has come since one.
   blank_lines: u64 = 0,
   in_number: u64 = 0,
   third_in_number: u64 = 0,  // Or any later one.
@@ -193,6 +194,7 @@ inline fn bits_of(block: [Token], before: Bits, said: ProofOnly<[Token]>, at: Si
 
   simd512.enable()
   line_ends = masks.bitmask_x64(k => block[k] == tokens.line_end)
+  punctuation = masks.bitmask_x64(k => tokens.is_punctuation(block[k]))
   in_number = masks.bitmask_x64(k => tokens.is_in_number(block[k]))
   points = masks.bitmask_x64(k => (block[k] == tokens.decimal) | (block[k] == tokens.typed_point))
   handoffs = masks.bitmask_x64(k => block[k] == tokens.handoff)
@@ -201,6 +203,8 @@ inline fn bits_of(block: [Token], before: Bits, said: ProofOnly<[Token]>, at: Si
   corrections = masks.bitmask_x64(k => block[k] == tokens.correction)
   unknowns = masks.bitmask_x64(k => block[k] >= tokens.numeral)
   fillers = masks.bitmask_x64(k => (block[k] == tokens.hesitation) | (block[k] == tokens.mark))
+
+  blank_so_far = extended(line_ends, punctuation, before.blank_so_far)
 
   in_name = unknowns | corrections | links | fillers
   announcing = extended(handoffs, in_name, before.announcing)
@@ -219,7 +223,8 @@ inline fn bits_of(block: [Token], before: Bits, said: ProofOnly<[Token]>, at: Si
   first = in_number & ~after_number
   Bits {
     line_ends,
-    blank_lines: line_ends & shifted(line_ends, before.line_ends, 1),
+    blank_so_far,
+    blank_lines: line_ends & shifted(blank_so_far, before.blank_so_far, 1),
     in_number,
     third_in_number,
     announcing,

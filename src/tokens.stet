@@ -34,6 +34,9 @@ pub fn is_in_number(token: Token) -> Bool { token <= typed_point }
 
 pub fn is_known_word(token: Token) -> Bool { (token <= correction) & (token != typed_point) }
 
+// Any other token in a line comes from a letter or a numeral, or stands between two numerals.
+pub fn is_punctuation(token: Token) -> Bool { colon <= token <= mark }
+
 // Speech seldom has more tokens than this, so it's how much room to reserve.
 pub fn usual_count(text: [u8]) -> Size { text.size / 4 }
 

@@ -59,7 +59,7 @@ pub simd fn Transcript.read(edit self, said: [Token]) -> Batch {
   claim result.is_of(reading) and @memory == reading.memory and @is_between_reads()
 
   // Nothing is carried past a blank line.
-  claim if said == [tokens.line_end] or said.ends_with([tokens.line_end, tokens.line_end]) {
+  claim if not said.is_empty() and lines.is_blank_line(said, said.size - 1) {
     @exchange.latest_full is none and @exchange.instructed is none
   }
 

@@ -31,19 +31,20 @@ test "the spec's phrases" {
 }
 
 test "a blank line ends the exchange" {
-  expect found_in([handoff, each("", " \t"), "PILOT: seven two five"]) == "give 121725, unchecked ?"
+  expect found_in([handoff, each("", " \t", "-", "\u{a0}"), "PILOT: seven two five"])
+    == "give 121725, unchecked ?"
   expect found_in([handoff, "", "PILOT: one two one decimal seven two five"])
     == "give 121725, unchecked 121725"
 }
 
-test "a line with anything but spaces isn't blank" {
-  expect found_in([handoff, each("-", "\u{a0}"), "PILOT: seven two five"])
+test "a line with a letter or a numeral isn't blank" {
+  expect found_in([handoff, each("- 2 -", "x-", "{"-".repeat(70)}uh"), "PILOT: seven two five"])
     == "give 121725, matched 121725"
 }
 
 test "a blank line may be read apart from the lines around it" {
   var transcript = Transcript.new(), found = List<Row>()
-  for text in ["{handoff}\n", each("\n", "-\n\n"), "PILOT: seven two five\n"] {
+  for text in ["{handoff}\n", each("\n", "-\n", "x\n\n"), "PILOT: seven two five\n"] {
     found.append(transcript.read(tokens.plain_tokens(text)).found)
   }
 
@@ -109,7 +110,7 @@ test "digits that fit both a heading and the instruction are unresolved" {
 
 test "the controller's latest line counts, even if it has no frequency" {
   heading = "fly heading two seven five"
-  expect found_in(["ATC: {heading}", "PILOT: wilco", "-", "PILOT: two seven five"]) == ""
+  expect found_in(["ATC: {heading}", "PILOT: wilco", "- 2 -", "PILOT: two seven five"]) == ""
   expect found_in(["contact, {heading}", "PILOT: two seven five"]) == ""
   expect found_in(["ATC: {heading}", each("ATC: roger", ""), "PILOT: two seven five"])
     == "unchecked ?"
