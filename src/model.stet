@@ -71,11 +71,14 @@ pub proof fn nothing_crosses_a_blank_line(memory: Memory, first: [Token], second
 }
 
 // In each exchange, a readback is matched if it's the channel of the latest instruction that's
-// listed, and only then.
+// listed, and only then. It's unchecked if either is unresolved, or if that line left two channels.
 pub proof fn matches_latest_instruction(exchange: [Token]) {
   require lines.is_line_start(exchange, exchange.size)
-  require every at in 1..exchange.size { not lines.is_blank_line(exchange, at) }
-  claim has_right_verdicts(read(no_memory(), exchange).found.map(each => each.finding))
+  require every at in lines.end_of_line(exchange, 0) + 1..exchange.size {
+    not lines.is_blank_line(exchange, at)
+  }
+
+  claim has_right_verdicts(as_followed(exchange, exchange.size))
 
   follows_instructions(exchange, exchange.size)
 }
@@ -104,11 +107,24 @@ pub proof fn repeat_is_no_channel(
   keeps_other(hear_all(told, rest, true), reply, false, said.figure())
 }
 
+// The findings of the lines before `said[end]`, with an unresolved instruction added after each
+// line that left two channels.
+spec fn as_followed(said: [Token], end: Int) -> [Finding] {
+  decreases end
+
+  if not (0 < end <= said.size) { return [] }
+  start = lines.line_start(said, end - 1)
+  heard = read_line(read_up_to(no_memory(), said, start).memory, said[start..end - 1])
+  listed = as_followed(said, start) + heard.findings
+  if heard.leaves_two_channels() { listed + [:instruction(none)] } else { listed }
+}
+
 spec fn has_right_verdicts(findings: [Finding]) -> Bool {
   every at in 0..findings.size {
     if findings[at] is :readback(channel, verdict) {
-      (verdict is :matched)
-        == (channel is not none and channel == latest_instruction(findings[..at]))
+      instructed = latest_instruction(findings[..at])
+      (verdict is :matched) == (channel is not none and channel == instructed)
+        and (verdict is :unchecked) == (channel is none or instructed is none)
     }
   }
 }

@@ -105,7 +105,7 @@ pub spec fn Cursor.is_in(self, said: [Token]) -> Bool {
 pub inline fn Cursor.new(said: [Token]) -> Cursor {
   claim result.is_in(said) and result.from == 0
 
-  before = Bits { blank_so_far: 1 << 63 }
+  before = Bits { line_ends: 1 << 63, blank_so_far: 1 << 63 }
   bits = bits_at(said, 0, before)
   block = Suspect { at: 0, line: 0, line_start: 0, exchange_start: 0 }
   Cursor { block, bits, left: bits.suspects, from: proof_only(0) }
@@ -205,6 +205,7 @@ inline fn bits_of(block: [Token], before: Bits, said: ProofOnly<[Token]>, at: Si
   fillers = masks.bitmask_x64(k => (block[k] == tokens.hesitation) | (block[k] == tokens.mark))
 
   blank_so_far = extended(line_ends, punctuation, before.blank_so_far)
+  proof marks_blank(blank_so_far, line_ends, punctuation, before, said, at)
 
   in_name = unknowns | corrections | links | fillers
   announcing = extended(handoffs, in_name, before.announcing)
@@ -215,6 +216,7 @@ inline fn bits_of(block: [Token], before: Bits, said: ProofOnly<[Token]>, at: Si
   proof marks_dismissing(dismissing, measures | (unknowns & ~announcing), links, before, said, at)
 
   correcting = extended(corrections, ~(in_number | corrections), before.correcting)
+  proof marks_correcting(correcting, corrections, ~(in_number | corrections), before, said, at)
   dismissed = shifted(dismissing, before.dismissing, 1) & ~shifted(correcting, before.correcting, 1)
 
   after_number = shifted(in_number, before.in_number, 1)

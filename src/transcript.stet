@@ -173,6 +173,7 @@ inline fn Transcript.read_line(
     invariant @is_hearing(said, heard.memory, reader.rest(said), is_controller)
       and @memory == old @memory
     invariant model.hear_all(heard, reader.rest(said), is_controller) == whole
+    invariant is_standing(standing, heard)
     invariant unpacked(found) == unpacked(old found) + model.on_line(heard.findings, line)
 
     // A suspect may be in the label, or in the number that was just read.
@@ -190,6 +191,7 @@ inline fn Transcript.read_line(
       }
 
       proof hears_number(before, self, said, heard, number, rest, is_controller, finding)
+      proof keeps_standing(standing, heard, number, is_controller, finding)
       spec heard = model.hear(heard, number, is_controller)
       standing.add(number.correction is not :absent, finding)
       if finding is some(known) { found.push(Row.of(line, known)) }

@@ -8,7 +8,7 @@ spec fn is_part_of(text: [u8], opening: [Token], rest: Rest?) -> Bool {
     and opening.size <= said.size
     and opening == said[..opening.size]
     and if rest is some(later) {
-      said.get(opening.size) == tokens.line_end
+      lines.starts_blank_line(said, opening.size)
         and later.batch.is_of(rest_of(text, opening))
         and later.transcript.is_between_reads()
         and later.transcript.memory == rest_of(text, opening).memory

@@ -14,7 +14,8 @@ pub proof fn counts_lines(memory: Memory, said: [Token], end: Int) {
 pub proof fn blank_line_forgets(memory: Memory, said: [Token], end: Int) {
   spec after = read_up_to(memory, said, end)
   claim if 0 < end <= said.size and lines.is_blank_line(said, end - 1) {
-    after.memory == no_memory() and after.found == read_up_to(memory, said, end - 1).found
+    after.memory == no_memory()
+      and after.found == read_up_to(memory, said, lines.line_start(said, end - 1)).found
   }
 }
 
@@ -52,11 +53,12 @@ proof fn reads_on(memory: Memory, first: [Token], second: [Token], end: Int) {
 }
 
 proof fn starts_afresh(memory: Memory, said: [Token], end: Int) {
-  require said.first() == tokens.line_end, 0 < end <= said.size
+  require lines.starts_blank_line(said, 0), lines.is_line_start(said, end), 0 < end
   decreases end
   claim read_up_to(memory, said, end) == read_up_to(no_memory(), said, end)
 
-  if end == 1 {} else { starts_afresh(memory, said, lines.line_start(said, end - 1)) }
+  start = lines.line_start(said, end - 1)
+  if start > 0 { starts_afresh(memory, said, start) }
 }
 
 // Whether the verdicts are right, and the exchange knows which instruction was the latest.
@@ -67,18 +69,19 @@ spec fn is_in_step(exchange: Exchange, findings: [Finding]) -> Bool {
 proof fn follows_instructions(said: [Token], end: Int) {
   spec reading = read_up_to(no_memory(), said, end)
 
-  require lines.is_line_start(said, end), every at in 1..end { not lines.is_blank_line(said, at) }
+  require lines.is_line_start(said, end),
+    every at in lines.end_of_line(said, 0) + 1..end { not lines.is_blank_line(said, at) }
   decreases end
 
-  claim is_in_step(reading.memory.exchange, reading.found.map(each => each.finding))
+  claim is_in_step(reading.memory.exchange, as_followed(said, end))
 
   if end == 0 { return }
   start = lines.line_start(said, end - 1)
   follows_instructions(said, start)
   before = read_up_to(no_memory(), said, start)
-  earlier = before.found.map(each => each.finding)
+  earlier = as_followed(said, start)
   line = said[start..end - 1]
-  if line.is_empty() {} else {
+  if not lines.is_blank(line, 0, line.size) {
     speaker = speaker_of(line, before.memory.exchange.awaits_readback)
     spoken = numbers.numbers_of(line, speaker.label_size)
     stays_in_step(

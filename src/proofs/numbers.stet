@@ -135,6 +135,17 @@ proof fn marks_keep_lead(said: [Token], from: Int, to: Int, lead: Lead) {
   if from < to { marks_keep_lead(said, from, to - 1, lead) }
 }
 
+proof fn corrects_nothing(said: [Token], speech: Int, at: Int, nearness: Correction) {
+  require not suspects.is_correcting(said, at - 1), at <= said.size
+  decreases at - speech
+  claim correction_before(said, speech, at, nearness) is :absent
+
+  if at > speech and not suspects.is_in_number(said, at - 1) {
+    corrects_nothing(said, speech, at - 1, nearness)
+    corrects_nothing(said, speech, at - 1, :earlier)
+  }
+}
+
 // All the numbers before `stop`, which is in none of them, may be passed over.
 proof fn passes_numbers(said: [Token], speech: Int, at: Int, lead: Lead, stop: Int) {
   require is_between_numbers(said, at, lead), at <= stop, are_tokens(said)
@@ -151,6 +162,7 @@ proof fn passes_numbers(said: [Token], speech: Int, at: Int, lead: Lead, stop: I
   token = token_in(said, at)
   if tokens.is_in_number(token) {
     unsuspected_number(said, at, Number { lead }, 0, stop)
+    corrects_nothing(said, speech, at, :just_before)
     end = number_from(said, at, Number { lead }).1
     passes_numbers(said, speech, end, :other, stop)
     leads_join(said, at, end, stop, lead)
@@ -295,6 +307,8 @@ proof fn usual_number_is_right(said: [Token], at: Int, number: Number) {
 
   require tokens.is_in_number(token_in(said, at)), not number.is_garbled, not number.has_unit
   require number.before == Digits {},
+    not number.is_typed,
+    number.correction is :absent,
     are_digits(said, at, number.whole),
     is_plain_ending(token_in(said, end), token_in(said, end + 1))
   require if number.fraction is some(fraction) {
@@ -332,7 +346,7 @@ pub proof fn numbers_stay_in_line(
   at: Int,
   lead: Lead,
 ) {
-  require is_line_at(said, start, line), 0 <= at <= line.size
+  require is_line_at(said, start, line), 0 <= speech <= at <= line.size
   decreases line.size - at
   claim numbers_from(said, start + speech, start + at, lead) == numbers_from(line, speech, at, lead)
 
@@ -341,6 +355,7 @@ pub proof fn numbers_stay_in_line(
   if tokens.is_in_number(token) {
     number_stays_in_line(said, start, line, at, Number { lead })
     digits_stay_in_line(said, start, line, at, Digits {})
+    correction_stays_in_line(said, start, line, speech, at, :just_before)
     numbers_stay_in_line(
       said,
       start,
@@ -376,6 +391,25 @@ proof fn digits_stay_in_line(said: [Token], start: Int, line: [Token], at: Int, 
 
   seen = look_back(so_far, token_in(line, at - 1)).0
   if at > 0 { digits_stay_in_line(said, start, line, at - 1, seen) }
+}
+
+proof fn correction_stays_in_line(
+  said: [Token],
+  start: Int,
+  line: [Token],
+  speech: Int,
+  at: Int,
+  nearness: Correction,
+) {
+  require is_line_at(said, start, line), 0 <= speech, at <= line.size
+  decreases at
+  claim correction_before(said, start + speech, start + at, nearness)
+    == correction_before(line, speech, at, nearness)
+
+  if at > speech {
+    correction_stays_in_line(said, start, line, speech, at - 1, nearness)
+    correction_stays_in_line(said, start, line, speech, at - 1, :earlier)
+  }
 }
 
 proof fn gap_stays_in_line(said: [Token], start: Int, line: [Token], at: Int) {

@@ -263,6 +263,8 @@ proof fn key_of_nonletter(text: [u8], at: Int) {
 
   if tokens.nonletter_at(text, at) is some(token) {
     prove key_at(text, at) == nonletter_key(token)
+    prove check.has_passed
+    prove nonletters.has(token)
     prove token_of_key(nonletter_key(token)) == token
   }
 }

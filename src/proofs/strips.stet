@@ -13,7 +13,8 @@ proof fn finds_starts(
   require last_flag is 0 | 0x80, marks_letters(letters, text, at)
   require carry == u64(is_letter_at(text, at - 1))
   require every k in 0..block_size {
-    has_bit(nonspaces, k) == (code_in(text, at + k, last_flag) != last_flag)
+    has_bit(nonspaces, k)
+      == (code_in(text, at + k, last_flag) != last_flag or tokens.byte_at(text, at + k) == '.')
   }
 
   claim marks_starts(starts, text, at)
@@ -26,7 +27,7 @@ proof fn finds_starts(
 
 proof fn only_spaces_are_zero(text: [u8], at: Int, last_flag: u8) {
   require last_flag is 0 | 0x80
-  claim (code_in(text, at, last_flag) != last_flag)
+  claim (code_in(text, at, last_flag) != last_flag or tokens.byte_at(text, at) == '.')
     == (is_letter_at(text, at) or nonletter_at(text, at) is not none)
 }
 

@@ -3,13 +3,26 @@ part of suspects
 
 spec fn ends_line(said: [Token], at: Int) -> Bool { padded_token(said, at) == tokens.line_end }
 
+spec fn is_blank_so_far(said: [Token], at: Int) -> Bool {
+  decreases at + 1
+  claim if -1 <= at < said.size {
+    result == lines.is_blank(said, lines.line_start(said, at + 1), at + 1)
+  }
+
+  ends_line(said, at)
+    or (at >= 0 and tokens.is_punctuation(padded_token(said, at)) and is_blank_so_far(said, at - 1))
+}
+
 spec fn describes(bits: Bits, said: [Token], at: Int) -> Bool {
   (every k in 0..block_size { has_bit(bits.line_ends, k) == ends_line(said, at + k) })
     and (every k in 0..block_size {
-      has_bit(bits.blank_lines, k) == (ends_line(said, at + k) and ends_line(said, at + k - 1))
+      has_bit(bits.blank_lines, k)
+        == (ends_line(said, at + k) and is_blank_so_far(said, at + k - 1))
     })
     and (every k in 0..block_size { has_bit(bits.in_number, k) == is_in_number(said, at + k) })
     and (every k in 0..block_size { has_bit(bits.third_in_number, k) == is_third(said, at + k) })
+    and has_bit(bits.blank_so_far, 63) == is_blank_so_far(said, at + 63)
+    and has_bit(bits.correcting, 63) == is_correcting(said, at + 63)
     and has_bit(bits.announcing, 63) == is_announcing(said, at + 63)
     and has_bit(bits.dismissing, 63) == is_dismissing(said, at + 63)
 }
@@ -102,7 +115,8 @@ proof fn marks_announcing(
     token = padded_token(said, at + k)
     has_bit(seeds, k) == (token == tokens.handoff)
       and has_bit(through, k)
-        == (token >= tokens.numeral or token is tokens.link | tokens.hesitation | tokens.mark)
+        == (token >= tokens.numeral
+          or token is tokens.link | tokens.hesitation | tokens.mark | tokens.correction)
   }
 
   claim every k in 0..block_size { has_bit(bits, k) == is_announcing(said, at + k) }
@@ -127,4 +141,34 @@ proof fn marks_dismissing(
   }
 
   claim every k in 0..block_size { has_bit(bits, k) == is_dismissing(said, at + k) }
+}
+
+proof fn marks_correcting(
+  bits: u64,
+  seeds: u64,
+  through: u64,
+  before: Bits,
+  said: [Token],
+  at: Int,
+) {
+  require at >= 0, is_extension(bits, seeds, through, before.correcting)
+  require has_bit(before.correcting, 63) == is_correcting(said, at - 1)
+  require every k in 0..block_size {
+    token = padded_token(said, at + k)
+    has_bit(seeds, k) == (token == tokens.correction)
+      and has_bit(through, k) == not (tokens.is_in_number(token) or token == tokens.correction)
+  }
+
+  claim every k in 0..block_size { has_bit(bits, k) == is_correcting(said, at + k) }
+}
+
+proof fn marks_blank(bits: u64, seeds: u64, through: u64, before: Bits, said: [Token], at: Int) {
+  require at >= 0, is_extension(bits, seeds, through, before.blank_so_far)
+  require has_bit(before.blank_so_far, 63) == is_blank_so_far(said, at - 1)
+  require every k in 0..block_size {
+    has_bit(seeds, k) == ends_line(said, at + k)
+      and has_bit(through, k) == tokens.is_punctuation(padded_token(said, at + k))
+  }
+
+  claim every k in 0..block_size { has_bit(bits, k) == is_blank_so_far(said, at + k) }
 }

@@ -166,10 +166,12 @@ proof fn reads_line(memory: Memory, said: [Token], start: Int, speaker: Speaker)
     speaker.is_controller,
   )
 
-  require lines.are_lines(said), lines.is_line_start(said, start), start < end
+  require lines.are_lines(said),
+    lines.is_line_start(said, start),
+    not lines.is_blank(said, start, end)
   require is_speaker(speaker, said, start, before.memory.exchange.awaits_readback)
 
-  claim after.memory == heard.memory
+  claim after.memory == model.after_speech(heard).memory
   claim after.found == before.found + model.on_line(heard.findings, lines.count_before(said, start))
 
   line = line_at(said, start)
@@ -195,6 +197,7 @@ proof fn skipping_finds_nothing(heard: Heard, all: [Number], rest: [Number], is_
   claim all.size >= rest.size
     and model.hear_all(after, rest, is_controller) == model.hear_all(heard, all, is_controller)
   claim after.findings == heard.findings and after.memory.exchange == heard.memory.exchange
+  claim after.given == heard.given and after.corrections == heard.corrections
   claim is_controller or after == heard
   claim every other: Figure {
     not is_controller
@@ -221,6 +224,7 @@ proof fn skips_numbers(
 
   claim transcript.is_hearing(said, after.memory, rest, is_controller)
     and after.findings == heard.findings
+  claim after.given == heard.given and after.corrections == heard.corrections
   claim model.hear_all(after, rest, is_controller) == model.hear_all(heard, all, is_controller)
 
   skipping_finds_nothing(heard, all, rest, is_controller)
@@ -268,6 +272,42 @@ proof fn hears_number(
     == model.hear_all(heard, [number] + rest, is_controller)
 }
 
+// Whether it says of the line so far what the model does.
+spec fn is_standing(standing: Standing, heard: Heard) -> Bool {
+  opaque
+
+  standing.has_rival == heard.leaves_two_channels()
+    and (every given in heard.given { given.corrections <= heard.corrections })
+    and if heard.given.last() is some(last) and last.corrections == heard.corrections {
+      standing.latest == last.channel
+    } else {
+      standing.latest is none
+        and every given in heard.given { given.corrections < heard.corrections }
+    }
+}
+
+proof fn keeps_standing(
+  before: Standing,
+  heard: Heard,
+  number: Number,
+  is_controller: Bool,
+  finding: Finding?,
+) {
+  spec next = model.hear(heard, number, is_controller)
+
+  require is_standing(before, heard)
+  require next.findings
+    == if finding is some(known) { heard.findings + [known] } else { heard.findings }
+
+  claim is_standing(with_finding(before, number, finding), next)
+}
+
+spec fn with_finding(before: Standing, number: Number, finding: Finding?) -> Standing {
+  var after = before
+  after.add(number.correction is not :absent, finding)
+  after
+}
+
 proof fn has_heard_all(transcript: Transcript, said: [Token], memory: Memory, is_controller: Bool) {
   require transcript.is_hearing(said, memory, [], is_controller)
   claim transcript.is_hearing(said, memory, [], false)
@@ -281,7 +321,7 @@ proof fn passes_speech(memory: Memory, said: [Token], start: Int, next: Int, spe
   require lines.are_lines(said),
     lines.is_line_start(said, next),
     start == lines.line_start(said, next - 1),
-    start < next - 1
+    not lines.is_blank_line(said, next - 1)
   require suspects.has_no_suspect(said, start, next),
     is_speaker(speaker, said, start, before.memory.exchange.awaits_readback)
 
@@ -326,7 +366,7 @@ proof fn passes_quiet_lines(memory: Memory, said: [Token], from: Int, to: Int) {
   if from == to { return }
   start = lines.line_start(said, to - 1)
   passes_quiet_lines(memory, said, from, start)
-  if start == to - 1 {} else {
+  if not lines.is_blank_line(said, to - 1) {
     awaits_readback = model.read_up_to(memory, said, start).memory.exchange.awaits_readback
     label = model.speaker_of(line_at(said, start), awaits_readback)
     passes_speech(memory, said, start, to, Speaker {
