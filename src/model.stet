@@ -83,6 +83,52 @@ pub proof fn matches_latest_instruction(exchange: [Token]) {
   follows_instructions(exchange, exchange.size)
 }
 
+// Whatever else it says, a line with two different channels and no "correction" leaves nothing to
+// check a readback against, or to borrow from.
+pub proof fn two_channels_leave_none(memory: Memory, line: [Token], a: Channel, b: Channel) {
+  spec heard = read_line(memory, line)
+
+  require a != b, heard.findings.has(:instruction(a)), heard.findings.has(:instruction(b))
+  require not line.has(tokens.correction)
+
+  claim heard.memory.exchange.instructed is none and heard.memory.exchange.latest_full is none
+
+  speaker = speaker_of(line, memory.exchange.awaits_readback)
+  numbers.finds_no_correction(line, speaker.label_size, speaker.label_size, :nothing)
+  spoken = numbers.numbers_of(line, speaker.label_size)
+  keeps_given(before_speech(memory, speaker.is_controller), spoken, speaker.is_controller)
+}
+
+// Wherever it is in the speech, a frequency in numerals gets an unresolved row.
+pub proof fn numerals_get_a_row(memory: Memory, line: [Token], at: Int) {
+  spec speaker = speaker_of(line, memory.exchange.awaits_readback)
+
+  require not line.has(tokens.line_end),
+    at >= speaker.label_size,
+    line.get(at) == tokens.typed_point
+
+  claim read_line(memory, line).findings.has(unresolved(speaker.is_controller))
+
+  numbers.finds_typed_point(line, speaker.label_size, speaker.label_size, :nothing, at)
+  spoken = numbers.numbers_of(line, speaker.label_size)
+  hears_numerals(before_speech(memory, speaker.is_controller), spoken, speaker.is_controller)
+}
+
+// That's its only row, and no instruction that came before a controller's is left to be matched.
+pub proof fn numerals_end_instruction(so_far: Heard, number: Number, is_controller: Bool) {
+  spec after = hear(so_far, number, is_controller)
+
+  require number.is_typed, number.is_garbled
+
+  claim after.findings == so_far.findings + [unresolved(is_controller)]
+  claim after.memory.exchange.latest_full is none
+  claim if is_controller { after.memory.exchange.instructed is none }
+}
+
+spec fn unresolved(is_controller: Bool) -> Finding {
+  if is_controller { :instruction(none) } else { :readback(none, :unchecked) }
+}
+
 // If a controller's number wasn't a frequency, a pilot who repeats it hasn't read back a channel.
 // `rest` is the rest of the controller's line, and `reply` is what pilots have said since.
 pub proof fn repeat_is_no_channel(

@@ -115,3 +115,37 @@ proof fn keeps_other(heard: Heard, spoken: [Number], is_controller: Bool, other:
   if spoken.is_empty() { return }
   keeps_other(hear(heard, spoken[0], is_controller), spoken[1..], is_controller, other)
 }
+
+// Whether there's been no correction, and every channel that's listed counts as given.
+spec fn has_all_given(heard: Heard) -> Bool {
+  heard.corrections == 0
+    and (every given in heard.given { given.corrections == 0 })
+    and every finding in heard.findings {
+      if finding is :instruction(some(channel)) {
+        heard.given.has(Given { channel, corrections: 0 })
+      }
+    }
+}
+
+proof fn keeps_given(heard: Heard, spoken: [Number], is_controller: Bool) {
+  require has_all_given(heard), every number in spoken { number.correction is :absent }
+  decreases spoken.size
+  claim has_all_given(hear_all(heard, spoken, is_controller))
+
+  if spoken.is_empty() { return }
+  keeps_given(hear(heard, spoken[0], is_controller), spoken[1..], is_controller)
+}
+
+proof fn hears_numerals(heard: Heard, spoken: [Number], is_controller: Bool) {
+  require heard.findings.has(unresolved(is_controller))
+    or any number in spoken { number.is_typed and number.is_garbled }
+  decreases spoken.size
+  claim hear_all(heard, spoken, is_controller).findings.has(unresolved(is_controller))
+
+  if spoken.is_empty() { return }
+  if spoken[0].is_typed and spoken[0].is_garbled {
+    numerals_end_instruction(heard, spoken[0], is_controller)
+  }
+
+  hears_numerals(hear(heard, spoken[0], is_controller), spoken[1..], is_controller)
+}

@@ -423,3 +423,59 @@ proof fn gap_stays_in_line(said: [Token], start: Int, line: [Token], at: Int) {
 
   if is_punctuation(token_in(line, at)) { gap_stays_in_line(said, start, line, at + 1) }
 }
+
+pub proof fn finds_no_correction(said: [Token], speech: Int, at: Int, lead: Lead) {
+  require not said.has(tokens.correction)
+  decreases said.size - at
+  claim every number in numbers_from(said, speech, at, lead) { number.correction is :absent }
+
+  token = token_in(said, at)
+  if token == tokens.line_end { return }
+  if tokens.is_in_number(token) {
+    has_no_correction(said, speech, at, :just_before)
+    finds_no_correction(said, speech, number_from(said, at, Number { lead }).1, :other)
+  } else {
+    finds_no_correction(said, speech, at + 1, lead_after(lead, token))
+  }
+}
+
+proof fn has_no_correction(said: [Token], speech: Int, at: Int, nearness: Correction) {
+  require not said.has(tokens.correction)
+  decreases at - speech
+  claim correction_before(said, speech, at, nearness) is :absent
+
+  if at > speech {
+    has_no_correction(said, speech, at - 1, nearness)
+    has_no_correction(said, speech, at - 1, :earlier)
+  }
+}
+
+pub proof fn finds_typed_point(said: [Token], speech: Int, at: Int, lead: Lead, point: Int) {
+  require at <= point, has_no_line_end(said, at, point), token_in(said, point) == tokens.typed_point
+  decreases point - at
+  claim any number in numbers_from(said, speech, at, lead) { number.is_typed and number.is_garbled }
+
+  token = token_in(said, at)
+  if tokens.is_in_number(token) {
+    takes_typed_point(said, at, Number { lead }, point)
+    end = number_from(said, at, Number { lead }).1
+    if end <= point { finds_typed_point(said, speech, end, :other, point) }
+  } else {
+    finds_typed_point(said, speech, at + 1, lead_after(lead, token), point)
+  }
+}
+
+proof fn takes_typed_point(said: [Token], at: Int, so_far: Number, point: Int) {
+  spec read = number_from(said, at, so_far)
+
+  require token_in(said, point) == tokens.typed_point
+  require at <= point or (so_far.is_typed and so_far.is_garbled)
+  decreases said.size - at
+
+  claim read.1 <= point or (read.0.is_typed and read.0.is_garbled)
+
+  next_at = gap_end(said, at + 1)
+  if token_in(said, next_at) != tokens.line_end {
+    takes_typed_point(said, next_at, with_token(so_far, token_in(said, at)), point)
+  }
+}

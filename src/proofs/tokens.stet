@@ -120,3 +120,26 @@ pub proof fn ends_with_line_end(text: [u8]) {
 
   texts_join(text[..text.size - 1], "\n")
 }
+
+// A line's tokens are all punctuation exactly when it has no ASCII letter or numeral.
+pub proof fn blank_has_no_letter_or_numeral(line: [u8]) {
+  require not line.has('\n')
+  claim (every token in tokens_of(line) { is_punctuation(token) })
+    == every byte in line { not (byte.is_letter() or byte.is_digit()) }
+
+  is_blank_from(line, 0)
+}
+
+proof fn is_blank_from(line: [u8], from: Int) {
+  require not line.has('\n'),
+    from >= 0,
+    not is_letter_at(line, from - 1),
+    not is_numeral_at(line, from - 1)
+  decreases line.size - from
+  claim (every token in tokens_between(line, from, line.size) { is_punctuation(token) })
+    == every at in from..line.size { not (is_letter_at(line, at) or is_numeral_at(line, at)) }
+
+  if from >= line.size { return }
+  unfold token_at(line, from)
+  if not (is_letter_at(line, from) or is_numeral_at(line, from)) { is_blank_from(line, from + 1) }
+}
