@@ -86,10 +86,28 @@ with open("exchange.txt", "w") as file:
     file.write("PILOT: two seven zero\n" * 200_000 + "PILOT: point one")
 check("exchange.txt", "1\tinstruction\t118100\t25\t-\n200002\treadback\t118100\t25\tmatched\n")
 
+# Dashes part these exchanges, and in each the last readback must not be matched.
+given = "ATCO: contact tower one one eight point one"
+doubts = [
+    (f"{given}, backup one one eight point two", "PILOT: roger", [(1, "118200\t25")]),
+    (given, "ATC: make that 118.2", [(2, "unresolved\t-")]),
+    (given, "ATC: correction one one eight two", [(2, "unresolved\t-")]),
+    (given, "* * *", []),
+]
+lines, rows = [], []
+for first, second, later in rng.choices(doubts, k=100_000):
+    for n, columns in [(1, "118100\t25"), *later]:
+        rows.append(f"{len(lines) + n}\tinstruction\t{columns}\t-\n")
+    rows.append(f"{len(lines) + 3}\t{row('readback', 118_100, 'unchecked')}\n")
+    lines += [first, second, "DAL9 (to tower): one one eight point one", "-" * rng.randrange(1, 99)]
+with open("doubts.txt", "w") as file:
+    file.write("\n".join(lines))
+check("doubts.txt", "".join(rows))
+
 # The proofs are about the source. This tries the built vector code on odd bytes and near misses.
-words = [word.encode() for digit in DIGITS for word in digit] + [b"controller", b"monitoring"]
+words = [word.encode() for digit in DIGITS for word in digit] + [b"controller", b"correction", b"monitoring"]
 scraps = words + [word[:-1].upper() for word in words] + [bytes([byte]) for byte in range(256)]
-scraps += [b" "] * 200
+scraps += [b" "] * 200 + [b"118", b"118.7", b"."] * 5
 lines = [b"".join(rng.choices(scraps, k=rng.randrange(40))) for _ in range(100_000)]
 with open("odd.txt", "wb") as file:
     file.write(b"\n".join(lines))
