@@ -1,12 +1,7 @@
 # Notes
 
 ## Open questions about the spec
-- **What does a transcript look like?** The spec gives no format. Here each line is one transmission, written `SPEAKER: words`, and a blank line ends an exchange.
-- **How far may a number be snapped?** Only by digits that speech leaves off the end: 121.7 is 121.700, and 121.72 is 121.725. A number is never moved to the nearest channel, so 121.720 is unresolved.
-- **Where does the airband start?** At 118.000 MHz, since the part below that has no voice channels. Its last channel name is 136.990.
-- **May a controller shorten a frequency?** Only to repeat the latest instruction, as in "negative, seven two five". "Contact ground point seven" is unresolved.
-- **Does a pause end the decimals?** Yes, so "decimal seven, two five" is .700, as is "decimal seven" before a word that was misheard. With no pause, "decimal seven one moment" is .710. A frequency with a comma after every digit isn't found.
-- **What if a number could be two things?** Each of these is read one way, and could instead be unresolved. After 121.275, "one two seven five" is 127.5. After 127.500, "two seven five" is 127.275. "Eight zero" after "mach point eight zero" is a readback, and so is "two five left" unless the controller just said that runway.
+- **Is "ATC:118.7" a controller's line?** Not today, since a colon with a numeral just after it doesn't end a label. So it's a pilot's unresolved readback, and the instruction before it can still be matched. Rule 7 would be safer if such a colon ended a label after a word such as "ATC".
 
 ## Rules that must always hold
 1. Every reported frequency is in the airband, and is a 25 kHz channel or an 8.33 kHz channel name.
@@ -19,6 +14,9 @@
 8. Nothing is carried past a line that ends an exchange.
 
 ## Other rules
+- The airband starts at 118.000 MHz, and its last channel name is 136.990.
+- A number is snapped only by digits that speech leaves off the end: 121.7 is 121.700, and 121.72 is 121.725. It's never moved to the nearest channel, so 121.720 is unresolved.
+- Each line is one transmission, written `SPEAKER: words`.
 - A line with no ASCII letter or numeral is blank, and ends the exchange. It still counts in the line numbers. Only a line feed ends a line, so a file with only carriage returns is one line, all of it the first speaker's.
 - A label ends at the line's first colon that has a letter somewhere before it and no numeral just after it, so a time may come first. But in "9:30 AM: ATC:" the label is the time.
 - A label is a controller's if it has a word such as "tower", "ATC" or "ATCO" with no "to", "on", "is" or "now" before it. So "LONDON:" and "PILOT (to tower):" are pilots, and "PILOT calling tower:" is a controller.
@@ -27,14 +25,17 @@
 - A controller's line leaves two channels standing if it gives a different channel before its last one, with no "correction" between the two. Its instructions are listed, but what follows it is read as after an unresolved instruction.
 - A 25 kHz channel doesn't match the 8.33 kHz name on the same carrier: 121.725 isn't 121.730.
 - A pause, which is any of `, . ; : ! ?`, ends a number, except beside the "decimal" of a full frequency, or beside an "uh" in its decimals. Dashes, brackets and other marks don't.
+- A pause ends the decimals, so "decimal seven, two five" is .700, as is "decimal seven" before a word that was misheard. With no pause, "decimal seven one moment" is .710. A frequency with a comma after every digit isn't found.
 - A number with "decimal" or "point" is a frequency, unless it has fewer than three digits before the point and follows a word such as "mach" or has a unit such as "miles". If a frequency runs on from one of those, the two are one unresolved number.
 - Such a number is unresolved if it has too many digits (as when a call sign runs into it), has a word such as "twenty", runs into numerals or a unit, or is shortened and comes straight after an unknown word.
 - In speech, a run of exactly three numerals, then a full stop and a numeral, with no spaces, is a frequency that couldn't be read, and gets one unresolved row. Other numerals, and any in a label, get none. A spoken number runs into numerals only if no mark comes between, so "decimal seven-25" ends at the seven.
 - Digits with no point count only after a word such as "contact" or "tower", or when a pilot says them at the start, after a pause or after "roger". They never count after a word such as "heading", or before a unit. So "London seven two five" is taken for a call sign, and its instruction is listed with no readback.
 - While the exchange's latest instruction is a channel, a controller's spoken number straight after "correction" is an unresolved instruction, if it has no unit and would otherwise get no row. Only pauses, marks and words such as "uh" may come between, and "correction" in a label doesn't count. So a corrected heading sometimes gets a row, and "contact London one eighteen seven" gets none.
 - Digits with no point are a full frequency if there are six, or four or five that start with 118 to 136. Those also count after "contact" and a name, and six digits count after any unknown word.
+- A controller may shorten a frequency only to repeat the latest instruction, as in "negative, seven two five". "Contact ground point seven" is unresolved.
 - A shortened frequency with no point needs three digits, or two if a readback is awaited.
 - Its digits replace the end of the full frequency, either as that was said or as its six-digit name. A reading that repeats the full frequency wins. If the two readings are two other channels, it's unresolved.
+- A number that could be two things is read one way. After 121.275, "one two seven five" is 127.5. After 127.500, "two seven five" is 127.275. "Eight zero" after "mach point eight zero" is a readback, and so is "two five left" unless the controller just said that runway.
 - A frequency is unresolved if digits before a pause could be its start, as in "London one two two, decimal seven two five". It stands if they follow a word such as "heading", if they make it the same full frequency, or if a pilot repeats them from the controller's latest line.
 - The most recent full frequency may be a pilot's wrong one, or may not be a channel. After a frequency that couldn't be read, or a controller's unresolved shortened one, there's none to borrow from.
 - A pilot's digits that repeat another number in the controller's latest line, such as the call sign or a Mach number, aren't a readback. The point has to be repeated too. If they also fit the instruction, they're unresolved.

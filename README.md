@@ -36,6 +36,14 @@ The columns are separated by tabs. For an 8.33 kHz channel, `khz` is its name an
 
 The file is read in pieces, on all cores, and `-` is standard input. Twenty million lines (1.2 GB) take about 0.5 s and 11 MB on four cores with AVX-512. Set `STET_CORES` to use fewer cores. `--tokenizer search` uses the one-pass word search in place of the hand-written scanner.
 
+### Where a verdict can still be wrong
+
+- **A new frequency is missed, so a readback of the old one is matched.** That happens if it has no point and sounds like a call sign ("contact London one eighteen seven", "correction, make that one one eight seven"), or is in numerals of another form ("118,7", "1187").
+- **The speaker is mistaken.** `LONDON:` is a pilot, and so is `ATC:118.7` with no space, so the old frequency is still matched after them. `PILOT calling tower:` is a controller, so that readback is listed as an instruction.
+- **The digits are read another way than they were meant.** A pause ends the decimals, so "decimal seven, two five" matches .700. After 121.275, "one two seven five" is 127.5, and is mismatched.
+- **"Correction" was about something else.** Between two channels in a line, it always makes the later one the instruction, even if that's a fallback.
+- **Exchanges run together.** A separator with a letter or a numeral, such as `- 2 -`, doesn't end one, so a readback can borrow from the one before.
+
 ## Timing the tokenizers
 
     $ out/readbacks time test/sample.txt
@@ -43,8 +51,8 @@ The file is read in pieces, on all cores, and `-` is standard input. Twenty mill
 For each file that you name, this checks that the tokenizers agree on every line, and times them. The tokens that it counts are the known words. "A call" is one core's time for a pass over the whole file: the file's pieces are timed on all cores, six times each, and their times are added up. Two million lines take about 0.25 s, and it printed:
 
               a call     best  spread  rounds       rate  against search
-    scanner  57.6 ms  57.3 ms    0.7%       6  2.02 GB/s  1.58x faster
-    search   91.7 ms  90.8 ms    1.1%       6  1.27 GB/s
+    scanner  64.2 ms  63.5 ms    1.2%       6  1.81 GB/s  1.48x faster
+    search   95.4 ms  94.5 ms    1.0%       6  1.22 GB/s
 
 The exit code is 0 whatever the readbacks were, 1 if the tokenizers disagree, and 2 for a wrong option, or input or output that fails.
 
@@ -56,9 +64,11 @@ The exit code is 0 whatever the readbacks were, 1 if the tokenizers disagree, an
 - Snapping changes no digit that was said. It accepts every channel's name, with or without trailing zeros, and a 25 kHz channel without its final 5. It accepts nothing else.
 - When a number is taken for a frequency, that has all of the number's digits and no others. A garbled number is never resolved.
 - A resolved shortened readback has the pilot's digits, and takes every digit before them from the most recent full frequency that was recognized.
-- A readback is matched exactly when it's the channel of the latest instruction that's listed in its exchange.
+- A readback is matched exactly when it's the channel of the latest instruction that's listed in its exchange, unless that instruction's line left two different channels standing. Then it's unchecked.
+- A line that's listed with two different channels, and has no "correction", leaves nothing to check a readback against or to borrow from.
+- A frequency in numerals, anywhere after a line's label, gets an unresolved row. If the line is taken for a controller's, no instruction before it is matched afterward.
 - A pilot who repeats another number from the controller's latest line, such as a heading or a Mach number, isn't listed as reading back a channel. This is only for the same digits, with the same point or none.
-- Nothing is carried past a blank line, wherever it is. What follows one is read as if the transcript began there.
+- A line is blank exactly when it has no ASCII letter or numeral. Nothing is carried past one, wherever it is. What follows one is read as if the transcript began there.
 - Both tokenizers return on every text, with the same tokens. A line's tokens don't depend on the lines around it.
 
 **That they hold of the rows that are printed**
@@ -72,12 +82,12 @@ src/model.stet reads every number of every line, in order. The program's shortcu
 
 **Where the proofs stop**
 
-- They don't show that a frequency is *recognized*. The model has the program's rules of thumb, and shares its vocabulary and its functions for joining words into numbers and for telling frequencies from call signs. A frequency that those miss, or cut in the wrong place, is misread by both. So a row can say `matched` when the readback was wrong, and NOTES.md lists the known cases.
+- They don't show that a frequency is *recognized*. The model has the program's rules of thumb, and shares its vocabulary and its functions for joining words into numbers and for telling frequencies from call signs. A frequency that those miss, or cut in the wrong place, is misread by both. So a row can say `matched` when the readback was wrong, as "Where a verdict can still be wrong" describes.
 - Apart from the tokenizers, they're about runs that finish. Some indexes and counts are checked at run time, and a failure there would stop the program.
 - How the tokenizers' tables are made isn't proved. The compiler checks each table against the vocabulary, and `stet prove` fails if one is wrong.
 
 ## What's only tested
 
-- Recognizing frequencies and speakers, and noticing that a pause has cut off a frequency's first digits. These are rules of thumb, and were tried only on made-up transcripts.
+- Recognizing spoken frequencies, speakers and what a "correction" applies to, and noticing that a pause has cut off a frequency's first digits. These are rules of thumb, and were tried only on made-up transcripts.
 - That every piece of the input is handed on once and in order (`pieces.fold`), including a stream's last line, and that the header is printed first. Generated transcripts are compared with the rows of src/plain.tests, and two million lines go through the built program.
 - The `time` command, the options, the exit codes and the refusal of a NUL byte. Both tokenizers start from the same code, so the comparison that `time` makes can't see a slip there. The proof does cover that code.
