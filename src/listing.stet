@@ -65,8 +65,6 @@ fn first_blank_line(said: [Token]) -> Size? {
 
   var start: Size = 0
   loop {
-    invariant lines.is_line_start(said, start)
-
     line = said[start..][..try said[start..].find(tokens.line_end)]
     if line.all(tokens.is_punctuation) { return start }
     start += line.size + 1

@@ -233,9 +233,6 @@ inline fn read_correction_before(said: [Token], speech: Size, start: Size) -> Co
 
   var nearness = Correction.just_before
   for at in reverse speech..start {
-    invariant correction_before(said, speech, at, nearness)
-      == correction_before(said, speech, start, :just_before)
-
     if tokens.is_in_number(said[at]) { break }
     if said[at] == tokens.correction { return nearness }
     if not (is_punctuation(said[at]) or said[at] == tokens.hesitation) { nearness = :earlier }

@@ -143,9 +143,5 @@ proof fn hears_numerals(heard: Heard, spoken: [Number], is_controller: Bool) {
   claim hear_all(heard, spoken, is_controller).findings.has(unresolved(is_controller))
 
   if spoken.is_empty() { return }
-  if spoken[0].is_typed and spoken[0].is_garbled {
-    numerals_end_instruction(heard, spoken[0], is_controller)
-  }
-
   hears_numerals(hear(heard, spoken[0], is_controller), spoken[1..], is_controller)
 }

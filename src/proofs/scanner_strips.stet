@@ -240,7 +240,6 @@ proof fn long_word_has_key(codes: [u8], offset: Int, text: [u8], at: Int) {
   spec tail = up_to_last(u64(codes.load_le16(offset + 8)))
   claim up_to_last(with_tail(codes.load_le64(offset), tail)) == key_at(text, at)
 
-  loaded_word_has_bytes(codes, offset)
   flag_ends_token(codes, offset, text, at, 8)
 
   codes_end_at_flag(codes, offset, text, at, 8)

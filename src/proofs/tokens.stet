@@ -140,6 +140,5 @@ proof fn is_blank_from(line: [u8], from: Int) {
     == every at in from..line.size { not (is_letter_at(line, at) or is_numeral_at(line, at)) }
 
   if from >= line.size { return }
-  unfold token_at(line, from)
   if not (is_letter_at(line, from) or is_numeral_at(line, from)) { is_blank_from(line, from + 1) }
 }

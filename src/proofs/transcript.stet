@@ -151,8 +151,6 @@ proof fn ends_line(said: [Token], suspect: Suspect) {
 
   claim lines.count_before(said, end + 1) == suspect.line + 1
     and lines.exchange_start(said, end + 1) == suspect.exchange_start
-
-  lines.counts_lines(said, suspect.line_start, end)
 }
 
 // What the model makes of a line that isn't blank.
