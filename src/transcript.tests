@@ -304,6 +304,24 @@ test "a correction that gets a row isn't taken for a call sign when it's read ba
     == "give 121725, give ?, unchecked 118700"
 }
 
+test "a corrected heading isn't read back as the channel that follows it" (heading: u8) {
+  turn = spoken("{100 + Int(heading)}")
+  channel = sim.one_of(some_channels + ["121.{100 + Int(heading) / 25 * 25}"])
+  line = "ATC: heading two seven zero, correction{each(" ", ", ")}{turn}, radar {spoken(channel)}"
+  found = found_in([handoff, line, "PILOT: {turn}"])
+  given = "give 121725, give ?, give {khz_of(channel)}"
+  fits_both = channel.ends_with("{100 + Int(heading)}")
+  expect found == if fits_both { "{given}, unchecked ?" } else { given }
+}
+
+test "digits that fit both a corrected heading and a later channel are unresolved" {
+  expect found_in([
+    handoff,
+    "ATC: heading two seven zero, correction, two seven five, radar {spoken("121.275")}",
+    "PILOT: two seven five",
+  ]) == "give 121725, give ?, give 121275, unchecked ?"
+}
+
 const correction_gaps: List<Text> = [" ", ", ", ": ", "... ", " - ", " uh ", ", uh, ", " um er "]
 
 test "no number straight after a correction leaves the old channel to be matched" (value: u32) {
