@@ -30,7 +30,7 @@
 - Such a number is unresolved if it has too many digits (as when a call sign runs into it), has a word such as "twenty", runs into numerals or a unit, or is shortened and comes straight after an unknown word.
 - In speech, a run of exactly three numerals, then a full stop and a numeral, with no spaces, is a frequency that couldn't be read, and gets one unresolved row. Other numerals, and any in a label, get none. A spoken number runs into numerals only if no mark comes between, so "decimal seven-25" ends at the seven.
 - Digits with no point count only after a word such as "contact" or "tower", or when a pilot says them at the start, after a pause or after "roger". They never count after a word such as "heading", or before a unit. So "London seven two five" is taken for a call sign, and its instruction is listed with no readback.
-- While the exchange's latest instruction is a channel, a controller's spoken number straight after "correction" is an unresolved instruction, if it has no unit and would otherwise get no row. Only pauses, marks and words such as "uh" may come between, and "correction" in a label doesn't count. So a corrected heading sometimes gets a row, and "contact London one eighteen seven" gets none.
+- While the exchange's latest instruction is a channel, a controller's spoken number straight after "correction" is an unresolved instruction, if it has no unit and would otherwise get no row. Only pauses, marks and words such as "uh" may come between, and "correction" in a label doesn't count. So a corrected heading sometimes gets a row, and "contact London one eighteen seven" gets none. If a later instruction follows in the same line, the corrected number still counts as another number that a pilot may repeat.
 - Digits with no point are a full frequency if there are six, or four or five that start with 118 to 136. Those also count after "contact" and a name, and six digits count after any unknown word.
 - A controller may shorten a frequency only to repeat the latest instruction, as in "negative, seven two five". "Contact ground point seven" is unresolved.
 - A shortened frequency with no point needs three digits, or two if a readback is awaited.

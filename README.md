@@ -67,7 +67,7 @@ The exit code is 0 whatever the readbacks were, 1 if the tokenizers disagree, an
 - A readback is matched exactly when it's the channel of the latest instruction that's listed in its exchange, unless that instruction's line left two different channels standing. Then it's unchecked.
 - A line that's listed with two different channels, and has no "correction", leaves nothing to check a readback against or to borrow from.
 - A frequency in numerals, anywhere after a line's label, gets an unresolved row. If the line is taken for a controller's, no instruction before it is matched afterward.
-- A pilot who repeats another number from the controller's latest line, such as a heading or a Mach number, isn't listed as reading back a channel. This is only for the same digits, with the same point or none.
+- A pilot who repeats another number from the controller's latest line, such as a heading or a Mach number, isn't listed as reading back a channel. This is only for the same digits, with the same point or none, and for a number that got no row. A corrected heading that got one is only tested.
 - A line is blank exactly when it has no ASCII letter or numeral. Nothing is carried past one, wherever it is. What follows one is read as if the transcript began there.
 - Both tokenizers return on every text, with the same tokens. A line's tokens don't depend on the lines around it.
 

@@ -46,6 +46,13 @@ pub fn may_be_cut(number: Number, channel: Channel?) -> Bool {
   }
 }
 
+// Whether a controller's number would be a heading or the like, but for the "correction" before it.
+pub fn is_only_a_correction(number: Number) -> Bool {
+  number.correction is :just_before
+    and not number.is_garbled
+    and as_frequency(number, :controller) is none
+}
+
 spec fn has_digits_of(spoken: Spoken, number: Number) -> Bool {
   whole = number.whole
   match (spoken, number.fraction) {

@@ -194,6 +194,7 @@ pub spec data Heard {
   findings: List<Finding> = [],
   corrections: Int = 0,
   given: List<Given> = [],
+  corrected: Figure? = none,  // The line's latest instruction, if only "correction" made it one.
 }
 
 // A channel that the controller gave, and how many corrections had come before it in the line.
@@ -280,15 +281,37 @@ pub spec fn hear(so_far: Heard, number: Number, is_controller: Bool) -> Heard {
   }
 
   is_other = is_controller and finding is none and not number.is_garbled
+  is_instruction = finding is some(:instruction(_))
+  is_corrected = finding is some(:instruction(none)) and mentions.is_only_a_correction(number)
+
+  // Once another instruction follows it, a corrected number was a heading or the like after all.
+  other: Figure? = if is_other {
+    number.figure()
+  } else if is_instruction {
+    so_far.corrected
+  } else {
+    none
+  }
+
   corrections = so_far.corrections + Int(number.correction is not :absent)
   Heard {
-    memory: Memory { exchange, others: if is_other { others + [number.figure()] } else { others } },
+    memory: Memory {
+      exchange,
+      others: if other is some(figure) { others + [figure] } else { others },
+    },
     findings: if finding is some(found) { so_far.findings + [found] } else { so_far.findings },
     corrections,
     given: if finding is some(:instruction(some(channel))) {
       so_far.given + [Given { channel, corrections }]
     } else {
       so_far.given
+    },
+    corrected: if is_corrected {
+      number.figure()
+    } else if is_instruction {
+      none
+    } else {
+      so_far.corrected
     },
   }
 }

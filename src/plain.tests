@@ -80,7 +80,7 @@ fn Transcript.read_line(edit self, line: [u8], tokens: [Token], edit findings: L
   }
 
   if is_controller { @other_numbers.clear() }
-  var numbers = List<(Size, Number?)>(), given = List<Given>()
+  var numbers = List<(Size, Number?)>(), given = List<Given>(), corrected = List<Figure>()
   each_number(line, from, tokens[first..], (number, start) => numbers.push((start, number)))
   for start in from..line.size {
     if is_typed_at(line, start) { numbers.push((start, none)) }
@@ -96,6 +96,19 @@ fn Transcript.read_line(edit self, line: [u8], tokens: [Token], edit findings: L
     }
 
     if finding is some(found) { findings.push(found) }
+
+    // A number that only "correction" made an instruction is another number if a later one follows.
+    if finding is some(:instruction(channel)) {
+      @other_numbers.extend(corrected)
+      if channel is none
+          and spoken is some(number)
+          and ends_with_correction(line[from..start])
+          and not number.is_garbled
+          and mentions.as_frequency(number, :controller) is none {
+        corrected.push(number.figure())
+      }
+    }
+
     if finding is some(:instruction(some(channel))) { given.push(Given { channel, start }) }
   }
 

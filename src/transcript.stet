@@ -2,6 +2,7 @@
 //
 // It goes from one suspect to the next, and looks at the lines between only as far as it has to.
 import masks
+import ./channels { Channel }
 import ./exchange { Exchange, Finding, Standing }
 import ./lines
 import ./mentions { Voice }
@@ -156,6 +157,7 @@ inline fn Transcript.read_line(
 
   line = suspect.line
   var reader = numbers.Reader.new(speaker.speech_start), standing = Standing {}
+  var corrected: Figure? = none
   spec is_controller = speaker.is_controller
   spec var heard = model.before_speech(model.read_up_to(@memory, said, start).memory, is_controller)
   spec whole = model.hear_all(heard, reader.rest(said), is_controller)
@@ -173,7 +175,7 @@ inline fn Transcript.read_line(
     invariant @is_hearing(said, heard.memory, reader.rest(said), is_controller)
       and @memory == old @memory
     invariant model.hear_all(heard, reader.rest(said), is_controller) == whole
-    invariant is_standing(standing, heard)
+    invariant is_standing(standing, heard) and corrected == heard.corrected
     invariant unpacked(found) == unpacked(old found) + model.on_line(heard.findings, line)
 
     // A suspect may be in the label, or in the number that was just read.
@@ -188,6 +190,10 @@ inline fn Transcript.read_line(
         @hear_controller(number)
       } else {
         @hear_pilot(number, said)
+      }
+
+      if finding is some(:instruction(channel)) {
+        @follow_corrected(edit corrected, number, channel)
       }
 
       proof hears_number(before, self, said, heard, number, rest, is_controller, finding)
@@ -374,6 +380,18 @@ fn Transcript.hear_controller(edit self, number: Number) -> Finding? {
 
   if not number.is_garbled { @other_numbers.add(number.figure()) }
   none
+}
+
+// `corrected` is the line's latest instruction, if only "correction" made it one. Once another
+// instruction follows, it counts as a heading or the like, which a pilot may repeat.
+inline fn Transcript.follow_corrected(
+  edit self,
+  edit corrected: Figure?,
+  number: Number,
+  channel: Channel?,
+) {
+  if corrected.take() is some(other) { @other_numbers.add(other) }
+  if channel is none and mentions.is_only_a_correction(number) { corrected = number.figure() }
 }
 
 fn Transcript.hear_pilot(edit self, number: Number, said: [Token]) -> Finding? {

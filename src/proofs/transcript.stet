@@ -195,7 +195,9 @@ proof fn skipping_finds_nothing(heard: Heard, all: [Number], rest: [Number], is_
   claim all.size >= rest.size
     and model.hear_all(after, rest, is_controller) == model.hear_all(heard, all, is_controller)
   claim after.findings == heard.findings and after.memory.exchange == heard.memory.exchange
-  claim after.given == heard.given and after.corrections == heard.corrections
+  claim after.given == heard.given
+    and after.corrections == heard.corrections
+    and after.corrected == heard.corrected
   claim is_controller or after == heard
   claim every other: Figure {
     not is_controller
@@ -222,7 +224,9 @@ proof fn skips_numbers(
 
   claim transcript.is_hearing(said, after.memory, rest, is_controller)
     and after.findings == heard.findings
-  claim after.given == heard.given and after.corrections == heard.corrections
+  claim after.given == heard.given
+    and after.corrections == heard.corrections
+    and after.corrected == heard.corrected
   claim model.hear_all(after, rest, is_controller) == model.hear_all(heard, all, is_controller)
 
   skipping_finds_nothing(heard, all, rest, is_controller)
@@ -260,7 +264,8 @@ proof fn hears_number(
         or (is_controller
           and finding is none
           and not number.is_garbled
-          and other == number.figure()))
+          and other == number.figure())
+        or (finding is some(:instruction(_)) and heard.corrected == other))
   }
 
   claim after.is_hearing(said, next.memory, rest, is_controller)
