@@ -61,9 +61,7 @@ pub proof fn readings_join(memory: Memory, first: [Token], second: [Token]) {
 
 // Wherever a blank line is, what follows it is read as if the transcript began there.
 pub proof fn nothing_crosses_a_blank_line(memory: Memory, first: [Token], second: [Token]) {
-  require lines.is_line_start(first, first.size),
-    lines.starts_blank_line(second, 0),
-    lines.is_line_start(second, second.size)
+  require lines.is_line_start(first, first.size), lines.starts_blank_line(second, 0)
   claim read(memory, first + second) == read(memory, first).then(read(no_memory(), second))
 
   readings_join(memory, first, second)

@@ -53,7 +53,7 @@ proof fn reads_on(memory: Memory, first: [Token], second: [Token], end: Int) {
 }
 
 proof fn starts_afresh(memory: Memory, said: [Token], end: Int) {
-  require lines.starts_blank_line(said, 0), lines.is_line_start(said, end), 0 < end
+  require lines.starts_blank_line(said, 0), lines.end_of_line(said, 0) < end <= said.size
   decreases end
   claim read_up_to(memory, said, end) == read_up_to(no_memory(), said, end)
 
