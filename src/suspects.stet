@@ -219,16 +219,19 @@ inline fn bits_of(block: [Token], before: Bits, said: ProofOnly<[Token]>, at: Si
   proof marks_correcting(correcting, corrections, ~(in_number | corrections), before, said, at)
   dismissed = shifted(dismissing, before.dismissing, 1) & ~shifted(correcting, before.correcting, 1)
 
-  // Without this step, the proof of the suspects needs the longer search.
-  prove every k in 0..block_size {
-    has_bit(dismissed, k)
-      == (is_dismissing(said, at + k - 1) and not is_correcting(said, at + k - 1))
-  }
-
   after_number = shifted(in_number, before.in_number, 1)
   third_in_number = in_number & after_number & shifted(in_number, before.in_number, 2)
   sixth = third_in_number & shifted(third_in_number, before.third_in_number, 3)
   first = in_number & ~after_number
+
+  // Without this step, the proof of the suspects needs the longer search.
+  prove every k in 0..block_size {
+    has_bit(first, k) == (is_in_number(said, at + k) and not is_in_number(said, at + k - 1))
+      and has_bit(sixth, k) == (is_third(said, at + k) and is_third(said, at + k - 3))
+      and has_bit(dismissed, k)
+        == (is_dismissing(said, at + k - 1) and not is_correcting(said, at + k - 1))
+  }
+
   Bits {
     line_ends,
     blank_so_far,
