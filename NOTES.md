@@ -1,7 +1,7 @@
 # Notes
 
 ## Open questions about the spec
-- **Is "ATC:118.7" a controller's line?** Not today, since a colon with a numeral just after it doesn't end a label. So it's a pilot's unresolved readback, and the instruction before it can still be matched. Rule 7 would be safer if such a colon ended a label after a word such as "ATC".
+None.
 
 ## Rules that must always hold
 1. Every reported frequency is in the airband, and is a 25 kHz channel or an 8.33 kHz channel name.
@@ -12,13 +12,16 @@
 6. No readback is matched or mismatched against a line that left two different channels standing.
 7. No readback is matched against an instruction that came before a controller's frequency in numerals.
 8. Nothing is carried past a line that ends an exchange.
+9. A change is `confirmed` or `corrected` only if the last thing that `list` shows for it is a matched readback of its channel, and `confirmed` only if none of its readbacks was mismatched.
+10. Every instruction and readback that `list` shows belongs to exactly one change, and no change reaches outside its exchange.
+11. A file's totals are exactly the counts of the rows that `changes` prints for it.
 
 ## Other rules
 - The airband starts at 118.000 MHz, and its last channel name is 136.990.
 - A number is snapped only by digits that speech leaves off the end: 121.7 is 121.700, and 121.72 is 121.725. It's never moved to the nearest channel, so 121.720 is unresolved.
 - Each line is one transmission, written `SPEAKER: words`.
 - A line with no ASCII letter or numeral is blank, and ends the exchange. It still counts in the line numbers. Only a line feed ends a line, so a file with only carriage returns is one line, all of it the first speaker's.
-- A label ends at the line's first colon that has a letter somewhere before it and no numeral just after it, so a time may come first. But in "9:30 AM: ATC:" the label is the time.
+- A label ends at the line's first colon that has a letter somewhere before it and no numeral just after it, so a time may come first. But in "9:30 AM: ATC:" the label is the time, and "ATC:118.7" has no label.
 - A label is a controller's if it has a word such as "tower", "ATC" or "ATCO" with no "to", "on", "is" or "now" before it. So "LONDON:" and "PILOT (to tower):" are pilots, and "PILOT calling tower:" is a controller.
 - A line with no label is a controller's if it has a word such as "contact" and no instruction awaits its readback. Otherwise it's a pilot's.
 - Every frequency that a controller says is an instruction, and every one that a pilot says is a readback. If a line gives several, readbacks are checked against the last, unless it left two channels standing.
@@ -39,3 +42,6 @@
 - A frequency is unresolved if digits before a pause could be its start, as in "London one two two, decimal seven two five". It stands if they follow a word such as "heading", if they make it the same full frequency, or if a pilot repeats them from the controller's latest line.
 - The most recent full frequency may be a pilot's wrong one, or may not be a channel. After a frequency that couldn't be read, or a controller's unresolved shortened one, there's none to borrow from.
 - A pilot's digits that repeat another number in the controller's latest line, such as the call sign or a Mach number, aren't a readback. The point has to be repeated too. If they also fit the instruction, they're unresolved.
+- A change ends when the next one begins, or when its exchange or its file ends. `changes` prints its row only then, so a failure leaves out the change that was still open.
+- `totals` stops at the first file that fails, with the message that `list` gives. For a NUL byte, that doesn't name the file.
+- The memory that `changes` and `totals` use doesn't grow with the number of lines, even in one exchange.
