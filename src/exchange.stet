@@ -14,6 +14,10 @@ pub type Verdict = matched | mismatched | unchecked
 // A channel of none means that the number is unresolved.
 pub type Finding = instruction(Channel?) | readback(Channel?, Verdict)
 
+// What frequency changes are made of: a readback, or the one frequency that a controller's whole
+// line gave. `line` is an index among the lines of one piece.
+pub data Event { line: u32, opens_exchange: Bool, finding: Finding }
+
 pub type Exchange {
   // The source of a shortened readback's leading digits. It's forgotten when a later frequency was
   // said whose leading digits are unknown, since a pilot would be repeating that one.
@@ -21,6 +25,7 @@ pub type Exchange {
   // The controller's latest instruction, unless that was unresolved or its line left two channels.
   pub readonly instructed: Channel? = none,
   pub readonly awaits_readback: Bool = false,
+  pub readonly has_finding: Bool = false,
 }
 
 pub fn Exchange.new() -> Exchange {
@@ -42,6 +47,7 @@ pub fn Exchange.instruct(edit self, spoken: Spoken) -> Finding {
   @latest_full = if spoken is :full(said) { said } else { none }
   @instructed = if spoken is :full(said) { snap(said) } else { none }
   @awaits_readback = true
+  @has_finding = true
   :instruction(@instructed)
 }
 
@@ -86,6 +92,7 @@ pub fn Exchange.read_back(edit self, spoken: Spoken) -> Finding {
   }
 
   @awaits_readback = false
+  @has_finding = true
   if channel is none or @instructed is none { return :readback(channel, :unchecked) }
   :readback(channel, if channel == @instructed { :matched } else { :mismatched })
 }

@@ -3,7 +3,7 @@
 // It goes from one suspect to the next, and looks at the lines between only as far as it has to.
 import masks
 import ./channels { Channel }
-import ./exchange { Exchange, Finding, Standing }
+import ./exchange { Event, Exchange, Finding, Standing }
 import ./lines
 import ./mentions { Voice }
 import ./model { Heard, Memory }
@@ -40,7 +40,7 @@ pub spec fn Transcript.is_between_reads(self) -> Bool {
 }
 
 // The findings of some whole lines.
-pub data Batch { found: List<Row>, line_count: Size }
+pub data Batch { found: List<Row>, events: List<Event>?, line_count: Size }
 
 pub spec fn Batch.is_of(self, reading: model.Reading) -> Bool {
   unpacked(@found) == reading.found and @line_count == reading.line_count
@@ -50,8 +50,8 @@ pub spec fn unpacked(found: [Row]) -> [model.Found] {
   found.map(row => model.Found { line: row.line, finding: row.finding })
 }
 
-// Reads the tokens of some whole lines.
-pub simd fn Transcript.read(edit self, said: [Token]) -> Batch {
+// Reads the tokens of some whole lines. Keeping the events would slow a listing down by about 5%.
+pub simd fn Transcript.read(edit self, said: [Token], keeps_events: Bool = false) -> Batch {
   require said.is_empty() or said.last() == tokens.line_end
   proved require tokens.are_tokens(said), @is_between_reads()
 
@@ -64,7 +64,8 @@ pub simd fn Transcript.read(edit self, said: [Token]) -> Batch {
     @exchange.latest_full is none and @exchange.instructed is none
   }
 
-  var cursor = Cursor.new(said), found = List<Row>(), next_line = 0, exchange_start = 0
+  var cursor = Cursor.new(said), next_line = 0, exchange_start = 0
+  var found = List<Row>(), events: List<Event>? = if keeps_events { List<Event>() } else { none }
   var suspect = cursor.next(said)
   spec var done = 0
   proof starts_reading(self, said)
@@ -80,7 +81,7 @@ pub simd fn Transcript.read(edit self, said: [Token]) -> Batch {
     (next_line, exchange_start) = (suspect.line + 1, suspect.exchange_start)
     proof ends_line(said, suspect)
     spec done = lines.end_of_line(said, suspect.line_start) + 1
-    @read_line(said, speaker, edit cursor, edit suspect, edit found)
+    @read_line(said, speaker, edit cursor, edit suspect, edit found, edit events)
   }
 
   @pass_lines(said, next_line, suspect, proof_only(done))
@@ -88,7 +89,7 @@ pub simd fn Transcript.read(edit self, said: [Token]) -> Batch {
   @read_other_numbers(said)
   proof ends_reading(unread, self, said)
   @memory = proof_only(model.read(@memory, said).memory)
-  Batch { found, line_count: suspect.line }
+  Batch { found, events, line_count: suspect.line }
 }
 
 // Ends the exchange if the suspect is in a later one than the lines before `done`.
@@ -143,6 +144,7 @@ inline fn Transcript.read_line(
   edit cursor: Cursor,
   edit suspect: Suspect,
   edit found: List<Row>,
+  edit events: List<Event>?,
 ) {
   spec start = (old suspect).line_start
   spec end = lines.end_of_line(said, start)
@@ -156,6 +158,7 @@ inline fn Transcript.read_line(
   claim unpacked(found) == model.read_up_to(@memory, said, end + 1).found
 
   line = suspect.line
+  (rows_before, is_first_line) = (found.size, not @exchange.has_finding)
   var reader = numbers.Reader.new(speaker.speech_start), standing = Standing {}
   var corrected: Figure? = none
   spec is_controller = speaker.is_controller
@@ -186,6 +189,7 @@ inline fn Transcript.read_line(
       proof skips_numbers(self, said, heard, all, [number] + rest, is_controller)
       spec heard = after_skipping(heard, all, [number] + rest, is_controller)
       spec before = self
+      opens_exchange = not @exchange.has_finding
       finding = if speaker.is_controller {
         @hear_controller(number)
       } else {
@@ -200,7 +204,12 @@ inline fn Transcript.read_line(
       proof keeps_standing(standing, heard, number, is_controller, finding)
       spec heard = model.hear(heard, number, is_controller)
       standing.add(number.correction is not :absent, finding)
-      if finding is some(known) { found.push(Row.of(line, known)) }
+      if finding is some(known) {
+        found.push(Row.of(line, known))
+        if edit events is some(kept) and not speaker.is_controller {
+          kept.push(Event { line: u32(line), opens_exchange, finding: known })
+        }
+      }
     }
 
     suspect = cursor.next(said)
@@ -213,6 +222,10 @@ inline fn Transcript.read_line(
 
   // The words don't say which of two channels the pilot has to read back.
   if standing.has_rival { _ = @exchange.instruct(:garbled) }
+  if edit events is some(kept) and speaker.is_controller and found.size > rows_before {
+    given: Finding = :instruction(@exchange.instructed)
+    kept.push(Event { line: u32(line), opens_exchange: is_first_line, finding: given })
+  }
 }
 
 // Takes account of the lines from `first_line` up to the suspect's. They have no frequencies, so

@@ -336,3 +336,47 @@ test "no number straight after a correction leaves the old channel to be matched
   expect found.count("give") == 2
   expect found == "give 121725, give 121725, matched 121725" or not found.contains(" matched")
 }
+
+// Describes each event as its line's index, its verdict or "give", and its kilohertz. A bar comes
+// before one that opens an exchange. The lines are read `at_once` at a time.
+fn events_in(spoken: [Str], at_once: Size) -> Text {
+  var transcript = Transcript.new(), described = List<Text>(), first_line = 0
+  for some_lines in spoken.chunks(at_once) {
+    said = tokens.plain_tokens(some_lines.map(line => "{line}\n").join(""))
+    for event in transcript.read(said, keeps_events: true).events else panic("they were kept") {
+      (kind, channel) = match event.finding {
+        :instruction(channel) => ("give", channel)
+        :readback(channel, verdict) => (verdict.name, channel)
+      }
+
+      bar = if event.opens_exchange { "| " } else { "" }
+      khz = channel.map(known => "{known.khz}") else "?"
+      described.push("{bar}{first_line + event.line} {kind} {khz}")
+    }
+
+    first_line += some_lines.size
+  }
+
+  described.join(", ")
+}
+
+test "a controller's line is one event, and so is each readback" {
+  spoken = [
+    "{handoff}, correction, one one eight point five",
+    "PILOT: point seven, sorry, point five",
+    "ATC: good day",
+    "{handoff}, backup one one eight point five",
+    "{handoff}, or 118.5",
+    "ATC: 118.5, I mean one one eight point five",
+  ]
+
+  expect events_in(spoken, each(1, 6))
+    == "| 0 give 118500, 1 mismatched 118700, 1 matched 118500, 3 give ?, 4 give ?, 5 give 118500"
+}
+
+test "an exchange's first event opens it, wherever the lines are cut" {
+  spoken = ["PILOT: 118.7, 118.7", handoff, "", "-", "ATC: hello", handoff, handoff, "", "x 118.7"]
+  expect events_in(spoken, each(1..=9))
+    == "| 0 unchecked ?, 0 unchecked ?, 1 give 121725, | 5 give 121725, 6 give 121725, "
+      + "| 8 unchecked ?"
+}
