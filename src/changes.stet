@@ -1,0 +1,112 @@
+// Gathers instructions and readbacks into frequency changes, and says how each one ended.
+import ./channels { Channel }
+import ./exchange { Event, Finding, Verdict }
+
+// These are in the order of the totals' columns.
+pub type Outcome = confirmed | corrected | uncorrected | unanswered | unchecked | unprompted
+
+pub fn Outcome.is_problem(self) -> Bool { self is not :confirmed | :corrected }
+
+pub data Change {
+  first_line: Size,
+  last_line: Size,
+  channel: Channel?,  // None means that it's unresolved.
+  given: Size,        // How many of the controller's lines gave it.
+  readbacks: Size,
+  wrong: Channel?,  // The latest readback that was mismatched.
+  outcome: Outcome,
+}
+
+// The exchange's latest change, which more lines may still join.
+type OpenChange {
+  first_line: Size,
+  last_line: Size,
+  channel: Channel?,
+  given: Size = 0,
+  readbacks: Size = 0,
+  wrong: Channel? = none,
+  verdict: Verdict? = none,   // That of the latest readback.
+  is_answered: Bool = false,  // A readback follows the last line that gave it.
+}
+
+// Whether a finding later in the same exchange belongs to this change.
+fn OpenChange.takes(self, finding: Finding) -> Bool {
+  match finding {
+    :instruction(channel) =>
+      channel is not none and channel == @channel and @verdict is not some(:matched)
+    :readback(_, _) => true
+  }
+}
+
+fn OpenChange.add(edit self, line: Size, finding: Finding) {
+  @last_line = line
+  @is_answered = finding is :readback(_, _)
+  match finding {
+    :instruction(_) => @given += 1
+    :readback(channel, verdict) => {
+      @readbacks += 1
+      @verdict = verdict
+      if verdict is :mismatched { @wrong = channel }
+    }
+  }
+}
+
+// If the exchange's next change is unresolved, the controller may have said this one again.
+fn OpenChange.outcome(self, is_next_unresolved: Bool) -> Outcome {
+  if @given == 0 { return :unprompted }
+  if @channel is none { return :unchecked }
+  if not @is_answered {
+    return if is_next_unresolved { :unchecked } else { :unanswered }
+  }
+
+  match @verdict {
+    some(:matched) => if @wrong is none { :confirmed } else { :corrected }
+    some(:mismatched) => if is_next_unresolved { :unchecked } else { :uncorrected }
+    some(:unchecked) | none => :unchecked
+  }
+}
+
+fn OpenChange.close(self, is_next_unresolved: Bool) -> Change {
+  Change {
+    first_line: @first_line,
+    last_line: @last_line,
+    channel: @channel,
+    given: @given,
+    readbacks: @readbacks,
+    wrong: @wrong,
+    outcome: @outcome(is_next_unresolved),
+  }
+}
+
+// Only the latest change is kept open, so a long exchange takes no more memory than a short one.
+pub type Tracker {
+  open: OpenChange? = none,
+  pub readonly ended: List<Change> = [],  // Those that have ended since the last `clear`.
+}
+
+pub fn Tracker.new() -> Tracker { Tracker {} }
+
+pub fn Tracker.clear(edit self) { @ended.clear() }
+
+// `first_line` is the number of the line whose index is 0.
+pub fn Tracker.add(edit self, events: [Event], first_line: Size) {
+  for event in events {
+    @add_event(first_line + event.line, event.opens_exchange, event.finding)
+  }
+}
+
+fn Tracker.add_event(edit self, line: Size, opens_exchange: Bool, finding: Finding) {
+  if edit @open is some(change) {
+    if not opens_exchange and change.takes(finding) { return change.add(line, finding) }
+    @ended.push(change.close(not opens_exchange and finding is :instruction(none)))
+  }
+
+  channel = if finding is :instruction(given) { given } else { none }
+  var next = OpenChange { first_line: line, last_line: line, channel }
+  next.add(line, finding)
+  @open = next
+}
+
+pub fn Tracker.end_exchange(edit self) {
+  if @open.take() is some(change) { @ended.push(change.close(is_next_unresolved: false)) }
+}
