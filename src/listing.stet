@@ -1,7 +1,9 @@
-// Turns a transcript's lines into tab-separated rows, one for each instruction and readback.
+// Turns a transcript's lines into tab-separated rows, one for each instruction and readback, or
+// into frequency changes.
 //
 // Nothing is carried past a blank line. So all that follows the first blank line in a piece of the
 // transcript can be read by itself, on any core, and only what precedes it has to wait its turn.
+import ./changes { Change, Tracker }
 import ./lines
 import ./model
 import ./rows
@@ -38,8 +40,8 @@ pub type Part {
 
 type Rest { batch: Batch, transcript: Transcript }
 
-// Reads some whole lines.
-pub fn Part.of(piece: [u8], tokenizer: Tokenizer) -> Part {
+// Reads some whole lines. A `ChangeListing` needs their events.
+pub fn Part.of(piece: [u8], tokenizer: Tokenizer, keeps_events: Bool = false) -> Part {
   claim result.text == with_line_end(piece)
 
   var said = List<Token>()
@@ -55,7 +57,7 @@ pub fn Part.of(piece: [u8], tokenizer: Tokenizer) -> Part {
   blank = first_blank_line(said)
     else return Part { opening: said, rest: none, text: proof_only(text) }
   var transcript = Transcript.new()
-  batch = transcript.read(said[blank..])
+  batch = transcript.read(said[blank..], keeps_events)
   Part { opening: copy said[..blank], rest: Rest { batch, transcript }, text: proof_only(text) }
 }
 
@@ -114,3 +116,40 @@ fn add_rows(edit writer: rows.Writer, edit line_count: Size, batch: Batch) {
 
 // The rows of the part that was added last.
 pub fn Listing.latest_rows(self) -> [u8] { @writer.text() }
+
+pub type ChangeListing {
+  transcript: Transcript = Transcript.new(),
+  line_count: Size = 0,
+  tracker: Tracker = Tracker.new(),
+}
+
+pub fn ChangeListing.new() -> ChangeListing { ChangeListing {} }
+
+// Finishes reading the transcript's next part.
+pub fn ChangeListing.add(edit self, take part: Part) {
+  @tracker.clear()
+  opening = @transcript.read(part.opening, keeps_events: true)
+  add_events(edit @tracker, edit @line_count, opening)
+  if take part.rest is some(rest) {
+    add_events(edit @tracker, edit @line_count, rest.batch)
+    @transcript = take rest.transcript
+  }
+
+  // A live transcript's change shouldn't wait for the next exchange to begin.
+  if not @transcript.has_finding() { @tracker.end_exchange() }
+}
+
+fn add_events(edit tracker: Tracker, edit line_count: Size, batch: Batch) {
+  events = batch.events else panic("the part was read with its events")
+  tracker.add(events, first_line: line_count + 1)
+  line_count += batch.line_count
+}
+
+// The transcript's end ends its last exchange.
+pub fn ChangeListing.finish(edit self) {
+  @tracker.clear()
+  @tracker.end_exchange()
+}
+
+// The changes that the latest call of `add` or `finish` ended.
+pub fn ChangeListing.latest_changes(self) -> [Change] { @tracker.ended }

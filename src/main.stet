@@ -2,15 +2,18 @@
 import cli
 import io
 import printf
-import ./listing { Listing, Part, Tokenizer, rows_for }
+import ./changes { Change }
+import ./listing { ChangeListing, Listing, Part, Tokenizer, rows_for }
 import ./pieces
 import ./race { Lap, Race }
+import ./reports
 import ./rows
 
 // Finds the frequency changes in transcripts of pilots and controllers.
 type Command =
-  | list(file: cli.FileOrDash, ListOptions)  // list each instruction and readback
-  | time(files: Files)                       // time the two tokenizers on each file
+  | list(file: cli.FileOrDash, ListOptions)        // list each instruction and readback
+  | changes(file: cli.FileOrDash, ChangesOptions)  // say how each frequency change ended
+  | time(files: Files)                             // time the two tokenizers on each file
 
 type Files = List<cli.FileOrDash> where it.size > 0
 
@@ -18,7 +21,13 @@ data ListOptions {
   tokenizer: Tokenizer = :scanner,  // how to find the spoken words
 }
 
+data ChangesOptions {
+  tokenizer: Tokenizer = :scanner,  // how to find the spoken words
+  problems: Bool,                   // leave out the confirmed and corrected changes
+}
+
 Command is cli.Cli
+ChangesOptions is cli.Cli { tokenizer as "--tokenizer", problems as "--problems" }
 ListOptions is cli.Cli { tokenizer as "--tokenizer" }
 
 fn list(file: cli.FileOrDash, tokenizer: Tokenizer) {
@@ -30,9 +39,9 @@ fn list(file: cli.FileOrDash, tokenizer: Tokenizer) {
 // No word would be found in such a file, so it would seem to have no frequency changes.
 type NotPlainText {}
 
-fn read_part(lines: [u8], tokenizer: Tokenizer) -> Part {
+fn read_part(lines: [u8], tokenizer: Tokenizer, keeps_events: Bool = false) -> Part {
   if lines.has(0) { fail NotPlainText {} }
-  Part.of(lines, tokenizer)
+  Part.of(lines, tokenizer, keeps_events)
 }
 
 fn print_rows(edit lister: Listing, take part: Part) {
@@ -46,6 +55,28 @@ fn print_rows(edit lister: Listing, take part: Part) {
   if not lister.latest_rows().is_empty() { io.write_stdout(lister.latest_rows()) }
 }
 
+fn list_changes(file: cli.FileOrDash, options: ChangesOptions) {
+  input = pieces.open(file.path())
+  io.write_stdout(reports.changes_header)
+  var lister = pieces.fold(
+    input,
+    ChangeListing.new(),
+    lines => read_part(lines, options.tokenizer, keeps_events: true),
+    (edit so_far, take part) => {
+      so_far.add(part)
+      print_changes(so_far.latest_changes(), options.problems)
+    },
+  )
+
+  lister.finish()
+  print_changes(lister.latest_changes(), options.problems)
+}
+
+fn print_changes(ended: [Change], only_problems: Bool) {
+  text = reports.change_rows(ended, only_problems)
+  if not text.is_empty() { io.write_stdout(text) }
+}
+
 fn time(file: cli.FileOrDash) {
   input = pieces.open(file.path())
   size = input.size()
@@ -56,6 +87,7 @@ fn time(file: cli.FileOrDash) {
 fn run(command: Command) {
   match command {
     :list(file, options) => list(file, options.tokenizer)
+    :changes(file, options) => list_changes(file, options)
     :time(files) => for file in files { time(file) }
   }
 }

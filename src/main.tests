@@ -99,7 +99,7 @@ test "time reports on each file" with scenarios {
 // Lists a transcript with each tokenizer. `expected` has spaces in place of tabs.
 fn expect_rows(transcript: [Str], expected: [Str]) {
   input = transcript.map(line => "{line}\n").join("")
-  stdout = rows.header + expected.map(row => "{row.replace(" ", "\t")}\n").join("")
+  stdout = rows.header + tabbed(expected)
   with_tool(() => {
     for tokenizer in Tokenizer.all {
       expect run_command("list - --tokenizer {tokenizer.name}", input: input)
@@ -305,4 +305,194 @@ test "labels, two channels, a separator, numerals and corrections together" with
       "7 readback 132015 8.33 unchecked",
     ],
   )
+}
+
+fn tabbed(rows: [Str]) -> Text { rows.map(row => "{row.replace(" ", "\t")}\n").join("") }
+
+const changes_header = "line\tlast\tkhz\tspacing\tgiven\treadbacks\twrong\toutcome\n"
+
+// Reads a transcript from a file and from a pipe, with each tokenizer, and with or without its last
+// line feed. `expected` has spaces in place of tabs.
+fn expect_changes(transcript: [Str], expected: [Str], options: Str = "") {
+  input = transcript.join("\n") + each("\n", "")
+  result = CommandResult { stdout: changes_header + tabbed(expected) }
+  with_tool(() => {
+    scenarios.write_file("in.txt", input)
+    expect run_command("changes {options} in.txt") == result
+    expect run_command("changes {options} - --tokenizer search", input: input) == result
+  })
+}
+
+const day: List<Str> = [
+  "ATC: Speedbird four one two, contact London one two one decimal seven two five",
+  "PILOT: seven two five, Speedbird four one two",
+  "",
+  "ATC: Delta niner, contact departure one two four point three",
+  "PILOT: one two four point seven, Delta niner",
+  "ATC: Delta niner, negative, one two four point three",
+  "PILOT: two four point three, Delta niner",
+  "",
+  "ATC: Ryanair six two, contact Scottish one three two decimal zero one zero",
+  "PILOT: one three two decimal one, Ryanair six two",
+  "ATC: Ryanair six two, good day",
+  "",
+  "TOWER: United eight, contact ground one two one point niner",
+  "PILOT: good day, United eight",
+  "",
+  "ATC: Delta niner, contact tower one one eight point seven",
+  "PILOT: eighteen seven, Delta niner",
+]
+
+test "changes says how each one ended" with scenarios {
+  expect_changes(day, [
+    "1 2 121725 25 1 1 - confirmed",
+    "4 7 124300 25 2 2 124700 corrected",
+    "9 10 132010 8.33 1 1 132100 uncorrected",
+    "13 13 121900 25 1 0 - unanswered",
+    "16 17 118700 25 1 1 - unchecked",
+  ])
+}
+
+test "--problems leaves out the confirmed and corrected changes" with scenarios {
+  expect_changes(
+    day,
+    [
+      "9 10 132010 8.33 1 1 132100 uncorrected",
+      "13 13 121900 25 1 0 - unanswered",
+      "16 17 118700 25 1 1 - unchecked",
+    ],
+    "--problems",
+  )
+}
+
+test "a repeat joins its change until that's matched" with scenarios {
+  expect_changes(
+    [
+      "ATC: Delta niner, contact departure one two four point three",
+      "PILOT: say again, Delta niner",
+      "ATC: Delta niner, departure one two four point three, I say again, one two four point three",
+      "PILOT: one two four point three, Delta niner",
+      "ATC: United eight, contact departure one two four point three",
+      "PILOT: so long, United eight",
+      "",
+      "ATC: Delta niner, contact tower one one eight point three",
+      "PILOT: one one eight point five, Delta niner",
+      "ATC: negative, one one eight point three",
+      "PILOT: one one niner point three, Delta niner",
+      "ATC: negative, one one eight point three",
+      "",
+      "ATC: Delta niner, contact tower one one eight point three",
+      "ATC: Delta niner, disregard, contact tower one two zero point five",
+      "PILOT: one two zero point five, Delta niner",
+    ],
+    [
+      "1 4 124300 25 2 1 - confirmed",
+      "5 5 124300 25 1 0 - unanswered",
+      "8 12 118300 25 3 2 119300 unanswered",
+      "14 14 118300 25 1 0 - unanswered",
+      "15 16 120500 25 1 1 - confirmed",
+    ],
+  )
+}
+
+test "a change is unchecked if an unresolved one may have repeated it" with scenarios {
+  expect_changes(
+    [
+      "ATC: Speedbird four one two, contact London one two one decimal seven two five",
+      "PILOT: one two one decimal two seven five, Speedbird four one two",
+      "ATC: negative, one two one decimal seven two five, not one two one decimal two seven five",
+      "PILOT: one two one decimal seven two five, Speedbird four one two",
+      "",
+      "ATC: Delta niner, contact tower one one eight point three",
+      "ATC: make that 118.7",
+      "ATC: I say again, 118.7",
+      "PILOT: 118.7, Delta niner",
+      "",
+      "ATC: Delta niner, contact tower one one eight point three",
+      "PILOT: one one eight point three, Delta niner",
+      "ATC: United eight, contact tower 118.7",
+      "",
+      "ATC: Delta niner, contact tower one one eight point three",
+      "PILOT: one one eight point five, Delta niner",
+      "-----",
+      "ATC: United eight, contact tower 118.7",
+    ],
+    [
+      "1 2 121725 25 1 1 121275 unchecked",
+      "3 4 unresolved - 1 1 - unchecked",
+      "6 6 118300 25 1 0 - unchecked",
+      "7 7 unresolved - 1 0 - unchecked",
+      "8 9 unresolved - 1 1 - unchecked",
+      "11 12 118300 25 1 1 - confirmed",
+      "13 13 unresolved - 1 0 - unchecked",
+      "15 16 118300 25 1 1 118500 uncorrected",
+      "18 18 unresolved - 1 0 - unchecked",
+    ],
+  )
+}
+
+test "the last readback decides" with scenarios {
+  expect_changes(
+    [
+      "ATC: Delta niner, contact London one two one decimal seven, correction, one two seven decimal one",
+      "PILOT: one two one decimal seven, correction, one two seven decimal one, Delta niner",
+      "",
+      "ATC: Delta niner, contact London one two seven decimal one",
+      "PILOT: one two seven decimal one, Delta niner",
+      "PILOT: sorry, one two one decimal seven, Delta niner",
+      "",
+      "ATC: Delta niner, contact London one two seven decimal one",
+      "PILOT: one two one decimal seven, Delta niner",
+      "PILOT: twenty seven point one, Delta niner",
+      "",
+      "ATC: Delta niner, contact London one two seven decimal one",
+      "PILOT: twenty seven one, Delta niner",
+      "ATC: Delta niner, confirm one two seven decimal one",
+      "PILOT: one two seven decimal one, Delta niner",
+    ],
+    [
+      "1 2 127100 25 1 2 121700 corrected",
+      "4 6 127100 25 1 2 121700 uncorrected",
+      "8 10 127100 25 1 2 121700 unchecked",
+      "12 15 127100 25 2 2 - confirmed",
+    ],
+  )
+}
+
+test "no change reaches past a blank line" with scenarios {
+  expect_changes(
+    [
+      "ATC: Delta niner, contact tower one one eight point three",
+      "* * *",
+      "PILOT: one one eight point three, Delta niner",
+      "PILOT: I say again, one one eight point three",
+      "ATC: Delta niner, contact tower one one eight point three",
+      "PILOT: one one eight point three, Delta niner",
+      "",
+      "ATC: United eight, contact tower one one eight point three",
+      "",
+      "ATC: United eight, contact tower one one eight point three",
+    ],
+    [
+      "1 1 118300 25 1 0 - unanswered",
+      "3 4 unresolved - 0 2 - unprompted",
+      "5 6 118300 25 1 1 - confirmed",
+      "8 8 118300 25 1 0 - unanswered",
+      "10 10 118300 25 1 0 - unanswered",
+    ],
+  )
+}
+
+test "changes fails as list does" with scenarios {
+  with_tool(() => {
+    scenarios.write_file("wide.txt", widened(sample, 2, false))
+    expect run_command("changes empty.txt") == CommandResult { stdout: changes_header }
+    expect run_command("changes x") == run_command("list x")
+    expect run_command("changes wide.txt") == CommandResult { ..not_text, stdout: changes_header }
+    expect run_command("changes sample.txt --tokenizer regex").exit_code == 2
+
+    process = start_command("changes sample.txt")
+    process.close_output()
+    expect process.wait_for_exit(1m) == 141
+  })
 }

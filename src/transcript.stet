@@ -32,6 +32,9 @@ pub fn Transcript.new() -> Transcript {
   Transcript {}
 }
 
+// Whether the exchange that's under way has had an instruction or a readback.
+pub fn Transcript.has_finding(self) -> Bool { @exchange.has_finding }
+
 // Whether it remembers just what the model does.
 pub spec fn Transcript.is_between_reads(self) -> Bool {
   @unread_speech is none
