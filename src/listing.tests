@@ -1,7 +1,9 @@
 import sim
 import ./plain
+import ./plain_changes
+import ./reports
 import ./sample_lines { Piece, line_of }
-import ./sample_transcripts { any_transcript }
+import ./sample_transcripts { any_exchanges, any_transcript }
 
 fn listed_in_pieces(tokenizer: Tokenizer, pieces: [List<u8>]) -> Text {
   var lister = Listing.new(), text = ""
@@ -83,4 +85,19 @@ test "generated transcripts give the plain version's rows, however they're cut" 
   lines = text.bytes.split_inclusive('\n')
   pieces = lines.chunks(1 + Sim.below(40)).map(some_lines => concat(some_lines))
   expect listed_in_pieces(each(Tokenizer.all), pieces) == plain.rows_of(text)
+}
+
+test "generated transcripts give the plain version's changes, however they're cut" (size: u8) {
+  text = if each(false, true) { any_transcript(size % 40) } else { any_exchanges(size % 60) }
+  trace(text)
+  tokenizer = sim.one_of(Tokenizer.all)
+  var lister = ChangeListing.new(), ended = List<Change>()
+  for some_lines in text.bytes.split_inclusive('\n').chunks(1 + Sim.below(20)) {
+    lister.add(Part.of(concat(some_lines), tokenizer, keeps_events: true))
+    ended.extend(lister.latest_changes())
+  }
+
+  lister.finish()
+  ended.extend(lister.latest_changes())
+  expect reports.change_rows(ended, only_problems: false) == plain_changes.rows_of(text)
 }

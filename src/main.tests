@@ -1,5 +1,5 @@
 // These tests run the real main on a simulated machine.
-import server/scenarios { CommandResult, run_command, start_command }
+import server/scenarios { CommandResult, becomes_true, run_command, start_command }
 
 const sample: [u8] = embed "../test/sample.txt"
 
@@ -494,5 +494,23 @@ test "changes fails as list does" with scenarios {
     process = start_command("changes sample.txt")
     process.close_output()
     expect process.wait_for_exit(1m) == 141
+  })
+}
+
+test "a change is printed once it has ended, and not if reading fails first" with scenarios {
+  given = "ATC: contact tower one one eight point three\n"
+  ended = changes_header + tabbed(["1 2 118300 25 1 1 - confirmed"])
+  with_tool(() => {
+    process = start_command("changes -")
+    process.type_text("{given}PILOT: point three\n")
+    expect not becomes_true(1s, () => process.stdout() != changes_header and process.stdout() != "")
+    process.type_text(each("\n", given))
+    expect becomes_true(1s, () => process.stdout() == ended)
+
+    process.type_text("{given}PILOT: point five\n")
+    expect process.wait_for_exit(1s) is none
+    process.type_bytes([0, '\n'])
+    expect process.wait_for_exit(1m) == 2
+    expect process.stdout() == ended and process.stderr() == not_text.stderr
   })
 }

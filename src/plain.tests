@@ -9,14 +9,24 @@ import ./words { Kind, vocabulary }
 
 // Returns the rows for a whole transcript, without the header.
 pub fn rows_of(text: [u8]) -> Text {
-  var transcript = Transcript {}, rows = ""
-  for index, line in text.lines() {
-    var findings = List<Finding>()
-    transcript.read_line(line, known_words(line), edit findings)
-    for finding in findings { rows.add(row(index + 1, finding)) }
+  var rows = ""
+  for index, line in lines_of(text) {
+    for finding in line.findings { rows.add(row(index + 1, finding)) }
   }
 
   rows
+}
+
+pub data Line {
+  findings: List<Finding> = [],
+  is_blank: Bool = false,
+  leaves_two_channels: Bool = false,
+}
+
+pub fn lines_of(text: [u8]) -> List<Line> {
+  var transcript = Transcript {}, lines = List<Line>()
+  for line in text.lines() { lines.push(transcript.read_line(line, known_words(line))) }
+  lines
 }
 
 pub fn row(line_number: Int, finding: Finding) -> Text {
@@ -26,7 +36,7 @@ pub fn row(line_number: Int, finding: Finding) -> Text {
   }
 }
 
-fn columns(channel: Channel?) -> Text {
+pub fn columns(channel: Channel?) -> Text {
   known = channel else return "unresolved\t-"
   "{known.khz}\t{if known.khz % 25 == 0 { "25" } else { "8.33" }}"
 }
@@ -62,12 +72,12 @@ type Transcript {
   other_numbers: Set<Figure> = Set(),
 }
 
-// Reads the next line, whose tokens are `tokens`, and adds what it finds to `findings`.
-fn Transcript.read_line(edit self, line: [u8], tokens: [Token], edit findings: List<Finding>) {
+// Reads the next line, whose tokens are `tokens`.
+fn Transcript.read_line(edit self, line: [u8], tokens: [Token]) -> Line {
   if not line.any(byte => byte.is_letter() or byte.is_digit()) {
     @exchange = Exchange.new()
     @other_numbers.clear()
-    return
+    return Line { is_blank: true }
   }
 
   from = label_end(line) else 0
@@ -85,6 +95,8 @@ fn Transcript.read_line(edit self, line: [u8], tokens: [Token], edit findings: L
   for start in from..line.size {
     if is_typed_at(line, start) { numbers.push((start, none)) }
   }
+
+  var findings = List<Finding>()
 
   // A number of none is a frequency in numerals.
   for (start, spoken) in numbers.sorted_by(each => each.0) {
@@ -112,7 +124,9 @@ fn Transcript.read_line(edit self, line: [u8], tokens: [Token], edit findings: L
     if finding is some(:instruction(some(channel))) { given.push(Given { channel, start }) }
   }
 
-  if leaves_two_channels(line, given) { _ = @exchange.instruct(:garbled) }
+  has_two = leaves_two_channels(line, given)
+  if has_two { _ = @exchange.instruct(:garbled) }
+  Line { findings, leaves_two_channels: has_two }
 }
 
 // A controller's channel, and its byte offset in the line.

@@ -84,3 +84,26 @@ fn any_line() -> Text {
 fn any_gap(one_in: Int) -> Text {
   if Sim.below(one_in) == 0 { sim.one_of(gaps) } else { " " }
 }
+
+// With so few frequencies, changes are often repeated, corrected and read back.
+const exchange_lines: List<Text> = [
+  "ATC: contact tower one one eight point one",
+  "ATC: negative, one one eight point one",
+  "ATC: contact tower one one eight point one zero five",
+  "ATC: one one eight point two, correction, one one eight point one",
+  "ATC: one one eight point two, backup one one eight point one",
+  "ATC: make that 118.1",
+  "ATC: good day",
+  "PILOT: one one eight point one",
+  "PILOT: point one",
+  "PILOT: point one zero five",
+  "PILOT: one one eight point three, sorry, one one eight point one",
+  "PILOT: one one eight point four",
+  "PILOT: 118.1",
+  "",
+  "---",
+]
+
+pub fn any_exchanges(line_count: Int) -> Text {
+  List.filled_by(line_count, _ => sim.one_of(exchange_lines)).join("\n")
+}
