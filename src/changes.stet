@@ -110,3 +110,20 @@ fn Tracker.add_event(edit self, line: Size, opens_exchange: Bool, finding: Findi
 pub fn Tracker.end_exchange(edit self) {
   if @open.take() is some(change) { @ended.push(change.close(is_next_unresolved: false)) }
 }
+
+const outcome_count = 6
+
+// How many changes had each outcome.
+pub type Totals { counts: [Size; outcome_count] = [0; outcome_count] }
+
+pub fn Totals.new() -> Totals { Totals {} }
+
+pub fn Totals.of(self, outcome: Outcome) -> Size { @counts[Int(outcome)] }
+
+pub fn Totals.add(edit self, ended: [Change]) {
+  for change in ended { @counts[Int(change.outcome)] += 1 }
+}
+
+pub fn Totals.add_totals(edit self, other: Totals) {
+  for at, count in other.counts { @counts[at] += count }
+}

@@ -99,5 +99,7 @@ test "generated transcripts give the plain version's changes, however they're cu
 
   lister.finish()
   ended.extend(lister.latest_changes())
-  expect reports.change_rows(ended, only_problems: false) == plain_changes.rows_of(text)
+  var writer = reports.Writer.new(only_problems: false)
+  writer.write(ended)
+  expect writer.text() == plain_changes.rows_of(text).bytes
 }

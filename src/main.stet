@@ -2,7 +2,7 @@
 import cli
 import io
 import printf
-import ./changes { Change }
+import ./changes { Change, Totals }
 import ./listing { ChangeListing, Listing, Part, Tokenizer, rows_for }
 import ./pieces
 import ./race { Lap, Race }
@@ -13,6 +13,7 @@ import ./rows
 type Command =
   | list(file: cli.FileOrDash, ListOptions)        // list each instruction and readback
   | changes(file: cli.FileOrDash, ChangesOptions)  // say how each frequency change ended
+  | totals(files: Files, ListOptions)              // count the outcomes in each file
   | time(files: Files)                             // time the two tokenizers on each file
 
 type Files = List<cli.FileOrDash> where it.size > 0
@@ -58,23 +59,45 @@ fn print_rows(edit lister: Listing, take part: Part) {
 fn list_changes(file: cli.FileOrDash, options: ChangesOptions) {
   input = pieces.open(file.path())
   io.write_stdout(reports.changes_header)
-  var lister = pieces.fold(
+  _ = fold_changes(input, options.tokenizer, reports.Writer.new(options.problems), print_changes)
+}
+
+// Passes `add` each of the transcript's changes, in order, as soon as it has ended.
+inline fn fold_changes<S: Owned>(
+  take input: pieces.Input,
+  tokenizer: Tokenizer,
+  take initial: S,
+  add: concurrent fn(edit S, [Change]) fails io.Error,
+) -> S {
+  var (lister, state) = pieces.fold(
     input,
-    ChangeListing.new(),
-    lines => read_part(lines, options.tokenizer, keeps_events: true),
+    (ChangeListing.new(), initial),
+    lines => read_part(lines, tokenizer, keeps_events: true),
     (edit so_far, take part) => {
-      so_far.add(part)
-      print_changes(so_far.latest_changes(), options.problems)
+      so_far.0.add(part)
+      add(edit so_far.1, so_far.0.latest_changes())
     },
   )
 
   lister.finish()
-  print_changes(lister.latest_changes(), options.problems)
+  add(edit state, lister.latest_changes())
+  state
 }
 
-fn print_changes(ended: [Change], only_problems: Bool) {
-  text = reports.change_rows(ended, only_problems)
-  if not text.is_empty() { io.write_stdout(text) }
+fn print_changes(edit writer: reports.Writer, ended: [Change]) {
+  writer.write(ended)
+  if not writer.text().is_empty() { io.write_stdout(writer.text()) }
+}
+
+// Nothing is printed until every file has been read.
+fn print_totals(files: [cli.FileOrDash], tokenizer: Tokenizer) {
+  var counted = List<(Text, Totals)>()
+  for file in files {
+    totals = fold_changes(pieces.open(file.path()), tokenizer, Totals.new(), Totals.add)
+    counted.push((file.text(), totals))
+  }
+
+  io.write_stdout(reports.totals_table(counted))
 }
 
 fn time(file: cli.FileOrDash) {
@@ -88,6 +111,7 @@ fn run(command: Command) {
   match command {
     :list(file, options) => list(file, options.tokenizer)
     :changes(file, options) => list_changes(file, options)
+    :totals(files, options) => print_totals(files, options.tokenizer)
     :time(files) => for file in files { time(file) }
   }
 }

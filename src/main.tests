@@ -1,5 +1,7 @@
 // These tests run the real main on a simulated machine.
 import server/scenarios { CommandResult, becomes_true, run_command, start_command }
+import ./plain_changes
+import ./sample_transcripts { any_exchanges }
 
 const sample: [u8] = embed "../test/sample.txt"
 
@@ -512,5 +514,64 @@ test "a change is printed once it has ended, and not if reading fails first" wit
     process.type_bytes([0, '\n'])
     expect process.wait_for_exit(1m) == 2
     expect process.stdout() == ended and process.stderr() == not_text.stderr
+  })
+}
+
+const totals_header = "file changes confirmed corrected uncorrected unanswered unchecked unprompted"
+const ask = "ATC: Delta niner, contact tower one one eight point three\n"
+
+test "totals has a row for each file, and a file's end ends its exchange" with scenarios {
+  with_tool(() => {
+    scenarios.write_file("day.txt", day.join("\n") + "\n")
+    scenarios.write_file("ask.txt", ask)
+    scenarios.write_file("answer.txt", "PILOT: one one eight point three, Delta niner\n")
+    option = each("", " --tokenizer search")
+    expect run_command("totals day.txt ask.txt answer.txt empty.txt{option}") == CommandResult {
+      stdout: tabbed([
+        totals_header,
+        "day.txt 5 1 1 1 1 1 0",
+        "ask.txt 1 0 0 0 1 0 0",
+        "answer.txt 1 0 0 0 0 0 1",
+        "empty.txt 0 0 0 0 0 0 0",
+        "all 7 1 1 1 2 1 1",
+      ]),
+    }
+  })
+}
+
+test "totals reads standard input, and keeps a file's name in its column" with scenarios {
+  with_tool(() => {
+    scenarios.write_file("a\tb", ask)
+    expect run_command("totals - 'a\tb'", input: ask).stdout
+      == tabbed([totals_header, "- 1 0 0 0 1 0 0", "a\u{fffd}b 1 0 0 0 1 0 0", "all 2 0 0 0 2 0 0"])
+  })
+}
+
+test "totals prints nothing if any file fails" with scenarios {
+  with_tool(() => {
+    scenarios.write_file("ask.txt", ask)
+    scenarios.write_file("wide.txt", widened(sample, 2, false))
+    expect run_command("totals ask.txt missing.txt") == run_command("list missing.txt")
+    expect run_command("totals ask.txt wide.txt ask.txt")
+      == CommandResult { ..not_text, stdout: "" }
+    expect run_command(each("totals", "totals ask.txt --problems")).exit_code == 2
+  })
+}
+
+test "the totals and the problems are those of the rows of changes" (size: u8) with scenarios {
+  input = any_exchanges(size % 60)
+  rows = plain_changes.rows_of(input).lines().map(row => "{row}\n")
+  counts = totals_header.words()
+    .list()[2..]
+    .map(name => "{rows.count(row => row.ends_with("\t{name}\n"))}")
+  problems =
+    rows.filter(row => not (row.ends_with("\tconfirmed\n") or row.ends_with("\tcorrected\n")))
+  sums = "{rows.size} {counts.join(" ")}"
+  with_tool(() => {
+    expect run_command("changes -", input: input).stdout == changes_header + rows.join("")
+    expect run_command("changes --problems -", input: input).stdout
+      == changes_header + problems.join("")
+    expect run_command("totals -", input: input).stdout
+      == tabbed([totals_header, "- {sums}", "all {sums}"])
   })
 }
