@@ -1,33 +1,46 @@
 // Writes frequency changes and their totals as tab-separated rows.
 import printf
 import ./changes { Change, Outcome, Totals }
+import ./rows { Thousands }
 
 pub const changes_header = "line\tlast\tkhz\tspacing\tgiven\treadbacks\twrong\toutcome\n"
 
-pub type Writer { only_problems: Bool, rows: Text = "" }
+pub type Writer { only_problems: Bool, out: rows.Writer = rows.Writer.new() }
 
 pub fn Writer.new(only_problems: Bool) -> Writer { Writer { only_problems } }
 
-pub fn Writer.text(self) -> [u8] { @rows.bytes }
+pub fn Writer.text(self) -> [u8] { @out.text() }
 
 // Replaces the text with the rows of these changes.
 pub fn Writer.write(edit self, ended: [Change]) {
-  @rows.clear()
+  @out.clear()
+  var thousands = Thousands.new()
   for change in ended {
-    if change.outcome.is_problem() or not @only_problems { add_row(edit @rows, change) }
+    if change.outcome.is_problem() or not @only_problems {
+      add_row(edit @out, change, edit thousands)
+    }
   }
 }
 
-fn add_row(edit text: Text, change: Change) {
-  text.add("{change.first_line}\t{change.last_line}\t")
-  match change.channel {
-    some(known) => text.add("{known.khz}\t{if known.is_25_khz() { "25" } else { "8.33" }}")
-    none => text.add("unresolved\t-")
+inline fn add_row(edit out: rows.Writer, change: Change, edit thousands: Thousands) {
+  out.add_line_number(change.first_line, edit thousands)
+  out.add_line_number(change.last_line, edit thousands)
+  if change.channel is some(known) {
+    out.add_khz(known)
+    if known.is_25_khz() { out.add_text("25\t") } else { out.add_text("8.33\t") }
+  } else {
+    out.add_text("unresolved\t-\t")
   }
 
-  text.add("\t{change.given}\t{change.readbacks}\t")
-  if change.wrong is some(wrong) { text.add_int(wrong.khz) } else { text.add("-") }
-  text.add("\t{change.outcome.name}\n")
+  add_count(edit out, change.given)
+  add_count(edit out, change.readbacks)
+  if change.wrong is some(wrong) { out.add_khz(wrong) } else { out.add_text("-\t") }
+  out.add_text(change.outcome.name)
+  out.add_text("\n")
+}
+
+inline fn add_count(edit out: rows.Writer, count: Size) {
+  if count < 10 { out.add_text([u8('0' + count), '\t']) } else { out.add_text("{count}\t") }
 }
 
 pub fn totals_table(files: [(Text, Totals)]) -> Text {

@@ -115,9 +115,38 @@ pub simd fn Writer.add(edit self, rows: [Row], first_line: Size) {
   @size = at
 }
 
+// The next three are for other tables' rows, which are written a column at a time.
+pub inline fn Writer.add_text(edit self, text: [u8]) {
+  @buffer.grow_to(@size + text.size, 0)
+  @buffer[@size..][..text.size].copy_from(text)
+  @size += text.size
+}
+
+// Adds a tab too. This is fast if `thousands` comes from a call with a nearby line.
+pub inline fn Writer.add_line_number(edit self, line: Size, edit thousands: Thousands) {
+  @buffer.grow_to(@size + row_room, 0)
+  if line / 1000 != thousands.value { thousands = Thousands.of(line / 1000) }
+  size = write_line_number(edit @buffer[@size..][..row_room], line, thousands)
+  @size += size
+}
+
+// Adds a tab too.
+pub inline fn Writer.add_khz(edit self, channel: Channel) {
+  @buffer.grow_to(@size + 7, 0)
+  @buffer.store_le32(@size, three_digits[channel.khz / 1000])
+  @buffer.store_le32(@size + 3, three_digits[channel.khz % 1000])
+  @size += 7
+}
+
 // All but the last three digits of a line number, which seldom change.
-type Thousands { value: Size = 0, text: [u8; thousands_room] = [0; thousands_room], size: Size = 0 }
+pub type Thousands {
+  value: Size = 0,
+  text: [u8; thousands_room] = [0; thousands_room],
+  size: Size = 0,
+}
   claim @size <= thousands_room and @text[..@size] == thousands_text(@value)
+
+pub fn Thousands.new() -> Thousands { Thousands {} }
 
 inline fn Thousands.of(value: Size) -> Thousands {
   claim result.value == value
