@@ -16,6 +16,8 @@ DIGITS = [
     ["five", "fife"], ["six"], ["seven"], ["eight"], ["nine", "niner"],
 ]
 CHANNELS = [base + step for base in range(118_000, 137_000, 25) for step in (0, 5, 10, 15)]
+CHANGES_HEADER = "line\tlast\tkhz\tspacing\tgiven\treadbacks\twrong\toutcome\n"
+OUTCOMES = ["confirmed", "corrected", "uncorrected", "unanswered", "unchecked", "unprompted"]
 rng = random.Random(1)
 
 
@@ -66,11 +68,32 @@ def check(path, rows):
         assert run("list", "-", stdin=file) == HEADER + rows, path
 
 
+def check_changes(path, changes):
+    """Each change is a tuple of its columns."""
+    rows = "".join("\t".join(map(str, change)) + "\n" for change in changes)
+    assert run("changes", path) == CHANGES_HEADER + rows, path
+    with open(path) as file:
+        assert run("changes", "-", "--tokenizer", "search", stdin=file) == CHANGES_HEADER + rows, path
+    counts = [len(changes)] + [sum(change[-1] == each for change in changes) for each in OUTCOMES]
+    totals = [line.split("\t") for line in run("totals", path, path).splitlines()[1:]]
+    once, twice = [str(count) for count in counts], [str(2 * count) for count in counts]
+    assert totals == [[path, *once], [path, *once], ["all", *twice]], path
+
+
 pool = [exchange() for _ in range(20_000)]
 lines = [line for chosen in rng.choices(pool, k=340_000) for line in chosen]
 with open("many.txt", "w") as file:
     file.writelines(text + "\n" for text, _ in lines)
 check("many.txt", "".join(f"{n}\t{found}\n" for n, (_, found) in enumerate(lines, 1) if found))
+
+changes = []
+for start in range(0, len(lines), 6):
+    _, khz, spacing, _ = lines[start + 3][1].split("\t")
+    heard = lines[start + 4][1].split("\t")[1]
+    ending = ("-", "confirmed") if heard == khz else (heard, "uncorrected")
+    changes.append((start + 1, start + 1, "unresolved", "-", 0, 1, "-", "unprompted"))
+    changes.append((start + 4, start + 5, khz, spacing, 1, 1, *ending))
+check_changes("many.txt", changes)
 
 report = run("time", "many.txt").splitlines()
 assert report[0].startswith(f"many.txt: {len(lines):,} lines, "), report
@@ -79,12 +102,23 @@ assert [line.split()[0] for line in report[2:]] == ["scanner", "search"], report
 with open("long.txt", "w") as file:
     file.write("ATC: " + "contact one one eight point one, Delta one two, " * 300_000 + "x" * 10**7)
 check("long.txt", "1\tinstruction\t118100\t25\t-\n" * 300_000)
+check_changes("long.txt", [(1, 1, 118_100, 25, 1, 0, "-", "unanswered")])
 
 # Several cores read this exchange. The pilot's heading is no readback, and the last line is one.
 with open("exchange.txt", "w") as file:
     file.write("ATC: heading two seven zero, contact tower one one eight point one\n")
     file.write("PILOT: two seven zero\n" * 200_000 + "PILOT: point one")
 check("exchange.txt", "1\tinstruction\t118100\t25\t-\n200002\treadback\t118100\t25\tmatched\n")
+
+# One exchange fills this file. Its first change spans many pieces, and many short ones follow.
+with open("endless.txt", "w") as file:
+    file.write("ATC: contact tower one one eight point one\nPILOT: point two\n" * 100_000)
+    file.write("PILOT: point one\n")
+    file.write("ATC: contact tower one one eight point one\nATC: 118.1\n" * 50_000)
+changes = [(1, 200_001, 118_100, 25, 100_000, 100_001, 118_200, "corrected")]
+for n in range(200_002, 300_002):
+    changes.append((n, n, *(("unresolved", "-") if n % 2 else (118_100, 25)), 1, 0, "-", "unchecked"))
+check_changes("endless.txt", changes)
 
 # Dashes part these exchanges, and in each the last readback must not be matched.
 given = "ATCO: contact tower one one eight point one"

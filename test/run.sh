@@ -30,6 +30,15 @@ diff expected out
 expect_exit 2 "$PROGRAM" list wide
 expect_text err 'NUL byte'
 
+# The change that's open when reading fails gets no row, and no totals are printed.
+{ cat in; echo; cat in wide; } > cut
+printf 'line\tlast\tkhz\tspacing\tgiven\treadbacks\twrong\toutcome\n' > expected
+printf '1\t2\t118100\t25\t1\t1\t-\tconfirmed\n' >> expected
+expect_exit 2 "$PROGRAM" changes cut
+diff expected out
+expect_exit 2 "$PROGRAM" totals in cut
+diff /dev/null out
+
 expect_exit 2 "$PROGRAM" list missing
 expect_text err 'no such file or folder'
 
