@@ -61,6 +61,7 @@ pub fn Exchange.repeat_instruction(edit self, short: Shortened) -> Finding? {
 
   if not @fits_instruction(:shortened(short)) { return none }
   @awaits_readback = true
+  @has_finding = true
   :instruction(@instructed)
 }
 

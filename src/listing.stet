@@ -122,6 +122,7 @@ pub type ChangeListing {
   line_count: Size = 0,
   tracker: Tracker = Tracker.new(),
 }
+  claim @transcript.is_between_reads()
 
 pub fn ChangeListing.new() -> ChangeListing { ChangeListing {} }
 

@@ -7,7 +7,7 @@ import ./mentions { Voice }
 import ./numbers { Figure, Number }
 import ./tokens { Token }
 
-part proofs/model
+part proofs/model, proofs/events
 
 // All that's carried from one line to the next. `others` has the numbers in the controller's latest
 // line that weren't frequencies.
@@ -18,7 +18,10 @@ pub spec fn no_memory() -> Memory { Memory { exchange: Exchange.new(), others: [
 // `line` counts from 0.
 pub spec data Found { line: Int, finding: Finding }
 
-pub spec data Reading { memory: Memory, line_count: Int, found: List<Found> }
+// A readback, or the one frequency that a controller's line gave.
+pub spec data Event { line: Int, opens_exchange: Bool, finding: Finding }
+
+pub spec data Reading { memory: Memory, line_count: Int, found: List<Found>, events: List<Event> }
 
 // Reads some whole lines.
 pub spec fn read(memory: Memory, said: [Token]) -> Reading { read_up_to(memory, said, said.size) }
@@ -29,7 +32,10 @@ pub spec fn read_up_to(memory: Memory, said: [Token], end: Int) -> Reading {
 
   decreases end
 
-  if not (0 < end <= said.size) { return Reading { memory, line_count: 0, found: [] } }
+  if not (0 < end <= said.size) {
+    return Reading { memory, line_count: 0, found: [], events: [] }
+  }
+
   start = lines.line_start(said, end - 1)
   before = read_up_to(memory, said, start)
   heard = read_line(before.memory, said[start..end - 1])
@@ -37,6 +43,7 @@ pub spec fn read_up_to(memory: Memory, said: [Token], end: Int) -> Reading {
     memory: heard.memory,
     line_count: before.line_count + 1,
     found: before.found + on_line(heard.findings, before.line_count),
+    events: before.events + events_of(heard, before.line_count, before.memory),
   }
 }
 
@@ -46,7 +53,12 @@ pub spec fn Reading.then(self, later: Reading) -> Reading {
     memory: later.memory,
     line_count: @line_count + later.line_count,
     found: @found + later.found.map(each => Found { ..each, line: @line_count + each.line }),
+    events: @events + moved_down(later.events, @line_count),
   }
+}
+
+pub spec fn moved_down(events: [Event], line_count: Int) -> [Event] {
+  events.map(each => Event { ..each, line: line_count + each.line })
 }
 
 // Lines can be read a few at a time.
@@ -184,6 +196,23 @@ spec fn latest_instruction(findings: [Finding]) -> Channel? {
 
 pub spec fn on_line(findings: [Finding], line: Int) -> [Found] {
   findings.map(finding => Found { line, finding })
+}
+
+// A controller's line gives its last instruction, or an unresolved one if it left two channels.
+pub spec fn events_of(heard: Heard, line: Int, before: Memory) -> [Event] {
+  if heard.findings.last() is some(:instruction(last)) {
+    as_events([:instruction(if heard.leaves_two_channels() { none } else { last })], line, before)
+  } else {
+    as_events(heard.findings, line, before)
+  }
+}
+
+pub spec fn as_events(findings: [Finding], line: Int, before: Memory) -> [Event] {
+  range_list(0, findings.size).map(at => Event {
+    line,
+    opens_exchange: at == 0 and not before.exchange.has_finding,
+    finding: findings[at],
+  })
 }
 
 // A line, or as much of it as has been heard. `corrections` counts the numbers that followed one.

@@ -46,7 +46,22 @@ pub spec fn Transcript.is_between_reads(self) -> Bool {
 pub data Batch { found: List<Row>, events: List<Event>?, line_count: Size }
 
 pub spec fn Batch.is_of(self, reading: model.Reading) -> Bool {
-  unpacked(@found) == reading.found and @line_count == reading.line_count
+  unpacked(@found) == reading.found
+    and @line_count == reading.line_count
+    and are_events(@events, reading.events)
+}
+
+// Whether they're the model's, if they were kept.
+pub spec fn are_events(kept: List<Event>?, expected: [model.Event]) -> Bool {
+  if kept is some(events) { unpacked_events(events) == expected }
+}
+
+pub spec fn unpacked_events(events: [Event]) -> [model.Event] {
+  events.map(each => model.Event {
+    line: each.line,
+    opens_exchange: each.opens_exchange,
+    finding: each.finding,
+  })
 }
 
 pub spec fn unpacked(found: [Row]) -> [model.Found] {
@@ -76,6 +91,7 @@ pub simd fn Transcript.read(edit self, said: [Token], keeps_events: Bool = false
     // It agrees with the model on the lines before `done`, and no suspect comes before this one.
     invariant @has_read(said, done)
       and unpacked(found) == model.read_up_to(@memory, said, done).found
+    invariant are_events(events, model.read_up_to(@memory, said, done).events)
     invariant is_latest(suspect, cursor, said) and is_quiet(said, done, suspect)
 
     @pass_blank_lines(said, exchange_start, suspect, proof_only(done))
@@ -109,6 +125,7 @@ inline fn Transcript.pass_blank_lines(
     exchange_start == lines.exchange_start(said, done)
   claim @has_read(said, max(done, to.exchange_start)) and @memory == old @memory
   claim model.read_up_to(@memory, said, to.line_start).found == before.found
+  claim model.read_up_to(@memory, said, to.line_start).events == before.events
 
   proof passes_quiet_lines(@memory, said, done, to.line_start)
   if to.exchange_start != exchange_start { @end_exchange() }
@@ -151,14 +168,17 @@ inline fn Transcript.read_line(
 ) {
   spec start = (old suspect).line_start
   spec end = lines.end_of_line(said, start)
+  spec earlier = model.read_up_to(old @memory, said, start)
   proved require is_latest(suspect, cursor, said),
     suspect.at < said.size,
     is_quiet(said, start, suspect)
   proved require @is_at_speech(said, start, speaker),
-    unpacked(found) == model.read_up_to(@memory, said, start).found
+    unpacked(found) == model.read_up_to(@memory, said, start).found,
+    are_events(events, earlier.events)
   claim is_latest(suspect, cursor, said) and is_quiet(said, end + 1, suspect)
   claim @has_read(said, end + 1) and @memory == old @memory
   claim unpacked(found) == model.read_up_to(@memory, said, end + 1).found
+  claim are_events(events, model.read_up_to(@memory, said, end + 1).events)
 
   line = suspect.line
   (rows_before, is_first_line) = (found.size, not @exchange.has_finding)
@@ -169,6 +189,7 @@ inline fn Transcript.read_line(
   spec whole = model.hear_all(heard, reader.rest(said), is_controller)
   proof lines.counts_lines(said, start, suspect.at)
   proof reads_line(@memory, said, start, speaker)
+  proof starts_events(events, earlier, line, is_controller)
   while suspect.line == line {
     invariant is_latest(suspect, cursor, said)
       and start <= suspect.at
@@ -183,6 +204,7 @@ inline fn Transcript.read_line(
     invariant model.hear_all(heard, reader.rest(said), is_controller) == whole
     invariant is_standing(standing, heard) and corrected == heard.corrected
     invariant unpacked(found) == unpacked(old found) + model.on_line(heard.findings, line)
+    invariant has_events_so_far(events, earlier, heard, line, is_controller)
 
     // A suspect may be in the label, or in the number that was just read.
     if suspect.at >= reader.at {
@@ -190,7 +212,9 @@ inline fn Transcript.read_line(
       number = reader.number_at(said, suspect.at)
       spec rest = reader.rest(said)
       proof skips_numbers(self, said, heard, all, [number] + rest, is_controller)
+      spec unskipped = heard
       spec heard = after_skipping(heard, all, [number] + rest, is_controller)
+      proof skips_no_event(events, earlier, unskipped, heard, line, is_controller)
       spec before = self
       opens_exchange = not @exchange.has_finding
       finding = if speaker.is_controller {
@@ -205,6 +229,7 @@ inline fn Transcript.read_line(
 
       proof hears_number(before, self, said, heard, number, rest, is_controller, finding)
       proof keeps_standing(standing, heard, number, is_controller, finding)
+      spec (unheard, kept_before) = (heard, events)
       spec heard = model.hear(heard, number, is_controller)
       standing.add(number.correction is not :absent, finding)
       if finding is some(known) {
@@ -213,6 +238,8 @@ inline fn Transcript.read_line(
           kept.push(Event { line: u32(line), opens_exchange, finding: known })
         }
       }
+
+      proof adds_event(kept_before, events, earlier, unheard, number, line, is_controller, finding)
     }
 
     suspect = cursor.next(said)
@@ -223,12 +250,17 @@ inline fn Transcript.read_line(
   proof skips_numbers(self, said, heard, reader.rest(said), [], is_controller)
   proof has_heard_all(self, said, whole.memory, is_controller)
 
+  proof skips_no_event(events, earlier, heard, whole, line, is_controller)
+  spec kept_before = events
+
   // The words don't say which of two channels the pilot has to read back.
   if standing.has_rival { _ = @exchange.instruct(:garbled) }
   if edit events is some(kept) and speaker.is_controller and found.size > rows_before {
     given: Finding = :instruction(@exchange.instructed)
     kept.push(Event { line: u32(line), opens_exchange: is_first_line, finding: given })
   }
+
+  proof ends_events(kept_before, events, earlier, whole, line, is_controller)
 }
 
 // Takes account of the lines from `first_line` up to the suspect's. They have no frequencies, so

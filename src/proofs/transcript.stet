@@ -122,6 +122,7 @@ proof fn finds_label(
 proof fn starts_reading(transcript: Transcript, said: [Token]) {
   require transcript.is_between_reads()
   claim transcript.has_read(said, 0) and model.read_up_to(transcript.memory, said, 0).found == []
+  claim model.read_up_to(transcript.memory, said, 0).events == []
 }
 
 proof fn ends_reading(before: Transcript, after: Transcript, said: [Token]) {
@@ -171,6 +172,8 @@ proof fn reads_line(memory: Memory, said: [Token], start: Int, speaker: Speaker)
 
   claim after.memory == model.after_speech(heard).memory
   claim after.found == before.found + model.on_line(heard.findings, lines.count_before(said, start))
+  claim after.events
+    == before.events + model.events_of(heard, lines.count_before(said, start), before.memory)
 
   line = line_at(said, start)
   speech = speaker.speech_start - start
@@ -328,6 +331,7 @@ proof fn passes_speech(memory: Memory, said: [Token], start: Int, next: Int, spe
   require suspects.has_no_suspect(said, start, next),
     is_speaker(speaker, said, start, before.memory.exchange.awaits_readback)
 
+  claim after.events == before.events
   claim after.found == before.found and after.memory.exchange == before.memory.exchange
   claim lines.count_before(said, next) == lines.count_before(said, start) + 1
   claim if speaker.is_controller {
@@ -361,7 +365,7 @@ proof fn passes_quiet_lines(memory: Memory, said: [Token], from: Int, to: Int) {
   require suspects.has_no_suspect(said, from, to)
   decreases to
 
-  claim after.found == before.found
+  claim after.found == before.found and after.events == before.events
   claim if lines.exchange_start(said, to) <= from {
     after.memory.exchange == before.memory.exchange
   }
@@ -391,4 +395,109 @@ proof fn keeps_exchange(transcript: Transcript, said: [Token], from: Int, to: In
   claim transcript.exchange == model.read_up_to(transcript.memory, said, to).memory.exchange
 
   passes_quiet_lines(transcript.memory, said, from, to)
+}
+
+// Partway through a line, a pilot's events have been kept, and a controller's is still to come.
+spec fn has_events_so_far(
+  kept: List<Event>?,
+  earlier: model.Reading,
+  heard: Heard,
+  line: Int,
+  is_controller: Bool,
+) -> Bool {
+  opaque
+
+  so_far = model.as_events(if is_controller { [] } else { heard.findings }, line, earlier.memory)
+  model.is_one_speakers(heard, is_controller, earlier.memory.exchange)
+    and are_events(kept, earlier.events + so_far)
+}
+
+spec fn is_pushed(
+  before: List<Event>?,
+  after: List<Event>?,
+  line: Int,
+  opens_exchange: Bool,
+  finding: Finding,
+) -> Bool {
+  if after is some(events) {
+    before is some(earlier)
+      and unpacked_events(events)
+        == unpacked_events(earlier) + [model.Event { line, opens_exchange, finding }]
+  }
+}
+
+proof fn starts_events(kept: List<Event>?, earlier: model.Reading, line: Int, is_controller: Bool) {
+  require are_events(kept, earlier.events)
+  claim has_events_so_far(
+    kept,
+    earlier,
+    model.before_speech(earlier.memory, is_controller),
+    line,
+    is_controller,
+  )
+}
+
+proof fn skips_no_event(
+  kept: List<Event>?,
+  earlier: model.Reading,
+  heard: Heard,
+  after: Heard,
+  line: Int,
+  is_controller: Bool,
+) {
+  require has_events_so_far(kept, earlier, heard, line, is_controller)
+  require after.findings == heard.findings,
+    after.given == heard.given,
+    after.memory.exchange == heard.memory.exchange
+  claim has_events_so_far(kept, earlier, after, line, is_controller)
+}
+
+proof fn adds_event(
+  before: List<Event>?,
+  after: List<Event>?,
+  earlier: model.Reading,
+  heard: Heard,
+  number: Number,
+  line: Int,
+  is_controller: Bool,
+  finding: Finding?,
+) {
+  spec next = model.hear(heard, number, is_controller)
+
+  require has_events_so_far(before, earlier, heard, line, is_controller)
+  require next.findings
+    == if finding is some(known) { heard.findings + [known] } else { heard.findings }
+  require if finding is some(known) and not is_controller {
+    is_pushed(before, after, line, not heard.memory.exchange.has_finding, known)
+  } else {
+    after == before
+  }
+
+  claim has_events_so_far(after, earlier, next, line, is_controller)
+
+  model.keeps_speaker(heard, number, is_controller, earlier.memory.exchange)
+}
+
+proof fn ends_events(
+  before: List<Event>?,
+  after: List<Event>?,
+  earlier: model.Reading,
+  heard: Heard,
+  line: Int,
+  is_controller: Bool,
+) {
+  require has_events_so_far(before, earlier, heard, line, is_controller)
+  require if is_controller and heard.findings.size > 0 {
+    is_pushed(
+      before,
+      after,
+      line,
+      not earlier.memory.exchange.has_finding,
+      :instruction(model.after_speech(heard).memory.exchange.instructed),
+    )
+  } else {
+    after == before
+  }
+
+  claim are_events(after, earlier.events + model.events_of(heard, line, earlier.memory))
 }
