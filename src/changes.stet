@@ -1,6 +1,11 @@
 // Gathers instructions and readbacks into frequency changes, and says how each one ended.
+import ./change_model
 import ./channels { Channel }
 import ./exchange { Event, Finding, Verdict }
+import ./model
+import ./transcript { unpacked_events }
+
+part proofs/changes
 
 // These are in the order of the totals' columns.
 pub type Outcome = confirmed | corrected | uncorrected | unanswered | unchecked | unprompted
@@ -15,6 +20,20 @@ pub data Change {
   readbacks: Size,
   wrong: Channel?,  // The latest readback that was mismatched.
   outcome: Outcome,
+}
+
+pub spec fn unpacked(ended: [Change]) -> [change_model.Change] { ended.map(Change.unpacked) }
+
+pub spec fn Change.unpacked(self) -> change_model.Change {
+  change_model.Change {
+    first_line: @first_line,
+    last_line: @last_line,
+    channel: @channel,
+    given: @given,
+    readbacks: @readbacks,
+    wrong: @wrong,
+    outcome: @outcome,
+  }
 }
 
 // The exchange's latest change, which more lines may still join.
@@ -82,20 +101,57 @@ fn OpenChange.close(self, is_next_unresolved: Bool) -> Change {
 pub type Tracker {
   open: OpenChange? = none,
   pub readonly ended: List<Change> = [],  // Those that have ended since the last `clear`.
+  pub readonly cleared: ProofOnly<List<change_model.Change>> = proof_only([]),
+  pub readonly events: ProofOnly<List<model.Event>> = proof_only([]),
+}
+  claim has_tracked(@events, @open, @cleared + unpacked(@ended))
+
+pub spec fn Tracker.is_open(self) -> Bool { @open is not none }
+
+// Every change that has ended so far. They're the model's, without the one that's still open.
+pub spec fn Tracker.all_ended(self) -> [change_model.Change] {
+  claim result
+    == if @is_open() {
+      change_model.earlier_changes(@events)
+    } else {
+      change_model.changes_of(@events, false)
+    }
+
+  @cleared + unpacked(@ended)
 }
 
-pub fn Tracker.new() -> Tracker { Tracker {} }
+pub fn Tracker.new() -> Tracker {
+  claim result.events.is_empty() and not result.is_open()
 
-pub fn Tracker.clear(edit self) { @ended.clear() }
+  Tracker {}
+}
+
+pub fn Tracker.clear(edit self) {
+  @cleared = proof_only(@all_ended())
+  @ended.clear()
+}
 
 // `first_line` is the number of the line whose index is 0.
 pub fn Tracker.add(edit self, events: [Event], first_line: Size) {
-  for event in events {
+  proved require @is_open() or events.is_empty() or events[0].opens_exchange
+  claim @events == old @events + model.moved_down(unpacked_events(events), first_line - 1)
+  claim @cleared == old @cleared and @is_open() == ((old self).is_open() or events.size > 0)
+
+  for at, event in events {
+    invariant @events
+      == old @events + model.moved_down(unpacked_events(events[..at]), first_line - 1)
+    invariant @cleared == old @cleared and @is_open() == ((old self).is_open() or at > 0)
+
     @add_event(first_line + event.line, event.opens_exchange, event.finding)
   }
 }
 
 fn Tracker.add_event(edit self, line: Size, opens_exchange: Bool, finding: Finding) {
+  proved require @is_open() or opens_exchange
+  claim @events == old @events + [model.Event { line: line - 1, opens_exchange, finding }]
+  claim @cleared == old @cleared and @is_open()
+
+  @events = proof_only(@events + [model.Event { line: line - 1, opens_exchange, finding }])
   if edit @open is some(change) {
     if not opens_exchange and change.takes(finding) { return change.add(line, finding) }
     @ended.push(change.close(not opens_exchange and finding is :instruction(none)))
@@ -108,6 +164,8 @@ fn Tracker.add_event(edit self, line: Size, opens_exchange: Bool, finding: Findi
 }
 
 pub fn Tracker.end_exchange(edit self) {
+  claim @events == old @events and @cleared == old @cleared and not @is_open()
+
   if @open.take() is some(change) { @ended.push(change.close(is_next_unresolved: false)) }
 }
 
@@ -116,14 +174,24 @@ const outcome_count = 6
 // How many changes had each outcome.
 pub type Totals { counts: [Size; outcome_count] = [0; outcome_count] }
 
-pub fn Totals.new() -> Totals { Totals {} }
+pub fn Totals.new() -> Totals {
+  claim every outcome: Outcome { result.of(outcome) == 0 }
+
+  Totals {}
+}
 
 pub fn Totals.of(self, outcome: Outcome) -> Size { @counts[Int(outcome)] }
 
 pub fn Totals.add(edit self, ended: [Change]) {
+  claim every outcome: Outcome {
+    @of(outcome) == (old self).of(outcome) + ended.count(change => change.outcome == outcome)
+  }
+
   for change in ended { @counts[Int(change.outcome)] += 1 }
 }
 
 pub fn Totals.add_totals(edit self, other: Totals) {
+  claim every outcome: Outcome { @of(outcome) == (old self).of(outcome) + other.of(outcome) }
+
   for at, count in other.counts { @counts[at] += count }
 }

@@ -3,6 +3,7 @@
 //
 // Nothing is carried past a blank line. So all that follows the first blank line in a piece of the
 // transcript can be read by itself, on any core, and only what precedes it has to wait its turn.
+import ./change_model
 import ./changes { Change, Tracker }
 import ./lines
 import ./model
@@ -10,12 +11,27 @@ import ./rows
 import ./scanner
 import ./search
 import ./tokens { Token, tokens_of }
-import ./transcript { Batch, Transcript, unpacked }
+import ./transcript { Batch, Transcript, unpacked, unpacked_events }
 
 part proofs/listing
 
 // The rows that have to be printed for some whole lines at the start of a transcript.
 pub spec fn rows_for(text: [u8]) -> [u8] { text_of(reading_of(text).found, 1) }
+
+// The changes of a whole transcript.
+pub spec fn changes_in(text: [u8]) -> [change_model.Change] {
+  change_model.changes_of(reading_of(text).events, false)
+}
+
+// Those that have ended, if more lines may follow.
+pub spec fn changes_ended_in(text: [u8]) -> [change_model.Change] {
+  reading = reading_of(text)
+  if reading.memory.exchange.has_finding {
+    change_model.earlier_changes(reading.events)
+  } else {
+    changes_in(text)
+  }
+}
 
 spec fn reading_of(text: [u8]) -> model.Reading { model.read(model.no_memory(), tokens_of(text)) }
 
@@ -121,14 +137,29 @@ pub type ChangeListing {
   transcript: Transcript = Transcript.new(),
   line_count: Size = 0,
   tracker: Tracker = Tracker.new(),
+  pub readonly text: ProofOnly<List<u8>> = proof_only([]),  // All the parts so far.
 }
-  claim @transcript.is_between_reads()
+  claim is_after(@text, @transcript, @line_count)
+  claim @tracker.events == reading_of(@text).events
+    and @tracker.is_open() == @transcript.has_finding()
 
-pub fn ChangeListing.new() -> ChangeListing { ChangeListing {} }
+pub fn ChangeListing.new() -> ChangeListing {
+  claim result.text.is_empty()
+
+  ChangeListing {}
+}
 
 // Finishes reading the transcript's next part.
 pub fn ChangeListing.add(edit self, take part: Part) {
+  // However the transcript is cut, each change is passed on once, and only when it has ended.
+  claim @text == old @text + part.text
+  claim changes_ended_in(@text) == changes_ended_in(old @text) + changes.unpacked(@latest_changes())
+
   @tracker.clear()
+  proof parts_join(@text, part)
+  proof model.first_event_opens(@transcript.memory, part.opening, part.opening.size)
+  proof first_of_rest_opens(part)
+  @text = proof_only(@text + part.text)
   opening = @transcript.read(part.opening, keeps_events: true)
   add_events(edit @tracker, edit @line_count, opening)
   if take part.rest is some(rest) {
@@ -141,16 +172,27 @@ pub fn ChangeListing.add(edit self, take part: Part) {
 }
 
 fn add_events(edit tracker: Tracker, edit line_count: Size, batch: Batch) {
+  spec added = if batch.events is some(kept) { unpacked_events(kept) } else { [] }
+  proved require tracker.is_open() or added.is_empty() or added[0].opens_exchange
+  claim batch.events is not none and line_count == old line_count + batch.line_count
+  claim tracker.events == old tracker.events + model.moved_down(added, old line_count)
+  claim tracker.cleared == old tracker.cleared
+    and tracker.is_open() == ((old tracker).is_open() or added.size > 0)
+
   events = batch.events else panic("the part was read with its events")
   tracker.add(events, first_line: line_count + 1)
   line_count += batch.line_count
 }
 
-// The transcript's end ends its last exchange.
-pub fn ChangeListing.finish(edit self) {
-  @tracker.clear()
-  @tracker.end_exchange()
+// Returns the change that the transcript's end ends, if there is one.
+pub fn ChangeListing.finish(take self) -> List<Change> {
+  claim changes_in(old @text) == changes_ended_in(old @text) + changes.unpacked(result)
+
+  var tracker = take @tracker
+  tracker.clear()
+  tracker.end_exchange()
+  tracker.ended
 }
 
-// The changes that the latest call of `add` or `finish` ended.
+// The changes that the part that was added last has ended.
 pub fn ChangeListing.latest_changes(self) -> [Change] { @tracker.ended }

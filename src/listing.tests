@@ -97,8 +97,7 @@ test "generated transcripts give the plain version's changes, however they're cu
     ended.extend(lister.latest_changes())
   }
 
-  lister.finish()
-  ended.extend(lister.latest_changes())
+  ended.extend(lister.finish())
   var writer = reports.Writer.new(only_problems: false)
   writer.write(ended)
   expect writer.text() == plain_changes.rows_of(text).bytes

@@ -79,8 +79,7 @@ inline fn fold_changes<S: Owned>(
     },
   )
 
-  lister.finish()
-  add(edit state, lister.latest_changes())
+  add(edit state, lister.finish())
   state
 }
 

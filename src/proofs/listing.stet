@@ -59,3 +59,10 @@ proof fn texts_join(earlier: model.Reading, later: model.Reading) {
     each => rows.row_text(earlier.line_count + 1 + each.line, each.finding),
   )
 }
+
+proof fn first_of_rest_opens(part: Part) {
+  claim model.opens_rightly(model.no_memory(), rest_of(part.text, part.opening))
+
+  later = tokens_of(part.text)[part.opening.size..]
+  model.first_event_opens(model.no_memory(), later, later.size)
+}
