@@ -84,6 +84,10 @@ inline fn fold_changes<S: Owned>(
 }
 
 fn print_changes(edit writer: reports.Writer, ended: [Change]) {
+  claim if succeeds {
+    io.printed() == reports.rows_text(changes.unpacked(ended), old writer.only_problems)
+  }
+
   writer.write(ended)
   if not writer.text().is_empty() { io.write_stdout(writer.text()) }
 }

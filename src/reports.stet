@@ -1,11 +1,39 @@
 // Writes frequency changes and their totals as tab-separated rows.
 import printf
+import ./change_model
 import ./changes { Change, Outcome, Totals }
 import ./rows { Thousands }
 
 pub const changes_header = "line\tlast\tkhz\tspacing\tgiven\treadbacks\twrong\toutcome\n"
 
-pub type Writer { only_problems: Bool, out: rows.Writer = rows.Writer.new() }
+// The rows that an analyst has to see for these changes.
+pub spec fn rows_text(ended: [change_model.Change], only_problems: Bool) -> [u8] {
+  ended.flat_map(change => if only_problems and change.outcome is :confirmed | :corrected {
+    []
+  } else {
+    row_text(change)
+  })
+}
+
+spec fn row_text(change: change_model.Change) -> [u8] {
+  wrong: [u8] = if change.wrong is some(known) { signed_decimal(known.khz) } else { "-" }
+  signed_decimal(change.first_line)
+    + "\t"
+    + signed_decimal(change.last_line)
+    + "\t"
+    + rows.channel_text(change.channel)
+    + "\t"
+    + signed_decimal(change.given)
+    + "\t"
+    + signed_decimal(change.readbacks)
+    + "\t"
+    + wrong
+    + "\t"
+    + change.outcome.name.bytes
+    + "\n"
+}
+
+pub type Writer { pub readonly only_problems: Bool, out: rows.Writer = rows.Writer.new() }
 
 pub fn Writer.new(only_problems: Bool) -> Writer { Writer { only_problems } }
 
@@ -13,6 +41,9 @@ pub fn Writer.text(self) -> [u8] { @out.text() }
 
 // Replaces the text with the rows of these changes.
 pub fn Writer.write(edit self, ended: [Change]) {
+  claim @text() == rows_text(changes.unpacked(ended), @only_problems)
+    and @only_problems == old @only_problems
+
   @out.clear()
   var thousands = Thousands.new()
   for change in ended {
@@ -23,6 +54,8 @@ pub fn Writer.write(edit self, ended: [Change]) {
 }
 
 inline fn add_row(edit out: rows.Writer, change: Change, edit thousands: Thousands) {
+  claim out.text() == (old out).text() + row_text(change.unpacked())
+
   out.add_line_number(change.first_line, edit thousands)
   out.add_line_number(change.last_line, edit thousands)
   if change.channel is some(known) {
@@ -40,6 +73,8 @@ inline fn add_row(edit out: rows.Writer, change: Change, edit thousands: Thousan
 }
 
 inline fn add_count(edit out: rows.Writer, count: Size) {
+  claim out.text() == (old out).text() + signed_decimal(count) + "\t"
+
   if count < 10 { out.add_text([u8('0' + count), '\t']) } else { out.add_text("{count}\t") }
 }
 

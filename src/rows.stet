@@ -20,7 +20,7 @@ spec fn finding_text(finding: Finding) -> [u8] {
   }
 }
 
-spec fn channel_text(channel: Channel?) -> [u8] {
+pub spec fn channel_text(channel: Channel?) -> [u8] {
   known = channel else return "unresolved\t-"
   signed_decimal(known.khz) + if known.khz % 25 == 0 { "\t25" } else { "\t8.33" }
 }
@@ -117,6 +117,8 @@ pub simd fn Writer.add(edit self, rows: [Row], first_line: Size) {
 
 // The next three are for other tables' rows, which are written a column at a time.
 pub inline fn Writer.add_text(edit self, text: [u8]) {
+  claim @text() == (old self).text() + text
+
   @buffer.grow_to(@size + text.size, 0)
   @buffer[@size..][..text.size].copy_from(text)
   @size += text.size
@@ -124,6 +126,8 @@ pub inline fn Writer.add_text(edit self, text: [u8]) {
 
 // Adds a tab too. This is fast if `thousands` comes from a call with a nearby line.
 pub inline fn Writer.add_line_number(edit self, line: Size, edit thousands: Thousands) {
+  claim @text() == (old self).text() + signed_decimal(line) + "\t"
+
   @buffer.grow_to(@size + row_room, 0)
   if line / 1000 != thousands.value { thousands = Thousands.of(line / 1000) }
   size = write_line_number(edit @buffer[@size..][..row_room], line, thousands)
@@ -132,6 +136,11 @@ pub inline fn Writer.add_line_number(edit self, line: Size, edit thousands: Thou
 
 // Adds a tab too.
 pub inline fn Writer.add_khz(edit self, channel: Channel) {
+  claim @text() == (old self).text() + signed_decimal(channel.khz) + "\t"
+
+  proof three_digits_are_right(channel.khz / 1000)
+  proof three_digits_are_right(channel.khz % 1000)
+  proof ends_in_three_digits(channel.khz)
   @buffer.grow_to(@size + 7, 0)
   @buffer.store_le32(@size, three_digits[channel.khz / 1000])
   @buffer.store_le32(@size + 3, three_digits[channel.khz % 1000])
