@@ -4,7 +4,11 @@
 import ./changes { Outcome }
 import ./channels { Channel }
 import ./exchange { Verdict }
-import ./model { Event }
+import ./lines
+import ./model { Event, Found }
+import ./tokens { Token }
+
+part proofs/change_model
 
 // Its lines count from 1, as they're printed.
 pub spec data Change {
@@ -112,4 +116,70 @@ spec fn outcome_of(change: [Event]) -> Outcome {
   if verdict is :unchecked { return :unchecked }
   if verdict is :mismatched { return :uncorrected }
   if latest_wrong(change) is not none { :corrected } else { :confirmed }
+}
+
+// The rest is about the listing's rows, and doesn't look at how changes are made.
+
+// `line` counts from 0.
+spec fn Change.has_line(self, line: Int) -> Bool { @first_line <= line + 1 <= @last_line }
+
+// A change passes only if the last row in its lines is a matched readback of its channel, and is
+// confirmed only if none of those rows is mismatched.
+pub proof fn passes_only_if_matched(said: [Token]) {
+  spec reading = model.read(model.no_memory(), said)
+  claim every change in changes_of(reading.events, false) { is_earned(change, reading.found) }
+
+  model.events_follow_rows(said, said.size)
+  model.verdicts_follow_events(said, said.size)
+  earns_outcomes(reading.events, reading.found, reading.events.size, false)
+}
+
+spec fn is_earned(change: Change, found: [Found]) -> Bool {
+  opaque
+
+  if change.outcome is not :confirmed | :corrected { return true }
+  ends_matched = any at in 0..found.size {
+    change.has_line(found[at].line)
+      and found[at].finding == :readback(change.channel, :matched)
+      and every later in at + 1..found.size { not change.has_line(found[later].line) }
+  }
+
+  has_wrong = any row in found {
+    change.has_line(row.line) and row.finding is :readback(_, :mismatched)
+  }
+
+  change.channel is not none and ends_matched and (change.outcome is :corrected or not has_wrong)
+}
+
+// Every row is in some change's lines, and each change ends before the next begins.
+pub proof fn each_row_has_one_change(said: [Token]) {
+  spec reading = model.read(model.no_memory(), said)
+  spec all = changes_of(reading.events, false)
+
+  claim every row in reading.found {
+    any change in all { change.has_line(row.line) }
+  }
+
+  claim are_apart(all)
+
+  model.events_follow_rows(said, said.size)
+  share_out_lines(reading.events, false)
+}
+
+spec fn are_apart(all: [Change]) -> Bool {
+  every later in 0..all.size {
+    all[later].first_line <= all[later].last_line
+      and every earlier in 0..later { all[earlier].last_line < all[later].first_line }
+  }
+}
+
+// No change has a blank line among its lines.
+pub proof fn changes_stay_in_exchange(said: [Token], at: Int) {
+  require lines.are_lines(said), 0 <= at < said.size, lines.is_blank_line(said, at)
+  claim every change in changes_of(model.read(model.no_memory(), said).events, false) {
+    not change.has_line(lines.count_before(said, at))
+  }
+
+  model.blank_line_parts_events(said, at, said.size)
+  stay_on_one_side(model.read(model.no_memory(), said).events, false, lines.count_before(said, at))
 }
