@@ -137,11 +137,7 @@ pub fn Tracker.add(edit self, events: [Event], first_line: Size) {
   claim @events == old @events + model.moved_down(unpacked_events(events), first_line - 1)
   claim @cleared == old @cleared and @is_open() == ((old self).is_open() or events.size > 0)
 
-  for at, event in events {
-    invariant @events
-      == old @events + model.moved_down(unpacked_events(events[..at]), first_line - 1)
-    invariant @cleared == old @cleared and @is_open() == ((old self).is_open() or at > 0)
-
+  for event in events {
     @add_event(first_line + event.line, event.opens_exchange, event.finding)
   }
 }

@@ -62,8 +62,6 @@ proof fn earns_outcome(
   claim is_earned(change_of(events[start..end], is_next_unresolved), found)
 
   change = change_of(events[start..end], is_next_unresolved)
-  unfold is_earned(change, found)
-  unfold model.ends_rows_too(events, end - 1, found)
   if change.outcome is :confirmed { no_wrong_is_missed(events[start..end]) }
 }
 
@@ -95,6 +93,8 @@ proof fn stay_on_one_side(events: [Event], is_next_unresolved: Bool, line: Int) 
 
   if events.is_empty() { return }
   start = latest_start(events)
+
+  // Only a change's first event can open an exchange, and the first after the line does.
   latest_holds_together(events)
   never_crosses(events, start, events.size - 1, line)
   stay_on_one_side(events[..start], is_unresolved_sequel(events[start]), line)

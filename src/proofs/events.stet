@@ -34,7 +34,6 @@ proof fn has_one_speaker(heard: Heard, spoken: [Number], is_controller: Bool, be
   claim is_one_speakers(hear_all(heard, spoken, is_controller), is_controller, before)
 
   if spoken.is_empty() { return }
-  keeps_speaker(heard, spoken[0], is_controller, before)
   has_one_speaker(hear(heard, spoken[0], is_controller), spoken[1..], is_controller, before)
 }
 
@@ -180,12 +179,6 @@ proof fn line_follows_rows(
   require every event in events { event.line < line }
 
   claim follow_rows(all, rows)
-
-  prove every at in 0..all.size { ends_rows_too(all, at, rows) } by {
-    unfold ends_rows_too(events, at, found)
-    unfold ends_rows_too(all, at, rows)
-    cases at < events.size
-  }
 }
 
 // The frequency that a readback would be checked against, if it came next in the same exchange.
@@ -267,6 +260,5 @@ pub proof fn blank_line_parts_events(said: [Token], at: Int, end: Int) {
   } else {
     events_follow_rows(said, start)
     counts_lines(no_memory(), said, start)
-    lines.counts_lines(said, start, at)
   }
 }
