@@ -1,6 +1,6 @@
 # readbacks
 
-Finds the frequency changes in a transcript of pilots and controllers, and says whether each readback matched. It understands spoken digits ("niner", "tree", "decimal", "point") and shortened readbacks ("seven two five"). A frequency in numerals, such as 118.7, is listed as unresolved, and so is a correction such as "correction, one one eight seven".
+Finds the frequency changes in a transcript of pilots and controllers, and says whether each readback matched and how each change ended. It understands spoken digits ("niner", "tree", "decimal", "point") and shortened readbacks ("seven two five"). A frequency in numerals, such as 118.7, is listed as unresolved, and so is a correction such as "correction, one one eight seven".
 
 Build it with `stet release -o out/readbacks`.
 
@@ -44,6 +44,48 @@ The file is read in pieces, on all cores, and `-` is standard input. Twenty mill
 - **"Correction" was about something else.** Between two channels in a line, it always makes the later one the instruction, even if that's a fallback.
 - **Exchanges run together.** A separator with a letter or a numeral, such as `- 2 -`, doesn't end one, so a readback can borrow from the one before.
 
+## How each change ended
+
+`changes` reads a transcript as `list` does, and gathers its instructions and readbacks into changes:
+
+    $ out/readbacks changes test/sample.txt
+    line	last	khz	spacing	given	readbacks	wrong	outcome
+    1	4	121725	25	2	2	121275	corrected
+    6	7	132010	8.33	1	1	-	confirmed
+    9	9	unresolved	-	0	1	-	unprompted
+
+In the first row, 121.725 was given on line 1, read back as 121.275, given again, and read back rightly on line 4. `given` counts the controller's lines, and `wrong` is the latest mismatched readback.
+
+A controller's line gives one frequency: its last, or unresolved if it left two channels standing. That begins a new change, unless it repeats the channel of the exchange's latest change, and that change's latest readback, if any, wasn't matched. A readback belongs to its exchange's latest change. The outcome is the first of these that fits:
+
+| Outcome | When |
+|-|-|
+| `unprompted` | It's made of the readbacks before an exchange's first instruction. |
+| `unchecked` | Its frequency is unresolved. |
+| `unanswered` | No readback follows the last line that gave it. |
+| `unchecked` | Its last readback is unchecked. |
+| `uncorrected` | Its last readback is mismatched. |
+| `corrected` | Its last readback is matched, and an earlier one was mismatched. |
+| `confirmed` | Its last readback is matched, and none was mismatched. |
+
+A change that would be `unanswered` or `uncorrected` is `unchecked` if the next change in its exchange is unresolved, since that may have been the controller saying it again. `--problems` leaves out the `confirmed` and `corrected` rows.
+
+`totals` counts the outcomes in each file that you name, and prints nothing if any of them fails:
+
+    $ out/readbacks totals test/sample.txt
+    file	changes	confirmed	corrected	uncorrected	unanswered	unchecked	unprompted
+    test/sample.txt	3	1	1	0	0	0	1
+    all	3	1	1	0	0	0	1
+
+Both take `-` and `--tokenizer`, and have the exit codes of `list`. `changes` takes about 15% longer than `list`, and `totals` about 5%. Both use about as much memory as it does, even if one exchange fills the file.
+
+### Where an outcome can be wrong
+
+An outcome rests on the verdicts, so it shares their limits. It has two more:
+
+- **A readback that isn't recognized looks like none.** "London seven two five" is taken for a call sign, so its change is `unanswered`.
+- **Aircraft in one exchange aren't told apart.** One's readback can confirm or correct another's change. And a controller who says a channel again after its matched readback begins a new change, as if for another aircraft, which is `unanswered` if nobody replies.
+
 ## Timing the tokenizers
 
     $ out/readbacks time test/sample.txt
@@ -80,6 +122,14 @@ src/model.stet reads every number of every line, in order. The program's shortcu
 - However a transcript is cut into whole lines, the pieces' rows add up to the rows of the whole.
 - Each piece of a large file is whole lines, and begins where the one before it ends, if the file doesn't change meanwhile.
 
+**The changes**
+
+- However a transcript is cut into whole lines, its changes are those of src/change_model.stet, which has the rules above. Each is passed on once, and only after it has ended.
+- A change is `confirmed` or `corrected` only if the last row that `list` shows in its lines is a matched readback of its channel, and `confirmed` only if none of those rows is mismatched.
+- Every row that `list` shows is in the lines of exactly one change, and no change has a blank line among its lines.
+- Each change is printed with its own columns, and `--problems` leaves out just the `confirmed` and `corrected` ones.
+- Counting adds one to a change's outcome, and nothing to any other. That `totals` is handed the changes that `changes` prints, and prints those counts, is only tested.
+
 **Where the proofs stop**
 
 - They don't show that a frequency is *recognized*. The model has the program's rules of thumb, and shares its vocabulary and its functions for joining words into numbers and for telling frequencies from call signs. A frequency that those miss, or cut in the wrong place, is misread by both. So a row can say `matched` when the readback was wrong, as "Where a verdict can still be wrong" describes.
@@ -90,4 +140,5 @@ src/model.stet reads every number of every line, in order. The program's shortcu
 
 - Recognizing spoken frequencies, speakers and what a "correction" applies to, and noticing that a pause has cut off a frequency's first digits. These are rules of thumb, and were tried only on made-up transcripts.
 - That every piece of the input is handed on once and in order (`pieces.fold`), including a stream's last line, and that the header is printed first. Generated transcripts are compared with the rows of src/plain.tests, and two million lines go through the built program.
+- The same for `changes` and `totals`, along with ending the last change at a file's end, the table of totals, and what's printed when reading fails. Generated transcripts are compared with src/plain_changes.tests. Speed and memory were measured by hand.
 - The `time` command, the options, the exit codes and the refusal of a NUL byte. Both tokenizers start from the same code, so the comparison that `time` makes can't see a slip there. The proof does cover that code.
