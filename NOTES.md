@@ -1,7 +1,7 @@
 # Notes
 
 ## Open questions about the spec
-None.
+- Should a *pilot's* "ground point seven" always be 121.700? The ticket asks for the phrase to be read as that channel, but SPEC.md and rule 3 let a shortened readback take its leading digits only from the most recent full frequency. The rule is kept, so only a controller's phrase supplies 121. A pilot's is 121.700 after "ground point seven" or any other 121 frequency, 124.700 after 124.7, and unresolved with nothing to borrow from. The cost is that "ground point seven" is matched against "tower one one eight point seven".
 
 ## Rules that must always hold
 1. Every reported frequency is in the airband, and is a 25 kHz channel or an 8.33 kHz channel name.
@@ -15,6 +15,8 @@ None.
 9. A change is `confirmed` or `corrected` only if the last thing that `list` shows for it is a matched readback of its channel, and `confirmed` only if none of its readbacks was mismatched.
 10. Every instruction and readback that `list` shows belongs to exactly one change, and no change reaches outside its exchange.
 11. A file's totals are exactly the counts of the rows that `changes` prints for it.
+12. An instruction given as "ground point seven" has the same rows, verdicts and outcome as one given as "ground one two one point seven", and likewise for other decimals.
+13. Only the word "ground" makes a number stand for digits that nobody said, so that reading changes nothing in a transcript without it.
 
 ## Other rules
 - The airband starts at 118.000 MHz, and its last channel name is 136.990.
@@ -35,7 +37,8 @@ None.
 - Digits with no point count only after a word such as "contact" or "tower", or when a pilot says them at the start, after a pause or after "roger". They never count after a word such as "heading", or before a unit. So "London seven two five" is taken for a call sign, and its instruction is listed with no readback.
 - While the exchange's latest instruction is a channel, a controller's spoken number straight after "correction" is an unresolved instruction, if it has no unit and would otherwise get no row. Only pauses, marks and words such as "uh" may come between, and "correction" in a label doesn't count. So a corrected heading sometimes gets a row, and "contact London one eighteen seven" gets none. If a later instruction follows in the same line, the corrected number still counts as another number that a pilot may repeat.
 - Digits with no point are a full frequency if there are six, or four or five that start with 118 to 136. Those also count after "contact" and a name, and six digits count after any unknown word.
-- A controller may shorten a frequency only to repeat the latest instruction, as in "negative, seven two five". "Contact ground point seven" is unresolved.
+- In a controller's speech, "ground", then "point" or "decimal", then one to three digits is a full frequency that starts with 121, whatever came before. Only pauses, marks and words such as "on" or "uh" may come between "ground" and the point. It isn't one if it runs into a unit, numerals or a word such as "twenty", and a pause straight after the point ends it with no digits.
+- Otherwise a controller may shorten a frequency only to repeat the latest instruction, as in "negative, seven two five". "Contact tower point seven" is unresolved, and so are "GND point seven" and "ground control point seven".
 - A shortened frequency with no point needs three digits, or two if a readback is awaited.
 - Its digits replace the end of the full frequency, either as that was said or as its six-digit name. A reading that repeats the full frequency wins. If the two readings are two other channels, it's unresolved.
 - A number that could be two things is read one way. After 121.275, "one two seven five" is 127.5. After 127.500, "two seven five" is 127.275. "Eight zero" after "mach point eight zero" is a readback, and so is "two five left" unless the controller just said that runway.
