@@ -99,7 +99,7 @@ fn with_point(number: Number, fraction: Digits) -> Spoken? {
 fn without_point(number: Number, voice: Voice) -> Spoken? {
   if number.has_unit or number.lead is :measure { return none }
   digits = number.whole
-  is_announced = number.lead is :handoff | :station
+  is_announced = number.lead is :handoff | :station | :ground
   is_expected = is_announced or (number.lead is :nothing and voice is not :controller)
 
   if number.is_garbled {

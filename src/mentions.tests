@@ -56,6 +56,7 @@ test "a frequency that can't be read is garbled, and isn't dropped" {
 
 test "a full frequency needs no point if it's announced, or has six digits" {
   expect heard(:controller, "contact tower one one eight seven") == "118700"
+  expect heard(:controller, "ground, one two one niner") == "121900"
   expect heard(:controller, "contact London one three two six five") == "132650"
   expect heard(:controller, "I say again one two one seven two five") == "121725"
   expect heard(:controller, "one two one five, hold position") == ""

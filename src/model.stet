@@ -277,7 +277,8 @@ pub spec fn speaker_of(line: [Token], awaits_readback: Bool) -> Speaker {
 // Whether a label has a word such as "tower", with no word such as "to" before it.
 pub spec fn names_controller(said: [Token], start: Int, end: Int) -> Bool {
   any at in start..end {
-    said.get(at) == tokens.station and every i in start..at { said.get(i) != tokens.link }
+    said.get(at) is some(tokens.station | tokens.ground)
+      and every i in start..at { said.get(i) != tokens.link }
   }
 }
 

@@ -12,6 +12,7 @@ pub type Lead =
   | handoff  // "contact"
   | name     // "contact London"
   | station  // "tower", or "contact London,"
+  | ground   // "ground", or "ground, uh, on"
   | measure  // "heading"
   | other    // Any other word, such as the airline in a call sign.
 
@@ -140,12 +141,12 @@ pub spec fn is_passed_over(number: Number) -> Bool {
 }
 
 // The lead after each token, for each lead before it. They're numbered, and the last is `unsure`.
-const unsure: u8 = 6
+const unsure: u8 = 7
 type Guess = u8 where it <= unsure
-const leads_after: [[Guess; 256]; 7] = fill_leads_after()
+const leads_after: [[Guess; 256]; 8] = fill_leads_after()
 
-fn fill_leads_after() -> [[Guess; 256]; 7] {
-  var filled: [[Guess; 256]; 7] = [[unsure; 256]; 7]
+fn fill_leads_after() -> [[Guess; 256]; 8] {
+  var filled: [[Guess; 256]; 8] = [[unsure; 256]; 8]
   for token in 0..256 {
     after = Lead.all.map(lead => u8(Int(lead_after(lead, u8(token)))))
     for before, guess in after { filled[before][token] = guess }
@@ -159,13 +160,14 @@ fn lead_after(lead: Lead, token: Token) -> Lead {
   match token {
     tokens.handoff => :handoff
     tokens.station => :station
+    tokens.ground => :ground
     tokens.measure => :measure
     tokens.acknowledgment => :nothing
     tokens.link | tokens.hesitation | tokens.mark => lead
-    tokens.pause | tokens.colon => if lead is :handoff | :name | :station {
-      :station
-    } else {
-      :nothing
+    tokens.pause | tokens.colon => match lead {
+      :handoff | :name | :station => :station
+      :ground => :ground
+      :nothing | :measure | :other => :nothing
     }
     tokens.unknown_word | tokens.numeral | tokens.correction => if lead is :handoff | :name {
       :name
@@ -313,6 +315,7 @@ const ending_at_once: u32 = bits_for([
   tokens.measure,
   tokens.handoff,
   tokens.station,
+  tokens.ground,
   tokens.acknowledgment,
   tokens.link,
 ])

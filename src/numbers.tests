@@ -49,6 +49,14 @@ test "what comes before a number" {
   expect numbers_in("contact tower Delta one") == "other 1"
 }
 
+test "\"ground\" leads a number across pauses, marks and fillers, but no other word" {
+  gap = each(" ", ", ", " - ", ": ", " on ", "... uh, is now (")
+  expect numbers_in("{each("", "contact ", "contact Kennedy ")}Ground{gap}point one") == "ground .1"
+  expect numbers_in("{each("GND", "ground control")}{gap}point one") == "station .1"
+  expect numbers_in("ground{gap}{each("Delta", "correction", "5")} point one") == "other .1"
+  expect numbers_in("ground{gap}roger point one") == "nothing .1"
+}
+
 test "units and garbled numbers" {
   expect numbers_in("two five zero knots") == "nothing 250+"
   expect numbers_in("two five zero, knots") == "nothing 250"

@@ -84,7 +84,7 @@ fn Transcript.read_line(edit self, line: [u8], tokens: [Token]) -> Line {
   first = tokens.find_where(token => token.start >= from) else tokens.size
   is_controller = if from > 0 {
     speaker_end = tokens[..first].find_where(token => token.kind is :link) else first
-    tokens[..speaker_end].any(token => token.kind is :station)
+    tokens[..speaker_end].any(token => token.kind is :station | :ground)
   } else {
     not @exchange.awaits_readback and tokens.any(token => token.kind is :handoff)
   }
@@ -219,7 +219,7 @@ table after_gap(lead: Lead, gap: Gap) -> Lead {
 fn after_token(lead: Lead, kind: Kind) -> Lead {
   match kind {
     :handoff => :handoff
-    :station => :station
+    :station | :ground => :station
     :measure => :measure
     :acknowledgment => :nothing
     :link | :hesitation => lead

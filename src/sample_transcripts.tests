@@ -17,6 +17,8 @@ const labels: List<Text> = [
   "ATCO to pilot: ",
   "ATC correction: ",
   "[123.45]: ATC: ",
+  "GROUND: ",
+  "PILOT to ground: ",
 ]
 
 // The same few numbers come up often, so that a pilot repeats what a controller said.
@@ -41,6 +43,8 @@ const other_words: List<Text> = [
   "contact",
   "contact",
   "tower",
+  "ground",
+  "ground",
   "heading",
   "roger",
   "correction",

@@ -16,23 +16,26 @@ pub const unit: Token = 13
 pub const measure: Token = 14
 pub const handoff: Token = 15
 pub const station: Token = 16
-pub const acknowledgment: Token = 17
-pub const link: Token = 18
-pub const hesitation: Token = 19
-pub const correction: Token = 20
+pub const ground: Token = 17
+pub const acknowledgment: Token = 18
+pub const link: Token = 19
+pub const hesitation: Token = 20
+pub const correction: Token = 21
 
-pub const line_end: Token = 21
-pub const colon: Token = 22  // One that may end a label. In a time such as 9:30, it's a pause.
-pub const pause: Token = 23
-pub const mark: Token = 24  // Any other byte, such as a hyphen.
-pub const numeral: Token = 25
-pub const unknown_word: Token = 26
+pub const line_end: Token = 22
+pub const colon: Token = 23  // One that may end a label. In a time such as 9:30, it's a pause.
+pub const pause: Token = 24
+pub const mark: Token = 25  // Any other byte, such as a hyphen.
+pub const numeral: Token = 26
+pub const unknown_word: Token = 27
 
 pub fn is_digit(token: Token) -> Bool { token <= 9 }
 
 pub fn is_in_number(token: Token) -> Bool { token <= typed_point }
 
 pub fn is_known_word(token: Token) -> Bool { (token <= correction) & (token != typed_point) }
+
+pub fn is_station(token: Token) -> Bool { (token == station) | (token == ground) }
 
 // Any other token in a line comes from a letter or a numeral, or stands between two numerals.
 pub fn is_punctuation(token: Token) -> Bool { colon <= token <= mark }
@@ -52,6 +55,7 @@ pub fn of_kind(kind: Kind) -> Token {
     :measure => measure
     :handoff => handoff
     :station => station
+    :ground => ground
     :acknowledgment => acknowledgment
     :link => link
     :hesitation => hesitation

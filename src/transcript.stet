@@ -348,7 +348,7 @@ inline fn Transcript.speaker(self, said: [Token], line_start: Size) -> Speaker {
     ends = masks.bitmask_x16(k => (first[k] == tokens.colon) | (first[k] == tokens.line_end))
     size = ends.trailing_zeros()
     if size < 16 and first[size] == tokens.colon {
-      stations = masks.bitmask_x16(k => first[k] == tokens.station)
+      stations = masks.bitmask_x16(k => tokens.is_station(first[k]))
       links = masks.bitmask_x16(k => first[k] == tokens.link)
       is_controller = stations.trailing_zeros() < min(size, links.trailing_zeros())
       proof finds_label(
@@ -389,7 +389,7 @@ fn Transcript.any_speaker(self, said: [Token], line_start: Size) -> Speaker {
 
     has_word |= is_word(token)
     has_link |= token == tokens.link
-    is_controller |= token == tokens.station and not has_link
+    is_controller |= tokens.is_station(token) and not has_link
     has_handoff |= token == tokens.handoff
     at += 1
   }

@@ -74,7 +74,10 @@ test "a label says who is speaking, and isn't speech" {
   expect found_in([handoff, "four one two: tower, good day"]) == "give 121725"
 }
 
-const controllers: List<Text> = ["ATC", "ATCO", "atco 2", "London Control", "EGLL_TWR"]
+const controllers: List<Text> = [
+  "ATC", "ATCO", "atco 2", "London Control", "EGLL_TWR", "JFK Ground",
+]
+
 const pilots: List<Text> = ["PILOT", "DAL9", "Speedbird four one two", "LONDON", "Toronto 1"]
 
 // A long time stamp takes the label past what's read with no loop.

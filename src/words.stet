@@ -11,6 +11,7 @@ pub type Kind =
   | measure         // The number after it isn't a frequency.
   | handoff         // Announces a frequency, perhaps after a station's name.
   | station         // A controller's position.
+  | ground          // The station whose frequency may be said without its "one two one".
   | acknowledgment  // Opens a readback.
   | link            // Stands between a word and its number, or after the speaker in a label.
   | hesitation      // May come anywhere, even inside a number.
@@ -39,9 +40,10 @@ pub const vocabulary: List<Word> = spelled(:digit(0), "zero oh")
   + spelled(:measure, "heading level altitude climb descend maintain speed mach squawk runway")
   + spelled(:measure, "holding wind visibility altimeter qnh")
   + spelled(:handoff, "contact contacting monitor monitoring switch switching frequency")
-  + spelled(:station, "atc controller tower ground approach departure arrival director center")
+  + spelled(:station, "atc controller tower approach departure arrival director center")
   + spelled(:station, "centre control radar radio delivery clearance apron ramp")
   + spelled(:station, "atco twr gnd app dep ctr")
+  + spelled(:ground, "ground")
   + spelled(:acknowledgment, "roger wilco copy okay ok over")
   + spelled(:link, "to on is now")
   + spelled(:hesitation, "uh um er ah")

@@ -225,7 +225,7 @@ spec fn are_digits(said: [Token], at: Int, run: Digits) -> Bool {
 
 spec fn is_plain_ending(first: Token, second: Token) -> Bool {
   first is tokens.line_end | tokens.unknown_word | tokens.measure | tokens.handoff | tokens.station
-      | tokens.acknowledgment | tokens.link
+      | tokens.ground | tokens.acknowledgment | tokens.link
     or (first is tokens.pause | tokens.colon
       and not is_punctuation(second)
       and second is not tokens.decimal | tokens.hesitation)
