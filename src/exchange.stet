@@ -34,7 +34,7 @@ pub fn Exchange.new() -> Exchange {
   Exchange {}
 }
 
-// A controller's shortened number borrows nothing, because it may name a new frequency. "Ground
+// A controller's shortened number borrows nothing, because it may name a new frequency. "Apron
 // point seven" has nothing to do with the tower's.
 pub fn Exchange.instruct(edit self, spoken: Spoken) -> Finding {
   claim result == :instruction(@instructed)

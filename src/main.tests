@@ -575,3 +575,122 @@ test "the totals and the problems are those of the rows of changes" (size: u8) w
       == tabbed([totals_header, "- {sums}", "all {sums}"])
   })
 }
+
+test "\"ground point seven\" is 121.700, and its readbacks are checked" with scenarios {
+  expect_rows(
+    [
+      "TOWER: Delta niner, turn left at bravo, contact ground point seven",
+      "PILOT: point seven, Delta niner",
+      "",
+      "TOWER: United five, contact ground point seven",
+      "PILOT: ground point seven, United five",
+      "",
+      "TOWER: Cessna three four five, contact ground point seven",
+      "PILOT: point niner, three four five",
+      "",
+      "TOWER: Delta niner, contact ground point seven",
+      "PILOT: one two one point seven, Delta niner",
+    ],
+    [
+      "1 instruction 121700 25 -",
+      "2 readback 121700 25 matched",
+      "4 instruction 121700 25 -",
+      "5 readback 121700 25 matched",
+      "7 instruction 121700 25 -",
+      "8 readback 121900 25 mismatched",
+      "10 instruction 121700 25 -",
+      "11 readback 121700 25 matched",
+    ],
+  )
+}
+
+test "the ground phrase needs no \"contact\", and may have pauses and fillers" with scenarios {
+  expect_rows(
+    [
+      "TOWER: Delta niner, monitor Ground, point niner",
+      "",
+      "TOWER: Delta niner, contact ground on decimal seven five",
+      "",
+      "TOWER: Delta niner, cross runway two seven, GROUND, uh, point six two",
+      "",
+      "contact ground - point eight zero five",
+    ],
+    [
+      "1 instruction 121900 25 -",
+      "3 instruction 121750 25 -",
+      "5 instruction 121625 25 -",
+      "7 instruction 121805 8.33 -",
+    ],
+  )
+}
+
+test "what only resembles the ground phrase is read as any other number" with scenarios {
+  expect_rows(
+    [
+      "TOWER: Delta niner, contact tower point seven",
+      "",
+      "TOWER: Delta niner, contact GND point seven",
+      "",
+      "TOWER: Delta niner, contact ground control point seven",
+      "",
+      "GROUND: point seven",
+      "",
+      "TOWER: Delta niner, contact ground one point seven",
+      "",
+      "TOWER: Delta niner, contact ground point seven twenty",
+      "",
+      "TOWER: Delta niner, fog on the ground, point five miles",
+      "",
+      "TOWER: Delta niner, contact ground one two four point seven",
+    ],
+    [
+      "1 instruction unresolved - -",
+      "3 instruction unresolved - -",
+      "5 instruction unresolved - -",
+      "7 instruction unresolved - -",
+      "9 instruction unresolved - -",
+      "11 instruction unresolved - -",
+      "15 instruction 124700 25 -",
+    ],
+  )
+}
+
+test "the ground phrase takes nothing from the frequency before it" with scenarios {
+  expect_changes(
+    [
+      "APPROACH: Delta niner, contact tower one one eight point seven",
+      "PILOT: one one eight point seven, Delta niner",
+      "TOWER: Delta niner, turn right at charlie, contact ground point seven",
+      "PILOT: one two one point seven, Delta niner",
+    ],
+    ["1 2 118700 25 1 1 - confirmed", "3 4 121700 25 1 1 - confirmed"],
+  )
+}
+
+const taxiing: List<Str> = [
+  "TOWER: Delta niner, turn left at bravo, contact ground point seven",
+  "PILOT: point niner, Delta niner",
+  "TOWER: negative, ground point seven",
+  "PILOT: ground point seven, Delta niner",
+  "",
+  "TOWER: Cessna three four five, contact ground point eight",
+  "PILOT: ground point niner, three four five",
+  "",
+  "TOWER: United five, monitor ground point six five",
+  "PILOT: good day, United five",
+]
+
+test "changes to ground frequencies are judged" with scenarios {
+  expect_changes(taxiing, [
+    "1 4 121700 25 2 2 121900 corrected",
+    "6 7 121800 25 1 1 121900 uncorrected",
+    "9 9 121650 25 1 0 - unanswered",
+  ])
+}
+
+test "changes to ground frequencies are counted" with scenarios {
+  with_tool(() => {
+    expect run_command("totals -", input: taxiing.join("\n") + "\n")
+      == CommandResult { stdout: tabbed([totals_header, "- 3 0 1 1 1 0 0", "all 3 0 1 1 1 0 0"]) }
+  })
+}

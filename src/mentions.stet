@@ -7,6 +7,9 @@ import ./numbers { Number }
 // Who is speaking. A pilot who owes a readback is expected to say a frequency.
 pub type Voice = controller | pilot | pilot_reading_back
 
+// What American controllers leave off a ground frequency.
+const ground_mhz = 121
+
 // Returns none if the number isn't a frequency at all.
 pub fn as_frequency(number: Number, voice: Voice) -> Spoken? {
   // src/suspects.stet counts on this to pass over such numbers.
@@ -17,8 +20,11 @@ pub fn as_frequency(number: Number, voice: Voice) -> Spoken? {
   // A frequency in numerals is never dropped, and never given a value.
   claim if number.is_typed { result is some(:garbled) }
 
-  // Nothing is guessed: a frequency has just the digits that were said, and all of them.
-  claim if result is some(spoken) and spoken is not :garbled {
+  // Nothing is guessed: a frequency has just the digits that were said, and all of them. But a
+  // controller's "ground point seven" is always a full frequency, which starts with 121.
+  claim if voice is :controller and is_ground_phrase(number) {
+    result is some(:full(said)) and said.mhz == 121 and number.fraction == digits_of(said.decimals)
+  } else if result is some(spoken) and spoken is not :garbled {
     not number.is_garbled and not number.has_unit and has_digits_of(spoken, number)
   }
 
@@ -29,7 +35,7 @@ pub fn as_frequency(number: Number, voice: Voice) -> Spoken? {
   }
 
   if number.is_typed { return :garbled }
-  if number.fraction is some(fraction) { return with_point(number, fraction) }
+  if number.fraction is some(fraction) { return with_point(number, fraction, voice) }
   without_point(number, voice)
 }
 
@@ -51,6 +57,15 @@ pub fn is_only_a_correction(number: Number) -> Bool {
   number.correction is :just_before
     and not number.is_garbled
     and as_frequency(number, :controller) is none
+}
+
+// Whether it's "ground", a point and one to three digits, and runs into nothing.
+pub spec fn is_ground_phrase(number: Number) -> Bool {
+  number.lead is :ground
+    and number.whole.count == 0
+    and number.fraction is some(fraction)
+    and 1 <= fraction.count <= 3
+    and not (number.is_garbled or number.is_typed or number.has_unit)
 }
 
 spec fn has_digits_of(spoken: Spoken, number: Number) -> Bool {
@@ -75,7 +90,7 @@ spec fn digits_of(decimals: Decimals) -> Digits {
   }
 }
 
-fn with_point(number: Number, fraction: Digits) -> Spoken? {
+fn with_point(number: Number, fraction: Digits, voice: Voice) -> Spoken? {
   whole = number.whole
   if whole.count == 0 and fraction.count == 0 { return none }  // "at some point"
 
@@ -88,6 +103,11 @@ fn with_point(number: Number, fraction: Digits) -> Spoken? {
   decimals = decimals_of(fraction) else return :garbled
   if number.is_garbled or number.has_unit or whole.count > 3 { return :garbled }
   if whole.count == 3 { return :full(Frequency { mhz: whole.value, decimals }) }
+
+  // From a pilot, "ground point seven" is a shortened readback, and borrows like any other.
+  if whole.count == 0 and number.lead is :ground and voice is :controller {
+    return :full(Frequency { mhz: ground_mhz, decimals })
+  }
 
   // An unknown word just before the digits may be a digit that was misheard, and borrowing in its
   // place could hide a wrong readback.

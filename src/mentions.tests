@@ -68,6 +68,27 @@ test "shortened frequencies" {
   expect heard(:pilot, "over to tower, two one decimal seven") == "shortened"
   expect heard(:pilot_reading_back, each("two five", "one seven two five")) == "shortened"
   expect heard(:pilot, "two five") == ""
-  expect heard(:controller, "contact ground point seven") == "shortened"
+  expect heard(:controller, "contact tower point seven") == "shortened"
   expect heard(:controller, "four one two, hold position") == ""
+}
+
+test "\"ground point seven\" is a full frequency only from a controller" {
+  expect heard(:controller, "contact ground point seven") == "121700"
+  expect heard(each(:pilot, :pilot_reading_back), "contact ground point seven") == "shortened"
+}
+
+test "a number after \"ground\" that isn't the phrase is read as after any station" {
+  (speech, expected) = each(
+    ("point", ""),
+    ("point, seven", ""),
+    ("point seven miles", ""),
+    ("zero point seven", "shortened"),
+    ("seven two five", "shortened"),
+    ("point seven two five one", "garbled"),
+    ("point seven point one", "garbled"),
+    ("point seven twenty", "garbled"),
+    ("twenty point seven", "garbled"),
+    ("point seven 25", "garbled"),
+  )
+  expect heard(:controller, "{each("ground", "tower")} {speech}") == expected
 }

@@ -91,7 +91,12 @@ fn Transcript.read_line(edit self, line: [u8], tokens: [Token]) -> Line {
 
   if is_controller { @other_numbers.clear() }
   var numbers = List<(Size, Number?)>(), given = List<Given>(), corrected = List<Figure>()
-  each_number(line, from, tokens[first..], (number, start) => numbers.push((start, number)))
+  each_number(line, from, tokens[first..], (number, start) => {
+    is_ground = is_controller and is_ground_phrase(line[from..start], number)
+    whole = if is_ground { Digits { value: 121, count: 3 } } else { number.whole }
+    numbers.push((start, Number { ..number, whole }))
+  })
+
   for start in from..line.size {
     if is_typed_at(line, start) { numbers.push((start, none)) }
   }
@@ -140,13 +145,27 @@ fn leaves_two_channels(line: [u8], given: [Given]) -> Bool {
   })
 }
 
+// Whether the number is just a point and one to three digits, and `speech` before it ends with
+// "ground", but for pauses, marks and words such as "on" or "uh".
+fn is_ground_phrase(speech: [u8], number: Number) -> Bool {
+  fraction = number.fraction else return false
+  if number.whole.count > 0 or number.is_garbled or number.has_unit { return false }
+  last =
+    known_words(speech).last_where(token => token.kind is not :link | :hesitation) else return false
+  1 <= fraction.count <= 3
+    and speech[last.start..last.end].equals_no_case_ascii("ground")
+    and has_only_known_words(speech[last.end..])
+}
+
 // Whether "correction" is the last word but for hesitations, and no numeral follows it.
 fn ends_with_correction(speech: [u8]) -> Bool {
   last = known_words(speech).last_where(token => token.kind is not :hesitation) else return false
-  rest = speech[last.end..]
-  hesitation_size = known_words(rest).sum(token => token.end - token.start)
-  last.kind is :correction
-    and rest.count(byte => byte.is_letter() or byte.is_digit()) == hesitation_size
+  last.kind is :correction and has_only_known_words(speech[last.end..])
+}
+
+fn has_only_known_words(speech: [u8]) -> Bool {
+  known_size = known_words(speech).sum(token => token.end - token.start)
+  speech.count(byte => byte.is_letter() or byte.is_digit()) == known_size
 }
 
 fn Transcript.hear_controller(edit self, number: Number, is_correction: Bool) -> Finding? {

@@ -34,6 +34,8 @@ const numbers: List<Text> = [
   "two one decimal seven",
   "point seven three",
   "mach point seven three",
+  "ground point seven",
+  "ground on decimal seven two five",
   "one two tree four five six seven eight nine",
 ]
 
@@ -97,9 +99,11 @@ const exchange_lines: List<Text> = [
   "ATC: one one eight point two, correction, one one eight point one",
   "ATC: one one eight point two, backup one one eight point one",
   "ATC: make that 118.1",
+  "ATC: contact ground point one",
   "ATC: good day",
   "PILOT: one one eight point one",
   "PILOT: point one",
+  "PILOT: ground point one",
   "PILOT: point one zero five",
   "PILOT: one one eight point three, sorry, one one eight point one",
   "PILOT: one one eight point four",
