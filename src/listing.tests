@@ -3,7 +3,7 @@ import ./plain
 import ./plain_changes
 import ./reports
 import ./sample_lines { Piece, line_of }
-import ./sample_transcripts { any_exchanges, any_transcript }
+import ./sample_transcripts { any_exchanges, any_speech, any_transcript }
 
 fn listed_in_pieces(tokenizer: Tokenizer, pieces: [List<u8>]) -> Text {
   var lister = Listing.new(), text = ""
@@ -87,9 +87,8 @@ test "generated transcripts give the plain version's rows, however they're cut" 
   expect listed_in_pieces(each(Tokenizer.all), pieces) == plain.rows_of(text)
 }
 
-test "generated transcripts give the plain version's changes, however they're cut" (size: u8) {
-  text = if each(false, true) { any_transcript(size % 40) } else { any_exchanges(size % 60) }
-  trace(text)
+// The rows of `changes`, with the text cut at random lines.
+fn changes_in(text: Str) -> List<u8> {
   tokenizer = sim.one_of(Tokenizer.all)
   var lister = ChangeListing.new(), ended = List<Change>()
   for some_lines in text.bytes.split_inclusive('\n').chunks(1 + Sim.below(20)) {
@@ -100,5 +99,34 @@ test "generated transcripts give the plain version's changes, however they're cu
   ended.extend(lister.finish())
   var writer = reports.Writer.new(only_problems: false)
   writer.write(ended)
-  expect writer.text() == plain_changes.rows_of(text).bytes
+  copy writer.text()
+}
+
+test "generated transcripts give the plain version's changes, however they're cut" (size: u8) {
+  text = if each(false, true) { any_transcript(size % 40) } else { any_exchanges(size % 60) }
+  trace(text)
+  expect changes_in(text) == plain_changes.rows_of(text).bytes
+}
+
+const ground_gaps: List<Text> = [" ", ", ", "-", ": ", " on ", ", uh, ", "... is now (", " uh "]
+const decimal_words: List<Text> = ["zero", "one", "two", "five", "seven", "niner"]
+
+test "an instruction reads the same with \"one two one\" after \"ground\"" (size: u8) {
+  (earlier, later) = if each(false, true) {
+    (any_transcript(size % 6), any_transcript(size % 7))
+  } else {
+    (any_exchanges(size % 6), any_exchanges(size % 7))
+  }
+
+  opening =
+    "{earlier}\nATC: {any_speech()} {sim.one_of(["ground", "GROUND"])}" + sim.one_of(ground_gaps)
+  decimals = List
+    .filled_by(1 + Sim.below(3), _ => sim.one_of(decimal_words))
+    .join(sim.one_of([" ", "-", " uh ", ", uh, "]))
+  ending = sim.one_of(["", ".", ", two five", " Delta {any_speech()}"])
+  rest = "{sim.one_of(["point", "decimal"])} {decimals}{ending}\n{later}"
+  (short, full) = ("{opening}{rest}", "{opening}one two one {rest}")
+  trace(short)
+  expect listed(:scanner, [copy short.bytes]) == listed(:scanner, [copy full.bytes])
+  expect changes_in(short) == changes_in(full)
 }

@@ -76,8 +76,10 @@ pub fn any_transcript(line_count: Int) -> Text {
   text + any_line()
 }
 
-fn any_line() -> Text {
-  var line = sim.one_of(labels)
+fn any_line() -> Text { sim.one_of(labels) + any_speech() }
+
+pub fn any_speech() -> Text {
+  var line = ""
   for _ in 0..Sim.below(7) {
     phrase = if Sim.below(5) < 2 { sim.one_of(numbers) } else { sim.one_of(other_words) }
     for word in phrase.words() { line.add("{word}{any_gap(one_in: 20)}") }

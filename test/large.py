@@ -138,6 +138,29 @@ with open("doubts.txt", "w") as file:
     file.write("\n".join(lines))
 check("doubts.txt", "".join(rows))
 
+# Every ground channel is given without its "one two one", after another frequency.
+lines, rows, changes = [], [], []
+grounds = [khz for khz in CHANNELS if khz // 1000 == 121]
+for _ in range(100_000):
+    khz = rng.choice(grounds)
+    heard = rng.choice([khz, rng.choice(grounds)])
+    n = len(lines)
+    lines += [
+        "ATC: contact tower one one eight point one",
+        f"GROUND: ground{rng.choice([' ', ', ', ' on ', ', uh, '])}{say(name(khz)[3:])}",
+        f"PILOT: {rng.choice(['', 'ground '])}{say(name(heard)[3:])}",
+    ]
+    rows.append(f"{n + 1}\t{row('instruction', 118_100, '-')}\n")
+    rows.append(f"{n + 2}\t{row('instruction', khz, '-')}\n")
+    rows.append(f"{n + 3}\t{row('readback', heard, 'matched' if heard == khz else 'mismatched')}\n")
+    ending = ("-", "confirmed") if heard == khz else (heard, "uncorrected")
+    changes.append((n + 1, n + 1, 118_100, 25, 1, 0, "-", "unanswered"))
+    changes.append((n + 2, n + 3, khz, "8.33" if khz % 25 else 25, 1, 1, *ending))
+with open("ground.txt", "w") as file:
+    file.write("\n".join(lines))
+check("ground.txt", "".join(rows))
+check_changes("ground.txt", changes)
+
 # The proofs are about the source. This tries the built vector code on odd bytes and near misses.
 words = [word.encode() for digit in DIGITS for word in digit] + [b"controller", b"correction", b"monitoring"]
 scraps = words + [word[:-1].upper() for word in words] + [bytes([byte]) for byte in range(256)]
