@@ -1,6 +1,7 @@
 // What a transcript's findings have to be. This reads every number of every line, in order, and the
 // program is proved to agree with it. It's never compiled, so keep it plain.
 import ./channels { Channel }
+import ./digits { Digits }
 import ./exchange { Exchange, Finding }
 import ./lines
 import ./mentions { Voice }
@@ -137,6 +138,33 @@ pub proof fn numerals_end_instruction(so_far: Heard, number: Number, is_controll
 
 spec fn unresolved(is_controller: Bool) -> Finding {
   if is_controller { :instruction(none) } else { :readback(none, :unchecked) }
+}
+
+// Whatever came before it, a controller's "ground point seven" gets the row that it would with "one
+// two one", and leaves the same behind for the rest of the line and the exchange.
+pub proof fn ground_stands_for_121(so_far: Heard, number: Number) {
+  spec in_full = Number { ..number, whole: Digits { value: 121, count: 3 } }
+
+  require mentions.is_ground_phrase(number)
+
+  claim hear(so_far, number, true) == hear(so_far, in_full, true)
+}
+
+// Any other number after "ground", and every one of a pilot's, is heard as if it followed "tower".
+pub proof fn ground_is_otherwise_a_station(so_far: Heard, number: Number, is_controller: Bool) {
+  require number.lead is :ground, not (is_controller and mentions.is_ground_phrase(number))
+  claim hear(so_far, number, is_controller)
+    == hear(so_far, Number { ..number, lead: :station }, is_controller)
+}
+
+// No number is the phrase unless "ground" is in its line's speech. One in the label doesn't count.
+pub proof fn phrase_needs_ground(line: [Token], label_size: Int) {
+  require every at in label_size..line.size { line.get(at) != tokens.ground }
+  claim every number in numbers.numbers_of(line, label_size) {
+    not mentions.is_ground_phrase(number)
+  }
+
+  numbers.finds_no_ground(line, label_size, label_size, :nothing)
 }
 
 // If a controller's number wasn't a frequency, a pilot who repeats it hasn't read back a channel.

@@ -450,6 +450,20 @@ proof fn has_no_correction(said: [Token], speech: Int, at: Int, nearness: Correc
   }
 }
 
+pub proof fn finds_no_ground(said: [Token], speech: Int, at: Int, lead: Lead) {
+  require lead is not :ground, every i in at..said.size { said.get(i) != tokens.ground }
+  decreases said.size - at
+  claim every number in numbers_from(said, speech, at, lead) { number.lead is not :ground }
+
+  token = token_in(said, at)
+  if token == tokens.line_end { return }
+  if tokens.is_in_number(token) {
+    finds_no_ground(said, speech, number_from(said, at, Number { lead }).1, :other)
+  } else {
+    finds_no_ground(said, speech, at + 1, lead_after(lead, token))
+  }
+}
+
 pub proof fn finds_typed_point(said: [Token], speech: Int, at: Int, lead: Lead, point: Int) {
   require at <= point, has_no_line_end(said, at, point), token_in(said, point) == tokens.typed_point
   decreases point - at

@@ -96,7 +96,8 @@ fn token_in(table: Table, hash: u64) -> Token {
 }
 
 fn nonletter_key(token: Token) -> u64 {
-  if token == tokens.typed_point { 128 } else { u64(token) + 134 }
+  if token == tokens.typed_point { return 128 }
+  u64(token) + 128 + u64(strips.first_nonletter_code - tokens.line_end)
 }
 
 const nonletters: List<Token> = strips.nonletters[..] + [tokens.typed_point]
