@@ -475,6 +475,7 @@ proof fn adds_event(
 
   claim has_events_so_far(after, earlier, next, line, is_controller)
 
+  // The line's findings are still all instructions, or all readbacks.
   model.keeps_speaker(heard, number, is_controller, earlier.memory.exchange)
 }
 
