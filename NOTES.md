@@ -16,7 +16,7 @@
 10. Every instruction and readback that `list` shows belongs to exactly one change, and no change reaches outside its exchange.
 11. A file's totals are exactly the counts of the rows that `changes` prints for it.
 12. An instruction given as "ground point seven" has the same rows, verdicts and outcome as one given as "ground one two one point seven", and likewise for other decimals.
-13. Only the word "ground" makes a number stand for digits that nobody said, so that reading changes nothing in a transcript without it.
+13. That reading changes no answer for a transcript that doesn't have the word "ground".
 
 ## Other rules
 - The airband starts at 118.000 MHz, and its last channel name is 136.990.

@@ -36,8 +36,18 @@ The columns are separated by tabs. For an 8.33 kHz channel, `khz` is its name an
 
 The file is read in pieces, on all cores, and `-` is standard input. Twenty million lines (1.2 GB) take about 0.5 s and 11 MB on four cores with AVX-512. Set `STET_CORES` to use fewer cores. `--tokenizer search` uses the one-pass word search in place of the hand-written scanner.
 
+### "Ground point seven"
+
+In the United States, "one two one" is usually left off a ground frequency. So a controller's "ground", then "point" or "decimal", then one to three digits, is read as if "one two one" had been said: "ground point seven five" is 121.750, whatever frequency came before. It needs no "contact", and pauses, marks and words such as "on" or "uh" may come before the point. The pilot's "point seven five" or "ground point seven five" is then matched, and "point niner" is mismatched, as 121.900.
+
+No digits are supplied for "tower point seven", "GND point seven", "ground control point seven" or "ground point, seven", nor for a number that runs into a unit, numerals or a word such as "twenty". "Ground" in a label doesn't count.
+
+A pilot's "ground point seven" is a shortened readback, so it takes its leading digits from the exchange's most recent full frequency. It's 124.700 after "ground one two four point seven", and unresolved if there's none.
+
 ### Where a verdict can still be wrong
 
+- **The airport's ground frequency doesn't start with 121.** "Ground point seven" assumes the American custom everywhere, so it's 121.700 there too, and a pilot who reads back the real frequency in full is mismatched.
+- **A shortened readback names another station.** Only its digits are checked, so "ground point seven" is matched after "tower one one eight point seven".
 - **A new frequency is missed, so a readback of the old one is matched.** That happens if it has no point and sounds like a call sign ("contact London one eighteen seven", "correction, make that one one eight seven"), or is in numerals of another form ("118,7", "1187").
 - **The speaker is mistaken.** `LONDON:` is a pilot, and so is `ATC:118.7` with no space, so the old frequency is still matched after them. `PILOT calling tower:` is a controller, so that readback is listed as an instruction.
 - **The digits are read another way than they were meant.** A pause ends the decimals, so "decimal seven, two five" matches .700. After 121.275, "one two seven five" is 127.5, and is mismatched.
@@ -104,7 +114,8 @@ The exit code is 0 whatever the readbacks were, 1 if the tokenizers disagree, an
 
 - Every channel that's found is between 118.000 and 136.990 MHz, and is a 25 kHz channel or an 8.33 kHz channel name.
 - Snapping changes no digit that was said. It accepts every channel's name, with or without trailing zeros, and a 25 kHz channel without its final 5. It accepts nothing else.
-- When a number is taken for a frequency, that has all of the number's digits and no others. A garbled number is never resolved.
+- When a number is taken for a frequency, that has all of the number's digits and no others, apart from the 121 of a controller's "ground point seven". A garbled number is never resolved.
+- A controller's number that's recognized as that phrase gets the row that it would with "one two one" before its point, and has the same effect on what follows. Any other number after "ground", and any of a pilot's, is judged as after "tower". No number is taken for the phrase unless "ground" is in its line's speech.
 - A resolved shortened readback has the pilot's digits, and takes every digit before them from the most recent full frequency that was recognized.
 - A readback is matched exactly when it's the channel of the latest instruction that's listed in its exchange, unless that instruction's line left two different channels standing. Then it's unchecked.
 - A line that's listed with two different channels, and has no "correction", leaves nothing to check a readback against or to borrow from.
@@ -139,6 +150,7 @@ src/model.stet reads every number of every line, in order. The program's shortcu
 ## What's only tested
 
 - Recognizing spoken frequencies, speakers and what a "correction" applies to, and noticing that a pause has cut off a frequency's first digits. These are rules of thumb, and were tried only on made-up transcripts.
+- Finding the ground phrase among the words. Generated transcripts give the same rows and changes with "one two one" put in. That a transcript without "ground" gets the same answers as before the phrase was added was checked by hand, on a million generated lines.
 - That every piece of the input is handed on once and in order (`pieces.fold`), including a stream's last line, and that the header is printed first. Generated transcripts are compared with the rows of src/plain.tests, and two million lines go through the built program.
 - The same for `changes` and `totals`, along with ending the last change at a file's end, the table of totals, and what's printed when reading fails. Generated transcripts are compared with src/plain_changes.tests. Speed and memory were measured by hand.
 - The `time` command, the options, the exit codes and the refusal of a NUL byte. Both tokenizers start from the same code, so the comparison that `time` makes can't see a slip there. The proof does cover that code.
