@@ -112,24 +112,26 @@ The exit code is 0 whatever the readbacks were, 1 if the tokenizers disagree, an
 
 **The rules**
 
+These hold of the numbers as the program hears them. Whether it hears them rightly is only tested: see "Where the proofs stop".
+
 - Every channel that's found is between 118.000 and 136.990 MHz, and is a 25 kHz channel or an 8.33 kHz channel name.
-- Snapping changes no digit that was said. It accepts every channel's name, with or without trailing zeros, and a 25 kHz channel without its final 5. It accepts nothing else.
-- When a number is taken for a frequency, that has all of the number's digits and no others, apart from the 121 of a controller's "ground point seven". A garbled number is never resolved.
-- A controller's number that's recognized as that phrase gets the row that it would with "one two one" before its point, and has the same effect on what follows. Any other number after "ground", and any of a pilot's, is judged as after "tower". No number is taken for the phrase unless "ground" is in its line's speech.
+- Snapping a number to a channel changes no digit that was said. It accepts every channel's name, with or without trailing zeros, and a 25 kHz channel without its final 5. It accepts nothing else.
+- A full frequency has all of its number's digits and no others, apart from the 121 of a controller's "ground point seven". A number with too many digits, or a word such as "twenty" in it, is never resolved.
+- A controller's "ground point seven" gets the same row as "ground one two one point seven", and has the same effect on what follows. Any other number after "ground", and any that a pilot says, is read as after "tower". The 121 is never supplied unless "ground" is in the line, after its label.
 - A resolved shortened readback has the pilot's digits, and takes every digit before them from the most recent full frequency that was recognized.
 - A readback is matched exactly when it's the channel of the latest instruction that's listed in its exchange, unless that instruction's line left two different channels standing. Then it's unchecked.
 - A line that's listed with two different channels, and has no "correction", leaves nothing to check a readback against or to borrow from.
-- A frequency in numerals, anywhere after a line's label, gets an unresolved row. If the line is taken for a controller's, no instruction before it is matched afterward.
-- A pilot who repeats another number from the controller's latest line, such as a heading or a Mach number, isn't listed as reading back a channel. This is only for the same digits, with the same point or none, and for a number that got no row. A corrected heading that got one is only tested.
+- A frequency written like 118.7 (three numerals, a full stop and a numeral) gets an unresolved row, anywhere after a line's label. If the line is a controller's, no earlier instruction is matched afterward. Other forms, such as "118,7" or "point 7", aren't covered, and can be missed.
+- If the controller's latest line has a number that got no row, such as a call sign or a heading, a pilot who repeats it exactly isn't listed as reading back a channel. A shortened call sign isn't covered, nor is a number from an earlier line, and either can be listed as a readback. A repeat of a heading that followed "correction", and so got a row, is only tested.
 - A line is blank exactly when it has no ASCII letter or numeral. Nothing is carried past one, wherever it is. What follows one is read as if the transcript began there.
 - Both tokenizers return on every text, with the same tokens. A line's tokens don't depend on the lines around it.
 
 **That they hold of the rows that are printed**
 
-src/model.stet reads every number of every line, in order. The program's shortcuts are proved to change nothing:
+The model, src/model.stet, is a plain version that reads every number of every line, in order. The program's shortcuts are proved to change nothing:
 
-- It makes the model's findings, on the same lines. So the numbers that it passes over hide no instruction or readback.
-- Each finding is printed with its own line number, kind, kilohertz, spacing and verdict.
+- The program finds the same instructions and readbacks as the model, on the same lines, though it skips numbers for speed.
+- Each one is printed with its own line number, kind, kilohertz, spacing and verdict.
 - However a transcript is cut into whole lines, the pieces' rows add up to the rows of the whole.
 - Each piece of a large file is whole lines, and begins where the one before it ends, if the file doesn't change meanwhile.
 
@@ -143,7 +145,7 @@ src/model.stet reads every number of every line, in order. The program's shortcu
 
 **Where the proofs stop**
 
-- They don't show that a frequency is *recognized*. The model has the program's rules of thumb, and shares its vocabulary and its functions for joining words into numbers and for telling frequencies from call signs. A frequency that those miss, or cut in the wrong place, is misread by both. So a row can say `matched` when the readback was wrong, as "Where a verdict can still be wrong" describes.
+- They don't show that a frequency is *recognized*. The model has the program's rules of thumb, and shares its vocabulary and its functions for joining words into numbers and for telling frequencies from call signs. Both can miss a frequency, cut one in the wrong place, or take a call sign for one. So a change can be `confirmed` when the readback was wrong, or `uncorrected` when it was right. "Where a verdict can still be wrong" and REVIEWS.md have examples.
 - Apart from the tokenizers, they're about runs that finish. Some indexes and counts are checked at run time, and a failure there would stop the program.
 - How the tokenizers' tables are made isn't proved. The compiler checks each table against the vocabulary, and `stet prove` fails if one is wrong.
 
