@@ -55,3 +55,53 @@ Each of these follows README.md or NOTES.md, and each was seen to give an answer
 - **A gap in the transcript can be closed up.** "Decimal seven *** five" and "decimal seven … five" are .750, though a digit may be missing. "Decimal seven [inaudible] five" and "decimal seven erm two five" are .700, and the last is matched against 121.7.
 - **Digits beside a frequency join it.** "Ground point seven one moment" is 121.710. From "Cessna one two three", the reply "one two three, point seven" is 123.700, and `uncorrected`.
 - **A file with only carriage returns is one line,** with no warning. test/sample.txt saved that way lists five instructions and no readback.
+
+## 2027-01-07, second review, at 43da0fd
+
+**Tried,** where the first review didn't look. Every channel was given in the American and ICAO styles and read back rightly in up to eight forms, and the 25 kHz channels were also read back wrongly, about 550,000 times. Among readbacks with a point, or with all their digits in one run, every right one was `confirmed` and no wrong one was. About 100 hand-written exchanges covered times, a pilot's own corrections, labels with accents or none, and transcribers' notes. No fault was found in the options and exit codes, odd file names, 5,000 files with 64 descriptors, a named pipe, non-blocking pipes, a slow reader, live input, a late NUL byte, or the counts that `time` prints. Ten million lines in one exchange took under 1 s and 9 MB. The first review's bugs weren't tried again, as the code hasn't changed.
+
+### Bug 3. A pilot's megahertz, said by themselves, become a channel that nobody said
+
+    ATC: Delta niner, contact departure one two four point three five
+    PILOT: one two four, three five, Delta niner
+
+Right: matched, as it is without the first comma, or at worst unresolved and `unchecked`. The pilot said the instruction's five digits in order, and SPEC.md says that no frequency is guessed. Got: one row, `readback 121240 8.33 mismatched`, and `uncorrected` with `wrong` 121240. "One two four, say again the rest?" gets the same. With each of the 760 25 kHz channels given and read back in this style, 450 were `uncorrected`, 309 `unchecked` and one `confirmed`. NOTES.md's rule for shortened digits allows it, but no analyst would take "one two four" for 121.240 here.
+
+- After "one two five point zero", the right readback "one two five" is 125125, and `uncorrected`. It's the same for 130.0 and 135.0.
+- After "one three zero decimal three five zero", the right readback "one three zero, three five zero" is `corrected`, with `wrong` 130130.
+- It can pass a wrong readback, though seldom. After "one two five point one two", the reply "one two five, five two" is `readback 125125 25 matched`, and `confirmed`.
+
+### Bug 4. The time in a holding clearance is listed as a frequency
+
+"Expect further clearance" and a time is the standard American wording.
+
+    ATC: Delta niner, hold as published, expect further clearance one two three zero
+    PILOT: hold as published, expect further clearance one two three zero, Delta niner
+
+Right: no rows, since no frequency was said, or at worst unresolved ones. Got: `instruction 123000`, a matched readback, and a `confirmed` change that `totals` counts. Every time from 1200 to 1359 is listed as a channel, and the day's other 1,320 as unresolved instructions. It also takes the verdict from a real change:
+
+    ATC: Delta niner, expect further clearance one two three zero, contact approach one one niner point one
+    PILOT: one one niner point five, Delta niner
+
+Right: 119100 and `uncorrected`, with `wrong` 119500, as it is with "clearance at". Got: unresolved and `unchecked`, with no `wrong`.
+
+### Bug 5. An accent in a station's name can make the controller a pilot
+
+    ATC: Delta niner, contact Lyon one two one decimal seven two five
+    PILOT: one two one decimal two seven five, Delta niner
+    Isère Tower: negative, one two one decimal seven two five
+
+Right: line 3 is an instruction, and the change is `unanswered`, as it is with "Isere Tower". README.md accepts UTF-8, and the label has "tower" with no word such as "to" or "is" before it. Got: line 3 is `readback 121725 25 matched`, and the change is `corrected`, which `--problems` leaves out. If line 1 has that label too, no instruction is listed, and the change is `unprompted`. "Besançon Tower" and "Montluçon Tower" are pilots as well. Few names do this, but it affects every line from such a station.
+
+### For the owner to decide
+
+Each of these follows README.md, NOTES.md or a ticket, and none is in the first review's list.
+
+- **A pilot who corrects a right readback to a wrong one can be `confirmed`.** After 118.3, "one one eight point three, correction one one eight five" gets only the matched row. So does "- correction -", and after 121.725 so does "seven two five, correction two seven five". With a comma after "correction", they're `uncorrected`. The ticket on wrong readbacks mended this only for controllers, and README.md's first paragraph doesn't say so.
+- **A transcriber's note counts as a readback.** After 118.3, "one one eight point five [should be one one eight point three]" is `corrected`. It's the same if the note is on its own line, labeled "Note:". So the errors that someone has already marked are left out of `--problems`.
+- **With no labels, a controller confirms their own instruction.** "Contact London one two one decimal seven two five", said twice with no reply, is `confirmed`. After a wrong readback, "negative" and the frequency is `corrected`. README.md doesn't mention lines with no label.
+- **A question is a readback.** After 118.3, "was that one one eight point five or one one eight point three?" is `corrected`, and "unable one one eight point three" is `confirmed`.
+- **Dropping the final zero and the point makes a right readback wrong.** After "one two one decimal seven five zero", "seven five" is 121775 and "two one seven five" is 122175, both `uncorrected`. Both are matched if the controller left off the zero too. The first form does this to 152 of the 190 channels that end in 50.
+- **A shortened correction can vanish, with its readback.** Told 121.725, a pilot says 122.725 in full. Then "negative, seven two five" and the reply "seven two five" get no rows, not even unresolved ones.
+- **The letter "o" isn't a zero.** "Decimal seven o five" is .700, and is matched against 121.7.
+- **`time` seldom names a winner on a middle-sized file.** It said "not clear" in 36 of 40 runs on 123 KB, and 31 of 40 on 1.2 MB, though the scanner was about 1.4 times as fast. It never did on test/sample.txt or on 82 MB. It also times a compressed or UTF-16 file and exits with 0, where `list` refuses it.
