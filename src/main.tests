@@ -694,3 +694,46 @@ test "changes to ground frequencies are counted" with scenarios {
       == CommandResult { stdout: tabbed([totals_header, "- 3 0 1 1 1 0 0", "all 3 0 1 1 1 0 0"]) }
   })
 }
+
+test "a call sign isn't a readback, even if it's shortened or from an earlier line" with scenarios {
+  expect_rows(
+    [
+      "TOWER: Cessna three four five, contact ground point eight",
+      "PILOT: ground point niner, three four five",
+      "TOWER: negative, ground point eight",
+      "PILOT: ground point eight, three four five",
+      "",
+      "TOWER: Cessna one two three four five, contact ground point seven",
+      "PILOT: ground point seven, three four five",
+      "TOWER: good day",
+      "PILOT: good day, three four five",
+      "",
+      "TOWER: Cessna four five two one seven, contact ground point seven",
+      "PILOT: point niner, two one seven",
+      "",
+      "ATC: Cessna two seven five, stand by",
+      "ATC: Delta niner, contact London one two one decimal seven two five",
+      "PILOT: two seven five, Delta niner",
+      "",
+      "ATC: Cessna two seven five, stand by",
+      "",
+      "ATC: contact London one two one decimal seven two five",
+      "PILOT: two seven five",
+    ],
+    [
+      "1 instruction 121800 25 -",
+      "2 readback 121900 25 mismatched",
+      "3 instruction 121800 25 -",
+      "4 readback 121800 25 matched",
+      "6 instruction 121700 25 -",
+      "7 readback 121700 25 matched",
+      "11 instruction 121700 25 -",
+      "12 readback 121900 25 mismatched",
+      "12 readback unresolved - unchecked",
+      "15 instruction 121725 25 -",
+      "16 readback 121275 25 mismatched",
+      "20 instruction 121725 25 -",
+      "21 readback 121275 25 mismatched",
+    ],
+  )
+}
