@@ -128,6 +128,52 @@ test "the controller's latest line counts, even if it has no frequency" {
     == "unchecked ?"
 }
 
+// None of these has a spoken number that gets no row.
+const asides_with_no_other: List<Text> = [
+  "ATC: good day",
+  "ATC: Cessna 345, taxi to the holding point",
+  "ATC: make that 118.7",
+  "ATC: negative, ground point seven",
+  "ATC: contact tower one one eight point one, correction one one eight two, ground point seven",
+  "PILOT: say again, Delta niner",
+]
+
+fn any_digits(count: Int) -> Text { List.filled_by(count, _ => "{Sim.below(10)}").join("") }
+
+// What the line's speech gets when it's heard after the others.
+fn found_after(earlier: [Text], line: Str) -> Text {
+  found_in(earlier + ["{line}"]).trim_prefix(found_in(earlier)).trim_prefix(", ")
+}
+
+test "the end of a controller's other number is no channel, until another is said" (size: u8) {
+  // Six digits would be a frequency, wherever they came.
+  number = any_digits(sim.one_of([2, 3, 4, 5, 7, 8]))
+  ending = number.last_bytes(2 + size % 5)
+  other = sim.one_of(["Cessna ", "heading ", "Delta twelve "]) + spoken(number)
+  channel = sim.one_of(some_channels + ["121.{ending.last_bytes(3).pad_start(3, '7')}"])
+  given = "contact tower {spoken(channel)}"
+  opening = sim.one_of(["{other}, {given}", "{given}, {other}", "{other}\nATC: {given}"])
+  between = List.filled_by(Sim.below(4), _ => sim.one_of(asides_with_no_other))
+  reply = "PILOT: {sim.one_of(["", "roger ", "good day, ", "tower, "])}{spoken(ending)}"
+  trace((opening, between, reply))
+
+  if_unsaid = found_after(["ATC: {given}"] + between, reply)
+  earlier = ["ATC: {opening}"] + between
+  expect found_after(earlier, reply)
+    == if if_unsaid.starts_with("matched") { "unchecked ?" } else { "" }
+
+  later = sim.one_of(["ATC: Delta niner, good day", "ATC: United twenty", "ATC: mach point eight"])
+  expect found_after(earlier + [later], reply) == if_unsaid
+}
+
+test "only two or more last digits are a repeat, and only with no point" {
+  given = "ATC: Cessna one two three four five, mach point eight two five, ground point seven"
+  expect found_after([given], "PILOT: two three four") == "mismatched 123400"
+  expect found_after([given], "PILOT: point four five") == "mismatched 121450"
+  expect found_after([given], "PILOT: point two five") == "mismatched 121250"
+  expect found_after([given], "PILOT: Cessna five, point seven") == "unchecked ?"
+}
+
 test "digits that a pause cut off aren't replaced by borrowed ones" {
   expect found_in([handoff, "PILOT: London one two two, decimal seven two five"])
     == "give 121725, unchecked ?"
