@@ -17,6 +17,7 @@
 11. A file's totals are exactly the counts of the rows that `changes` prints for it.
 12. An instruction given as "ground point seven" has the same rows, verdicts and outcome as one given as "ground one two one point seven", and likewise for other decimals.
 13. That reading changes no answer for a transcript that doesn't have the word "ground".
+14. A pilot's repeat of a controller's other number is never listed with a channel.
 
 ## Other rules
 - The airband starts at 118.000 MHz, and its last channel name is 136.990.
@@ -35,16 +36,17 @@
 - Such a number is unresolved if it has too many digits (as when a call sign runs into it), has a word such as "twenty", runs into numerals or a unit, or is shortened and comes straight after an unknown word.
 - In speech, a run of exactly three numerals, then a full stop and a numeral, with no spaces, is a frequency that couldn't be read, and gets one unresolved row. Other numerals, and any in a label, get none. A spoken number runs into numerals only if no mark comes between, so "decimal seven-25" ends at the seven.
 - Digits with no point count only after a word such as "contact" or "tower", or when a pilot says them at the start, after a pause or after "roger". They never count after a word such as "heading", or before a unit. So "London seven two five" is taken for a call sign, and its instruction is listed with no readback.
-- While the exchange's latest instruction is a channel, a controller's spoken number straight after "correction" is an unresolved instruction, if it has no unit and would otherwise get no row. Only pauses, marks and words such as "uh" may come between, and "correction" in a label doesn't count. So a corrected heading sometimes gets a row, and "contact London one eighteen seven" gets none. If a later instruction follows in the same line, the corrected number still counts as another number that a pilot may repeat.
+- While the exchange's latest instruction is a channel, a controller's spoken number straight after "correction" is an unresolved instruction, if it has no unit and would otherwise get no row. Only pauses, marks and words such as "uh" may come between, and "correction" in a label doesn't count. So a corrected heading sometimes gets a row, and "contact London one eighteen seven" gets none. If a later instruction follows in the same line, the corrected number joins the other numbers that a pilot may repeat, and replaces none.
 - Digits with no point are a full frequency if there are six, or four or five that start with 118 to 136. Those also count after "contact" and a name, and six digits count after any unknown word.
 - In a controller's speech, "ground", then "point" or "decimal", then one to three digits is a full frequency that starts with 121, whatever came before. Only pauses, marks and words such as "on" or "uh" may come between "ground" and the point. It isn't one if it runs into a unit, numerals or a word such as "twenty", and a pause straight after the point ends it with no digits.
 - Otherwise a controller may shorten a frequency only to repeat the latest instruction, as in "negative, seven two five". "Contact tower point seven" is unresolved, and so are "GND point seven" and "ground control point seven".
 - A shortened frequency with no point needs three digits, or two if a readback is awaited.
 - Its digits replace the end of the full frequency, either as that was said or as its six-digit name. A reading that repeats the full frequency wins. If the two readings are two other channels, it's unresolved.
 - A number that could be two things is read one way. After 121.275, "one two seven five" is 127.5. After 127.500, "two seven five" is 127.275. "Eight zero" after "mach point eight zero" is a readback, and so is "two five left" unless the controller just said that runway.
-- A frequency is unresolved if digits before a pause could be its start, as in "London one two two, decimal seven two five". It stands if they follow a word such as "heading", if they make it the same full frequency, or if a pilot repeats them from the controller's latest line.
+- A frequency is unresolved if digits before a pause could be its start, as in "London one two two, decimal seven two five". It stands if they follow a word such as "heading", if they make it the same full frequency, or if they're a pilot's repeat of one of the controller's other numbers.
 - The most recent full frequency may be a pilot's wrong one, or may not be a channel. After a frequency that couldn't be read, or a controller's unresolved shortened one, there's none to borrow from.
-- A pilot's digits that repeat another number in the controller's latest line, such as the call sign or a Mach number, aren't a readback. The point has to be repeated too. If they also fit the instruction, they're unresolved.
+- A controller's other numbers are the spoken ones that get no row, such as the call sign or a Mach number. They stay in force until the exchange ends, or the controller says a line that has another. Numerals don't count, and nor does a "point" with no digits.
+- A pilot's digits that repeat one of those aren't a readback. If they also fit the instruction, they're unresolved. A repeat is the whole number with its point, or if neither has a point, its last two or more digits. Of a number with a word such as "twenty", only the digits after that word are known.
 - A change ends when the next one begins, or when its exchange or its file ends. `changes` prints its row only then, so a failure leaves out the change that was still open.
 - `totals` stops at the first file that fails, with the message that `list` gives. For a NUL byte, that doesn't name the file.
 - The memory that `changes` and `totals` use doesn't grow with the number of lines, even in one exchange.

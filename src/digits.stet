@@ -25,6 +25,11 @@ pub spec fn Digits.is_after(self, before: Digits, digit: Int) -> Bool {
   @count == before.count + 1 and @value / 10 == before.value and @value % 10 == digit
 }
 
+// Its last digits, or all of them if it has no more than `count`.
+pub fn Digits.last(self, count: Count) -> Digits {
+  if @count <= count { self } else { Digits { value: @value % power_of_ten(count), count } }
+}
+
 // Returns false if there's no room for the digit.
 pub fn Digits.push(edit self, digit: UpTo9) -> Bool {
   claim result == (old @count < 6)

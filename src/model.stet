@@ -10,9 +10,13 @@ import ./tokens { Token }
 
 part proofs/model, proofs/events
 
-// All that's carried from one line to the next. `others` has the numbers in the controller's latest
-// line that weren't frequencies.
+// All that's carried from one line to the next. `others` has the numbers that weren't frequencies,
+// from the controller's latest line that had any.
 pub spec data Memory { exchange: Exchange, others: List<Figure> }
+
+pub spec fn Memory.is_repeat(self, figure: Figure) -> Bool {
+  any other in @others { figure.repeats(other) }
+}
 
 pub spec fn no_memory() -> Memory { Memory { exchange: Exchange.new(), others: [] } }
 
@@ -107,7 +111,7 @@ pub proof fn two_channels_leave_none(memory: Memory, line: [Token], a: Channel, 
   speaker = speaker_of(line, memory.exchange.awaits_readback)
   numbers.finds_no_correction(line, speaker.label_size, speaker.label_size, :nothing)
   spoken = numbers.numbers_of(line, speaker.label_size)
-  keeps_given(before_speech(memory, speaker.is_controller), spoken, speaker.is_controller)
+  keeps_given(before_speech(memory, spoken, speaker.is_controller), spoken, speaker.is_controller)
 }
 
 // Wherever it is in the speech, a frequency in numerals gets an unresolved row.
@@ -122,7 +126,11 @@ pub proof fn numerals_get_a_row(memory: Memory, line: [Token], at: Int) {
 
   numbers.finds_typed_point(line, speaker.label_size, speaker.label_size, :nothing, at)
   spoken = numbers.numbers_of(line, speaker.label_size)
-  hears_numerals(before_speech(memory, speaker.is_controller), spoken, speaker.is_controller)
+  hears_numerals(
+    before_speech(memory, spoken, speaker.is_controller),
+    spoken,
+    speaker.is_controller,
+  )
 }
 
 // That's its only row, and no instruction that came before a controller's is left to be matched.
@@ -270,7 +278,7 @@ pub spec fn read_line(memory: Memory, line: [Token]) -> Heard {
   speaker = speaker_of(line, memory.exchange.awaits_readback)
   spoken = numbers.numbers_of(line, speaker.label_size)
   after_speech(
-    hear_all(before_speech(memory, speaker.is_controller), spoken, speaker.is_controller)
+    hear_all(before_speech(memory, spoken, speaker.is_controller), spoken, speaker.is_controller)
   )
 }
 
@@ -281,8 +289,18 @@ pub spec fn after_speech(heard: Heard) -> Heard {
   Heard { ..heard, memory: Memory { ..heard.memory, exchange } }
 }
 
-pub spec fn before_speech(memory: Memory, is_controller: Bool) -> Heard {
-  Heard { memory: if is_controller { Memory { ..memory, others: [] } } else { memory } }
+pub spec fn before_speech(memory: Memory, spoken: [Number], is_controller: Bool) -> Heard {
+  has_new_others = is_controller and has_other_number(memory.exchange, spoken)
+  Heard { memory: if has_new_others { Memory { ..memory, others: [] } } else { memory } }
+}
+
+// Whether any of a controller's numbers gets no row.
+pub spec fn has_other_number(before: Exchange, spoken: [Number]) -> Bool {
+  decreases spoken.size
+
+  number = spoken.first() else return false
+  (exchange, finding) = hear_controller(before, number)
+  (finding is none and not number.is_only_a_point()) or has_other_number(exchange, spoken[1..])
 }
 
 pub spec data Speaker { is_controller: Bool, label_size: Int }
@@ -330,19 +348,18 @@ pub spec fn hear(so_far: Heard, number: Number, is_controller: Bool) -> Heard {
   (exchange, finding) = if is_controller {
     hear_controller(so_far.memory.exchange, number)
   } else {
-    is_repeat = not number.is_garbled and others.has(number.figure())
-    hear_pilot(so_far.memory.exchange, number, is_repeat, others.has(Figure {
-      whole: number.before,
-    }))
+    is_repeat = not number.is_garbled and so_far.memory.is_repeat(number.figure())
+    follows_other = so_far.memory.is_repeat(Figure { whole: number.before })
+    hear_pilot(so_far.memory.exchange, number, is_repeat, follows_other)
   }
 
-  is_other = is_controller and finding is none and not number.is_garbled
+  is_other = is_controller and finding is none
   is_instruction = finding is some(:instruction(_))
   is_corrected = finding is some(:instruction(none)) and mentions.is_only_a_correction(number)
 
   // Once another instruction follows it, a corrected number was a heading or the like after all.
   other: Figure? = if is_other {
-    number.figure()
+    number.known_figure()
   } else if is_instruction {
     so_far.corrected
   } else {

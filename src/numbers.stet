@@ -29,6 +29,7 @@ pub data Number {
   is_garbled: Bool = false,  // It has too many digits or points, "twenty", or a numeral.
   is_typed: Bool = false,    // It's a frequency in numerals, which is garbled too.
   has_unit: Bool = false,
+  ending: Digits = Digits {},  // If it's garbled, up to six digits that end it, said one by one.
   before: Digits = Digits {},  // Any digits that only a pause parts from it, unless a measure's.
   correction: Correction = :absent,
 }
@@ -36,10 +37,32 @@ pub data Number {
 // Whether the number is nothing but the digits in `whole`.
 pub fn Number.is_bare(self) -> Bool { @fraction is none and not @is_garbled }
 
+// As in "holding point", which no listener would take for a number.
+pub fn Number.is_only_a_point(self) -> Bool {
+  @whole.count == 0 and @fraction == Digits {} and not @is_garbled
+}
+
 // A number's digits and its point, by which a repeat of it is known.
 pub data Figure { whole: Digits, fraction: Digits? = none }
 
 pub fn Number.figure(self) -> Figure { Figure { whole: @whole, fraction: @fraction } }
+
+// As much of the number as is known well enough to be repeated.
+pub fn Number.known_figure(self) -> Figure? {
+  if not @is_garbled { return @figure() }
+  if @fraction is none and @ending.count >= 2 { Figure { whole: @ending } } else { none }
+}
+
+// Whether it's all of `other`, or if neither has a point, its last two or more digits.
+pub spec fn Figure.repeats(self, other: Figure) -> Bool {
+  opaque
+
+  self == other
+    or (@fraction is none
+      and other.fraction is none
+      and 2 <= @whole.count <= other.whole.count
+      and @whole.value == other.whole.value % power_of_ten(@whole.count))
+}
 
 // Every number in the speech that starts at `said[speech]`.
 pub spec fn numbers_of(said: [Token], speech: Int) -> [Number] {
@@ -113,8 +136,8 @@ spec fn number_from(said: [Token], at: Int, so_far: Number) -> (Number, Int) {
     return number_from(said, next_at, number)
   }
 
-  is_garbled = number.is_garbled or token_in(said, at + 1) == tokens.numeral
-  (Number { ..number, is_garbled, has_unit: is_joined and next == tokens.unit }, at + 1)
+  if token_in(said, at + 1) == tokens.numeral { number.garble() }
+  (Number { ..number, has_unit: is_joined and next == tokens.unit }, at + 1)
 }
 
 // Where the punctuation that starts at `said[at]` ends.
@@ -407,7 +430,7 @@ fn read_number(said: [Token], edit at: Size, lead: Lead) -> Number {
   }
 
   // "decimal seven 25" goes on in numerals, so the words alone would be the wrong number.
-  if said[at] == tokens.numeral { number.is_garbled = true }
+  if said[at] == tokens.numeral { number.garble() }
   number
 }
 
@@ -440,12 +463,23 @@ fn Number.add(edit self, token: Token) {
   }
 
   if tokens.is_digit(token) {
+    so_far = if @is_garbled { @ending } else { @whole }
     fits = if edit @fraction is some(fraction) { fraction.push(token) } else { @whole.push(token) }
     if not fits { @is_garbled = true }
+    if @is_garbled {
+      @ending = so_far.last(5)
+      _ = @ending.push(token)
+    }
   } else if token == tokens.decimal and @fraction is none {
     @fraction = Digits {}
   } else if token != tokens.hesitation {
-    @is_garbled = true
+    @garble()
     @is_typed |= token == tokens.typed_point
   }
+}
+
+// Adds something whose digits aren't known.
+fn Number.garble(edit self) {
+  @is_garbled = true
+  @ending = Digits {}
 }

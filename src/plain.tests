@@ -67,9 +67,21 @@ fn known_words(line: [u8]) -> List<Token> {
 
 type Transcript {
   exchange: Exchange = Exchange.new(),
-  // The call sign, heading and so on in the controller's latest line, which a pilot may repeat with
-  // nothing to say what they are.
-  other_numbers: Set<Figure> = Set(),
+  // The call sign, heading and so on in the controller's latest line that had any, which a pilot
+  // may repeat with nothing to say what they are.
+  other_numbers: List<Figure> = [],
+}
+
+fn Transcript.is_repeat(self, figure: Figure) -> Bool {
+  @other_numbers.any(other => {
+    has_point = figure.fraction is not none or other.fraction is not none
+    is_ending = figure.whole.count >= 2 and spelled(other.whole).ends_with(spelled(figure.whole))
+    figure == other or (is_ending and not has_point)
+  })
+}
+
+fn spelled(run: Digits) -> Text {
+  if run.count == 0 { "" } else { run.value.zero_pad(run.count) }
 }
 
 // Reads the next line, whose tokens are `tokens`.
@@ -89,7 +101,6 @@ fn Transcript.read_line(edit self, line: [u8], tokens: [Token]) -> Line {
     not @exchange.awaits_readback and tokens.any(token => token.kind is :handoff)
   }
 
-  if is_controller { @other_numbers.clear() }
   var numbers = List<(Size, Number?)>(), given = List<Given>(), corrected = List<Figure>()
   each_number(line, from, tokens[first..], (number, start) => {
     is_ground = is_controller and is_ground_phrase(line[from..start], number)
@@ -101,7 +112,7 @@ fn Transcript.read_line(edit self, line: [u8], tokens: [Token]) -> Line {
     if is_typed_at(line, start) { numbers.push((start, none)) }
   }
 
-  var findings = List<Finding>()
+  var findings = List<Finding>(), others = List<Figure>(), has_other = false
 
   // A number of none is a frequency in numerals.
   for (start, spoken) in numbers.sorted_by(each => each.0) {
@@ -113,10 +124,19 @@ fn Transcript.read_line(edit self, line: [u8], tokens: [Token]) -> Line {
     }
 
     if finding is some(found) { findings.push(found) }
+    if is_controller and finding is none and spoken is some(number) {
+      has_other |= number.is_garbled
+        or number.figure() != Figure { whole: Digits {}, fraction: Digits {} }
+      if not number.is_garbled {
+        others.push(number.figure())
+      } else if number.fraction is none and number.ending.count >= 2 {
+        others.push(Figure { whole: number.ending })
+      }
+    }
 
     // A number that only "correction" made an instruction is another number if a later one follows.
     if finding is some(:instruction(channel)) {
-      @other_numbers.extend(corrected)
+      others.extend(corrected)
       if channel is none
           and spoken is some(number)
           and ends_with_correction(line[from..start])
@@ -129,6 +149,8 @@ fn Transcript.read_line(edit self, line: [u8], tokens: [Token]) -> Line {
     if finding is some(:instruction(some(channel))) { given.push(Given { channel, start }) }
   }
 
+  if has_other { @other_numbers.clear() }
+  @other_numbers.extend(others)
   has_two = leaves_two_channels(line, given)
   if has_two { _ = @exchange.instruct(:garbled) }
   Line { findings, leaves_two_channels: has_two }
@@ -187,17 +209,16 @@ fn Transcript.hear_controller(edit self, number: Number, is_correction: Bool) ->
     return @exchange.instruct(:garbled)
   }
 
-  if not number.is_garbled { @other_numbers.add(number.figure()) }
   none
 }
 
 fn Transcript.hear_pilot(edit self, number: Number) -> Finding? {
   voice: Voice = if @exchange.awaits_readback { :pilot_reading_back } else { :pilot }
   spoken = try mentions.as_frequency(number, voice)
-  if number.is_garbled or not @other_numbers.has(number.figure()) {
+  if number.is_garbled or not @is_repeat(number.figure()) {
     // Digits before a pause are taken for a call sign if the controller said them too.
     is_cut = mentions.may_be_cut(number, @exchange.resolve(spoken))
-      and not @other_numbers.has(Figure { whole: number.before })
+      and not @is_repeat(Figure { whole: number.before })
     return @exchange.read_back(if is_cut { :garbled } else { spoken })
   }
 
@@ -267,6 +288,7 @@ fn each_number(line: [u8], from: Size, tokens: [Token], handle: fn(Number, Size)
 
 // Reads the number that starts at `tokens[at]`, and moves `at` past it.
 fn read_number(line: [u8], tokens: [Token], edit at: Int, lead: Lead) -> Number {
+  first = at
   var number = Number { lead, before: digits_before(line, tokens[..=at]) }
   add(edit number, tokens[at].kind)
   at += 1
@@ -291,8 +313,24 @@ fn read_number(line: [u8], tokens: [Token], edit at: Int, lead: Lead) -> Number 
 
   // "decimal seven 25" goes on in numerals, so the words alone would be the wrong number.
   rest = line[tokens[at - 1].end..].trim_start()
-  if rest.first() is some(byte) and byte.is_digit() { number.is_garbled = true }
+  if rest.first() is some(byte) and byte.is_digit() { return Number { ..number, is_garbled: true } }
+  if number.is_garbled { number.ending = last_digits(tokens[first..at]) }
   number
+}
+
+// Up to six digits that end these words, with only hesitations among them.
+fn last_digits(tokens: [Token]) -> Digits {
+  var said = ""
+  for token in tokens {
+    if token.kind is :digit(digit) {
+      said.add("{digit}")
+    } else if token.kind is not :hesitation {
+      said.clear()
+    }
+  }
+
+  last = said.last_bytes(6)
+  Digits { value: last.to_int() else 0, count: last.size }
 }
 
 // The digits before the pause that precedes the last token, unless they follow a word such as

@@ -16,8 +16,8 @@ part proofs/transcript
 
 pub type Transcript {
   exchange: Exchange = Exchange.new(),
-  // The call sign, heading and so on in the controller's latest line, which a pilot may repeat with
-  // nothing to say what they are.
+  // The call sign, heading and so on in the controller's latest line that had any, in each way that
+  // a pilot may repeat them with nothing to say what they are.
   other_numbers: Set<Figure> = Set(),
   // Where that line's speech starts, if some of its numbers were passed over and aren't in the set
   // yet. They're seldom needed. This is always none between calls of `read`.
@@ -39,7 +39,7 @@ pub fn Transcript.has_finding(self) -> Bool { @exchange.has_finding }
 pub spec fn Transcript.is_between_reads(self) -> Bool {
   @unread_speech is none
     and @exchange == @memory.exchange
-    and every other: Figure { @other_numbers.has(other) == @memory.others.has(other) }
+    and every other: Figure { @other_numbers.has(other) == @memory.is_repeat(other) }
 }
 
 // The findings of some whole lines.
@@ -147,8 +147,8 @@ inline fn Transcript.begin_line(
 
   proof keeps_exchange(self, said, max(done, suspect.exchange_start), suspect.line_start)
   speaker = @speaker(said, suspect.line_start)
-  if speaker.is_controller {
-    @begin_controller_line(speaker.speech_start)
+  if @gives_other_number(said, speaker) {
+    @replace_other_numbers(speaker.speech_start)
   } else {
     @pass_lines(said, first_line, suspect, done)
   }
@@ -185,11 +185,11 @@ inline fn Transcript.read_line(
   var reader = numbers.Reader.new(speaker.speech_start), standing = Standing {}
   var corrected: Figure? = none
   spec is_controller = speaker.is_controller
-  spec var heard = model.before_speech(model.read_up_to(@memory, said, start).memory, is_controller)
+  spec var heard = model.before_speech(earlier.memory, reader.rest(said), is_controller)
   spec whole = model.hear_all(heard, reader.rest(said), is_controller)
   proof lines.counts_lines(said, start, suspect.at)
   proof reads_line(@memory, said, start, speaker)
-  proof starts_events(events, earlier, line, is_controller)
+  proof starts_events(events, earlier, reader.rest(said), line, is_controller)
   while suspect.line == line {
     invariant is_latest(suspect, cursor, said)
       and start <= suspect.at
@@ -218,13 +218,15 @@ inline fn Transcript.read_line(
       spec before = self
       opens_exchange = not @exchange.has_finding
       finding = if speaker.is_controller {
-        @hear_controller(number)
+        hear_controller(edit @exchange, number)
       } else {
         @hear_pilot(number, said)
       }
 
       if finding is some(:instruction(channel)) {
         @follow_corrected(edit corrected, number, channel)
+      } else if speaker.is_controller and number.known_figure() is some(other) {
+        @add_other(other)
       }
 
       proof hears_number(before, self, said, heard, number, rest, is_controller, finding)
@@ -264,7 +266,7 @@ inline fn Transcript.read_line(
 }
 
 // Takes account of the lines from `first_line` up to the suspect's. They have no frequencies, so
-// all that matters is which of them the controller spoke last.
+// all that matters is the last of them in which the controller said a number.
 inline fn Transcript.pass_lines(
   edit self,
   said: [Token],
@@ -294,7 +296,7 @@ inline fn Transcript.pass_lines(
     proof keeps_exchange(self, said, from, start)
     speaker = @speaker(said, start)
     proof passes_speech(@memory, said, start, next, speaker)
-    if speaker.is_controller { return @begin_controller_line(speaker.speech_start) }
+    if @gives_other_number(said, speaker) { return @replace_other_numbers(speaker.speech_start) }
   }
 
   proof lines.counts_lines(said, done, start)
@@ -309,12 +311,42 @@ fn Transcript.end_exchange(edit self) {
   @unread_speech = none
 }
 
-fn Transcript.begin_controller_line(edit self, speech_start: Size) {
+// Whether the line that's next is a controller's, and has a number that will get no row. That's
+// usually its first, the call sign.
+inline fn Transcript.gives_other_number(self, said: [Token], speaker: Speaker) -> Bool {
+  proved require tokens.are_tokens(said), numbers.is_speech_start(said, speaker.speech_start)
+  spec expected = model.has_other_number(@exchange, speech_of(speaker, said))
+  claim result == (speaker.is_controller and expected)
+
+  if not speaker.is_controller { return false }
+  var reader = numbers.Reader.new(speaker.speech_start), trial = @exchange
+  loop {
+    invariant reader.is_in(said) and model.has_other_number(trial, reader.rest(said)) == expected
+
+    number = reader.next(said) else return false
+    if hear_controller(edit trial, number) is none and not number.is_only_a_point() { return true }
+  }
+}
+
+fn Transcript.replace_other_numbers(edit self, speech_start: Size) {
   @other_numbers.clear()
   @unread_speech = speech_start
 }
 
-// Adds the numbers that were passed over in the controller's latest line to the others.
+fn Transcript.add_other(edit self, other: Figure) {
+  claim self == Transcript { ..old self, other_numbers: @other_numbers }
+  claim every figure: Figure {
+    @other_numbers.has(figure) == ((old @other_numbers).has(figure) or figure.repeats(other))
+  }
+
+  @other_numbers.add(other)
+  if other.fraction is not none { return }
+  for count in 2..other.whole.count {
+    @other_numbers.add(Figure { whole: other.whole.last(count) })
+  }
+}
+
+// Adds the numbers that were passed over in the controller's line to the others.
 fn Transcript.read_other_numbers(edit self, said: [Token]) {
   proved require tokens.are_tokens(said), @can_read_others(said)
   claim @unread_speech is none
@@ -329,8 +361,12 @@ fn Transcript.read_other_numbers(edit self, said: [Token]) {
     }
 
     number = reader.next(said) else return
-    if number.is_bare() and number.correction is :absent and number.lead is :other | :measure {
-      if mentions.as_frequency(number, :controller) is none { @other_numbers.add(number.figure()) }
+    if number.fraction is none
+        and number.correction is :absent
+        and number.lead is :other | :measure
+        and mentions.as_frequency(number, :controller) is none
+        and number.known_figure() is some(other) {
+      @add_other(other)
     }
   }
 }
@@ -397,36 +433,26 @@ fn Transcript.any_speaker(self, said: [Token], line_start: Size) -> Speaker {
   Speaker { is_controller: has_handoff and not @exchange.awaits_readback, speech_start: line_start }
 }
 
-fn Transcript.hear_controller(edit self, number: Number) -> Finding? {
-  claim (@exchange, result) == model.hear_controller(old @exchange, number)
-  claim every other: Figure {
-    @other_numbers.has(other)
-      == ((old @other_numbers).has(other)
-        or (result is none and not number.is_garbled and other == number.figure()))
-  }
+fn hear_controller(edit exchange: Exchange, number: Number) -> Finding? {
+  claim (exchange, result) == model.hear_controller(old exchange, number)
 
   // A correction stands alone, and sounds like the readback that it asks for.
   if number.lead is :nothing and mentions.as_frequency(number, :pilot) is some(:shortened(short)) {
-    is_cut = mentions.may_be_cut(number, @exchange.instructed)
-    if is_cut and @exchange.fits_instruction(:shortened(short)) {
-      return @exchange.instruct(:garbled)
+    is_cut = mentions.may_be_cut(number, exchange.instructed)
+    if is_cut and exchange.fits_instruction(:shortened(short)) {
+      return exchange.instruct(:garbled)
     }
 
-    if @exchange.repeat_instruction(short) is some(finding) { return finding }
+    if exchange.repeat_instruction(short) is some(finding) { return finding }
   }
 
-  if mentions.as_frequency(number, :controller) is some(spoken) {
-    return @exchange.instruct(spoken)
-  }
+  if mentions.as_frequency(number, :controller) is some(spoken) { return exchange.instruct(spoken) }
 
   // This may take the channel back, or it may correct a heading, say.
-  if number.correction is :just_before
-      and not number.has_unit
-      and @exchange.instructed is not none {
-    return @exchange.instruct(:garbled)
+  if number.correction is :just_before and not number.has_unit and exchange.instructed is not none {
+    return exchange.instruct(:garbled)
   }
 
-  if not number.is_garbled { @other_numbers.add(number.figure()) }
   none
 }
 
@@ -438,7 +464,7 @@ inline fn Transcript.follow_corrected(
   number: Number,
   channel: Channel?,
 ) {
-  if corrected.take() is some(other) { @other_numbers.add(other) }
+  if corrected.take() is some(other) { @add_other(other) }
   if channel is none and mentions.is_only_a_correction(number) { corrected = number.figure() }
 }
 

@@ -120,11 +120,12 @@ test "digits that fit both a heading and the instruction are unresolved" {
   ]) == "give 121275, unchecked ?"
 }
 
-test "the controller's latest line counts, even if it has no frequency" {
+test "the controller's latest line with a number counts, even if it has no frequency" {
   heading = "fly heading two seven five"
   expect found_in(["ATC: {heading}", "PILOT: wilco", "- 2 -", "PILOT: two seven five"]) == ""
   expect found_in(["contact, {heading}", "PILOT: two seven five"]) == ""
-  expect found_in(["ATC: {heading}", each("ATC: roger", ""), "PILOT: two seven five"])
+  expect found_in(["ATC: {heading}", "ATC: roger", "PILOT: two seven five"]) == ""
+  expect found_in(["ATC: {heading}", each("ATC: roger, Delta niner", ""), "PILOT: two seven five"])
     == "unchecked ?"
 }
 
@@ -157,13 +158,12 @@ test "the end of a controller's other number is no channel, until another is sai
   reply = "PILOT: {sim.one_of(["", "roger ", "good day, ", "tower, "])}{spoken(ending)}"
   trace((opening, between, reply))
 
-  if_unsaid = found_after(["ATC: {given}"] + between, reply)
-  earlier = ["ATC: {opening}"] + between
+  (earlier, without) = (["ATC: {opening}"] + between, ["ATC: {given}"] + between)
   expect found_after(earlier, reply)
-    == if if_unsaid.starts_with("matched") { "unchecked ?" } else { "" }
+    == if found_after(without, reply).starts_with("matched") { "unchecked ?" } else { "" }
 
   later = sim.one_of(["ATC: Delta niner, good day", "ATC: United twenty", "ATC: mach point eight"])
-  expect found_after(earlier + [later], reply) == if_unsaid
+  expect found_after(earlier + [later], reply) == found_after(without + [later], reply)
 }
 
 test "only two or more last digits are a repeat, and only with no point" {

@@ -60,7 +60,7 @@ proof fn line_has_one_speaker(memory: Memory, line: [Token], index: Int) {
   speaker = speaker_of(line, before.awaits_readback)
   spoken = numbers.numbers_of(line, speaker.label_size)
   has_one_speaker(
-    before_speech(memory, speaker.is_controller),
+    before_speech(memory, spoken, speaker.is_controller),
     spoken,
     speaker.is_controller,
     before,

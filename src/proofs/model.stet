@@ -86,7 +86,7 @@ proof fn follows_instructions(said: [Token], end: Int) {
     spoken = numbers.numbers_of(line, speaker.label_size)
     stays_in_step(
       earlier,
-      before_speech(before.memory, speaker.is_controller),
+      before_speech(before.memory, spoken, speaker.is_controller),
       spoken,
       speaker.is_controller,
     )

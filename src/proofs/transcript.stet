@@ -31,11 +31,17 @@ spec fn Transcript.has_other(self, said: [Token], other: Figure) -> Bool {
 spec fn has_unheard(spoken: [Number], other: Figure) -> Bool {
   opaque
 
-  any number in spoken { is_unheard(number) and number.figure() == other }
+  any number in spoken {
+    is_unheard(number) and is_repeat_of(other, number.known_figure())
+  }
+}
+
+spec fn is_repeat_of(figure: Figure, said: Figure?) -> Bool {
+  said is some(other) and figure.repeats(other)
 }
 
 spec fn is_unheard(number: Number) -> Bool {
-  number.is_bare()
+  number.fraction is none
     and number.correction is :absent
     and number.lead is :other | :measure
     and mentions.as_frequency(number, :controller) is none
@@ -55,7 +61,7 @@ spec fn Transcript.is_hearing(
 ) -> Bool {
   @can_read_others(said) and @exchange == memory.exchange and every other: Figure {
     @has_other(said, other)
-      == (memory.others.has(other) or (is_controller and has_unheard(rest, other)))
+      == (memory.is_repeat(other) or (is_controller and has_unheard(rest, other)))
   }
 }
 
@@ -87,7 +93,7 @@ spec fn Transcript.is_at_speech(self, said: [Token], start: Int, speaker: Speake
   is_speaker(speaker, said, start, before.exchange.awaits_readback)
     and @is_hearing(
       said,
-      model.before_speech(before, speaker.is_controller).memory,
+      model.before_speech(before, speech_of(speaker, said), speaker.is_controller).memory,
       speech_of(speaker, said),
       speaker.is_controller,
     )
@@ -134,7 +140,7 @@ proof fn ends_reading(before: Transcript, after: Transcript, said: [Token]) {
     after.unread_speech is none
 
   claim every other: Figure {
-    after.other_numbers.has(other) == reading.memory.others.has(other)
+    after.other_numbers.has(other) == reading.memory.is_repeat(other)
   }
 
   claim reading.line_count == lines.count_before(said, said.size)
@@ -160,7 +166,7 @@ proof fn reads_line(memory: Memory, said: [Token], start: Int, speaker: Speaker)
   spec before = model.read_up_to(memory, said, start)
   spec after = model.read_up_to(memory, said, end + 1)
   spec heard = model.hear_all(
-    model.before_speech(before.memory, speaker.is_controller),
+    model.before_speech(before.memory, speech_of(speaker, said), speaker.is_controller),
     speech_of(speaker, said),
     speaker.is_controller,
   )
@@ -204,8 +210,8 @@ proof fn skipping_finds_nothing(heard: Heard, all: [Number], rest: [Number], is_
   claim is_controller or after == heard
   claim every other: Figure {
     not is_controller
-      or (after.memory.others.has(other) or has_unheard(rest, other))
-        == (heard.memory.others.has(other) or has_unheard(all, other))
+      or (after.memory.is_repeat(other) or has_unheard(rest, other))
+        == (heard.memory.is_repeat(other) or has_unheard(all, other))
   }
 
   if all != rest {
@@ -264,11 +270,8 @@ proof fn hears_number(
   require every other: Figure {
     after.has_other(said, other)
       == (before.has_other(said, other)
-        or (is_controller
-          and finding is none
-          and not number.is_garbled
-          and other == number.figure())
-        or (finding is some(:instruction(_)) and heard.corrected == other))
+        or (is_controller and finding is none and is_repeat_of(other, number.known_figure()))
+        or (finding is some(:instruction(_)) and is_repeat_of(other, heard.corrected)))
   }
 
   claim after.is_hearing(said, next.memory, rest, is_controller)
@@ -334,9 +337,10 @@ proof fn passes_speech(memory: Memory, said: [Token], start: Int, next: Int, spe
   claim after.events == before.events
   claim after.found == before.found and after.memory.exchange == before.memory.exchange
   claim lines.count_before(said, next) == lines.count_before(said, start) + 1
-  claim if speaker.is_controller {
+  claim if speaker.is_controller
+      and model.has_other_number(before.memory.exchange, speech_of(speaker, said)) {
     every other: Figure {
-      after.memory.others.has(other) == has_unheard(speech_of(speaker, said), other)
+      after.memory.is_repeat(other) == has_unheard(speech_of(speaker, said), other)
     }
   } else {
     after.memory == before.memory
@@ -346,7 +350,7 @@ proof fn passes_speech(memory: Memory, said: [Token], start: Int, next: Int, spe
   reads_line(memory, said, start, speaker)
   numbers.passes_rest_of_line(said, numbers.Reader.new(speaker.speech_start), next - 1)
   skipping_finds_nothing(
-    model.before_speech(before.memory, speaker.is_controller),
+    model.before_speech(before.memory, speech_of(speaker, said), speaker.is_controller),
     speech_of(speaker, said),
     [],
     speaker.is_controller,
@@ -426,12 +430,18 @@ spec fn is_pushed(
   }
 }
 
-proof fn starts_events(kept: List<Event>?, earlier: model.Reading, line: Int, is_controller: Bool) {
+proof fn starts_events(
+  kept: List<Event>?,
+  earlier: model.Reading,
+  spoken: [Number],
+  line: Int,
+  is_controller: Bool,
+) {
   require are_events(kept, earlier.events)
   claim has_events_so_far(
     kept,
     earlier,
-    model.before_speech(earlier.memory, is_controller),
+    model.before_speech(earlier.memory, spoken, is_controller),
     line,
     is_controller,
   )
