@@ -737,3 +737,27 @@ test "a call sign isn't a readback, even if it's shortened or from an earlier li
     ],
   )
 }
+
+test "a pilot's correction needs no comma" with scenarios {
+  expect_changes(
+    [
+      "ATC: Delta niner, contact tower one one eight point three",
+      "PILOT: one one eight point three, correction one one eight five",
+      "",
+      "ATC: Delta niner, contact London one two one decimal seven two five",
+      "PILOT: seven two five - correction - two seven five, Delta niner",
+      "",
+      "ATC: Delta niner, contact London one two one decimal seven two five",
+      "PILOT: two seven five, CORRECTION uh seven two five, Delta niner",
+      "",
+      "ATC: Delta niner, heading two eight zero, contact London one two one decimal seven two five",
+      "PILOT: seven two five, heading two seven zero correction two eight zero, Delta niner",
+    ],
+    [
+      "1 2 118300 25 1 2 118500 uncorrected",
+      "4 5 121725 25 1 2 121275 uncorrected",
+      "7 8 121725 25 1 2 121275 corrected",
+      "10 11 121725 25 1 1 - confirmed",
+    ],
+  )
+}
