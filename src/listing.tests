@@ -130,3 +130,14 @@ test "an instruction reads the same with \"one two one\" after \"ground\"" (size
   expect listed(:scanner, [copy short.bytes]) == listed(:scanner, [copy full.bytes])
   expect changes_in(short) == changes_in(full)
 }
+
+test "a pilot's line has the same rows with or without a comma after \"correction\"" (size: u8) {
+  earlier = if each(false, true) { any_transcript(size % 6) } else { any_exchanges(size % 6) }
+  gap = sim.one_of([" ", " ", "-", " - ", " uh ", " to "])
+  line = "PILOT: {any_speech()} correction{gap}{any_speech()}"
+  trace((earlier, line))
+  paused = line.replace("correction", "correction,")
+  later = "PILOT: point seven"
+  expect listed(:scanner, [concat([earlier, "\n", line, "\n", later])])
+    == listed(:scanner, [concat([earlier, "\n", paused, "\n", later])])
+}
