@@ -18,6 +18,7 @@
 12. An instruction given as "ground point seven" has the same rows, verdicts and outcome as one given as "ground one two one point seven", and likewise for other decimals.
 13. That reading changes no answer for a transcript that doesn't have the word "ground".
 14. A pilot's repeat of a controller's other number is never listed with a channel.
+15. A pilot's line has the same rows with or without a comma after "correction".
 
 ## Other rules
 - The airband starts at 118.000 MHz, and its last channel name is 136.990.
@@ -35,7 +36,7 @@
 - A number with "decimal" or "point" is a frequency, unless it has fewer than three digits before the point and follows a word such as "mach" or has a unit such as "miles". If a frequency runs on from one of those, the two are one unresolved number.
 - Such a number is unresolved if it has too many digits (as when a call sign runs into it), has a word such as "twenty", runs into numerals or a unit, or is shortened and comes straight after an unknown word.
 - In speech, a run of exactly three numerals, then a full stop and a numeral, with no spaces, is a frequency that couldn't be read, and gets one unresolved row. Other numerals, and any in a label, get none. A spoken number runs into numerals only if no mark comes between, so "decimal seven-25" ends at the seven.
-- Digits with no point count only after a word such as "contact" or "tower", or when a pilot says them at the start, after a pause or after "roger". They never count after a word such as "heading", or before a unit. So "London seven two five" is taken for a call sign, and its instruction is listed with no readback.
+- Digits with no point count only after a word such as "contact" or "tower", or when a pilot says them at the start, after a pause, or after "roger" or "correction". They never count after a word such as "heading", or before a unit. So "London seven two five" is taken for a call sign, and its instruction is listed with no readback.
 - While the exchange's latest instruction is a channel, a controller's spoken number straight after "correction" is an unresolved instruction, if it has no unit and would otherwise get no row. Only pauses, marks and words such as "uh" may come between, and "correction" in a label doesn't count. So a corrected heading sometimes gets a row, and "contact London one eighteen seven" gets none. If a later instruction follows in the same line, the corrected number joins the other numbers that a pilot may repeat, and replaces none.
 - Digits with no point are a full frequency if there are six, or four or five that start with 118 to 136. Those also count after "contact" and a name, and six digits count after any unknown word.
 - In a controller's speech, "ground", then "point" or "decimal", then one to three digits is a full frequency that starts with 121, whatever came before. Only pauses, marks and words such as "on" or "uh" may come between "ground" and the point. It isn't one if it runs into a unit, numerals or a word such as "twenty", and a pause straight after the point ends it with no digits.

@@ -4,7 +4,7 @@ import ./tokens
 fn heard(voice: Voice, line: Str) -> Text {
   var found = List<Text>()
   speech = tokens.plain_tokens("{line}\n")
-  var reader = numbers.Reader.new(0)
+  var reader = numbers.Reader.new(0, voice is :controller)
   while reader.next(speech) is some(number) {
     match as_frequency(number, voice) {
       some(:full(said)) => found.push("{said.khz()}")

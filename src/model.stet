@@ -109,8 +109,10 @@ pub proof fn two_channels_leave_none(memory: Memory, line: [Token], a: Channel, 
   claim heard.memory.exchange.instructed is none and heard.memory.exchange.latest_full is none
 
   speaker = speaker_of(line, memory.exchange.awaits_readback)
-  numbers.finds_no_correction(line, speaker.label_size, speaker.label_size, :nothing)
-  spoken = numbers.numbers_of(line, speaker.label_size)
+  numbers.finds_no_correction(
+    line, speaker.label_size, speaker.label_size, :nothing, speaker.is_controller,
+  )
+  spoken = numbers.numbers_of(line, speaker.label_size, speaker.is_controller)
   keeps_given(before_speech(memory, spoken, speaker.is_controller), spoken, speaker.is_controller)
 }
 
@@ -124,8 +126,10 @@ pub proof fn numerals_get_a_row(memory: Memory, line: [Token], at: Int) {
 
   claim read_line(memory, line).findings.has(unresolved(speaker.is_controller))
 
-  numbers.finds_typed_point(line, speaker.label_size, speaker.label_size, :nothing, at)
-  spoken = numbers.numbers_of(line, speaker.label_size)
+  numbers.finds_typed_point(
+    line, speaker.label_size, speaker.label_size, :nothing, at, speaker.is_controller,
+  )
+  spoken = numbers.numbers_of(line, speaker.label_size, speaker.is_controller)
   hears_numerals(
     before_speech(memory, spoken, speaker.is_controller),
     spoken,
@@ -166,13 +170,13 @@ pub proof fn ground_is_otherwise_a_station(so_far: Heard, number: Number, is_con
 }
 
 // No number is the phrase unless "ground" is in its line's speech. One in the label doesn't count.
-pub proof fn phrase_needs_ground(line: [Token], label_size: Int) {
+pub proof fn phrase_needs_ground(line: [Token], label_size: Int, is_controller: Bool) {
   require every at in label_size..line.size { line.get(at) != tokens.ground }
-  claim every number in numbers.numbers_of(line, label_size) {
+  claim every number in numbers.numbers_of(line, label_size, is_controller) {
     not mentions.is_ground_phrase(number)
   }
 
-  numbers.finds_no_ground(line, label_size, label_size, :nothing)
+  numbers.finds_no_ground(line, label_size, label_size, :nothing, is_controller)
 }
 
 // If a controller's number wasn't a frequency, a pilot who repeats it hasn't read back a channel.
@@ -276,7 +280,7 @@ pub spec fn read_line(memory: Memory, line: [Token]) -> Heard {
 
   if lines.is_blank(line, 0, line.size) { return Heard { memory: no_memory() } }
   speaker = speaker_of(line, memory.exchange.awaits_readback)
-  spoken = numbers.numbers_of(line, speaker.label_size)
+  spoken = numbers.numbers_of(line, speaker.label_size, speaker.is_controller)
   after_speech(
     hear_all(before_speech(memory, spoken, speaker.is_controller), spoken, speaker.is_controller)
   )

@@ -8,7 +8,7 @@ part proofs/numbers
 
 // What came just before a number.
 pub type Lead =
-  | nothing  // The start of the speech, a pause, or "roger".
+  | nothing  // The start of the speech, a pause, "roger", or a pilot's "correction".
   | handoff  // "contact"
   | name     // "contact London"
   | station  // "tower", or "contact London,"
@@ -65,24 +65,30 @@ pub spec fn Figure.repeats(self, other: Figure) -> Bool {
 }
 
 // Every number in the speech that starts at `said[speech]`.
-pub spec fn numbers_of(said: [Token], speech: Int) -> [Number] {
-  numbers_from(said, speech, speech, :nothing)
+pub spec fn numbers_of(said: [Token], speech: Int, is_controller: Bool) -> [Number] {
+  numbers_from(said, speech, speech, :nothing, is_controller)
 }
 
 // Those from `said[at]` to the end of the line, read a token at a time.
-spec fn numbers_from(said: [Token], speech: Int, at: Int, lead: Lead) -> [Number] {
+spec fn numbers_from(
+  said: [Token],
+  speech: Int,
+  at: Int,
+  lead: Lead,
+  is_controller: Bool,
+) -> [Number] {
   decreases said.size - at
 
   token = token_in(said, at)
   if token == tokens.line_end { return [] }
   if not tokens.is_in_number(token) {
-    return numbers_from(said, speech, at + 1, lead_after(lead, token))
+    return numbers_from(said, speech, at + 1, lead_after(lead, token, is_controller), is_controller)
   }
 
   (number, end) = number_from(said, at, Number { lead })
   before = digits_before(said, at, Digits {})
   [Number { ..number, before, correction: correction_before(said, speech, at, :just_before) }]
-    + numbers_from(said, speech, end, :other)
+    + numbers_from(said, speech, end, :other, is_controller)
 }
 
 // `nearness` is what a correction at `said[at - 1]` would be.
@@ -164,14 +170,15 @@ pub spec fn is_passed_over(number: Number) -> Bool {
 }
 
 // The lead after each token, for each lead before it. They're numbered, and the last is `unsure`.
+// The first table is a pilot's, and the second a controller's.
 const unsure: u8 = 7
 type Guess = u8 where it <= unsure
-const leads_after: [[Guess; 256]; 8] = fill_leads_after()
+const leads_after: [[[Guess; 256]; 8]; 2] = [fill_leads_after(false), fill_leads_after(true)]
 
-fn fill_leads_after() -> [[Guess; 256]; 8] {
+fn fill_leads_after(is_controller: Bool) -> [[Guess; 256]; 8] {
   var filled: [[Guess; 256]; 8] = [[unsure; 256]; 8]
   for token in 0..256 {
-    after = Lead.all.map(lead => u8(Int(lead_after(lead, u8(token)))))
+    after = Lead.all.map(lead => u8(Int(lead_after(lead, u8(token), is_controller))))
     for before, guess in after { filled[before][token] = guess }
     if after.all(guess => guess == after[0]) { filled[unsure][token] = after[0] }
   }
@@ -179,7 +186,7 @@ fn fill_leads_after() -> [[Guess; 256]; 8] {
   filled
 }
 
-fn lead_after(lead: Lead, token: Token) -> Lead {
+fn lead_after(lead: Lead, token: Token, is_controller: Bool) -> Lead {
   match token {
     tokens.handoff => :handoff
     tokens.station => :station
@@ -192,6 +199,12 @@ fn lead_after(lead: Lead, token: Token) -> Lead {
       :ground => :ground
       :nothing | :measure | :other => :nothing
     }
+    // A pilot's is read as if a comma followed it.
+    tokens.correction if not is_controller => if lead is :handoff | :name {
+      :station
+    } else {
+      :nothing
+    }
     tokens.unknown_word | tokens.numeral | tokens.correction => if lead is :handoff | :name {
       :name
     } else {
@@ -202,11 +215,16 @@ fn lead_after(lead: Lead, token: Token) -> Lead {
 }
 
 // Reads the numbers in a line's speech, or as many of them as are wanted.
-pub type Reader { pub readonly speech_start: Size, pub readonly at: Size, lead: Lead = :nothing }
+pub type Reader {
+  pub readonly speech_start: Size,
+  pub readonly is_controller: Bool,
+  pub readonly at: Size,
+  lead: Lead = :nothing,
+}
 
 // The numbers that it has yet to read.
 pub spec fn Reader.rest(self, said: [Token]) -> [Number] {
-  numbers_from(said, @speech_start, @at, @lead)
+  numbers_from(said, @speech_start, @at, @lead, @is_controller)
 }
 
 // Whether it's between two numbers, with a lead that agrees with the masks.
@@ -216,7 +234,9 @@ pub spec fn is_speech_start(said: [Token], at: Int) -> Bool {
   0 <= at < said.size and token_in(said, at - 1) is tokens.line_end | tokens.colon
 }
 
-pub fn Reader.new(speech_start: Size) -> Reader { Reader { speech_start, at: speech_start } }
+pub fn Reader.new(speech_start: Size, is_controller: Bool) -> Reader {
+  Reader { speech_start, is_controller, at: speech_start }
+}
 
 // Reads the number that `said[inside]` is part of, and passes over any before it. Those mustn't
 // have a point, or a lead other than `other` or `measure`, so that no pause is inside them.
@@ -243,7 +263,7 @@ pub inline fn Reader.number_at(edit self, said: [Token], inside: Size) -> Number
   }
 
   lead = @lead_at(said, start)
-  proof reaches_number(said, @speech_start, @at, @lead, at, start)
+  proof reaches_number(said, @speech_start, @at, @lead, at, start, @is_controller)
   proof number_is_whole(said, start, Number { lead }, inside)
   earlier = read_digits_before(said, start)
   correction = read_correction_before(said, @speech_start, start)
@@ -285,16 +305,22 @@ inline fn read_digits_before(said: [Token], start: Size) -> Digits {
 // Most tokens set the lead whatever it was, so the last four usually settle it.
 inline fn Reader.lead_at(self, said: [Token], start: Size) -> Lead {
   proved require @at <= start <= said.size
-  claim result == lead_over(said, @at, start, @lead)
+  claim result == lead_over(said, @at, start, @lead, @is_controller)
 
   if start >= 4 {
     distance = start - @at
     var guess = if distance <= 4 { u8(Int(@lead)) } else { unsure }
     for back in reverse 1..5 {
-      invariant guess == unsure or guess == Int(lead_over(said, @at, start - back + 1, @lead))
+      invariant guess == unsure
+        or guess == Int(lead_over(said, @at, start - back + 1, @lead, @is_controller))
 
-      proof guess_is_right(guess, lead_over(said, @at, start - back, @lead), said[start - back])
-      next = leads_after[guess][said[start - back]]
+      proof guess_is_right(
+        guess,
+        lead_over(said, @at, start - back, @lead, @is_controller),
+        said[start - back],
+        @is_controller,
+      )
+      next = leads_after[Int(@is_controller)][guess][said[start - back]]
       guess = if back <= distance { next } else { guess }
     }
 
@@ -302,7 +328,7 @@ inline fn Reader.lead_at(self, said: [Token], start: Size) -> Lead {
   }
 
   var lead = @lead
-  for at in @at..start { lead = lead_after(lead, said[at]) }
+  for at in @at..start { lead = lead_after(lead, said[at], @is_controller) }
   lead
 }
 
@@ -387,7 +413,7 @@ pub fn Reader.next(edit self, said: [Token]) -> Number? {
   var at = @at
   while not tokens.is_in_number(said[at]) {
     if said[at] == tokens.line_end {
-      proof passes_words(said, @speech_start, @at, @lead, at)
+      proof passes_words(said, @speech_start, @at, @lead, at, @is_controller)
       return none
     }
 

@@ -3,10 +3,10 @@ fn spelled(run: Digits) -> Text {
 }
 
 // Describes each number as its lead, its digits, "?" if it's garbled, and "+" if it has a unit.
-fn numbers_in(line: Str) -> Text {
+fn numbers_in(line: Str, is_controller: Bool = true) -> Text {
   var found = List<Text>()
   said = tokens.plain_tokens("{line}\n")
-  var reader = Reader.new(0)
+  var reader = Reader.new(0, is_controller)
   while reader.next(said) is some(number) {
     var text = "{number.lead.name} {spelled(number.whole)}"
     if number.fraction is some(fraction) { text.add(".{spelled(fraction)}") }
@@ -55,6 +55,13 @@ test "\"ground\" leads a number across pauses, marks and fillers, but no other w
   expect numbers_in("{each("GND", "ground control")}{gap}point one") == "station .1"
   expect numbers_in("ground{gap}{each("Delta", "correction", "5")} point one") == "other .1"
   expect numbers_in("ground{gap}roger point one") == "nothing .1"
+}
+
+test "a pilot's \"correction\" leads a number as it does with a comma" {
+  (opening, lead) = each(("", "nothing"), ("ground ", "nothing"), ("contact London ", "station"))
+  expect numbers_in("{opening}correction{each(" ", " to to to to ")}one", is_controller: false)
+    == "{lead} 1"
+  expect numbers_in("{opening}correction, one") == "{lead} 1"
 }
 
 test "units and garbled numbers" {

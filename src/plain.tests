@@ -102,7 +102,7 @@ fn Transcript.read_line(edit self, line: [u8], tokens: [Token]) -> Line {
   }
 
   var numbers = List<(Size, Number?)>(), given = List<Given>(), corrected = List<Figure>()
-  each_number(line, from, tokens[first..], (number, start) => {
+  each_number(line, from, tokens[first..], is_controller, (number, start) => {
     is_ground = is_controller and is_ground_phrase(line[from..start], number)
     whole = if is_ground { Digits { value: 121, count: 3 } } else { number.whole }
     numbers.push((start, Number { ..number, whole }))
@@ -269,7 +269,13 @@ fn after_token(lead: Lead, kind: Kind) -> Lead {
 }
 
 // Calls `handle` with each number in `line[from..]`, whose tokens are `tokens`, and its offset.
-fn each_number(line: [u8], from: Size, tokens: [Token], handle: fn(Number, Size)) {
+fn each_number(
+  line: [u8],
+  from: Size,
+  tokens: [Token],
+  is_controller: Bool,
+  handle: fn(Number, Size),
+) {
   var lead = Lead.nothing, end = from, at = 0
   while at < tokens.size {
     for byte in line[end..tokens[at].start] { lead = after_gap(lead, gap_of_byte(byte)) }
@@ -282,6 +288,7 @@ fn each_number(line: [u8], from: Size, tokens: [Token], handle: fn(Number, Size)
     }
 
     lead = after_token(lead, kind)
+    if kind is :correction and not is_controller { lead = after_gap(lead, :pause) }
     end = tokens[at - 1].end
   }
 }

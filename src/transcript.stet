@@ -182,7 +182,8 @@ inline fn Transcript.read_line(
 
   line = suspect.line
   (rows_before, is_first_line) = (found.size, not @exchange.has_finding)
-  var reader = numbers.Reader.new(speaker.speech_start), standing = Standing {}
+  var reader = numbers.Reader.new(speaker.speech_start, speaker.is_controller)
+  var standing = Standing {}
   var corrected: Figure? = none
   spec is_controller = speaker.is_controller
   spec var heard = model.before_speech(earlier.memory, reader.rest(said), is_controller)
@@ -319,7 +320,7 @@ inline fn Transcript.gives_other_number(self, said: [Token], speaker: Speaker) -
   claim result == (speaker.is_controller and expected)
 
   if not speaker.is_controller { return false }
-  var reader = numbers.Reader.new(speaker.speech_start), trial = @exchange
+  var reader = numbers.Reader.new(speaker.speech_start, speaker.is_controller), trial = @exchange
   loop {
     invariant reader.is_in(said) and model.has_other_number(trial, reader.rest(said)) == expected
 
@@ -353,7 +354,7 @@ fn Transcript.read_other_numbers(edit self, said: [Token]) {
     and @exchange == old @exchange
     and has_same_others(self, old self, said)
 
-  var reader = numbers.Reader.new(@unread_speech.take() else return)
+  var reader = numbers.Reader.new(@unread_speech.take() else return, is_controller: true)
   loop {
     invariant every other: Figure {
       (@other_numbers.has(other) or has_unheard(reader.rest(said), other))

@@ -344,9 +344,10 @@ test "other corrections leave the instruction alone" {
     "ATC: correction to one one eight seven",
     "ATC: correction, two five zero knots",
     "ATC correction: one one eight seven",
-    "PILOT: correction one one eight seven",
   )
   expect found_in([handoff, line, "PILOT: seven two five"]) == "give 121725, matched 121725"
+  expect found_in([handoff, "PILOT: correction one one eight seven", "PILOT: {spoken("121.725")}"])
+    == "give 121725, mismatched 118700, matched 121725"
 }
 
 test "a correction gets no row unless the latest instruction is a channel" {

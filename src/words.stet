@@ -15,7 +15,8 @@ pub type Kind =
   | acknowledgment  // Opens a readback.
   | link            // Stands between a word and its number, or after the speaker in a label.
   | hesitation      // May come anywhere, even inside a number.
-  | correction      // Takes back what came before. To a number's lead, it's an unknown word.
+  | correction      // Takes back what came before. It leads a number as an unknown word does,
+                    // but a pilot's has a pause after it.
 
 pub data Word { spelling: Text, kind: Kind }
 

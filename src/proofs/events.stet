@@ -58,7 +58,7 @@ proof fn line_has_one_speaker(memory: Memory, line: [Token], index: Int) {
   }
 
   speaker = speaker_of(line, before.awaits_readback)
-  spoken = numbers.numbers_of(line, speaker.label_size)
+  spoken = numbers.numbers_of(line, speaker.label_size, speaker.is_controller)
   has_one_speaker(
     before_speech(memory, spoken, speaker.is_controller),
     spoken,

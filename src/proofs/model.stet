@@ -83,7 +83,7 @@ proof fn follows_instructions(said: [Token], end: Int) {
   line = said[start..end - 1]
   if not lines.is_blank(line, 0, line.size) {
     speaker = speaker_of(line, before.memory.exchange.awaits_readback)
-    spoken = numbers.numbers_of(line, speaker.label_size)
+    spoken = numbers.numbers_of(line, speaker.label_size, speaker.is_controller)
     stays_in_step(
       earlier,
       before_speech(before.memory, spoken, speaker.is_controller),

@@ -18,13 +18,17 @@ pub spec fn skips_to(all: [Number], rest: [Number]) -> Bool {
   all == rest or (all.size > 0 and is_passed_over(all[0]) and skips_to(all[1..], rest))
 }
 
-spec fn lead_over(said: [Token], from: Int, to: Int, lead: Lead) -> Lead {
+spec fn lead_over(said: [Token], from: Int, to: Int, lead: Lead, is_controller: Bool) -> Lead {
   decreases to - from
 
   if to <= from {
     lead
   } else {
-    lead_after(lead_over(said, from, to - 1, lead), token_in(said, to - 1))
+    lead_after(
+      lead_over(said, from, to - 1, lead, is_controller),
+      token_in(said, to - 1),
+      is_controller,
+    )
   }
 }
 
@@ -35,29 +39,50 @@ spec fn is_between_numbers(said: [Token], at: Int, lead: Lead) -> Bool {
     and (lead is not :handoff | :name or suspects.is_announcing(said, at - 1))
 }
 
-proof fn guess_is_right(guess: Guess, lead: Lead, token: Token) {
-  spec next = leads_after[guess][token]
+proof fn guess_is_right(guess: Guess, lead: Lead, token: Token, is_controller: Bool) {
+  spec next = leads_after[Int(is_controller)][guess][token]
   claim if guess == unsure or guess == Int(lead) {
-    next == unsure or next == Int(lead_after(lead, token))
+    next == unsure or next == Int(lead_after(lead, token, is_controller))
   }
 }
 
-proof fn passes_words(said: [Token], speech: Int, from: Int, lead: Lead, to: Int) {
+proof fn passes_words(
+  said: [Token],
+  speech: Int,
+  from: Int,
+  lead: Lead,
+  to: Int,
+  is_controller: Bool,
+) {
   require from <= to, has_no_number(said, from, to), has_no_line_end(said, from, to)
   decreases to - from
-  claim numbers_from(said, speech, from, lead)
-    == numbers_from(said, speech, to, lead_over(said, from, to, lead))
+  claim numbers_from(said, speech, from, lead, is_controller)
+    == numbers_from(said, speech, to, lead_over(said, from, to, lead, is_controller), is_controller)
 
-  if from < to { passes_words(said, speech, from, lead, to - 1) }
+  if from < to {
+    passes_words(said, speech, from, lead, to - 1, is_controller)
+  }
 }
 
-proof fn leads_join(said: [Token], from: Int, middle: Int, to: Int, lead: Lead) {
+proof fn leads_join(
+  said: [Token],
+  from: Int,
+  middle: Int,
+  to: Int,
+  lead: Lead,
+  is_controller: Bool,
+) {
   require from <= middle <= to
   decreases to - middle
-  claim lead_over(said, from, to, lead)
-    == lead_over(said, middle, to, lead_over(said, from, middle, lead))
+  claim lead_over(said, from, to, lead, is_controller) == lead_over(
+    said,
+    middle,
+    to,
+    lead_over(said, from, middle, lead, is_controller),
+    is_controller,
+  )
 
-  if middle < to { leads_join(said, from, middle, to - 1, lead) }
+  if middle < to { leads_join(said, from, middle, to - 1, lead, is_controller) }
 }
 
 // With no pause, a number takes in each later word of a number. It stays within its line.
@@ -86,7 +111,14 @@ spec fn with_token(number: Number, token: Token) -> Number {
 
 // A number with no suspect ends by `stop`, and may be passed over. `run` is how many of its words
 // came just before `at`.
-proof fn unsuspected_number(said: [Token], at: Int, so_far: Number, run: Int, stop: Int) {
+proof fn unsuspected_number(
+  said: [Token],
+  at: Int,
+  so_far: Number,
+  run: Int,
+  stop: Int,
+  is_controller: Bool,
+) {
   spec number = number_from(said, at, so_far).0
   spec end = number_from(said, at, so_far).1
   spec token = token_in(said, at)
@@ -102,7 +134,9 @@ proof fn unsuspected_number(said: [Token], at: Int, so_far: Number, run: Int, st
   claim is_passed_over(number) and end <= stop and has_no_line_end(said, at, end)
   claim not suspects.is_in_number(said, end)
   claim every lead: Lead {
-    if lead is :other or tokens.is_in_number(token) { lead_over(said, at, end, lead) is :other }
+    if lead is :other or tokens.is_in_number(token) {
+      lead_over(said, at, end, lead, is_controller) is :other
+    }
   }
 
   longer = with_token(so_far, token)
@@ -116,23 +150,26 @@ proof fn unsuspected_number(said: [Token], at: Int, so_far: Number, run: Int, st
       longer,
       if next == tokens.hesitation { 0 } else { run + 1 },
       stop,
+      is_controller,
     )
-    marks_keep_lead(said, at + 1, next_at, :other)
+    marks_keep_lead(said, at + 1, next_at, :other, is_controller)
     prove every lead: Lead {
-      if lead is :other or tokens.is_in_number(token) { lead_over(said, at, end, lead) is :other }
+      if lead is :other or tokens.is_in_number(token) {
+        lead_over(said, at, end, lead, is_controller) is :other
+      }
     } by {
-      leads_join(said, at, at + 1, next_at, lead)
-      leads_join(said, at, next_at, end, lead)
+      leads_join(said, at, at + 1, next_at, lead, is_controller)
+      leads_join(said, at, next_at, end, lead, is_controller)
     }
   }
 }
 
-proof fn marks_keep_lead(said: [Token], from: Int, to: Int, lead: Lead) {
+proof fn marks_keep_lead(said: [Token], from: Int, to: Int, lead: Lead, is_controller: Bool) {
   require not has_pause_in(said, from, to)
   decreases to - from
-  claim lead_over(said, from, to, lead) == lead
+  claim lead_over(said, from, to, lead, is_controller) == lead
 
-  if from < to { marks_keep_lead(said, from, to - 1, lead) }
+  if from < to { marks_keep_lead(said, from, to - 1, lead, is_controller) }
 }
 
 proof fn corrects_nothing(said: [Token], speech: Int, at: Int, nearness: Correction) {
@@ -147,28 +184,42 @@ proof fn corrects_nothing(said: [Token], speech: Int, at: Int, nearness: Correct
 }
 
 // All the numbers before `stop`, which is in none of them, may be passed over.
-proof fn passes_numbers(said: [Token], speech: Int, at: Int, lead: Lead, stop: Int) {
+proof fn passes_numbers(
+  said: [Token],
+  speech: Int,
+  at: Int,
+  lead: Lead,
+  stop: Int,
+  is_controller: Bool,
+) {
   require is_between_numbers(said, at, lead), at <= stop, are_tokens(said)
   require has_no_suspect(said, at, stop),
     has_no_line_end(said, at, stop),
     not may_be_in_number(token_in(said, stop))
   decreases stop - at
   claim skips_to(
-    numbers_from(said, speech, at, lead),
-    numbers_from(said, speech, stop, lead_over(said, at, stop, lead)),
+    numbers_from(said, speech, at, lead, is_controller),
+    numbers_from(said, speech, stop, lead_over(said, at, stop, lead, is_controller), is_controller),
   )
 
   if at == stop { return }
   token = token_in(said, at)
   if tokens.is_in_number(token) {
-    unsuspected_number(said, at, Number { lead }, 0, stop)
+    unsuspected_number(said, at, Number { lead }, 0, stop, is_controller)
     corrects_nothing(said, speech, at, :just_before)
     end = number_from(said, at, Number { lead }).1
-    passes_numbers(said, speech, end, :other, stop)
-    leads_join(said, at, end, stop, lead)
+    passes_numbers(said, speech, end, :other, stop, is_controller)
+    leads_join(said, at, end, stop, lead, is_controller)
   } else {
-    passes_numbers(said, speech, at + 1, lead_after(lead, token), stop)
-    leads_join(said, at, at + 1, stop, lead)
+    passes_numbers(
+      said,
+      speech,
+      at + 1,
+      lead_after(lead, token, is_controller),
+      stop,
+      is_controller,
+    )
+    leads_join(said, at, at + 1, stop, lead, is_controller)
   }
 }
 
@@ -180,21 +231,37 @@ proof fn reaches_number(
   lead: Lead,
   run_start: Int,
   start: Int,
+  is_controller: Bool,
 ) {
-  spec rest = numbers_from(said, speech, start, lead_over(said, at, start, lead))
+  spec rest = numbers_from(
+    said,
+    speech,
+    start,
+    lead_over(said, at, start, lead, is_controller),
+    is_controller,
+  )
 
   require is_between_numbers(said, at, lead), at <= run_start <= start, are_tokens(said)
   require has_no_suspect(said, at, start) or has_no_number(said, at, start)
   require has_no_line_end(said, at, start), has_no_number(said, run_start, start)
   require run_start == at or not may_be_in_number(token_in(said, run_start - 1))
 
-  claim skips_to(numbers_from(said, speech, at, lead), rest)
-  claim if has_no_number(said, at, start) { numbers_from(said, speech, at, lead) == rest }
+  claim skips_to(numbers_from(said, speech, at, lead, is_controller), rest)
+  claim if has_no_number(said, at, start) {
+    numbers_from(said, speech, at, lead, is_controller) == rest
+  }
 
   if has_no_number(said, at, start) {} else {
     stop = run_start - 1
-    passes_numbers(said, speech, at, lead, stop)
-    passes_words(said, speech, stop, lead_over(said, at, stop, lead), start)
+    passes_numbers(said, speech, at, lead, stop, is_controller)
+    passes_words(
+      said,
+      speech,
+      stop,
+      lead_over(said, at, stop, lead, is_controller),
+      start,
+      is_controller,
+    )
   }
 }
 
@@ -207,7 +274,7 @@ pub proof fn passes_rest_of_line(said: [Token], reader: Reader, end: Int) {
   require has_no_suspect(said, reader.at, end), has_no_line_end(said, reader.at, end)
   claim skips_to(reader.rest(said), [])
 
-  passes_numbers(said, reader.speech_start, reader.at, reader.lead, end)
+  passes_numbers(said, reader.speech_start, reader.at, reader.lead, end, reader.is_controller)
 }
 
 spec fn value_of(said: [Token], at: Int, count: Int) -> Int {
@@ -346,10 +413,12 @@ pub proof fn numbers_stay_in_line(
   speech: Int,
   at: Int,
   lead: Lead,
+  is_controller: Bool,
 ) {
   require is_line_at(said, start, line), 0 <= speech <= at <= line.size
   decreases line.size - at
-  claim numbers_from(said, start + speech, start + at, lead) == numbers_from(line, speech, at, lead)
+  claim numbers_from(said, start + speech, start + at, lead, is_controller)
+    == numbers_from(line, speech, at, lead, is_controller)
 
   token = token_in(line, at)
   if token == tokens.line_end { return }
@@ -364,9 +433,18 @@ pub proof fn numbers_stay_in_line(
       speech,
       number_from(line, at, Number { lead }).1,
       :other,
+      is_controller,
     )
   } else {
-    numbers_stay_in_line(said, start, line, speech, at + 1, lead_after(lead, token))
+    numbers_stay_in_line(
+      said,
+      start,
+      line,
+      speech,
+      at + 1,
+      lead_after(lead, token, is_controller),
+      is_controller,
+    )
   }
 }
 
@@ -425,18 +503,32 @@ proof fn gap_stays_in_line(said: [Token], start: Int, line: [Token], at: Int) {
   if is_punctuation(token_in(line, at)) { gap_stays_in_line(said, start, line, at + 1) }
 }
 
-pub proof fn finds_no_correction(said: [Token], speech: Int, at: Int, lead: Lead) {
+pub proof fn finds_no_correction(
+  said: [Token],
+  speech: Int,
+  at: Int,
+  lead: Lead,
+  is_controller: Bool,
+) {
   require not said.has(tokens.correction)
   decreases said.size - at
-  claim every number in numbers_from(said, speech, at, lead) { number.correction is :absent }
+  claim every number in numbers_from(said, speech, at, lead, is_controller) {
+    number.correction is :absent
+  }
 
   token = token_in(said, at)
   if token == tokens.line_end { return }
   if tokens.is_in_number(token) {
     has_no_correction(said, speech, at, :just_before)
-    finds_no_correction(said, speech, number_from(said, at, Number { lead }).1, :other)
+    finds_no_correction(
+      said,
+      speech,
+      number_from(said, at, Number { lead }).1,
+      :other,
+      is_controller,
+    )
   } else {
-    finds_no_correction(said, speech, at + 1, lead_after(lead, token))
+    finds_no_correction(said, speech, at + 1, lead_after(lead, token, is_controller), is_controller)
   }
 }
 
@@ -451,32 +543,52 @@ proof fn has_no_correction(said: [Token], speech: Int, at: Int, nearness: Correc
   }
 }
 
-pub proof fn finds_no_ground(said: [Token], speech: Int, at: Int, lead: Lead) {
+pub proof fn finds_no_ground(said: [Token], speech: Int, at: Int, lead: Lead, is_controller: Bool) {
   require lead is not :ground, every i in at..said.size { said.get(i) != tokens.ground }
   decreases said.size - at
-  claim every number in numbers_from(said, speech, at, lead) { number.lead is not :ground }
+  claim every number in numbers_from(said, speech, at, lead, is_controller) {
+    number.lead is not :ground
+  }
 
   token = token_in(said, at)
   if token == tokens.line_end { return }
   if tokens.is_in_number(token) {
-    finds_no_ground(said, speech, number_from(said, at, Number { lead }).1, :other)
+    finds_no_ground(said, speech, number_from(said, at, Number { lead }).1, :other, is_controller)
   } else {
-    finds_no_ground(said, speech, at + 1, lead_after(lead, token))
+    finds_no_ground(said, speech, at + 1, lead_after(lead, token, is_controller), is_controller)
   }
 }
 
-pub proof fn finds_typed_point(said: [Token], speech: Int, at: Int, lead: Lead, point: Int) {
+pub proof fn finds_typed_point(
+  said: [Token],
+  speech: Int,
+  at: Int,
+  lead: Lead,
+  point: Int,
+  is_controller: Bool,
+) {
   require at <= point, has_no_line_end(said, at, point), token_in(said, point) == tokens.typed_point
   decreases point - at
-  claim any number in numbers_from(said, speech, at, lead) { number.is_typed and number.is_garbled }
+  claim any number in numbers_from(said, speech, at, lead, is_controller) {
+    number.is_typed and number.is_garbled
+  }
 
   token = token_in(said, at)
   if tokens.is_in_number(token) {
     takes_typed_point(said, at, Number { lead }, point)
     end = number_from(said, at, Number { lead }).1
-    if end <= point { finds_typed_point(said, speech, end, :other, point) }
+    if end <= point {
+      finds_typed_point(said, speech, end, :other, point, is_controller)
+    }
   } else {
-    finds_typed_point(said, speech, at + 1, lead_after(lead, token), point)
+    finds_typed_point(
+      said,
+      speech,
+      at + 1,
+      lead_after(lead, token, is_controller),
+      point,
+      is_controller,
+    )
   }
 }
 

@@ -25,7 +25,7 @@ spec fn Transcript.can_read_others(self, said: [Token]) -> Bool {
 // Whether this would be among the other numbers, once they'd all been read.
 spec fn Transcript.has_other(self, said: [Token], other: Figure) -> Bool {
   @other_numbers.has(other)
-    or (@unread_speech is some(from) and has_unheard(numbers.numbers_of(said, from), other))
+    or (@unread_speech is some(from) and has_unheard(numbers.numbers_of(said, from, true), other))
 }
 
 spec fn has_unheard(spoken: [Number], other: Figure) -> Bool {
@@ -85,7 +85,7 @@ spec fn is_speaker(speaker: Speaker, said: [Token], start: Int, awaits_readback:
 }
 
 spec fn speech_of(speaker: Speaker, said: [Token]) -> [Number] {
-  numbers.numbers_of(said, speaker.speech_start)
+  numbers.numbers_of(said, speaker.speech_start, speaker.is_controller)
 }
 
 spec fn Transcript.is_at_speech(self, said: [Token], start: Int, speaker: Speaker) -> Bool {
@@ -183,7 +183,7 @@ proof fn reads_line(memory: Memory, said: [Token], start: Int, speaker: Speaker)
 
   line = line_at(said, start)
   speech = speaker.speech_start - start
-  numbers.numbers_stay_in_line(said, start, line, speech, speech, :nothing)
+  numbers.numbers_stay_in_line(said, start, line, speech, speech, :nothing, speaker.is_controller)
   model.counts_lines(memory, said, start)
 }
 
@@ -348,7 +348,11 @@ proof fn passes_speech(memory: Memory, said: [Token], start: Int, next: Int, spe
 
   lines.counts_lines(said, start, next - 1)
   reads_line(memory, said, start, speaker)
-  numbers.passes_rest_of_line(said, numbers.Reader.new(speaker.speech_start), next - 1)
+  numbers.passes_rest_of_line(
+    said,
+    numbers.Reader.new(speaker.speech_start, speaker.is_controller),
+    next - 1,
+  )
   skipping_finds_nothing(
     model.before_speech(before.memory, speech_of(speaker, said), speaker.is_controller),
     speech_of(speaker, said),
