@@ -761,3 +761,51 @@ test "a pilot's correction needs no comma" with scenarios {
     ],
   )
 }
+
+test "wrong megahertz before a comma aren't replaced by borrowed ones" with scenarios {
+  expect_rows(
+    [
+      "ATC: Delta niner, contact London one two one decimal seven two five",
+      "PILOT: London one twenty two, decimal seven two five",
+      "",
+      "ATC: Delta niner, contact London one two one decimal seven two five",
+      "PILOT: Delta niner one two two, decimal seven two five",
+      "",
+      "ATC: Delta niner, contact London one two one decimal seven two five",
+      "PILOT: 122, decimal seven two five",
+      "",
+      "ATC: Delta niner, contact London one two one decimal seven two five",
+      "PILOT: London one twenty two, uh, seven two five",
+      "",
+      "ATC: Delta niner, contact London one two one decimal seven two five",
+      "ATC: Delta niner, make that one twenty two, decimal seven two five",
+      "PILOT: one two one decimal seven two five, Delta niner",
+      "",
+      "ATC: Delta niner, contact London one two one decimal seven two five",
+      "PILOT: Delta niner, decimal seven two five",
+      "PILOT: heading one two zero, decimal seven two five",
+      "PILOT: speed two fifty, decimal seven two five",
+      "PILOT: Delta 9, decimal seven two five",
+      "PILOT: London one two one, decimal seven two five",
+    ],
+    [
+      "1 instruction 121725 25 -",
+      "2 readback unresolved - unchecked",
+      "4 instruction 121725 25 -",
+      "5 readback unresolved - unchecked",
+      "7 instruction 121725 25 -",
+      "8 readback unresolved - unchecked",
+      "10 instruction 121725 25 -",
+      "11 readback unresolved - unchecked",
+      "13 instruction 121725 25 -",
+      "14 instruction unresolved - -",
+      "15 readback 121725 25 unchecked",
+      "17 instruction 121725 25 -",
+      "18 readback 121725 25 matched",
+      "19 readback 121725 25 matched",
+      "20 readback 121725 25 matched",
+      "21 readback 121725 25 matched",
+      "22 readback 121725 25 matched",
+    ],
+  )
+}
