@@ -230,6 +230,53 @@ test "wherever a speaker pauses, one frequency isn't listed as another" (seed: u
   }
 }
 
+// Some of the digits are spoken, and the rest are in numerals.
+fn spoken_or_typed(number: Str) -> Text {
+  cut = sim.one_of([0, number.size, Sim.below(number.size)])
+  (start, end) = (number.bytes[..cut].utf8_lossy(), number.bytes[cut..].utf8_lossy())
+  if Sim.below(2) == 0 { "{spoken(start)} {end}" } else { "{start} {spoken(end)}" }
+}
+
+const pauses: List<Text> = [", ", "... ", ": ", "; ", ", uh, ", " uh, ", ", um ", " - , "]
+const grouped: List<Text> = ["one twenty two", "twenty two", "one eighteen", "one double two"]
+
+test "nothing is borrowed in place of megahertz, however they're said or typed" (seed: u8) {
+  (given, decimals) = (118 + seed % 19, any_decimals())
+  mhz = sim.one_of([Int(given), 118 + Sim.below(19)])
+  in_digits = spoken_or_typed("{sim.one_of(["", "9", "44", "90210"])}{mhz}")
+  (said, is_same) = sim.one_of([(in_digits, mhz == given), (sim.one_of(grouped), false)])
+  rest = "{sim.one_of(pauses)}{sim.one_of(["decimal ", ""])}{spoken(decimals)}"
+  instruction = "ATC: contact tower {spoken("{given}.{decimals}")}"
+  opening = sim.one_of(["", "Delta ", "contact London ", "roger, ", "heading one, "])
+  line = "{each("PILOT", "ATC")}: {opening}{said}{rest}"
+  trace((instruction, line))
+
+  found = found_after([instruction], line)
+  expect found.ends_with(" ?") or (found.ends_with(" {mhz}{decimals}") and said == in_digits)
+  expect found_after([instruction], "PILOT: Delta {said}{rest}")
+    == if is_same { "matched {given}{decimals}" } else { "unchecked ?" }
+}
+
+test "a number that can't be megahertz, or is known not to be, leaves a readback alone" {
+  opening = each(
+    "PILOT: Delta {each("117", "137", "22", "1220", "niner two two two")}",
+    "PILOT: {each("heading", "speed is", "climb to uh")} {each("122", "one twenty", "1 two two")}",
+    "PILOT: Cessna {each("niner one two two", "one two two", "9122", "122")}",
+    "PILOT: Delta 123, roger",
+    "PILOT: mach point eight twenty",
+    "DAL123:",
+    "United twenty:",
+  )
+  instruction = "ATC: Cessna niner one two two, contact tower {spoken("121.725")}"
+  expect found_after([instruction], "{opening}, decimal seven two five") == "matched 121725"
+}
+
+test "megahertz before a pause leave nothing to borrow, unless they're the same" {
+  (mhz, later) = each(("122", "unchecked ?"), ("121", "matched 121725"))
+  reply = "PILOT: {mhz}, decimal seven two zero, correction, decimal seven two five"
+  expect found_after([handoff], reply) == "unchecked ?, {later}"
+}
+
 test "a repeated Mach number or altimeter setting isn't a readback" {
   centre = "contact centre one tree two decimal eight"
   expect found_in(["ATC: {centre}, maintain mach point eight zero", "PILOT: point eight zero"])
