@@ -142,7 +142,7 @@ spec fn number_from(said: [Token], at: Int, so_far: Number) -> (Number, Int) {
     return number_from(said, next_at, number)
   }
 
-  if token_in(said, at + 1) == tokens.numeral { number.garble() }
+  if tokens.is_numeral(token_in(said, at + 1)) { number.garble() }
   (Number { ..number, has_unit: is_joined and next == tokens.unit }, at + 1)
 }
 
@@ -205,7 +205,7 @@ fn lead_after(lead: Lead, token: Token, is_controller: Bool) -> Lead {
     } else {
       :nothing
     }
-    tokens.unknown_word | tokens.numeral | tokens.correction => if lead is :handoff | :name {
+    tokens.first_numeral..=tokens.unknown_word | tokens.correction => if lead is :handoff | :name {
       :name
     } else {
       :other
@@ -358,7 +358,7 @@ inline fn read_usual_number(said: [Token], edit at: Size, lead: Lead) -> Number?
 }
 
 // These sets of tokens have a bit for each. The first are those that end a number outright.
-const ending_at_once: u32 = bits_for([
+const ending_at_once: u64 = bits_for([
   tokens.line_end,
   tokens.unknown_word,
   tokens.measure,
@@ -369,12 +369,12 @@ const ending_at_once: u32 = bits_for([
   tokens.link,
 ])
 
-const pauses: u32 = bits_for([tokens.pause, tokens.colon])
+const pauses: u64 = bits_for([tokens.pause, tokens.colon])
 
 // A number may go on after a pause if one of these comes next.
-const bridging: u32 = pauses | bits_for([tokens.decimal, tokens.hesitation, tokens.mark])
+const bridging: u64 = pauses | bits_for([tokens.decimal, tokens.hesitation, tokens.mark])
 
-fn bits_for(some_tokens: [Token]) -> u32 { u32(some_tokens.sum(token => 1 << token)) }
+fn bits_for(some_tokens: [Token]) -> u64 { u64(some_tokens.sum(token => 1 << token)) }
 
 // Whether a digit that's followed by these two tokens is sure to end its number, with no unit.
 inline fn ends_plainly(first: Token, second: Token) -> Bool {
@@ -456,7 +456,7 @@ fn read_number(said: [Token], edit at: Size, lead: Lead) -> Number {
   }
 
   // "decimal seven 25" goes on in numerals, so the words alone would be the wrong number.
-  if said[at] == tokens.numeral { number.garble() }
+  if tokens.is_numeral(said[at]) { number.garble() }
   number
 }
 

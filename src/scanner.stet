@@ -12,7 +12,7 @@ part proofs/scanner_keys, proofs/scanner_strips
 const last_flag: u8 = 0x80
 const last_flags: u64 = 0x8080_8080_8080_8080
 
-// That leaves two bits of each byte, which are just enough for two more codes.
+// That leaves two bits of each letter's byte, which are just enough for two more codes.
 const in_spare_bits: [u32; 256] = fill_spare_bits()
 
 const lanes = 16

@@ -11,6 +11,10 @@ test "only whole words count, in any case" {
     == [9, tokens.mark, tokens.decimal, tokens.unknown_word, tokens.pause, tokens.unknown_word, 3]
 }
 
+test "each numeral has a token of its own" {
+  expect scanned("0123456789") == List.filled_by(10, value => tokens.first_numeral + u8(value))
+}
+
 test "each known word is found, and isn't with any letter changed" {
   for word in vocabulary {
     size = word.spelling.size
@@ -36,7 +40,7 @@ test "a word may cross a strip's edge, or end at it" {
   for start in strip_size - 12..strip_size + 2 {
     text = " ".repeat(start) + "controller controllers xcontroller"
     expect scanned(text) == [tokens.station, tokens.unknown_word, tokens.unknown_word]
-    expect scanned(" ".repeat(start) + ":1") == [tokens.pause, tokens.numeral]
+    expect scanned(" ".repeat(start) + ":1") == [tokens.pause, tokens.first_numeral + 1]
   }
 }
 

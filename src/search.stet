@@ -9,9 +9,9 @@ import ./words { longest_word, vocabulary }
 
 part proofs/search
 
-// A state is a node of the automaton in its high bits, and in its low five the token that starts
+// A state is a node of the automaton in its high bits, and in its low six the token that starts
 // here, if one does. The next state is at `state ^ code`, which stays within the node's row.
-const row_size = 32
+const row_size = 64
 const max_nodes = 512
 type State = u16 where it < max_nodes * row_size
 

@@ -39,7 +39,7 @@ test "a word may cross the edge of a lane or of a strip" {
 test "numerals may cross the edge of a block, a lane or a strip" {
   edge = each(6, block_size, lane_size, strip_size)
   for start in edge - 6..edge + 2 {
-    for numerals in ["118.7", "1118.7", "18.7", "118.", "118.725.1"] {
+    for numerals in ["118.7", "1118.7", "18.7", "118.", "118.725.1", "0123456789"] {
       expect_agreement(" ".repeat(start) + numerals)
     }
   }

@@ -1,4 +1,4 @@
-// Prepares a text for either tokenizer, a few kilobytes at a time. Each byte becomes a 5-bit code,
+// Prepares a text for either tokenizer, a few kilobytes at a time. Each byte becomes a 6-bit code,
 // and a mask says where the tokens start. Telling one word from another is left to the tokenizer.
 import masks
 import ./tokens { Token, is_letter_at, nonletter_at, starts_token }
@@ -13,15 +13,10 @@ pub const strip_size = max_blocks * block_size
 const look_back = 4
 const window_size = look_back + block_size + 1
 
-// The letters' codes are 1 to 26, and these tokens have the rest. A space's is 0, and since a space
+// The letters' codes are 1 to 26, and these tokens have the next. A space's is 0, and since a space
 // starts no token, a typed point can have that code too.
-pub const nonletters: [Token; 5] = [
-  tokens.line_end,
-  tokens.colon,
-  tokens.pause,
-  tokens.mark,
-  tokens.numeral,
-]
+pub const nonletters: List<Token> = [tokens.line_end, tokens.colon, tokens.pause, tokens.mark]
+  + List.filled_by(10, value => tokens.first_numeral + u8(value))
 
 pub const first_nonletter_code: u8 = 27
 
@@ -41,7 +36,7 @@ fn fill_low_codes() -> [u8; 64] {
   var codes = [mark_code; 64]
   for byte in " \t\r\u{c}".bytes { codes[byte] = 0 }
   for byte in ",.;!?".bytes { codes[byte] = pause_code }
-  for byte in "0123456789".bytes { codes[byte] = code_of(tokens.numeral) }
+  for value, byte in "0123456789".bytes { codes[byte] = code_of(tokens.first_numeral + u8(value)) }
   codes[u8('\n')] = code_of(tokens.line_end)
   codes[u8(':')] = code_of(tokens.colon)
   codes

@@ -25,11 +25,13 @@ pub const correction: Token = 21
 pub const line_end: Token = 22
 pub const colon: Token = 23  // One that may end a label. In a time such as 9:30, it's a pause.
 pub const pause: Token = 24
-pub const mark: Token = 25  // Any other byte, such as a hyphen.
-pub const numeral: Token = 26
-pub const unknown_word: Token = 27
+pub const mark: Token = 25           // Any other byte, such as a hyphen.
+pub const first_numeral: Token = 26  // A numeral's token is this plus its value.
+pub const unknown_word: Token = 36
 
 pub fn is_digit(token: Token) -> Bool { token <= 9 }
+
+pub fn is_numeral(token: Token) -> Bool { first_numeral <= token < unknown_word }
 
 pub fn is_in_number(token: Token) -> Bool { token <= typed_point }
 
@@ -69,7 +71,7 @@ pub fn of_nonletter(byte: u8, next: u8) -> Token? {
     '\n' => line_end
     ':' => if next.is_digit() { pause } else { colon }
     ',' | '.' | ';' | '!' | '?' => pause
-    '0'..='9' => numeral
+    '0'..='9' => first_numeral + (byte - '0')
     else => if byte.is_space() { none } else { mark }
   }
 }
@@ -180,6 +182,6 @@ pub fn of_word(spelling: [u8]) -> Token {
 }
 
 expect plain_tokens("9:30 ATC: Delta NINER-two,\r\n")
-  == [numeral, pause, numeral, numeral, station, colon, unknown_word, 9, mark, 2, pause, line_end]
+  == [35, pause, 29, 26, station, colon, unknown_word, 9, mark, 2, pause, line_end]
 
-expect plain_tokens("118.7. 5") == [numeral, numeral, numeral, typed_point, numeral, pause, numeral]
+expect plain_tokens("118.7. 5") == [27, 27, 34, typed_point, 33, pause, 31]
