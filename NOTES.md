@@ -45,6 +45,7 @@
 - Its digits replace the end of the full frequency, either as that was said or as its six-digit name. A reading that repeats the full frequency wins. If the two readings are two other channels, it's unresolved.
 - A number that could be two things is read one way. After 121.275, "one two seven five" is 127.5. After 127.500, "two seven five" is 127.275. "Eight zero" after "mach point eight zero" is a readback, and so is "two five left" unless the controller just said that runway.
 - A frequency is unresolved if digits before a pause could be its start, as in "London one two two, decimal seven two five". It stands if they follow a word such as "heading", if they make it the same full frequency, or if they're a pilot's repeat of one of the controller's other numbers.
+- So is a shortened frequency, from either speaker, if only pauses, marks and words such as "uh" part it from a number that could be megahertz. That's one with no point that has a word such as "twenty", or whose last three digits, spoken or in numerals, are 118 to 136. It counts as a frequency that couldn't be read. The same three exceptions apply, but only the first to a number with a word such as "twenty". A number in a label doesn't count.
 - The most recent full frequency may be a pilot's wrong one, or may not be a channel. After a frequency that couldn't be read, or a controller's unresolved shortened one, there's none to borrow from.
 - A controller's other numbers are the spoken ones that get no row, such as the call sign or a Mach number. They stay in force until the exchange ends, or the controller says a line that has another. Numerals don't count, and nor does a "point" with no digits.
 - A pilot's digits that repeat one of those aren't a readback. If they also fit the instruction, they're unresolved. A repeat is the whole number with its point, or if neither has a point, its last two or more digits. Of a number with a word such as "twenty", only the digits after that word are known.

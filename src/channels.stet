@@ -18,6 +18,8 @@ pub spec fn is_channel(khz: Int) -> Bool {
     and khz % 100 is 0 | 5 | 10 | 15 | 25 | 30 | 35 | 40 | 50 | 55 | 60 | 65 | 75 | 80 | 85 | 90
 }
 
+pub fn is_airband_mhz(mhz: Int) -> Bool { lowest_khz / 1000 <= mhz <= highest_khz / 1000 }
+
 pub fn Channel.is_25_khz(self) -> Bool { @khz % 25 == 0 }
 
 pub type UpTo9 = Int where 0 <= it <= 9

@@ -1,7 +1,7 @@
 // Decides which numbers are said as frequencies, and which are call signs, headings and the like.
 import ./channels { Channel, Decimals, Frequency, snap }
 import ./digits { Digits, power_of_ten }
-import ./exchange { Spoken }
+import ./exchange { Exchange, Spoken }
 import ./numbers { Number }
 
 // Who is speaking. A pilot who owes a readback is expected to say a frequency.
@@ -43,13 +43,29 @@ pub fn as_frequency(number: Number, voice: Voice) -> Spoken? {
 // which a pause cut in two.
 pub fn may_be_cut(number: Number, channel: Channel?) -> Bool {
   if number.before.count == 0 { return false }
-  count = digits.Count.of(number.before.count + number.whole.count) else return false
-  value = number.before.value * power_of_ten(number.whole.count) + number.whole.value
-  match as_frequency(Number { ..number, lead: :nothing, whole: Digits { value, count } }, :pilot) {
+  match joined(number.before, number) {
     some(:full(said)) => said.mhz / 100 == 1 and snap(said) != channel
     some(:shortened(_)) => true
     else => false
   }
+}
+
+// Whether the number, heard as `spoken`, would borrow digits in place of megahertz that were said
+// just before it, and aren't known to be the same.
+pub fn drops_megahertz(number: Number, spoken: Spoken, exchange: Exchange) -> Bool {
+  if spoken is not :shortened(_) { return false }
+  if number.neighbor.has_group { return true }
+  mhz = number.neighbor.last_digits.last(3)
+  if not channels.is_airband_mhz(mhz.value) { return false }
+  some(:full(said)) = joined(mhz, number) else return true
+  exchange.latest_full?.mhz != said.mhz or snap(said) != exchange.resolve(spoken)
+}
+
+// What the number would be, if it began with these digits.
+fn joined(start: Digits, number: Number) -> Spoken? {
+  count = try digits.Count.of(start.count + number.whole.count)
+  value = start.value * power_of_ten(number.whole.count) + number.whole.value
+  as_frequency(Number { ..number, lead: :nothing, whole: Digits { value, count } }, :pilot)
 }
 
 // Whether a controller's number would be a heading or the like, but for the "correction" before it.
@@ -146,7 +162,7 @@ fn full_frequency(digits: Digits) -> Frequency? {
   if digits.count < 4 { return none }
   places = digits.count - 3
   mhz = digits.value / power_of_ten(places)
-  if digits.count < 6 and not (118 <= mhz <= 136) { return none }
+  if digits.count < 6 and not channels.is_airband_mhz(mhz) { return none }
   fraction = Digits { value: digits.value % power_of_ten(places), count: places }
   Frequency { mhz, decimals: try decimals_of(fraction) }
 }

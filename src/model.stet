@@ -354,7 +354,8 @@ pub spec fn hear(so_far: Heard, number: Number, is_controller: Bool) -> Heard {
   } else {
     is_repeat = not number.is_garbled and so_far.memory.is_repeat(number.figure())
     follows_other = so_far.memory.is_repeat(Figure { whole: number.before })
-    hear_pilot(so_far.memory.exchange, number, is_repeat, follows_other)
+    is_beside_other = so_far.memory.is_repeat(Figure { whole: number.neighbor.last_digits })
+    hear_pilot(so_far.memory.exchange, number, is_repeat, follows_other, is_beside_other)
   }
 
   is_other = is_controller and finding is none
@@ -397,6 +398,7 @@ pub spec fn hear_controller(before: Exchange, number: Number) -> (Exchange, Find
   var exchange = before
   if number.lead is :nothing and mentions.as_frequency(number, :pilot) is some(:shortened(short)) {
     is_cut = mentions.may_be_cut(number, before.instructed)
+      or mentions.drops_megahertz(number, :shortened(short), before)
     if is_cut and before.fits_instruction(:shortened(short)) {
       unresolved = exchange.instruct(:garbled)
       return (exchange, unresolved)
@@ -414,17 +416,21 @@ pub spec fn hear_controller(before: Exchange, number: Number) -> (Exchange, Find
   (exchange, finding)
 }
 
+// The flags say whether the number, the digits before it and its neighbor repeat other numbers.
 pub spec fn hear_pilot(
   before: Exchange,
   number: Number,
   is_other: Bool,
   follows_other: Bool,
+  is_beside_other: Bool,
 ) -> (Exchange, Finding?) {
   var exchange = before
   voice: Voice = if before.awaits_readback { :pilot_reading_back } else { :pilot }
   spoken = mentions.as_frequency(number, voice) else return (before, none)
   if is_other and not before.fits_instruction(spoken) { return (before, none) }
-  is_cut = not follows_other and mentions.may_be_cut(number, before.resolve(spoken))
+  is_call_sign = is_beside_other and not number.neighbor.has_group
+  is_cut = (not follows_other and mentions.may_be_cut(number, before.resolve(spoken)))
+    or (not is_call_sign and mentions.drops_megahertz(number, spoken, before))
   finding = exchange.read_back(if is_other or is_cut { :garbled } else { spoken })
   (exchange, finding)
 }

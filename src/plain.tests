@@ -4,7 +4,7 @@ import ./channels { Channel }
 import ./digits { Digits }
 import ./exchange { Exchange, Finding }
 import ./mentions { Voice }
-import ./numbers { Figure, Lead, Number }
+import ./numbers { Figure, Lead, Neighbor, Number }
 import ./words { Kind, vocabulary }
 
 // Returns the rows for a whole transcript, without the header.
@@ -105,7 +105,7 @@ fn Transcript.read_line(edit self, line: [u8], tokens: [Token]) -> Line {
   each_number(line, from, tokens[first..], is_controller, (number, start) => {
     is_ground = is_controller and is_ground_phrase(line[from..start], number)
     whole = if is_ground { Digits { value: 121, count: 3 } } else { number.whole }
-    numbers.push((start, Number { ..number, whole }))
+    numbers.push((start, Number { ..number, whole, neighbor: neighbor_at_end(line[from..start]) }))
   })
 
   for start in from..line.size {
@@ -194,6 +194,7 @@ fn Transcript.hear_controller(edit self, number: Number, is_correction: Bool) ->
   // A correction stands alone, and sounds like the readback that it asks for.
   if number.lead is :nothing and mentions.as_frequency(number, :pilot) is some(:shortened(short)) {
     is_cut = mentions.may_be_cut(number, @exchange.instructed)
+      or mentions.drops_megahertz(number, :shortened(short), @exchange)
     if is_cut and @exchange.fits_instruction(:shortened(short)) {
       return @exchange.instruct(:garbled)
     }
@@ -219,7 +220,10 @@ fn Transcript.hear_pilot(edit self, number: Number) -> Finding? {
     // Digits before a pause are taken for a call sign if the controller said them too.
     is_cut = mentions.may_be_cut(number, @exchange.resolve(spoken))
       and not @is_repeat(Figure { whole: number.before })
-    return @exchange.read_back(if is_cut { :garbled } else { spoken })
+    is_call_sign =
+      not number.neighbor.has_group and @is_repeat(Figure { whole: number.neighbor.last_digits })
+    drops_megahertz = mentions.drops_megahertz(number, spoken, @exchange) and not is_call_sign
+    return @exchange.read_back(if is_cut or drops_megahertz { :garbled } else { spoken })
   }
 
   // The pilot repeated one of the other numbers. If that also fits the instruction, there's no
@@ -358,6 +362,60 @@ fn digits_before(line: [u8], tokens: [Token]) -> Digits {
   }
 
   Digits { value: spelled.to_int() else 0, count: spelled.size }
+}
+
+// Spells out some speech with a character for each word, numeral and pause. A digit is itself, "g"
+// is a word such as "twenty", "p" a point, "l" a link, "m" a measure and "x" any other word.
+fn outline(speech: [u8]) -> Text {
+  known = known_words(speech)
+  var text = ""
+  for at, byte in speech {
+    if known.first_where(token => token.start <= at < token.end) is some(word) {
+      if at > word.start { continue }
+      text.add(match word.kind {
+        :digit(digit) => "{digit}"
+        :group => "g"
+        :decimal => "p"
+        :link => "l"
+        :measure => "m"
+        :hesitation => ""
+        else => "x"
+      })
+    } else if byte.is_digit() {
+      text.push(byte)
+    } else if at >= 3 and is_typed_at(speech, at - 3) {
+      text.add("p")
+    } else {
+      text.add(match gap_of_byte(byte) {
+        :nothing => ""
+        :pause => ","
+        :unknown_word => "x"
+      })
+    }
+  }
+
+  text
+}
+
+const in_neighbor = ascii_set("0123456789g")
+
+// The number before the pauses that end the speech.
+fn neighbor_at_end(speech: [u8]) -> Neighbor {
+  var rest = outline(speech), said = ""
+  if not rest.ends_with(",") { return Neighbor {} }
+  while rest.ends_with(",") { _ = rest.pop() }
+  while rest.bytes.last() is some(last) and in_neighbor.has(last) {
+    said = "{Char(last)}{said}"
+    _ = rest.pop()
+  }
+
+  if rest.ends_with("p") or rest.replace("l", "").ends_with("m") { return Neighbor {} }
+  digits = said.replace("g", "")
+  last = digits.last_bytes(6)
+  Neighbor {
+    last_digits: Digits { value: last.to_int() else 0, count: last.size },
+    has_group: said.has('g'),
+  }
 }
 
 fn gap_between(bytes: [u8]) -> Gap {

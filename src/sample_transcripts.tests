@@ -58,6 +58,9 @@ const other_words: List<Text> = [
   "decimal",
   "one",
   "25",
+  "122",
+  "121,",
+  "twenty,",
   "118.7",
   "118.",
   "é",

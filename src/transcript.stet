@@ -440,6 +440,7 @@ fn hear_controller(edit exchange: Exchange, number: Number) -> Finding? {
   // A correction stands alone, and sounds like the readback that it asks for.
   if number.lead is :nothing and mentions.as_frequency(number, :pilot) is some(:shortened(short)) {
     is_cut = mentions.may_be_cut(number, exchange.instructed)
+      or mentions.drops_megahertz(number, :shortened(short), exchange)
     if is_cut and exchange.fits_instruction(:shortened(short)) {
       return exchange.instruct(:garbled)
     }
@@ -473,17 +474,22 @@ fn Transcript.hear_pilot(edit self, number: Number, said: [Token]) -> Finding? {
   proved require tokens.are_tokens(said), @can_read_others(said)
   spec is_other = not number.is_garbled and (old self).has_other(said, number.figure())
   spec follows_other = (old self).has_other(said, Figure { whole: number.before })
-  claim (@exchange, result) == model.hear_pilot(old @exchange, number, is_other, follows_other)
+  spec is_beside_other = (old self).has_other(said, Figure { whole: number.neighbor.last_digits })
+  claim (@exchange, result)
+    == model.hear_pilot(old @exchange, number, is_other, follows_other, is_beside_other)
   claim @can_read_others(said) and has_same_others(self, old self, said)
 
   voice: Voice = if @exchange.awaits_readback { :pilot_reading_back } else { :pilot }
   spoken = try mentions.as_frequency(number, voice)
-  if number.is_bare() or number.before.count > 0 { @read_other_numbers(said) }
+  may_be_cut = number.before.count > 0 and mentions.may_be_cut(number, @exchange.resolve(spoken))
+  drops_megahertz = mentions.drops_megahertz(number, spoken, @exchange)
+  if number.is_bare() or may_be_cut or drops_megahertz { @read_other_numbers(said) }
   if number.is_garbled or not @other_numbers.has(number.figure()) {
     // Digits before a pause are taken for a call sign if the controller said them too.
-    is_cut = number.before.count > 0
-      and mentions.may_be_cut(number, @exchange.resolve(spoken))
-      and not @other_numbers.has(Figure { whole: number.before })
+    neighbor = number.neighbor
+    is_cut = (may_be_cut and not @other_numbers.has(Figure { whole: number.before }))
+      or (drops_megahertz
+        and (neighbor.has_group or not @other_numbers.has(Figure { whole: neighbor.last_digits })))
     return @exchange.read_back(if is_cut { :garbled } else { spoken })
   }
 

@@ -253,8 +253,19 @@ test "nothing is borrowed in place of megahertz, however they're said or typed" 
 
   found = found_after([instruction], line)
   expect found.ends_with(" ?") or (found.ends_with(" {mhz}{decimals}") and said == in_digits)
+
+  // After numerals, six spoken digits are a frequency of their own. One or two could be the start
+  // of a shortened one, but that rule doesn't look past a colon.
+  after_numerals = if said.bytes[0].is_digit() { said.words().count() - 1 } else { 0 }
+  is_cut = after_numerals is 1 | 2 and not rest.starts_with(":")
   expect found_after([instruction], "PILOT: Delta {said}{rest}")
-    == if is_same { "matched {given}{decimals}" } else { "unchecked ?" }
+    == if after_numerals == 6 {
+      "unchecked ?, unchecked ?"
+    } else if is_same and not is_cut {
+      "matched {given}{decimals}"
+    } else {
+      "unchecked ?"
+    }
 }
 
 test "a number that can't be megahertz, or is known not to be, leaves a readback alone" {

@@ -374,6 +374,7 @@ proof fn usual_number_is_right(said: [Token], at: Int, number: Number) {
 
   require tokens.is_in_number(token_in(said, at)), not number.is_garbled, not number.has_unit
   require number.before == Digits {},
+    number.neighbor == Neighbor {},
     number.ending == Digits {},
     not number.is_typed,
     number.correction is :absent,

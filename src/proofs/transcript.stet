@@ -264,6 +264,7 @@ proof fn hears_number(
         number,
         not number.is_garbled and before.has_other(said, number.figure()),
         before.has_other(said, Figure { whole: number.before }),
+        before.has_other(said, Figure { whole: number.neighbor.last_digits }),
       )
     }
 
