@@ -809,3 +809,42 @@ test "wrong megahertz before a comma aren't replaced by borrowed ones" with scen
     ],
   )
 }
+
+test "megahertz said by themselves are unresolved" with scenarios {
+  expect_rows(
+    [
+      "ATC: Delta niner, contact departure one two four point three five",
+      "PILOT: one two four, three five, Delta niner",
+      "",
+      "ATC: Delta niner, contact departure one two five point zero",
+      "PILOT: one two five",
+      "",
+      "ATC: Delta niner, contact departure one three zero decimal three five zero",
+      "PILOT: one three zero, three five zero",
+      "",
+      "ATC: Delta niner, contact departure one two five point one two",
+      "PILOT: one two five, five two",
+      "",
+      "ATC: Delta niner, contact departure one two one decimal one two five",
+      "PILOT: one two five, Delta niner",
+      "",
+      "ATC: Cessna one two three, contact departure one two four point three five",
+      "PILOT: point three five, one two three",
+    ],
+    [
+      "1 instruction 124350 25 -",
+      "2 readback unresolved - unchecked",
+      "4 instruction 125000 25 -",
+      "5 readback unresolved - unchecked",
+      "7 instruction 130350 25 -",
+      "8 readback unresolved - unchecked",
+      "8 readback 130350 25 matched",
+      "10 instruction 125125 25 -",
+      "11 readback unresolved - unchecked",
+      "13 instruction 121125 25 -",
+      "14 readback 121125 25 matched",
+      "16 instruction 124350 25 -",
+      "17 readback 124350 25 matched",
+    ],
+  )
+}
