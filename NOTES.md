@@ -43,6 +43,7 @@
 - Otherwise a controller may shorten a frequency only to repeat the latest instruction, as in "negative, seven two five". "Contact tower point seven" is unresolved, and so are "GND point seven" and "ground control point seven".
 - A shortened frequency with no point needs three digits, or two if a readback is awaited.
 - Its digits replace the end of the full frequency, either as that was said or as its six-digit name. A reading that repeats the full frequency wins. If the two readings are two other channels, it's unresolved.
+- A pilot's shortened frequency of three digits with no point, from 118 to 136, is unresolved, unless it fits the instruction and isn't that channel's own megahertz. The full frequency can still be borrowed from afterward.
 - A number that could be two things is read one way. After 121.275, "one two seven five" is 127.5. After 127.500, "two seven five" is 127.275. "Eight zero" after "mach point eight zero" is a readback, and so is "two five left" unless the controller just said that runway.
 - A frequency is unresolved if digits before a pause could be its start, as in "London one two two, decimal seven two five". It stands if they follow a word such as "heading", if they make it the same full frequency, or if they're a pilot's repeat of one of the controller's other numbers.
 - So is a shortened frequency, from either speaker, if only pauses, marks and words such as "uh" part it from a number that could be megahertz. That's one with no point that has a word such as "twenty", or whose last three digits, spoken or in numerals, are 118 to 136. It counts as a frequency that couldn't be read. The same three exceptions apply, but only the first to a number with a word such as "twenty". A number in a label doesn't count.

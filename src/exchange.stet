@@ -70,7 +70,17 @@ pub fn Exchange.fits_instruction(self, spoken: Spoken) -> Bool {
 }
 
 pub fn Exchange.read_back(edit self, spoken: Spoken) -> Finding {
-  claim result is :readback(channel, _) and channel == (old self).resolve(spoken)
+  // Three digits from 118 to 136 are no channel but the instruction, and not even that if they're
+  // its own megahertz. Any other number is the channel that it resolves to.
+  spec resolved = (old self).resolve(spoken)
+  claim result is :readback(channel, _)
+    and if spoken is :shortened(:bare(heard)) and heard.count == 3 and 118 <= heard.value <= 136 {
+      is_ending =
+        resolved is some(known) and known == old @instructed and known.khz / 1000 != heard.value
+      channel == if is_ending { resolved } else { none }
+    } else {
+      channel == resolved
+    }
 
   // A wrong readback never passes, a right one always does, and neither changes the instruction.
   claim result is :readback(channel, verdict)
@@ -85,7 +95,7 @@ pub fn Exchange.read_back(edit self, spoken: Spoken) -> Finding {
     :garbled => @latest_full is none
   }
 
-  channel = @resolve(spoken)
+  channel = if @may_be_megahertz(spoken) { none } else { @resolve(spoken) }
   match spoken {
     :full(said) => @latest_full = said
     :shortened(_) => {}
@@ -98,7 +108,15 @@ pub fn Exchange.read_back(edit self, spoken: Spoken) -> Finding {
   :readback(channel, if channel == @instructed { :matched } else { :mismatched })
 }
 
-// Returns the channel that a pilot means by this number.
+// Whether a pilot's digits may be just the start of a frequency, as in "one two four, three five".
+fn Exchange.may_be_megahertz(self, spoken: Spoken) -> Bool {
+  :shortened(:bare(heard)) = spoken else return false
+  if heard.count != 3 or not channels.is_airband_mhz(heard.value) { return false }
+  given = @instructed else return true
+  not @fits_instruction(spoken) or given.khz / 1000 == heard.value
+}
+
+// Returns the channel that this number names, with any leading digits filled in.
 pub fn Exchange.resolve(self, spoken: Spoken) -> Channel? {
   claim if spoken is :full(said) { result == snap(said) }
   claim if spoken is :garbled { result is none }
