@@ -848,3 +848,66 @@ test "megahertz said by themselves are unresolved" with scenarios {
     ],
   )
 }
+
+test "a pilot's \"ground point seven\" takes no other station's megahertz" with scenarios {
+  expect_rows(
+    [
+      "APPROACH: Delta niner, contact tower one one eight point seven",
+      "PILOT: ground point seven, Delta niner",
+      "PILOT: point seven, Delta niner",
+      "",
+      "TOWER: Delta niner, contact ground point seven",
+      "PILOT: one two four point seven, Delta niner",
+      "PILOT: sorry, ground point seven",
+      "",
+      "TOWER: Delta niner, contact ground one two one point niner",
+      "PILOT: ground point seven, Delta niner",
+      "PILOT: sorry, ground point niner",
+      "",
+      "TOWER: Delta niner, contact ground one two four point seven",
+      "PILOT: point seven, Delta niner",
+      "PILOT: ground point seven, Delta niner",
+    ],
+    [
+      "1 instruction 118700 25 -",
+      "2 readback unresolved - unchecked",
+      "3 readback unresolved - unchecked",
+      "5 instruction 121700 25 -",
+      "6 readback 124700 25 mismatched",
+      "7 readback unresolved - unchecked",
+      "9 instruction 121900 25 -",
+      "10 readback 121700 25 mismatched",
+      "11 readback 121900 25 matched",
+      "13 instruction 124700 25 -",
+      "14 readback 124700 25 matched",
+      "15 readback unresolved - unchecked",
+    ],
+  )
+}
+
+test "--problems has the wrong and the doubtful readbacks, and no right one" with scenarios {
+  expect_changes(
+    [
+      "TOWER: Cessna one two three four five, contact departure one two four point three",
+      "PILOT: four five, one two four point three",
+      "",
+      "TOWER: Cessna four five two one seven, contact ground point seven",
+      "PILOT: say again, two one seven",
+      "",
+      "ATC: Delta niner, contact tower one one eight point three",
+      "PILOT: point three, correction point five, Delta niner",
+      "",
+      "ATC: Delta niner, contact departure one two four point three five",
+      "PILOT: one two five, three five zero, Delta niner",
+      "",
+      "ATC: Delta niner, contact departure one two four point three five",
+      "PILOT: one two four, three five zero, Delta niner",
+    ],
+    [
+      "4 5 121700 25 1 1 - unchecked",
+      "7 8 118300 25 1 2 118500 uncorrected",
+      "10 11 124350 25 1 2 - unchecked",
+    ],
+    "--problems",
+  )
+}
