@@ -141,3 +141,25 @@ test "a pilot's line has the same rows with or without a comma after \"correctio
   expect listed(:scanner, [concat([earlier, "\n", line, "\n", later])])
     == listed(:scanner, [concat([earlier, "\n", paused, "\n", later])])
 }
+
+fn last_row(text: Str) -> Text {
+  without_line_numbers(listed(:scanner, [copy text.bytes])).last() else panic("it has a row")
+}
+
+test "a pilot's ground phrase is a 121 channel or unresolved, whatever came before" (size: u8) {
+  earlier = if each(false, true) { any_transcript(size % 6) } else { any_exchanges(size % 6) }
+  mhz = sim.one_of(["one two one", "one one eight", "one two four", "one four one"])
+  latest = "{sim.one_of(["ATC", "PILOT"])}: Delta niner, tower {mhz} point seven"
+  decimals = List.filled_by(1 + Sim.below(3), _ => sim.one_of(decimal_words)).join(" ")
+  phrase = "{sim.one_of(ground_gaps)}{sim.one_of(["point", "decimal"])} {decimals}"
+  trace((earlier, latest, phrase))
+
+  row = last_row("{latest}\n{earlier}\nATC: Delta niner\nPILOT: ground{phrase}")
+  expect row.starts_with("readback\t121") or row == "readback\tunresolved\t-\tunchecked"
+
+  // After 121 it's any shortened readback, and otherwise a frequency that couldn't be read.
+  opening = "{earlier}\nATC: Delta niner\n{latest}\nPILOT:"
+  same = if mhz == "one two one" { "tower{phrase}" } else { "121.7" }
+  expect listed(:scanner, [concat([opening, " ground{phrase}\nPILOT: point seven"])])
+    == listed(:scanner, [concat([opening, " {same}\nPILOT: point seven"])])
+}
