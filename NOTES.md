@@ -1,7 +1,7 @@
 # Notes
 
 ## Open questions about the spec
-- Should a *pilot's* "ground point seven" always be 121.700? The ticket asks for the phrase to be read as that channel, but SPEC.md and rule 3 let a shortened readback take its leading digits only from the most recent full frequency. The rule is kept, so only a controller's phrase supplies 121. A pilot's is 121.700 after "ground point seven" or any other 121 frequency, 124.700 after 124.7, and unresolved with nothing to borrow from. The cost is that "ground point seven" is matched against "tower one one eight point seven".
+- Should a controller's call sign in numerals count as an other number? The ticket speaks of spoken ones, so it doesn't. After "Cessna 345", a pilot's "three four five" can still be listed as a channel. And after "Delta 122", a pilot's "Delta 122, decimal seven" is unresolved.
 
 ## Rules that must always hold
 1. Every reported frequency is in the airband, and is a 25 kHz channel or an 8.33 kHz channel name.
@@ -19,6 +19,7 @@
 13. That reading changes no answer for a transcript that doesn't have the word "ground".
 14. A pilot's repeat of a controller's other number is never listed with a channel.
 15. A pilot's line has the same rows with or without a comma after "correction".
+16. A pilot's "ground point seven", with any decimals, is never listed with a channel that doesn't start with 121.
 
 ## Other rules
 - The airband starts at 118.000 MHz, and its last channel name is 136.990.
@@ -40,7 +41,8 @@
 - While the exchange's latest instruction is a channel, a controller's spoken number straight after "correction" is an unresolved instruction, if it has no unit and would otherwise get no row. Only pauses, marks and words such as "uh" may come between, and "correction" in a label doesn't count. So a corrected heading sometimes gets a row, and "contact London one eighteen seven" gets none. If a later instruction follows in the same line, the corrected number joins the other numbers that a pilot may repeat, and replaces none.
 - Digits with no point are a full frequency if there are six, or four or five that start with 118 to 136. Those also count after "contact" and a name, and six digits count after any unknown word.
 - In a controller's speech, "ground", then "point" or "decimal", then one to three digits is a full frequency that starts with 121, whatever came before. Only pauses, marks and words such as "on" or "uh" may come between "ground" and the point. It isn't one if it runs into a unit, numerals or a word such as "twenty", and a pause straight after the point ends it with no digits.
-- Otherwise a controller may shorten a frequency only to repeat the latest instruction, as in "negative, seven two five". "Contact tower point seven" is unresolved, and so are "GND point seven" and "ground control point seven".
+- From a pilot, that phrase is a shortened readback if the most recent full frequency starts with 121, and otherwise a frequency that couldn't be read.
+- Apart from that phrase, a controller may shorten a frequency only to repeat the latest instruction, as in "negative, seven two five". "Contact tower point seven" is unresolved, and so are "GND point seven" and "ground control point seven".
 - A shortened frequency with no point needs three digits, or two if a readback is awaited.
 - Its digits replace the end of the full frequency, either as that was said or as its six-digit name. A reading that repeats the full frequency wins. If the two readings are two other channels, it's unresolved.
 - A pilot's shortened frequency of three digits with no point, from 118 to 136, is unresolved, unless it fits the instruction and isn't that channel's own megahertz. The full frequency can still be borrowed from afterward.

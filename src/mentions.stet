@@ -61,6 +61,14 @@ pub fn drops_megahertz(number: Number, spoken: Spoken, exchange: Exchange) -> Bo
   exchange.latest_full?.mhz != said.mhz or snap(said) != exchange.resolve(spoken)
 }
 
+// Whether it's a pilot's "ground point seven", with no 121 to borrow.
+pub fn lacks_ground_mhz(number: Number, spoken: Spoken, exchange: Exchange) -> Bool {
+  number.lead is :ground
+    and number.whole.count == 0
+    and spoken is :shortened(_)
+    and exchange.latest_full?.mhz != ground_mhz
+}
+
 // What the number would be, if it began with these digits.
 fn joined(start: Digits, number: Number) -> Spoken? {
   count = try digits.Count.of(start.count + number.whole.count)
@@ -120,7 +128,7 @@ fn with_point(number: Number, fraction: Digits, voice: Voice) -> Spoken? {
   if number.is_garbled or number.has_unit or whole.count > 3 { return :garbled }
   if whole.count == 3 { return :full(Frequency { mhz: whole.value, decimals }) }
 
-  // From a pilot, "ground point seven" is a shortened readback, and borrows like any other.
+  // From a pilot, "ground point seven" is a shortened readback, so it has to borrow its 121.
   if whole.count == 0 and number.lead is :ground and voice is :controller {
     return :full(Frequency { mhz: ground_mhz, decimals })
   }

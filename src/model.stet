@@ -162,9 +162,12 @@ pub proof fn ground_stands_for_121(so_far: Heard, number: Number) {
   claim hear(so_far, number, true) == hear(so_far, in_full, true)
 }
 
-// Any other number after "ground", and every one of a pilot's, is heard as if it followed "tower".
+// Any other number after "ground" is heard as if it followed "tower". So is a pilot's phrase, if
+// the most recent full frequency starts with 121.
 pub proof fn ground_is_otherwise_a_station(so_far: Heard, number: Number, is_controller: Bool) {
-  require number.lead is :ground, not (is_controller and mentions.is_ground_phrase(number))
+  require number.lead is :ground
+  require not mentions.is_ground_phrase(number)
+    or (not is_controller and so_far.memory.exchange.latest_full?.mhz == 121)
   claim hear(so_far, number, is_controller)
     == hear(so_far, Number { ..number, lead: :station }, is_controller)
 }
@@ -431,6 +434,7 @@ pub spec fn hear_pilot(
   is_call_sign = is_beside_other and not number.neighbor.has_group
   is_cut = (not follows_other and mentions.may_be_cut(number, before.resolve(spoken)))
     or (not is_call_sign and mentions.drops_megahertz(number, spoken, before))
-  finding = exchange.read_back(if is_other or is_cut { :garbled } else { spoken })
+  lacks_121 = mentions.is_ground_phrase(number) and before.latest_full?.mhz != 121
+  finding = exchange.read_back(if is_other or is_cut or lacks_121 { :garbled } else { spoken })
   (exchange, finding)
 }

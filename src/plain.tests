@@ -118,7 +118,11 @@ fn Transcript.read_line(edit self, line: [u8], tokens: [Token]) -> Line {
   for (start, spoken) in numbers.sorted_by(each => each.0) {
     finding: Finding? = if spoken is some(number) {
       is_correction = ends_with_correction(line[from..start])
-      if is_controller { @hear_controller(number, is_correction) } else { @hear_pilot(number) }
+      if is_controller {
+        @hear_controller(number, is_correction)
+      } else {
+        @hear_pilot(number, is_ground_phrase(line[from..start], number))
+      }
     } else {
       if is_controller { @exchange.instruct(:garbled) } else { @exchange.read_back(:garbled) }
     }
@@ -213,7 +217,7 @@ fn Transcript.hear_controller(edit self, number: Number, is_correction: Bool) ->
   none
 }
 
-fn Transcript.hear_pilot(edit self, number: Number) -> Finding? {
+fn Transcript.hear_pilot(edit self, number: Number, is_ground: Bool) -> Finding? {
   voice: Voice = if @exchange.awaits_readback { :pilot_reading_back } else { :pilot }
   spoken = try mentions.as_frequency(number, voice)
   if number.is_garbled or not @is_repeat(number.figure()) {
@@ -223,7 +227,10 @@ fn Transcript.hear_pilot(edit self, number: Number) -> Finding? {
     is_call_sign =
       not number.neighbor.has_group and @is_repeat(Figure { whole: number.neighbor.last_digits })
     drops_megahertz = mentions.drops_megahertz(number, spoken, @exchange) and not is_call_sign
-    return @exchange.read_back(if is_cut or drops_megahertz { :garbled } else { spoken })
+    lacks_121 = is_ground and @exchange.latest_full?.mhz != 121
+    return @exchange.read_back(
+      if is_cut or drops_megahertz or lacks_121 { :garbled } else { spoken }
+    )
   }
 
   // The pilot repeated one of the other numbers. If that also fits the instruction, there's no

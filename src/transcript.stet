@@ -490,7 +490,8 @@ fn Transcript.hear_pilot(edit self, number: Number, said: [Token]) -> Finding? {
     is_cut = (may_be_cut and not @other_numbers.has(Figure { whole: number.before }))
       or (drops_megahertz
         and (neighbor.has_group or not @other_numbers.has(Figure { whole: neighbor.last_digits })))
-    return @exchange.read_back(if is_cut { :garbled } else { spoken })
+    is_unreadable = is_cut or mentions.lacks_ground_mhz(number, spoken, @exchange)
+    return @exchange.read_back(if is_unreadable { :garbled } else { spoken })
   }
 
   // The pilot repeated one of the other numbers. If that also fits the instruction, there's no

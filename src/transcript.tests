@@ -68,13 +68,13 @@ test "a controller's new frequency borrows no digits" {
   ]) == "give 118700, give ?, unchecked ?"
 }
 
-test "a pilot's \"ground point seven\" borrows only from the most recent full frequency" {
+test "a pilot's \"ground point seven\" borrows only 121, from the most recent full frequency" {
   reply = "PILOT: ground point seven"
   expect found_in([reply]) == "unchecked ?"
   expect found_in(["ATC: contact ground point seven", "", reply]) == "give 121700, unchecked ?"
   expect found_in(["ATC: contact ground 121.7", reply]) == "give ?, unchecked ?"
   expect found_in(["ATC: contact ground one two four point seven", reply])
-    == "give 124700, matched 124700"
+    == "give 124700, unchecked ?"
 }
 
 test "a label says who is speaking, and isn't speech" {
