@@ -1,5 +1,6 @@
 // Groups a line's tokens into numbers, and notes what came before and after each one. It doesn't
 // decide which of them are frequencies.
+import masks
 import ./digits { Digits, power_of_ten }
 import ./suspects { has_no_suspect }
 import ./tokens { Token, are_tokens, is_punctuation, token_in }
@@ -463,7 +464,23 @@ inline fn leading_digits(eight: u64, said: ProofOnly<[Token]>, at: Size) -> Digi
 }
 
 fn may_be_in_number(token: Token) -> Bool {
-  tokens.is_in_number(token) or token is tokens.hesitation | tokens.mark
+  tokens.is_in_number(token) | (token == tokens.hesitation) | (token == tokens.mark)
+}
+
+// A quick test for the call sign that opens most of a controller's lines. It's true if a number
+// ends early in the speech, before any suspect.
+pub inline fn opens_with_passed_over(said: [Token], speech: Size, quiet_end: Size) -> Bool {
+  proved require are_tokens(said), is_speech_start(said, speech)
+  proved require has_no_suspect(said, speech, quiet_end), has_no_line_end(said, speech, quiet_end)
+  claim if result {
+    numbers_of(said, speech, true).first() is some(first) and is_passed_over(first)
+  }
+
+  window = said.slice(speech, speech + 17) else return false
+  ends =
+    masks.bitmask_x16(k => tokens.is_in_number(window[k]) & (not may_be_in_number(window[k + 1])))
+  last = speech + ends.trailing_zeros()
+  ends != 0 and last < quiet_end
 }
 
 // Reads the line's next number, if it has one.

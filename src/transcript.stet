@@ -147,7 +147,7 @@ inline fn Transcript.begin_line(
 
   proof keeps_exchange(self, said, max(done, suspect.exchange_start), suspect.line_start)
   speaker = @speaker(said, suspect.line_start)
-  if @gives_other_number(said, speaker) {
+  if @gives_other_number(said, speaker, suspect.at) {
     @replace_other_numbers(speaker.speech_start)
   } else {
     @pass_lines(said, first_line, suspect, done)
@@ -291,13 +291,15 @@ inline fn Transcript.pass_lines(
       == model.read_up_to(@memory, said, to.line_start).memory
 
     if start == to.exchange_start { return }
-    spec next = start
+    next = start
     start = if said[..start - 1].find_last(tokens.line_end) is some(end) { end + 1 } else { 0 }
     prove start == lines.line_start(said, next - 1) and from <= start
     proof keeps_exchange(self, said, from, start)
     speaker = @speaker(said, start)
     proof passes_speech(@memory, said, start, next, speaker)
-    if @gives_other_number(said, speaker) { return @replace_other_numbers(speaker.speech_start) }
+    if @gives_other_number(said, speaker, next - 1) {
+      return @replace_other_numbers(speaker.speech_start)
+    }
   }
 
   proof lines.counts_lines(said, done, start)
@@ -312,14 +314,22 @@ fn Transcript.end_exchange(edit self) {
   @unread_speech = none
 }
 
-// Whether the line that's next is a controller's, and has a number that will get no row. That's
-// usually its first, the call sign.
-inline fn Transcript.gives_other_number(self, said: [Token], speaker: Speaker) -> Bool {
+// Whether the line that's next is a controller's, and has a number that will get no row. Its
+// first suspect, or else its end, is at `quiet_end`.
+inline fn Transcript.gives_other_number(
+  self,
+  said: [Token],
+  speaker: Speaker,
+  quiet_end: Size,
+) -> Bool {
   proved require tokens.are_tokens(said), numbers.is_speech_start(said, speaker.speech_start)
+  proved require suspects.has_no_suspect(said, speaker.speech_start, quiet_end),
+    numbers.has_no_line_end(said, speaker.speech_start, quiet_end)
   spec expected = model.has_other_number(@exchange, speech_of(speaker, said))
   claim result == (speaker.is_controller and expected)
 
   if not speaker.is_controller { return false }
+  if numbers.opens_with_passed_over(said, speaker.speech_start, quiet_end) { return true }
   var reader = numbers.Reader.new(speaker.speech_start, speaker.is_controller), trial = @exchange
   loop {
     invariant reader.is_in(said) and model.has_other_number(trial, reader.rest(said)) == expected
