@@ -480,7 +480,9 @@ pub inline fn opens_with_passed_over(said: [Token], speech: Size, quiet_end: Siz
   ends =
     masks.bitmask_x16(k => tokens.is_in_number(window[k]) & (not may_be_in_number(window[k + 1])))
   last = speech + ends.trailing_zeros()
-  ends != 0 and last < quiet_end
+  if ends == 0 or last >= quiet_end { return false }
+  proof passes_first_number(said, speech, speech, :nothing, last)
+  true
 }
 
 // Reads the line's next number, if it has one.

@@ -186,7 +186,7 @@ fn fill_next_states() -> Table {
   nodes = build_nodes()
   var filled: Table = [0; max_nodes * row_size]
   for node in 0..nodes.size {
-    for code in 0..row_size {
+    for code in 0..strips.code_count {
       next = next_node(nodes, node, u8(code))
       filled[state_of(nodes, node) ^ u16(code)] = state_of(nodes, next)
     }

@@ -19,6 +19,7 @@ pub const nonletters: List<Token> = [tokens.line_end, tokens.colon, tokens.pause
   + List.filled_by(10, value => tokens.first_numeral + u8(value))
 
 pub const first_nonletter_code: u8 = 27
+pub const code_count = Int(first_nonletter_code) + nonletters.size
 
 pub fn code_of_letter(letter: u8) -> u8 { letter & 31 }
 

@@ -151,6 +151,7 @@ inline fn Transcript.begin_line(
     @replace_other_numbers(speaker.speech_start)
   } else {
     @pass_lines(said, first_line, suspect, done)
+    proof if speaker.is_controller { unheard_is_other(@exchange, speech_of(speaker, said)) }
   }
 
   speaker

@@ -223,6 +223,24 @@ proof fn passes_numbers(
   }
 }
 
+// So may the first, if there's one at `inside`.
+proof fn passes_first_number(said: [Token], speech: Int, at: Int, lead: Lead, inside: Int) {
+  require is_between_numbers(said, at, lead), at <= inside, are_tokens(said)
+  require has_no_suspect(said, at, inside + 1), has_no_line_end(said, at, inside + 1)
+  require tokens.is_in_number(token_in(said, inside)),
+    not may_be_in_number(token_in(said, inside + 1))
+  decreases inside - at
+  claim numbers_from(said, speech, at, lead, true).first() is some(first) and is_passed_over(first)
+
+  token = token_in(said, at)
+  if tokens.is_in_number(token) {
+    unsuspected_number(said, at, Number { lead }, 0, inside + 1, true)
+    corrects_nothing(said, speech, at, :just_before)
+  } else {
+    passes_first_number(said, speech, at + 1, lead_after(lead, token, true), inside)
+  }
+}
+
 // `start` is the first word of a number in the run of tokens that begins at `run_start`.
 proof fn reaches_number(
   said: [Token],
@@ -348,6 +366,7 @@ proof fn joins_digits(eight: u64, count: Int) {
 // Digits in a row are added to the whole part, or after a point to the fraction.
 proof fn reads_digits(said: [Token], at: Int, start: Number, run: Digits) {
   require are_digits(said, at, run), run.count > 0, (start.fraction else start.whole) == Digits {}
+  require not start.is_garbled
 
   spec last = at + run.count - 1
   spec fewer = Digits { value: run.value / 10, count: run.count - 1 }
@@ -426,6 +445,7 @@ pub proof fn numbers_stay_in_line(
   if tokens.is_in_number(token) {
     number_stays_in_line(said, start, line, at, Number { lead })
     digits_stay_in_line(said, start, line, at, Digits {})
+    neighbor_stays_in_line(said, start, line, speech, at, Behind {})
     correction_stays_in_line(said, start, line, speech, at, :just_before)
     numbers_stay_in_line(
       said,
@@ -471,6 +491,25 @@ proof fn digits_stay_in_line(said: [Token], start: Int, line: [Token], at: Int, 
 
   seen = look_back(so_far, token_in(line, at - 1)).0
   if at > 0 { digits_stay_in_line(said, start, line, at - 1, seen) }
+}
+
+proof fn neighbor_stays_in_line(
+  said: [Token],
+  start: Int,
+  line: [Token],
+  speech: Int,
+  at: Int,
+  so_far: Behind,
+) {
+  require is_line_at(said, start, line), 0 <= speech, at <= line.size
+  decreases at
+  claim neighbor_before(said, start + speech, start + at, so_far)
+    == neighbor_before(line, speech, at, so_far)
+
+  seen = look_behind(so_far, token_in(line, at - 1)).0
+  if at > speech {
+    neighbor_stays_in_line(said, start, line, speech, at - 1, seen)
+  }
 }
 
 proof fn correction_stays_in_line(

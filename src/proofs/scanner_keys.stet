@@ -74,7 +74,7 @@ proof fn bytes_with_tail(head: u64, tail: u64) {
 spec fn key_code(text: [u8], at: Int, k: Int) -> u8 {
   opaque
 
-  claim result & 0x60 == 0
+  claim if k > 0 or tokens.is_letter_at(text, at + k) { result & 0x60 == 0 }
 
   if is_in_token(text, at, k) { strips.code_in(text, at + k, last_flag) } else { 0 }
 }
@@ -165,6 +165,7 @@ proof fn only_known_hashes_match(hash: u64) {
 }
 
 proof fn keys_keep_their_codes(a: [u8], i: Int, b: [u8], j: Int) {
+  require tokens.is_letter_at(a, i), tokens.is_letter_at(b, j)
   claim (key_at(a, i) == key_at(b, j))
     == every k in 0..longest_word { key_code(a, i, k) == key_code(b, j, k) }
 
@@ -253,6 +254,7 @@ proof fn key_gives_token(text: [u8], at: Int) {
 }
 
 proof fn first_code_is_low_byte(text: [u8], at: Int) {
+  require tokens.is_letter_at(text, at)
   claim key_at(text, at) & 0x9f == key_code(text, at, 0)
 }
 

@@ -18,7 +18,7 @@ type Check { has_passed: Bool }
 // Whether every step leads to the node for the letters that have then been read.
 fn is_right(table: Table) -> Bool {
   is_state(first_state) and is_between_words(first_state) and every _, state in states_of_nodes {
-    misses_no_word(table, state) and every code in 0..row_size {
+    misses_no_word(table, state) and every code in 0..strips.code_count {
       table.get(Int(state ^ u16(code))) is some(next) and is_step(state, u8(code), next)
     }
   }
@@ -67,7 +67,7 @@ fn code_of_nonletter(token: Token) -> Int {
 }
 
 spec fn are_codes(codes: [u8]) -> Bool {
-  every code in codes { code < row_size }
+  every code in codes { code < strips.code_count }
 }
 
 // The letters from `codes[at]` to the end of their word, or to `end`.
@@ -131,7 +131,7 @@ proof fn starts_between_words(codes: [u8], steps: Int) {
 }
 
 proof fn table_has_steps(table: Table, state: State, code: u8) {
-  require is_right(table), is_state(state), code < row_size
+  require is_right(table), is_state(state), code < strips.code_count
   claim is_step(state, code, table[state ^ u16(code)]) and misses_no_word(table, state)
 }
 

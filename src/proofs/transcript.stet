@@ -47,6 +47,16 @@ spec fn is_unheard(number: Number) -> Bool {
     and mentions.as_frequency(number, :controller) is none
 }
 
+// A number that's passed over gets no row.
+proof fn unheard_is_other(exchange: Exchange, spoken: [Number]) {
+  require not model.has_other_number(exchange, spoken)
+  decreases spoken.size
+  claim every number in spoken { not is_unheard(number) }
+
+  if spoken.is_empty() { return }
+  unheard_is_other(model.hear_controller(exchange, spoken[0]).0, spoken[1..])
+}
+
 spec fn has_same_others(a: Transcript, b: Transcript, said: [Token]) -> Bool {
   every other: Figure { a.has_other(said, other) == b.has_other(said, other) }
 }
