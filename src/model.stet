@@ -182,28 +182,103 @@ pub proof fn phrase_needs_ground(line: [Token], label_size: Int, is_controller: 
   numbers.finds_no_ground(line, label_size, label_size, :nothing, is_controller)
 }
 
-// If a controller's number wasn't a frequency, a pilot who repeats it hasn't read back a channel.
-// `rest` is the rest of the controller's line, and `reply` is what pilots have said since.
+// Whatever came before it, a pilot's "ground point seven" is no channel that doesn't start
+// with 121.
+pub proof fn ground_is_only_121(so_far: Heard, number: Number) {
+  require mentions.is_ground_phrase(number)
+  claim if channel_of(so_far, number, false) is some(channel) { channel.khz / 1000 == 121 }
+}
+
+// A shortened frequency, from either speaker, never gets other megahertz than were said just before
+// it, unless those are a pilot's repeat. After a word such as "twenty", it gets none.
+pub proof fn megahertz_are_kept(so_far: Heard, number: Number, is_controller: Bool) {
+  spec said = number.neighbor.last_digits
+
+  require mentions.as_frequency(number, :pilot_reading_back) is some(:shortened(_))
+  require not mentions.is_ground_phrase(number)
+
+  claim if channel_of(so_far, number, is_controller) is some(channel) {
+    not number.neighbor.has_group
+      and (not (118 <= said.value % 1000 <= 136)
+        or channel.khz / 1000 == said.value % 1000
+        or (not is_controller and so_far.memory.is_repeat(Figure { whole: said })))
+  }
+}
+
+// The channel in the number's row, if it gets one that's resolved.
+spec fn channel_of(so_far: Heard, number: Number, is_controller: Bool) -> Channel? {
+  match try hear(so_far, number, is_controller).findings.get(so_far.findings.size) {
+    :instruction(channel) | :readback(channel, _) => channel
+  }
+}
+
+// If a controller's number got no row, a pilot who repeats it, or its last two or more digits,
+// hasn't read back a channel. `rest` is the rest of the controller's line, `later` is the lines
+// since, and `reply` is the pilot's line so far.
 pub proof fn repeat_is_no_channel(
   so_far: Heard,
   said: Number,
   rest: [Number],
+  later: [List<Token>],
   reply: [Number],
   repeated: Number,
 ) {
   spec told = hear(so_far, said, true)
-  spec before = hear_all(hear_all(told, rest, true), reply, false)
+  spec given = after_speech(hear_all(told, rest, true)).memory
+  spec memory = after_lines(given, later)
+  spec before = hear_all(before_speech(memory, reply + [repeated], false), reply, false)
   spec after = hear(before, repeated, false)
 
   require told.findings == so_far.findings and not said.is_garbled
-  require repeated.whole == said.whole and repeated.fraction == said.fraction
+  require have_no_other(given, later)
+  require repeated.fraction == said.fraction
+  require repeated.whole == said.whole
+    or (said.fraction is none and any count in 2..7 { repeated.whole == said.whole.last(count) })
 
   claim after.findings == before.findings
     or after.findings == before.findings + [:readback(none, :unchecked)]
 
-  // The number is remembered through the controller's line, and then through the reply.
+  // The number is remembered through the controller's line, the later ones, and then the reply.
   keeps_other(told, rest, true, said.figure())
-  keeps_other(hear_all(told, rest, true), reply, false, said.figure())
+  lines_keep_other(given, later, said.figure())
+  keeps_other(Heard { memory }, reply, false, said.figure())
+}
+
+spec fn after_lines(memory: Memory, later: [List<Token>]) -> Memory {
+  decreases later.size
+
+  if later.is_empty() {
+    memory
+  } else {
+    after_lines(read_line(memory, later[0]).memory, later[1..])
+  }
+}
+
+// Whether no line is blank, and each is a pilot's or has a row for every one of its numbers.
+spec fn have_no_other(memory: Memory, later: [List<Token>]) -> Bool {
+  decreases later.size
+
+  line = later.first() else return true
+  speaker = speaker_of(line, memory.exchange.awaits_readback)
+  heard = read_line(memory, line)
+  not lines.is_blank(line, 0, line.size)
+    and (not speaker.is_controller
+      or heard.findings.size == numbers.numbers_of(line, speaker.label_size, true).size)
+    and have_no_other(heard.memory, later[1..])
+}
+
+// A pilot's line has the same rows with a comma after "correction", and leaves the same behind.
+pub proof fn correction_needs_no_comma(memory: Memory, line: [Token], at: Int) {
+  spec speaker = speaker_of(line, memory.exchange.awaits_readback)
+
+  require line.get(at) == tokens.correction, not speaker.is_controller
+
+  spec paused = line[..at + 1] + [tokens.pause] + line[at + 1..]
+  claim read_line(memory, paused) == read_line(memory, line)
+
+  prove numbers.adds_comma(line, paused, at)
+  comma_keeps_speaker(line, paused, at, memory.exchange.awaits_readback)
+  numbers.comma_keeps_numbers(line, paused, at, speaker.label_size, speaker.label_size, :nothing)
 }
 
 // The findings of the lines before `said[end]`, with an unresolved instruction added after each

@@ -5,7 +5,7 @@ import ./digits { Digits, power_of_ten }
 import ./suspects { has_no_suspect }
 import ./tokens { Token, are_tokens, is_punctuation, token_in }
 
-part proofs/numbers
+part proofs/numbers, proofs/commas
 
 // What came just before a number.
 pub type Lead =

@@ -116,6 +116,48 @@ proof fn keeps_other(heard: Heard, spoken: [Number], is_controller: Bool, other:
   keeps_other(hear(heard, spoken[0], is_controller), spoken[1..], is_controller, other)
 }
 
+proof fn lines_keep_other(memory: Memory, later: [List<Token>], other: Figure) {
+  require memory.others.has(other), have_no_other(memory, later)
+  decreases later.size
+  claim after_lines(memory, later).others.has(other)
+
+  if later.is_empty() { return }
+  speaker = speaker_of(later[0], memory.exchange.awaits_readback)
+  spoken = numbers.numbers_of(later[0], speaker.label_size, speaker.is_controller)
+  start = before_speech(memory, spoken, speaker.is_controller)
+  other_has_no_row(start, spoken)
+  keeps_other(start, spoken, speaker.is_controller, other)
+  lines_keep_other(read_line(memory, later[0]).memory, later[1..], other)
+}
+
+proof fn other_has_no_row(heard: Heard, spoken: [Number]) {
+  decreases spoken.size
+  claim hear_all(heard, spoken, true).findings.size
+    <= heard.findings.size + spoken.size - Int(has_other_number(heard.memory.exchange, spoken))
+
+  if spoken.is_empty() { return }
+  other_has_no_row(hear(heard, spoken[0], true), spoken[1..])
+}
+
+proof fn comma_keeps_speaker(line: [Token], paused: [Token], word: Int, awaits_readback: Bool) {
+  spec speaker = speaker_of(line, awaits_readback)
+
+  require numbers.adds_comma(line, paused, word)
+
+  claim speaker_of(paused, awaits_readback)
+    == Speaker { ..speaker, label_size: numbers.moved(speaker.label_size, word) }
+
+  prove every at in 0..line.size { paused[numbers.moved(at, word)] == line[at] }
+  prove every at in 0..line.size {
+    may_end_label(paused, numbers.moved(at, word)) == may_end_label(line, at)
+  }
+
+  if speaker.label_size > 0 {
+    colon = numbers.moved(speaker.label_size - 1, word)
+    find_at(range_list(0, paused.size), at => may_end_label(paused, at), colon)
+  }
+}
+
 // Whether there's been no correction, and every channel that's listed counts as given.
 spec fn has_all_given(heard: Heard) -> Bool {
   heard.corrections == 0
