@@ -11,6 +11,7 @@ import subprocess
 
 PROGRAM = os.environ["PROGRAM"]
 HEADER = "line\tkind\tkhz\tspacing\treadback\n"
+UNRESOLVED = "readback\tunresolved\t-\tunchecked"
 DIGITS = [
     ["zero"], ["one", "wun"], ["two"], ["three", "tree"], ["four", "fower"],
     ["five", "fife"], ["six"], ["seven"], ["eight"], ["nine", "niner"],
@@ -37,21 +38,25 @@ def exchange():
     """Returns each line of an exchange, with its row or None."""
     given = rng.choice(CHANNELS)
     heard = given if rng.random() < 0.7 else given // 1000 * 1000 + rng.choice(CHANNELS) % 1000
-    sign = "Speedbird " + say(str(rng.randrange(1000, 9999)))
+    flight = str(rng.randrange(1000, 9999))
+    sign = "Speedbird " + say(flight)
     heading = "heading " + say(f"{rng.randrange(360):03}")
     instruction = rng.choice([name(given), name(given)[:5] + name(given)[5:].rstrip("0")])
     forms = [name(heard), name(heard)[1:], name(heard)[3:], str(heard)]
     if len(instruction) == 7:
         forms.append(name(heard)[4:])
+    form = rng.choice(forms)
+    reply = row("readback", heard, "matched" if heard == given else "mismatched")
+    if flight.endswith(form):
+        reply = UNRESOLVED if heard == given else None
+    elif form.isdigit() and 118 <= int(form) <= 136 and (heard != given or int(form) == given // 1000):
+        reply = UNRESOLVED
     return [
-        (f"PILOT: {say(name(given)[4:])}", "readback\tunresolved\t-\tunchecked"),
+        (f"PILOT: {say(name(given)[4:])}", UNRESOLVED),
         (f"ATC: {sign}, turn left {heading}, reduce to two two zero knots", None),
         (f"PILOT: left {heading}, {sign}", None),
         (f"ATC: {sign}, contact London {say(instruction)}", row("instruction", given, "-")),
-        (
-            f"PILOT: {say(rng.choice(forms))}, {sign}, good day",
-            row("readback", heard, "matched" if heard == given else "mismatched"),
-        ),
+        (f"PILOT: {say(form)}, {sign}, good day", reply),
         ("", None),
     ]
 
@@ -89,9 +94,13 @@ check("many.txt", "".join(f"{n}\t{found}\n" for n, (_, found) in enumerate(lines
 changes = []
 for start in range(0, len(lines), 6):
     _, khz, spacing, _ = lines[start + 3][1].split("\t")
-    heard = lines[start + 4][1].split("\t")[1]
-    ending = ("-", "confirmed") if heard == khz else (heard, "uncorrected")
+    reply = lines[start + 4][1]
     changes.append((start + 1, start + 1, "unresolved", "-", 0, 1, "-", "unprompted"))
+    if reply is None:
+        changes.append((start + 4, start + 4, khz, spacing, 1, 0, "-", "unanswered"))
+        continue
+    heard = reply.split("\t")[1]
+    ending = {khz: ("-", "confirmed"), "unresolved": ("-", "unchecked")}.get(heard, (heard, "uncorrected"))
     changes.append((start + 4, start + 5, khz, spacing, 1, 1, *ending))
 check_changes("many.txt", changes)
 
@@ -160,6 +169,32 @@ with open("ground.txt", "w") as file:
     file.write("\n".join(lines))
 check("ground.txt", "".join(rows))
 check_changes("ground.txt", changes)
+
+# None of these replies names a channel that nobody meant. The last is the instruction's.
+given = "ATC: Cessna four five two one seven, contact tower one two four point three five"
+replies = [
+    ("say again, two one seven", []),
+    ("correction one one eight five", [row("readback", 118_500, "mismatched")]),
+    ("Delta 122, point three five", [UNRESOLVED]),
+    ("London one twenty two, point three five", [UNRESOLVED]),
+    ("one two four, three five", [UNRESOLVED]),
+    ("ground point three five", [UNRESOLVED]),
+    ("124, point three five, one seven", [row("readback", 124_350, "matched")]),
+]
+lines, rows = [], []
+for reply, found in rng.choices(replies, k=100_000):
+    rows.append(f"{len(lines) + 1}\t{row('instruction', 124_350, '-')}\n")
+    rows += [f"{len(lines) + 3}\t{each}\n" for each in found]
+    lines += [given, "ATC: good day", f"PILOT: {reply}"]
+with open("unmeant.txt", "w") as file:
+    file.write("\n".join(lines))
+check("unmeant.txt", "".join(rows))
+
+# The call sign stays in force across many pieces, and megahertz may end a very long number.
+with open("distant.txt", "w") as file:
+    file.write(f"{given}\n" + "ATC: good day\n" * 500_000 + "PILOT: two one seven\n")
+    file.write("PILOT: Delta " + "12 one " * 500_000 + "122, point three five")
+check("distant.txt", f"1\t{row('instruction', 124_350, '-')}\n500003\t{UNRESOLVED}\n")
 
 # The proofs are about the source. This tries the built vector code on odd bytes and near misses.
 words = [word.encode() for digit in DIGITS for word in digit] + [b"controller", b"correction", b"monitoring"]
