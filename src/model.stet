@@ -276,7 +276,6 @@ pub proof fn correction_needs_no_comma(memory: Memory, line: [Token], at: Int) {
   spec paused = line[..at + 1] + [tokens.pause] + line[at + 1..]
   claim read_line(memory, paused) == read_line(memory, line)
 
-  prove numbers.adds_comma(line, paused, at)
   comma_keeps_speaker(line, paused, at, memory.exchange.awaits_readback)
   numbers.comma_keeps_numbers(line, paused, at, speaker.label_size, speaker.label_size, :nothing)
 }

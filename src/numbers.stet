@@ -354,9 +354,6 @@ inline fn read_neighbor_before(said: [Token], speech: Size, start: Size) -> Neig
 
   var seen = Behind {}
   for at in reverse speech..start {
-    invariant neighbor_before(said, speech, at, seen)
-      == neighbor_before(said, speech, start, Behind {})
-
     (further, goes_on) = look_behind(seen, said[at])
     seen = further
     if not goes_on { break }

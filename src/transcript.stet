@@ -284,7 +284,6 @@ inline fn Transcript.pass_lines(
 
   var start = to.line_start
   proof lines.counts_lines(said, start, to.at)
-  proof lines.counts_lines(said, done, start)
   for line in first_line..to.line {
     invariant lines.is_line_start(said, start) and from <= start <= to.line_start
     invariant lines.count_before(said, start) == to.line - (line - first_line)

@@ -29,8 +29,6 @@ pub proof fn comma_keeps_numbers(
 
   token = token_in(line, at)
   prove token_in(paused, moved(at, word)) == token
-  unfold numbers_from(paused, moved(speech, word), moved(at, word), lead, false)
-  unfold numbers_from(line, speech, at, lead, false)
   if token == tokens.line_end { return }
   if tokens.is_in_number(token) {
     comma_keeps_number(line, paused, word, at, Number { lead })
@@ -47,7 +45,6 @@ pub proof fn comma_keeps_numbers(
     )
   } else {
     comma_keeps_numbers(line, paused, word, speech, at + 1, lead_after(lead, token, false))
-    unfold numbers_from(paused, moved(speech, word), moved(at, word), lead, false) 2
   }
 }
 
@@ -62,8 +59,6 @@ proof fn comma_keeps_number(line: [Token], paused: [Token], word: Int, at: Int, 
   comma_keeps_gap(line, paused, word, at + 1)
   next_at = gap_end(line, at + 1)
   prove every i in [at, at + 1, next_at] { token_in(paused, moved(i, word)) == token_in(line, i) }
-  unfold number_from(paused, moved(at, word), so_far)
-  unfold number_from(line, at, so_far)
   if next_at < line.size and next_at != word {
     comma_keeps_number(line, paused, word, next_at, with_token(so_far, token_in(line, at)))
   }
@@ -86,9 +81,7 @@ proof fn comma_keeps_digits(line: [Token], paused: [Token], word: Int, at: Int, 
   decreases at
   claim digits_before(paused, moved(at, word), so_far) == digits_before(line, at, so_far)
 
-  if at == word + 1 {
-    unfold digits_before(paused, word + 2, so_far) 2
-  } else if at > 0 {
+  if at > 0 and at != word + 1 {
     comma_keeps_digits(line, paused, word, at - 1, look_back(so_far, token_in(line, at - 1)).0)
   }
 }
@@ -107,9 +100,7 @@ proof fn comma_keeps_neighbor(
   claim neighbor_before(paused, moved(speech, word), moved(at, word), so_far)
     == neighbor_before(line, speech, at, so_far)
 
-  if at == word + 1 {
-    unfold neighbor_before(paused, moved(speech, word), word + 2, so_far) 2
-  } else if at > speech {
+  if at > speech and at != word + 1 {
     comma_keeps_neighbor(
       line,
       paused,
@@ -134,9 +125,7 @@ proof fn comma_keeps_correction(
   claim correction_before(paused, moved(speech, word), moved(at, word), nearness)
     == correction_before(line, speech, at, nearness)
 
-  if at == word + 1 {
-    unfold correction_before(paused, moved(speech, word), word + 2, nearness) 2
-  } else if at > speech {
+  if at > speech and at != word + 1 {
     comma_keeps_correction(line, paused, word, speech, at - 1, nearness)
     comma_keeps_correction(line, paused, word, speech, at - 1, :earlier)
   }
