@@ -1,6 +1,6 @@
 # readbacks
 
-Finds the frequency changes in a transcript of pilots and controllers, and says whether each readback matched and how each change ended. It understands spoken digits ("niner", "tree", "decimal", "point") and shortened readbacks ("seven two five"). A frequency in numerals, such as 118.7, is listed as unresolved, and so is a correction such as "correction, one one eight seven".
+Finds the frequency changes in a transcript of pilots and controllers, and says whether each readback matched and how each change ended. It understands spoken digits ("niner", "tree", "decimal", "point") and shortened readbacks ("seven two five"). A frequency in numerals, such as 118.7, is listed as unresolved, and so is a controller's correction such as "correction, one one eight seven".
 
 Build it with `stet release -o out/readbacks`.
 
@@ -42,17 +42,27 @@ In the United States, "one two one" is usually left off a ground frequency. So a
 
 No digits are supplied for "tower point seven", "GND point seven", "ground control point seven" or "ground point, seven", nor for a number that runs into a unit, numerals or a word such as "twenty". "Ground" in a label doesn't count.
 
-A pilot's "ground point seven" is a shortened readback, so it takes its leading digits from the exchange's most recent full frequency. It's 124.700 after "ground one two four point seven", and unresolved if there's none.
+A pilot's "ground point seven" is a shortened readback, so it takes its leading digits from the exchange's most recent full frequency. It's unresolved unless that starts with 121, even after "ground one two four point seven", and then leaves nothing to borrow from.
+
+### Digits that may not be a channel
+
+- **Call signs.** A pilot who repeats a controller's number that got no row, or its last two or more digits, isn't reading back. That gets no row, or an unresolved one if it also fits the instruction. The number is remembered until the exchange ends, or the controller says a line with another such number, even a heading or "one moment". After that, a call sign can be listed as a channel. So can one that the controller gave in numerals, or as "twenty two" when the pilot says "two two". A wrong readback that happens to end the call sign gets no row.
+- **A pilot's "correction"** is read as if a comma followed it. So a corrected heading or level can be listed as a readback, unless it's the controller's number.
+- **Megahertz before a pause.** A shortened frequency is unresolved after a number with a word such as "twenty", or whose last three digits are 118 to 136, as in "122, decimal seven two five". It stands if that number follows a word such as "heading", or is digits that make it the same frequency or repeat the controller's spoken number. So "United twenty two, decimal seven" is unresolved, while "141, decimal seven" and "122, that's, decimal seven" still borrow.
+- **Megahertz alone.** A pilot's three digits from 118 to 136 are unresolved, unless they fit the instruction and aren't its own megahertz. So "one two four, three five" is `unchecked` after 124.35, as is "one two five" after 125.0. "One two five" matches 121.125, even if the pilot meant 125.0.
 
 ### Where a verdict can still be wrong
 
 - **The airport's ground frequency doesn't start with 121.** "Ground point seven" assumes the American custom everywhere, so it's 121.700 there too, and a pilot who reads back the real frequency in full is mismatched.
-- **A shortened readback names another station.** Only its digits are checked, so "ground point seven" is matched after "tower one one eight point seven".
-- **A new frequency is missed, so a readback of the old one is matched.** That happens if it has no point and sounds like a call sign ("contact London one eighteen seven", "correction, make that one one eight seven"), or is in numerals of another form ("118,7", "1187").
-- **The speaker is mistaken.** `LONDON:` is a pilot, and so is `ATC:118.7` with no space, so the old frequency is still matched after them. `PILOT calling tower:` is a controller, so that readback is listed as an instruction.
-- **The digits are read another way than they were meant.** A pause ends the decimals, so "decimal seven, two five" matches .700. After 121.275, "one two seven five" is 127.5, and is mismatched.
+- **A shortened readback names another station.** Only its digits are checked, so "tower point seven" is matched after "ground point seven".
+- **A new frequency is missed, so a readback of the old one is matched.** That happens if it has no point and sounds like a call sign ("contact London one eighteen seven", "correction, make that one one eight seven"), is in numerals of another form ("118,7", "1187", "point 9"), or is said with "dot" or as "ground point, uh, niner". A controller's "negative, seven two five" is missed after a pilot's wrong megahertz, and so is its readback.
+- **Something else is taken for an instruction.** A holding time is, so "expect further clearance one two three zero" is 123.000, and makes a real change in the same line `unchecked`. So are "snow on the ground, point five inches" and a rejected frequency ("not one one niner point three"). "One point five nautical miles" is an unresolved one, and turns an `uncorrected` before it into `unchecked`.
+- **Something else is taken for a readback.** A transcriber's note such as "[should be one one eight point three]" is, and makes a wrong readback `corrected`. So is a question, or "unable" and the frequency.
+- **The speaker is mistaken.** `LONDON:` is a pilot, and so is `ATC:118.7` with no space, so the old frequency is still matched after them. `PILOT calling tower:` is a controller, so that readback is listed as an instruction. An accent cuts a word in two, so `Isère Tower:` and `Besançon Tower:` have "is" or "on" before the station, and are pilots.
+- **Lines have no labels.** Such a line is a controller's only if it has a word such as "contact" and no readback is awaited. So a controller who repeats or corrects a frequency is taken to be reading it back, and the change is `confirmed` or `corrected`.
+- **The digits are read another way than they were meant.** A pause or an unknown word ends the decimals, so "decimal seven, two five" and "decimal seven o five" match .700. Marks don't, so "decimal seven *** five" is .750. Digits beside a frequency join it, as in "point seven one moment". After 121.275, "one two seven five" is 127.5, and after 121.750 said in full, "seven five" is 121.775. Both are mismatched.
 - **"Correction" was about something else.** Between two channels in a line, it always makes the later one the instruction, even if that's a fallback.
-- **Exchanges run together.** A separator with a letter or a numeral, such as `- 2 -`, doesn't end one, so a readback can borrow from the one before.
+- **Exchanges run together.** A separator with a letter or a numeral, such as `- 2 -`, doesn't end one, so a readback can borrow from the one before. A file with only carriage returns is one line, all of it the first speaker's.
 
 ## How each change ended
 
@@ -117,12 +127,16 @@ These hold of the numbers as the program hears them. Whether it hears them right
 - Every channel that's found is between 118.000 and 136.990 MHz, and is a 25 kHz channel or an 8.33 kHz channel name.
 - Snapping a number to a channel changes no digit that was said. It accepts every channel's name, with or without trailing zeros, and a 25 kHz channel without its final 5. It accepts nothing else.
 - A full frequency has all of its number's digits and no others, apart from the 121 of a controller's "ground point seven". A number with too many digits, or a word such as "twenty" in it, is never resolved.
-- A controller's "ground point seven" gets the same row as "ground one two one point seven", and has the same effect on what follows. Any other number after "ground", and any that a pilot says, is read as after "tower". The 121 is never supplied unless "ground" is in the line, after its label.
+- A controller's "ground point seven" gets the same row as "ground one two one point seven", and has the same effect on what follows. Any other number after "ground" is read as after "tower". The 121 is never supplied unless "ground" is in the line, after its label.
+- A pilot's "ground point seven" is never listed with a channel that doesn't start with 121. If the most recent full frequency starts with 121, it's read as "tower point seven" is.
 - A resolved shortened readback has the pilot's digits, and takes every digit before them from the most recent full frequency that was recognized.
+- A shortened frequency is never listed with a channel if the number that was found before its pause has a word such as "twenty". If that ends in 118 to 136 and isn't a pilot's repeat, the channel has those megahertz. Finding that number is only tested.
+- A pilot's shortened frequency of three digits from 118 to 136, with no point, is listed with no channel but the instruction, and not even that if they're its own megahertz.
+- A pilot's line has the same rows with or without a comma after "correction", and the same effect on what follows.
 - A readback is matched exactly when it's the channel of the latest instruction that's listed in its exchange, unless that instruction's line left two different channels standing. Then it's unchecked.
 - A line that's listed with two different channels, and has no "correction", leaves nothing to check a readback against or to borrow from.
 - A frequency written like 118.7 (three numerals, a full stop and a numeral) gets an unresolved row, anywhere after a line's label. If the line is a controller's, no earlier instruction is matched afterward. Other forms, such as "118,7" or "point 7", aren't covered, and can be missed.
-- If the controller's latest line has a number that got no row, such as a call sign or a heading, a pilot who repeats it exactly isn't listed as reading back a channel. A shortened call sign isn't covered, nor is a number from an earlier line, and either can be listed as a readback. A repeat of a heading that followed "correction", and so got a row, is only tested.
+- If a controller's spoken number got no row, such as a call sign or a heading, a pilot who repeats it isn't listed as reading back a channel. Nor is one who says its last two or more digits, if neither has a point. That holds for the rest of the exchange, while every spoken number in the controller's later lines gets a row. It's only tested for a number with over six digits or a word such as "twenty", for a heading that followed "correction" and so got a row, and past a line with "holding point".
 - A line is blank exactly when it has no ASCII letter or numeral. Nothing is carried past one, wherever it is. What follows one is read as if the transcript began there.
 - Both tokenizers return on every text, with the same tokens. A line's tokens don't depend on the lines around it.
 
@@ -145,7 +159,7 @@ The model, src/model.stet, is a plain version that reads every number of every l
 
 **Where the proofs stop**
 
-- They don't show that a frequency is *recognized*. The model has the program's rules of thumb, and shares its vocabulary and its functions for joining words into numbers and for telling frequencies from call signs. Both can miss a frequency, cut one in the wrong place, or take a call sign for one. So a change can be `confirmed` when the readback was wrong, or `uncorrected` when it was right. "Where a verdict can still be wrong" and REVIEWS.md have examples.
+- They don't show that a frequency is *recognized*. The model has the program's rules of thumb, and shares its vocabulary and its functions for joining words into numbers and for telling frequencies from call signs. Both can miss a frequency, cut one in the wrong place, or take a call sign for one. So a change can be `confirmed` when the readback was wrong, or `uncorrected` when it was right. "Digits that may not be a channel" and "Where a verdict can still be wrong" have examples.
 - Apart from the tokenizers, they're about runs that finish. Some indexes and counts are checked at run time, and a failure there would stop the program.
 - How the tokenizers' tables are made isn't proved. The compiler checks each table against the vocabulary, and `stet prove` fails if one is wrong.
 

@@ -34,7 +34,7 @@ pub data Number {
   is_garbled: Bool = false,  // It has too many digits or points, "twenty", or a numeral.
   is_typed: Bool = false,    // It's a frequency in numerals, which is garbled too.
   has_unit: Bool = false,
-  ending: Digits = Digits {},  // If it's garbled, up to six digits that end it, said one by one.
+  ending: Digits = Digits {},  // Its last six digits or fewer, if it's garbled and has no point.
   before: Digits = Digits {},  // Any digits that only a pause parts from it, unless a measure's.
   neighbor: Neighbor = Neighbor {},
   correction: Correction = :absent,
