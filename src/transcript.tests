@@ -258,10 +258,13 @@ test "nothing is borrowed in place of megahertz, however they're said or typed" 
   // of a shortened one, but that rule doesn't look past a colon.
   after_numerals = if said.bytes[0].is_digit() { said.words().count() - 1 } else { 0 }
   is_cut = after_numerals is 1 | 2 and not rest.starts_with(":")
+
+  // With no point, the decimals of 135.135 could be its megahertz said again.
+  is_doubled = decimals == "{given}" and not rest.contains("decimal")
   expect found_after([instruction], "PILOT: Delta {said}{rest}")
     == if after_numerals == 6 {
       "unchecked ?, unchecked ?"
-    } else if is_same and not is_cut {
+    } else if is_same and not (is_cut or is_doubled) {
       "matched {given}{decimals}"
     } else {
       "unchecked ?"
