@@ -1,25 +1,16 @@
 # Notes
 
-## Open questions about the spec
-- Should a controller's call sign in numerals count as an other number? The ticket speaks of spoken ones, so it doesn't. After "Cessna 345", a pilot's "three four five" can still be listed as a channel. And after "Delta 122", a pilot's "Delta 122, decimal seven" is unresolved.
-
 ## Rules that must always hold
-1. Every reported frequency is in the airband, and is a 25 kHz channel or an 8.33 kHz channel name.
-2. A number that can't be snapped to a channel is reported as unresolved, and is never guessed.
-3. A shortened readback takes its missing leading digits only from the most recent full frequency in the same exchange.
-4. A readback is reported as matched only if it's the channel that the controller last gave in that exchange.
-5. Both tokenizers produce the same token list for every line.
-6. No readback is matched or mismatched against a line that left two different channels standing.
-7. No readback is matched against an instruction that came before a controller's frequency in numerals.
-8. Nothing is carried past a line that ends an exchange.
-9. A change is `confirmed` or `corrected` only if the last thing that `list` shows for it is a matched readback of its channel, and `confirmed` only if none of its readbacks was mismatched.
-10. Every instruction and readback that `list` shows belongs to exactly one change, and no change reaches outside its exchange.
-11. A file's totals are exactly the counts of the rows that `changes` prints for it.
-12. An instruction given as "ground point seven" has the same rows, verdicts and outcome as one given as "ground one two one point seven", and likewise for other decimals.
-13. That reading changes no answer for a transcript that doesn't have the word "ground".
-14. A pilot's repeat of a controller's other number is never listed with a channel.
-15. A pilot's line has the same rows with or without a comma after "correction".
-16. A pilot's "ground point seven", with any decimals, is never listed with a channel that doesn't start with 121.
+1. Every reported frequency is in the airband, and is a 25 kHz channel or an 8.33 kHz channel name. A number that can't be snapped to one is reported as unresolved, and is never guessed.
+2. A shortened readback takes its missing leading digits only from the most recent full frequency in the same exchange.
+3. A readback is matched only if it's the channel that the controller last gave in that exchange. If the controller last gave a frequency in numerals, or a line that left two different channels standing, it's neither matched nor mismatched.
+4. Both tokenizers produce the same token list for every line.
+5. Nothing is carried past a line that ends an exchange, and no change reaches outside its exchange.
+6. A change is `confirmed` or `corrected` only if the last thing that `list` shows for it is a matched readback of its channel, and `confirmed` only if none of its readbacks was mismatched.
+7. Every instruction and readback that `list` shows belongs to exactly one change, and a file's totals are exactly the counts of the rows that `changes` prints for it.
+8. Whatever its decimals, a controller's "ground point seven" has the same rows, verdicts and outcome as "ground one two one point seven", and a pilot's is never listed with a channel that doesn't start with 121.
+9. A pilot's repeat of a controller's other number is never listed with a channel.
+10. A pilot's line has the same rows with or without a comma after "correction".
 
 ## Other rules
 - The airband starts at 118.000 MHz, and its last channel name is 136.990.
@@ -47,10 +38,11 @@
 - Its digits replace the end of the full frequency, either as that was said or as its six-digit name. A reading that repeats the full frequency wins. If the two readings are two other channels, it's unresolved.
 - A pilot's shortened frequency of three digits with no point, from 118 to 136, is unresolved, unless it fits the instruction and isn't that channel's own megahertz. The full frequency can still be borrowed from afterward.
 - A number that could be two things is read one way. After 121.275, "one two seven five" is 127.5. After 127.500, "two seven five" is 127.275. "Eight zero" after "mach point eight zero" is a readback, and so is "two five left" unless the controller just said that runway.
-- A frequency is unresolved if digits before a pause could be its start, as in "London one two two, decimal seven two five". It stands if they follow a word such as "heading", if they make it the same full frequency, or if they're a pilot's repeat of one of the controller's other numbers.
-- So is a shortened frequency, from either speaker, if only pauses, marks and words such as "uh" part it from a number that could be megahertz. That's one with no point that has a word such as "twenty", or whose last three digits, spoken or in numerals, are 118 to 136. It counts as a frequency that couldn't be read. The same three exceptions apply, but only the first to a number with a word such as "twenty". A number in a label doesn't count.
+- A frequency counts as one that couldn't be read if a pause may have cut off its start. That's judged by the number before it, if only pauses, marks and words such as "uh" come between, and that number has no point, isn't in the label and doesn't follow a word such as "heading". Either of the next two tests is enough. Neither counts digits that make it the same full frequency, or that are a pilot's repeat of one of the controller's other numbers.
+  - That number's spoken digits could be the frequency's first, as in "Delta two, one decimal seven". This test doesn't look past a colon or a numeral.
+  - The frequency is shortened, and that number could be its megahertz: it has a word such as "twenty", or its last three digits, spoken or in numerals, are 118 to 136. This test does look past a colon.
 - The most recent full frequency may be a pilot's wrong one, or may not be a channel. After a frequency that couldn't be read, or a controller's unresolved shortened one, there's none to borrow from.
-- A controller's other numbers are the spoken ones that get no row, such as the call sign or a Mach number. They stay in force until the exchange ends, or the controller says a line that has another. Numerals don't count, and nor does a "point" with no digits.
+- A controller's other numbers are the spoken ones that get no row, such as the call sign or a Mach number. They stay in force until the exchange ends, or the controller says a line that has another. A call sign or any other number in numerals isn't one, and nor is a "point" with no digits.
 - A pilot's digits that repeat one of those aren't a readback. If they also fit the instruction, they're unresolved. A repeat is the whole number with its point, or if neither has a point, its last two or more digits. Of a number with a word such as "twenty", only the digits after that word are known.
 - A change ends when the next one begins, or when its exchange or its file ends. `changes` prints its row only then, so a failure leaves out the change that was still open.
 - `totals` stops at the first file that fails, with the message that `list` gives. For a NUL byte, that doesn't name the file.

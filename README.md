@@ -46,7 +46,8 @@ A pilot's "ground point seven" is a shortened readback, so it takes its leading 
 
 ### Digits that may not be a channel
 
-- **Call signs.** A pilot who repeats a controller's number that got no row, or its last two or more digits, isn't reading back. That gets no row, or an unresolved one if it also fits the instruction. The number is remembered until the exchange ends, or the controller says a line with another such number, even a heading or "one moment". After that, a call sign can be listed as a channel. So can one that the controller gave in numerals, or as "twenty two" when the pilot says "two two". A wrong readback that happens to end the call sign gets no row.
+- **Call signs.** A pilot who repeats a controller's number that got no row, or its last two or more digits, isn't reading back. That gets no row, or an unresolved one if it also fits the instruction. The number is remembered until the exchange ends, or the controller says a line with another such number, even a heading or "one moment". After that, a call sign can be listed as a channel. So can one that the controller gave as "twenty two" when the pilot says "two two". A wrong readback that happens to end the call sign gets no row.
+- **A controller's call sign in numerals** isn't remembered. After "Cessna 345", a pilot's "three four five" can be listed as a channel. After "Delta 122", a pilot's "Delta 122, decimal seven" is unresolved.
 - **A pilot's "correction"** is read as if a comma followed it. So a corrected heading or level can be listed as a readback, unless it's the controller's number.
 - **Megahertz before a pause.** A shortened frequency is unresolved after a number with a word such as "twenty", or whose last three digits are 118 to 136, as in "122, decimal seven two five". It stands if that number follows a word such as "heading", or is digits that make it the same frequency or repeat the controller's spoken number. So "United twenty two, decimal seven" is unresolved, while "141, decimal seven" and "122, that's, decimal seven" still borrow.
 - **Megahertz alone.** A pilot's three digits from 118 to 136 are unresolved, unless they fit the instruction and aren't its own megahertz. So "one two four, three five" is `unchecked` after 124.35, as is "one two five" after 125.0. "One two five" matches 121.125, even if the pilot meant 125.0.
