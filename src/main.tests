@@ -47,6 +47,12 @@ test "a UTF-16 transcript is refused, and isn't listed as having no changes" wit
   })
 }
 
+test "a NUL byte is refused on standard input" with scenarios {
+  with_tool(() => {
+    expect run_command("list -", input: "A\u{0}T\u{0}C\u{0}:\u{0}\n\u{0}") == not_text
+  })
+}
+
 // UTF-16 or UTF-32, in either byte order.
 fn widened(text: [u8], width: Int, is_big_endian: Bool) -> List<u8> {
   padding = List.filled(width - 1, u8(0))
@@ -95,6 +101,15 @@ test "time reports on each file" with scenarios {
     expect empty == "empty.txt: 0 lines, 0 tokens, the same from both tokenizers"
     expect nothing == "There's nothing to time."
     expect run_command(each("time", "time x")).exit_code == 2
+  })
+}
+
+test "a file of empty lines has nothing to time" with scenarios {
+  with_tool(() => {
+    scenarios.write_file("empty.txt", "\n\n")
+    summary = "empty.txt: 2 lines, 0 tokens, the same from both tokenizers\n"
+    expect run_command("time empty.txt")
+      == CommandResult { stdout: "{summary}There's nothing to time.\n" }
   })
 }
 
@@ -909,5 +924,148 @@ test "--problems has the wrong and the doubtful readbacks, and no right one" wit
       "10 11 124350 25 1 2 - unchecked",
     ],
     "--problems",
+  )
+}
+
+test "the airband has two ends, and a number is never moved to the nearest channel" with scenarios {
+  expect_rows(
+    [
+      "ATC: contact London wun two wun decimal seven two",
+      "PILOT: one two one decimal seven tree zero",
+      "PILOT: one two one decimal seven two zero",
+      "",
+      "ATC: contact London one one seven decimal niner seven fife",
+      "ATC: contact London one one ait decimal oh",
+      "ATC: contact London one tree six decimal niner niner",
+      "ATC: contact London one tree seven decimal zero",
+      "ATC: contact London one two fower decimal zero zero fife",
+      "PILOT: one two four decimal zero",
+    ],
+    [
+      "1 instruction 121725 25 -",
+      "2 readback 121730 8.33 mismatched",
+      "3 readback unresolved - unchecked",
+      "5 instruction unresolved - -",
+      "6 instruction 118000 25 -",
+      "7 instruction 136990 8.33 -",
+      "8 instruction unresolved - -",
+      "9 instruction 124005 8.33 -",
+      "10 readback 124000 25 mismatched",
+    ],
+  )
+}
+
+test "digits with two readings are read one way, or else are unresolved" with scenarios {
+  expect_rows(
+    [
+      "ATC: contact London one two seven decimal five",
+      "PILOT: two seven five",
+      "PILOT: five zero zero",
+      "",
+      "ATC: contact London one two one decimal seven",
+      "PILOT: two seven five",
+      "PILOT: two four five",
+      "",
+      "ATC: contact London one two one decimal two seven five",
+      "PILOT: one two seven five",
+      "PILOT: two seven five",
+    ],
+    [
+      "1 instruction 127500 25 -",
+      "2 readback 127500 25 matched",
+      "3 readback 127500 25 matched",
+      "5 instruction 121700 25 -",
+      "6 readback unresolved - unchecked",
+      "7 readback 124500 25 mismatched",
+      "9 instruction 121275 25 -",
+      "10 readback 127500 25 mismatched",
+      "11 readback 127500 25 mismatched",
+    ],
+  )
+}
+
+test "which numbers before a pause leave a frequency unresolved" with scenarios {
+  expect_rows(
+    [
+      "ATC: Cessna niner one two two, contact London one two one decimal seven two five",
+      "PILOT: 121, decimal seven two five",
+      "PILOT: Cessna 9122, decimal seven two five",
+      "DAL123: decimal seven two five",
+      "PILOT: Delta four: decimal seven two five",
+      "PILOT: Delta 137, decimal seven two five",
+      "PILOT: Delta four, two one decimal seven two five",
+      "PILOT: Delta two, one decimal seven two five",
+      "",
+      "ATC: Cessna niner one two two, contact London one two one decimal seven two five",
+      "PILOT: Delta one two three: decimal seven two five",
+      "PILOT: decimal seven two five",
+      "",
+      "ATC: Cessna niner one two two, contact London one two one decimal seven two five",
+      "PILOT: eight, uh, two five",
+    ],
+    [
+      "1 instruction 121725 25 -",
+      "2 readback 121725 25 matched",
+      "3 readback 121725 25 matched",
+      "4 readback 121725 25 matched",
+      "5 readback 121725 25 matched",
+      "6 readback 121725 25 matched",
+      "7 readback 121725 25 matched",
+      "8 readback unresolved - unchecked",
+      "10 instruction 121725 25 -",
+      "11 readback unresolved - unchecked",
+      "12 readback unresolved - unchecked",
+      "14 instruction 121725 25 -",
+      "15 readback unresolved - unchecked",
+    ],
+  )
+}
+
+test "which lines replace the other numbers" with scenarios {
+  expect_rows(
+    [
+      "TOWER: Cessna one two three four five, contact ground point seven",
+      "TOWER: Cessna 345, taxi to the holding point",
+      "PILOT: three four five",
+      "TOWER: United twenty two, stand by",
+      "PILOT: three four five",
+      "",
+      "TOWER: Cessna 345, contact ground point seven",
+      "PILOT: ground point seven, three four five",
+      "",
+      "ATC: contact tower one one eight point one",
+      "ATC: heading two seven zero, correction, two eight zero, contact radar one two one decimal seven two five",
+      "PILOT: two eight zero, seven two five",
+    ],
+    [
+      "1 instruction 121700 25 -",
+      "5 readback 134500 25 mismatched",
+      "7 instruction 121700 25 -",
+      "8 readback 121700 25 matched",
+      "8 readback 134500 25 mismatched",
+      "10 instruction 118100 25 -",
+      "11 instruction unresolved - -",
+      "11 instruction 121725 25 -",
+      "12 readback 121725 25 matched",
+    ],
+  )
+}
+
+test "time stamps and lines with no label, in a file with CR LF" with scenarios {
+  expect_changes(
+    [
+      "[12:03:05] EGLL_TWR: DELTA NINER, CONTACT DEPARTURE ONE-TWO-FOUR POINT THREE\r",
+      "[12:03:09] DAL9: POINT FIVE, DELTA NINER\r",
+      "\r",
+      "contact tower one one eight point five\r",
+      "contact tower one one eight point seven\r",
+      "\r",
+      "point five",
+    ],
+    [
+      "1 2 124300 25 1 1 124500 uncorrected",
+      "4 5 118500 25 1 1 118700 uncorrected",
+      "7 7 unresolved - 0 1 - unprompted",
+    ],
   )
 }
