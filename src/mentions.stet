@@ -42,8 +42,8 @@ pub fn as_frequency(number: Number, voice: Voice) -> Spoken? {
 // Whether a number that would be taken for `channel` may be just the end of another frequency,
 // which a pause cut in two.
 pub fn may_be_cut(number: Number, channel: Channel?) -> Bool {
-  if number.before.count == 0 { return false }
-  match joined(number.before, number) {
+  if number.neighbor.spoken_digits.count == 0 { return false }
+  match joined(number.neighbor.spoken_digits, number) {
     some(:full(said)) => said.mhz / 100 == 1 and snap(said) != channel
     some(:shortened(_)) => true
     else => false

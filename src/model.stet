@@ -430,7 +430,7 @@ pub spec fn hear(so_far: Heard, number: Number, is_controller: Bool) -> Heard {
     hear_controller(so_far.memory.exchange, number)
   } else {
     is_repeat = not number.is_garbled and so_far.memory.is_repeat(number.figure())
-    follows_other = so_far.memory.is_repeat(Figure { whole: number.before })
+    follows_other = so_far.memory.is_repeat(Figure { whole: number.neighbor.spoken_digits })
     is_beside_other = so_far.memory.is_repeat(Figure { whole: number.neighbor.last_digits })
     hear_pilot(so_far.memory.exchange, number, is_repeat, follows_other, is_beside_other)
   }

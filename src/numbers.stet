@@ -2,6 +2,7 @@
 // decide which of them are frequencies.
 import masks
 import ./digits { Digits, power_of_ten }
+import ./neighbors { Neighbor }
 import ./suspects { has_no_suspect }
 import ./tokens { Token, are_tokens, is_punctuation, token_in }
 
@@ -23,10 +24,6 @@ pub type Correction =
   | earlier      // "correction, heading"
   | just_before  // "correction, uh"
 
-// The number that only pauses and words such as "uh" part from a later one. It may be spoken or in
-// numerals. It's left empty if it has a point, or follows a word such as "heading".
-pub data Neighbor { last_digits: Digits = Digits {}, has_group: Bool = false }
-
 pub data Number {
   lead: Lead,
   whole: Digits = Digits {},
@@ -35,7 +32,6 @@ pub data Number {
   is_typed: Bool = false,    // It's a frequency in numerals, which is garbled too.
   has_unit: Bool = false,
   ending: Digits = Digits {},  // Its last six digits or fewer, if it's garbled and has no point.
-  before: Digits = Digits {},  // Any digits that only a pause parts from it, unless a measure's.
   neighbor: Neighbor = Neighbor {},
   correction: Correction = :absent,
 }
@@ -92,10 +88,9 @@ spec fn numbers_from(
   }
 
   (number, end) = number_from(said, at, Number { lead })
-  before = digits_before(said, at, Digits {})
-  neighbor = neighbor_before(said, speech, at, Behind {})
+  neighbor = neighbors.neighbor_of(said, speech, at)
   correction = correction_before(said, speech, at, :just_before)
-  [Number { ..number, before, neighbor, correction }]
+  [Number { ..number, neighbor, correction }]
     + numbers_from(said, speech, end, :other, is_controller)
 }
 
@@ -108,66 +103,6 @@ spec fn correction_before(said: [Token], speech: Int, at: Int, nearness: Correct
   if token == tokens.correction { return nearness }
   is_filler = is_punctuation(token) or token == tokens.hesitation
   correction_before(said, speech, at - 1, if is_filler { nearness } else { :earlier })
-}
-
-// The digits that lead up to `said[at]`, of which `so_far` are the last.
-spec fn digits_before(said: [Token], at: Int, so_far: Digits) -> Digits {
-  opaque
-
-  decreases at
-
-  (seen, goes_on) = look_back(so_far, token_in(said, at - 1))
-  if at > 0 and goes_on { digits_before(said, at - 1, seen) } else { seen }
-}
-
-// Takes in one more token, going backward from a number, and says whether earlier ones matter.
-inline fn look_back(seen: Digits, token: Token) -> (Digits, Bool) {
-  if tokens.is_digit(token) and seen.count < 6 {
-    value = Int(token) * power_of_ten(seen.count) + seen.value
-    return (Digits { value, count: seen.count + 1 }, true)
-  }
-
-  // They're a heading, say, or the end of a longer number.
-  if token == tokens.measure or tokens.is_in_number(token) { return (Digits {}, false) }
-  between = if seen.count == 0 { tokens.pause } else { tokens.link }
-  (seen, token == between or token is tokens.hesitation | tokens.mark)
-}
-
-// What's been seen of a neighbor, going backward from a number through these stages.
-data Behind { stage: Stage = :before_pause, neighbor: Neighbor = Neighbor {} }
-type Stage = before_pause | after_pause | in_number | in_lead
-
-spec fn neighbor_before(said: [Token], speech: Int, at: Int, so_far: Behind) -> Neighbor {
-  opaque
-
-  decreases at - speech
-
-  if at <= speech { return so_far.neighbor }
-  (seen, goes_on) = look_behind(so_far, token_in(said, at - 1))
-  if goes_on { neighbor_before(said, speech, at - 1, seen) } else { seen.neighbor }
-}
-
-// Takes in one more token, and says whether earlier ones matter.
-inline fn look_behind(seen: Behind, token: Token) -> (Behind, Bool) {
-  is_part = token <= tokens.group or tokens.is_numeral(token)
-  match (seen.stage, token) {
-    (_, tokens.hesitation | tokens.mark) => (seen, true)
-    (:before_pause | :after_pause, tokens.pause | tokens.colon) =>
-      (Behind { stage: :after_pause }, true)
-    (:after_pause | :in_number, _) if is_part =>
-      (Behind { stage: :in_number, neighbor: seen.neighbor.preceded_by(token) }, true)
-    (:in_number | :in_lead, tokens.link) => (Behind { ..seen, stage: :in_lead }, true)
-    (_, tokens.measure) | (:in_number, tokens.decimal | tokens.typed_point) => (Behind {}, false)
-    else => (seen, false)
-  }
-}
-
-inline fn Neighbor.preceded_by(self, token: Token) -> Neighbor {
-  if token == tokens.group { return Neighbor { ..self, has_group: true } }
-  if @last_digits.count == 6 { return self }
-  digit = if tokens.is_digit(token) { token } else { token - tokens.first_numeral }
-  value = Int(digit) * power_of_ten(@last_digits.count) + @last_digits.value
-  Neighbor { ..self, last_digits: Digits { value, count: @last_digits.count + 1 } }
 }
 
 // The whole of a number that goes on with `said[at]`, and where it ends.
@@ -310,12 +245,11 @@ pub inline fn Reader.number_at(edit self, said: [Token], inside: Size) -> Number
   lead = @lead_at(said, start)
   proof reaches_number(said, @speech_start, @at, @lead, at, start, @is_controller)
   proof number_is_whole(said, start, Number { lead }, inside)
-  earlier = read_digits_before(said, start)
-  neighbor = read_neighbor_before(said, @speech_start, start)
+  neighbor = neighbors.read(said, @speech_start, start)
   correction = read_correction_before(said, @speech_start, start)
   number = read_usual_number(said, edit start, lead) else read_number(said, edit start, lead)
   self = Reader { ..self, at: start, lead: :other }
-  Number { ..number, before: earlier, neighbor, correction }
+  Number { ..number, neighbor, correction }
 }
 
 inline fn read_correction_before(said: [Token], speech: Size, start: Size) -> Correction {
@@ -330,36 +264,6 @@ inline fn read_correction_before(said: [Token], speech: Size, start: Size) -> Co
   }
 
   :absent
-}
-
-inline fn read_digits_before(said: [Token], start: Size) -> Digits {
-  proved require start <= said.size
-  claim result == digits_before(said, start, Digits {})
-
-  var seen = Digits {}
-  for at in reverse 0..start {
-    invariant digits_before(said, at, seen) == digits_before(said, start, Digits {})
-
-    (longer, goes_on) = look_back(seen, said[at])
-    seen = longer
-    if not goes_on { break }
-  }
-
-  seen
-}
-
-inline fn read_neighbor_before(said: [Token], speech: Size, start: Size) -> Neighbor {
-  proved require start <= said.size
-  claim result == neighbor_before(said, speech, start, Behind {})
-
-  var seen = Behind {}
-  for at in reverse speech..start {
-    (further, goes_on) = look_behind(seen, said[at])
-    seen = further
-    if not goes_on { break }
-  }
-
-  seen.neighbor
 }
 
 // Most tokens set the lead whatever it was, so the last four usually settle it.

@@ -4,7 +4,8 @@ import ./channels { Channel }
 import ./digits { Digits }
 import ./exchange { Exchange, Finding }
 import ./mentions { Voice }
-import ./numbers { Figure, Lead, Neighbor, Number }
+import ./neighbors { Neighbor }
+import ./numbers { Figure, Lead, Number }
 import ./words { Kind, vocabulary }
 
 // Returns the rows for a whole transcript, without the header.
@@ -105,7 +106,9 @@ fn Transcript.read_line(edit self, line: [u8], tokens: [Token]) -> Line {
   each_number(line, from, tokens[first..], is_controller, (number, start) => {
     is_ground = is_controller and is_ground_phrase(line[from..start], number)
     whole = if is_ground { Digits { value: 121, count: 3 } } else { number.whole }
-    numbers.push((start, Number { ..number, whole, neighbor: neighbor_at_end(line[from..start]) }))
+    spoken_digits = number.neighbor.spoken_digits
+    neighbor = Neighbor { ..neighbor_at_end(line[from..start]), spoken_digits }
+    numbers.push((start, Number { ..number, whole, neighbor }))
   })
 
   for start in from..line.size {
@@ -223,7 +226,7 @@ fn Transcript.hear_pilot(edit self, number: Number, is_ground: Bool) -> Finding?
   if number.is_garbled or not @is_repeat(number.figure()) {
     // Digits before a pause are taken for a call sign if the controller said them too.
     is_cut = mentions.may_be_cut(number, @exchange.resolve(spoken))
-      and not @is_repeat(Figure { whole: number.before })
+      and not @is_repeat(Figure { whole: number.neighbor.spoken_digits })
     is_call_sign =
       not number.neighbor.has_group and @is_repeat(Figure { whole: number.neighbor.last_digits })
     drops_megahertz = mentions.drops_megahertz(number, spoken, @exchange) and not is_call_sign
@@ -307,7 +310,8 @@ fn each_number(
 // Reads the number that starts at `tokens[at]`, and moves `at` past it.
 fn read_number(line: [u8], tokens: [Token], edit at: Int, lead: Lead) -> Number {
   first = at
-  var number = Number { lead, before: digits_before(line, tokens[..=at]) }
+  neighbor = Neighbor { spoken_digits: digits_before(line, tokens[..=at]) }
+  var number = Number { lead, neighbor }
   add(edit number, tokens[at].kind)
   at += 1
   while at < tokens.size {

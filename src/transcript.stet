@@ -483,7 +483,7 @@ inline fn Transcript.follow_corrected(
 fn Transcript.hear_pilot(edit self, number: Number, said: [Token]) -> Finding? {
   proved require tokens.are_tokens(said), @can_read_others(said)
   spec is_other = not number.is_garbled and (old self).has_other(said, number.figure())
-  spec follows_other = (old self).has_other(said, Figure { whole: number.before })
+  spec follows_other = (old self).has_other(said, Figure { whole: number.neighbor.spoken_digits })
   spec is_beside_other = (old self).has_other(said, Figure { whole: number.neighbor.last_digits })
   claim (@exchange, result)
     == model.hear_pilot(old @exchange, number, is_other, follows_other, is_beside_other)
@@ -491,13 +491,15 @@ fn Transcript.hear_pilot(edit self, number: Number, said: [Token]) -> Finding? {
 
   voice: Voice = if @exchange.awaits_readback { :pilot_reading_back } else { :pilot }
   spoken = try mentions.as_frequency(number, voice)
-  may_be_cut = number.before.count > 0 and mentions.may_be_cut(number, @exchange.resolve(spoken))
+  may_be_cut = number.neighbor.spoken_digits.count > 0
+    and mentions.may_be_cut(number, @exchange.resolve(spoken))
   drops_megahertz = mentions.drops_megahertz(number, spoken, @exchange)
   if number.is_bare() or may_be_cut or drops_megahertz { @read_other_numbers(said) }
   if number.is_garbled or not @other_numbers.has(number.figure()) {
     // Digits before a pause are taken for a call sign if the controller said them too.
     neighbor = number.neighbor
-    is_cut = (may_be_cut and not @other_numbers.has(Figure { whole: number.before }))
+    is_cut = (may_be_cut
+        and not @other_numbers.has(Figure { whole: number.neighbor.spoken_digits }))
       or (drops_megahertz
         and (neighbor.has_group or not @other_numbers.has(Figure { whole: neighbor.last_digits })))
     is_unreadable = is_cut or mentions.lacks_ground_mhz(number, spoken, @exchange)

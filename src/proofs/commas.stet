@@ -32,8 +32,7 @@ pub proof fn comma_keeps_numbers(
   if token == tokens.line_end { return }
   if tokens.is_in_number(token) {
     comma_keeps_number(line, paused, word, at, Number { lead })
-    comma_keeps_digits(line, paused, word, at, Digits {})
-    comma_keeps_neighbor(line, paused, word, speech, at, Behind {})
+    neighbors.ignores_comma(line, paused, word, speech, at)
     comma_keeps_correction(line, paused, word, speech, at, :just_before)
     comma_keeps_numbers(
       line,
@@ -74,42 +73,6 @@ proof fn comma_keeps_gap(line: [Token], paused: [Token], word: Int, at: Int) {
   claim has_pause_in(paused, moved(at, word), moved(end, word)) == has_pause_in(line, at, end)
 
   if is_punctuation(token_in(line, at)) { comma_keeps_gap(line, paused, word, at + 1) }
-}
-
-proof fn comma_keeps_digits(line: [Token], paused: [Token], word: Int, at: Int, so_far: Digits) {
-  require adds_comma(line, paused, word), at >= 0
-  decreases at
-  claim digits_before(paused, moved(at, word), so_far) == digits_before(line, at, so_far)
-
-  if at > 0 and at != word + 1 {
-    comma_keeps_digits(line, paused, word, at - 1, look_back(so_far, token_in(line, at - 1)).0)
-  }
-}
-
-proof fn comma_keeps_neighbor(
-  line: [Token],
-  paused: [Token],
-  word: Int,
-  speech: Int,
-  at: Int,
-  so_far: Behind,
-) {
-  require adds_comma(line, paused, word), speech != word + 1
-  require so_far.stage is :in_number | :in_lead or so_far.neighbor == Neighbor {}
-  decreases at - speech
-  claim neighbor_before(paused, moved(speech, word), moved(at, word), so_far)
-    == neighbor_before(line, speech, at, so_far)
-
-  if at > speech and at != word + 1 {
-    comma_keeps_neighbor(
-      line,
-      paused,
-      word,
-      speech,
-      at - 1,
-      look_behind(so_far, token_in(line, at - 1)).0,
-    )
-  }
 }
 
 proof fn comma_keeps_correction(

@@ -392,8 +392,7 @@ proof fn usual_number_is_right(said: [Token], at: Int, number: Number) {
   spec end = if number.fraction is some(fraction) { point + 1 + fraction.count } else { point }
 
   require tokens.is_in_number(token_in(said, at)), not number.is_garbled, not number.has_unit
-  require number.before == Digits {},
-    number.neighbor == Neighbor {},
+  require number.neighbor == Neighbor {},
     number.ending == Digits {},
     not number.is_typed,
     number.correction is :absent,
@@ -419,7 +418,7 @@ proof fn usual_number_is_right(said: [Token], at: Int, number: Number) {
   }
 }
 
-spec fn is_line_at(said: [Token], start: Int, line: [Token]) -> Bool {
+pub spec fn is_line_at(said: [Token], start: Int, line: [Token]) -> Bool {
   start >= 0 and every at in start - 1..start + line.size + 1 {
     token_in(said, at) == token_in(line, at - start)
   }
@@ -444,8 +443,7 @@ pub proof fn numbers_stay_in_line(
   if token == tokens.line_end { return }
   if tokens.is_in_number(token) {
     number_stays_in_line(said, start, line, at, Number { lead })
-    digits_stay_in_line(said, start, line, at, Digits {})
-    neighbor_stays_in_line(said, start, line, speech, at, Behind {})
+    neighbors.stays_in_line(said, start, line, speech, at)
     correction_stays_in_line(said, start, line, speech, at, :just_before)
     numbers_stay_in_line(
       said,
@@ -481,34 +479,6 @@ proof fn number_stays_in_line(said: [Token], start: Int, line: [Token], at: Int,
   next_at = gap_end(line, at + 1)
   if next_at < line.size {
     number_stays_in_line(said, start, line, next_at, with_token(so_far, token_in(line, at)))
-  }
-}
-
-proof fn digits_stay_in_line(said: [Token], start: Int, line: [Token], at: Int, so_far: Digits) {
-  require is_line_at(said, start, line), 0 <= at <= line.size
-  decreases at
-  claim digits_before(said, start + at, so_far) == digits_before(line, at, so_far)
-
-  seen = look_back(so_far, token_in(line, at - 1)).0
-  if at > 0 { digits_stay_in_line(said, start, line, at - 1, seen) }
-}
-
-proof fn neighbor_stays_in_line(
-  said: [Token],
-  start: Int,
-  line: [Token],
-  speech: Int,
-  at: Int,
-  so_far: Behind,
-) {
-  require is_line_at(said, start, line), 0 <= speech, at <= line.size
-  decreases at
-  claim neighbor_before(said, start + speech, start + at, so_far)
-    == neighbor_before(line, speech, at, so_far)
-
-  seen = look_behind(so_far, token_in(line, at - 1)).0
-  if at > speech {
-    neighbor_stays_in_line(said, start, line, speech, at - 1, seen)
   }
 }
 

@@ -273,7 +273,7 @@ proof fn hears_number(
         before.exchange,
         number,
         not number.is_garbled and before.has_other(said, number.figure()),
-        before.has_other(said, Figure { whole: number.before }),
+        before.has_other(said, Figure { whole: number.neighbor.spoken_digits }),
         before.has_other(said, Figure { whole: number.neighbor.last_digits }),
       )
     }
