@@ -39,19 +39,22 @@ pub fn as_frequency(number: Number, voice: Voice) -> Spoken? {
   without_point(number, voice)
 }
 
-// Whether a number that would be taken for `channel` may be just the end of another frequency,
-// which a pause cut in two.
-pub fn may_be_cut(number: Number, channel: Channel?) -> Bool {
+// The next two functions are the two ways in which a pause may have cut the start off a number
+// that's heard as `spoken`. Either one leaves it unresolved.
+
+// Whether its neighbor's digits could be its first, and make it another frequency, as in "two, one
+// decimal seven". That can happen to a full frequency too.
+pub fn drops_first_digits(number: Number, spoken: Spoken, exchange: Exchange) -> Bool {
   if number.neighbor.spoken_digits.count == 0 { return false }
   match joined(number.neighbor.spoken_digits, number) {
-    some(:full(said)) => said.mhz / 100 == 1 and snap(said) != channel
+    some(:full(said)) => said.mhz / 100 == 1 and snap(said) != exchange.resolve(spoken)
     some(:shortened(_)) => true
     else => false
   }
 }
 
-// Whether the number, heard as `spoken`, would borrow digits in place of megahertz that were said
-// just before it, and aren't known to be the same.
+// Whether it would borrow megahertz, though its neighbor could be megahertz that aren't known to be
+// the same, as in "Delta 122, decimal seven". That only happens to a shortened frequency.
 pub fn drops_megahertz(number: Number, spoken: Spoken, exchange: Exchange) -> Bool {
   if spoken is not :shortened(_) { return false }
   if number.neighbor.has_group { return true }

@@ -429,10 +429,7 @@ pub spec fn hear(so_far: Heard, number: Number, is_controller: Bool) -> Heard {
   (exchange, finding) = if is_controller {
     hear_controller(so_far.memory.exchange, number)
   } else {
-    is_repeat = not number.is_garbled and so_far.memory.is_repeat(number.figure())
-    follows_other = so_far.memory.is_repeat(Figure { whole: number.neighbor.spoken_digits })
-    is_beside_other = so_far.memory.is_repeat(Figure { whole: number.neighbor.last_digits })
-    hear_pilot(so_far.memory.exchange, number, is_repeat, follows_other, is_beside_other)
+    hear_pilot(so_far.memory, number)
   }
 
   is_other = is_controller and finding is none
@@ -474,7 +471,7 @@ pub spec fn hear(so_far: Heard, number: Number, is_controller: Bool) -> Heard {
 pub spec fn hear_controller(before: Exchange, number: Number) -> (Exchange, Finding?) {
   var exchange = before
   if number.lead is :nothing and mentions.as_frequency(number, :pilot) is some(:shortened(short)) {
-    is_cut = mentions.may_be_cut(number, before.instructed)
+    is_cut = mentions.drops_first_digits(number, :shortened(short), before)
       or mentions.drops_megahertz(number, :shortened(short), before)
     if is_cut and before.fits_instruction(:shortened(short)) {
       unresolved = exchange.instruct(:garbled)
@@ -493,22 +490,23 @@ pub spec fn hear_controller(before: Exchange, number: Number) -> (Exchange, Find
   (exchange, finding)
 }
 
-// The flags say whether the number, the digits before it and its neighbor repeat other numbers.
-pub spec fn hear_pilot(
-  before: Exchange,
-  number: Number,
-  is_other: Bool,
-  follows_other: Bool,
-  is_beside_other: Bool,
-) -> (Exchange, Finding?) {
-  var exchange = before
+pub spec fn hear_pilot(memory: Memory, number: Number) -> (Exchange, Finding?) {
+  before = memory.exchange
   voice: Voice = if before.awaits_readback { :pilot_reading_back } else { :pilot }
   spoken = mentions.as_frequency(number, voice) else return (before, none)
-  if is_other and not before.fits_instruction(spoken) { return (before, none) }
-  is_call_sign = is_beside_other and not number.neighbor.has_group
-  is_cut = (not follows_other and mentions.may_be_cut(number, before.resolve(spoken)))
-    or (not is_call_sign and mentions.drops_megahertz(number, spoken, before))
+  is_repeat = not number.is_garbled and memory.is_repeat(number.figure())
+  if is_repeat and not before.fits_instruction(spoken) { return (before, none) }
+
+  // A neighbor's digits cut nothing off if they repeat another number, such as the call sign.
+  neighbor = number.neighbor
+  drops_first_digits = mentions.drops_first_digits(number, spoken, before)
+    and not memory.is_repeat(Figure { whole: neighbor.spoken_digits })
+  drops_megahertz = mentions.drops_megahertz(number, spoken, before)
+    and (neighbor.has_group or not memory.is_repeat(Figure { whole: neighbor.last_digits }))
   lacks_121 = mentions.is_ground_phrase(number) and before.latest_full?.mhz != 121
-  finding = exchange.read_back(if is_other or is_cut or lacks_121 { :garbled } else { spoken })
+  is_unreadable = is_repeat or drops_first_digits or drops_megahertz or lacks_121
+
+  var exchange = before
+  finding = exchange.read_back(if is_unreadable { :garbled } else { spoken })
   (exchange, finding)
 }

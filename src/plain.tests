@@ -198,9 +198,9 @@ fn has_only_known_words(speech: [u8]) -> Bool {
 }
 
 fn Transcript.hear_controller(edit self, number: Number, is_correction: Bool) -> Finding? {
-  // A correction stands alone, and sounds like the readback that it asks for.
+  // The instruction may be said again in short, as in "negative, seven two five".
   if number.lead is :nothing and mentions.as_frequency(number, :pilot) is some(:shortened(short)) {
-    is_cut = mentions.may_be_cut(number, @exchange.instructed)
+    is_cut = mentions.drops_first_digits(number, :shortened(short), @exchange)
       or mentions.drops_megahertz(number, :shortened(short), @exchange)
     if is_cut and @exchange.fits_instruction(:shortened(short)) {
       return @exchange.instruct(:garbled)
@@ -225,7 +225,7 @@ fn Transcript.hear_pilot(edit self, number: Number, is_ground: Bool) -> Finding?
   spoken = try mentions.as_frequency(number, voice)
   if number.is_garbled or not @is_repeat(number.figure()) {
     // Digits before a pause are taken for a call sign if the controller said them too.
-    is_cut = mentions.may_be_cut(number, @exchange.resolve(spoken))
+    is_cut = mentions.drops_first_digits(number, spoken, @exchange)
       and not @is_repeat(Figure { whole: number.neighbor.spoken_digits })
     is_call_sign =
       not number.neighbor.has_group and @is_repeat(Figure { whole: number.neighbor.last_digits })

@@ -3,7 +3,7 @@
 // It goes from one suspect to the next, and looks at the lines between only as far as it has to.
 import masks
 import ./channels { Channel }
-import ./exchange { Event, Exchange, Finding, Standing }
+import ./exchange { Event, Exchange, Finding, Spoken, Standing }
 import ./lines
 import ./mentions { Voice }
 import ./model { Heard, Memory }
@@ -222,7 +222,7 @@ inline fn Transcript.read_line(
       finding = if speaker.is_controller {
         hear_controller(edit @exchange, number)
       } else {
-        @hear_pilot(number, said)
+        @hear_pilot(number, said, proof_only(heard.memory))
       }
 
       if finding is some(:instruction(channel)) {
@@ -447,9 +447,10 @@ fn Transcript.any_speaker(self, said: [Token], line_start: Size) -> Speaker {
 fn hear_controller(edit exchange: Exchange, number: Number) -> Finding? {
   claim (exchange, result) == model.hear_controller(old exchange, number)
 
-  // A correction stands alone, and sounds like the readback that it asks for.
+  // A controller may say the instruction again in short, as a pilot would: "negative, seven two
+  // five".
   if number.lead is :nothing and mentions.as_frequency(number, :pilot) is some(:shortened(short)) {
-    is_cut = mentions.may_be_cut(number, exchange.instructed)
+    is_cut = mentions.drops_first_digits(number, :shortened(short), exchange)
       or mentions.drops_megahertz(number, :shortened(short), exchange)
     if is_cut and exchange.fits_instruction(:shortened(short)) {
       return exchange.instruct(:garbled)
@@ -480,33 +481,50 @@ inline fn Transcript.follow_corrected(
   if channel is none and mentions.is_only_a_correction(number) { corrected = number.figure() }
 }
 
-fn Transcript.hear_pilot(edit self, number: Number, said: [Token]) -> Finding? {
-  proved require tokens.are_tokens(said), @can_read_others(said)
-  spec is_other = not number.is_garbled and (old self).has_other(said, number.figure())
-  spec follows_other = (old self).has_other(said, Figure { whole: number.neighbor.spoken_digits })
-  spec is_beside_other = (old self).has_other(said, Figure { whole: number.neighbor.last_digits })
-  claim (@exchange, result)
-    == model.hear_pilot(old @exchange, number, is_other, follows_other, is_beside_other)
+fn Transcript.hear_pilot(
+  edit self,
+  number: Number,
+  said: [Token],
+  memory: ProofOnly<Memory>,
+) -> Finding? {
+  proved require tokens.are_tokens(said), @is_hearing(said, memory, [], false)
+  claim (@exchange, result) == model.hear_pilot(memory, number)
   claim @can_read_others(said) and has_same_others(self, old self, said)
 
   voice: Voice = if @exchange.awaits_readback { :pilot_reading_back } else { :pilot }
   spoken = try mentions.as_frequency(number, voice)
-  may_be_cut = number.neighbor.spoken_digits.count > 0
-    and mentions.may_be_cut(number, @exchange.resolve(spoken))
-  drops_megahertz = mentions.drops_megahertz(number, spoken, @exchange)
-  if number.is_bare() or may_be_cut or drops_megahertz { @read_other_numbers(said) }
-  if number.is_garbled or not @other_numbers.has(number.figure()) {
-    // Digits before a pause are taken for a call sign if the controller said them too.
-    neighbor = number.neighbor
-    is_cut = (may_be_cut
-        and not @other_numbers.has(Figure { whole: number.neighbor.spoken_digits }))
-      or (drops_megahertz
-        and (neighbor.has_group or not @other_numbers.has(Figure { whole: neighbor.last_digits })))
-    is_unreadable = is_cut or mentions.lacks_ground_mhz(number, spoken, @exchange)
-    return @exchange.read_back(if is_unreadable { :garbled } else { spoken })
+
+  // A repeat of a call sign or a heading isn't a readback. If it also fits the instruction, there's
+  // no telling which was meant.
+  if not number.is_garbled and @is_repeat(number.figure(), said) {
+    return if @exchange.fits_instruction(spoken) { @exchange.read_back(:garbled) } else { none }
   }
 
-  // The pilot repeated one of the other numbers. If that also fits the instruction, there's no
-  // telling which was meant.
-  if @exchange.fits_instruction(spoken) { @exchange.read_back(:garbled) } else { none }
+  is_unreadable =
+    @is_cut_off(number, spoken, said) or mentions.lacks_ground_mhz(number, spoken, @exchange)
+  @exchange.read_back(if is_unreadable { :garbled } else { spoken })
+}
+
+// Whether a pause may have cut the start off a pilot's frequency. Digits before the pause are taken
+// for a call sign instead, if they repeat one of the other numbers.
+inline fn Transcript.is_cut_off(edit self, number: Number, spoken: Spoken, said: [Token]) -> Bool {
+  neighbor = number.neighbor
+  if mentions.drops_first_digits(number, spoken, @exchange) {
+    is_call_sign = @is_repeat(Figure { whole: neighbor.spoken_digits }, said)
+    if not is_call_sign { return true }
+  }
+
+  if mentions.drops_megahertz(number, spoken, @exchange) {
+    is_call_sign =
+      not neighbor.has_group and @is_repeat(Figure { whole: neighbor.last_digits }, said)
+    if not is_call_sign { return true }
+  }
+
+  false
+}
+
+fn Transcript.is_repeat(edit self, figure: Figure, said: [Token]) -> Bool {
+  // No number with a point is ever left unread.
+  if figure.fraction is none { @read_other_numbers(said) }
+  @other_numbers.has(figure)
 }

@@ -269,13 +269,7 @@ proof fn hears_number(
     == if is_controller {
       model.hear_controller(before.exchange, number)
     } else {
-      model.hear_pilot(
-        before.exchange,
-        number,
-        not number.is_garbled and before.has_other(said, number.figure()),
-        before.has_other(said, Figure { whole: number.neighbor.spoken_digits }),
-        before.has_other(said, Figure { whole: number.neighbor.last_digits }),
-      )
+      model.hear_pilot(heard.memory, number)
     }
 
   require every other: Figure {
