@@ -1,7 +1,6 @@
 // Follows a transcript's speakers and exchanges, and finds its instructions and readbacks.
 //
 // It goes from one suspect to the next, and looks at the lines between only as far as it has to.
-import masks
 import ./channels { Channel }
 import ./exchange { Event, Exchange, Finding, Spoken, Standing }
 import ./lines
@@ -9,6 +8,7 @@ import ./mentions { Voice }
 import ./model { Heard, Memory }
 import ./numbers { Figure, Number }
 import ./rows { Row }
+import ./speakers { Speaker, is_speaker, line_at, speech_of }
 import ./suspects { Cursor, Suspect }
 import ./tokens { Token }
 
@@ -146,7 +146,7 @@ inline fn Transcript.begin_line(
   claim @is_at_speech(said, suspect.line_start, result) and @memory == old @memory
 
   proof keeps_exchange(self, said, max(done, suspect.exchange_start), suspect.line_start)
-  speaker = @speaker(said, suspect.line_start)
+  speaker = speakers.of_line(said, suspect.line_start, @exchange.awaits_readback)
   if @gives_other_number(said, speaker, suspect.at) {
     @replace_other_numbers(speaker.speech_start)
   } else {
@@ -295,7 +295,7 @@ inline fn Transcript.pass_lines(
     start = if said[..start - 1].find_last(tokens.line_end) is some(end) { end + 1 } else { 0 }
     prove start == lines.line_start(said, next - 1) and from <= start
     proof keeps_exchange(self, said, from, start)
-    speaker = @speaker(said, start)
+    speaker = speakers.of_line(said, start, @exchange.awaits_readback)
     proof passes_speech(@memory, said, start, next, speaker)
     if @gives_other_number(said, speaker, next - 1) {
       return @replace_other_numbers(speaker.speech_start)
@@ -380,68 +380,6 @@ fn Transcript.read_other_numbers(edit self, said: [Token]) {
       @add_other(other)
     }
   }
-}
-
-data Speaker { is_controller: Bool, speech_start: Size }
-
-// Most labels are short, and are read with no loop, whose end would be hard to predict.
-inline fn Transcript.speaker(self, said: [Token], line_start: Size) -> Speaker {
-  proved require lines.are_lines(said),
-    lines.is_line_start(said, line_start),
-    line_start < said.size
-  claim is_speaker(result, said, line_start, @exchange.awaits_readback)
-
-  if said.slice(line_start, line_start + 16) is some(first) and is_word(first[0]) {
-    ends = masks.bitmask_x16(k => (first[k] == tokens.colon) | (first[k] == tokens.line_end))
-    size = ends.trailing_zeros()
-    if size < 16 and first[size] == tokens.colon {
-      stations = masks.bitmask_x16(k => tokens.is_station(first[k]))
-      links = masks.bitmask_x16(k => first[k] == tokens.link)
-      is_controller = stations.trailing_zeros() < min(size, links.trailing_zeros())
-      proof finds_label(
-        said,
-        line_start,
-        line_start + size,
-        is_controller,
-        @exchange.awaits_readback,
-      )
-      return Speaker { is_controller, speech_start: line_start + size + 1 }
-    }
-  }
-
-  @any_speaker(said, line_start)
-}
-
-fn is_word(token: Token) -> Bool { tokens.is_known_word(token) | (token == tokens.unknown_word) }
-
-// A label ends with a colon. A time may come before it, so one doesn't count before the first word.
-// What follows a word such as "to" isn't the speaker, as in "PILOT (to tower):".
-fn Transcript.any_speaker(self, said: [Token], line_start: Size) -> Speaker {
-  proved require lines.are_lines(said),
-    lines.is_line_start(said, line_start),
-    line_start < said.size
-  claim is_speaker(result, said, line_start, @exchange.awaits_readback)
-
-  var has_word = false, has_link = false, is_controller = false, has_handoff = false
-  var at = line_start
-  while said[at] != tokens.line_end {
-    invariant has_word == any i in line_start..at { is_word(said[i]) }
-    invariant has_handoff == any i in line_start..at { said[i] == tokens.handoff }
-
-    token = said[at]
-    if token == tokens.colon and has_word {
-      proof finds_label(said, line_start, at, is_controller, @exchange.awaits_readback)
-      return Speaker { is_controller, speech_start: at + 1 }
-    }
-
-    has_word |= is_word(token)
-    has_link |= token == tokens.link
-    is_controller |= tokens.is_station(token) and not has_link
-    has_handoff |= token == tokens.handoff
-    at += 1
-  }
-
-  Speaker { is_controller: has_handoff and not @exchange.awaits_readback, speech_start: line_start }
 }
 
 fn hear_controller(edit exchange: Exchange, number: Number) -> Finding? {

@@ -79,25 +79,6 @@ spec fn Transcript.has_read(self, said: [Token], end: Int) -> Bool {
   @is_hearing(said, model.read_up_to(@memory, said, end).memory, [], false)
 }
 
-spec fn line_at(said: [Token], start: Int) -> [Token] {
-  require 0 <= start <= said.size
-
-  said[start..lines.end_of_line(said, start)]
-}
-
-spec fn is_speaker(speaker: Speaker, said: [Token], start: Int, awaits_readback: Bool) -> Bool {
-  if not (0 <= start < said.size) { return false }
-  expected = model.speaker_of(line_at(said, start), awaits_readback)
-  speaker.is_controller == expected.is_controller
-    and speaker.speech_start == start + expected.label_size
-    and numbers.is_speech_start(said, speaker.speech_start)
-    and speaker.speech_start <= lines.end_of_line(said, start)
-}
-
-spec fn speech_of(speaker: Speaker, said: [Token]) -> [Number] {
-  numbers.numbers_of(said, speaker.speech_start, speaker.is_controller)
-}
-
 spec fn Transcript.is_at_speech(self, said: [Token], start: Int, speaker: Speaker) -> Bool {
   before = model.read_up_to(@memory, said, start).memory
   is_speaker(speaker, said, start, before.exchange.awaits_readback)
@@ -107,32 +88,6 @@ spec fn Transcript.is_at_speech(self, said: [Token], start: Int, speaker: Speake
       speech_of(speaker, said),
       speaker.is_controller,
     )
-}
-
-spec fn has_no_label(said: [Token], start: Int, end: Int) -> Bool {
-  0 <= start and end <= said.size and every at in start..end {
-    said[at] != tokens.colon or every i in start..at { not is_word(said[i]) }
-  }
-}
-
-proof fn finds_label(
-  said: [Token],
-  start: Int,
-  colon: Int,
-  is_controller: Bool,
-  awaits_readback: Bool,
-) {
-  require lines.are_lines(said),
-    0 <= start <= colon < said.size <= Size.max_items(),
-    said[colon] == tokens.colon
-  require colon <= lines.end_of_line(said, start),
-    has_no_label(said, start, colon),
-    any at in start..colon { is_word(said[at]) }
-  require is_controller == model.names_controller(said, start, colon)
-  claim is_speaker(Speaker { is_controller, speech_start: colon + 1 }, said, start, awaits_readback)
-
-  line = line_at(said, start)
-  find_at(range_list(0, line.size), at => model.may_end_label(line, at), colon - start)
 }
 
 proof fn starts_reading(transcript: Transcript, said: [Token]) {
