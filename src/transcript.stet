@@ -7,6 +7,7 @@ import ./lines
 import ./mentions { Voice }
 import ./model { Heard, Memory }
 import ./numbers { Figure, Number }
+import ./other_numbers { OtherNumbers, has_unheard, is_repeat_of }
 import ./rows { Row }
 import ./speakers { Speaker, is_speaker, line_at, speech_of }
 import ./suspects { Cursor, Suspect }
@@ -16,12 +17,7 @@ part proofs/transcript
 
 pub type Transcript {
   exchange: Exchange = Exchange.new(),
-  // The call sign, heading and so on in the controller's latest line that had any, in each way that
-  // a pilot may repeat them with nothing to say what they are.
-  other_numbers: Set<Figure> = Set(),
-  // Where that line's speech starts, if some of its numbers were passed over and aren't in the set
-  // yet. They're seldom needed. This is always none between calls of `read`.
-  unread_speech: Size? = none,
+  others: OtherNumbers = OtherNumbers.new(),
   // What the model remembered after the latest call of `read`.
   pub readonly memory: ProofOnly<Memory> = proof_only(model.no_memory()),
 }
@@ -37,9 +33,9 @@ pub fn Transcript.has_finding(self) -> Bool { @exchange.has_finding }
 
 // Whether it remembers just what the model does.
 pub spec fn Transcript.is_between_reads(self) -> Bool {
-  @unread_speech is none
+  @others.are_all_read()
     and @exchange == @memory.exchange
-    and every other: Figure { @other_numbers.has(other) == @memory.is_repeat(other) }
+    and every other: Figure { @others.has_read(other) == @memory.is_repeat(other) }
 }
 
 // The findings of some whole lines.
@@ -105,7 +101,7 @@ pub simd fn Transcript.read(edit self, said: [Token], keeps_events: Bool = false
 
   @pass_lines(said, next_line, suspect, proof_only(done))
   spec unread = self
-  @read_other_numbers(said)
+  @others.read_rest(said)
   proof ends_reading(unread, self, said)
   @memory = proof_only(model.read(@memory, said).memory)
   Batch { found, events, line_count: suspect.line }
@@ -148,7 +144,7 @@ inline fn Transcript.begin_line(
   proof keeps_exchange(self, said, max(done, suspect.exchange_start), suspect.line_start)
   speaker = speakers.of_line(said, suspect.line_start, @exchange.awaits_readback)
   if @gives_other_number(said, speaker, suspect.at) {
-    @replace_other_numbers(speaker.speech_start)
+    @others.replace(speaker.speech_start)
   } else {
     @pass_lines(said, first_line, suspect, done)
     proof if speaker.is_controller { unheard_is_other(@exchange, speech_of(speaker, said)) }
@@ -228,7 +224,7 @@ inline fn Transcript.read_line(
       if finding is some(:instruction(channel)) {
         @follow_corrected(edit corrected, number, channel)
       } else if speaker.is_controller and number.known_figure() is some(other) {
-        @add_other(other)
+        @others.add(other)
       }
 
       proof hears_number(before, self, said, heard, number, rest, is_controller, finding)
@@ -297,9 +293,7 @@ inline fn Transcript.pass_lines(
     proof keeps_exchange(self, said, from, start)
     speaker = speakers.of_line(said, start, @exchange.awaits_readback)
     proof passes_speech(@memory, said, start, next, speaker)
-    if @gives_other_number(said, speaker, next - 1) {
-      return @replace_other_numbers(speaker.speech_start)
-    }
+    if @gives_other_number(said, speaker, next - 1) { return @others.replace(speaker.speech_start) }
   }
 
   proof lines.counts_lines(said, done, start)
@@ -310,8 +304,7 @@ fn Transcript.end_exchange(edit self) {
   claim @exchange.latest_full is none and @exchange.instructed is none
 
   @exchange = Exchange.new()
-  @other_numbers.clear()
-  @unread_speech = none
+  @others.clear()
 }
 
 // Whether the line that's next is a controller's, and has a number that will get no row. Its
@@ -336,49 +329,6 @@ inline fn Transcript.gives_other_number(
 
     number = reader.next(said) else return false
     if hear_controller(edit trial, number) is none and not number.is_only_a_point() { return true }
-  }
-}
-
-fn Transcript.replace_other_numbers(edit self, speech_start: Size) {
-  @other_numbers.clear()
-  @unread_speech = speech_start
-}
-
-fn Transcript.add_other(edit self, other: Figure) {
-  claim self == Transcript { ..old self, other_numbers: @other_numbers }
-  claim every figure: Figure {
-    @other_numbers.has(figure) == ((old @other_numbers).has(figure) or figure.repeats(other))
-  }
-
-  @other_numbers.add(other)
-  if other.fraction is not none { return }
-  for count in 2..other.whole.count {
-    @other_numbers.add(Figure { whole: other.whole.last(count) })
-  }
-}
-
-// Adds the numbers that were passed over in the controller's line to the others.
-fn Transcript.read_other_numbers(edit self, said: [Token]) {
-  proved require tokens.are_tokens(said), @can_read_others(said)
-  claim @unread_speech is none
-    and @exchange == old @exchange
-    and has_same_others(self, old self, said)
-
-  var reader = numbers.Reader.new(@unread_speech.take() else return, is_controller: true)
-  loop {
-    invariant every other: Figure {
-      (@other_numbers.has(other) or has_unheard(reader.rest(said), other))
-        == (old self).has_other(said, other)
-    }
-
-    number = reader.next(said) else return
-    if number.fraction is none
-        and number.correction is :absent
-        and number.lead is :other | :measure
-        and mentions.as_frequency(number, :controller) is none
-        and number.known_figure() is some(other) {
-      @add_other(other)
-    }
   }
 }
 
@@ -415,7 +365,7 @@ inline fn Transcript.follow_corrected(
   number: Number,
   channel: Channel?,
 ) {
-  if corrected.take() is some(other) { @add_other(other) }
+  if corrected.take() is some(other) { @others.add(other) }
   if channel is none and mentions.is_only_a_correction(number) { corrected = number.figure() }
 }
 
@@ -427,14 +377,14 @@ fn Transcript.hear_pilot(
 ) -> Finding? {
   proved require tokens.are_tokens(said), @is_hearing(said, memory, [], false)
   claim (@exchange, result) == model.hear_pilot(memory, number)
-  claim @can_read_others(said) and has_same_others(self, old self, said)
+  claim @others.are_in(said) and @others.are_same(old @others, said)
 
   voice: Voice = if @exchange.awaits_readback { :pilot_reading_back } else { :pilot }
   spoken = try mentions.as_frequency(number, voice)
 
   // A repeat of a call sign or a heading isn't a readback. If it also fits the instruction, there's
   // no telling which was meant.
-  if not number.is_garbled and @is_repeat(number.figure(), said) {
+  if not number.is_garbled and @others.is_repeat(said, number.figure()) {
     return if @exchange.fits_instruction(spoken) { @exchange.read_back(:garbled) } else { none }
   }
 
@@ -448,21 +398,15 @@ fn Transcript.hear_pilot(
 inline fn Transcript.is_cut_off(edit self, number: Number, spoken: Spoken, said: [Token]) -> Bool {
   neighbor = number.neighbor
   if mentions.drops_first_digits(number, spoken, @exchange) {
-    is_call_sign = @is_repeat(Figure { whole: neighbor.spoken_digits }, said)
+    is_call_sign = @others.is_repeat(said, Figure { whole: neighbor.spoken_digits })
     if not is_call_sign { return true }
   }
 
   if mentions.drops_megahertz(number, spoken, @exchange) {
     is_call_sign =
-      not neighbor.has_group and @is_repeat(Figure { whole: neighbor.last_digits }, said)
+      not neighbor.has_group and @others.is_repeat(said, Figure { whole: neighbor.last_digits })
     if not is_call_sign { return true }
   }
 
   false
-}
-
-fn Transcript.is_repeat(edit self, figure: Figure, said: [Token]) -> Bool {
-  // No number with a point is ever left unread.
-  if figure.fraction is none { @read_other_numbers(said) }
-  @other_numbers.has(figure)
 }

@@ -18,47 +18,14 @@ spec fn is_quiet(said: [Token], from: Int, to: Suspect) -> Bool {
     and suspects.has_no_suspect(said, from, to.at)
 }
 
-spec fn Transcript.can_read_others(self, said: [Token]) -> Bool {
-  if @unread_speech is some(from) { numbers.is_speech_start(said, from) }
-}
-
-// Whether this would be among the other numbers, once they'd all been read.
-spec fn Transcript.has_other(self, said: [Token], other: Figure) -> Bool {
-  @other_numbers.has(other)
-    or (@unread_speech is some(from) and has_unheard(numbers.numbers_of(said, from, true), other))
-}
-
-spec fn has_unheard(spoken: [Number], other: Figure) -> Bool {
-  opaque
-
-  any number in spoken {
-    is_unheard(number) and is_repeat_of(other, number.known_figure())
-  }
-}
-
-spec fn is_repeat_of(figure: Figure, said: Figure?) -> Bool {
-  said is some(other) and figure.repeats(other)
-}
-
-spec fn is_unheard(number: Number) -> Bool {
-  number.fraction is none
-    and number.correction is :absent
-    and number.lead is :other | :measure
-    and mentions.as_frequency(number, :controller) is none
-}
-
 // A number that's passed over gets no row.
 proof fn unheard_is_other(exchange: Exchange, spoken: [Number]) {
   require not model.has_other_number(exchange, spoken)
   decreases spoken.size
-  claim every number in spoken { not is_unheard(number) }
+  claim every number in spoken { not other_numbers.is_unheard(number) }
 
   if spoken.is_empty() { return }
   unheard_is_other(model.hear_controller(exchange, spoken[0]).0, spoken[1..])
-}
-
-spec fn has_same_others(a: Transcript, b: Transcript, said: [Token]) -> Bool {
-  every other: Figure { a.has_other(said, other) == b.has_other(said, other) }
 }
 
 // Whether it agrees with the model partway through a line, of which `rest` is still to be heard.
@@ -69,8 +36,8 @@ spec fn Transcript.is_hearing(
   rest: [Number],
   is_controller: Bool,
 ) -> Bool {
-  @can_read_others(said) and @exchange == memory.exchange and every other: Figure {
-    @has_other(said, other)
+  @others.are_in(said) and @exchange == memory.exchange and every other: Figure {
+    @others.has(said, other)
       == (memory.is_repeat(other) or (is_controller and has_unheard(rest, other)))
   }
 }
@@ -101,11 +68,11 @@ proof fn ends_reading(before: Transcript, after: Transcript, said: [Token]) {
 
   require lines.are_lines(said),
     before.has_read(said, said.size),
-    has_same_others(after, before, said),
-    after.unread_speech is none
+    after.others.are_same(before.others, said),
+    after.others.are_all_read()
 
   claim every other: Figure {
-    after.other_numbers.has(other) == reading.memory.is_repeat(other)
+    after.others.has_read(other) == reading.memory.is_repeat(other)
   }
 
   claim reading.line_count == lines.count_before(said, said.size)
@@ -219,7 +186,7 @@ proof fn hears_number(
   spec next = model.hear(heard, number, is_controller)
 
   require before.is_hearing(said, heard.memory, [number] + rest, is_controller),
-    after.can_read_others(said)
+    after.others.are_in(said)
   require (after.exchange, finding)
     == if is_controller {
       model.hear_controller(before.exchange, number)
@@ -228,8 +195,8 @@ proof fn hears_number(
     }
 
   require every other: Figure {
-    after.has_other(said, other)
-      == (before.has_other(said, other)
+    after.others.has(said, other)
+      == (before.others.has(said, other)
         or (is_controller and finding is none and is_repeat_of(other, number.known_figure()))
         or (finding is some(:instruction(_)) and is_repeat_of(other, heard.corrected)))
   }
