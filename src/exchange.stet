@@ -136,17 +136,3 @@ pub fn Exchange.resolve(self, spoken: Spoken) -> Channel? {
     :garbled => none
   }
 }
-
-// The channels that a controller has given so far in one line.
-pub data Standing {
-  latest: Channel? = none,  // This is none once "correction" has been said.
-  has_rival: Bool = false,  // A different channel came before the last, with no correction between.
-}
-
-pub fn Standing.add(edit self, follows_correction: Bool, finding: Finding?) {
-  if follows_correction { @latest = none }
-  if finding is some(:instruction(some(channel))) {
-    @has_rival = @latest is some(earlier) and (@has_rival or earlier != channel)
-    @latest = channel
-  }
-}

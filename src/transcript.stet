@@ -1,13 +1,12 @@
 // Follows a transcript's speakers and exchanges, and finds its instructions and readbacks.
 //
 // It goes from one suspect to the next, and looks at the lines between only as far as it has to.
-import ./channels { Channel }
-import ./exchange { Event, Exchange, Finding, Spoken, Standing }
+import ./exchange { Event, Exchange, Finding }
+import ./hearing { Speech }
 import ./lines
-import ./mentions { Voice }
 import ./model { Heard, Memory }
 import ./numbers { Figure, Number }
-import ./other_numbers { OtherNumbers, has_unheard, is_repeat_of }
+import ./other_numbers { OtherNumbers, has_unheard }
 import ./rows { Row }
 import ./speakers { Speaker, is_speaker, line_at, speech_of }
 import ./suspects { Cursor, Suspect }
@@ -143,7 +142,7 @@ inline fn Transcript.begin_line(
 
   proof keeps_exchange(self, said, max(done, suspect.exchange_start), suspect.line_start)
   speaker = speakers.of_line(said, suspect.line_start, @exchange.awaits_readback)
-  if @gives_other_number(said, speaker, suspect.at) {
+  if hearing.gives_other_number(@exchange, said, speaker, suspect.at) {
     @others.replace(speaker.speech_start)
   } else {
     @pass_lines(said, first_line, suspect, done)
@@ -180,8 +179,7 @@ inline fn Transcript.read_line(
   line = suspect.line
   (rows_before, is_first_line) = (found.size, not @exchange.has_finding)
   var reader = numbers.Reader.new(speaker.speech_start, speaker.is_controller)
-  var standing = Standing {}
-  var corrected: Figure? = none
+  var speech = Speech.new(speaker.is_controller)
   spec is_controller = speaker.is_controller
   spec var heard = model.before_speech(earlier.memory, reader.rest(said), is_controller)
   spec whole = model.hear_all(heard, reader.rest(said), is_controller)
@@ -200,7 +198,7 @@ inline fn Transcript.read_line(
     invariant @is_hearing(said, heard.memory, reader.rest(said), is_controller)
       and @memory == old @memory
     invariant model.hear_all(heard, reader.rest(said), is_controller) == whole
-    invariant is_standing(standing, heard) and corrected == heard.corrected
+    invariant speech.agrees_with(heard) and speech.is_controller == is_controller
     invariant unpacked(found) == unpacked(old found) + model.on_line(heard.findings, line)
     invariant has_events_so_far(events, earlier, heard, line, is_controller)
 
@@ -213,25 +211,11 @@ inline fn Transcript.read_line(
       spec unskipped = heard
       spec heard = after_skipping(heard, all, [number] + rest, is_controller)
       proof skips_no_event(events, earlier, unskipped, heard, line, is_controller)
-      spec before = self
       opens_exchange = not @exchange.has_finding
-      finding = if speaker.is_controller {
-        hear_controller(edit @exchange, number)
-      } else {
-        @hear_pilot(number, said, proof_only(heard.memory))
-      }
-
-      if finding is some(:instruction(channel)) {
-        @follow_corrected(edit corrected, number, channel)
-      } else if speaker.is_controller and number.known_figure() is some(other) {
-        @others.add(other)
-      }
-
-      proof hears_number(before, self, said, heard, number, rest, is_controller, finding)
-      proof keeps_standing(standing, heard, number, is_controller, finding)
+      finding =
+        speech.hear(edit @exchange, edit @others, said, number, proof_only(heard), proof_only(rest))
       spec (unheard, kept_before) = (heard, events)
       spec heard = model.hear(heard, number, is_controller)
-      standing.add(number.correction is not :absent, finding)
       if finding is some(known) {
         found.push(Row.of(line, known))
         if edit events is some(kept) and not speaker.is_controller {
@@ -252,9 +236,7 @@ inline fn Transcript.read_line(
 
   proof skips_no_event(events, earlier, heard, whole, line, is_controller)
   spec kept_before = events
-
-  // The words don't say which of two channels the pilot has to read back.
-  if standing.has_rival { _ = @exchange.instruct(:garbled) }
+  speech.end(edit @exchange, proof_only(whole))
   if edit events is some(kept) and speaker.is_controller and found.size > rows_before {
     given: Finding = :instruction(@exchange.instructed)
     kept.push(Event { line: u32(line), opens_exchange: is_first_line, finding: given })
@@ -293,7 +275,9 @@ inline fn Transcript.pass_lines(
     proof keeps_exchange(self, said, from, start)
     speaker = speakers.of_line(said, start, @exchange.awaits_readback)
     proof passes_speech(@memory, said, start, next, speaker)
-    if @gives_other_number(said, speaker, next - 1) { return @others.replace(speaker.speech_start) }
+    if hearing.gives_other_number(@exchange, said, speaker, next - 1) {
+      return @others.replace(speaker.speech_start)
+    }
   }
 
   proof lines.counts_lines(said, done, start)
@@ -305,108 +289,4 @@ fn Transcript.end_exchange(edit self) {
 
   @exchange = Exchange.new()
   @others.clear()
-}
-
-// Whether the line that's next is a controller's, and has a number that will get no row. Its
-// first suspect, or else its end, is at `quiet_end`.
-inline fn Transcript.gives_other_number(
-  self,
-  said: [Token],
-  speaker: Speaker,
-  quiet_end: Size,
-) -> Bool {
-  proved require tokens.are_tokens(said), numbers.is_speech_start(said, speaker.speech_start)
-  proved require suspects.has_no_suspect(said, speaker.speech_start, quiet_end),
-    numbers.has_no_line_end(said, speaker.speech_start, quiet_end)
-  spec expected = model.has_other_number(@exchange, speech_of(speaker, said))
-  claim result == (speaker.is_controller and expected)
-
-  if not speaker.is_controller { return false }
-  if numbers.opens_with_passed_over(said, speaker.speech_start, quiet_end) { return true }
-  var reader = numbers.Reader.new(speaker.speech_start, speaker.is_controller), trial = @exchange
-  loop {
-    invariant reader.is_in(said) and model.has_other_number(trial, reader.rest(said)) == expected
-
-    number = reader.next(said) else return false
-    if hear_controller(edit trial, number) is none and not number.is_only_a_point() { return true }
-  }
-}
-
-fn hear_controller(edit exchange: Exchange, number: Number) -> Finding? {
-  claim (exchange, result) == model.hear_controller(old exchange, number)
-
-  // A controller may say the instruction again in short, as a pilot would: "negative, seven two
-  // five".
-  if number.lead is :nothing and mentions.as_frequency(number, :pilot) is some(:shortened(short)) {
-    is_cut = mentions.drops_first_digits(number, :shortened(short), exchange)
-      or mentions.drops_megahertz(number, :shortened(short), exchange)
-    if is_cut and exchange.fits_instruction(:shortened(short)) {
-      return exchange.instruct(:garbled)
-    }
-
-    if exchange.repeat_instruction(short) is some(finding) { return finding }
-  }
-
-  if mentions.as_frequency(number, :controller) is some(spoken) { return exchange.instruct(spoken) }
-
-  // This may take the channel back, or it may correct a heading, say.
-  if number.correction is :just_before and not number.has_unit and exchange.instructed is not none {
-    return exchange.instruct(:garbled)
-  }
-
-  none
-}
-
-// `corrected` is the line's latest instruction, if only "correction" made it one. Once another
-// instruction follows, it counts as a heading or the like, which a pilot may repeat.
-inline fn Transcript.follow_corrected(
-  edit self,
-  edit corrected: Figure?,
-  number: Number,
-  channel: Channel?,
-) {
-  if corrected.take() is some(other) { @others.add(other) }
-  if channel is none and mentions.is_only_a_correction(number) { corrected = number.figure() }
-}
-
-fn Transcript.hear_pilot(
-  edit self,
-  number: Number,
-  said: [Token],
-  memory: ProofOnly<Memory>,
-) -> Finding? {
-  proved require tokens.are_tokens(said), @is_hearing(said, memory, [], false)
-  claim (@exchange, result) == model.hear_pilot(memory, number)
-  claim @others.are_in(said) and @others.are_same(old @others, said)
-
-  voice: Voice = if @exchange.awaits_readback { :pilot_reading_back } else { :pilot }
-  spoken = try mentions.as_frequency(number, voice)
-
-  // A repeat of a call sign or a heading isn't a readback. If it also fits the instruction, there's
-  // no telling which was meant.
-  if not number.is_garbled and @others.is_repeat(said, number.figure()) {
-    return if @exchange.fits_instruction(spoken) { @exchange.read_back(:garbled) } else { none }
-  }
-
-  is_unreadable =
-    @is_cut_off(number, spoken, said) or mentions.lacks_ground_mhz(number, spoken, @exchange)
-  @exchange.read_back(if is_unreadable { :garbled } else { spoken })
-}
-
-// Whether a pause may have cut the start off a pilot's frequency. Digits before the pause are taken
-// for a call sign instead, if they repeat one of the other numbers.
-inline fn Transcript.is_cut_off(edit self, number: Number, spoken: Spoken, said: [Token]) -> Bool {
-  neighbor = number.neighbor
-  if mentions.drops_first_digits(number, spoken, @exchange) {
-    is_call_sign = @others.is_repeat(said, Figure { whole: neighbor.spoken_digits })
-    if not is_call_sign { return true }
-  }
-
-  if mentions.drops_megahertz(number, spoken, @exchange) {
-    is_call_sign =
-      not neighbor.has_group and @others.is_repeat(said, Figure { whole: neighbor.last_digits })
-    if not is_call_sign { return true }
-  }
-
-  false
 }

@@ -36,10 +36,7 @@ spec fn Transcript.is_hearing(
   rest: [Number],
   is_controller: Bool,
 ) -> Bool {
-  @others.are_in(said) and @exchange == memory.exchange and every other: Figure {
-    @others.has(said, other)
-      == (memory.is_repeat(other) or (is_controller and has_unheard(rest, other)))
-  }
+  hearing.remembers(@exchange, @others, said, memory, rest, is_controller)
 }
 
 spec fn Transcript.has_read(self, said: [Token], end: Int) -> Bool {
@@ -171,77 +168,6 @@ proof fn skips_numbers(
   claim model.hear_all(after, rest, is_controller) == model.hear_all(heard, all, is_controller)
 
   skipping_finds_nothing(heard, all, rest, is_controller)
-}
-
-proof fn hears_number(
-  before: Transcript,
-  after: Transcript,
-  said: [Token],
-  heard: Heard,
-  number: Number,
-  rest: [Number],
-  is_controller: Bool,
-  finding: Finding?,
-) {
-  spec next = model.hear(heard, number, is_controller)
-
-  require before.is_hearing(said, heard.memory, [number] + rest, is_controller),
-    after.others.are_in(said)
-  require (after.exchange, finding)
-    == if is_controller {
-      model.hear_controller(before.exchange, number)
-    } else {
-      model.hear_pilot(heard.memory, number)
-    }
-
-  require every other: Figure {
-    after.others.has(said, other)
-      == (before.others.has(said, other)
-        or (is_controller and finding is none and is_repeat_of(other, number.known_figure()))
-        or (finding is some(:instruction(_)) and is_repeat_of(other, heard.corrected)))
-  }
-
-  claim after.is_hearing(said, next.memory, rest, is_controller)
-  claim next.findings
-    == if finding is some(known) { heard.findings + [known] } else { heard.findings }
-  claim model.hear_all(next, rest, is_controller)
-    == model.hear_all(heard, [number] + rest, is_controller)
-}
-
-// Whether it says of the line so far what the model does.
-spec fn is_standing(standing: Standing, heard: Heard) -> Bool {
-  opaque
-
-  standing.has_rival == heard.leaves_two_channels()
-    and (every given in heard.given { given.corrections <= heard.corrections })
-    and if heard.given.last() is some(last) and last.corrections == heard.corrections {
-      standing.latest == last.channel
-    } else {
-      standing.latest is none
-        and every given in heard.given { given.corrections < heard.corrections }
-    }
-}
-
-proof fn keeps_standing(
-  before: Standing,
-  heard: Heard,
-  number: Number,
-  is_controller: Bool,
-  finding: Finding?,
-) {
-  spec next = model.hear(heard, number, is_controller)
-
-  require is_standing(before, heard)
-  require next.findings
-    == if finding is some(known) { heard.findings + [known] } else { heard.findings }
-
-  claim is_standing(with_finding(before, number, finding), next)
-}
-
-spec fn with_finding(before: Standing, number: Number, finding: Finding?) -> Standing {
-  var after = before
-  after.add(number.correction is not :absent, finding)
-  after
 }
 
 proof fn has_heard_all(transcript: Transcript, said: [Token], memory: Memory, is_controller: Bool) {
