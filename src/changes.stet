@@ -1,9 +1,9 @@
 // Gathers instructions and readbacks into frequency changes, and says how each one ended.
+import ./batches { unpacked_events }
 import ./change_model
 import ./channels { Channel }
 import ./exchange { Event, Finding, Verdict }
 import ./model
-import ./transcript { unpacked_events }
 
 part proofs/changes
 

@@ -1,6 +1,7 @@
 // Hears the numbers in one line's speech, and decides which are instructions or readbacks.
 import ./channels { Channel }
 import ./exchange { Exchange, Finding, Spoken }
+import ./lines
 import ./mentions { Voice }
 import ./model { Heard, Memory }
 import ./numbers { Figure, Number }
@@ -11,16 +12,29 @@ import ./tokens { Token }
 
 part proofs/hearing
 
-// What has to be kept from one number of a line to the next.
+// One line's speech, as far as it has been heard.
 pub type Speech {
-  pub readonly is_controller: Bool,
+  pub readonly reader: numbers.Reader,
   standing: Standing = Standing {},
   // The line's latest instruction, if only "correction" made it one. Once another instruction
   // follows, it counts as a heading or the like, which a pilot may repeat.
   corrected: Figure? = none,
+  pub readonly heard: ProofOnly<Heard>,  // What the model has made of it.
 }
 
-pub spec fn Speech.agrees_with(self, heard: Heard) -> Bool {
+// What the model makes of all of it.
+pub spec fn Speech.whole(self, said: [Token]) -> Heard {
+  model.hear_all(@heard, @reader.rest(said), @reader.is_controller)
+}
+
+// Whether it has been heard so far as the model does.
+pub spec fn Speech.is_heard(self, exchange: Exchange, others: OtherNumbers, said: [Token]) -> Bool {
+  @reader.is_in(said)
+    and @agrees_with(@heard)
+    and remembers(exchange, others, said, @heard.memory, @reader.rest(said), @reader.is_controller)
+}
+
+spec fn Speech.agrees_with(self, heard: Heard) -> Bool {
   is_standing(@standing, heard) and @corrected == heard.corrected
 }
 
@@ -40,27 +54,67 @@ pub spec fn remembers(
   }
 }
 
-pub fn Speech.new(is_controller: Bool) -> Speech { Speech { is_controller } }
+pub inline fn Speech.new(
+  speaker: Speaker,
+  memory: ProofOnly<Memory>,
+  said: ProofOnly<[Token]>,
+) -> Speech {
+  spec heard = model.before_speech(memory, speech_of(speaker, said), speaker.is_controller)
+  claim result.heard == heard and result.agrees_with(heard)
+  claim result.reader == numbers.Reader.new(speaker.speech_start, speaker.is_controller)
 
-// Hears the line's next number. `heard` is what the model has made of those before it.
-pub inline fn Speech.hear(
+  reader = numbers.Reader.new(speaker.speech_start, speaker.is_controller)
+  Speech { reader, heard: proof_only(heard) }
+}
+
+// Hears the number that the next suspect is part of, and passes over any before it.
+pub inline fn Speech.hear_at(
+  edit self,
+  edit exchange: Exchange,
+  edit others: OtherNumbers,
+  said: [Token],
+  suspect: Size,
+) -> Finding? {
+  proved require tokens.are_tokens(said), @is_heard(exchange, others, said)
+  proved require @reader.at <= suspect < said.size, tokens.is_in_number(said[suspect])
+  proved require numbers.has_no_line_end(said, @reader.at, suspect),
+    suspects.has_no_suspect(said, @reader.at, suspect)
+  claim @reader.at > suspect and numbers.has_no_line_end(said, suspect, @reader.at)
+  claim @is_heard(exchange, others, said) and @whole(said) == (old self).whole(said)
+  claim @heard.findings == with_finding((old @heard).findings, result)
+
+  spec (all, is_controller) = (@reader.rest(said), @reader.is_controller)
+  number = @reader.number_at(said, suspect)
+  spec rest = @reader.rest(said)
+  proof skipping_finds_nothing(@heard, all, [number] + rest, is_controller)
+  @heard = proof_only(after_skipping(@heard, all, [number] + rest, is_controller))
+  @hear(edit exchange, edit others, said, number)
+}
+
+inline fn Speech.hear(
   edit self,
   edit exchange: Exchange,
   edit others: OtherNumbers,
   said: [Token],
   number: Number,
-  heard: ProofOnly<Heard>,
-  rest: ProofOnly<[Number]>,
 ) -> Finding? {
-  spec next = model.hear(heard, number, old @is_controller)
-  proved require tokens.are_tokens(said), @agrees_with(heard)
-  proved require remembers(exchange, others, said, heard.memory, [number] + rest, @is_controller)
-  claim @is_controller == old @is_controller and @agrees_with(next)
-  claim remembers(exchange, others, said, next.memory, rest, @is_controller)
-  claim next.findings
-    == if result is some(known) { heard.findings + [known] } else { heard.findings }
+  spec heard = old @heard
+  spec rest = (old @reader).rest(said)
+  proved require tokens.are_tokens(said), @reader.is_in(said), @agrees_with(heard)
+  proved require remembers(
+    exchange,
+    others,
+    said,
+    heard.memory,
+    [number] + rest,
+    @reader.is_controller,
+  )
+  claim @reader == old @reader and @heard == model.hear(heard, number, @reader.is_controller)
+  claim @is_heard(exchange, others, said)
+    and @heard.findings == with_finding(heard.findings, result)
 
-  finding = if @is_controller {
+  is_controller = @reader.is_controller
+  finding = if is_controller {
     hear_controller(edit exchange, number)
   } else {
     hear_pilot(edit exchange, edit others, said, number, proof_only(heard.memory))
@@ -69,7 +123,7 @@ pub inline fn Speech.hear(
   if finding is some(:instruction(channel)) {
     if @corrected.take() is some(other) { others.add(other) }
     if channel is none and mentions.is_only_a_correction(number) { @corrected = number.figure() }
-  } else if @is_controller and number.known_figure() is some(other) {
+  } else if is_controller and number.known_figure() is some(other) {
     others.add(other)
   }
 
@@ -81,19 +135,33 @@ pub inline fn Speech.hear(
     heard,
     number,
     rest,
-    @is_controller,
+    is_controller,
     finding,
   )
-  proof keeps_standing(@standing, heard, number, @is_controller, finding)
+  proof keeps_standing(@standing, heard, number, is_controller, finding)
   @standing.add(number.correction is not :absent, finding)
+  @heard = proof_only(model.hear(heard, number, is_controller))
   finding
 }
 
-// If the line left two channels, the words don't say which of them the pilot has to read back.
-pub inline fn Speech.end(self, edit exchange: Exchange, heard: ProofOnly<Heard>) {
-  proved require @agrees_with(heard), exchange == heard.memory.exchange
-  claim exchange == model.after_speech(heard).memory.exchange
+// Ends the line at `said[end]`, once it has no more suspects.
+pub inline fn Speech.end(
+  self,
+  edit exchange: Exchange,
+  others: ProofOnly<OtherNumbers>,
+  said: ProofOnly<[Token]>,
+  end: ProofOnly<Int>,
+) {
+  proved require tokens.are_tokens(said), @is_heard(exchange, others, said)
+  proved require end == lines.end_of_line(said, @reader.at),
+    suspects.has_no_suspect(said, @reader.at, end)
+  claim @whole(said).findings == @heard.findings
+  claim remembers(exchange, others, said, model.after_speech(@whole(said)).memory, [], false)
 
+  proof numbers.passes_rest_of_line(said, @reader, end)
+  proof skipping_finds_nothing(@heard, @reader.rest(said), [], @reader.is_controller)
+
+  // The words don't say which of two channels the pilot has to read back.
   if @standing.has_rival { _ = exchange.instruct(:garbled) }
 }
 

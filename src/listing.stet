@@ -3,6 +3,7 @@
 //
 // Nothing is carried past a blank line. So all that follows the first blank line in a piece of the
 // transcript can be read by itself, on any core, and only what precedes it has to wait its turn.
+import ./batches { Batch, unpacked, unpacked_events }
 import ./change_model
 import ./changes { Change, Tracker }
 import ./lines
@@ -11,7 +12,7 @@ import ./rows
 import ./scanner
 import ./search
 import ./tokens { Token, tokens_of }
-import ./transcript { Batch, Transcript, unpacked, unpacked_events }
+import ./transcript { Transcript }
 
 part proofs/listing
 

@@ -1,13 +1,13 @@
 // Follows a transcript's speakers and exchanges, and finds its instructions and readbacks.
 //
 // It goes from one suspect to the next, and looks at the lines between only as far as it has to.
-import ./exchange { Event, Exchange, Finding }
+import ./batches { Batch }
+import ./exchange { Exchange }
 import ./hearing { Speech }
 import ./lines
-import ./model { Heard, Memory }
+import ./model { Memory }
 import ./numbers { Figure, Number }
 import ./other_numbers { OtherNumbers, has_unheard }
-import ./rows { Row }
 import ./speakers { Speaker, is_speaker, line_at, speech_of }
 import ./suspects { Cursor, Suspect }
 import ./tokens { Token }
@@ -37,32 +37,6 @@ pub spec fn Transcript.is_between_reads(self) -> Bool {
     and every other: Figure { @others.has_read(other) == @memory.is_repeat(other) }
 }
 
-// The findings of some whole lines.
-pub data Batch { found: List<Row>, events: List<Event>?, line_count: Size }
-
-pub spec fn Batch.is_of(self, reading: model.Reading) -> Bool {
-  unpacked(@found) == reading.found
-    and @line_count == reading.line_count
-    and are_events(@events, reading.events)
-}
-
-// Whether they're the model's, if they were kept.
-pub spec fn are_events(kept: List<Event>?, expected: [model.Event]) -> Bool {
-  if kept is some(events) { unpacked_events(events) == expected }
-}
-
-pub spec fn unpacked_events(events: [Event]) -> [model.Event] {
-  events.map(each => model.Event {
-    line: each.line,
-    opens_exchange: each.opens_exchange,
-    finding: each.finding,
-  })
-}
-
-pub spec fn unpacked(found: [Row]) -> [model.Found] {
-  found.map(row => model.Found { line: row.line, finding: row.finding })
-}
-
 // Reads the tokens of some whole lines. Keeping the events would slow a listing down by about 5%.
 pub simd fn Transcript.read(edit self, said: [Token], keeps_events: Bool = false) -> Batch {
   require said.is_empty() or said.last() == tokens.line_end
@@ -78,15 +52,12 @@ pub simd fn Transcript.read(edit self, said: [Token], keeps_events: Bool = false
   }
 
   var cursor = Cursor.new(said), next_line = 0, exchange_start = 0
-  var found = List<Row>(), events: List<Event>? = if keeps_events { List<Event>() } else { none }
-  var suspect = cursor.next(said)
+  var batch = Batch.new(keeps_events), suspect = cursor.next(said)
   spec var done = 0
   proof starts_reading(self, said)
   loop {
     // It agrees with the model on the lines before `done`, and no suspect comes before this one.
-    invariant @has_read(said, done)
-      and unpacked(found) == model.read_up_to(@memory, said, done).found
-    invariant are_events(events, model.read_up_to(@memory, said, done).events)
+    invariant @has_read(said, done) and batch.has_findings_of(model.read_up_to(@memory, said, done))
     invariant is_latest(suspect, cursor, said) and is_quiet(said, done, suspect)
 
     @pass_blank_lines(said, exchange_start, suspect, proof_only(done))
@@ -95,7 +66,7 @@ pub simd fn Transcript.read(edit self, said: [Token], keeps_events: Bool = false
     (next_line, exchange_start) = (suspect.line + 1, suspect.exchange_start)
     proof ends_line(said, suspect)
     spec done = lines.end_of_line(said, suspect.line_start) + 1
-    @read_line(said, speaker, edit cursor, edit suspect, edit found, edit events)
+    @read_line(said, speaker, edit cursor, edit suspect, edit batch)
   }
 
   @pass_lines(said, next_line, suspect, proof_only(done))
@@ -103,7 +74,8 @@ pub simd fn Transcript.read(edit self, said: [Token], keeps_events: Bool = false
   @others.read_rest(said)
   proof ends_reading(unread, self, said)
   @memory = proof_only(model.read(@memory, said).memory)
-  Batch { found, events, line_count: suspect.line }
+  batch.line_count = suspect.line
+  batch
 }
 
 // Ends the exchange if the suspect is in a later one than the lines before `done`.
@@ -159,8 +131,7 @@ inline fn Transcript.read_line(
   speaker: Speaker,
   edit cursor: Cursor,
   edit suspect: Suspect,
-  edit found: List<Row>,
-  edit events: List<Event>?,
+  edit batch: Batch,
 ) {
   spec start = (old suspect).line_start
   spec end = lines.end_of_line(said, start)
@@ -168,81 +139,42 @@ inline fn Transcript.read_line(
   proved require is_latest(suspect, cursor, said),
     suspect.at < said.size,
     is_quiet(said, start, suspect)
-  proved require @is_at_speech(said, start, speaker),
-    unpacked(found) == model.read_up_to(@memory, said, start).found,
-    are_events(events, earlier.events)
+  proved require @is_at_speech(said, start, speaker), batch.has_findings_of(earlier)
   claim is_latest(suspect, cursor, said) and is_quiet(said, end + 1, suspect)
   claim @has_read(said, end + 1) and @memory == old @memory
-  claim unpacked(found) == model.read_up_to(@memory, said, end + 1).found
-  claim are_events(events, model.read_up_to(@memory, said, end + 1).events)
+  claim batch.has_findings_of(model.read_up_to(@memory, said, end + 1))
 
-  line = suspect.line
-  (rows_before, is_first_line) = (found.size, not @exchange.has_finding)
-  var reader = numbers.Reader.new(speaker.speech_start, speaker.is_controller)
-  var speech = Speech.new(speaker.is_controller)
-  spec is_controller = speaker.is_controller
-  spec var heard = model.before_speech(earlier.memory, reader.rest(said), is_controller)
-  spec whole = model.hear_all(heard, reader.rest(said), is_controller)
+  opens_exchange = not @exchange.has_finding
+  line = batch.begin_line(suspect.line, speaker.is_controller, opens_exchange, proof_only(earlier))
+  var speech = Speech.new(speaker, proof_only(earlier.memory), proof_only(said))
+  spec whole = speech.whole(said)
   proof lines.counts_lines(said, start, suspect.at)
   proof reads_line(@memory, said, start, speaker)
-  proof starts_events(events, earlier, reader.rest(said), line, is_controller)
-  while suspect.line == line {
+  while suspect.line == line.index {
     invariant is_latest(suspect, cursor, said)
       and start <= suspect.at
-      and (suspect.line == line) == (suspect.at <= end)
-    invariant reader.is_in(said)
-      and start <= reader.at <= end
-      and suspects.has_no_suspect(said, reader.at, suspect.at)
+      and (suspect.line == line.index) == (suspect.at <= end)
+    invariant start <= speech.reader.at <= end
+      and suspects.has_no_suspect(said, speech.reader.at, suspect.at)
 
     // It agrees with the model on the part of the line that's been heard.
-    invariant @is_hearing(said, heard.memory, reader.rest(said), is_controller)
-      and @memory == old @memory
-    invariant model.hear_all(heard, reader.rest(said), is_controller) == whole
-    invariant speech.agrees_with(heard) and speech.is_controller == is_controller
-    invariant unpacked(found) == unpacked(old found) + model.on_line(heard.findings, line)
-    invariant has_events_so_far(events, earlier, heard, line, is_controller)
+    invariant speech.is_heard(@exchange, @others, said) and speech.whole(said) == whole
+    invariant batch.is_partway(line, speech.heard.findings) and @memory == old @memory
 
     // A suspect may be in the label, or in the number that was just read.
-    if suspect.at >= reader.at {
-      spec all = reader.rest(said)
-      number = reader.number_at(said, suspect.at)
-      spec rest = reader.rest(said)
-      proof skips_numbers(self, said, heard, all, [number] + rest, is_controller)
-      spec unskipped = heard
-      spec heard = after_skipping(heard, all, [number] + rest, is_controller)
-      proof skips_no_event(events, earlier, unskipped, heard, line, is_controller)
-      opens_exchange = not @exchange.has_finding
-      finding =
-        speech.hear(edit @exchange, edit @others, said, number, proof_only(heard), proof_only(rest))
-      spec (unheard, kept_before) = (heard, events)
-      spec heard = model.hear(heard, number, is_controller)
-      if finding is some(known) {
-        found.push(Row.of(line, known))
-        if edit events is some(kept) and not speaker.is_controller {
-          kept.push(Event { line: u32(line), opens_exchange, finding: known })
-        }
-      }
-
-      proof adds_event(kept_before, events, earlier, unheard, number, line, is_controller, finding)
+    if suspect.at >= speech.reader.at {
+      spec so_far = speech.heard.findings
+      finding = speech.hear_at(edit @exchange, edit @others, said, suspect.at)
+      if finding is some(known) { batch.add(line, known, proof_only(so_far)) }
     }
 
     suspect = cursor.next(said)
     proof lines.counts_lines(said, start, suspect.at)
   }
 
-  proof numbers.passes_rest_of_line(said, reader, end)
-  proof skips_numbers(self, said, heard, reader.rest(said), [], is_controller)
-  proof has_heard_all(self, said, whole.memory, is_controller)
-
-  proof skips_no_event(events, earlier, heard, whole, line, is_controller)
-  spec kept_before = events
-  speech.end(edit @exchange, proof_only(whole))
-  if edit events is some(kept) and speaker.is_controller and found.size > rows_before {
-    given: Finding = :instruction(@exchange.instructed)
-    kept.push(Event { line: u32(line), opens_exchange: is_first_line, finding: given })
-  }
-
-  proof ends_events(kept_before, events, earlier, whole, line, is_controller)
+  speech.end(edit @exchange, proof_only(@others), proof_only(said), proof_only(end))
+  proof model.speech_has_one_speaker(earlier.memory, speech_of(speaker, said), line.is_controller)
+  batch.end_line(line, @exchange.instructed, proof_only(whole))
 }
 
 // Takes account of the lines from `first_line` up to the suspect's. They have no frequencies, so

@@ -1,4 +1,5 @@
 import sim
+import ./rows { Row }
 import ./scanner
 
 // Describes each instruction as "give" and its kilohertz, and each readback by its verdict.

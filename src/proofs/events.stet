@@ -23,7 +23,7 @@ pub spec fn is_readback_of(finding: Finding, instructed: Channel?) -> Bool {
     and (verdict is :unchecked) == (channel is none or instructed is none)
 }
 
-pub proof fn keeps_speaker(heard: Heard, number: Number, is_controller: Bool, before: Exchange) {
+proof fn keeps_speaker(heard: Heard, number: Number, is_controller: Bool, before: Exchange) {
   require is_one_speakers(heard, is_controller, before)
   claim is_one_speakers(hear(heard, number, is_controller), is_controller, before)
 }
@@ -34,7 +34,15 @@ proof fn has_one_speaker(heard: Heard, spoken: [Number], is_controller: Bool, be
   claim is_one_speakers(hear_all(heard, spoken, is_controller), is_controller, before)
 
   if spoken.is_empty() { return }
+  keeps_speaker(heard, spoken[0], is_controller, before)
   has_one_speaker(hear(heard, spoken[0], is_controller), spoken[1..], is_controller, before)
+}
+
+pub proof fn speech_has_one_speaker(memory: Memory, spoken: [Number], is_controller: Bool) {
+  spec start = before_speech(memory, spoken, is_controller)
+  claim is_one_speakers(hear_all(start, spoken, is_controller), is_controller, memory.exchange)
+
+  has_one_speaker(start, spoken, is_controller, memory.exchange)
 }
 
 // What a line does to the exchange, in terms of its findings and its events.
@@ -59,12 +67,7 @@ proof fn line_has_one_speaker(memory: Memory, line: [Token], index: Int) {
 
   speaker = speaker_of(line, before.awaits_readback)
   spoken = numbers.numbers_of(line, speaker.label_size, speaker.is_controller)
-  has_one_speaker(
-    before_speech(memory, spoken, speaker.is_controller),
-    spoken,
-    speaker.is_controller,
-    before,
-  )
+  speech_has_one_speaker(memory, spoken, speaker.is_controller)
 }
 
 // Whether an exchange that's had no finding is opened by the next event.

@@ -1,6 +1,10 @@
 // Why hearing a number does what the model does.
 part of hearing
 
+pub spec fn with_finding(findings: [Finding], finding: Finding?) -> [Finding] {
+  if finding is some(known) { findings + [known] } else { findings }
+}
+
 proof fn hears_number(
   before: OtherNumbers,
   after: OtherNumbers,
@@ -38,8 +42,7 @@ proof fn hears_number(
   }
 
   claim remembers(exchange, after, said, next.memory, rest, is_controller)
-  claim next.findings
-    == if finding is some(known) { heard.findings + [known] } else { heard.findings }
+  claim next.findings == with_finding(heard.findings, finding)
 }
 
 // Whether it says of the line so far what the model does.
@@ -66,14 +69,55 @@ proof fn keeps_standing(
   spec next = model.hear(heard, number, is_controller)
 
   require is_standing(before, heard)
-  require next.findings
-    == if finding is some(known) { heard.findings + [known] } else { heard.findings }
+  require next.findings == with_finding(heard.findings, finding)
 
-  claim is_standing(with_finding(before, number, finding), next)
+  claim is_standing(standing_after(before, number, finding), next)
 }
 
-spec fn with_finding(before: Standing, number: Number, finding: Finding?) -> Standing {
+spec fn standing_after(before: Standing, number: Number, finding: Finding?) -> Standing {
   var after = before
   after.add(number.correction is not :absent, finding)
   after
+}
+
+// What the model has heard once it's past those of `all` that come before `rest`.
+pub spec fn after_skipping(
+  heard: Heard,
+  all: [Number],
+  rest: [Number],
+  is_controller: Bool,
+) -> Heard {
+  decreases all.size
+
+  if all.size <= rest.size { return heard }
+  after_skipping(model.hear(heard, all[0], is_controller), all[1..], rest, is_controller)
+}
+
+pub proof fn skipping_finds_nothing(
+  heard: Heard,
+  all: [Number],
+  rest: [Number],
+  is_controller: Bool,
+) {
+  spec after = after_skipping(heard, all, rest, is_controller)
+
+  require numbers.skips_to(all, rest)
+  decreases all.size
+
+  claim all.size >= rest.size
+    and model.hear_all(after, rest, is_controller) == model.hear_all(heard, all, is_controller)
+  claim after.findings == heard.findings and after.memory.exchange == heard.memory.exchange
+  claim after.given == heard.given
+    and after.corrections == heard.corrections
+    and after.corrected == heard.corrected
+  claim is_controller or after == heard
+  claim every other: Figure {
+    not is_controller
+      or (after.memory.is_repeat(other) or has_unheard(rest, other))
+        == (heard.memory.is_repeat(other) or has_unheard(all, other))
+  }
+
+  if all != rest {
+    skipping_finds_nothing(model.hear(heard, all[0], is_controller), all[1..], rest, is_controller)
+  }
 }

@@ -116,65 +116,6 @@ proof fn reads_line(memory: Memory, said: [Token], start: Int, speaker: Speaker)
   model.counts_lines(memory, said, start)
 }
 
-// What the model has heard once it's past those of `all` that come before `rest`.
-spec fn after_skipping(heard: Heard, all: [Number], rest: [Number], is_controller: Bool) -> Heard {
-  decreases all.size
-
-  if all.size <= rest.size { return heard }
-  after_skipping(model.hear(heard, all[0], is_controller), all[1..], rest, is_controller)
-}
-
-proof fn skipping_finds_nothing(heard: Heard, all: [Number], rest: [Number], is_controller: Bool) {
-  spec after = after_skipping(heard, all, rest, is_controller)
-
-  require numbers.skips_to(all, rest)
-  decreases all.size
-
-  claim all.size >= rest.size
-    and model.hear_all(after, rest, is_controller) == model.hear_all(heard, all, is_controller)
-  claim after.findings == heard.findings and after.memory.exchange == heard.memory.exchange
-  claim after.given == heard.given
-    and after.corrections == heard.corrections
-    and after.corrected == heard.corrected
-  claim is_controller or after == heard
-  claim every other: Figure {
-    not is_controller
-      or (after.memory.is_repeat(other) or has_unheard(rest, other))
-        == (heard.memory.is_repeat(other) or has_unheard(all, other))
-  }
-
-  if all != rest {
-    skipping_finds_nothing(model.hear(heard, all[0], is_controller), all[1..], rest, is_controller)
-  }
-}
-
-proof fn skips_numbers(
-  transcript: Transcript,
-  said: [Token],
-  heard: Heard,
-  all: [Number],
-  rest: [Number],
-  is_controller: Bool,
-) {
-  spec after = after_skipping(heard, all, rest, is_controller)
-
-  require numbers.skips_to(all, rest), transcript.is_hearing(said, heard.memory, all, is_controller)
-
-  claim transcript.is_hearing(said, after.memory, rest, is_controller)
-    and after.findings == heard.findings
-  claim after.given == heard.given
-    and after.corrections == heard.corrections
-    and after.corrected == heard.corrected
-  claim model.hear_all(after, rest, is_controller) == model.hear_all(heard, all, is_controller)
-
-  skipping_finds_nothing(heard, all, rest, is_controller)
-}
-
-proof fn has_heard_all(transcript: Transcript, said: [Token], memory: Memory, is_controller: Bool) {
-  require transcript.is_hearing(said, memory, [], is_controller)
-  claim transcript.is_hearing(said, memory, [], false)
-}
-
 // A line with no suspect has no finding, and changes only the other numbers.
 proof fn passes_speech(memory: Memory, said: [Token], start: Int, next: Int, speaker: Speaker) {
   spec before = model.read_up_to(memory, said, start)
@@ -206,7 +147,7 @@ proof fn passes_speech(memory: Memory, said: [Token], start: Int, next: Int, spe
     numbers.Reader.new(speaker.speech_start, speaker.is_controller),
     next - 1,
   )
-  skipping_finds_nothing(
+  hearing.skipping_finds_nothing(
     model.before_speech(before.memory, speech_of(speaker, said), speaker.is_controller),
     speech_of(speaker, said),
     [],
@@ -256,116 +197,4 @@ proof fn keeps_exchange(transcript: Transcript, said: [Token], from: Int, to: In
   claim transcript.exchange == model.read_up_to(transcript.memory, said, to).memory.exchange
 
   passes_quiet_lines(transcript.memory, said, from, to)
-}
-
-// Partway through a line, a pilot's events have been kept, and a controller's is still to come.
-spec fn has_events_so_far(
-  kept: List<Event>?,
-  earlier: model.Reading,
-  heard: Heard,
-  line: Int,
-  is_controller: Bool,
-) -> Bool {
-  opaque
-
-  so_far = model.as_events(if is_controller { [] } else { heard.findings }, line, earlier.memory)
-  model.is_one_speakers(heard, is_controller, earlier.memory.exchange)
-    and are_events(kept, earlier.events + so_far)
-}
-
-spec fn is_pushed(
-  before: List<Event>?,
-  after: List<Event>?,
-  line: Int,
-  opens_exchange: Bool,
-  finding: Finding,
-) -> Bool {
-  if after is some(events) {
-    before is some(earlier)
-      and unpacked_events(events)
-        == unpacked_events(earlier) + [model.Event { line, opens_exchange, finding }]
-  }
-}
-
-proof fn starts_events(
-  kept: List<Event>?,
-  earlier: model.Reading,
-  spoken: [Number],
-  line: Int,
-  is_controller: Bool,
-) {
-  require are_events(kept, earlier.events)
-  claim has_events_so_far(
-    kept,
-    earlier,
-    model.before_speech(earlier.memory, spoken, is_controller),
-    line,
-    is_controller,
-  )
-}
-
-proof fn skips_no_event(
-  kept: List<Event>?,
-  earlier: model.Reading,
-  heard: Heard,
-  after: Heard,
-  line: Int,
-  is_controller: Bool,
-) {
-  require has_events_so_far(kept, earlier, heard, line, is_controller)
-  require after.findings == heard.findings,
-    after.given == heard.given,
-    after.memory.exchange == heard.memory.exchange
-  claim has_events_so_far(kept, earlier, after, line, is_controller)
-}
-
-proof fn adds_event(
-  before: List<Event>?,
-  after: List<Event>?,
-  earlier: model.Reading,
-  heard: Heard,
-  number: Number,
-  line: Int,
-  is_controller: Bool,
-  finding: Finding?,
-) {
-  spec next = model.hear(heard, number, is_controller)
-
-  require has_events_so_far(before, earlier, heard, line, is_controller)
-  require next.findings
-    == if finding is some(known) { heard.findings + [known] } else { heard.findings }
-  require if finding is some(known) and not is_controller {
-    is_pushed(before, after, line, not heard.memory.exchange.has_finding, known)
-  } else {
-    after == before
-  }
-
-  claim has_events_so_far(after, earlier, next, line, is_controller)
-
-  // The line's findings are still all instructions, or all readbacks.
-  model.keeps_speaker(heard, number, is_controller, earlier.memory.exchange)
-}
-
-proof fn ends_events(
-  before: List<Event>?,
-  after: List<Event>?,
-  earlier: model.Reading,
-  heard: Heard,
-  line: Int,
-  is_controller: Bool,
-) {
-  require has_events_so_far(before, earlier, heard, line, is_controller)
-  require if is_controller and heard.findings.size > 0 {
-    is_pushed(
-      before,
-      after,
-      line,
-      not earlier.memory.exchange.has_finding,
-      :instruction(model.after_speech(heard).memory.exchange.instructed),
-    )
-  } else {
-    after == before
-  }
-
-  claim are_events(after, earlier.events + model.events_of(heard, line, earlier.memory))
 }
