@@ -115,8 +115,7 @@ inline fn Neighbor.add_earlier_part(edit self, token: Token) {
   if token == tokens.group {
     @has_group = true
   } else if @last_digits.count < 6 {
-    digit = if tokens.is_digit(token) { token } else { token - tokens.first_numeral }
-    @last_digits = preceded_by(@last_digits, digit)
+    @last_digits = preceded_by(@last_digits, tokens.value_of(token))
   }
 }
 
@@ -126,4 +125,4 @@ inline fn preceded_by(later: Digits, digit: u8) -> Digits {
 
 fn is_in_gap(token: Token) -> Bool { tokens.is_punctuation(token) or token == tokens.hesitation }
 
-fn is_part(token: Token) -> Bool { token <= tokens.group or tokens.is_numeral(token) }
+fn is_part(token: Token) -> Bool { tokens.is_digit_or_group(token) or tokens.is_numeral(token) }

@@ -185,12 +185,10 @@ fn lead_after(lead: Lead, token: Token, is_controller: Bool) -> Lead {
     } else {
       :nothing
     }
-    tokens.first_numeral..=tokens.unknown_word | tokens.correction => if lead is :handoff | :name {
-      :name
-    } else {
-      :other
+    else => {
+      is_like_name = token == tokens.correction or tokens.is_numeral_or_unknown(token)
+      if is_like_name and lead is :handoff | :name { :name } else { :other }
     }
-    else => :other
   }
 }
 

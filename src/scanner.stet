@@ -238,7 +238,7 @@ fn entries() -> List<Entry> {
     Entry { key: key_of(word.spelling), token: tokens.of_kind(word.kind) }
   })
 
-  for index, token in strips.nonletters {
+  for index, token in tokens.nonletters {
     all.push(Entry { key: u64((strips.first_nonletter_code + u8(index)) | last_flag), token })
   }
 

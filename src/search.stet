@@ -151,7 +151,7 @@ fn build_nodes() -> List<Node> {
   var nodes = List.filled(first_nonletter, Node { token: tokens.unknown_word })
   nodes[between_words].token = tokens.typed_point  // No other token starts at a code of 0.
   nodes[within_unknown_word].ending = none
-  for token in strips.nonletters { nodes.push(Node { token }) }
+  for token in tokens.nonletters { nodes.push(Node { token }) }
   for word in vocabulary {
     var at: Size = between_words
     for start, letter in reverse word.spelling.bytes {
@@ -175,7 +175,7 @@ fn next_node(nodes: [Node], from: Size, code: u8) -> Size {
     return first_nonletter + Int(code - strips.first_nonletter_code)
   }
 
-  is_after_nonletter = first_nonletter <= from < first_nonletter + strips.nonletters.size
+  is_after_nonletter = first_nonletter <= from < first_nonletter + tokens.nonletters.size
   nodes[if is_after_nonletter { between_words } else { from }].by_letter.get(code)
     else within_unknown_word
 }

@@ -1,7 +1,7 @@
 // Prepares a text for either tokenizer, a few kilobytes at a time. Each byte becomes a 6-bit code,
 // and a mask says where the tokens start. Telling one word from another is left to the tokenizer.
 import masks
-import ./tokens { Token, is_letter_at, nonletter_at, starts_token }
+import ./tokens { Token, is_letter_at, nonletter_at, nonletters, starts_token }
 
 part proofs/strips
 
@@ -13,11 +13,8 @@ pub const strip_size = max_blocks * block_size
 const look_back = 4
 const window_size = look_back + block_size + 1
 
-// The letters' codes are 1 to 26, and these tokens have the next. A space's is 0, and since a space
-// starts no token, a typed point can have that code too.
-pub const nonletters: List<Token> = [tokens.line_end, tokens.colon, tokens.pause, tokens.mark]
-  + List.filled_by(10, value => tokens.first_numeral + u8(value))
-
+// The letters' codes are 1 to 26, and the nonletters have the next. A space's is 0, and since a
+// space starts no token, a typed point can have that code too.
 pub const first_nonletter_code: u8 = 27
 pub const code_count = Int(first_nonletter_code) + nonletters.size
 
@@ -37,7 +34,7 @@ fn fill_low_codes() -> [u8; 64] {
   var codes = [mark_code; 64]
   for byte in " \t\r\u{c}".bytes { codes[byte] = 0 }
   for byte in ",.;!?".bytes { codes[byte] = pause_code }
-  for value, byte in "0123456789".bytes { codes[byte] = code_of(tokens.first_numeral + u8(value)) }
+  for value, byte in "0123456789".bytes { codes[byte] = code_of(tokens.of_numeral(u8(value))) }
   codes[u8('\n')] = code_of(tokens.line_end)
   codes[u8(':')] = code_of(tokens.colon)
   codes
@@ -93,7 +90,7 @@ pub spec fn code_for(byte: u8, next: u8, last_flag: u8) -> u8 {
   }
 
   token = tokens.of_nonletter(byte, next) else return last_flag
-  u8(first_nonletter_code + token - tokens.line_end) | last_flag
+  u8(first_nonletter_code + tokens.nonletter_index(token)) | last_flag
 }
 
 // Loads the strip that starts at `text[from]`. `last_flag` is added to each token's last code.

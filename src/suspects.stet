@@ -58,7 +58,7 @@ pub spec fn is_announcing(said: [Token], at: Int) -> Bool {
   token = padded_token(said, at)
   token == tokens.handoff
     or (is_announcing(said, at - 1)
-      and (token >= tokens.first_numeral
+      and (tokens.is_numeral_or_unknown(token)
         or token is tokens.link | tokens.hesitation | tokens.mark | tokens.correction))
 }
 
@@ -68,7 +68,7 @@ pub spec fn is_dismissing(said: [Token], at: Int) -> Bool {
   if at < 0 { return false }
   token = padded_token(said, at)
   token == tokens.measure
-    or (token >= tokens.first_numeral and not is_announcing(said, at))
+    or (tokens.is_numeral_or_unknown(token) and not is_announcing(said, at))
     or (token == tokens.link and is_dismissing(said, at - 1))
 }
 
@@ -201,7 +201,7 @@ inline fn bits_of(block: [Token], before: Bits, said: ProofOnly<[Token]>, at: Si
   measures = masks.bitmask_x64(k => block[k] == tokens.measure)
   links = masks.bitmask_x64(k => block[k] == tokens.link)
   corrections = masks.bitmask_x64(k => block[k] == tokens.correction)
-  unknowns = masks.bitmask_x64(k => block[k] >= tokens.first_numeral)
+  unknowns = masks.bitmask_x64(k => tokens.is_numeral_or_unknown(block[k]))
   fillers = masks.bitmask_x64(k => (block[k] == tokens.hesitation) | (block[k] == tokens.mark))
 
   blank_so_far = extended(line_ends, punctuation, before.blank_so_far)

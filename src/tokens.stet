@@ -6,12 +6,21 @@ import ./words { Kind, vocabulary }
 
 part proofs/tokens
 
-// A spoken digit's token is its value.
+// The order of the tokens matters. Each class of them is a run of values, so that one comparison
+// tests for it, and only the functions just below know where the runs start and end. So to add a
+// token, put it in its run and renumber the later ones. A new kind of word that's no part of a
+// number goes between `unit` and `correction`. src/tokens.tests lists what each run has to hold.
+//
+// A spoken digit's token is its value. The last token has to be `unknown_word`, and below 64, since
+// a set of tokens is kept in a u64, and src/search.stet keeps a token in six bits.
 pub type Token = u8
 
+// The parts of a number, which come straight after the digits.
 pub const group: Token = 10
 pub const decimal: Token = 11
 pub const typed_point: Token = 12  // The full stop of a frequency in numerals, such as 118.7.
+
+// The other known words.
 pub const unit: Token = 13
 pub const measure: Token = 14
 pub const handoff: Token = 15
@@ -22,16 +31,31 @@ pub const link: Token = 19
 pub const hesitation: Token = 20
 pub const correction: Token = 21
 
+// The bytes that aren't letters, in the order of `nonletters`.
 pub const line_end: Token = 22
 pub const colon: Token = 23  // One that may end a label. In a time such as 9:30, it's a pause.
 pub const pause: Token = 24
 pub const mark: Token = 25           // Any other byte, such as a hyphen.
 pub const first_numeral: Token = 26  // A numeral's token is this plus its value.
+
 pub const unknown_word: Token = 36
+
+pub const nonletters: List<Token> =
+  [line_end, colon, pause, mark] + List.filled_by(10, value => of_numeral(u8(value)))
+
+// Where the token is in `nonletters`.
+pub fn nonletter_index(token: Token) -> Int { Int(token) - line_end }
+
+pub fn of_numeral(value: u8) -> Token { first_numeral + value }
+
+// The value of a spoken digit or a numeral.
+pub fn value_of(token: Token) -> u8 {
+  if is_digit(token) { token } else { token - first_numeral }
+}
 
 pub fn is_digit(token: Token) -> Bool { token <= 9 }
 
-pub fn is_numeral(token: Token) -> Bool { first_numeral <= token < unknown_word }
+pub fn is_digit_or_group(token: Token) -> Bool { token <= group }
 
 pub fn is_in_number(token: Token) -> Bool { token <= typed_point }
 
@@ -41,6 +65,11 @@ pub fn is_station(token: Token) -> Bool { (token == station) | (token == ground)
 
 // Any other token in a line comes from a letter or a numeral, or stands between two numerals.
 pub fn is_punctuation(token: Token) -> Bool { colon <= token <= mark }
+
+pub fn is_numeral(token: Token) -> Bool { first_numeral <= token < unknown_word }
+
+// Before a number, the two are alike: either may be part of a call sign or a station's name.
+pub fn is_numeral_or_unknown(token: Token) -> Bool { token >= first_numeral }
 
 // Speech seldom has more tokens than this, so it's how much room to reserve.
 pub fn usual_count(text: [u8]) -> Size { text.size / 4 }
@@ -71,7 +100,7 @@ pub fn of_nonletter(byte: u8, next: u8) -> Token? {
     '\n' => line_end
     ':' => if next.is_digit() { pause } else { colon }
     ',' | '.' | ';' | '!' | '?' => pause
-    '0'..='9' => first_numeral + (byte - '0')
+    '0'..='9' => of_numeral(byte - '0')
     else => if byte.is_space() { none } else { mark }
   }
 }

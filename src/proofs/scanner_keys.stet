@@ -97,10 +97,10 @@ fn token_in(table: Table, hash: u64) -> Token {
 
 fn nonletter_key(token: Token) -> u64 {
   if token == tokens.typed_point { return 128 }
-  u64(token) + 128 + u64(strips.first_nonletter_code - tokens.line_end)
+  128 + u64(strips.first_nonletter_code + tokens.nonletter_index(token))
 }
 
-const nonletters: List<Token> = strips.nonletters[..] + [tokens.typed_point]
+const nonletters: List<Token> = tokens.nonletters[..] + [tokens.typed_point]
 
 // How the table is made isn't proved. The compiler checks all of it, and the proofs need it to
 // pass.

@@ -62,7 +62,7 @@ fn code_of_nonletter(token: Token) -> Int {
   if token == tokens.typed_point {
     0
   } else {
-    Int(token) - tokens.line_end + strips.first_nonletter_code
+    tokens.nonletter_index(token) + strips.first_nonletter_code
   }
 }
 

@@ -115,7 +115,7 @@ proof fn marks_announcing(
     token = padded_token(said, at + k)
     has_bit(seeds, k) == (token == tokens.handoff)
       and has_bit(through, k)
-        == (token >= tokens.first_numeral
+        == (tokens.is_numeral_or_unknown(token)
           or token is tokens.link | tokens.hesitation | tokens.mark | tokens.correction)
   }
 
@@ -136,7 +136,7 @@ proof fn marks_dismissing(
     token = padded_token(said, at + k)
     has_bit(seeds, k)
         == (token == tokens.measure
-          or (token >= tokens.first_numeral and not is_announcing(said, at + k)))
+          or (tokens.is_numeral_or_unknown(token) and not is_announcing(said, at + k)))
       and has_bit(through, k) == (token == tokens.link)
   }
 
