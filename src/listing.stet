@@ -90,16 +90,42 @@ fn first_blank_line(said: [Token]) -> Size? {
   }
 }
 
-pub type Listing {
+// Joins a transcript's parts together, in order.
+type Joiner {
   transcript: Transcript = Transcript.new(),
   line_count: Size = 0,
-  writer: rows.Writer = rows.Writer.new(),
-  pub readonly text: ProofOnly<List<u8>> = proof_only([]),  // All the parts so far.
+  text: ProofOnly<List<u8>> = proof_only([]),  // All the parts so far.
 }
   claim is_after(@text, @transcript, @line_count)
 
+// A batch, and the number of its first line in the whole transcript.
+data Placed { batch: Batch, first_line: Size }
+
+// Finishes reading the next part. Returns the findings of its opening, and those of any rest.
+fn Joiner.add(edit self, take part: Part, keeps_events: Bool) -> (Placed, Placed?) {
+  claim @text == old @text + part.text and are_findings_of(result.0, result.1, old @text, part)
+
+  proof parts_join(@text, part)
+  @text = proof_only(@text + part.text)
+  opening = place(@transcript.read(part.opening, keeps_events), edit @line_count)
+  rest = take part.rest else return (opening, none)
+  @transcript = take rest.transcript
+  (opening, place(take rest.batch, edit @line_count))
+}
+
+fn place(take batch: Batch, edit line_count: Size) -> Placed {
+  first_line = line_count + 1
+  line_count += batch.line_count
+  Placed { batch, first_line }
+}
+
+pub type Listing { joiner: Joiner = Joiner {}, writer: rows.Writer = rows.Writer.new() }
+
+// All the parts so far.
+pub spec fn Listing.text(self) -> [u8] { @joiner.text }
+
 pub fn Listing.new() -> Listing {
-  claim result.text.is_empty()
+  claim result.text().is_empty()
 
   Listing {}
 }
@@ -107,45 +133,35 @@ pub fn Listing.new() -> Listing {
 // Finishes reading the transcript's next part.
 pub fn Listing.add(edit self, take part: Part) {
   // However the transcript is cut, the parts' rows add up to those of the whole.
-  claim @text == old @text + part.text
-  claim rows_for(@text) == rows_for(old @text) + @latest_rows()
+  claim @text() == (old self).text() + part.text
+  claim rows_for(@text()) == rows_for((old self).text()) + @latest_rows()
 
+  proof rows_join(@text(), part)
+  (opening, rest) = @joiner.add(part, keeps_events: false)
   @writer.clear()
-  spec earlier = reading_of(@text)
-  proof parts_join(@text, part)
-  opening = @transcript.read(part.opening)
-  add_rows(edit @writer, edit @line_count, opening)
-  proof texts_join(earlier, model.read(earlier.memory, part.opening))
-  @text = proof_only(@text + part.text)
-  if take part.rest is some(rest) {
-    add_rows(edit @writer, edit @line_count, rest.batch)
-    @transcript = take rest.transcript
-  }
+  add_rows(edit @writer, opening)
+  if rest is some(later) { add_rows(edit @writer, later) }
 }
 
-fn add_rows(edit writer: rows.Writer, edit line_count: Size, batch: Batch) {
-  claim writer.text() == (old writer).text() + text_of(unpacked(batch.found), old line_count + 1)
-  claim line_count == old line_count + batch.line_count
+fn add_rows(edit writer: rows.Writer, placed: Placed) {
+  claim writer.text()
+    == (old writer).text() + text_of(unpacked(placed.batch.found), placed.first_line)
 
-  writer.add(batch.found, first_line: line_count + 1)
-  line_count += batch.line_count
+  writer.add(placed.batch.found, placed.first_line)
 }
 
 // The rows of the part that was added last.
 pub fn Listing.latest_rows(self) -> [u8] { @writer.text() }
 
-pub type ChangeListing {
-  transcript: Transcript = Transcript.new(),
-  line_count: Size = 0,
-  tracker: Tracker = Tracker.new(),
-  pub readonly text: ProofOnly<List<u8>> = proof_only([]),  // All the parts so far.
-}
-  claim is_after(@text, @transcript, @line_count)
-  claim @tracker.events == reading_of(@text).events
-    and @tracker.is_open() == @transcript.has_finding()
+pub type ChangeListing { joiner: Joiner = Joiner {}, tracker: Tracker = Tracker.new() }
+  claim @tracker.events == reading_of(@joiner.text).events
+    and @tracker.is_open() == @joiner.transcript.has_finding()
+
+// All the parts so far.
+pub spec fn ChangeListing.text(self) -> [u8] { @joiner.text }
 
 pub fn ChangeListing.new() -> ChangeListing {
-  claim result.text.is_empty()
+  claim result.text().is_empty()
 
   ChangeListing {}
 }
@@ -153,41 +169,38 @@ pub fn ChangeListing.new() -> ChangeListing {
 // Finishes reading the transcript's next part.
 pub fn ChangeListing.add(edit self, take part: Part) {
   // However the transcript is cut, each change is passed on once, and only when it has ended.
-  claim @text == old @text + part.text
-  claim changes_ended_in(@text) == changes_ended_in(old @text) + changes.unpacked(@latest_changes())
+  claim @text() == (old self).text() + part.text
+  claim changes_ended_in(@text())
+    == changes_ended_in((old self).text()) + changes.unpacked(@latest_changes())
 
-  @tracker.clear()
-  proof parts_join(@text, part)
-  proof model.first_event_opens(@transcript.memory, part.opening, part.opening.size)
+  proof parts_join(@joiner.text, part)
+  proof model.first_event_opens(@joiner.transcript.memory, part.opening, part.opening.size)
   proof first_of_rest_opens(part)
-  @text = proof_only(@text + part.text)
-  opening = @transcript.read(part.opening, keeps_events: true)
-  add_events(edit @tracker, edit @line_count, opening)
-  if take part.rest is some(rest) {
-    add_events(edit @tracker, edit @line_count, rest.batch)
-    @transcript = take rest.transcript
-  }
+  (opening, rest) = @joiner.add(part, keeps_events: true)
+  @tracker.clear()
+  add_events(edit @tracker, opening)
+  if rest is some(later) { add_events(edit @tracker, later) }
 
   // A live transcript's change shouldn't wait for the next exchange to begin.
-  if not @transcript.has_finding() { @tracker.end_exchange() }
+  if not @joiner.transcript.has_finding() { @tracker.end_exchange() }
 }
 
-fn add_events(edit tracker: Tracker, edit line_count: Size, batch: Batch) {
-  spec added = if batch.events is some(kept) { unpacked_events(kept) } else { [] }
+fn add_events(edit tracker: Tracker, placed: Placed) {
+  spec added = if placed.batch.events is some(kept) { unpacked_events(kept) } else { [] }
   proved require tracker.is_open() or added.is_empty() or added[0].opens_exchange
-  claim batch.events is not none and line_count == old line_count + batch.line_count
-  claim tracker.events == old tracker.events + model.moved_down(added, old line_count)
+  claim placed.batch.events is not none
+  claim tracker.events == old tracker.events + model.moved_down(added, placed.first_line - 1)
   claim tracker.cleared == old tracker.cleared
     and tracker.is_open() == ((old tracker).is_open() or added.size > 0)
 
-  events = batch.events else panic("the part was read with its events")
-  tracker.add(events, first_line: line_count + 1)
-  line_count += batch.line_count
+  events = placed.batch.events else panic("the part was read with its events")
+  tracker.add(events, placed.first_line)
 }
 
 // Returns the change that the transcript's end ends, if there is one.
 pub fn ChangeListing.finish(take self) -> List<Change> {
-  claim changes_in(old @text) == changes_ended_in(old @text) + changes.unpacked(result)
+  spec text = (old self).text()
+  claim changes_in(text) == changes_ended_in(text) + changes.unpacked(result)
 
   var tracker = take @tracker
   tracker.clear()

@@ -49,7 +49,7 @@ fn print_rows(edit lister: Listing, take part: Part) {
   // It prints just the rows that the part adds to the transcript.
   claim if succeeds {
     io.printed() is some(printed)
-      and rows_for(old lister.text + old part.text) == rows_for(old lister.text) + printed
+      and rows_for((old lister).text() + old part.text) == rows_for((old lister).text()) + printed
   }
 
   lister.add(part)

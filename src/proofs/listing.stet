@@ -29,6 +29,18 @@ spec fn is_after(text: [u8], transcript: Transcript, line_count: Int) -> Bool {
     and line_count == reading_of(text).line_count
 }
 
+// Whether they're what the model finds in the part's opening and its rest, after this text.
+spec fn are_findings_of(opening: Placed, rest: Placed?, text: [u8], part: Part) -> Bool {
+  earlier = reading_of(text)
+  opening.batch.is_of(model.read(earlier.memory, part.opening))
+    and opening.first_line == earlier.line_count + 1
+    and (rest is none) == (part.rest is none)
+    and if rest is some(later) {
+      later.batch.is_of(rest_of(part.text, part.opening))
+        and later.first_line == opening.first_line + opening.batch.line_count
+    }
+}
+
 proof fn parts_join(text: [u8], part: Part) {
   spec earlier = reading_of(text)
   spec opened = earlier.then(model.read(earlier.memory, part.opening))
@@ -45,6 +57,23 @@ proof fn parts_join(text: [u8], part: Part) {
     later = tokens_of(part.text)[part.opening.size..]
     model.nothing_crosses_a_blank_line(model.no_memory(), tokens_of(text) + part.opening, later)
   }
+}
+
+proof fn rows_join(text: [u8], part: Part) {
+  spec earlier = reading_of(text)
+  spec opening = model.read(earlier.memory, part.opening)
+  spec rest = if part.rest is none { [] } else { rest_of(part.text, part.opening).found }
+
+  require text.is_empty() or text.last() == '\n'
+
+  claim rows_for(text + part.text)
+    == rows_for(text)
+      + text_of(opening.found, earlier.line_count + 1)
+      + text_of(rest, earlier.line_count + opening.line_count + 1)
+
+  parts_join(text, part)
+  texts_join(earlier, opening)
+  texts_join(earlier.then(opening), rest_of(part.text, part.opening))
 }
 
 proof fn texts_join(earlier: model.Reading, later: model.Reading) {
