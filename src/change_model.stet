@@ -1,6 +1,6 @@
-// What a transcript's changes have to be, in the ticket's words. It looks at all of a change's
-// events at once, and the tracker is proved to agree with it. It's never compiled, so keep it
-// plain.
+// What a transcript's changes have to be, by the rules that README.md gives for them. It looks at
+// all of a change's events at once, and the tracker is proved to agree with it. It's never
+// compiled, so keep it plain.
 import ./changes { Outcome }
 import ./channels { Channel }
 import ./exchange { Verdict }

@@ -11,14 +11,14 @@ import ./rows
 
 // Finds the frequency changes in transcripts of pilots and controllers.
 type Command =
-  | list(file: cli.FileOrDash, ListOptions)        // list each instruction and readback
+  | list(file: cli.FileOrDash, TokenizerOption)    // list each instruction and readback
   | changes(file: cli.FileOrDash, ChangesOptions)  // say how each frequency change ended
-  | totals(files: Files, ListOptions)              // count the outcomes in each file
+  | totals(files: Files, TokenizerOption)          // count the outcomes in each file
   | time(files: Files)                             // time the two tokenizers on each file
 
 type Files = List<cli.FileOrDash> where it.size > 0
 
-data ListOptions {
+data TokenizerOption {
   tokenizer: Tokenizer = :scanner,  // how to find the spoken words
 }
 
@@ -29,7 +29,7 @@ data ChangesOptions {
 
 Command is cli.Cli
 ChangesOptions is cli.Cli { tokenizer as "--tokenizer", problems as "--problems" }
-ListOptions is cli.Cli { tokenizer as "--tokenizer" }
+TokenizerOption is cli.Cli { tokenizer as "--tokenizer" }
 
 fn list(file: cli.FileOrDash, tokenizer: Tokenizer) {
   input = pieces.open(file.path())

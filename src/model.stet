@@ -81,6 +81,11 @@ pub proof fn nothing_crosses_a_blank_line(memory: Memory, first: [Token], second
   require lines.is_line_start(first, first.size), lines.starts_blank_line(second, 0)
   claim read(memory, first + second) == read(memory, first).then(read(no_memory(), second))
 
+  // The blank line itself gets no row, and leaves nothing behind.
+  spec after = read_up_to(memory, first + second, first.size + lines.end_of_line(second, 0) + 1)
+  claim after.memory == no_memory() and after.found == read(memory, first).found
+
+  reads_on(memory, first, second, lines.end_of_line(second, 0) + 1)
   readings_join(memory, first, second)
   starts_afresh(read(memory, first).memory, second, second.size)
 }

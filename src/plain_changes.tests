@@ -1,5 +1,5 @@
-// The plain version of the changes command, written from the ticket's words. It keeps each change's
-// rows until the exchange ends. Don't share its code with the program.
+// The plain version of the changes command, which follows README.md's rules for changes. It keeps
+// each change's rows until the exchange ends. Don't share its code with the program.
 import ./channels { Channel }
 import ./exchange { Verdict }
 import ./plain

@@ -11,14 +11,6 @@ pub proof fn counts_lines(memory: Memory, said: [Token], end: Int) {
   }
 }
 
-pub proof fn blank_line_forgets(memory: Memory, said: [Token], end: Int) {
-  spec after = read_up_to(memory, said, end)
-  claim if 0 < end <= said.size and lines.is_blank_line(said, end - 1) {
-    after.memory == no_memory()
-      and after.found == read_up_to(memory, said, lines.line_start(said, end - 1)).found
-  }
-}
-
 proof fn ignores_later_lines(memory: Memory, first: [Token], second: [Token], end: Int) {
   require end <= first.size
   decreases end
