@@ -44,7 +44,7 @@ pub fn as_frequency(number: Number, voice: Voice) -> Spoken? {
 
 // Whether its neighbor's digits could be its first, and make it another frequency, as in "two, one
 // decimal seven". That can happen to a full frequency too.
-pub fn drops_first_digits(number: Number, spoken: Spoken, exchange: Exchange) -> Bool {
+pub inline fn drops_first_digits(number: Number, spoken: Spoken, exchange: Exchange) -> Bool {
   if number.neighbor.spoken_digits.count == 0 { return false }
   match joined(number.neighbor.spoken_digits, number) {
     some(:full(said)) => said.mhz / 100 == 1 and snap(said) != exchange.resolve(spoken)
@@ -55,7 +55,7 @@ pub fn drops_first_digits(number: Number, spoken: Spoken, exchange: Exchange) ->
 
 // Whether it would borrow megahertz, though its neighbor could be megahertz that aren't known to be
 // the same, as in "Delta 122, decimal seven". That only happens to a shortened frequency.
-pub fn drops_megahertz(number: Number, spoken: Spoken, exchange: Exchange) -> Bool {
+pub inline fn drops_megahertz(number: Number, spoken: Spoken, exchange: Exchange) -> Bool {
   if spoken is not :shortened(_) { return false }
   if number.neighbor.has_group { return true }
   mhz = number.neighbor.last_digits.last(3)

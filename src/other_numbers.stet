@@ -75,7 +75,7 @@ pub fn OtherNumbers.add(edit self, other: Figure) {
   for count in 2..other.whole.count { @figures.add(Figure { whole: other.whole.last(count) }) }
 }
 
-pub fn OtherNumbers.is_repeat(edit self, said: [Token], figure: Figure) -> Bool {
+pub inline fn OtherNumbers.is_repeat(edit self, said: [Token], figure: Figure) -> Bool {
   proved require tokens.are_tokens(said), @are_in(said)
   claim result == (old self).has(said, figure) and @are_in(said) and @are_same(old self, said)
 
