@@ -120,6 +120,7 @@ inline fn Speech.hear(
     hear_pilot(edit exchange, edit others, said, number, proof_only(heard.memory))
   }
 
+  // The other numbers gain a corrected number that an instruction follows, or one with no row.
   if finding is some(:instruction(channel)) {
     if @corrected.take() is some(other) { others.add(other) }
     if channel is none and mentions.is_only_a_correction(number) { @corrected = number.figure() }
@@ -144,24 +145,11 @@ inline fn Speech.hear(
   finding
 }
 
-// Ends the line at `said[end]`, once it has no more suspects.
-pub inline fn Speech.end(
-  self,
-  edit exchange: Exchange,
-  others: ProofOnly<OtherNumbers>,
-  said: ProofOnly<[Token]>,
-  end: ProofOnly<Int>,
-) {
-  proved require tokens.are_tokens(said), @is_heard(exchange, others, said)
-  proved require end == lines.end_of_line(said, @reader.at),
-    suspects.has_no_suspect(said, @reader.at, end)
-  claim @whole(said).findings == @heard.findings
-  claim remembers(exchange, others, said, model.after_speech(@whole(said)).memory, [], false)
+// If the line left two channels, the words don't say which of them the pilot has to read back.
+pub inline fn Speech.end(self, edit exchange: Exchange) {
+  proved require @agrees_with(@heard), exchange == @heard.memory.exchange
+  claim exchange == model.after_speech(@heard).memory.exchange
 
-  proof numbers.passes_rest_of_line(said, @reader, end)
-  proof skipping_finds_nothing(@heard, @reader.rest(said), [], @reader.is_controller)
-
-  // The words don't say which of two channels the pilot has to read back.
   if @standing.has_rival { _ = exchange.instruct(:garbled) }
 }
 

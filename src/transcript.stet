@@ -1,6 +1,8 @@
-// Follows a transcript's speakers and exchanges, and finds its instructions and readbacks.
+// Goes through a transcript's lines and exchanges, to find its instructions and readbacks.
 //
 // It goes from one suspect to the next, and looks at the lines between only as far as it has to.
+// src/speakers.stet reads a line's label, src/hearing.stet its numbers, and src/batches.stet keeps
+// what's found.
 import ./batches { Batch }
 import ./exchange { Exchange }
 import ./hearing { Speech }
@@ -172,8 +174,9 @@ inline fn Transcript.read_line(
     proof lines.counts_lines(said, start, suspect.at)
   }
 
-  speech.end(edit @exchange, proof_only(@others), proof_only(said), proof_only(end))
+  proof hearing.passes_rest(speech, @exchange, @others, said)
   proof model.speech_has_one_speaker(earlier.memory, speech_of(speaker, said), line.is_controller)
+  speech.end(edit @exchange)
   batch.end_line(line, @exchange.instructed, proof_only(whole))
 }
 

@@ -1,4 +1,4 @@
-// Why hearing a number does what the model does.
+// Why hearing a number, or passing over some, does what the model does.
 part of hearing
 
 pub spec fn with_finding(findings: [Finding], finding: Finding?) -> [Finding] {
@@ -120,4 +120,19 @@ pub proof fn skipping_finds_nothing(
   if all != rest {
     skipping_finds_nothing(model.hear(heard, all[0], is_controller), all[1..], rest, is_controller)
   }
+}
+
+// Once a line has no more suspects, the rest of it adds nothing but other numbers.
+pub proof fn passes_rest(speech: Speech, exchange: Exchange, others: OtherNumbers, said: [Token]) {
+  spec whole = speech.whole(said)
+  spec end = lines.end_of_line(said, speech.reader.at)
+
+  require tokens.are_tokens(said), speech.is_heard(exchange, others, said)
+  require suspects.has_no_suspect(said, speech.reader.at, end)
+
+  claim whole.findings == speech.heard.findings and whole.given == speech.heard.given
+  claim remembers(exchange, others, said, whole.memory, [], false)
+
+  numbers.passes_rest_of_line(said, speech.reader, end)
+  skipping_finds_nothing(speech.heard, speech.reader.rest(said), [], speech.reader.is_controller)
 }
