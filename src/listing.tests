@@ -3,7 +3,7 @@ import ./plain
 import ./plain_changes
 import ./reports
 import ./sample_lines { Piece, line_of }
-import ./sample_transcripts { any_exchanges, any_speech, any_transcript }
+import ./sample_transcripts { any_lines, any_speech, any_transcript }
 
 fn listed_in_pieces(tokenizer: Tokenizer, pieces: [List<u8>]) -> Text {
   var lister = Listing.new(), text = ""
@@ -18,6 +18,8 @@ fn listed_in_pieces(tokenizer: Tokenizer, pieces: [List<u8>]) -> Text {
 fn listed(tokenizer: Tokenizer, lines: [List<u8>]) -> Text {
   listed_in_pieces(tokenizer, [lines.join("\n")])
 }
+
+fn rows_in(text: Str) -> Text { listed(:scanner, [copy text.bytes]) }
 
 // Digits are most of the cases, so that generated lines often hold something like a frequency.
 table Phrase | text: Str {
@@ -88,7 +90,7 @@ test "generated transcripts give the plain version's rows, however they're cut" 
 }
 
 // The rows of `changes`, with the text cut at random lines.
-fn changes_in(text: Str) -> List<u8> {
+fn change_rows_in(text: Str) -> List<u8> {
   tokenizer = sim.one_of(Tokenizer.all)
   var lister = ChangeListing.new(), ended = List<Change>()
   for some_lines in text.bytes.split_inclusive('\n').chunks(1 + Sim.below(20)) {
@@ -103,21 +105,16 @@ fn changes_in(text: Str) -> List<u8> {
 }
 
 test "generated transcripts give the plain version's changes, however they're cut" (size: u8) {
-  text = if each(false, true) { any_transcript(size % 40) } else { any_exchanges(size % 60) }
+  text = any_lines(size % 60)
   trace(text)
-  expect changes_in(text) == plain_changes.rows_of(text).bytes
+  expect change_rows_in(text) == plain_changes.rows_of(text).bytes
 }
 
 const ground_gaps: List<Text> = [" ", ", ", "-", ": ", " on ", ", uh, ", "... is now (", " uh "]
 const decimal_words: List<Text> = ["zero", "one", "two", "five", "seven", "niner"]
 
 test "an instruction reads the same with \"one two one\" after \"ground\"" (size: u8) {
-  (earlier, later) = if each(false, true) {
-    (any_transcript(size % 6), any_transcript(size % 7))
-  } else {
-    (any_exchanges(size % 6), any_exchanges(size % 7))
-  }
-
+  (earlier, later) = (any_lines(size % 6), any_lines(size % 7))
   opening =
     "{earlier}\nATC: {any_speech()} {sim.one_of(["ground", "GROUND"])}" + sim.one_of(ground_gaps)
   decimals = List
@@ -127,27 +124,26 @@ test "an instruction reads the same with \"one two one\" after \"ground\"" (size
   rest = "{sim.one_of(["point", "decimal"])} {decimals}{ending}\n{later}"
   (short, full) = ("{opening}{rest}", "{opening}one two one {rest}")
   trace(short)
-  expect listed(:scanner, [copy short.bytes]) == listed(:scanner, [copy full.bytes])
-  expect changes_in(short) == changes_in(full)
+  expect rows_in(short) == rows_in(full)
+  expect change_rows_in(short) == change_rows_in(full)
 }
 
 test "a pilot's line has the same rows with or without a comma after \"correction\"" (size: u8) {
-  earlier = if each(false, true) { any_transcript(size % 6) } else { any_exchanges(size % 6) }
+  earlier = any_lines(size % 6)
   gap = sim.one_of([" ", " ", "-", " - ", " uh ", " to "])
   line = "PILOT: {any_speech()} correction{gap}{any_speech()}"
   trace((earlier, line))
   paused = line.replace("correction", "correction,")
   later = "PILOT: point seven"
-  expect listed(:scanner, [concat([earlier, "\n", line, "\n", later])])
-    == listed(:scanner, [concat([earlier, "\n", paused, "\n", later])])
+  expect rows_in("{earlier}\n{line}\n{later}") == rows_in("{earlier}\n{paused}\n{later}")
 }
 
 fn last_row(text: Str) -> Text {
-  without_line_numbers(listed(:scanner, [copy text.bytes])).last() else panic("it has a row")
+  without_line_numbers(rows_in(text)).last() else panic("it has a row")
 }
 
 test "a pilot's ground phrase is a 121 channel or unresolved, whatever came before" (size: u8) {
-  earlier = if each(false, true) { any_transcript(size % 6) } else { any_exchanges(size % 6) }
+  earlier = any_lines(size % 6)
   mhz = sim.one_of(["one two one", "one one eight", "one two four", "one four one"])
   latest = "{sim.one_of(["ATC", "PILOT"])}: Delta niner, tower {mhz} point seven"
   decimals = List.filled_by(1 + Sim.below(3), _ => sim.one_of(decimal_words)).join(" ")
@@ -160,6 +156,6 @@ test "a pilot's ground phrase is a 121 channel or unresolved, whatever came befo
   // After 121 it's any shortened readback, and otherwise a frequency that couldn't be read.
   opening = "{earlier}\nATC: Delta niner\n{latest}\nPILOT:"
   same = if mhz == "one two one" { "tower{phrase}" } else { "121.7" }
-  expect listed(:scanner, [concat([opening, " ground{phrase}\nPILOT: point seven"])])
-    == listed(:scanner, [concat([opening, " {same}\nPILOT: point seven"])])
+  expect rows_in("{opening} ground{phrase}\nPILOT: point seven")
+    == rows_in("{opening} {same}\nPILOT: point seven")
 }

@@ -120,3 +120,8 @@ const exchange_lines: List<Text> = [
 pub fn any_exchanges(line_count: Int) -> Text {
   List.filled_by(line_count, _ => sim.one_of(exchange_lines)).join("\n")
 }
+
+// A test that calls this tries both kinds of transcript.
+pub fn any_lines(line_count: Int) -> Text {
+  if each(false, true) { any_transcript(line_count) } else { any_exchanges(line_count) }
+}

@@ -1,28 +1,7 @@
 import sim
+import ./findings { described, found_after, found_in }
 import ./rows { Row }
-import ./scanner
-
-// Describes each instruction as "give" and its kilohertz, and each readback by its verdict.
-fn described(found: [Row]) -> Text {
-  var writer = rows.Writer.new()
-  writer.add(found, first_line: 1)
-  writer.text()
-    .utf8_lossy()
-    .lines()
-    .map(row => {
-      [_, kind, khz, _, verdict] = row.split('\t').list() else panic("a row has five columns")
-      "{if kind == "instruction" { "give" } else { verdict }} {khz.replace("unresolved", "?")}"
-    })
-    .join(", ")
-}
-
-fn found_in(spoken: [Str]) -> Text {
-  var transcript = Transcript.new(), said = List<Token>()
-  scanner.tokenize(spoken.map(line => "{line}\n").join(""), edit said)
-  described(transcript.read(said).found)
-}
-
-const handoff = "ATC: Speedbird four one five, contact tower one two one decimal seven two five"
+import ./sample_speech { any_decimals, handoff, khz_of, some_channels, spoken, words_for }
 
 test "the spec's phrases" {
   expect found_in([handoff, "PILOT: seven two five"]) == "give 121725, matched 121725"
@@ -142,11 +121,6 @@ const asides_with_no_other: List<Text> = [
 
 fn any_digits(count: Int) -> Text { List.filled_by(count, _ => "{Sim.below(10)}").join("") }
 
-// What the line's speech gets when it's heard after the others.
-fn found_after(earlier: [Text], line: Str) -> Text {
-  found_in(earlier + ["{line}"]).trim_prefix(found_in(earlier)).trim_prefix(", ")
-}
-
 test "the end of a controller's other number is no channel, until another is said" (size: u8) {
   // Six digits would be a frequency, wherever they came.
   number = any_digits(sim.one_of([2, 3, 4, 5, 7, 8]))
@@ -200,17 +174,6 @@ test "a call sign or a level may come before a shortened readback" {
   ]) == "give 121725, matched 121725"
 }
 
-const digit_words: List<Text> = [
-  "zero", "one", "two", "tree", "four", "five", "six", "seven", "eight", "niner",
-]
-
-// The word for each character of a number such as "121.725".
-fn words_for(number: Str) -> List<Text> {
-  number.bytes.map(byte => if byte == '.' { "decimal" } else { digit_words[Int(byte - '0')] })
-}
-
-fn any_decimals() -> Text { (25 * Sim.below(40) + 5 * Sim.below(4)).zero_pad(3) }
-
 // The pauses come before the decimals, among the digits that a shortened frequency borrows.
 test "wherever a speaker pauses, one frequency isn't listed as another" (seed: u8) {
   decimals = any_decimals()
@@ -224,7 +187,7 @@ test "wherever a speaker pauses, one frequency isn't listed as another" (seed: u
   }
 
   trace(speech)
-  instruction = "ATC: contact tower {words_for("{given}.{decimals}").join(" ")}"
+  instruction = "ATC: contact tower {spoken("{given}.{decimals}")}"
   found = found_in([instruction, "{each("PILOT", "ATC")}: {speech}"])
   if found.cut_last(',').1 is some(last) {
     expect last.ends_with(" ?") or last.ends_with(" {mhz}{decimals}")
@@ -343,7 +306,7 @@ fn any_neighbors() -> Text {
 }
 
 test "three digits, a point and a digit get a row, whatever is around them" (mhz: u8) {
-  frequency = words_for("{100 + Int(mhz)}.{Sim.below(10)}").join(" ")
+  frequency = spoken("{100 + Int(mhz)}.{Sim.below(10)}")
   line = "{each("ATC", "PILOT")}: {any_neighbors()} {frequency} {any_neighbors()}"
   trace(line)
   expect found_in([line]) != ""
@@ -359,12 +322,6 @@ test "what follows two channels is read as after an unresolved instruction" {
   expect found_in([handoff, "{two}, or one four one decimal five", "PILOT: two one decimal five"])
     == "{before}, give ?, unchecked ?"
 }
-
-const some_channels: List<Text> = ["121.725", "121.275", "132.010"]
-
-fn spoken(number: Str) -> Text { words_for(number).join(" ") }
-
-fn khz_of(channel: Str) -> Text { channel.replace(".", "") }
 
 const asides: List<Text> = [
   "not",
@@ -484,31 +441,25 @@ test "no number straight after a correction leaves the old channel to be matched
   expect found == "give 121725, give 121725, matched 121725" or not found.contains(" matched")
 }
 
-// Describes each event as its line's index, its verdict or "give", and its kilohertz. A bar comes
-// before one that opens an exchange. The lines are read `at_once` at a time.
-fn events_in(spoken: [Str], at_once: Size) -> Text {
-  var transcript = Transcript.new(), described = List<Text>(), first_line = 0
-  for some_lines in spoken.chunks(at_once) {
+// Describes each event as its line's index and its finding. A bar comes before one that opens an
+// exchange. The lines are read `at_once` at a time.
+fn events_in(all_lines: [Str], at_once: Size) -> Text {
+  var transcript = Transcript.new(), events = List<Text>(), first_line = 0
+  for some_lines in all_lines.chunks(at_once) {
     said = tokens.plain_tokens(some_lines.map(line => "{line}\n").join(""))
     for event in transcript.read(said, keeps_events: true).events else panic("they were kept") {
-      (kind, channel) = match event.finding {
-        :instruction(channel) => ("give", channel)
-        :readback(channel, verdict) => (verdict.name, channel)
-      }
-
       bar = if event.opens_exchange { "| " } else { "" }
-      khz = channel.map(known => "{known.khz}") else "?"
-      described.push("{bar}{first_line + event.line} {kind} {khz}")
+      events.push("{bar}{first_line + event.line} {described([Row.of(0, event.finding)])}")
     }
 
     first_line += some_lines.size
   }
 
-  described.join(", ")
+  events.join(", ")
 }
 
 test "a controller's line is one event, and so is each readback" {
-  spoken = [
+  script = [
     "{handoff}, correction, one one eight point five",
     "PILOT: point seven, sorry, point five",
     "ATC: good day",
@@ -517,13 +468,13 @@ test "a controller's line is one event, and so is each readback" {
     "ATC: 118.5, I mean one one eight point five",
   ]
 
-  expect events_in(spoken, each(1, 6))
+  expect events_in(script, each(1, 6))
     == "| 0 give 118500, 1 mismatched 118700, 1 matched 118500, 3 give ?, 4 give ?, 5 give 118500"
 }
 
 test "an exchange's first event opens it, wherever the lines are cut" {
-  spoken = ["PILOT: 118.7, 118.7", handoff, "", "-", "ATC: hello", handoff, handoff, "", "x 118.7"]
-  expect events_in(spoken, each(1..=9))
+  script = ["PILOT: 118.7, 118.7", handoff, "", "-", "ATC: hello", handoff, handoff, "", "x 118.7"]
+  expect events_in(script, each(1..=9))
     == "| 0 unchecked ?, 0 unchecked ?, 1 give 121725, | 5 give 121725, 6 give 121725, "
       + "| 8 unchecked ?"
 }
