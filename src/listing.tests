@@ -5,7 +5,7 @@ import ./reports
 import ./sample_lines { Piece, line_of }
 import ./sample_transcripts { any_lines, any_speech, any_transcript }
 
-fn listed_in_pieces(tokenizer: Tokenizer, pieces: [List<u8>]) -> Text {
+pub fn listed_in_pieces(tokenizer: Tokenizer, pieces: [List<u8>]) -> Text {
   var lister = Listing.new(), text = ""
   for piece in pieces {
     lister.add(Part.of(piece, tokenizer))
@@ -15,65 +15,29 @@ fn listed_in_pieces(tokenizer: Tokenizer, pieces: [List<u8>]) -> Text {
   text
 }
 
-fn listed(tokenizer: Tokenizer, lines: [List<u8>]) -> Text {
+pub fn listed(tokenizer: Tokenizer, lines: [List<u8>]) -> Text {
   listed_in_pieces(tokenizer, [lines.join("\n")])
 }
 
-fn rows_in(text: Str) -> Text { listed(:scanner, [copy text.bytes]) }
+pub fn rows_in(text: Str) -> Text { listed(:scanner, [copy text.bytes]) }
 
-// Digits are most of the cases, so that generated lines often hold something like a frequency.
-table Phrase | text: Str {
-  channel    | "one two one decimal seven"
-  megahertz  | "one tree six"
-  one        | "one"
-  two        | "two"
-  five       | "five"
-  seven      | "seven"
-  niner      | "niner"
-  point      | "point"
-  twenty     | "twenty"
-  comma      | ","
-  hesitation | "uh"
-  contact    | "contact"
-  airline    | "Delta"
-  knots      | "knots"
-  controller | "\nATC:"
-  pilot      | "\nPILOT:"
-  unlabeled  | "\n"
-}
-
-fn lines_of(phrases: [Phrase]) -> List<List<u8>> {
-  phrases.map(phrase => phrase.text).join(" ").lines().map(line => copy line.bytes)
-}
-
-fn without_line_numbers(text: Str) -> List<Text> {
+pub fn without_line_numbers(text: Str) -> List<Text> {
   text.lines().map(row => "{row.cut('\t').1 else panic("a row has columns")}")
 }
 
-test "an exchange's rows don't depend on the exchange before it" (
-  earlier: List<Phrase>,
-  later: List<Phrase>,
-) {
-  first = lines_of([Phrase.controller, Phrase.channel] + earlier)
-  second = lines_of([Phrase.pilot] + later)
-  together = listed(:scanner, first + [List<u8>()] + second)
-  expect without_line_numbers(together)
-    == without_line_numbers(listed(:scanner, first) + listed(:scanner, second))
-}
+// The rows of `changes`, with the text cut at random lines.
+pub fn change_rows_in(text: Str) -> List<u8> {
+  tokenizer = sim.one_of(Tokenizer.all)
+  var lister = ChangeListing.new(), ended = List<Change>()
+  for some_lines in text.bytes.split_inclusive('\n').chunks(1 + Sim.below(20)) {
+    lister.add(Part.of(concat(some_lines), tokenizer, keeps_events: true))
+    ended.extend(lister.latest_changes())
+  }
 
-test "any line with no letter or numeral lists as an empty one does" (
-  earlier: List<Phrase>,
-  bytes: List<u8>,
-  later: List<Phrase>,
-) {
-  first = lines_of([Phrase.controller, Phrase.channel] + earlier)
-  second = lines_of([Phrase.channel] + later)
-  marks = bytes.filter(byte => not (byte.is_letter() or byte.is_digit() or byte == '\n'))
-  separator = marks.repeat(each(1, 70))
-  expected = listed(:scanner, first + [List<u8>()] + second)
-  expect listed(each(Tokenizer.all), first + [separator] + second) == expected
-  expect listed_in_pieces(:scanner, (first + [separator] + second).map(line => line + "\n"))
-    == expected
+  ended.extend(lister.finish())
+  var writer = reports.Writer.new(only_problems: false)
+  writer.write(ended)
+  copy writer.text()
 }
 
 test "any bytes give the same rows with either tokenizer" (lines: List<List<Piece>>) {
@@ -87,21 +51,6 @@ test "generated transcripts give the plain version's rows, however they're cut" 
   lines = text.bytes.split_inclusive('\n')
   pieces = lines.chunks(1 + Sim.below(40)).map(some_lines => concat(some_lines))
   expect listed_in_pieces(each(Tokenizer.all), pieces) == plain.rows_of(text)
-}
-
-// The rows of `changes`, with the text cut at random lines.
-fn change_rows_in(text: Str) -> List<u8> {
-  tokenizer = sim.one_of(Tokenizer.all)
-  var lister = ChangeListing.new(), ended = List<Change>()
-  for some_lines in text.bytes.split_inclusive('\n').chunks(1 + Sim.below(20)) {
-    lister.add(Part.of(concat(some_lines), tokenizer, keeps_events: true))
-    ended.extend(lister.latest_changes())
-  }
-
-  ended.extend(lister.finish())
-  var writer = reports.Writer.new(only_problems: false)
-  writer.write(ended)
-  copy writer.text()
 }
 
 test "generated transcripts give the plain version's changes, however they're cut" (size: u8) {

@@ -1,4 +1,5 @@
-// These tests run the real main on a simulated machine.
+// These tests run the real main on a simulated machine. They try the commands themselves, and the
+// rules for reading a transcript are tested in src/rules/, a file for each.
 import server/scenarios { CommandResult, becomes_true, run_command, start_command }
 import ./plain_changes
 import ./sample_transcripts { any_exchanges }
@@ -14,9 +15,74 @@ const sample_rows = rows.header
   + "7\treadback\t132010\t8.33\tmatched\n"
   + "9\treadback\tunresolved\t-\tunchecked\n"
 
-fn with_tool(scene: fn()) {
+const not_text = CommandResult {
+  exit_code: 2,
+  stdout: rows.header,
+  stderr: "readbacks: the transcript has a NUL byte. Is it UTF-16, or compressed?\n",
+}
+
+const changes_header = "line\tlast\tkhz\tspacing\tgiven\treadbacks\twrong\toutcome\n"
+
+pub const totals_header =
+  "file changes confirmed corrected uncorrected unanswered unchecked unprompted"
+
+const ask = "ATC: Delta niner, contact tower one one eight point three\n"
+
+const day: List<Str> = [
+  "ATC: Speedbird four one two, contact London one two one decimal seven two five",
+  "PILOT: seven two five, Speedbird four one two",
+  "",
+  "ATC: Delta niner, contact departure one two four point three",
+  "PILOT: one two four point seven, Delta niner",
+  "ATC: Delta niner, negative, one two four point three",
+  "PILOT: two four point three, Delta niner",
+  "",
+  "ATC: Ryanair six two, contact Scottish one three two decimal zero one zero",
+  "PILOT: one three two decimal one, Ryanair six two",
+  "ATC: Ryanair six two, good day",
+  "",
+  "TOWER: United eight, contact ground one two one point niner",
+  "PILOT: good day, United eight",
+  "",
+  "ATC: Delta niner, contact tower one one eight point seven",
+  "PILOT: eighteen seven, Delta niner",
+]
+
+pub fn with_tool(scene: fn()) {
   text = sample.utf8_lossy()
   scenarios.run(main, autostart: false, files: [("sample.txt", text), ("empty.txt", "")], scene)
+}
+
+// UTF-16 or UTF-32, in either byte order.
+fn widened(text: [u8], width: Int, is_big_endian: Bool) -> List<u8> {
+  padding = List.filled(width - 1, u8(0))
+  text.flat_map(byte => if is_big_endian { padding + [byte] } else { [byte] + padding })
+}
+
+pub fn tabbed(rows: [Str]) -> Text { rows.map(row => "{row.replace(" ", "\t")}\n").join("") }
+
+// Lists a transcript with each tokenizer. `expected` has spaces in place of tabs.
+pub fn expect_rows(transcript: [Str], expected: [Str]) {
+  input = transcript.map(line => "{line}\n").join("")
+  stdout = rows.header + tabbed(expected)
+  with_tool(() => {
+    for tokenizer in Tokenizer.all {
+      expect run_command("list - --tokenizer {tokenizer.name}", input: input)
+        == CommandResult { stdout }
+    }
+  })
+}
+
+// Reads a transcript from a file and from a pipe, with each tokenizer, and with or without its last
+// line feed. `expected` has spaces in place of tabs.
+pub fn expect_changes(transcript: [Str], expected: [Str], options: Str = "") {
+  input = transcript.join("\n") + each("\n", "")
+  result = CommandResult { stdout: changes_header + tabbed(expected) }
+  with_tool(() => {
+    scenarios.write_file("in.txt", input)
+    expect run_command("changes {options} in.txt") == result
+    expect run_command("changes {options} - --tokenizer search", input: input) == result
+  })
 }
 
 test "list prints the same rows with either tokenizer" with scenarios {
@@ -34,12 +100,6 @@ test "list reads standard input, in capitals and with CR LF" with scenarios {
   })
 }
 
-const not_text = CommandResult {
-  exit_code: 2,
-  stdout: rows.header,
-  stderr: "readbacks: the transcript has a NUL byte. Is it UTF-16, or compressed?\n",
-}
-
 test "a UTF-16 transcript is refused, and isn't listed as having no changes" with scenarios {
   with_tool(() => {
     scenarios.write_file("wide.txt", concat([[u8(0xff), 0xfe], sample.flat_map(byte => [byte, 0])]))
@@ -51,12 +111,6 @@ test "a NUL byte is refused on standard input" with scenarios {
   with_tool(() => {
     expect run_command("list -", input: "A\u{0}T\u{0}C\u{0}:\u{0}\n\u{0}") == not_text
   })
-}
-
-// UTF-16 or UTF-32, in either byte order.
-fn widened(text: [u8], width: Int, is_big_endian: Bool) -> List<u8> {
-  padding = List.filled(width - 1, u8(0))
-  text.flat_map(byte => if is_big_endian { padding + [byte] } else { [byte] + padding })
 }
 
 test "wide text is refused from a file or a pipe, even after plain text" with scenarios {
@@ -110,18 +164,6 @@ test "a file of empty lines has nothing to time" with scenarios {
     summary = "empty.txt: 2 lines, 0 tokens, the same from both tokenizers\n"
     expect run_command("time empty.txt")
       == CommandResult { stdout: "{summary}There's nothing to time.\n" }
-  })
-}
-
-// Lists a transcript with each tokenizer. `expected` has spaces in place of tabs.
-fn expect_rows(transcript: [Str], expected: [Str]) {
-  input = transcript.map(line => "{line}\n").join("")
-  stdout = rows.header + tabbed(expected)
-  with_tool(() => {
-    for tokenizer in Tokenizer.all {
-      expect run_command("list - --tokenizer {tokenizer.name}", input: input)
-        == CommandResult { stdout }
-    }
   })
 }
 
@@ -254,50 +296,6 @@ test "a correction with no point is an unresolved instruction" with scenarios {
   )
 }
 
-test "a label's speaker is named before any \"to\", and ATCO is a controller" with scenarios {
-  expect_rows(
-    [
-      "ATCO: Delta niner, contact tower one one eight point three",
-      "PILOT (to tower): one one eight point seven, Delta niner",
-      "TOWER (to pilot): negative, one one eight point three",
-      "DAL9 on ground: one one eight point three, Delta niner",
-      "",
-      "LONDON: Delta niner, contact Scottish one two niner decimal two two five",
-    ],
-    [
-      "1 instruction 118300 25 -",
-      "2 readback 118700 25 mismatched",
-      "3 instruction 118300 25 -",
-      "4 readback 118300 25 matched",
-      "6 readback 129225 25 unchecked",
-    ],
-  )
-}
-
-test "a line with no letter or numeral ends the exchange" with scenarios {
-  expect_rows(
-    [
-      "ATC: Delta niner, contact London one two one decimal seven two five",
-      "-----",
-      "PILOT: seven two five",
-      "ATC: Delta niner, contact London one two one decimal seven two five",
-      "\u{a0}",
-      "PILOT: one two one decimal seven two five, Delta niner",
-      "ATC: Delta niner, contact London one two one decimal seven two five",
-      "- 2 -",
-      "PILOT: seven two five, Delta niner",
-    ],
-    [
-      "1 instruction 121725 25 -",
-      "3 readback unresolved - unchecked",
-      "4 instruction 121725 25 -",
-      "6 readback 121725 25 unchecked",
-      "7 instruction 121725 25 -",
-      "9 readback 121725 25 matched",
-    ],
-  )
-}
-
 test "labels, two channels, a separator, numerals and corrections together" with scenarios {
   expect_rows(
     [
@@ -323,42 +321,6 @@ test "labels, two channels, a separator, numerals and corrections together" with
     ],
   )
 }
-
-fn tabbed(rows: [Str]) -> Text { rows.map(row => "{row.replace(" ", "\t")}\n").join("") }
-
-const changes_header = "line\tlast\tkhz\tspacing\tgiven\treadbacks\twrong\toutcome\n"
-
-// Reads a transcript from a file and from a pipe, with each tokenizer, and with or without its last
-// line feed. `expected` has spaces in place of tabs.
-fn expect_changes(transcript: [Str], expected: [Str], options: Str = "") {
-  input = transcript.join("\n") + each("\n", "")
-  result = CommandResult { stdout: changes_header + tabbed(expected) }
-  with_tool(() => {
-    scenarios.write_file("in.txt", input)
-    expect run_command("changes {options} in.txt") == result
-    expect run_command("changes {options} - --tokenizer search", input: input) == result
-  })
-}
-
-const day: List<Str> = [
-  "ATC: Speedbird four one two, contact London one two one decimal seven two five",
-  "PILOT: seven two five, Speedbird four one two",
-  "",
-  "ATC: Delta niner, contact departure one two four point three",
-  "PILOT: one two four point seven, Delta niner",
-  "ATC: Delta niner, negative, one two four point three",
-  "PILOT: two four point three, Delta niner",
-  "",
-  "ATC: Ryanair six two, contact Scottish one three two decimal zero one zero",
-  "PILOT: one three two decimal one, Ryanair six two",
-  "ATC: Ryanair six two, good day",
-  "",
-  "TOWER: United eight, contact ground one two one point niner",
-  "PILOT: good day, United eight",
-  "",
-  "ATC: Delta niner, contact tower one one eight point seven",
-  "PILOT: eighteen seven, Delta niner",
-]
 
 test "changes says how each one ended" with scenarios {
   expect_changes(day, [
@@ -476,30 +438,6 @@ test "the last readback decides" with scenarios {
   )
 }
 
-test "no change reaches past a blank line" with scenarios {
-  expect_changes(
-    [
-      "ATC: Delta niner, contact tower one one eight point three",
-      "* * *",
-      "PILOT: one one eight point three, Delta niner",
-      "PILOT: I say again, one one eight point three",
-      "ATC: Delta niner, contact tower one one eight point three",
-      "PILOT: one one eight point three, Delta niner",
-      "",
-      "ATC: United eight, contact tower one one eight point three",
-      "",
-      "ATC: United eight, contact tower one one eight point three",
-    ],
-    [
-      "1 1 118300 25 1 0 - unanswered",
-      "3 4 unresolved - 0 2 - unprompted",
-      "5 6 118300 25 1 1 - confirmed",
-      "8 8 118300 25 1 0 - unanswered",
-      "10 10 118300 25 1 0 - unanswered",
-    ],
-  )
-}
-
 test "changes fails as list does" with scenarios {
   with_tool(() => {
     scenarios.write_file("wide.txt", widened(sample, 2, false))
@@ -531,9 +469,6 @@ test "a change is printed once it has ended, and not if reading fails first" wit
     expect process.stdout() == ended and process.stderr() == not_text.stderr
   })
 }
-
-const totals_header = "file changes confirmed corrected uncorrected unanswered unchecked unprompted"
-const ask = "ATC: Delta niner, contact tower one one eight point three\n"
 
 test "totals has a row for each file, and a file's end ends its exchange" with scenarios {
   with_tool(() => {
@@ -1047,25 +982,6 @@ test "which lines replace the other numbers" with scenarios {
       "11 instruction unresolved - -",
       "11 instruction 121725 25 -",
       "12 readback 121725 25 matched",
-    ],
-  )
-}
-
-test "time stamps and lines with no label, in a file with CR LF" with scenarios {
-  expect_changes(
-    [
-      "[12:03:05] EGLL_TWR: DELTA NINER, CONTACT DEPARTURE ONE-TWO-FOUR POINT THREE\r",
-      "[12:03:09] DAL9: POINT FIVE, DELTA NINER\r",
-      "\r",
-      "contact tower one one eight point five\r",
-      "contact tower one one eight point seven\r",
-      "\r",
-      "point five",
-    ],
-    [
-      "1 2 124300 25 1 1 124500 uncorrected",
-      "4 5 118500 25 1 1 118700 uncorrected",
-      "7 7 unresolved - 0 1 - unprompted",
     ],
   )
 }

@@ -10,18 +10,6 @@ test "the spec's phrases" {
     == "give 119300, matched 119300"
 }
 
-test "a blank line ends the exchange" {
-  expect found_in([handoff, each("", " \t", "-", "\u{a0}"), "PILOT: seven two five"])
-    == "give 121725, unchecked ?"
-  expect found_in([handoff, "", "PILOT: one two one decimal seven two five"])
-    == "give 121725, unchecked 121725"
-}
-
-test "a line with a letter or a numeral isn't blank" {
-  expect found_in([handoff, each("- 2 -", "x-", "{"-".repeat(70)}uh"), "PILOT: seven two five"])
-    == "give 121725, matched 121725"
-}
-
 test "a blank line may be read apart from the lines around it" {
   var transcript = Transcript.new(), found = List<Row>()
   for text in ["{handoff}\n", each("\n", "-\n", "x\n\n"), "PILOT: seven two five\n"] {
@@ -55,36 +43,6 @@ test "a pilot's \"ground point seven\" borrows only 121, from the most recent fu
   expect found_in(["ATC: contact ground 121.7", reply]) == "give ?, unchecked ?"
   expect found_in(["ATC: contact ground one two four point seven", reply])
     == "give 124700, unchecked ?"
-}
-
-test "a label says who is speaking, and isn't speech" {
-  label = each("TWR:", "London Control :", "12:03:05 EGLL_APP:", "[12:03]: atc:", "Jan 7 9:30 ATC:")
-  expect found_in(["{label} one one eight point five"]) == "give 118500"
-  expect found_in([handoff, "four one two: tower, good day"]) == "give 121725"
-}
-
-const controllers: List<Text> = [
-  "ATC", "ATCO", "atco 2", "London Control", "EGLL_TWR", "JFK Ground",
-]
-
-const pilots: List<Text> = ["PILOT", "DAL9", "Speedbird four one two", "LONDON", "Toronto 1"]
-
-// A long time stamp takes the label past what's read with no loop.
-test "whoever is spoken to, a label's speaker is the one it names first" (stamp_size: u8) {
-  (speakers, row) = each((controllers, "give 118500"), (pilots, "unchecked 118500"))
-  link = sim.one_of(["to", "TO", "on", "is", "now on"])
-  other = sim.one_of(controllers + pilots)
-  rest = sim.one_of(["", " {link} {other}", " ({link} {other})", ", {link} the {other} to ATC"])
-  stamp = "{sim.one_of(["", "Jan "])}{"1".repeat(stamp_size % 20)}"
-  label = "{stamp} {sim.one_of(speakers)}{rest}"
-  trace(label)
-  expect found_in(["{label}: one one eight point five, Delta one two, good day to you"]) == row
-}
-
-test "without labels, a handoff is an instruction unless one awaits its readback" {
-  line = "contact tower one one eight point five"
-  expect found_in([line, line, line, "point five"])
-    == "give 118500, matched 118500, give 118500, matched 118500"
 }
 
 test "a repeated call sign or heading isn't a readback" {
