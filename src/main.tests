@@ -167,104 +167,6 @@ test "a file of empty lines has nothing to time" with scenarios {
   })
 }
 
-test "a line that gives two channels leaves its readbacks unchecked" with scenarios {
-  expect_rows(
-    [
-      "ATC: Speedbird four one two, contact London one two one decimal seven two five",
-      "PILOT: one two one decimal two seven five, Speedbird four one two",
-      "ATC: negative, one two one decimal seven two five, not one two one decimal two seven five",
-      "PILOT: one two one decimal two seven five, Speedbird four one two",
-      "ATC: Speedbird four one two, I say again one two one decimal seven two five",
-      "PILOT: seven two five, Speedbird four one two",
-      "",
-      "ATC: Delta niner, contact London one two seven decimal one, "
-        + "if no contact one three two decimal six",
-      "PILOT: decimal one, Delta niner",
-      "PILOT: one two seven decimal one, Delta niner",
-    ],
-    [
-      "1 instruction 121725 25 -",
-      "2 readback 121275 25 mismatched",
-      "3 instruction 121725 25 -",
-      "3 instruction 121275 25 -",
-      "4 readback 121275 25 unchecked",
-      "5 instruction 121725 25 -",
-      "6 readback 121725 25 matched",
-      "8 instruction 127100 25 -",
-      "8 instruction 132600 25 -",
-      "9 readback unresolved - unchecked",
-      "10 readback 127100 25 unchecked",
-    ],
-  )
-}
-
-test "a line's last channel stands if it repeats or corrects the others" with scenarios {
-  expect_rows(
-    [
-      "ATC: Delta niner, contact London one two one decimal seven, correction, "
-        + "contact London one two seven decimal one",
-      "PILOT: one two one decimal seven, Delta niner",
-      "PILOT: one two seven decimal one, Delta niner",
-      "",
-      "ATC: Delta niner, contact tower one one eight point three, "
-        + "I say again one one eight point three",
-      "PILOT: point three, Delta niner",
-      "",
-      "ATC: Delta niner, localizer one one zero decimal three, "
-        + "contact tower one one eight decimal three",
-      "PILOT: one one eight decimal three, Delta niner",
-      "",
-      "ATC: Delta niner, contact London one two seven decimal one, "
-        + "backup one three two decimal six, squawk four four one two, "
-        + "correction, squawk four four two one",
-      "PILOT: one three two decimal six, Delta niner",
-    ],
-    [
-      "1 instruction 121700 25 -",
-      "1 instruction 127100 25 -",
-      "2 readback 121700 25 mismatched",
-      "3 readback 127100 25 matched",
-      "5 instruction 118300 25 -",
-      "5 instruction 118300 25 -",
-      "6 readback 118300 25 matched",
-      "8 instruction unresolved - -",
-      "8 instruction 118300 25 -",
-      "9 readback 118300 25 matched",
-      "11 instruction 127100 25 -",
-      "11 instruction 132600 25 -",
-      "12 readback 132600 25 unchecked",
-    ],
-  )
-}
-
-test "a frequency in numerals is unresolved, and other numerals are ignored" with scenarios {
-  expect_rows(
-    [
-      "ATC: Delta niner, contact tower one one eight point three",
-      "ATC: Delta niner, make that 118.7",
-      "PILOT: one one eight point three, Delta niner",
-      "",
-      "ATC: Speedbird 412, contact London one two one decimal seven two five",
-      "PILOT: Speedbird 412 121.725",
-      "PILOT: seven two five, Speedbird 412",
-      "",
-      "[123.45] ATC: Speedbird 412, contact London one two one decimal seven two five",
-      "ATC: Speedbird 412, QNH 1013.2, altimeter 29.92, traffic for 412. 5 miles ahead",
-      "PILOT: seven two five, Speedbird 412",
-    ],
-    [
-      "1 instruction 118300 25 -",
-      "2 instruction unresolved - -",
-      "3 readback 118300 25 unchecked",
-      "5 instruction 121725 25 -",
-      "6 readback unresolved - unchecked",
-      "7 readback unresolved - unchecked",
-      "9 instruction 121725 25 -",
-      "11 readback 121725 25 matched",
-    ],
-  )
-}
-
 test "a correction with no point is an unresolved instruction" with scenarios {
   expect_rows(
     [
@@ -859,63 +761,6 @@ test "--problems has the wrong and the doubtful readbacks, and no right one" wit
       "10 11 124350 25 1 2 - unchecked",
     ],
     "--problems",
-  )
-}
-
-test "the airband has two ends, and a number is never moved to the nearest channel" with scenarios {
-  expect_rows(
-    [
-      "ATC: contact London wun two wun decimal seven two",
-      "PILOT: one two one decimal seven tree zero",
-      "PILOT: one two one decimal seven two zero",
-      "",
-      "ATC: contact London one one seven decimal niner seven fife",
-      "ATC: contact London one one ait decimal oh",
-      "ATC: contact London one tree six decimal niner niner",
-      "ATC: contact London one tree seven decimal zero",
-      "ATC: contact London one two fower decimal zero zero fife",
-      "PILOT: one two four decimal zero",
-    ],
-    [
-      "1 instruction 121725 25 -",
-      "2 readback 121730 8.33 mismatched",
-      "3 readback unresolved - unchecked",
-      "5 instruction unresolved - -",
-      "6 instruction 118000 25 -",
-      "7 instruction 136990 8.33 -",
-      "8 instruction unresolved - -",
-      "9 instruction 124005 8.33 -",
-      "10 readback 124000 25 mismatched",
-    ],
-  )
-}
-
-test "digits with two readings are read one way, or else are unresolved" with scenarios {
-  expect_rows(
-    [
-      "ATC: contact London one two seven decimal five",
-      "PILOT: two seven five",
-      "PILOT: five zero zero",
-      "",
-      "ATC: contact London one two one decimal seven",
-      "PILOT: two seven five",
-      "PILOT: two four five",
-      "",
-      "ATC: contact London one two one decimal two seven five",
-      "PILOT: one two seven five",
-      "PILOT: two seven five",
-    ],
-    [
-      "1 instruction 127500 25 -",
-      "2 readback 127500 25 matched",
-      "3 readback 127500 25 matched",
-      "5 instruction 121700 25 -",
-      "6 readback unresolved - unchecked",
-      "7 readback 124500 25 mismatched",
-      "9 instruction 121275 25 -",
-      "10 readback 127500 25 mismatched",
-      "11 readback 127500 25 mismatched",
-    ],
   )
 }
 

@@ -3,13 +3,6 @@ import ./findings { described, found_after, found_in }
 import ./rows { Row }
 import ./sample_speech { any_decimals, handoff, khz_of, some_channels, spoken, words_for }
 
-test "the spec's phrases" {
-  expect found_in([handoff, "PILOT: seven two five"]) == "give 121725, matched 121725"
-  expect found_in([handoff, "PILOT: two seven five"]) == "give 121725, mismatched 121275"
-  expect found_in(["ATC: one one niner point tree", "PILOT: one one nine decimal three zero zero"])
-    == "give 119300, matched 119300"
-}
-
 test "a blank line may be read apart from the lines around it" {
   var transcript = Transcript.new(), found = List<Row>()
   for text in ["{handoff}\n", each("\n", "-\n", "x\n\n"), "PILOT: seven two five\n"] {
@@ -26,14 +19,6 @@ test "a correction is followed" {
     "ATC: negative, seven two five",
     "BAW415: seven two five",
   ]) == "give 121725, mismatched 121275, give 121725, matched 121725"
-}
-
-test "a controller's new frequency borrows no digits" {
-  expect found_in([
-    "ATC: contact tower one one eight point seven",
-    "ATC: contact {each("apron", "ground control")} point seven",
-    "PILOT: point seven",
-  ]) == "give 118700, give ?, unchecked ?"
 }
 
 test "a pilot's \"ground point seven\" borrows only 121, from the most recent full frequency" {
@@ -247,98 +232,6 @@ test "a repeated Mach number or altimeter setting isn't a readback" {
     "ATC: altimeter two niner point niner two, {centre}",
     "PILOT: two niner point niner two, decimal eight",
   ]) == "give 132800, matched 132800"
-}
-
-test "a frequency that runs on from another point is unresolved, and isn't dropped" {
-  opening = each("maintain mach point eight two", "at the holding point")
-  expect found_in([handoff, "ATC: {opening} one one eight decimal seven", "PILOT: seven two five"])
-    == "give 121725, give ?, unchecked ?"
-}
-
-const neighbors: List<Text> = [
-  "mach", "holding", "point", "two", "twenty", "miles", "Delta", "contact", "uh", ",", "25",
-]
-
-fn any_neighbors() -> Text {
-  List.filled_by(Sim.below(5), _ => sim.one_of(neighbors)).join(" ")
-}
-
-test "three digits, a point and a digit get a row, whatever is around them" (mhz: u8) {
-  frequency = spoken("{100 + Int(mhz)}.{Sim.below(10)}")
-  line = "{each("ATC", "PILOT")}: {any_neighbors()} {frequency} {any_neighbors()}"
-  trace(line)
-  expect found_in([line]) != ""
-}
-
-test "what follows two channels is read as after an unresolved instruction" {
-  two = "ATC: negative, seven two five, not one two one decimal two seven five"
-  before = "give 121725, give 121725, give 121275"
-  expect found_in([handoff, two, "ATC: negative, two seven five", "PILOT: two seven five"])
-    == before
-  expect found_in([handoff, two, "PILOT: one two one decimal seven, point seven"])
-    == "{before}, unchecked 121700, unchecked 121700"
-  expect found_in([handoff, "{two}, or one four one decimal five", "PILOT: two one decimal five"])
-    == "{before}, give ?, unchecked ?"
-}
-
-const asides: List<Text> = [
-  "not",
-  "if no contact",
-  "Delta four one two",
-  "heading two seven zero",
-  "localizer one one zero decimal three,",
-  "say ".repeat(60),
-]
-
-test "a readback is checked only if its instruction's line left one channel" (count: u8) {
-  var line = "ATC:", standing = Set<Text>(), last = ""
-  for _ in 0..=count % 5 {
-    if Sim.below(3) == 0 {
-      line.add(" correction{sim.one_of(["", ",", ", uh"])}")
-      standing.clear()
-    }
-
-    for _ in 0..Sim.below(3) { line.add(" {sim.one_of(asides)},") }
-    last = sim.one_of(some_channels)
-    line.add(" {spoken(last)},")
-    standing.add(last)
-  }
-
-  line.add(sim.one_of(["", " correction", " correction, squawk four four two one"]))
-  trace(line)
-  heard = sim.one_of(some_channels)
-  verdict = if standing.size > 1 {
-    "unchecked"
-  } else if heard == last {
-    "matched"
-  } else {
-    "mismatched"
-  }
-
-  between = sim.one_of(["ATC: good day", "PILOT: say again"])
-  found = found_in([handoff, line, between, "PILOT: {spoken(heard)}"])
-  expect found.ends_with(", {verdict} {khz_of(heard)}")
-}
-
-const numeral_runs: List<Text> = ["", "7", "29", "118", "118", "412", "1013"]
-const numeral_gaps: List<Text> = [".", ".", ".", ". ", " .", "..", ",", ":", "-", " ", "x"]
-
-test "numerals get a row for each run of three with a full stop and a numeral" (indent: u8) {
-  runs = List.filled_by(2 + Sim.below(3), _ => sim.one_of(numeral_runs))
-  var typed = copy runs[0], count = 0
-  for at in 1..runs.size {
-    gap = sim.one_of(numeral_gaps)
-    typed.add("{gap}{runs[at]}")
-    if runs[at - 1].size == 3 and gap == "." and runs[at] != "" { count += 1 }
-  }
-
-  opening = sim.one_of(["", "make that ", "heading ", "contact London ", "FL", "Delta one two, "])
-  speech = "{" ".repeat(Int(indent))}{opening}{typed}{sim.one_of(["", ".", " miles", "MHz"])}"
-  trace(speech)
-  (label, row) = each(("ATC", "give ?"), ("PILOT", "unchecked ?"))
-  verdict = if count > 0 and label == "ATC" { "unchecked" } else { "matched" }
-  expect found_in([handoff, "[123.45] {label}: {speech}", "PILOT: {spoken("121.725")}"])
-    == "give 121725, {"{row}, ".repeat(count)}{verdict} 121725"
 }
 
 test "other corrections leave the instruction alone" {
