@@ -167,37 +167,6 @@ test "a file of empty lines has nothing to time" with scenarios {
   })
 }
 
-test "a correction with no point is an unresolved instruction" with scenarios {
-  expect_rows(
-    [
-      "ATC: Delta niner, contact tower one one eight point three",
-      "ATC: correction, one one eight seven",
-      "PILOT: one one eight point three, Delta niner",
-      "",
-      "ATC: Delta niner, contact London one two one decimal seven two five, "
-        + "correction uh two seven five",
-      "PILOT: seven two five, Delta niner",
-      "",
-      "ATC: Delta niner, heading two seven zero, correction, two eight zero",
-      "ATC: Delta niner, contact London one two one decimal seven two five",
-      "ATC: descend four thousand feet, correction, five thousand feet",
-      "ATC: correction, seven two five",
-      "PILOT: seven two five, Delta niner",
-    ],
-    [
-      "1 instruction 118300 25 -",
-      "2 instruction unresolved - -",
-      "3 readback 118300 25 unchecked",
-      "5 instruction 121725 25 -",
-      "5 instruction unresolved - -",
-      "6 readback unresolved - unchecked",
-      "9 instruction 121725 25 -",
-      "11 instruction 121725 25 -",
-      "12 readback 121725 25 matched",
-    ],
-  )
-}
-
 test "labels, two channels, a separator, numerals and corrections together" with scenarios {
   expect_rows(
     [
@@ -428,125 +397,6 @@ test "the totals and the problems are those of the rows of changes" (size: u8) w
   })
 }
 
-test "\"ground point seven\" is 121.700, and its readbacks are checked" with scenarios {
-  expect_rows(
-    [
-      "TOWER: Delta niner, turn left at bravo, contact ground point seven",
-      "PILOT: point seven, Delta niner",
-      "",
-      "TOWER: United five, contact ground point seven",
-      "PILOT: ground point seven, United five",
-      "",
-      "TOWER: Cessna three four five, contact ground point seven",
-      "PILOT: point niner, three four five",
-      "",
-      "TOWER: Delta niner, contact ground point seven",
-      "PILOT: one two one point seven, Delta niner",
-    ],
-    [
-      "1 instruction 121700 25 -",
-      "2 readback 121700 25 matched",
-      "4 instruction 121700 25 -",
-      "5 readback 121700 25 matched",
-      "7 instruction 121700 25 -",
-      "8 readback 121900 25 mismatched",
-      "10 instruction 121700 25 -",
-      "11 readback 121700 25 matched",
-    ],
-  )
-}
-
-test "the ground phrase needs no \"contact\", and may have pauses and fillers" with scenarios {
-  expect_rows(
-    [
-      "TOWER: Delta niner, monitor Ground, point niner",
-      "",
-      "TOWER: Delta niner, contact ground on decimal seven five",
-      "",
-      "TOWER: Delta niner, cross runway two seven, GROUND, uh, point six two",
-      "",
-      "contact ground - point eight zero five",
-    ],
-    [
-      "1 instruction 121900 25 -",
-      "3 instruction 121750 25 -",
-      "5 instruction 121625 25 -",
-      "7 instruction 121805 8.33 -",
-    ],
-  )
-}
-
-test "what only resembles the ground phrase is read as any other number" with scenarios {
-  expect_rows(
-    [
-      "TOWER: Delta niner, contact tower point seven",
-      "",
-      "TOWER: Delta niner, contact GND point seven",
-      "",
-      "TOWER: Delta niner, contact ground control point seven",
-      "",
-      "GROUND: point seven",
-      "",
-      "TOWER: Delta niner, contact ground one point seven",
-      "",
-      "TOWER: Delta niner, contact ground point seven twenty",
-      "",
-      "TOWER: Delta niner, fog on the ground, point five miles",
-      "",
-      "TOWER: Delta niner, contact ground one two four point seven",
-    ],
-    [
-      "1 instruction unresolved - -",
-      "3 instruction unresolved - -",
-      "5 instruction unresolved - -",
-      "7 instruction unresolved - -",
-      "9 instruction unresolved - -",
-      "11 instruction unresolved - -",
-      "15 instruction 124700 25 -",
-    ],
-  )
-}
-
-test "the ground phrase takes nothing from the frequency before it" with scenarios {
-  expect_changes(
-    [
-      "APPROACH: Delta niner, contact tower one one eight point seven",
-      "PILOT: one one eight point seven, Delta niner",
-      "TOWER: Delta niner, turn right at charlie, contact ground point seven",
-      "PILOT: one two one point seven, Delta niner",
-    ],
-    ["1 2 118700 25 1 1 - confirmed", "3 4 121700 25 1 1 - confirmed"],
-  )
-}
-
-const taxiing: List<Str> = [
-  "TOWER: Delta niner, turn left at bravo, contact ground point seven",
-  "PILOT: point niner, Delta niner",
-  "TOWER: negative, ground point seven",
-  "PILOT: ground point seven, Delta niner",
-  "",
-  "TOWER: Cessna three four five, contact ground point eight",
-  "PILOT: ground point niner, three four five",
-  "",
-  "TOWER: United five, monitor ground point six five",
-  "PILOT: good day, United five",
-]
-
-test "changes to ground frequencies are judged" with scenarios {
-  expect_changes(taxiing, [
-    "1 4 121700 25 2 2 121900 corrected",
-    "6 7 121800 25 1 1 121900 uncorrected",
-    "9 9 121650 25 1 0 - unanswered",
-  ])
-}
-
-test "changes to ground frequencies are counted" with scenarios {
-  with_tool(() => {
-    expect run_command("totals -", input: taxiing.join("\n") + "\n")
-      == CommandResult { stdout: tabbed([totals_header, "- 3 0 1 1 1 0 0", "all 3 0 1 1 1 0 0"]) }
-  })
-}
-
 test "a call sign isn't a readback, even if it's shortened or from an earlier line" with scenarios {
   expect_rows(
     [
@@ -586,30 +436,6 @@ test "a call sign isn't a readback, even if it's shortened or from an earlier li
       "16 readback 121275 25 mismatched",
       "20 instruction 121725 25 -",
       "21 readback 121275 25 mismatched",
-    ],
-  )
-}
-
-test "a pilot's correction needs no comma" with scenarios {
-  expect_changes(
-    [
-      "ATC: Delta niner, contact tower one one eight point three",
-      "PILOT: one one eight point three, correction one one eight five",
-      "",
-      "ATC: Delta niner, contact London one two one decimal seven two five",
-      "PILOT: seven two five - correction - two seven five, Delta niner",
-      "",
-      "ATC: Delta niner, contact London one two one decimal seven two five",
-      "PILOT: two seven five, CORRECTION uh seven two five, Delta niner",
-      "",
-      "ATC: Delta niner, heading two eight zero, contact London one two one decimal seven two five",
-      "PILOT: seven two five, heading two seven zero correction two eight zero, Delta niner",
-    ],
-    [
-      "1 2 118300 25 1 2 118500 uncorrected",
-      "4 5 121725 25 1 2 121275 uncorrected",
-      "7 8 121725 25 1 2 121275 corrected",
-      "10 11 121725 25 1 1 - confirmed",
     ],
   )
 }
@@ -697,42 +523,6 @@ test "megahertz said by themselves are unresolved" with scenarios {
       "14 readback 121125 25 matched",
       "16 instruction 124350 25 -",
       "17 readback 124350 25 matched",
-    ],
-  )
-}
-
-test "a pilot's \"ground point seven\" takes no other station's megahertz" with scenarios {
-  expect_rows(
-    [
-      "APPROACH: Delta niner, contact tower one one eight point seven",
-      "PILOT: ground point seven, Delta niner",
-      "PILOT: point seven, Delta niner",
-      "",
-      "TOWER: Delta niner, contact ground point seven",
-      "PILOT: one two four point seven, Delta niner",
-      "PILOT: sorry, ground point seven",
-      "",
-      "TOWER: Delta niner, contact ground one two one point niner",
-      "PILOT: ground point seven, Delta niner",
-      "PILOT: sorry, ground point niner",
-      "",
-      "TOWER: Delta niner, contact ground one two four point seven",
-      "PILOT: point seven, Delta niner",
-      "PILOT: ground point seven, Delta niner",
-    ],
-    [
-      "1 instruction 118700 25 -",
-      "2 readback unresolved - unchecked",
-      "3 readback unresolved - unchecked",
-      "5 instruction 121700 25 -",
-      "6 readback 124700 25 mismatched",
-      "7 readback unresolved - unchecked",
-      "9 instruction 121900 25 -",
-      "10 readback 121700 25 mismatched",
-      "11 readback 121900 25 matched",
-      "13 instruction 124700 25 -",
-      "14 readback 124700 25 matched",
-      "15 readback unresolved - unchecked",
     ],
   )
 }

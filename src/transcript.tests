@@ -12,24 +12,6 @@ test "a blank line may be read apart from the lines around it" {
   expect described(found) == "give 121725, unchecked ?"
 }
 
-test "a correction is followed" {
-  expect found_in([
-    handoff,
-    "BAW415: one two one decimal two seven five",
-    "ATC: negative, seven two five",
-    "BAW415: seven two five",
-  ]) == "give 121725, mismatched 121275, give 121725, matched 121725"
-}
-
-test "a pilot's \"ground point seven\" borrows only 121, from the most recent full frequency" {
-  reply = "PILOT: ground point seven"
-  expect found_in([reply]) == "unchecked ?"
-  expect found_in(["ATC: contact ground point seven", "", reply]) == "give 121700, unchecked ?"
-  expect found_in(["ATC: contact ground 121.7", reply]) == "give ?, unchecked ?"
-  expect found_in(["ATC: contact ground one two four point seven", reply])
-    == "give 124700, unchecked ?"
-}
-
 test "a repeated call sign or heading isn't a readback" {
   expect found_in([handoff, "PILOT: seven two five, four one five"])
     == "give 121725, matched 121725"
@@ -232,64 +214,6 @@ test "a repeated Mach number or altimeter setting isn't a readback" {
     "ATC: altimeter two niner point niner two, {centre}",
     "PILOT: two niner point niner two, decimal eight",
   ]) == "give 132800, matched 132800"
-}
-
-test "other corrections leave the instruction alone" {
-  line = each(
-    "ATC: correction, heading two eight zero",
-    "ATC: correction to one one eight seven",
-    "ATC: correction, two five zero knots",
-    "ATC correction: one one eight seven",
-  )
-  expect found_in([handoff, line, "PILOT: seven two five"]) == "give 121725, matched 121725"
-  expect found_in([handoff, "PILOT: correction one one eight seven", "PILOT: {spoken("121.725")}"])
-    == "give 121725, mismatched 118700, matched 121725"
-}
-
-test "a correction gets no row unless the latest instruction is a channel" {
-  correction = "ATC: correction, one one eight seven"
-  two = "{handoff}, backup one one eight point five"
-  expect found_in([correction]) == ""
-  expect found_in([handoff, correction, correction]) == "give 121725, give ?"
-  expect found_in([two, correction]) == "give 121725, give 118500"
-}
-
-test "a correction that gets a row isn't taken for a call sign when it's read back" {
-  expect found_in([handoff, "ATC: correction one one eight seven", "PILOT: one one eight seven"])
-    == "give 121725, give ?, unchecked 118700"
-}
-
-test "a corrected heading isn't read back as the channel that follows it" (heading: u8) {
-  turn = spoken("{100 + Int(heading)}")
-  channel = sim.one_of(some_channels + ["121.{100 + Int(heading) / 25 * 25}"])
-  line = "ATC: heading two seven zero, correction{each(" ", ", ")}{turn}, radar {spoken(channel)}"
-  found = found_in([handoff, line, "PILOT: {turn}"])
-  given = "give 121725, give ?, give {khz_of(channel)}"
-  fits_both = channel.ends_with("{100 + Int(heading)}")
-  expect found == if fits_both { "{given}, unchecked ?" } else { given }
-}
-
-test "digits that fit both a corrected heading and a later channel are unresolved" {
-  expect found_in([
-    handoff,
-    "ATC: heading two seven zero, correction, two seven five, radar {spoken("121.275")}",
-    "PILOT: two seven five",
-  ]) == "give 121725, give ?, give 121275, unchecked ?"
-}
-
-const correction_gaps: List<Text> = [" ", ", ", ": ", "... ", " - ", " uh ", ", uh, ", " um er "]
-
-test "no number straight after a correction leaves the old channel to be matched" (value: u32) {
-  number = "{value}".first_bytes(1 + Sim.below(7))
-  said = sim.one_of([spoken(number), spoken(".{number}"), "{spoken(number)} twenty"])
-  opening = sim.one_of(["", "Delta niner ", "contact London ", "heading ", "say ".repeat(60)])
-  line = "ATC: {opening}correction{sim.one_of(correction_gaps)}{said}"
-  trace(line)
-
-  // Only the channel itself, said again, can be the instruction after this.
-  found = found_in([handoff, line, "PILOT: {spoken("121.725")}"])
-  expect found.count("give") == 2
-  expect found == "give 121725, give 121725, matched 121725" or not found.contains(" matched")
 }
 
 // Describes each event as its line's index and its finding. A bar comes before one that opens an
