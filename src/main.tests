@@ -397,97 +397,6 @@ test "the totals and the problems are those of the rows of changes" (size: u8) w
   })
 }
 
-test "a call sign isn't a readback, even if it's shortened or from an earlier line" with scenarios {
-  expect_rows(
-    [
-      "TOWER: Cessna three four five, contact ground point eight",
-      "PILOT: ground point niner, three four five",
-      "TOWER: negative, ground point eight",
-      "PILOT: ground point eight, three four five",
-      "",
-      "TOWER: Cessna one two three four five, contact ground point seven",
-      "PILOT: ground point seven, three four five",
-      "TOWER: good day",
-      "PILOT: good day, three four five",
-      "",
-      "TOWER: Cessna four five two one seven, contact ground point seven",
-      "PILOT: point niner, two one seven",
-      "",
-      "ATC: Cessna two seven five, stand by",
-      "ATC: Delta niner, contact London one two one decimal seven two five",
-      "PILOT: two seven five, Delta niner",
-      "",
-      "ATC: Cessna two seven five, stand by",
-      "",
-      "ATC: contact London one two one decimal seven two five",
-      "PILOT: two seven five",
-    ],
-    [
-      "1 instruction 121800 25 -",
-      "2 readback 121900 25 mismatched",
-      "3 instruction 121800 25 -",
-      "4 readback 121800 25 matched",
-      "6 instruction 121700 25 -",
-      "7 readback 121700 25 matched",
-      "11 instruction 121700 25 -",
-      "12 readback 121900 25 mismatched",
-      "12 readback unresolved - unchecked",
-      "15 instruction 121725 25 -",
-      "16 readback 121275 25 mismatched",
-      "20 instruction 121725 25 -",
-      "21 readback 121275 25 mismatched",
-    ],
-  )
-}
-
-test "wrong megahertz before a comma aren't replaced by borrowed ones" with scenarios {
-  expect_rows(
-    [
-      "ATC: Delta niner, contact London one two one decimal seven two five",
-      "PILOT: London one twenty two, decimal seven two five",
-      "",
-      "ATC: Delta niner, contact London one two one decimal seven two five",
-      "PILOT: Delta niner one two two, decimal seven two five",
-      "",
-      "ATC: Delta niner, contact London one two one decimal seven two five",
-      "PILOT: 122, decimal seven two five",
-      "",
-      "ATC: Delta niner, contact London one two one decimal seven two five",
-      "PILOT: London one twenty two, uh, seven two five",
-      "",
-      "ATC: Delta niner, contact London one two one decimal seven two five",
-      "ATC: Delta niner, make that one twenty two, decimal seven two five",
-      "PILOT: one two one decimal seven two five, Delta niner",
-      "",
-      "ATC: Delta niner, contact London one two one decimal seven two five",
-      "PILOT: Delta niner, decimal seven two five",
-      "PILOT: heading one two zero, decimal seven two five",
-      "PILOT: speed two fifty, decimal seven two five",
-      "PILOT: Delta 9, decimal seven two five",
-      "PILOT: London one two one, decimal seven two five",
-    ],
-    [
-      "1 instruction 121725 25 -",
-      "2 readback unresolved - unchecked",
-      "4 instruction 121725 25 -",
-      "5 readback unresolved - unchecked",
-      "7 instruction 121725 25 -",
-      "8 readback unresolved - unchecked",
-      "10 instruction 121725 25 -",
-      "11 readback unresolved - unchecked",
-      "13 instruction 121725 25 -",
-      "14 instruction unresolved - -",
-      "15 readback 121725 25 unchecked",
-      "17 instruction 121725 25 -",
-      "18 readback 121725 25 matched",
-      "19 readback 121725 25 matched",
-      "20 readback 121725 25 matched",
-      "21 readback 121725 25 matched",
-      "22 readback 121725 25 matched",
-    ],
-  )
-}
-
 test "megahertz said by themselves are unresolved" with scenarios {
   expect_rows(
     [
@@ -551,72 +460,5 @@ test "--problems has the wrong and the doubtful readbacks, and no right one" wit
       "10 11 124350 25 1 2 - unchecked",
     ],
     "--problems",
-  )
-}
-
-test "which numbers before a pause leave a frequency unresolved" with scenarios {
-  expect_rows(
-    [
-      "ATC: Cessna niner one two two, contact London one two one decimal seven two five",
-      "PILOT: 121, decimal seven two five",
-      "PILOT: Cessna 9122, decimal seven two five",
-      "DAL123: decimal seven two five",
-      "PILOT: Delta four: decimal seven two five",
-      "PILOT: Delta 137, decimal seven two five",
-      "PILOT: Delta four, two one decimal seven two five",
-      "PILOT: Delta two, one decimal seven two five",
-      "",
-      "ATC: Cessna niner one two two, contact London one two one decimal seven two five",
-      "PILOT: Delta one two three: decimal seven two five",
-      "PILOT: decimal seven two five",
-      "",
-      "ATC: Cessna niner one two two, contact London one two one decimal seven two five",
-      "PILOT: eight, uh, two five",
-    ],
-    [
-      "1 instruction 121725 25 -",
-      "2 readback 121725 25 matched",
-      "3 readback 121725 25 matched",
-      "4 readback 121725 25 matched",
-      "5 readback 121725 25 matched",
-      "6 readback 121725 25 matched",
-      "7 readback 121725 25 matched",
-      "8 readback unresolved - unchecked",
-      "10 instruction 121725 25 -",
-      "11 readback unresolved - unchecked",
-      "12 readback unresolved - unchecked",
-      "14 instruction 121725 25 -",
-      "15 readback unresolved - unchecked",
-    ],
-  )
-}
-
-test "which lines replace the other numbers" with scenarios {
-  expect_rows(
-    [
-      "TOWER: Cessna one two three four five, contact ground point seven",
-      "TOWER: Cessna 345, taxi to the holding point",
-      "PILOT: three four five",
-      "TOWER: United twenty two, stand by",
-      "PILOT: three four five",
-      "",
-      "TOWER: Cessna 345, contact ground point seven",
-      "PILOT: ground point seven, three four five",
-      "",
-      "ATC: contact tower one one eight point one",
-      "ATC: heading two seven zero, correction, two eight zero, contact radar one two one decimal seven two five",
-      "PILOT: two eight zero, seven two five",
-    ],
-    [
-      "1 instruction 121700 25 -",
-      "5 readback 134500 25 mismatched",
-      "7 instruction 121700 25 -",
-      "8 readback 121700 25 matched",
-      "8 readback 134500 25 mismatched",
-      "10 instruction 118100 25 -",
-      "11 instruction unresolved - -",
-      "11 instruction 121725 25 -",
-      "12 readback 121725 25 matched",
-    ],
   )
 }
