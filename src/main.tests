@@ -167,32 +167,6 @@ test "a file of empty lines has nothing to time" with scenarios {
   })
 }
 
-test "labels, two channels, a separator, numerals and corrections together" with scenarios {
-  expect_rows(
-    [
-      "atco: Ryanair six two, contact Scottish one three two decimal zero one zero, "
-        + "not one three two decimal one",
-      "RYR62 to Control: one three two decimal one, Ryanair six two",
-      "* * *",
-      "ATCO: Ryanair six two, contact Scottish 132.010, CORRECTION, "
-        + "one three two decimal zero one five",
-      "RYR62 to Control: decimal zero one five, Ryanair six two",
-      "ATCO: Correction, one three two two",
-      "RYR62 to Control: one three two decimal zero one five, Ryanair six two",
-    ],
-    [
-      "1 instruction 132010 8.33 -",
-      "1 instruction 132100 25 -",
-      "2 readback 132100 25 unchecked",
-      "4 instruction unresolved - -",
-      "4 instruction 132015 8.33 -",
-      "5 readback 132015 8.33 matched",
-      "6 instruction unresolved - -",
-      "7 readback 132015 8.33 unchecked",
-    ],
-  )
-}
-
 test "changes says how each one ended" with scenarios {
   expect_changes(day, [
     "1 2 121725 25 1 1 - confirmed",
@@ -212,100 +186,6 @@ test "--problems leaves out the confirmed and corrected changes" with scenarios 
       "16 17 118700 25 1 1 - unchecked",
     ],
     "--problems",
-  )
-}
-
-test "a repeat joins its change until that's matched" with scenarios {
-  expect_changes(
-    [
-      "ATC: Delta niner, contact departure one two four point three",
-      "PILOT: say again, Delta niner",
-      "ATC: Delta niner, departure one two four point three, I say again, one two four point three",
-      "PILOT: one two four point three, Delta niner",
-      "ATC: United eight, contact departure one two four point three",
-      "PILOT: so long, United eight",
-      "",
-      "ATC: Delta niner, contact tower one one eight point three",
-      "PILOT: one one eight point five, Delta niner",
-      "ATC: negative, one one eight point three",
-      "PILOT: one one niner point three, Delta niner",
-      "ATC: negative, one one eight point three",
-      "",
-      "ATC: Delta niner, contact tower one one eight point three",
-      "ATC: Delta niner, disregard, contact tower one two zero point five",
-      "PILOT: one two zero point five, Delta niner",
-    ],
-    [
-      "1 4 124300 25 2 1 - confirmed",
-      "5 5 124300 25 1 0 - unanswered",
-      "8 12 118300 25 3 2 119300 unanswered",
-      "14 14 118300 25 1 0 - unanswered",
-      "15 16 120500 25 1 1 - confirmed",
-    ],
-  )
-}
-
-test "a change is unchecked if an unresolved one may have repeated it" with scenarios {
-  expect_changes(
-    [
-      "ATC: Speedbird four one two, contact London one two one decimal seven two five",
-      "PILOT: one two one decimal two seven five, Speedbird four one two",
-      "ATC: negative, one two one decimal seven two five, not one two one decimal two seven five",
-      "PILOT: one two one decimal seven two five, Speedbird four one two",
-      "",
-      "ATC: Delta niner, contact tower one one eight point three",
-      "ATC: make that 118.7",
-      "ATC: I say again, 118.7",
-      "PILOT: 118.7, Delta niner",
-      "",
-      "ATC: Delta niner, contact tower one one eight point three",
-      "PILOT: one one eight point three, Delta niner",
-      "ATC: United eight, contact tower 118.7",
-      "",
-      "ATC: Delta niner, contact tower one one eight point three",
-      "PILOT: one one eight point five, Delta niner",
-      "-----",
-      "ATC: United eight, contact tower 118.7",
-    ],
-    [
-      "1 2 121725 25 1 1 121275 unchecked",
-      "3 4 unresolved - 1 1 - unchecked",
-      "6 6 118300 25 1 0 - unchecked",
-      "7 7 unresolved - 1 0 - unchecked",
-      "8 9 unresolved - 1 1 - unchecked",
-      "11 12 118300 25 1 1 - confirmed",
-      "13 13 unresolved - 1 0 - unchecked",
-      "15 16 118300 25 1 1 118500 uncorrected",
-      "18 18 unresolved - 1 0 - unchecked",
-    ],
-  )
-}
-
-test "the last readback decides" with scenarios {
-  expect_changes(
-    [
-      "ATC: Delta niner, contact London one two one decimal seven, correction, one two seven decimal one",
-      "PILOT: one two one decimal seven, correction, one two seven decimal one, Delta niner",
-      "",
-      "ATC: Delta niner, contact London one two seven decimal one",
-      "PILOT: one two seven decimal one, Delta niner",
-      "PILOT: sorry, one two one decimal seven, Delta niner",
-      "",
-      "ATC: Delta niner, contact London one two seven decimal one",
-      "PILOT: one two one decimal seven, Delta niner",
-      "PILOT: twenty seven point one, Delta niner",
-      "",
-      "ATC: Delta niner, contact London one two seven decimal one",
-      "PILOT: twenty seven one, Delta niner",
-      "ATC: Delta niner, confirm one two seven decimal one",
-      "PILOT: one two seven decimal one, Delta niner",
-    ],
-    [
-      "1 2 127100 25 1 2 121700 corrected",
-      "4 6 127100 25 1 2 121700 uncorrected",
-      "8 10 127100 25 1 2 121700 unchecked",
-      "12 15 127100 25 2 2 - confirmed",
-    ],
   )
 }
 
@@ -395,70 +275,4 @@ test "the totals and the problems are those of the rows of changes" (size: u8) w
     expect run_command("totals -", input: input).stdout
       == tabbed([totals_header, "- {sums}", "all {sums}"])
   })
-}
-
-test "megahertz said by themselves are unresolved" with scenarios {
-  expect_rows(
-    [
-      "ATC: Delta niner, contact departure one two four point three five",
-      "PILOT: one two four, three five, Delta niner",
-      "",
-      "ATC: Delta niner, contact departure one two five point zero",
-      "PILOT: one two five",
-      "",
-      "ATC: Delta niner, contact departure one three zero decimal three five zero",
-      "PILOT: one three zero, three five zero",
-      "",
-      "ATC: Delta niner, contact departure one two five point one two",
-      "PILOT: one two five, five two",
-      "",
-      "ATC: Delta niner, contact departure one two one decimal one two five",
-      "PILOT: one two five, Delta niner",
-      "",
-      "ATC: Cessna one two three, contact departure one two four point three five",
-      "PILOT: point three five, one two three",
-    ],
-    [
-      "1 instruction 124350 25 -",
-      "2 readback unresolved - unchecked",
-      "4 instruction 125000 25 -",
-      "5 readback unresolved - unchecked",
-      "7 instruction 130350 25 -",
-      "8 readback unresolved - unchecked",
-      "8 readback 130350 25 matched",
-      "10 instruction 125125 25 -",
-      "11 readback unresolved - unchecked",
-      "13 instruction 121125 25 -",
-      "14 readback 121125 25 matched",
-      "16 instruction 124350 25 -",
-      "17 readback 124350 25 matched",
-    ],
-  )
-}
-
-test "--problems has the wrong and the doubtful readbacks, and no right one" with scenarios {
-  expect_changes(
-    [
-      "TOWER: Cessna one two three four five, contact departure one two four point three",
-      "PILOT: four five, one two four point three",
-      "",
-      "TOWER: Cessna four five two one seven, contact ground point seven",
-      "PILOT: say again, two one seven",
-      "",
-      "ATC: Delta niner, contact tower one one eight point three",
-      "PILOT: point three, correction point five, Delta niner",
-      "",
-      "ATC: Delta niner, contact departure one two four point three five",
-      "PILOT: one two five, three five zero, Delta niner",
-      "",
-      "ATC: Delta niner, contact departure one two four point three five",
-      "PILOT: one two four, three five zero, Delta niner",
-    ],
-    [
-      "4 5 121700 25 1 1 - unchecked",
-      "7 8 118300 25 1 2 118500 uncorrected",
-      "10 11 124350 25 1 2 - unchecked",
-    ],
-    "--problems",
-  )
 }

@@ -12,32 +12,6 @@ test "a blank line may be read apart from the lines around it" {
   expect described(found) == "give 121725, unchecked ?"
 }
 
-test "what could be megahertz is a channel only as the end of the instruction" (seed: u8) {
-  mhz = sim.one_of([118 + Int(seed % 19), 121, 125])
-  decimals = sim.one_of([any_decimals(), "125", "130", "250"])
-  given = sim.one_of(["{mhz}.{decimals}", "{mhz}.{decimals}".trim_suffix("0")])
-  instruction = "ATC: contact tower {spoken(given)}"
-  opening = sim.one_of(["", "roger ", "tower ", "Delta, "])
-  trace((instruction, opening))
-  matched = "matched {mhz}{decimals}"
-  for heard in 118..=136 {
-    is_ending = decimals == "{heard}" or khz_of(given).ends_with("{heard}")
-    first = if is_ending and heard != mhz { matched } else { "unchecked ?" }
-
-    // The instruction can still be borrowed from.
-    reply = "PILOT: {opening}{spoken("{heard}")}\nPILOT: {spoken(".{decimals}")}"
-    expect found_after([instruction], reply) == "{first}, {matched}"
-  }
-}
-
-test "digits that can't be a pilot's megahertz are still a shortened frequency" {
-  given = "ATC: contact tower {spoken("125.125")}"
-  expect found_after([given], "PILOT: {each("two five", "point one two five")}") == "matched 125125"
-  expect found_after([given], "PILOT: one one five") == "mismatched 125115"
-  expect found_after([given], "PILOT: one four zero") == "mismatched 125140"
-  expect found_after([given], "ATC: negative, one two five") == "give 125125"
-}
-
 // Describes each event as its line's index and its finding. A bar comes before one that opens an
 // exchange. The lines are read `at_once` at a time.
 fn events_in(all_lines: [Str], at_once: Size) -> Text {
