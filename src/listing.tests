@@ -3,7 +3,7 @@ import ./plain
 import ./plain_changes
 import ./reports
 import ./sample_lines { Piece, line_of }
-import ./sample_transcripts { any_lines, any_speech, any_transcript }
+import ./sample_transcripts { any_lines, any_transcript }
 
 pub fn listed_in_pieces(tokenizer: Tokenizer, pieces: [List<u8>]) -> Text {
   var lister = Listing.new(), text = ""

@@ -1,5 +1,5 @@
 // Decides which numbers are said as frequencies, and which are call signs, headings and the like.
-import ./channels { Channel, Decimals, Frequency, snap }
+import ./channels { Decimals, Frequency, snap }
 import ./digits { Digits, power_of_ten }
 import ./exchange { Exchange, Spoken }
 import ./numbers { Number }

@@ -1,7 +1,6 @@
-import sim
-import ./findings { described, found_after, found_in }
+import ./findings { described }
 import ./rows { Row }
-import ./sample_speech { any_decimals, handoff, khz_of, some_channels, spoken, words_for }
+import ./sample_speech { handoff }
 
 test "a blank line may be read apart from the lines around it" {
   var transcript = Transcript.new(), found = List<Row>()
