@@ -1,8 +1,10 @@
 #!/usr/bin/env python3
-"""Runs the built program on two million lines, on one enormous line and one long exchange.
+"""Runs the built program on inputs that are too large for a simulated machine.
 
-The transcript is spoken from frequencies chosen here, so the right rows are known in advance.
+Each `check_` function writes one input, and says what it's for. A transcript is spoken from
+frequencies that are chosen here, so the right rows and changes are known in advance.
 """
+import collections
 import os
 import pathlib
 import random
@@ -10,15 +12,16 @@ import re
 import subprocess
 
 PROGRAM = os.environ["PROGRAM"]
-HEADER = "line\tkind\tkhz\tspacing\treadback\n"
-UNRESOLVED = "readback\tunresolved\t-\tunchecked"
+ROWS_HEADER = "line\tkind\tkhz\tspacing\treadback\n"
+CHANGES_HEADER = "line\tlast\tkhz\tspacing\tgiven\treadbacks\twrong\toutcome\n"
+OUTCOMES = ["confirmed", "corrected", "uncorrected", "unanswered", "unchecked", "unprompted"]
 DIGITS = [
     ["zero"], ["one", "wun"], ["two"], ["three", "tree"], ["four", "fower"],
     ["five", "fife"], ["six"], ["seven"], ["eight"], ["nine", "niner"],
 ]
 CHANNELS = [base + step for base in range(118_000, 137_000, 25) for step in (0, 5, 10, 15)]
-CHANGES_HEADER = "line\tlast\tkhz\tspacing\tgiven\treadbacks\twrong\toutcome\n"
-OUTCOMES = ["confirmed", "corrected", "uncorrected", "unanswered", "unchecked", "unprompted"]
+UNRESOLVED = "unresolved"
+CESSNA_HANDOFF = "ATC: Cessna four five two one seven, contact tower one two four point three five"
 rng = random.Random(1)
 
 
@@ -30,35 +33,37 @@ def name(khz):
     return f"{khz // 1000}.{khz % 1000:03}"
 
 
-def row(kind, khz, verdict):
-    return f"{kind}\t{khz}\t{'8.33' if khz % 25 else '25'}\t{verdict}"
+def channel_columns(khz):
+    return "unresolved\t-" if khz == UNRESOLVED else f"{khz}\t{'8.33' if khz % 25 else '25'}"
 
 
-def exchange():
-    """Returns each line of an exchange, with its row or None."""
-    given = rng.choice(CHANNELS)
-    heard = given if rng.random() < 0.7 else given // 1000 * 1000 + rng.choice(CHANNELS) % 1000
-    flight = str(rng.randrange(1000, 9999))
-    sign = "Speedbird " + say(flight)
-    heading = "heading " + say(f"{rng.randrange(360):03}")
-    instruction = rng.choice([name(given), name(given)[:5] + name(given)[5:].rstrip("0")])
-    forms = [name(heard), name(heard)[1:], name(heard)[3:], str(heard)]
-    if len(instruction) == 7:
-        forms.append(name(heard)[4:])
-    form = rng.choice(forms)
-    reply = row("readback", heard, "matched" if heard == given else "mismatched")
-    if flight.endswith(form):
-        reply = UNRESOLVED if heard == given else None
-    elif form.isdigit() and 118 <= int(form) <= 136 and (heard != given or int(form) == given // 1000):
-        reply = UNRESOLVED
-    return [
-        (f"PILOT: {say(name(given)[4:])}", UNRESOLVED),
-        (f"ATC: {sign}, turn left {heading}, reduce to two two zero knots", None),
-        (f"PILOT: left {heading}, {sign}", None),
-        (f"ATC: {sign}, contact London {say(instruction)}", row("instruction", given, "-")),
-        (f"PILOT: {say(form)}, {sign}, good day", reply),
-        ("", None),
-    ]
+def instruction(line, khz):
+    return f"{line}\tinstruction\t{channel_columns(khz)}\t-\n"
+
+
+def readback(line, khz, verdict):
+    return f"{line}\treadback\t{channel_columns(khz)}\t{verdict}\n"
+
+
+def change(first, last, khz, outcome, given=1, readbacks=0, wrong="-"):
+    return f"{first}\t{last}\t{channel_columns(khz)}\t{given}\t{readbacks}\t{wrong}\t{outcome}\n"
+
+
+def answered(line, given, heard):
+    """The rows and the change, if the line after an instruction reads back `heard`."""
+    if heard == given:
+        verdict, outcome, wrong = "matched", "confirmed", "-"
+    elif heard == UNRESOLVED:
+        verdict, outcome, wrong = "unchecked", "unchecked", "-"
+    else:
+        verdict, outcome, wrong = "mismatched", "uncorrected", heard
+    rows = [instruction(line, given), readback(line + 1, heard, verdict)]
+    return rows, change(line, line + 1, given, outcome, readbacks=1, wrong=wrong)
+
+
+def write(path, lines):
+    """The last line gets no line feed."""
+    pathlib.Path(path).write_text("\n".join(lines))
 
 
 def run(*arguments, stdin=None):
@@ -66,145 +71,210 @@ def run(*arguments, stdin=None):
     return subprocess.run(command, check=True, stdin=stdin, stdout=subprocess.PIPE).stdout.decode()
 
 
-def check(path, rows):
+def expect_rows(path, rows):
+    expected = ROWS_HEADER + "".join(rows)
     for tokenizer in ("scanner", "search"):
-        assert run("list", path, "--tokenizer", tokenizer) == HEADER + rows, (path, tokenizer)
+        assert run("list", path, "--tokenizer", tokenizer) == expected, (path, tokenizer)
     with open(path) as file:
-        assert run("list", "-", stdin=file) == HEADER + rows, path
+        assert run("list", "-", stdin=file) == expected, path
 
 
-def check_changes(path, changes):
-    """Each change is a tuple of its columns."""
-    rows = "".join("\t".join(map(str, change)) + "\n" for change in changes)
-    assert run("changes", path) == CHANGES_HEADER + rows, path
+def expect_changes(path, changes):
+    """Checks the totals too."""
+    expected = CHANGES_HEADER + "".join(changes)
+    assert run("changes", path) == expected, path
     with open(path) as file:
-        assert run("changes", "-", "--tokenizer", "search", stdin=file) == CHANGES_HEADER + rows, path
-    counts = [len(changes)] + [sum(change[-1] == each for change in changes) for each in OUTCOMES]
+        assert run("changes", "-", "--tokenizer", "search", stdin=file) == expected, path
+    counts = [len(changes)]
+    counts += [sum(row.endswith(f"\t{outcome}\n") for row in changes) for outcome in OUTCOMES]
     totals = [line.split("\t") for line in run("totals", path, path).splitlines()[1:]]
     once, twice = [str(count) for count in counts], [str(2 * count) for count in counts]
     assert totals == [[path, *once], [path, *once], ["all", *twice]], path
 
 
-pool = [exchange() for _ in range(20_000)]
-lines = [line for chosen in rng.choices(pool, k=340_000) for line in chosen]
-with open("many.txt", "w") as file:
-    file.writelines(text + "\n" for text, _ in lines)
-check("many.txt", "".join(f"{n}\t{found}\n" for n, (_, found) in enumerate(lines, 1) if found))
+# `opening` is the lines before the handoff, of which the first is an unprompted readback. `heard`
+# is what the reply has to be listed as, or None if it gets no row.
+Exchange = collections.namedtuple("Exchange", "opening handoff reply given heard")
 
-changes = []
-for start in range(0, len(lines), 6):
-    _, khz, spacing, _ = lines[start + 3][1].split("\t")
-    reply = lines[start + 4][1]
-    changes.append((start + 1, start + 1, "unresolved", "-", 0, 1, "-", "unprompted"))
-    if reply is None:
-        changes.append((start + 4, start + 4, khz, spacing, 1, 0, "-", "unanswered"))
-        continue
-    heard = reply.split("\t")[1]
-    ending = {khz: ("-", "confirmed"), "unresolved": ("-", "unchecked")}.get(heard, (heard, "uncorrected"))
-    changes.append((start + 4, start + 5, khz, spacing, 1, 1, *ending))
-check_changes("many.txt", changes)
 
-report = run("time", "many.txt").splitlines()
-assert report[0].startswith(f"many.txt: {len(lines):,} lines, "), report
-assert [line.split()[0] for line in report[2:]] == ["scanner", "search"], report
+def any_exchange():
+    given = rng.choice(CHANNELS)
+    meant = given if rng.random() < 0.7 else given // 1000 * 1000 + rng.choice(CHANNELS) % 1000
+    flight = str(rng.randrange(1000, 9999))
+    sign = "Speedbird " + say(flight)
+    heading = "heading " + say(f"{rng.randrange(360):03}")
+    in_full = rng.choice([name(given), name(given)[:5] + name(given)[5:].rstrip("0")])
+    forms = [name(meant), name(meant)[1:], name(meant)[3:], str(meant)]
+    if len(in_full) == 7:
+        forms.append(name(meant)[4:])
+    form = rng.choice(forms)
 
-with open("long.txt", "w") as file:
-    file.write("ATC: " + "contact one one eight point one, Delta one two, " * 300_000 + "x" * 10**7)
-check("long.txt", "1\tinstruction\t118100\t25\t-\n" * 300_000)
-check_changes("long.txt", [(1, 1, 118_100, 25, 1, 0, "-", "unanswered")])
+    heard = meant
+    may_be_megahertz = form.isdigit() and 118 <= int(form) <= 136
+    if flight.endswith(form):
+        heard = UNRESOLVED if meant == given else None
+    elif may_be_megahertz and (meant != given or int(form) == given // 1000):
+        heard = UNRESOLVED
 
-# Several cores read this exchange. The pilot's heading is no readback, and the last line is one.
-with open("exchange.txt", "w") as file:
-    file.write("ATC: heading two seven zero, contact tower one one eight point one\n")
-    file.write("PILOT: two seven zero\n" * 200_000 + "PILOT: point one")
-check("exchange.txt", "1\tinstruction\t118100\t25\t-\n200002\treadback\t118100\t25\tmatched\n")
-
-# One exchange fills this file. Its first change spans many pieces, and many short ones follow.
-with open("endless.txt", "w") as file:
-    file.write("ATC: contact tower one one eight point one\nPILOT: point two\n" * 100_000)
-    file.write("PILOT: point one\n")
-    file.write("ATC: contact tower one one eight point one\nATC: 118.1\n" * 50_000)
-changes = [(1, 200_001, 118_100, 25, 100_000, 100_001, 118_200, "corrected")]
-for n in range(200_002, 300_002):
-    changes.append((n, n, *(("unresolved", "-") if n % 2 else (118_100, 25)), 1, 0, "-", "unchecked"))
-check_changes("endless.txt", changes)
-
-# Dashes part these exchanges, and in each the last readback must not be matched.
-given = "ATCO: contact tower one one eight point one"
-doubts = [
-    (f"{given}, backup one one eight point two", "PILOT: roger", [(1, "118200\t25")]),
-    (given, "ATC: make that 118.2", [(2, "unresolved\t-")]),
-    (given, "ATC: correction one one eight two", [(2, "unresolved\t-")]),
-    (given, "* * *", []),
-]
-lines, rows = [], []
-for first, second, later in rng.choices(doubts, k=100_000):
-    for n, columns in [(1, "118100\t25"), *later]:
-        rows.append(f"{len(lines) + n}\tinstruction\t{columns}\t-\n")
-    rows.append(f"{len(lines) + 3}\t{row('readback', 118_100, 'unchecked')}\n")
-    lines += [first, second, "DAL9 (to tower): one one eight point one", "-" * rng.randrange(1, 99)]
-with open("doubts.txt", "w") as file:
-    file.write("\n".join(lines))
-check("doubts.txt", "".join(rows))
-
-# Every ground channel is given without its "one two one", after another frequency.
-lines, rows, changes = [], [], []
-grounds = [khz for khz in CHANNELS if khz // 1000 == 121]
-for _ in range(100_000):
-    khz = rng.choice(grounds)
-    heard = rng.choice([khz, rng.choice(grounds)])
-    n = len(lines)
-    lines += [
-        "ATC: contact tower one one eight point one",
-        f"GROUND: ground{rng.choice([' ', ', ', ' on ', ', uh, '])}{say(name(khz)[3:])}",
-        f"PILOT: {rng.choice(['', 'ground '])}{say(name(heard)[3:])}",
+    opening = [
+        f"PILOT: {say(name(given)[4:])}",
+        f"ATC: {sign}, turn left {heading}, reduce to two two zero knots",
+        f"PILOT: left {heading}, {sign}",
     ]
-    rows.append(f"{n + 1}\t{row('instruction', 118_100, '-')}\n")
-    rows.append(f"{n + 2}\t{row('instruction', khz, '-')}\n")
-    rows.append(f"{n + 3}\t{row('readback', heard, 'matched' if heard == khz else 'mismatched')}\n")
-    ending = ("-", "confirmed") if heard == khz else (heard, "uncorrected")
-    changes.append((n + 1, n + 1, 118_100, 25, 1, 0, "-", "unanswered"))
-    changes.append((n + 2, n + 3, khz, "8.33" if khz % 25 else 25, 1, 1, *ending))
-with open("ground.txt", "w") as file:
-    file.write("\n".join(lines))
-check("ground.txt", "".join(rows))
-check_changes("ground.txt", changes)
+    handoff = f"ATC: {sign}, contact London {say(in_full)}"
+    return Exchange(opening, handoff, f"PILOT: {say(form)}, {sign}, good day", given, heard)
 
-# None of these replies names a channel that nobody meant. The last is the instruction's.
-given = "ATC: Cessna four five two one seven, contact tower one two four point three five"
-replies = [
-    ("say again, two one seven", []),
-    ("correction one one eight five", [row("readback", 118_500, "mismatched")]),
-    ("Delta 122, point three five", [UNRESOLVED]),
-    ("London one twenty two, point three five", [UNRESOLVED]),
-    ("one two four, three five", [UNRESOLVED]),
-    ("ground point three five", [UNRESOLVED]),
-    ("124, point three five, one seven", [row("readback", 124_350, "matched")]),
-]
-lines, rows = [], []
-for reply, found in rng.choices(replies, k=100_000):
-    rows.append(f"{len(lines) + 1}\t{row('instruction', 124_350, '-')}\n")
-    rows += [f"{len(lines) + 3}\t{each}\n" for each in found]
-    lines += [given, "ATC: good day", f"PILOT: {reply}"]
-with open("unmeant.txt", "w") as file:
-    file.write("\n".join(lines))
-check("unmeant.txt", "".join(rows))
 
-# The call sign stays in force across many pieces, and megahertz may end a very long number.
-with open("distant.txt", "w") as file:
-    file.write(f"{given}\n" + "ATC: good day\n" * 500_000 + "PILOT: two one seven\n")
-    file.write("PILOT: Delta " + "12 one " * 500_000 + "122, point three five")
-check("distant.txt", f"1\t{row('instruction', 124_350, '-')}\n500003\t{UNRESOLVED}\n")
+def check_two_million_lines():
+    """Ordinary exchanges go through every command."""
+    pool = [any_exchange() for _ in range(20_000)]
+    lines, rows, changes = [], [], []
+    for exchange in rng.choices(pool, k=340_000):
+        first_line = len(lines) + 1
+        handoff_line = first_line + len(exchange.opening)
+        lines += [*exchange.opening, exchange.handoff, exchange.reply, ""]
+        rows.append(readback(first_line, UNRESOLVED, "unchecked"))
+        changes.append(change(first_line, first_line, UNRESOLVED, "unprompted", given=0, readbacks=1))
+        if exchange.heard is None:
+            rows.append(instruction(handoff_line, exchange.given))
+            changes.append(change(handoff_line, handoff_line, exchange.given, "unanswered"))
+        else:
+            both_rows, ended = answered(handoff_line, exchange.given, exchange.heard)
+            rows += both_rows
+            changes.append(ended)
+    write("many.txt", lines + [""])
+    expect_rows("many.txt", rows)
+    expect_changes("many.txt", changes)
 
-# The proofs are about the source. This tries the built vector code on odd bytes and near misses.
-words = [word.encode() for digit in DIGITS for word in digit] + [b"controller", b"correction", b"monitoring"]
-scraps = words + [word[:-1].upper() for word in words] + [bytes([byte]) for byte in range(256)]
-scraps += [b" "] * 200 + [b"118", b"118.7", b"."] * 5
-lines = [b"".join(rng.choices(scraps, k=rng.randrange(40))) for _ in range(100_000)]
-with open("odd.txt", "wb") as file:
-    file.write(b"\n".join(lines))
-said = re.findall(rb"[a-z]+", b" ".join(lines).lower())
-source = (pathlib.Path(__file__).parent.parent / "src/words.stet").read_text()
-known = set(" ".join(re.findall(r'spelled\(.*, "(.*)"\)', source)).encode().split())
-count = sum(word in known for word in said)
-assert f" {count:,} tokens, the same from both tokenizers" in run("time", "odd.txt")
+    report = run("time", "many.txt").splitlines()
+    assert report[0].startswith(f"many.txt: {len(lines):,} lines, "), report
+    assert [line.split()[0] for line in report[2:]] == ["scanner", "search"], report
+
+
+def check_enormous_line():
+    """One line has 300,000 instructions, and ends with a word of ten million letters."""
+    speech = "contact one one eight point one, Delta one two, " * 300_000 + "x" * 10**7
+    write("long.txt", [f"ATC: {speech}"])
+    expect_rows("long.txt", [instruction(1, 118_100)] * 300_000)
+    expect_changes("long.txt", [change(1, 1, 118_100, "unanswered")])
+
+
+def check_long_exchange():
+    """Several cores read one exchange. The pilot's heading is no readback, but the last line is."""
+    handoff = "ATC: heading two seven zero, contact tower one one eight point one"
+    write("exchange.txt", [handoff] + ["PILOT: two seven zero"] * 200_000 + ["PILOT: point one"])
+    expect_rows("exchange.txt", [instruction(1, 118_100), readback(200_002, 118_100, "matched")])
+
+
+def check_changes_in_one_exchange():
+    """One exchange fills the file. Its first change spans many pieces, and many short ones follow."""
+    handoff = "ATC: contact tower one one eight point one"
+    lines = [handoff, "PILOT: point two"] * 100_000 + ["PILOT: point one"]
+    changes = [
+        change(1, 200_001, 118_100, "corrected", given=100_000, readbacks=100_001, wrong=118_200)
+    ]
+    for speech, khz in [(handoff, 118_100), ("ATC: 118.1", UNRESOLVED)] * 50_000:
+        lines.append(speech)
+        changes.append(change(len(lines), len(lines), khz, "unchecked"))
+    write("endless.txt", lines + [""])
+    expect_changes("endless.txt", changes)
+
+
+def check_doubtful_instructions():
+    """Dashes part these exchanges, and in each the last readback must not be matched."""
+    handoff = "ATCO: contact tower one one eight point one"
+
+    # Each has two lines, and any later instructions in them, as a line and a frequency.
+    doubts = [
+        (f"{handoff}, backup one one eight point two", "PILOT: roger", [(1, 118_200)]),
+        (handoff, "ATC: make that 118.2", [(2, UNRESOLVED)]),
+        (handoff, "ATC: correction one one eight two", [(2, UNRESOLVED)]),
+        (handoff, "* * *", []),
+    ]
+    lines, rows = [], []
+    for first, second, later in rng.choices(doubts, k=100_000):
+        rows += [instruction(len(lines) + n, khz) for n, khz in [(1, 118_100), *later]]
+        lines += [first, second, "DAL9 (to tower): one one eight point one"]
+        rows.append(readback(len(lines), 118_100, "unchecked"))
+        lines.append("-" * rng.randrange(1, 99))
+    write("doubts.txt", lines)
+    expect_rows("doubts.txt", rows)
+
+
+def check_ground_channels():
+    """Every ground channel is given without its "one two one", after another frequency."""
+    grounds = [khz for khz in CHANNELS if khz // 1000 == 121]
+    lines, rows, changes = [], [], []
+    for _ in range(100_000):
+        lines.append("ATC: contact tower one one eight point one")
+        rows.append(instruction(len(lines), 118_100))
+        changes.append(change(len(lines), len(lines), 118_100, "unanswered"))
+
+        given = rng.choice(grounds)
+        heard = rng.choice([given, rng.choice(grounds)])
+        both_rows, ended = answered(len(lines) + 1, given, heard)
+        lines += [
+            f"GROUND: ground{rng.choice([' ', ', ', ' on ', ', uh, '])}{say(name(given)[3:])}",
+            f"PILOT: {rng.choice(['', 'ground '])}{say(name(heard)[3:])}",
+        ]
+        rows += both_rows
+        changes.append(ended)
+    write("ground.txt", lines)
+    expect_rows("ground.txt", rows)
+    expect_changes("ground.txt", changes)
+
+
+def check_no_unmeant_channel():
+    """None of these replies is listed with a channel that nobody meant."""
+    replies = [
+        ("say again, two one seven", None, None),
+        ("correction one one eight five", 118_500, "mismatched"),
+        ("Delta 122, point three five", UNRESOLVED, "unchecked"),
+        ("London one twenty two, point three five", UNRESOLVED, "unchecked"),
+        ("one two four, three five", UNRESOLVED, "unchecked"),
+        ("ground point three five", UNRESOLVED, "unchecked"),
+        ("124, point three five, one seven", 124_350, "matched"),
+    ]
+    lines, rows = [], []
+    for reply, heard, verdict in rng.choices(replies, k=100_000):
+        rows.append(instruction(len(lines) + 1, 124_350))
+        lines += [CESSNA_HANDOFF, "ATC: good day", f"PILOT: {reply}"]
+        if heard is not None:
+            rows.append(readback(len(lines), heard, verdict))
+    write("unmeant.txt", lines)
+    expect_rows("unmeant.txt", rows)
+
+
+def check_distant_numbers():
+    """The call sign stays in force across many pieces, and megahertz may end a very long number."""
+    lines = [CESSNA_HANDOFF] + ["ATC: good day"] * 500_000 + ["PILOT: two one seven"]
+    lines.append("PILOT: Delta " + "12 one " * 500_000 + "122, point three five")
+    write("distant.txt", lines)
+    expect_rows("distant.txt", [instruction(1, 124_350), readback(500_003, UNRESOLVED, "unchecked")])
+
+
+def check_odd_bytes():
+    """The proofs are about the source. This tries the built vector code on near misses of words."""
+    words = [word.encode() for digit in DIGITS for word in digit]
+    words += [b"controller", b"correction", b"monitoring"]
+    scraps = words + [word[:-1].upper() for word in words] + [bytes([byte]) for byte in range(256)]
+    scraps += [b" "] * 200 + [b"118", b"118.7", b"."] * 5
+    lines = [b"".join(rng.choices(scraps, k=rng.randrange(40))) for _ in range(100_000)]
+    pathlib.Path("odd.txt").write_bytes(b"\n".join(lines))
+
+    said = re.findall(rb"[a-z]+", b" ".join(lines).lower())
+    source = (pathlib.Path(__file__).parent.parent / "src/words.stet").read_text()
+    known = set(" ".join(re.findall(r'spelled\(.*, "(.*)"\)', source)).encode().split())
+    count = sum(word in known for word in said)
+    assert f" {count:,} tokens, the same from both tokenizers" in run("time", "odd.txt")
+
+
+check_two_million_lines()
+check_enormous_line()
+check_long_exchange()
+check_changes_in_one_exchange()
+check_doubtful_instructions()
+check_ground_channels()
+check_no_unmeant_channel()
+check_distant_numbers()
+check_odd_bytes()
