@@ -1,173 +1,121 @@
 # readbacks
 
-Finds the frequency changes in a transcript of pilots and controllers, and says whether each readback matched and how each change ended. It understands spoken digits ("niner", "tree", "decimal", "point") and shortened readbacks ("seven two five"). A frequency in numerals, such as 118.7, is listed as unresolved, and so is a controller's correction such as "correction, one one eight seven".
+This program is for training analysts who review transcripts of pilots and controllers. It finds each frequency change, checks the pilot's readback, and shows the changes that need a closer look. It understands spoken digits ("niner", "tree", "decimal", "point") and shortened readbacks ("seven two five"). A number that it can't read as a 25 kHz or 8.33 kHz channel is reported as unresolved.
 
-Build it with `stet release -o out/readbacks`.
+## Finding the changes that went wrong
 
-## Listing frequency changes
+Build the program, and run `changes --problems` on a transcript:
 
-A transcript has one transmission on each line, and a blank line between exchanges. Any line with no ASCII letter or numeral, such as a row of dashes, counts as blank. test/sample.txt is:
+    $ stet release -o out/readbacks
+    $ out/readbacks changes --problems test/day.txt
+    line	last	khz	spacing	given	readbacks	wrong	outcome
+    6	7	124300	25	1	1	124700	uncorrected
+    9	9	121900	25	1	0	-	unanswered
+
+This is test/day.txt:
 
     ATC: Speedbird four one two, contact London one two one decimal seven two five
     PILOT: two seven five, Speedbird four one two
     ATC: negative, one two one decimal seven two five
     PILOT: seven two five, Speedbird four one two
 
-    TOWER: Delta niner, heading two seven five, contact departure one tree two point zero one
-    DAL9: heading two seven five, over to tree two point zero one, Delta niner
+    ATC: Delta niner, contact departure one two four point three
+    PILOT: one two four point seven, Delta niner
 
-    PILOT: seven two five
+    TOWER: United eight, contact ground point niner
+    PILOT: good day, United eight
 
-It has to be plain text, such as ASCII or UTF-8. The listing stops with an error at a NUL byte, as in a UTF-16 or compressed file.
+The first row says that 124.300 was given on line 6, and read back as 124.700 on line 7, and that nobody corrected it. The second says that nobody read back 121.900. Speedbird's mistake was corrected, so it's shown only if you leave off `--problems`.
 
-A label with a word such as ATC, ATCO, controller, tower or approach is a controller's, and any other is a pilot's. Nothing after a word such as "to" or "on" counts, so `PILOT (to tower):` is a pilot's. src/words.stet lists the known words, and NOTES.md says which numbers count as frequencies.
+A transcript is plain text, such as ASCII or UTF-8, and `-` stands for standard input. It has one transmission on each line, and a blank line between exchanges. Any line with no ASCII letter or numeral, such as a row of dashes, counts as blank. A label with a word such as ATC, tower or approach is a controller's, and any other is a pilot's. src/words.stet lists the known words.
 
-    $ out/readbacks list test/sample.txt
+The columns are separated by tabs. `line` and `last` are the change's first and last lines in the file, `given` counts the controller's lines, and `wrong` is the latest mismatched readback. For an 8.33 kHz channel, `khz` is its name and not its carrier. The outcome is the first of these that fits, and `--problems` leaves out the last two:
+
+| Outcome | When |
+|-|-|
+| `unprompted` | The change is made of the readbacks before an exchange's first instruction. |
+| `unchecked` | Its frequency is unresolved. |
+| `unanswered` | No readback follows the last line that gave it. |
+| `unchecked` | Its last readback couldn't be checked. |
+| `uncorrected` | Its last readback is mismatched. |
+| `corrected` | Its last readback is matched, and an earlier one was mismatched. |
+| `confirmed` | Its last readback is matched, and none was mismatched. |
+
+A controller's line gives one frequency, which is its last. That's unresolved if the line left two different channels standing, with no "correction" between them. It begins a new change, unless it repeats the channel of the exchange's latest change, and that change's latest readback, if any, wasn't matched. A readback belongs to its exchange's latest change. A change that would be `unanswered` or `uncorrected` is `unchecked` if the next one in its exchange is unresolved, since that may have been the controller saying it again.
+
+## Limits that can mislead you
+
+Speech is read by rules of thumb, which NOTES.md gives. A change can be `confirmed` when the readback was wrong, or `uncorrected` when it was right, in these ways.
+
+- **A new frequency is missed, so a readback of the old one is matched.** That happens if it has no point and sounds like a call sign ("contact London one eighteen seven"), is in numerals of an unusual form ("118,7", "1187", "point 9"), or is said with "dot" or as "ground point, uh, niner". A controller's "negative, seven two five" is missed after a pilot's wrong megahertz, and so is its readback.
+- **A readback is missed, so the change is `unanswered`.** "London seven two five" is taken for a call sign, and so is a wrong readback that happens to end the call sign.
+- **Something else is taken for an instruction.** "Expect further clearance one two three zero" is 123.000, and makes a real change in the same line `unchecked`. "Snow on the ground, point five inches" and "not one one niner point three" are instructions too. "One point five nautical miles" is an unresolved one, and turns an `uncorrected` before it into `unchecked`.
+- **Something else is taken for a readback.** A note such as "[should be one one eight point three]" makes a wrong readback `corrected`. A question counts too, and so does "unable" and the frequency. So can a heading or a level straight after a pilot's "correction", unless the controller said it.
+- **A call sign is taken for a channel.** It's remembered only until the controller says a line with another spoken number that isn't a frequency, even "one moment". It isn't recognized if the controller says "twenty two" and the pilot says "two two".
+- **A controller's call sign in numerals isn't remembered at all.** After "Cessna 345", a pilot's "three four five" can be listed as a channel. After "Delta 122", a pilot's "Delta 122, decimal seven" is unresolved.
+- **The speaker is mistaken.** `LONDON:` is a pilot, and so is `ATC:118.7` with no space, so the old frequency is still matched after them. `Isère Tower:` and `Besançon Tower:` are pilots because an accent cuts a word in two. `PILOT calling tower:` is a controller.
+- **Lines have no labels.** Such a line is a controller's only if it has a word such as "contact" and no readback is awaited. So a controller who repeats or corrects a frequency is taken to be reading it back.
+- **Digits are read another way than they were meant.** A pause or an unknown word ends the decimals, so "decimal seven, two five" and "decimal seven o five" are .700. Marks don't, so "decimal seven *** five" is .750. Digits beside a frequency join it, so "point seven one moment" is .710, and Cessna 123's "one two three, point seven" is 123.700. After 121.275, "one two seven five" is 127.5, and after 121.750 said in full, "seven five" is 121.775. "One two five" matches 121.125, even if the pilot meant 125.0.
+- **Wrong megahertz before a pause go unnoticed.** "122, decimal seven" is unresolved after 121.7, but "141, decimal seven" and "122, that's, decimal seven" are matched.
+- **A right readback is `unchecked`.** That happens to a frequency in numerals such as 118.7, to "United twenty two, decimal seven", to "one two four, three five" after 124.35, and to "one two five" after 125.0.
+- **"Ground point seven" is always 121.700 from a controller,** as in the United States. Where the ground frequency starts otherwise, a pilot who reads back the real one in full is mismatched. Stations aren't compared, so "tower point seven" is matched after "ground point seven".
+- **"Correction" was about something else.** Between two channels in a line, it always makes the later one the instruction, even if that's a fallback.
+- **Aircraft in one exchange aren't told apart.** One's readback can confirm or correct another's change. A controller who says a channel again after its matched readback begins a new change, which is `unanswered` if nobody replies.
+- **Exchanges run together.** A separator with a letter or a numeral, such as `- 2 -`, doesn't end one. A file with only carriage returns is one line, all of it the first speaker's.
+
+## The other commands
+
+`list` shows each instruction and readback behind the changes. A readback is `unchecked` if it's unresolved, or if its exchange has no resolved instruction standing.
+
+    $ out/readbacks list test/day.txt
     line	kind	khz	spacing	readback
     1	instruction	121725	25	-
     2	readback	121275	25	mismatched
     3	instruction	121725	25	-
     4	readback	121725	25	matched
-    6	instruction	132010	8.33	-
-    7	readback	132010	8.33	matched
-    9	readback	unresolved	-	unchecked
+    6	instruction	124300	25	-
+    7	readback	124700	25	mismatched
+    9	instruction	121900	25	-
 
-The columns are separated by tabs. For an 8.33 kHz channel, `khz` is its name and not its carrier. A readback is `unchecked` if it's unresolved, or if the latest instruction in its exchange is unresolved or missing. It's also `unchecked` after a line that gave two different channels, such as a fallback frequency, with no "correction" between them.
+`totals` counts the outcomes in each file that you name, and prints nothing if any of them fails.
 
-The file is read in pieces, on all cores, and `-` is standard input. Twenty million lines (1.2 GB) take about 0.5 s and 11 MB on four cores with AVX-512. Set `STET_CORES` to use fewer cores. `--tokenizer search` uses the one-pass word search in place of the hand-written scanner.
-
-### "Ground point seven"
-
-In the United States, "one two one" is usually left off a ground frequency. So a controller's "ground", then "point" or "decimal", then one to three digits, is read as if "one two one" had been said: "ground point seven five" is 121.750, whatever frequency came before. It needs no "contact", and pauses, marks and words such as "on" or "uh" may come before the point. The pilot's "point seven five" or "ground point seven five" is then matched, and "point niner" is mismatched, as 121.900.
-
-No digits are supplied for "tower point seven", "GND point seven", "ground control point seven" or "ground point, seven", nor for a number that runs into a unit, numerals or a word such as "twenty". "Ground" in a label doesn't count.
-
-A pilot's "ground point seven" is a shortened readback, so it takes its leading digits from the exchange's most recent full frequency. It's unresolved unless that starts with 121, even after "ground one two four point seven", and then leaves nothing to borrow from.
-
-### Digits that may not be a channel
-
-- **Call signs.** A pilot who repeats a controller's number that got no row, or its last two or more digits, isn't reading back. That gets no row, or an unresolved one if it also fits the instruction. The number is remembered until the exchange ends, or the controller says a line with another such number, even a heading or "one moment". After that, a call sign can be listed as a channel. So can one that the controller gave as "twenty two" when the pilot says "two two". A wrong readback that happens to end the call sign gets no row.
-- **A controller's call sign in numerals** isn't remembered. After "Cessna 345", a pilot's "three four five" can be listed as a channel. After "Delta 122", a pilot's "Delta 122, decimal seven" is unresolved.
-- **A pilot's "correction"** is read as if a comma followed it. So a corrected heading or level can be listed as a readback, unless it's the controller's number.
-- **Megahertz before a pause.** A shortened frequency is unresolved after a number with a word such as "twenty", or whose last three digits are 118 to 136, as in "122, decimal seven two five". It stands if that number follows a word such as "heading", or is digits that make it the same frequency or repeat the controller's spoken number. So "United twenty two, decimal seven" is unresolved, while "141, decimal seven" and "122, that's, decimal seven" still borrow.
-- **Megahertz alone.** A pilot's three digits from 118 to 136 are unresolved, unless they fit the instruction and aren't its own megahertz. So "one two four, three five" is `unchecked` after 124.35, as is "one two five" after 125.0. "One two five" matches 121.125, even if the pilot meant 125.0.
-
-### Where a verdict can still be wrong
-
-- **The airport's ground frequency doesn't start with 121.** "Ground point seven" assumes the American custom everywhere, so it's 121.700 there too, and a pilot who reads back the real frequency in full is mismatched.
-- **A shortened readback names another station.** Only its digits are checked, so "tower point seven" is matched after "ground point seven".
-- **A new frequency is missed, so a readback of the old one is matched.** That happens if it has no point and sounds like a call sign ("contact London one eighteen seven", "correction, make that one one eight seven"), is in numerals of another form ("118,7", "1187", "point 9"), or is said with "dot" or as "ground point, uh, niner". A controller's "negative, seven two five" is missed after a pilot's wrong megahertz, and so is its readback.
-- **Something else is taken for an instruction.** A holding time is, so "expect further clearance one two three zero" is 123.000, and makes a real change in the same line `unchecked`. So are "snow on the ground, point five inches" and a rejected frequency ("not one one niner point three"). "One point five nautical miles" is an unresolved one, and turns an `uncorrected` before it into `unchecked`.
-- **Something else is taken for a readback.** A transcriber's note such as "[should be one one eight point three]" is, and makes a wrong readback `corrected`. So is a question, or "unable" and the frequency.
-- **The speaker is mistaken.** `LONDON:` is a pilot, and so is `ATC:118.7` with no space, so the old frequency is still matched after them. `PILOT calling tower:` is a controller, so that readback is listed as an instruction. An accent cuts a word in two, so `Isère Tower:` and `Besançon Tower:` have "is" or "on" before the station, and are pilots.
-- **Lines have no labels.** Such a line is a controller's only if it has a word such as "contact" and no readback is awaited. So a controller who repeats or corrects a frequency is taken to be reading it back, and the change is `confirmed` or `corrected`.
-- **The digits are read another way than they were meant.** A pause or an unknown word ends the decimals, so "decimal seven, two five" and "decimal seven o five" match .700. Marks don't, so "decimal seven *** five" is .750. Digits beside a frequency join it, as in "point seven one moment". After 121.275, "one two seven five" is 127.5, and after 121.750 said in full, "seven five" is 121.775. Both are mismatched.
-- **"Correction" was about something else.** Between two channels in a line, it always makes the later one the instruction, even if that's a fallback.
-- **Exchanges run together.** A separator with a letter or a numeral, such as `- 2 -`, doesn't end one, so a readback can borrow from the one before. A file with only carriage returns is one line, all of it the first speaker's.
-
-## How each change ended
-
-`changes` reads a transcript as `list` does, and gathers its instructions and readbacks into changes:
-
-    $ out/readbacks changes test/sample.txt
-    line	last	khz	spacing	given	readbacks	wrong	outcome
-    1	4	121725	25	2	2	121275	corrected
-    6	7	132010	8.33	1	1	-	confirmed
-    9	9	unresolved	-	0	1	-	unprompted
-
-In the first row, 121.725 was given on line 1, read back as 121.275, given again, and read back rightly on line 4. `given` counts the controller's lines, and `wrong` is the latest mismatched readback.
-
-A controller's line gives one frequency: its last, or unresolved if it left two channels standing. That begins a new change, unless it repeats the channel of the exchange's latest change, and that change's latest readback, if any, wasn't matched. A readback belongs to its exchange's latest change. The outcome is the first of these that fits:
-
-| Outcome | When |
-|-|-|
-| `unprompted` | It's made of the readbacks before an exchange's first instruction. |
-| `unchecked` | Its frequency is unresolved. |
-| `unanswered` | No readback follows the last line that gave it. |
-| `unchecked` | Its last readback is unchecked. |
-| `uncorrected` | Its last readback is mismatched. |
-| `corrected` | Its last readback is matched, and an earlier one was mismatched. |
-| `confirmed` | Its last readback is matched, and none was mismatched. |
-
-A change that would be `unanswered` or `uncorrected` is `unchecked` if the next change in its exchange is unresolved, since that may have been the controller saying it again. `--problems` leaves out the `confirmed` and `corrected` rows.
-
-`totals` counts the outcomes in each file that you name, and prints nothing if any of them fails:
-
-    $ out/readbacks totals test/sample.txt
+    $ out/readbacks totals test/day.txt
     file	changes	confirmed	corrected	uncorrected	unanswered	unchecked	unprompted
-    test/sample.txt	3	1	1	0	0	0	1
-    all	3	1	1	0	0	0	1
+    test/day.txt	3	0	1	1	1	0	0
+    all	3	0	1	1	1	0	0
 
-Both take `-` and `--tokenizer`, and have the exit codes of `list`. `changes` takes about 15% longer than `list`, and `totals` about 5%. Both use about as much memory as it does, even if one exchange fills the file.
+`list`, `changes` and `totals` read a file on all cores, unless `STET_CORES` gives fewer. Twenty million lines take about half a second on four cores with AVX-512, and the memory that's used doesn't grow with the number of lines. With `--tokenizer search`, they use the one-pass word search in place of the hand-written scanner.
 
-### Where an outcome can be wrong
+`time` checks that the two tokenizers agree on each file that you name, and times them. It counts the known words as tokens, and "a call" is one core's time for a pass over the whole file. It says "not clear" when the timings vary too much to name a winner. That's usual for a file of 100 KB to a few megabytes, even though the scanner is about 1.4 times as fast, so try a larger file.
 
-An outcome rests on the verdicts, so it shares their limits. It has two more:
-
-- **A readback that isn't recognized looks like none.** "London seven two five" is taken for a call sign, so its change is `unanswered`.
-- **Aircraft in one exchange aren't told apart.** One's readback can confirm or correct another's change. And a controller who says a channel again after its matched readback begins a new change, as if for another aircraft, which is `unanswered` if nobody replies.
-
-## Timing the tokenizers
-
-    $ out/readbacks time test/sample.txt
-
-For each file that you name, this checks that the tokenizers agree on every line, and times them. The tokens that it counts are the known words. "A call" is one core's time for a pass over the whole file: the file's pieces are timed on all cores, six times each, and their times are added up. Two million lines take about 0.25 s, and it printed:
-
-              a call     best  spread  rounds       rate  against search
-    scanner  64.2 ms  63.5 ms    1.2%       6  1.81 GB/s  1.48x faster
-    search   95.4 ms  94.5 ms    1.0%       6  1.22 GB/s
-
-The exit code is 0 whatever the readbacks were, 1 if the tokenizers disagree, and 2 for a wrong option, or input or output that fails.
+The exit code is 0 whatever the readbacks were, and 1 if the tokenizers disagree. It's 2 for a wrong option, or for input or output that fails. That includes a NUL byte, as in a UTF-16 or compressed file, which every command but `time` refuses.
 
 ## What's proved
 
-**The rules**
+The proofs are about the numbers as the program hears them. They don't show that it hears them rightly, which is only tested.
 
-These hold of the numbers as the program hears them. Whether it hears them rightly is only tested: see "Where the proofs stop".
-
-- Every channel that's found is between 118.000 and 136.990 MHz, and is a 25 kHz channel or an 8.33 kHz channel name.
-- Snapping a number to a channel changes no digit that was said. It accepts every channel's name, with or without trailing zeros, and a 25 kHz channel without its final 5. It accepts nothing else.
-- A full frequency has all of its number's digits and no others, apart from the 121 of a controller's "ground point seven". A number with too many digits, or a word such as "twenty" in it, is never resolved.
-- A controller's "ground point seven" gets the same row as "ground one two one point seven", and has the same effect on what follows. Any other number after "ground" is read as after "tower". The 121 is never supplied unless "ground" is in the line, after its label.
-- A pilot's "ground point seven" is never listed with a channel that doesn't start with 121. If the most recent full frequency starts with 121, it's read as "tower point seven" is.
+- Every channel is between 118.000 and 136.990 MHz, and is a 25 kHz channel or an 8.33 kHz channel name. Snapping changes no digit that was said. It accepts just a channel's name, with or without trailing zeros, and a 25 kHz channel without its final 5.
+- A full frequency has all of its number's digits and no others, apart from the 121 of a controller's "ground point seven". A number with too many digits, or a word such as "twenty", is never resolved.
 - A resolved shortened readback has the pilot's digits, and takes every digit before them from the most recent full frequency that was recognized.
-- A shortened frequency is never listed with a channel if the number that was found before its pause has a word such as "twenty". If that ends in 118 to 136 and isn't a pilot's repeat, the channel has those megahertz. Finding that number is only tested.
-- A pilot's shortened frequency of three digits from 118 to 136, with no point, is listed with no channel but the instruction, and not even that if they're its own megahertz.
-- A pilot's line has the same rows with or without a comma after "correction", and the same effect on what follows.
-- A readback is matched exactly when it's the channel of the latest instruction that's listed in its exchange, unless that instruction's line left two different channels standing. Then it's unchecked.
-- A line that's listed with two different channels, and has no "correction", leaves nothing to check a readback against or to borrow from.
-- A frequency written like 118.7 (three numerals, a full stop and a numeral) gets an unresolved row, anywhere after a line's label. If the line is a controller's, no earlier instruction is matched afterward. Other forms, such as "118,7" or "point 7", aren't covered, and can be missed.
-- If a controller's spoken number got no row, such as a call sign or a heading, a pilot who repeats it isn't listed as reading back a channel. Nor is one who says its last two or more digits, if neither has a point. That holds for the rest of the exchange, while every spoken number in the controller's later lines gets a row. It's only tested for a number with over six digits or a word such as "twenty", for a heading that followed "correction" and so got a row, and past a line with "holding point".
-- A line is blank exactly when it has no ASCII letter or numeral. Nothing is carried past one, wherever it is. What follows one is read as if the transcript began there.
-- Both tokenizers return on every text, with the same tokens. A line's tokens don't depend on the lines around it.
-
-**That they hold of the rows that are printed**
-
-The model, src/model.stet, is a plain version that reads every number of every line, in order. The program's shortcuts are proved to change nothing:
-
-- The program finds the same instructions and readbacks as the model, on the same lines, though it skips numbers for speed.
-- Each one is printed with its own line number, kind, kilohertz, spacing and verdict.
-- However a transcript is cut into whole lines, the pieces' rows add up to the rows of the whole.
+- A readback is matched exactly when it's the channel of the latest instruction that's listed in its exchange. If that instruction's line left two channels standing, it's unchecked. A line that's listed with two different channels, and has no "correction", leaves nothing to check against or to borrow from.
+- A frequency written like 118.7 gets an unresolved row, anywhere after a line's label. If the line is a controller's, no earlier instruction is matched afterward.
+- A controller's "ground point seven" is read just as "ground one two one point seven" is, and the 121 is never supplied unless the speech has "ground". A pilot's is never listed with a channel that doesn't start with 121.
+- A shortened frequency gets no channel if the number that was found before its pause has a word such as "twenty". If that number ends in 118 to 136 and isn't a pilot's repeat, any channel has those megahertz.
+- A pilot's three digits from 118 to 136, with no point, are listed with no channel but the instruction, and not even that if they're its own megahertz.
+- A pilot who repeats a controller's spoken number that got no row isn't listed as reading back a channel. Nor is one who says its last two or more digits, if neither has a point. That holds for the rest of the exchange, while every spoken number in the controller's later lines gets a row.
+- A pilot's line is read the same with or without a comma after "correction".
+- A line is blank exactly when it has no ASCII letter or numeral. It gets no row, and nothing is carried past it.
+- Both tokenizers give the same tokens for every text, and a line's tokens don't depend on the lines around it.
 - Each piece of a large file is whole lines, and begins where the one before it ends, if the file doesn't change meanwhile.
+- However a transcript is cut into pieces of whole lines, the program finds the rows of the plain model in src/model.stet, and the changes of src/change_model.stet. Each is printed with its own columns, and `--problems` leaves out just the `confirmed` and `corrected` changes.
+- A change is `confirmed` or `corrected` only if the last row in its lines is a matched readback of its channel, and `confirmed` only if none of those rows is mismatched. Every row is in the lines of exactly one change, and no change has a blank line among its lines.
+- Counting a change adds one to its outcome, and nothing to any other.
 
-**The changes**
-
-- However a transcript is cut into whole lines, its changes are those of src/change_model.stet, which has the rules above. Each is passed on once, and only after it has ended.
-- A change is `confirmed` or `corrected` only if the last row that `list` shows in its lines is a matched readback of its channel, and `confirmed` only if none of those rows is mismatched.
-- Every row that `list` shows is in the lines of exactly one change, and no change has a blank line among its lines.
-- Each change is printed with its own columns, and `--problems` leaves out just the `confirmed` and `corrected` ones.
-- Counting adds one to a change's outcome, and nothing to any other. That `totals` is handed the changes that `changes` prints, and prints those counts, is only tested.
-
-**Where the proofs stop**
-
-- They don't show that a frequency is *recognized*. The model has the program's rules of thumb, and shares its vocabulary and its functions for joining words into numbers and for telling frequencies from call signs. Both can miss a frequency, cut one in the wrong place, or take a call sign for one. So a change can be `confirmed` when the readback was wrong, or `uncorrected` when it was right. "Digits that may not be a channel" and "Where a verdict can still be wrong" have examples.
-- Apart from the tokenizers, they're about runs that finish. Some indexes and counts are checked at run time, and a failure there would stop the program.
-- How the tokenizers' tables are made isn't proved. The compiler checks each table against the vocabulary, and `stet prove` fails if one is wrong.
+Apart from the tokenizers, the proofs cover only runs that finish. Some indexes and counts are checked as the program runs, and a failure there would stop it. The tokenizers' tables are checked against the vocabulary by the compiler.
 
 ## What's only tested
 
-- Recognizing spoken frequencies, speakers and what a "correction" applies to, and noticing that a pause has cut off a frequency's first digits. These are rules of thumb, and were tried only on made-up transcripts.
-- Finding the ground phrase among the words. Generated transcripts give the same rows and changes with "one two one" put in. That a transcript without "ground" gets the same answers as before the phrase was added was checked by hand, on a million generated lines.
-- That every piece of the input is handed on once and in order (`pieces.fold`), including a stream's last line, and that the header is printed first. Generated transcripts are compared with the rows of src/plain.tests, and two million lines go through the built program.
-- The same for `changes` and `totals`, along with ending the last change at a file's end, the table of totals, and what's printed when reading fails. Generated transcripts are compared with src/plain_changes.tests. Speed and memory were measured by hand.
-- The `time` command, the options, the exit codes and the refusal of a NUL byte. Both tokenizers start from the same code, so the comparison that `time` makes can't see a slip there. The proof does cover that code.
+- Recognizing speech is tested only on made-up transcripts. That includes telling frequencies from call signs, finding the speaker, the ground phrase and the number before a pause, and deciding what a "correction" applies to. The model has the same rules of thumb, and shares the program's functions for several of them. src/rules/ has a file of tests for each rule.
+- The rule about repeats is only tested for a number with over six digits or a word such as "twenty", for a heading that followed "correction", and past a line with "holding point".
+- Tests show that every piece of the input is handed on once and in order, that a file's end ends its last change, and that `totals` prints the counts of the rows of `changes`. Generated transcripts are compared with the plain versions in src/plain.tests and src/plain_changes.tests, and two million lines go through the built program.
+- The `time` command, the options, the headers, the exit codes and what's printed when reading fails are only tested. Speed and memory are measured by hand.

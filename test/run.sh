@@ -18,6 +18,12 @@ expect_text() {
   grep -qF -- "$2" "$1" || { echo "expected '$2' in $1, but got: $(cat "$1")"; exit 1; }
 }
 
+# README.md's main example runs as it's shown.
+project=$(dirname "$0")/..
+grep -A 3 -F 'changes --problems test/day.txt' "$project/README.md" | sed '1d; s/^    //' > expected
+expect_exit 0 "$PROGRAM" changes --problems "$project/test/day.txt"
+diff expected out
+
 # A transcript needn't be UTF-8.
 printf 'ATC: contact Z\374rich one one eight point one\nPILOT: point one\n' > in
 printf 'line\tkind\tkhz\tspacing\treadback\n' > expected
