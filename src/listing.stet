@@ -173,6 +173,7 @@ pub fn ChangeListing.add(edit self, take part: Part) {
   claim changes_ended_in(@text())
     == changes_ended_in((old self).text()) + changes.unpacked(@latest_changes())
 
+  // The part's events follow the earlier ones, and open an exchange if none is open.
   proof parts_join(@joiner.text, part)
   proof model.first_event_opens(@joiner.transcript.memory, part.opening, part.opening.size)
   proof first_of_rest_opens(part)

@@ -56,7 +56,6 @@ pub simd fn Transcript.read(edit self, said: [Token], keeps_events: Bool = false
   var cursor = Cursor.new(said), next_line = 0, exchange_start = 0
   var batch = Batch.new(keeps_events), suspect = cursor.next(said)
   spec var done = 0
-  proof starts_reading(self, said)
   loop {
     // It agrees with the model on the lines before `done`, and no suspect comes before this one.
     invariant @has_read(said, done) and batch.has_findings_of(model.read_up_to(@memory, said, done))
@@ -206,7 +205,6 @@ inline fn Transcript.pass_lines(
     if start == to.exchange_start { return }
     next = start
     start = if said[..start - 1].find_last(tokens.line_end) is some(end) { end + 1 } else { 0 }
-    prove start == lines.line_start(said, next - 1) and from <= start
     proof keeps_exchange(self, said, from, start)
     speaker = speakers.of_line(said, start, @exchange.awaits_readback)
     proof passes_speech(@memory, said, start, next, speaker)

@@ -28,7 +28,6 @@ pub proof fn comma_keeps_numbers(
     == numbers_from(line, speech, at, lead, false)
 
   token = token_in(line, at)
-  prove token_in(paused, moved(at, word)) == token
   if token == tokens.line_end { return }
   if tokens.is_in_number(token) {
     comma_keeps_number(line, paused, word, at, Number { lead })

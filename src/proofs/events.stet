@@ -23,18 +23,12 @@ pub spec fn is_readback_of(finding: Finding, instructed: Channel?) -> Bool {
     and (verdict is :unchecked) == (channel is none or instructed is none)
 }
 
-proof fn keeps_speaker(heard: Heard, number: Number, is_controller: Bool, before: Exchange) {
-  require is_one_speakers(heard, is_controller, before)
-  claim is_one_speakers(hear(heard, number, is_controller), is_controller, before)
-}
-
 proof fn has_one_speaker(heard: Heard, spoken: [Number], is_controller: Bool, before: Exchange) {
   require is_one_speakers(heard, is_controller, before)
   decreases spoken.size
   claim is_one_speakers(hear_all(heard, spoken, is_controller), is_controller, before)
 
   if spoken.is_empty() { return }
-  keeps_speaker(heard, spoken[0], is_controller, before)
   has_one_speaker(hear(heard, spoken[0], is_controller), spoken[1..], is_controller, before)
 }
 

@@ -73,6 +73,8 @@ proof fn rows_join(text: [u8], part: Part) {
 
   parts_join(text, part)
   texts_join(earlier, opening)
+
+  // The rest's rows follow the opening's in the same way.
   texts_join(earlier.then(opening), rest_of(part.text, part.opening))
 }
 

@@ -54,12 +54,6 @@ spec fn Transcript.is_at_speech(self, said: [Token], start: Int, speaker: Speake
     )
 }
 
-proof fn starts_reading(transcript: Transcript, said: [Token]) {
-  require transcript.is_between_reads()
-  claim transcript.has_read(said, 0) and model.read_up_to(transcript.memory, said, 0).found == []
-  claim model.read_up_to(transcript.memory, said, 0).events == []
-}
-
 proof fn ends_reading(before: Transcript, after: Transcript, said: [Token]) {
   spec reading = model.read(before.memory, said)
 
