@@ -36,9 +36,6 @@ pub data Number {
   correction: Correction = :absent,
 }
 
-// Whether the number is nothing but the digits in `whole`.
-pub fn Number.is_bare(self) -> Bool { @fraction is none and not @is_garbled }
-
 // As in "holding point", which no listener would take for a number.
 pub fn Number.is_only_a_point(self) -> Bool {
   @whole.count == 0 and @fraction == Digits {} and not @is_garbled

@@ -40,6 +40,7 @@ pub spec fn has_unheard(spoken: [Number], figure: Figure) -> Bool {
   }
 }
 
+// This is what `may_be_passed_over` is checked against, so keep the two apart.
 pub spec fn is_unheard(number: Number) -> Bool {
   number.fraction is none
     and number.correction is :absent
